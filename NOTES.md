@@ -1,0 +1,22 @@
+# Notes
+
+## Open questions about the spec
+- **Is the blank space between letters part of "the artwork"?** Taken as yes. A fold in the gap
+  between two letters can slide one over the other while no point of either is flipped, so a grid
+  over the outlines' bounding box is sampled too. Such a fold says that it's on no outline, and the
+  grid can be turned off.
+- **What is a "setting"?** Taken as one strength that scales the whole stack, where 0 changes
+  nothing and 1 is the stack as written. The outlines come back at the strength that was asked for,
+  even if they fold, and the strongest safe one is reported beside them.
+
+## Rules that must always hold
+1. An outline that I closed comes back exactly closed, with no gap however small.
+2. I get back as many outlines as I gave, in the same order.
+3. If any sampled point is flipped over, I'm told of a fold there.
+4. If I bend again at the strength that I was told is safe, no fold is reported, and every stronger
+   setting that was tested does fold.
+5. Points land where the plain formulas put them, and the new curves stay within my tolerance.
+6. If the subdivision limit stops a curve from being refined, I'm always told.
+7. A join that was smooth stays smooth.
+
+## Other rules
