@@ -1,0 +1,110 @@
+// The artwork: points, outlines and the boxes around them. As in SVG, y grows downward.
+
+pub data Point { x: F64, y: F64 }
+
+pub fn Point.new(x: F64, y: F64) -> Point { Point { x, y } }
+
+pub fn Point.is_finite(self) -> Bool { @x.is_finite() and @y.is_finite() }
+
+// Each segment starts where the one before it ended. Its control points come before its end.
+pub type Segment = line(Point) | quadratic(Point, Point) | cubic(Point, Point, Point)
+
+pub fn Segment.end(self) -> Point {
+  match self {
+    :line(end) | :quadratic(_, end) | :cubic(_, _, end) => end
+  }
+}
+
+// A closed outline that doesn't end at its start is completed by a straight line, as in SVG.
+pub data Outline { start: Point, segments: List<Segment>, is_closed: Bool }
+
+pub fn Outline.end(self) -> Point {
+  if @segments.last() is some(segment) { segment.end() } else { @start }
+}
+
+pub fn Outline.is_finite(self) -> Bool {
+  @start.is_finite() and @segments.all(segment => match segment {
+    :line(end) => end.is_finite()
+    :quadratic(control, end) => control.is_finite() and end.is_finite()
+    :cubic(first, second, end) => first.is_finite() and second.is_finite() and end.is_finite()
+  })
+}
+
+// A cubic Bezier curve, which can stand for any kind of segment.
+pub data Cubic { start: Point, first: Point, second: Point, end: Point }
+
+pub fn Cubic.of(start: Point, segment: Segment) -> Cubic {
+  match segment {
+    :line(end) => Cubic { start, first: third(start, end), second: third(end, start), end }
+    :quadratic(control, end) => {
+      Cubic { start, first: third(control, start), second: third(control, end), end }
+    }
+    :cubic(first, second, end) => Cubic { start, first, second, end }
+  }
+}
+
+// The point that's a third of the way from one point to another.
+fn third(from: Point, to: Point) -> Point {
+  Point(from.x + (to.x - from.x) * (1.0 / 3.0), from.y + (to.y - from.y) * (1.0 / 3.0))
+}
+
+// One coordinate of a cubic curve. It's exactly `a` where t is 0, and exactly `d` where t is 1.
+pub inline fn bezier(a: F64, b: F64, c: F64, d: F64, t: F64) -> F64 {
+  s = 1.0 - t
+  s * s * (s * a + 3.0 * t * b) + t * t * (3.0 * s * c + t * d)
+}
+
+// An upright rectangle.
+pub data Frame { left: F64, top: F64, right: F64, bottom: F64 }
+
+pub fn Frame.width(self) -> F64 { @right - @left }
+
+pub fn Frame.height(self) -> F64 { @bottom - @top }
+
+pub fn Frame.center(self) -> Point { Point(@left + @width() / 2.0, @top + @height() / 2.0) }
+
+// Returns the smallest frame around the curves themselves, which their control points may lie
+// outside. Returns none if there are no outlines.
+pub fn Frame.around(outlines: [Outline]) -> Frame? {
+  origin = (try outlines.first()).start
+  var across = Span { low: origin.x, high: origin.x }, down = Span { low: origin.y, high: origin.y }
+  for outline in outlines {
+    var from = outline.start
+    across.add(from.x)
+    down.add(from.y)
+    for segment in outline.segments {
+      Cubic { start, first, second, end } = Cubic.of(from, segment)
+      across.add_curve(start.x, first.x, second.x, end.x)
+      down.add_curve(start.y, first.y, second.y, end.y)
+      from = end
+    }
+  }
+
+  Frame { left: across.low, top: down.low, right: across.high, bottom: down.high }
+}
+
+type Span { low: F64, high: F64 }
+
+fn Span.has(self, value: F64) -> Bool { @low <= value <= @high }
+
+fn Span.add(edit self, value: F64) {
+  if value < @low { @low = value }
+  if value > @high { @high = value }
+}
+
+// Widens the span to hold one coordinate of a cubic curve whose start, `a`, it holds already.
+inline fn Span.add_curve(edit self, a: F64, b: F64, c: F64, d: F64) {
+  @add(d)
+  if @has(b) and @has(c) { return }
+
+  // The curve turns back where its slope, p t² + 2 q t + r, is 0. This form of the roots keeps its
+  // precision when p is near 0. A root that doesn't exist is infinite or NaN, and so isn't in
+  // range.
+  p = (d - a) + 3.0 * (b - c)
+  q = (a - b) + (c - b)
+  r = b - a
+  pivot = -(q + (q * q - p * r).sqrt().copysign(q))
+  for t in [pivot / p, r / pivot] {
+    if 0.0 < t < 1.0 { @add(bezier(a, b, c, d, t)) }
+  }
+}
