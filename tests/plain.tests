@@ -1,0 +1,55 @@
+// The plain version: one point at a time, with the standard sine and cosine. It shares no code with
+// the package, and finds the stretching by measuring, so it has no derivatives to get wrong.
+
+import bend { Point, Stretch, Warp }
+import math { pi }
+
+pub fn move(point: Point, warps: [Warp], strength: F64 = 1.0) -> Point {
+  var moved = point
+  for warp in warps { moved = move_once(moved, warp, strength) }
+  moved
+}
+
+fn move_once(point: Point, warp: Warp, strength: F64) -> Point {
+  Point { x, y } = point
+  match warp {
+    :arc(frame, degrees) => {
+      angle = strength * degrees * pi / 180.0
+      if angle == 0.0 { return point }
+      radius = (frame.right - frame.left) / angle
+      hub = Point {
+        x: (frame.left + frame.right) / 2.0,
+        y: (frame.top + frame.bottom) / 2.0 + radius,
+      }
+
+      rotate(Point { x: hub.x, y }, hub, (x - hub.x) / radius)
+    }
+    :wave(pole_x, wavelength, amplitude) => {
+      Point { x, y: y - strength * amplitude * (2.0 * pi * (x - pole_x) / wavelength).sin() }
+    }
+  }
+}
+
+// Turns clockwise, as it's seen with y growing downward.
+fn rotate(point: Point, hub: Point, angle: F64) -> Point {
+  (x, y) = (point.x - hub.x, point.y - hub.y)
+  Point {
+    x: hub.x + x * angle.cos() - y * angle.sin(),
+    y: hub.y + x * angle.sin() + y * angle.cos(),
+  }
+}
+
+pub fn stretch(point: Point, warps: [Warp], strength: F64 = 1.0) -> Stretch {
+  Stretch {
+    across: slope(step => move(Point { ..point, x: point.x + step }, warps, strength)),
+    down: slope(step => move(Point { ..point, y: point.y + step }, warps, strength)),
+  }
+}
+
+fn slope(path: fn(F64) -> Point) -> Point {
+  step = 1e-5
+  (before, after) = (path(-step), path(step))
+  Point { x: (after.x - before.x) / (2.0 * step), y: (after.y - before.y) / (2.0 * step) }
+}
+
+pub fn distance(a: Point, b: Point) -> F64 { (a.x - b.x).hypot(a.y - b.y) }

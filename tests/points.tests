@@ -1,0 +1,93 @@
+import bend { Frame, Point, Warp }
+import math { pi }
+import random
+import ./plain { distance }
+import ./samples { any_point, any_stack, banner, between }
+
+fn lands_at(warp: Warp, from: Point, to: Point) -> Bool {
+  distance(bend.move_points([from], [warp])[0].point, to) < 1e-9
+}
+
+test "an arc keeps its middle in place, and bends its ends down" {
+  half_circle = Warp.arc(banner, degrees: 180.0)
+  radius = 400.0 / pi
+  expect lands_at(half_circle, Point(200.0, 0.0), Point(200.0, 0.0))
+  expect lands_at(half_circle, Point(400.0, 50.0), Point(200.0 + radius, 50.0 + radius))
+  expect lands_at(half_circle, Point(0.0, 0.0), Point(150.0 - radius, 50.0 + radius))
+}
+
+test "an arc of next to no angle moves nothing" {
+  degrees = each(0.0, 1e-13, -1e-200, 1e-305, 5e-324)
+  expect lands_at(:arc(banner, degrees), Point(10.0, 20.0), Point(10.0, 20.0))
+}
+
+test "a wave rises first, from its pole" {
+  wave = Warp.wave(pole_x: 10.0, wavelength: 100.0, amplitude: 8.0)
+  expect lands_at(wave, Point(10.0, 5.0), Point(10.0, 5.0))
+  expect lands_at(wave, Point(35.0, 5.0), Point(35.0, -3.0))
+  expect lands_at(wave, Point(85.0, 5.0), Point(85.0, 13.0))
+}
+
+test "points and their stretching match the plain version" (seed: u32, count: u8) {
+  var rng = random.new(seed)
+  warps = any_stack(edit rng)
+  strength = between(edit rng, 0.05, 1.2)
+  points = List.filled_by(count, _ => any_point(edit rng))
+  all_moved = bend.move_points(points, warps, strength)
+  expect all_moved.size == points.size
+
+  for i, moved in all_moved {
+    expect distance(moved.point, plain.move(points[i], warps, strength)) < 1e-6
+
+    stretch = plain.stretch(points[i], warps, strength)
+    slack = 1e-4 * (1.0 + distance(stretch.across, stretch.down))
+    expect distance(moved.stretch.across, stretch.across) < slack
+    expect distance(moved.stretch.down, stretch.down) < slack
+  }
+}
+
+test "a point gets exactly the same answer alone as anywhere in a list" (seed: u32) {
+  var rng = random.new(seed)
+  warps = any_stack(edit rng)
+  points = List.filled_by(each(79, 80, 81, 161), _ => any_point(edit rng))
+  all_moved = bend.move_points(points, warps)
+  for i in [0, rng.below(points.size), points.size - 1] {
+    expect bend.move_points([points[i]], warps) == [all_moved[i]]
+  }
+}
+
+test "strength 0 moves nothing at all" (seed: u32) {
+  var rng = random.new(seed)
+  point = any_point(edit rng)
+  moved = bend.move_points([point], any_stack(edit rng), 0.0)[0]
+  expect moved.point == point and moved.stretch.area() == 1.0
+}
+
+test "a bad point or strength is refused" {
+  good = Point(1.0, 2.0)
+  expect bend.move_points([good, Point(F64.nan(), 0.0)], []) fails :bad_point(1)
+  expect bend.move_points([good], [], each(-0.1, F64.nan(), F64.infinity())) fails :bad_strength
+}
+
+test "a warp with a bad number or no size is refused" {
+  bad = each(F64.nan(), F64.infinity())
+  bad_warps: List<Warp> = [
+    :arc(banner, degrees: bad),
+    :arc(Frame { ..banner, left: bad }, degrees: 10.0),
+    :arc(Frame { ..banner, right: 0.0 }, degrees: 10.0),
+    :arc(Frame { ..banner, bottom: -1.0 }, degrees: 10.0),
+    :wave(pole_x: bad, wavelength: 1.0, amplitude: 1.0),
+    :wave(pole_x: 0.0, wavelength: bad, amplitude: 1.0),
+    :wave(pole_x: 0.0, wavelength: 0.0, amplitude: 1.0),
+    :wave(pole_x: 0.0, wavelength: 1.0, amplitude: bad),
+  ]
+
+  for warp in bad_warps {
+    expect bend.move_points([], [:arc(banner, degrees: 10.0), warp]) fails :bad_warp(1)
+  }
+}
+
+test "a point that's sent out of range is a failure, and not an infinity" {
+  wave = Warp.wave(pole_x: 0.0, wavelength: 400.0, amplitude: 1e308)
+  expect bend.move_points([Point(100.0, 0.0)], [wave, wave]) fails :overflow
+}

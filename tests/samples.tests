@@ -1,0 +1,28 @@
+// Artwork and warps for the other tests.
+
+import bend { Frame, Point, Warp }
+import random { Rng }
+
+pub const banner = Frame { left: 0.0, top: 0.0, right: 400.0, bottom: 100.0 }
+
+pub fn between(edit rng: Rng, low: F64, high: F64) -> F64 { low + (high - low) * rng.float() }
+
+pub fn any_point(edit rng: Rng) -> Point {
+  Point(between(edit rng, 0.0, 400.0), between(edit rng, 0.0, 100.0))
+}
+
+// Up to four warps, some of them strong enough to fold the banner.
+pub fn any_stack(edit rng: Rng) -> List<Warp> {
+  List.filled_by(rng.below(5), _ => any_warp(edit rng))
+}
+
+fn any_warp(edit rng: Rng) -> Warp {
+  Point { x: left, y: top } = any_point(edit rng)
+  frame = Frame { left: left - 200.0, top: top - 50.0, right: left + 250.0, bottom: top + 60.0 }
+  amount = between(edit rng, -1.0, 1.0)
+  size = between(edit rng, 20.0, 300.0)
+  match rng.below(2) {
+    0 => :arc(frame, degrees: 400.0 * amount)
+    else => :wave(pole_x: left, wavelength: size, amplitude: 0.3 * size * amount)
+  }
+}
