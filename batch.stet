@@ -38,6 +38,10 @@ pub simd fn Batch.warp(edit self, stages: [Stage]) {
     match stage {
       :arc(formula) => @pass_through(formula)
       :wave(formula) => @pass_through(formula)
+      :bulge(formula) => @pass_through(formula)
+      :corners(formula) => @pass_through(formula)
+      :twist(formula) => @pass_through(formula)
+      :push(formula) => @pass_through(formula)
     }
   }
 }

@@ -2,7 +2,7 @@
 // choose between values, but mustn't skip work.
 
 import math { tau }
-import ./shapes { Point }
+import ./shapes { Frame, Point }
 import ./turns { Rotation }
 import ./warps { Warp }
 
@@ -28,7 +28,7 @@ inline fn moved(point: Point, across: Point, down: Point) -> Moved {
 pub trait Formula { move(self, point: Point) -> Moved }
 
 // A warp at one strength, with everything worked out that doesn't depend on the point.
-pub type Stage = arc(Arc) | wave(Wave)
+pub type Stage = arc(Arc) | wave(Wave) | bulge(Bulge) | corners(Corners) | twist(Twist) | push(Push)
 
 // At strength 0 there are no stages, so that not even rounding moves a point.
 pub fn stages(warps: [Warp], strength: F64) -> List<Stage> {
@@ -44,6 +44,22 @@ fn stage(warp: Warp, strength: F64) -> Stage? {
     }
     :wave(pole_x, wavelength, amplitude) => {
       :wave(Wave { pole_x, frequency: 1.0 / wavelength, amplitude: strength * amplitude })
+    }
+    :bulge(frame, amount) => {
+      :bulge(Bulge {
+        center: frame.center(),
+        scale: 2.0 / frame.width(),
+        amount: strength * amount,
+      })
+    }
+    :corners(frame, top_left, top_right, bottom_right, bottom_left) => {
+      :corners(Corners.new(frame, [top_left, top_right, bottom_right, bottom_left], strength))
+    }
+    :twist(center, radius, degrees) => {
+      :twist(Twist { brush: Brush.new(center, radius), turns: strength * degrees / 360.0 })
+    }
+    :push(center, radius, offset) => {
+      :push(Push { brush: Brush.new(center, radius), offset: offset.times(strength) })
     }
   }
 }
@@ -70,5 +86,106 @@ pub Wave is Formula {
     phase = Rotation.of_turns((point.x - @pole_x) * @frequency)
     slope = -@amplitude * @frequency * tau * phase.cosine()
     moved(Point(point.x, point.y - @amplitude * phase.sine), Point(1.0, slope), Point(0.0, 1.0))
+  }
+}
+
+// The scale turns a distance from the center into a number that's -1 and 1 at the frame's ends.
+pub type Bulge { center: Point, scale: F64, amount: F64 }
+
+pub Bulge is Formula {
+  inline fn move(self, point: Point) -> Moved {
+    along = (point.x - @center.x) * @scale
+    depth = point.y - @center.y
+    growth = @amount * (1.0 - along * along)
+    slope = -2.0 * @amount * @scale * along * depth
+    moved(Point(point.x, point.y + depth * growth), Point(1.0, slope), Point(0.0, 1.0 + growth))
+  }
+}
+
+// A point that's u of the way across the frame and v of the way down it moves by
+// shift + u across + v down + u v skew.
+pub type Corners {
+  origin: Point,
+  scale: Point,
+  shift: Point,
+  across: Point,
+  down: Point,
+  skew: Point,
+}
+
+// The targets go clockwise from the top left.
+fn Corners.new(frame: Frame, targets: [Point; 4], strength: F64) -> Corners {
+  top_left = targets[0].minus(Point(frame.left, frame.top)).times(strength)
+  top_right = targets[1].minus(Point(frame.right, frame.top)).times(strength)
+  bottom_right = targets[2].minus(Point(frame.right, frame.bottom)).times(strength)
+  bottom_left = targets[3].minus(Point(frame.left, frame.bottom)).times(strength)
+  Corners {
+    origin: Point(frame.left, frame.top),
+    scale: Point(1.0 / frame.width(), 1.0 / frame.height()),
+    shift: top_left,
+    across: top_right.minus(top_left),
+    down: bottom_left.minus(top_left),
+    skew: bottom_right.minus(bottom_left).minus(top_right.minus(top_left)),
+  }
+}
+
+pub Corners is Formula {
+  inline fn move(self, point: Point) -> Moved {
+    u = (point.x - @origin.x) * @scale.x
+    v = (point.y - @origin.y) * @scale.y
+    per_u = @across.plus(@skew.times(v))
+    per_v = @down.plus(@skew.times(u))
+    moved(
+      point.plus(@shift.plus(per_u.times(u)).plus(@down.times(v))),
+      Point(1.0, 0.0).plus(per_u.times(@scale.x)),
+      Point(0.0, 1.0).plus(per_v.times(@scale.y)),
+    )
+  }
+}
+
+// A round, soft brush. Its weight is (1 - d²)³ at d radii from its center, which meets 0 at the
+// rim with no jump in slope or curvature, so it leaves no crease.
+type Brush { center: Point, scale: F64 }
+
+fn Brush.new(center: Point, radius: F64) -> Brush { Brush { center, scale: 1.0 / radius } }
+
+// Returns the weight at a point, and the weight's gradient there.
+inline fn Brush.weigh(self, point: Point) -> (F64, Point) {
+  in_radii = point.minus(@center).times(@scale)
+  inside = 1.0 - in_radii.length_squared()
+  fade = if inside > 0.0 { inside } else { 0.0 }
+  (fade * fade * fade, in_radii.times(-6.0 * @scale * fade * fade))
+}
+
+pub type Twist { brush: Brush, turns: F64 }
+
+pub Twist is Formula {
+  inline fn move(self, point: Point) -> Moved {
+    (weight, gradient) = @brush.weigh(point)
+    rotation = Rotation.of_turns(@turns * weight)
+    (sine, versine, cosine) = (rotation.sine, rotation.versine, rotation.cosine())
+    arm = point.minus(@brush.center)
+    shift = Point(-versine * arm.x - sine * arm.y, sine * arm.x - versine * arm.y)
+
+    // How the moved point would go on moving, for each unit of extra weight.
+    swing = Point(-(arm.y + shift.y), arm.x + shift.x).times(@turns * tau)
+    moved(
+      point.plus(shift),
+      Point(cosine, sine).plus(swing.times(gradient.x)),
+      Point(-sine, cosine).plus(swing.times(gradient.y)),
+    )
+  }
+}
+
+pub type Push { brush: Brush, offset: Point }
+
+pub Push is Formula {
+  inline fn move(self, point: Point) -> Moved {
+    (weight, gradient) = @brush.weigh(point)
+    moved(
+      point.plus(@offset.times(weight)),
+      Point(1.0, 0.0).plus(@offset.times(gradient.x)),
+      Point(0.0, 1.0).plus(@offset.times(gradient.y)),
+    )
   }
 }

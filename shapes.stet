@@ -6,6 +6,14 @@ pub fn Point.new(x: F64, y: F64) -> Point { Point { x, y } }
 
 pub fn Point.is_finite(self) -> Bool { @x.is_finite() and @y.is_finite() }
 
+pub inline fn Point.plus(self, other: Point) -> Point { Point(@x + other.x, @y + other.y) }
+
+pub inline fn Point.minus(self, other: Point) -> Point { Point(@x - other.x, @y - other.y) }
+
+pub inline fn Point.times(self, factor: F64) -> Point { Point(@x * factor, @y * factor) }
+
+pub inline fn Point.length_squared(self) -> F64 { @x * @x + @y * @y }
+
 // Each segment starts where the one before it ended. Its control points come before its end.
 pub type Segment = line(Point) | quadratic(Point, Point) | cubic(Point, Point, Point)
 
@@ -44,9 +52,7 @@ pub fn Cubic.of(start: Point, segment: Segment) -> Cubic {
 }
 
 // The point that's a third of the way from one point to another.
-fn third(from: Point, to: Point) -> Point {
-  Point(from.x + (to.x - from.x) * (1.0 / 3.0), from.y + (to.y - from.y) * (1.0 / 3.0))
-}
+fn third(from: Point, to: Point) -> Point { from.plus(to.minus(from).times(1.0 / 3.0)) }
 
 // One coordinate of a cubic curve. It's exactly `a` where t is 0, and exactly `d` where t is 1.
 pub inline fn bezier(a: F64, b: F64, c: F64, d: F64, t: F64) -> F64 {

@@ -1,6 +1,6 @@
 // The warps, as a designer describes them. Their formulas are in formulas.stet.
 
-import ./shapes { Frame }
+import ./shapes { Frame, Point }
 
 // Each warp in a stack acts on what the ones before it made, so its frame or center is a place in
 // that picture. A warp with a frame carries on smoothly beyond it.
@@ -11,6 +11,22 @@ pub type Warp =
   // Moves points up and down like a flag. The first crest is a quarter of a wavelength to the right
   // of the pole, where nothing moves.
   | wave(pole_x: F64, wavelength: F64, amplitude: F64)
+  // Swells the frame about its middle line, along a parabola that leaves its two ends alone. At 0.5
+  // its center is half as tall again. A negative amount pinches it, and at -1 it's pinched shut.
+  | bulge(frame: Frame, amount: F64)
+  // Takes the frame's four corners to these places, and spaces everything else evenly between them.
+  | corners(
+    frame: Frame,
+    top_left: Point,
+    top_right: Point,
+    bottom_right: Point,
+    bottom_left: Point,
+  )
+  // Turns the center clockwise by this angle, fading to nothing at the radius.
+  | twist(center: Point, radius: F64, degrees: F64)
+  // Drags the center by the offset, fading to nothing at the radius. By itself, it folds once the
+  // offset is about 0.58 of the radius.
+  | push(center: Point, radius: F64, offset: Point)
 
 // Whether every number is finite, and every length that a formula divides by is positive.
 pub fn Warp.is_valid(self) -> Bool {
@@ -19,6 +35,12 @@ pub fn Warp.is_valid(self) -> Bool {
     :wave(pole_x, wavelength, amplitude) => {
       pole_x.is_finite() and is_length(wavelength) and amplitude.is_finite()
     }
+    :bulge(frame, amount) => has_area(frame) and amount.is_finite()
+    :corners(frame, a, b, c, d) =>
+      has_area(frame) and [a, b, c, d].all(corner => corner.is_finite())
+    :twist(center, radius, degrees) =>
+      center.is_finite() and is_length(radius) and degrees.is_finite()
+    :push(center, radius, offset) => center.is_finite() and is_length(radius) and offset.is_finite()
   }
 }
 

@@ -27,7 +27,33 @@ fn move_once(point: Point, warp: Warp, strength: F64) -> Point {
     :wave(pole_x, wavelength, amplitude) => {
       Point { x, y: y - strength * amplitude * (2.0 * pi * (x - pole_x) / wavelength).sin() }
     }
+    :bulge(frame, amount) => {
+      u = (x - frame.left) / (frame.right - frame.left)
+      middle = (frame.top + frame.bottom) / 2.0
+      Point { x, y: middle + (y - middle) * (1.0 + strength * amount * 4.0 * u * (1.0 - u)) }
+    }
+    :corners(frame, top_left, top_right, bottom_right, bottom_left) => {
+      u = (x - frame.left) / (frame.right - frame.left)
+      v = (y - frame.top) / (frame.bottom - frame.top)
+      mix(point, mix(mix(top_left, top_right, u), mix(bottom_left, bottom_right, u), v), strength)
+    }
+    :twist(center, radius, degrees) => {
+      rotate(point, center, strength * softness(point, center, radius) * degrees * pi / 180.0)
+    }
+    :push(center, radius, offset) => {
+      share = strength * softness(point, center, radius)
+      Point { x: x + share * offset.x, y: y + share * offset.y }
+    }
   }
+}
+
+fn softness(point: Point, center: Point, radius: F64) -> F64 {
+  d = distance(point, center) / radius
+  if d >= 1.0 { 0.0 } else { (1.0 - d * d).powi(3) }
+}
+
+pub fn mix(a: Point, b: Point, t: F64) -> Point {
+  Point { x: a.x + (b.x - a.x) * t, y: a.y + (b.y - a.y) * t }
 }
 
 // Turns clockwise, as it's seen with y growing downward.

@@ -28,6 +28,48 @@ test "a wave rises first, from its pole" {
   expect lands_at(wave, Point(85.0, 5.0), Point(85.0, 13.0))
 }
 
+test "a bulge swells the middle, and leaves the ends alone" {
+  bulge = Warp.bulge(banner, amount: 0.5)
+  expect lands_at(bulge, Point(200.0, 0.0), Point(200.0, -25.0))
+  expect lands_at(bulge, Point(200.0, 100.0), Point(200.0, 125.0))
+  expect lands_at(bulge, Point(400.0, 0.0), Point(400.0, 0.0))
+}
+
+test "each corner goes where it's told" {
+  (a, b, c, d) = (Point(1.0, 2.0), Point(300.0, -40.0), Point(350.0, 170.0), Point(-11.0, 68.0))
+  corners = Warp.corners(banner, top_left: a, top_right: b, bottom_right: c, bottom_left: d)
+  expect lands_at(corners, Point(0.0, 0.0), a) and lands_at(corners, Point(400.0, 0.0), b)
+  expect lands_at(corners, Point(400.0, 100.0), c) and lands_at(corners, Point(0.0, 100.0), d)
+  expect lands_at(corners, Point(200.0, 50.0), Point(160.0, 50.0))
+}
+
+test "a twist turns clockwise, and keeps areas as they were" {
+  twist = Warp.twist(center: Point(0.0, 0.0), radius: 10.0, degrees: 90.0)
+  all_moved = bend.move_points([Point(0.0, 0.0), Point(3.0, 4.0)], [twist])
+  expect distance(all_moved[0].stretch.across, Point(0.0, 1.0)) < 1e-12
+  expect all_moved.all(moved => moved.stretch.area().is_near(1.0, 1e-12))
+}
+
+test "a push drags its center the whole way" {
+  push = Warp.push(center: Point(5.0, 5.0), radius: 10.0, offset: Point(2.0, -1.0))
+  expect lands_at(push, Point(5.0, 5.0), Point(7.0, 4.0))
+}
+
+test "a twist or a push moves nothing at all outside its radius" {
+  center = Point(0.1, 0.2)
+  warps: List<Warp> = [:twist(center, 10.0, degrees: 77.0), :push(center, 10.0, Point(3.0, 3.0))]
+  point = each(Point(10.2, 0.3), Point(-7.1, 7.7), Point(1e200, 0.3))
+  expect bend.move_points([point], warps)[0].point == point
+}
+
+test "warps are applied first to last" {
+  push = Warp.push(center: Point(0.0, 0.0), radius: 100.0, offset: Point(25.0, 0.0))
+  wave = Warp.wave(pole_x: 0.0, wavelength: 100.0, amplitude: 8.0)
+  expect distance(bend.move_points([Point(0.0, 0.0)], [push, wave])[0].point, Point(25.0, -8.0))
+    < 1e-9
+  expect bend.move_points([Point(0.0, 0.0)], [wave, push])[0].point == Point(25.0, 0.0)
+}
+
 test "points and their stretching match the plain version" (seed: u32, count: u8) {
   var rng = random.new(seed)
   warps = any_stack(edit rng)
@@ -71,6 +113,7 @@ test "a bad point or strength is refused" {
 
 test "a warp with a bad number or no size is refused" {
   bad = each(F64.nan(), F64.infinity())
+  (good, lost) = (Point(1.0, 2.0), Point(1.0, bad))
   bad_warps: List<Warp> = [
     :arc(banner, degrees: bad),
     :arc(Frame { ..banner, left: bad }, degrees: 10.0),
@@ -80,6 +123,16 @@ test "a warp with a bad number or no size is refused" {
     :wave(pole_x: 0.0, wavelength: bad, amplitude: 1.0),
     :wave(pole_x: 0.0, wavelength: 0.0, amplitude: 1.0),
     :wave(pole_x: 0.0, wavelength: 1.0, amplitude: bad),
+    :bulge(banner, amount: bad),
+    :bulge(Frame { ..banner, top: bad }, amount: 1.0),
+    :corners(banner, good, good, good, lost),
+    :corners(Frame { ..banner, bottom: 0.0 }, good, good, good, good),
+    :twist(lost, radius: 1.0, degrees: 1.0),
+    :twist(good, radius: -1.0, degrees: 1.0),
+    :twist(good, radius: 1.0, degrees: bad),
+    :push(lost, radius: 1.0, offset: good),
+    :push(good, radius: 0.0, offset: good),
+    :push(good, radius: 1.0, offset: lost),
   ]
 
   for warp in bad_warps {

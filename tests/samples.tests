@@ -21,8 +21,23 @@ fn any_warp(edit rng: Rng) -> Warp {
   frame = Frame { left: left - 200.0, top: top - 50.0, right: left + 250.0, bottom: top + 60.0 }
   amount = between(edit rng, -1.0, 1.0)
   size = between(edit rng, 20.0, 300.0)
-  match rng.below(2) {
+  center = any_point(edit rng)
+  match rng.below(6) {
     0 => :arc(frame, degrees: 400.0 * amount)
-    else => :wave(pole_x: left, wavelength: size, amplitude: 0.3 * size * amount)
+    1 => :wave(pole_x: left, wavelength: size, amplitude: 0.3 * size * amount)
+    2 => :bulge(frame, 1.2 * amount)
+    3 => :corners(
+      frame,
+      near(edit rng, Point(frame.left, frame.top), 70.0),
+      near(edit rng, Point(frame.right, frame.top), 70.0),
+      near(edit rng, Point(frame.right, frame.bottom), 70.0),
+      near(edit rng, Point(frame.left, frame.bottom), 70.0),
+    )
+    4 => :twist(center, radius: size, degrees: 200.0 * amount)
+    else => :push(center, radius: size, offset: near(edit rng, Point(0.0, 0.0), size))
   }
+}
+
+pub fn near(edit rng: Rng, point: Point, reach: F64) -> Point {
+  point.plus(Point(between(edit rng, -reach, reach), between(edit rng, -reach, reach)))
 }
