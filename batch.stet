@@ -11,46 +11,90 @@ pub const batch_size = 80
 pub type Slot = Int where 0 <= it < batch_size
 
 // A point or a step for each slot, with the coordinates apart so that they load as vectors.
-pub type Column {
-  xs: [F64; batch_size] = [0.0; batch_size],
-  ys: [F64; batch_size] = [0.0; batch_size],
+pub type Column<n> { xs: [F64; n], ys: [F64; n] }
+
+pub fn Column.new() -> Column<n> { Column { xs: [0.0; n], ys: [0.0; n] } }
+
+pub inline fn Column.get(self, index: Int) -> Point {
+  require 0 <= index < n
+
+  Point(@xs[index], @ys[index])
 }
 
-pub inline fn Column.get(self, slot: Slot) -> Point { Point(@xs[slot], @ys[slot]) }
+pub inline fn Column.set(edit self, index: Int, point: Point) {
+  require 0 <= index < n
 
-pub inline fn Column.set(edit self, slot: Slot, point: Point) {
-  @xs[slot] = point.x
-  @ys[slot] = point.y
+  @xs[index] = point.x
+  @ys[index] = point.y
 }
 
-// Each point carries two tiny steps with it, which are stretched along the way.
-pub data Batch { points: Column = Column {}, across: Column = Column {}, down: Column = Column {} }
-
-pub inline fn Batch.load(edit self, slot: Slot, point: Point) {
-  @points.set(slot, point)
-  @across.set(slot, Point(1.0, 0.0))
-  @down.set(slot, Point(0.0, 1.0))
-}
+// The two kinds of batch differ in what each point carries with it.
+pub trait Batch { move_slot<F: Formula>(edit self, slot: Slot, formula: F) }
 
 // Moves every slot, including any that the caller didn't load.
 pub simd fn Batch.warp(edit self, stages: [Stage]) {
   for stage in stages {
     match stage {
-      :arc(formula) => @pass_through(formula)
-      :wave(formula) => @pass_through(formula)
-      :bulge(formula) => @pass_through(formula)
-      :corners(formula) => @pass_through(formula)
-      :twist(formula) => @pass_through(formula)
-      :push(formula) => @pass_through(formula)
+      :arc(formula) => for slot in 0..batch_size { @move_slot(slot, formula) }
+      :wave(formula) => for slot in 0..batch_size { @move_slot(slot, formula) }
+      :bulge(formula) => for slot in 0..batch_size { @move_slot(slot, formula) }
+      :corners(formula) => for slot in 0..batch_size { @move_slot(slot, formula) }
+      :twist(formula) => for slot in 0..batch_size { @move_slot(slot, formula) }
+      :push(formula) => for slot in 0..batch_size { @move_slot(slot, formula) }
     }
   }
 }
 
-inline fn Batch.pass_through<F: Formula>(edit self, formula: F) {
-  for slot in 0..batch_size {
+// Loose points. Each carries two tiny steps, which are stretched along the way.
+pub data PointBatch {
+  points: Column<batch_size> = Column(),
+  across: Column<batch_size> = Column(),
+  down: Column<batch_size> = Column(),
+}
+
+pub inline fn PointBatch.load(edit self, slot: Slot, point: Point) {
+  @points.set(slot, point)
+  @across.set(slot, Point(1.0, 0.0))
+  @down.set(slot, Point(0.0, 1.0))
+}
+
+pub PointBatch is Batch {
+  inline fn move_slot<F: Formula>(edit self, slot: Slot, formula: F) {
     moved = formula.move(@points.get(slot))
     @points.set(slot, moved.point)
     @across.set(slot, moved.stretch.apply(@across.get(slot)))
     @down.set(slot, moved.stretch.apply(@down.get(slot)))
   }
+}
+
+// Samples of curves. Each carries its curve's tangent, as long as the step to the next sample.
+pub data SampleBatch {
+  points: Column<batch_size> = Column(),
+  steps: Column<batch_size> = Column(),
+  areas: [F64; batch_size] = [1.0; batch_size],
+  // The greatest that any warp has found.
+  coarseness: [F64; batch_size] = [0.0; batch_size],
+}
+
+pub inline fn SampleBatch.load(edit self, slot: Slot, point: Point, step: Point) {
+  @points.set(slot, point)
+  @steps.set(slot, step)
+  @areas[slot] = 1.0
+  @coarseness[slot] = 0.0
+}
+
+pub SampleBatch is Batch {
+  inline fn move_slot<F: Formula>(edit self, slot: Slot, formula: F) {
+    (point, step) = (@points.get(slot), @steps.get(slot))
+    moved = formula.move(point)
+    @points.set(slot, moved.point)
+    @steps.set(slot, moved.stretch.apply(step))
+    @areas[slot] *= moved.stretch.area()
+    @coarseness[slot] = greater(formula.coarseness(point, step), @coarseness[slot])
+  }
+}
+
+// This is one instruction, where `max` needs several to pass on a NaN.
+pub inline fn greater(a: F64, b: F64) -> F64 {
+  if a > b { a } else { b }
 }

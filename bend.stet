@@ -3,7 +3,7 @@
 
 pub module
 
-import ./batch { Batch, batch_size }
+import ./batch { Batch, PointBatch, batch_size }
 import ./formulas
 import ./shapes
 import ./warps as warp_kinds
@@ -38,7 +38,7 @@ pub fn move_points(points: [Point], warps: [Warp], strength: F64 = 1.0) -> List<
   if points.find_where(point => not point.is_finite()) is some(index) { fail :bad_point(index) }
 
   stages = formulas.stages(warps, strength)
-  var batch = Batch {}, all_moved = List<Moved>()
+  var batch = PointBatch {}, all_moved = List<Moved>()
   all_moved.reserve(points.size)
   for start in 0..points.size by batch_size {
     count = min(batch_size, points.size - start)

@@ -25,7 +25,13 @@ inline fn moved(point: Point, across: Point, down: Point) -> Moved {
   Moved { point, stretch: Stretch { across, down } }
 }
 
-pub trait Formula { move(self, point: Point) -> Moved }
+pub trait Formula {
+  move(self, point: Point) -> Moved
+
+  // Is more than 1 if samples that are a step apart, near this point, could pass over a detail of
+  // the warp without noticing it.
+  coarseness(self, point: Point, step: Point) -> F64
+}
 
 // A warp at one strength, with everything worked out that doesn't depend on the point.
 pub type Stage = arc(Arc) | wave(Wave) | bulge(Bulge) | corners(Corners) | twist(Twist) | push(Push)
@@ -77,6 +83,11 @@ pub Arc is Formula {
     y = point.y + (@radius - depth) * rotation.versine
     moved(Point(x, y), Point(spread * cosine, spread * sine), Point(-sine, cosine))
   }
+
+  // Allows half a radian between samples.
+  inline fn coarseness(self, _point: Point, step: Point) -> F64 {
+    (2.0 * @curvature * step.x).abs()
+  }
 }
 
 pub type Wave { pole_x: F64, frequency: F64, amplitude: F64 }
@@ -86,6 +97,11 @@ pub Wave is Formula {
     phase = Rotation.of_turns((point.x - @pole_x) * @frequency)
     slope = -@amplitude * @frequency * tau * phase.cosine()
     moved(Point(point.x, point.y - @amplitude * phase.sine), Point(1.0, slope), Point(0.0, 1.0))
+  }
+
+  // Asks for six samples in each wavelength.
+  inline fn coarseness(self, _point: Point, step: Point) -> F64 {
+    (6.0 * @frequency * step.x).abs()
   }
 }
 
@@ -100,6 +116,9 @@ pub Bulge is Formula {
     slope = -2.0 * @amount * @scale * along * depth
     moved(Point(point.x, point.y + depth * growth), Point(1.0, slope), Point(0.0, 1.0 + growth))
   }
+
+  // A parabola has no small details.
+  inline fn coarseness(self, _point: Point, _step: Point) -> F64 { 0.0 }
 }
 
 // A point that's u of the way across the frame and v of the way down it moves by
@@ -141,6 +160,9 @@ pub Corners is Formula {
       Point(0.0, 1.0).plus(per_v.times(@scale.y)),
     )
   }
+
+  // At most it turns a line into a parabola.
+  inline fn coarseness(self, _point: Point, _step: Point) -> F64 { 0.0 }
 }
 
 // A round, soft brush. Its weight is (1 - d²)³ at d radii from its center, which meets 0 at the
@@ -155,6 +177,13 @@ inline fn Brush.weigh(self, point: Point) -> (F64, Point) {
   inside = 1.0 - in_radii.length_squared()
   fade = if inside > 0.0 { inside } else { 0.0 }
   (fade * fade * fade, in_radii.times(-6.0 * @scale * fade * fade))
+}
+
+// Returns the length of the step in radii, or 0 if the brush is more than a step away.
+inline fn Brush.stride(self, point: Point, step: Point) -> F64 {
+  length = step.times(@scale).length_squared().sqrt()
+  is_near = point.minus(@center).times(@scale).length_squared() <= (1.0 + length) * (1.0 + length)
+  if is_near { length } else { 0.0 }
 }
 
 pub type Twist { brush: Brush, turns: F64 }
@@ -175,6 +204,12 @@ pub Twist is Formula {
       Point(-sine, cosine).plus(swing.times(gradient.y)),
     )
   }
+
+  // Asks for four samples in each radius, and one more for each radian that the angle can change
+  // by. The weight falls by at most 1.72 in a radius.
+  inline fn coarseness(self, point: Point, step: Point) -> F64 {
+    @brush.stride(point, step) * (4.0 + 1.72 * tau * @turns.abs())
+  }
 }
 
 pub type Push { brush: Brush, offset: Point }
@@ -188,4 +223,7 @@ pub Push is Formula {
       Point(0.0, 1.0).plus(@offset.times(gradient.y)),
     )
   }
+
+  // Asks for four samples in each radius.
+  inline fn coarseness(self, point: Point, step: Point) -> F64 { 4.0 * @brush.stride(point, step) }
 }

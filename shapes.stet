@@ -55,9 +55,24 @@ pub fn Cubic.of(start: Point, segment: Segment) -> Cubic {
 fn third(from: Point, to: Point) -> Point { from.plus(to.minus(from).times(1.0 / 3.0)) }
 
 // One coordinate of a cubic curve. It's exactly `a` where t is 0, and exactly `d` where t is 1.
-pub inline fn bezier(a: F64, b: F64, c: F64, d: F64, t: F64) -> F64 {
+inline fn bezier(a: F64, b: F64, c: F64, d: F64, t: F64) -> F64 {
   s = 1.0 - t
   s * s * (s * a + 3.0 * t * b) + t * t * (3.0 * s * c + t * d)
+}
+
+pub inline fn Cubic.at(self, t: F64) -> Point {
+  Point(
+    bezier(@start.x, @first.x, @second.x, @end.x, t),
+    bezier(@start.y, @first.y, @second.y, @end.y, t),
+  )
+}
+
+pub inline fn Cubic.velocity(self, t: F64) -> Point {
+  s = 1.0 - t
+  early = @first.minus(@start).times(3.0 * s * s)
+  middle = @second.minus(@first).times(6.0 * s * t)
+  late = @end.minus(@second).times(3.0 * t * t)
+  early.plus(middle).plus(late)
 }
 
 // An upright rectangle.

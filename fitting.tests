@@ -1,0 +1,53 @@
+import ./formulas
+import ./shapes { Frame }
+import ./warps { Warp }
+
+const rule = Cubic.of(Point(0.0, 0.0), :line(Point(400.0, 0.0)))
+const whole = Interval { start: 0.0, length: 1.0 }
+
+// Fits a part of the rule in the last lane.
+fn fit_rule(warps: [Warp], interval: Interval, tolerance: F64) -> Fits {
+  var fits = Fits.new()
+  fits.load(lanes - 1, rule, interval)
+  fits.fit(formulas.stages(warps, 1.0), tolerance)
+  fits
+}
+
+test "with no warps, a piece is fitted by itself" {
+  fits = fit_rule([], Interval { start: 0.25, length: 0.75 }, 1e-9)
+  expect fits.is_close(lanes - 1) and fits.is_finite(lanes - 1)
+
+  Cubic { start, first, second, end } = fits.curve(lanes - 1)
+  for i, point in [start, first, second, end] {
+    expect point.x.is_near(100.0 * F64(i + 1), 1e-9) and point.y == 0.0
+  }
+}
+
+test "a fit is only close if its error is within the tolerance" {
+  // The rule becomes one radian of a circle of radius 400, which the fit misses by about 1.03.
+  frame = Frame { left: 0.0, top: -1.0, right: 400.0, bottom: 1.0 }
+  arc = Warp.arc(frame, degrees: (1.0).to_degrees())
+  expect not fit_rule([arc], whole, 1.0).is_close(lanes - 1)
+  expect fit_rule([arc], whole, 1.3).is_close(lanes - 1)
+}
+
+test "a fit isn't close if a warp's detail falls between its samples" {
+  // Every sample is on a crest, or out of the brush's reach, so they're all in a straight line.
+  warps: List<Warp> = [
+    :wave(pole_x: -25.0, wavelength: 100.0, amplitude: 5.0),
+    :push(center: Point(50.0, 0.0), radius: 10.0, offset: Point(0.0, 5.0)),
+    :twist(center: Point(350.0, 2.0), radius: 10.0, degrees: 90.0),
+  ]
+
+  expect warps.all(warp => not fit_rule([warp], whole, 0.01).is_close(lanes - 1))
+}
+
+test "a small brush that's far from a piece doesn't count against it" {
+  push = Warp.push(center: Point(50.0, 200.0), radius: 10.0, offset: Point(0.0, 5.0))
+  expect fit_rule([push], whole, 0.01).is_close(lanes - 1)
+}
+
+test "an overflow is noticed" {
+  wave = Warp.wave(pole_x: 0.0, wavelength: 400.0, amplitude: 1e308)
+  expect not fit_rule([wave, wave], whole, 0.01).is_finite(lanes - 1)
+}
