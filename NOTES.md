@@ -20,3 +20,8 @@
 7. A join that was smooth stays smooth.
 
 ## Other rules
+- A closed outline that doesn't end at its start gets a straight line there, which is bent too.
+- An outline with no segments is moved as a point, and still has no segments.
+- A join is kept smooth through its control points. One that lies on its own end point stays there,
+  and then the curve's direction at that end is only as good as the tolerance makes it.
+- A warp with small details adds points near them, however little it moves the artwork.

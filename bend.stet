@@ -5,8 +5,11 @@ pub module
 
 import ./batch { Batch, PointBatch, batch_size }
 import ./formulas
+import ./refining { Precision, keeps_closure }
 import ./shapes
 import ./warps as warp_kinds
+
+pub type Halvings = refining.Halvings
 
 pub type Point = shapes.Point
 pub type Segment = shapes.Segment
@@ -16,19 +19,86 @@ pub type Warp = warp_kinds.Warp
 pub type Moved = formulas.Moved
 pub type Stretch = formulas.Stretch
 
+pub data Options {
+  // Scales every warp. 0 changes nothing, 1 is the stack as it's written, and more exaggerates it.
+  strength: F64 = 1.0,
+  // How far the new curves may stray from the exact warp, in the artwork's own units.
+  tolerance: F64 = 0.01,
+  // The subdivision limit. Each halving can double the number of curves that a segment becomes.
+  max_halvings: Halvings = 12,
+}
+
+pub data Bent {
+  // One for each of the original outlines, in the same order. Every segment is a cubic curve.
+  outlines: List<Outline>,
+  // Where the subdivision limit was reached. Only `apply_lossy` ever returns any.
+  rough: List<Rough>,
+}
+
+// A segment of the original artwork whose curves may stray further than the tolerance. The line
+// that completes a closed outline counts as one more segment, after its last.
+pub data Rough { outline: Int, segment: Int }
+
 // An index is a position in the list that the caller passed.
-pub type Problem = bad_point(index: Int) | bad_warp(index: Int) | bad_strength | overflow
+pub type Problem =
+  | bad_point(index: Int)
+  | bad_outline(index: Int)
+  | bad_warp(index: Int)
+  | bad_strength
+  | bad_tolerance
+  | overflow
+  | subdivision_limit(Rough)
 
 Problem is Shown {
   fn text(self) -> Text {
     match self {
       :bad_point(index) => "point {index} isn't finite"
+      :bad_outline(index) => "outline {index} has a point that isn't finite"
       :bad_warp(index) =>
         "warp {index} has a number that isn't finite, or a size that isn't positive"
       :bad_strength => "the strength has to be finite, and 0 or more"
+      :bad_tolerance => "the tolerance has to be finite, and more than 0"
       :overflow => "the warps produce a number that's too large to hold"
+      :subdivision_limit(rough) => {
+        "segment {rough.segment} of outline {rough.outline} needs more halvings than max_halvings allows"
+      }
     }
   }
+}
+
+// Bends the outlines by the warps, first to last. It fails if the subdivision limit is reached.
+pub fn apply(outlines: [Outline], warps: [Warp], options: Options = Options {}) -> Bent
+    fails Problem {
+  claim if succeeds {
+    keeps_outlines(outlines, result.outlines) and result.rough.is_empty()
+  }
+
+  bent = apply_lossy(outlines, warps, options)
+  if bent.rough.first() is some(rough) { fail :subdivision_limit(rough) }
+  bent
+}
+
+// Like `apply`, but where the subdivision limit is reached it keeps the best curves that it has,
+// and lists those places in `rough`. It suits a quick preview.
+pub fn apply_lossy(outlines: [Outline], warps: [Warp], options: Options = Options {}) -> Bent
+    fails Problem {
+  claim if succeeds { keeps_outlines(outlines, result.outlines) }
+
+  check_stack(warps, options.strength)
+  if not warp_kinds.is_length(options.tolerance) { fail :bad_tolerance }
+  if outlines.find_where(outline => not outline.is_finite()) is some(index) {
+    fail :bad_outline(index)
+  }
+
+  precision = Precision { tolerance: options.tolerance, max_halvings: options.max_halvings }
+  stages = formulas.stages(warps, options.strength)
+  refined = refining.refine(outlines, stages, precision) catch _ { fail :overflow }
+  rough = refined.rough.map(place => Rough { outline: place.outline, segment: place.segment })
+  Bent { outlines: refined.outlines, rough }
+}
+
+spec fn keeps_outlines(before: [Outline], after: [Outline]) -> Bool {
+  after.size == before.size and every i, outline in before { keeps_closure(outline, after[i]) }
 }
 
 // Moves each point through the warps, first to last, and works out the stretching there.

@@ -1,7 +1,7 @@
 // The plain version: one point at a time, with the standard sine and cosine. It shares no code with
 // the package, and finds the stretching by measuring, so it has no derivatives to get wrong.
 
-import bend { Point, Stretch, Warp }
+import bend { Outline, Point, Stretch, Warp }
 import math { pi }
 
 pub fn move(point: Point, warps: [Warp], strength: F64 = 1.0) -> Point {
@@ -79,3 +79,62 @@ fn slope(path: fn(F64) -> Point) -> Point {
 }
 
 pub fn distance(a: Point, b: Point) -> F64 { (a.x - b.x).hypot(a.y - b.y) }
+
+// The control points of each of an outline's curves, including the line that completes it.
+pub fn curves(outline: Outline) -> List<List<Point>> {
+  var found = List<List<Point>>(), from = outline.start
+  for segment in outline.segments {
+    controls: List<Point> = match segment {
+      :line(a) => [from, a]
+      :quadratic(a, b) => [from, a, b]
+      :cubic(a, b, c) => [from, a, b, c]
+    }
+
+    from = controls[controls.size - 1]
+    found.push(controls)
+  }
+
+  if outline.is_closed and from != outline.start { found.push([from, outline.start]) }
+  found
+}
+
+// De Casteljau's construction, for a curve of any degree.
+pub fn point_on(controls: [Point], t: F64) -> Point {
+  var points = copy controls
+  for count in reverse 1..points.size {
+    for i in 0..count { points[i] = mix(points[i], points[i + 1], t) }
+  }
+
+  points[0]
+}
+
+// Returns the furthest that a bent outline strays from the exact warp of the original, point for
+// point. Each bent curve stands for a half of a segment, or a quarter and so on, which is found by
+// where it ends. Returns none if the curves don't cover the original from one end to the other.
+pub fn worst_error(original: Outline, bent: Outline, warps: [Warp], strength: F64 = 1.0) -> F64? {
+  pieces = curves(bent)
+  var worst = distance(bent.start, move(original.start, warps, strength)), next = 0
+  for source in curves(original) {
+    var start = 0.0
+    while start < 1.0 {
+      piece = try pieces.get(next)
+      var length = 1.0
+      while start.floor_mod(length) != 0.0
+          or distance(piece[3], move(point_on(source, start + length), warps, strength)) > 1e-6 {
+        length /= 2.0
+        if length < 1e-9 { return none }
+      }
+
+      for step in 1..13 {
+        t = F64(step) / 13.0
+        exact = move(point_on(source, start + t * length), warps, strength)
+        worst = max(worst, distance(point_on(piece, t), exact))
+      }
+
+      start += length
+      next += 1
+    }
+  }
+
+  if next == pieces.size { worst } else { none }
+}

@@ -1,6 +1,6 @@
 // Artwork and warps for the other tests.
 
-import bend { Frame, Point, Warp }
+import bend { Frame, Outline, Point, Segment, Warp }
 import random { Rng }
 
 pub const banner = Frame { left: 0.0, top: 0.0, right: 400.0, bottom: 100.0 }
@@ -9,6 +9,42 @@ pub fn between(edit rng: Rng, low: F64, high: F64) -> F64 { low + (high - low) *
 
 pub fn any_point(edit rng: Rng) -> Point {
   Point(between(edit rng, 0.0, 400.0), between(edit rng, 0.0, 100.0))
+}
+
+pub fn line(from: Point, to: Point) -> Outline {
+  Outline { start: from, segments: [:line(to)], is_closed: false }
+}
+
+// Its last side is left for the package to complete.
+pub fn rectangle(frame: Frame) -> Outline {
+  Frame { left, top, right, bottom } = frame
+  segments: List<Segment> = [
+    :line(Point(right, top)),
+    :line(Point(right, bottom)),
+    :line(Point(left, bottom)),
+  ]
+  Outline { start: Point(left, top), segments, is_closed: true }
+}
+
+// Up to three outlines, each of up to four segments, inside the banner.
+pub fn any_artwork(edit rng: Rng) -> List<Outline> {
+  List.filled_by(rng.below(4), _ => any_outline(edit rng))
+}
+
+fn any_outline(edit rng: Rng) -> Outline {
+  start = any_point(edit rng)
+  count = rng.below(5)
+  var segments = List<Segment>()
+  for i in 0..count {
+    end = if i > 0 and i == count - 1 and rng.chance(0.5) { start } else { any_point(edit rng) }
+    segments.push(match rng.below(3) {
+      0 => :line(end)
+      1 => :quadratic(any_point(edit rng), end)
+      else => :cubic(any_point(edit rng), any_point(edit rng), end)
+    })
+  }
+
+  Outline { start, segments, is_closed: rng.chance(0.6) }
 }
 
 // Up to four warps, some of them strong enough to fold the banner.

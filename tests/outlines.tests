@@ -1,0 +1,146 @@
+import bend { Frame, Options, Outline, Point, Rough, Segment, Warp }
+import random
+import ./plain { distance }
+import ./samples { any_artwork, any_stack, banner, between, line, near, rectangle }
+
+const arch: List<Warp> = [:arc(banner, degrees: 120.0)]
+const ripples: List<Warp> = [:wave(pole_x: 0.0, wavelength: 10.0, amplitude: 3.0)]
+
+test "bent outlines stay in order, closed, and within tolerance of the plain version" (seed: u32) {
+  var rng = random.new(seed)
+  (artwork, warps) = (any_artwork(edit rng), any_stack(edit rng))
+  (strength, tolerance) = (between(edit rng, 0.05, 1.2), 10.0.pow(between(edit rng, -3.0, 1.0)))
+  bent = bend.apply(artwork, warps, Options { strength, tolerance, max_halvings: 20 }).outlines
+  expect bent.size == artwork.size
+
+  for i, outline in artwork {
+    expect bent[i].is_closed == outline.is_closed
+    expect not outline.is_closed or bent[i].end() == bent[i].start
+    expect plain.worst_error(outline, bent[i], warps, strength) is some(error)
+      and error <= tolerance
+  }
+}
+
+test "each of many outlines is bent exactly as it would be alone" {
+  // These fill several groups, and one of them is larger than a group by itself.
+  var artwork =
+    List.filled_by(150, i => rectangle(Frame { ..banner, left: F64(i), right: F64(2 * i + 5) }))
+  zigzag = List.filled_by(300, i => Segment.line(Point(F64(i), F64(i % 2))))
+  artwork.insert(70, Outline { start: Point(0.0, 9.0), segments: zigzag, is_closed: true })
+
+  bent = bend.apply(artwork, arch).outlines
+  expect bent == artwork.map(outline => bend.apply([outline], arch).outlines[0])
+}
+
+test "the line that completes a closed outline is bent too" {
+  square = rectangle(banner)
+  twist: List<Warp> = [:twist(center: Point(0.0, 50.0), radius: 40.0, degrees: 90.0)]
+  bent = bend.apply([square], twist).outlines[0]
+  expect bent.segments.size > 10 and bent.end() == bent.start
+  expect plain.worst_error(square, bent, twist) is some(error) and error <= 0.01
+}
+
+test "no outlines, and an outline that's only a point" {
+  expect bend.apply([], arch).outlines == []
+
+  dot = Outline { start: Point(30.0, 40.0), segments: [], is_closed: each(true, false) }
+  moved = bend.move_points([dot.start], arch)[0].point
+  expect bend.apply([dot], arch).outlines == [Outline { ..dot, start: moved }]
+}
+
+test "smooth joins stay smooth, and so are the new ones" (seed: u32) {
+  var rng = random.new(seed)
+  (joint, handle) = (samples.any_point(edit rng), near(edit rng, Point(0.0, 0.0), 40.0))
+  segments: List<Segment> = [
+    :quadratic(joint.minus(handle), joint),
+    :line(joint.plus(handle)),
+    :cubic(joint.plus(handle.times(3.0)), samples.any_point(edit rng), samples.any_point(edit rng)),
+  ]
+
+  stroke = Outline { start: samples.any_point(edit rng), segments, is_closed: false }
+  curves = plain.curves(
+    bend.apply([stroke], any_stack(edit rng), Options { max_halvings: 20 }).outlines[0]
+  )
+  for i in 1..curves.size {
+    arriving = direction(curves[i - 1][2], curves[i - 1][3])
+    expect distance(arriving, direction(curves[i][0], curves[i][1])) < 1e-7
+  }
+}
+
+fn direction(from: Point, to: Point) -> Point { to.minus(from).times(1.0 / distance(from, to)) }
+
+test "points are only added where they're needed" {
+  expect bend.apply([rectangle(banner)], []).outlines[0].segments.size == 4
+
+  // An arc leaves upright lines straight, and a bulge makes a parabola, which one cubic can draw.
+  expect bend.apply([line(Point(9.0, 0.0), Point(9.0, 100.0))], arch).outlines[0].segments.size == 1
+  expect bend.apply([rectangle(banner)], [:bulge(banner, 0.8)]).outlines[0].segments.size == 4
+
+  push = Warp.push(center: Point(50.0, 0.0), radius: 2.0, offset: Point(0.0, 1.0))
+  segments = bend.apply([line(Point(0.0, 0.0), Point(400.0, 0.0))], [push]).outlines[0].segments
+  expect segments.any(segment => segment.end().y > 0.9)
+  expect segments.count(segment => segment.end().x > 110.0) <= 3
+}
+
+test "a small push is noticed where an earlier warp has stretched the artwork onto it" {
+  stretch =
+    Warp.corners(banner, Point(0.0, 0.0), Point(4e4, 0.0), Point(4e4, 100.0), Point(0.0, 100.0))
+  warps: List<Warp> = [stretch, :push(Point(137.0, 0.0), radius: 3.0, offset: Point(0.0, 1.0))]
+  segments = bend.apply([line(Point(0.0, 0.0), Point(4.0, 0.0))], warps).outlines[0].segments
+  expect segments.any(segment => segment.end().y > 0.9)
+}
+
+test "reaching the subdivision limit is a failure, or else is listed once for each segment" {
+  // Upright lines stay straight, so only the rectangle's top and bottom need halving.
+  artwork = [line(Point(5.0, 0.0), Point(5.0, 90.0)), rectangle(banner)]
+  options = Options { max_halvings: 3 }
+  expect bend.apply(artwork, ripples, options) fails :subdivision_limit(Rough {
+    outline: 1,
+    segment: 0,
+    ..,
+  })
+
+  bent = bend.apply_lossy(artwork, ripples, options)
+  expect bent.rough.map(rough => (rough.outline, rough.segment)) == [(1, 0), (1, 2)]
+  expect bent.outlines[1].segments.size == 8 + 1 + 8 + 1
+  expect bent.outlines[1].end() == bent.outlines[1].start
+}
+
+test "the limit isn't reported if the last halving that's allowed is enough" {
+  rule = line(Point(0.0, 0.0), Point(400.0, 0.0))
+  expect bend.apply([rule], arch, Options { max_halvings: 3 }).outlines[0].segments.size == 8
+  expect bend.apply([rule], arch, Options { max_halvings: 2 }) fails :subdivision_limit(_)
+}
+
+test "an outline is within tolerance unless it's listed as rough" (seed: u32) {
+  var rng = random.new(seed)
+  (artwork, warps) = (any_artwork(edit rng), any_stack(edit rng))
+  bent = bend.apply_lossy(artwork, warps, Options { max_halvings: rng.below(6) })
+  for i, outline in artwork {
+    if bent.rough.any(rough => rough.outline == i) { continue }
+    expect plain.worst_error(outline, bent.outlines[i], warps) is some(error) and error <= 0.01
+  }
+}
+
+test "a tolerance that's finer than rounding reaches the limit" {
+  options = Options { tolerance: 1e-300, max_halvings: 4 }
+  expect bend.apply([rectangle(banner)], arch, options) fails :subdivision_limit(_)
+}
+
+test "bad outlines, warps and options are refused" {
+  square = rectangle(banner)
+  expect bend.apply(
+    [square, line(Point(0.0, 0.0), Point(F64.nan(), 0.0))],
+    arch,
+  ) fails :bad_outline(1)
+  expect bend.apply([square], [:bulge(banner, F64.nan())]) fails :bad_warp(0)
+  expect bend.apply([square], arch, Options { strength: -1.0 }) fails :bad_strength
+
+  tolerance = each(0.0, -1.0, F64.nan(), F64.infinity())
+  expect bend.apply([square], arch, Options { tolerance }) fails :bad_tolerance
+}
+
+test "an overflow is a failure, even for the lossy call" {
+  expect bend.apply_lossy([rectangle(banner)], [:bulge(banner, 1e308)]) fails :overflow
+  expect bend.apply_lossy([line(Point(-1e308, 0.0), Point(1e308, 0.0))], []) fails :overflow
+}
