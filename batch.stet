@@ -94,7 +94,11 @@ pub SampleBatch is Batch {
   }
 }
 
-// This is one instruction, where `max` needs several to pass on a NaN.
+// These are one instruction each, where `max` and `min` need several to pass on a NaN.
 pub inline fn greater(a: F64, b: F64) -> F64 {
   if a > b { a } else { b }
+}
+
+pub inline fn lesser(a: F64, b: F64) -> F64 {
+  if a < b { a } else { b }
 }

@@ -4,6 +4,7 @@
 pub module
 
 import ./batch { Batch, PointBatch, batch_size }
+import ./folds { Grid }
 import ./formulas
 import ./refining { Precision, keeps_closure }
 import ./shapes
@@ -16,6 +17,7 @@ pub type Segment = shapes.Segment
 pub type Outline = shapes.Outline
 pub type Frame = shapes.Frame
 pub type Warp = warp_kinds.Warp
+pub type Fold = folds.Fold
 pub type Moved = formulas.Moved
 pub type Stretch = formulas.Stretch
 
@@ -26,11 +28,16 @@ pub data Options {
   tolerance: F64 = 0.01,
   // The subdivision limit. Each halving can double the number of curves that a segment becomes.
   max_halvings: Halvings = 12,
+  // Folds are also looked for on a grid over the artwork's frame, with this many cells across and
+  // down, since a fold in a gap can slide one letter over another. With 0 there's no grid.
+  grid_cells: Size = 32,
 }
 
 pub data Bent {
   // One for each of the original outlines, in the same order. Every segment is a cubic curve.
   outlines: List<Outline>,
+  // Every sampled point that's flipped over: those on the outlines in order, and then the grid's.
+  folds: List<Fold>,
   // Where the subdivision limit was reached. Only `apply_lossy` ever returns any.
   rough: List<Rough>,
 }
@@ -94,7 +101,14 @@ pub fn apply_lossy(outlines: [Outline], warps: [Warp], options: Options = Option
   stages = formulas.stages(warps, options.strength)
   refined = refining.refine(outlines, stages, precision) catch _ { fail :overflow }
   rough = refined.rough.map(place => Rough { outline: place.outline, segment: place.segment })
-  Bent { outlines: refined.outlines, rough }
+  var all_folds = refined.folds
+  if options.grid_cells > 0 and Frame.around(outlines) is some(frame) {
+    all_folds.append(Grid { frame, cells: options.grid_cells }.folds(stages) catch _ {
+      fail :overflow
+    })
+  }
+
+  Bent { outlines: refined.outlines, folds: all_folds, rough }
 }
 
 spec fn keeps_outlines(before: [Outline], after: [Outline]) -> Bool {

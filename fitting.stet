@@ -4,7 +4,7 @@
 // A fitted curve has the warped piece's own ends, and its own tangents there. So two curves whose
 // pieces met smoothly also meet smoothly.
 
-import ./batch { Batch, Column, SampleBatch, Slot, batch_size, greater }
+import ./batch { Batch, Column, SampleBatch, Slot, batch_size, greater, lesser }
 import ./formulas { Stage }
 import ./shapes { Cubic, Point }
 
@@ -21,7 +21,7 @@ const margin = 0.9
 // A part of a curve's parameter, which runs from 0 to 1.
 pub data Interval { start: F64, length: F64 }
 
-inline fn Interval.at(self, sample: Sample) -> F64 { @start + @length * (F64(sample) / 4.0) }
+pub inline fn Interval.at(self, sample: Sample) -> F64 { @start + @length * (F64(sample) / 4.0) }
 
 pub type Fits {
   sources: Cubics = Cubics {},
@@ -31,6 +31,7 @@ pub type Fits {
   fitted: Cubics = Cubics {},
   // More than 1 if the curve strays too far, or if the samples are too far apart to tell.
   misfits: [F64; lanes] = [0.0; lanes],
+  least_areas: [F64; lanes] = [0.0; lanes],
   // 0 if every number in the lane is finite, and otherwise NaN.
   poison: [F64; lanes] = [0.0; lanes],
 }
@@ -56,6 +57,16 @@ pub inline fn Fits.is_close(self, lane: Lane) -> Bool { @misfits[lane] <= 1.0 }
 
 pub inline fn Fits.is_finite(self, lane: Lane) -> Bool { @poison[lane] == 0.0 }
 
+pub inline fn Fits.landing(self, lane: Lane, sample: Sample) -> Point {
+  @samples.points.get(slot_of(sample, lane))
+}
+
+pub inline fn Fits.area(self, lane: Lane, sample: Sample) -> F64 {
+  @samples.areas[slot_of(sample, lane)]
+}
+
+pub inline fn Fits.least_area(self, lane: Lane) -> F64 { @least_areas[lane] }
+
 inline fn slot_of(sample: Sample, lane: Lane) -> Slot { sample * lanes + lane }
 
 simd fn Fits.take_samples(edit self) {
@@ -78,6 +89,7 @@ simd fn Fits.measure(edit self, scale: F64) {
     second = end.minus(@samples.steps.get(tail).times(4.0 / 3.0))
     @fitted.set(lane, Cubic { start, first, second, end })
     @misfits[lane] = 0.0
+    @least_areas[lane] = F64.infinity()
     @poison[lane] = 0.0
   }
 
@@ -94,6 +106,7 @@ simd fn Fits.measure(edit self, scale: F64) {
       error = greater(behind.times(scale).length_squared(), ahead.times(scale).length_squared())
 
       @misfits[lane] = greater(greater(error, @samples.coarseness[slot]), @misfits[lane])
+      @least_areas[lane] = lesser(@samples.areas[slot], @least_areas[lane])
       @poison[lane] += 0.0 * ahead.x + 0.0 * ahead.y + 0.0 * @samples.areas[slot]
     }
   }

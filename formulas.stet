@@ -25,6 +25,9 @@ inline fn moved(point: Point, across: Point, down: Point) -> Moved {
   Moved { point, stretch: Stretch { across, down } }
 }
 
+// The warps produced a number that isn't finite.
+pub data Overflow {}
+
 pub trait Formula {
   move(self, point: Point) -> Moved
 

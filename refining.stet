@@ -1,7 +1,8 @@
 // Bends whole outlines, by halving each segment until every piece of it has a close fit.
 
-import ./fitting { Fits, Interval, lanes }
-import ./formulas { Stage }
+import ./fitting { Fits, Interval, Lane, lanes, samples_per_piece }
+import ./folds { Fold, is_folded }
+import ./formulas { Overflow, Stage }
 import ./shapes { Cubic, Outline, Segment }
 
 // After 50 halvings, an F64 can only just tell a piece's samples apart.
@@ -14,9 +15,7 @@ pub data Precision { tolerance: F64, max_halvings: Halvings }
 pub data Place { outline: Int, segment: Int }
 
 // `rough` has each segment that needed more halvings than it was allowed.
-pub data Refined { outlines: List<Outline>, rough: List<Place> }
-
-pub data Overflow {}
+pub data Refined { outlines: List<Outline>, folds: List<Fold>, rough: List<Place> }
 
 // Outlines are fitted in groups of about this many segments. That's enough to keep the vector lanes
 // full, and few enough to stay in the cache.
@@ -36,21 +35,21 @@ pub fn refine(outlines: [Outline], stages: [Stage], precision: Precision) -> Ref
     invariant every i in 0..index { keeps_closure(outlines[i], bent[i]) }
 
     if root == forest.sources.size {
-      forest.plant(outlines[index..])
+      forest.plant(outlines, index)
       forest.grow(edit fits, stages, precision)
       root = 0
     }
 
     findings.curves.clear()
-    for segment in 0..source_count(outline) {
-      forest.gather(root, Place { outline: index, segment }, edit findings)
+    while root < forest.sources.size and forest.sources[root].place.outline == index {
+      forest.gather(root, edit findings)
       root += 1
     }
 
     bent.push(join(outline, findings.curves))
   }
 
-  Refined { outlines: bent, rough: findings.rough }
+  Refined { outlines: bent, folds: findings.folds, rough: findings.rough }
 }
 
 // An open outline stays open. A closed one stays closed, and ends on the very point that it starts.
@@ -87,42 +86,57 @@ fn needs_line_to_start(outline: Outline) -> Bool {
   outline.segments.is_empty() or (outline.is_closed and outline.end() != outline.start)
 }
 
-fn source_count(outline: Outline) -> Int {
-  outline.segments.size + Int(needs_line_to_start(outline))
-}
-
 // The pieces of a group of outlines. Each source curve is the root of a tree, which is the piece
 // with the same index. `pieces` is also the queue of work: those with no outcome are still to fit.
-type Forest { sources: List<Cubic> = [], pieces: List<Piece> = [], outcomes: List<Outcome> = [] }
+type Forest {
+  sources: List<Source> = [],
+  pieces: List<Piece> = [],
+  outcomes: List<Outcome> = [],
+  // In the order that their pieces were kept.
+  folds: List<Fold> = [],
+}
+
+// A loose end is the end of an open outline. Any other end is also the start of a curve.
+type Source { curve: Cubic, place: Place, has_loose_end: Bool }
 
 type Piece { source: Int, interval: Interval }
 
 // A piece's second half comes straight after its first.
-type Outcome = halved(first_half: Int) | kept(curve: Cubic, is_rough: Bool)
+type Outcome = halved(first_half: Int) | kept(Kept)
+
+// The piece's folds are those of the forest from `first_fold` on.
+type Kept { curve: Cubic, first_fold: Size, fold_count: u8, is_rough: Bool }
 
 // What's been gathered from the trees. The curves are just those of the current outline.
-type Findings { curves: List<Cubic> = [], rough: List<Place> = [] }
+type Findings { curves: List<Cubic> = [], folds: List<Fold> = [], rough: List<Place> = [] }
 
-// Starts again, with a group from the front of these outlines.
-fn Forest.plant(edit self, outlines: [Outline]) {
+// Starts again, with the group of outlines that begins at `first`.
+fn Forest.plant(edit self, outlines: [Outline], first: Size) {
   @sources.clear()
   @pieces.clear()
   @outcomes.clear()
-  for outline in outlines {
+  @folds.clear()
+  for index in first..outlines.size {
+    outline = outlines[index]
     var from = outline.start
-    for segment in outline.segments {
-      @add_root(Cubic.of(from, segment))
+    for position, segment in outline.segments {
+      has_loose_end = not outline.is_closed and position == outline.segments.size - 1
+      @add_root(Cubic.of(from, segment), Place { outline: index, segment: position }, has_loose_end)
       from = segment.end()
     }
 
-    if needs_line_to_start(outline) { @add_root(Cubic.of(from, :line(outline.start))) }
+    if needs_line_to_start(outline) {
+      place = Place { outline: index, segment: outline.segments.size }
+      @add_root(Cubic.of(from, :line(outline.start)), place, has_loose_end: false)
+    }
+
     if @sources.size >= group_size { break }
   }
 }
 
-inline fn Forest.add_root(edit self, source: Cubic) {
+inline fn Forest.add_root(edit self, curve: Cubic, place: Place, has_loose_end: Bool) {
   @pieces.push(Piece { source: @sources.size, interval: Interval { start: 0.0, length: 1.0 } })
-  @sources.push(source)
+  @sources.push(Source { curve, place, has_loose_end })
 }
 
 // Fits and halves pieces until every one has an outcome.
@@ -133,7 +147,7 @@ fn Forest.grow(edit self, edit fits: Fits, stages: [Stage], precision: Precision
     count = min(lanes, @pieces.size - first)
     for lane in 0..count {
       piece = @pieces[first + lane]
-      fits.load(lane, @sources[piece.source], piece.interval)
+      fits.load(lane, @sources[piece.source].curve, piece.interval)
     }
 
     fits.fit(stages, precision.tolerance)
@@ -141,10 +155,36 @@ fn Forest.grow(edit self, edit fits: Fits, stages: [Stage], precision: Precision
       if not fits.is_finite(lane) { fail Overflow {} }
       piece = @pieces[first + lane]
       if fits.is_close(lane) or piece.interval.length <= shortest {
-        @outcomes.push(:kept(fits.curve(lane), is_rough: not fits.is_close(lane)))
+        @keep(piece, fits, lane)
       } else {
         @halve(piece)
       }
+    }
+  }
+}
+
+inline fn Forest.keep(edit self, piece: Piece, fits: Fits, lane: Lane) {
+  first_fold = @folds.size
+  if is_folded(fits.least_area(lane)) { @add_folds(piece, fits, lane) }
+  fold_count = u8(@folds.size - first_fold)
+  @outcomes.push(:kept(Kept {
+    curve: fits.curve(lane),
+    first_fold,
+    fold_count,
+    is_rough: not fits.is_close(lane),
+  }))
+}
+
+// This reports each sample once. A piece that's halved leaves its samples to its halves, which
+// repeat them, and a piece leaves its end to the piece that starts there.
+fn Forest.add_folds(edit self, piece: Piece, fits: Fits, lane: Lane) {
+  source = @sources[piece.source]
+  for sample in 0..samples_per_piece {
+    (t, area) = (piece.interval.at(sample), fits.area(lane, sample))
+    is_own = sample < samples_per_piece - 1 or (t == 1.0 and source.has_loose_end)
+    if is_own and is_folded(area) {
+      (point, lands_at) = (source.curve.at(t), fits.landing(lane, sample))
+      @folds.push(Fold { outline: source.place.outline, point, lands_at, area })
     }
   }
 }
@@ -157,15 +197,19 @@ inline fn Forest.halve(edit self, piece: Piece) {
 }
 
 // Visits the kept pieces of one tree, in order along its curve.
-fn Forest.gather(self, piece: Int, place: Place, edit findings: Findings) {
+fn Forest.gather(self, piece: Int, edit findings: Findings) {
   match @outcomes[piece] {
     :halved(first_half) => {
-      @gather(first_half, place, edit findings)
-      @gather(first_half + 1, place, edit findings)
+      @gather(first_half, edit findings)
+      @gather(first_half + 1, edit findings)
     }
-    :kept(curve, is_rough) => {
-      findings.curves.push(curve)
-      if is_rough and findings.rough.last() != place { findings.rough.push(place) }
+    :kept(kept) => {
+      findings.curves.push(kept.curve)
+      for i in 0..Int(kept.fold_count) { findings.folds.push(@folds[kept.first_fold + i]) }
+      if kept.is_rough {
+        place = @sources[@pieces[piece].source].place
+        if findings.rough.last() != place { findings.rough.push(place) }
+      }
     }
   }
 }

@@ -72,6 +72,14 @@ pub fn stretch(point: Point, warps: [Warp], strength: F64 = 1.0) -> Stretch {
   }
 }
 
+// Returns none if the area is too near 0 for a measurement to tell.
+pub fn is_flipped(point: Point, warps: [Warp]) -> Bool? {
+  Stretch { across, down } = stretch(point, warps)
+  area = across.x * down.y - across.y * down.x
+  doubt = 1e-4 * (1.0 + across.x.hypot(across.y) * down.x.hypot(down.y))
+  if area.abs() < doubt { none } else { area < 0.0 }
+}
+
 fn slope(path: fn(F64) -> Point) -> Point {
   step = 1e-5
   (before, after) = (path(-step), path(step))
@@ -108,33 +116,46 @@ pub fn point_on(controls: [Point], t: F64) -> Point {
   points[0]
 }
 
-// Returns the furthest that a bent outline strays from the exact warp of the original, point for
-// point. Each bent curve stands for a half of a segment, or a quarter and so on, which is found by
+// A bent curve, and the part of an original curve that it stands for.
+pub data Piece { bent: List<Point>, original: List<Point>, start: F64, length: F64 }
+
+pub fn Piece.original_at(self, t: F64) -> Point { point_on(@original, @start + t * @length) }
+
+// Each bent curve stands for a whole segment, or a half, a quarter and so on, which is found by
 // where it ends. Returns none if the curves don't cover the original from one end to the other.
-pub fn worst_error(original: Outline, bent: Outline, warps: [Warp], strength: F64 = 1.0) -> F64? {
-  pieces = curves(bent)
-  var worst = distance(bent.start, move(original.start, warps, strength)), next = 0
-  for source in curves(original) {
+pub fn pieces(outline: Outline, bent: Outline, warps: [Warp], strength: F64 = 1.0) -> List<Piece>? {
+  bent_curves = curves(bent)
+  var found = List<Piece>()
+  for original in curves(outline) {
     var start = 0.0
     while start < 1.0 {
-      piece = try pieces.get(next)
+      curve = try bent_curves.get(found.size)
       var length = 1.0
       while start.floor_mod(length) != 0.0
-          or distance(piece[3], move(point_on(source, start + length), warps, strength)) > 1e-6 {
+          or distance(curve[3], move(point_on(original, start + length), warps, strength)) > 1e-6 {
         length /= 2.0
         if length < 1e-9 { return none }
       }
 
-      for step in 1..13 {
-        t = F64(step) / 13.0
-        exact = move(point_on(source, start + t * length), warps, strength)
-        worst = max(worst, distance(point_on(piece, t), exact))
-      }
-
+      found.push(Piece { bent: curve, original, start, length })
       start += length
-      next += 1
     }
   }
 
-  if next == pieces.size { worst } else { none }
+  if found.size == bent_curves.size { found } else { none }
+}
+
+// Returns the furthest that a bent outline strays from the exact warp of the original, point for
+// point.
+pub fn worst_error(outline: Outline, bent: Outline, warps: [Warp], strength: F64 = 1.0) -> F64? {
+  var worst = distance(bent.start, move(outline.start, warps, strength))
+  for piece in try pieces(outline, bent, warps, strength) {
+    for step in 1..13 {
+      t = F64(step) / 13.0
+      worst =
+        max(worst, distance(point_on(piece.bent, t), move(piece.original_at(t), warps, strength)))
+    }
+  }
+
+  worst
 }

@@ -5,6 +5,9 @@ import random { Rng }
 
 pub const banner = Frame { left: 0.0, top: 0.0, right: 400.0, bottom: 100.0 }
 
+pub const mirror =
+  Warp.corners(banner, Point(400.0, 0.0), Point(0.0, 0.0), Point(0.0, 100.0), Point(400.0, 100.0))
+
 pub fn between(edit rng: Rng, low: F64, high: F64) -> F64 { low + (high - low) * rng.float() }
 
 pub fn any_point(edit rng: Rng) -> Point {
