@@ -4,10 +4,11 @@
 pub module
 
 import ./batch { Batch, PointBatch, batch_size }
-import ./folds { Grid }
-import ./formulas
-import ./refining { Precision, keeps_closure }
+import ./folds as folding { Grid }
+import ./formulas { Overflow }
+import ./refining { Place, Precision, Refined, keeps_closure }
 import ./shapes
+import ./trials { Job }
 import ./warps as warp_kinds
 
 pub type Halvings = refining.Halvings
@@ -17,9 +18,10 @@ pub type Segment = shapes.Segment
 pub type Outline = shapes.Outline
 pub type Frame = shapes.Frame
 pub type Warp = warp_kinds.Warp
-pub type Fold = folds.Fold
+pub type Fold = folding.Fold
 pub type Moved = formulas.Moved
 pub type Stretch = formulas.Stretch
+pub type Steps = trials.Steps
 
 pub data Options {
   // Scales every warp. 0 changes nothing, 1 is the stack as it's written, and more exaggerates it.
@@ -31,6 +33,8 @@ pub data Options {
   // Folds are also looked for on a grid over the artwork's frame, with this many cells across and
   // down, since a fold in a gap can slide one letter over another. With 0 there's no grid.
   grid_cells: Size = 32,
+  // If there's a fold, weaker settings are tried, in this many equal steps from `strength` to 0.
+  strength_steps: Steps = 20,
 }
 
 pub data Bent {
@@ -38,13 +42,22 @@ pub data Bent {
   outlines: List<Outline>,
   // Every sampled point that's flipped over: those on the outlines in order, and then the grid's.
   folds: List<Fold>,
+  // The strongest tested setting that causes no fold. With no folds, it's the one that was asked
+  // for.
+  safe_strength: F64,
   // Where the subdivision limit was reached. Only `apply_lossy` ever returns any.
   rough: List<Rough>,
 }
 
 // A segment of the original artwork whose curves may stray further than the tolerance. The line
 // that completes a closed outline counts as one more segment, after its last.
-pub data Rough { outline: Int, segment: Int }
+pub data Rough {
+  outline: Int,
+  segment: Int,
+  // If this isn't the strength that was asked for, the limit was reached in testing
+  // `safe_strength`.
+  strength: F64,
+}
 
 // An index is a position in the list that the caller passed.
 pub type Problem =
@@ -97,18 +110,32 @@ pub fn apply_lossy(outlines: [Outline], warps: [Warp], options: Options = Option
     fail :bad_outline(index)
   }
 
-  precision = Precision { tolerance: options.tolerance, max_halvings: options.max_halvings }
-  stages = formulas.stages(warps, options.strength)
-  refined = refining.refine(outlines, stages, precision) catch _ { fail :overflow }
-  rough = refined.rough.map(place => Rough { outline: place.outline, segment: place.segment })
-  var all_folds = refined.folds
-  if options.grid_cells > 0 and Frame.around(outlines) is some(frame) {
-    all_folds.append(Grid { frame, cells: options.grid_cells }.folds(stages) catch _ {
-      fail :overflow
-    })
+  job = Job {
+    outlines,
+    warps,
+    precision: Precision { tolerance: options.tolerance, max_halvings: options.max_halvings },
+    grid: Grid.over(outlines, options.grid_cells),
   }
 
-  Bent { outlines: refined.outlines, folds: all_folds, rough }
+  run(job, options.strength, options.strength_steps) catch _ { fail :overflow }
+}
+
+fn run(job: Job, strength: F64, steps: Steps) -> Bent fails Overflow {
+  claim if succeeds { keeps_outlines(job.outlines, result.outlines) }
+
+  Refined { outlines, folds, rough } = job.run(strength)
+  var bent = Bent { outlines, folds, safe_strength: strength, rough: rough_at(strength, rough) }
+  if not bent.folds.is_empty() {
+    safe = job.back_off(strength, bent.folds, steps)
+    bent.safe_strength = safe.strength
+    bent.rough.append(rough_at(safe.strength, safe.rough))
+  }
+
+  bent
+}
+
+fn rough_at(strength: F64, places: [Place]) -> List<Rough> {
+  places.map(place => Rough { outline: place.outline, segment: place.segment, strength })
 }
 
 spec fn keeps_outlines(before: [Outline], after: [Outline]) -> Bool {

@@ -2,7 +2,7 @@
 
 import ./batch { Batch, SampleBatch, batch_size }
 import ./formulas { Overflow, Stage }
-import ./shapes { Frame, Point }
+import ./shapes { Frame, Outline, Point }
 
 // A sampled point where the artwork is flipped over, or crushed flat.
 pub data Fold {
@@ -19,6 +19,10 @@ pub inline fn is_folded(area: F64) -> Bool { area <= 0.0 }
 
 // Cuts a frame into equal cells, this many across and down, and samples every corner of them.
 pub data Grid { frame: Frame, cells: Size } where cells >= 1
+
+pub fn Grid.over(outlines: [Outline], cells: Size) -> Grid? {
+  if cells == 0 { none } else { Grid { frame: try Frame.around(outlines), cells } }
+}
 
 fn Grid.point(self, column: Int, row: Int) -> Point {
   (u, v) = (F64(column) / F64(@cells), F64(row) / F64(@cells))

@@ -1,0 +1,90 @@
+import bend { Options, Point, Rough, Warp }
+import random
+import ./samples { any_artwork, any_stack, banner, between, line, mirror, rectangle }
+
+test "with no fold, the safe strength is the one that was asked for" {
+  strength = each(0.0, 0.3, 1.0, 2.5)
+  bent = bend.apply([rectangle(banner)], [:arc(banner, degrees: 90.0)], Options { strength })
+  expect bent.folds == [] and bent.safe_strength == strength
+}
+
+test "the safe strength is the last step before the fold" {
+  // This arc folds from 458.4 degrees on, which is a strength of 0.637.
+  arc: List<Warp> = [:arc(banner, degrees: 720.0)]
+  (square, grid_cells) = ([rectangle(banner)], each(0, 32))
+  expect bend.apply(square, arc, Options { grid_cells }).safe_strength == 0.6
+  expect bend.apply(square, arc, Options { grid_cells, strength_steps: 100 }).safe_strength == 0.63
+  expect bend.apply(square, arc, Options {
+    grid_cells,
+    strength: 0.65,
+    strength_steps: 2,
+  }).safe_strength == 0.325
+}
+
+test "the outlines are bent at the strength that was asked for, even if they fold" {
+  bent = bend.apply([rectangle(banner)], [mirror])
+  expect bent.outlines[0].start == Point(400.0, 0.0) and bent.safe_strength == 0.45
+}
+
+test "if every setting folds, only strength 0 is safe" {
+  expect bend.apply([rectangle(banner)], [:bulge(banner, -100.0)]).safe_strength == 0.0
+  expect bend.apply([rectangle(banner)], [mirror], Options { strength_steps: 1 }).safe_strength
+    == 0.0
+}
+
+test "a safe setting is found between two that fold" {
+  // The mirror flips the artwork from 0.5 on, and the second stretch flips it back from 0.25 on.
+  // The bulge flips its middle once more from 0.83 on.
+  flip = Warp.corners(
+    banner,
+    Point(0.0, 200.0),
+    Point(400.0, 200.0),
+    Point(400.0, -100.0),
+    Point(0.0, -100.0),
+  )
+  (square, warps) = ([rectangle(banner)], [Warp.bulge(banner, -1.2), mirror, flip])
+  expect bend.apply(square, warps).safe_strength == 0.8
+  expect bend.apply(square, warps, Options { strength: 0.4 }).folds != []
+}
+
+test "an outline that folds less deeply, but for longer, still limits the strength" {
+  artwork = [line(Point(0.0, 0.0), Point(10.0, 0.0)), line(Point(0.0, 500.0), Point(10.0, 500.0))]
+  warps: List<Warp> = [
+    :push(Point(5.0, 500.0), radius: 4.0, offset: Point(4.0, 0.0)),
+    // The first line is only carried into the last push's fold when the strength is near 1.
+    :wave(pole_x: -2500.0, wavelength: 1e4, amplitude: 100.0),
+    :push(Point(5.0, -100.0), radius: 4.0, offset: Point(40.0, 0.0)),
+  ]
+
+  bent = bend.apply(artwork, warps, Options { grid_cells: 0 })
+  expect bent.folds.min_by(fold => fold.area)?.outline == 0
+  expect bent.safe_strength == 0.55
+}
+
+test "the search agrees with trying every setting" (seed: u32) {
+  var rng = random.new(seed)
+  (artwork, warps) = (any_artwork(edit rng), any_stack(edit rng))
+  (strength, steps) = (between(edit rng, 0.5, 3.0), 1 + rng.below(8))
+  options = Options { strength, strength_steps: steps, grid_cells: rng.below(3), max_halvings: 5 }
+  safe_settings = List
+    .filled_by(steps + 1, step => strength * (F64(step) / F64(steps)))
+    .filter(setting => {
+      bend.apply_lossy(artwork, warps, Options {
+        ..options,
+        strength: setting,
+        strength_steps: 1,
+      }).folds == []
+    })
+
+  expect bend.apply_lossy(artwork, warps, options).safe_strength == safe_settings.last()
+}
+
+test "the limit is disclosed if it's only reached in testing the safe strength" {
+  // At full strength the mirror carries the line clear of the push, and at 0.45 it doesn't.
+  artwork = [line(Point(0.0, 0.0), Point(100.0, 0.0))]
+  warps = [mirror, Warp.push(Point(185.0, 0.0), radius: 1.0, offset: Point(0.0, 0.1))]
+  options = Options { max_halvings: 1 }
+  rough = Rough { outline: 0, segment: 0, strength: 0.45 }
+  expect bend.apply_lossy(artwork, warps, options).rough == [rough]
+  expect bend.apply(artwork, warps, options) fails :subdivision_limit(_)
+}
