@@ -24,7 +24,8 @@
 - An outline with no segments is moved as a point, and still has no segments.
 - A join is kept smooth through its control points. One that lies on its own end point stays there,
   and then the curve's direction at that end is only as good as the tolerance makes it.
-- A warp with small details adds points near them, however little it moves the artwork.
+- A warp with small details adds points near them, however little it moves the artwork, unless
+  its amount is exactly 0.
 - A point whose area is crushed to exactly nothing counts as a fold, and so does a mirror image.
 - Folds are judged on the whole stack, so two mirror images make no fold.
 - A setting that's weaker than the safe one isn't tested, and may fold.

@@ -44,8 +44,11 @@ pub fn stages(warps: [Warp], strength: F64) -> List<Stage> {
   if strength == 0.0 { [] } else { warps.filter_map(warp => stage(warp, strength)) }
 }
 
+// Returns none for a warp that does nothing, since its details would still ask for samples.
 fn stage(warp: Warp, strength: F64) -> Stage? {
   match warp {
+    :wave(_, _, amount) | :twist(_, _, amount) if amount == 0.0 => none
+    :push(_, _, offset) if offset == Point(0.0, 0.0) => none
     :arc(frame, degrees) => {
       radius = frame.width() / (strength * degrees).to_radians()
       if not radius.is_finite() { return none }  // The arc is a straight line.

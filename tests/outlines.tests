@@ -82,6 +82,25 @@ test "points are only added where they're needed" {
   expect segments.count(segment => segment.end().x > 110.0) <= 3
 }
 
+test "a warp that's turned right down adds no points, however small its details" {
+  center = Point(30.0, 0.0)
+  warps: List<Warp> = [
+    :wave(pole_x: 0.0, wavelength: 0.01, amplitude: 0.0),
+    :twist(center, radius: 0.01, degrees: 0.0),
+    :push(center, radius: 0.01, offset: Point(0.0, 0.0)),
+  ]
+
+  expect bend.apply([rectangle(banner)], warps).outlines[0].segments.size == 4
+}
+
+test "a control point that's on its end point stays there" {
+  (start, end) = (Point(10.0, 20.0), Point(300.0, 90.0))
+  stroke = Outline { start, segments: [:cubic(start, end, end)], is_closed: false }
+  curves = plain.curves(bend.apply([stroke], arch).outlines[0])
+  (first, last) = (curves[0], curves[curves.size - 1])
+  expect first[1] == first[0] and last[2] == last[3]
+}
+
 test "a small push is noticed where an earlier warp has stretched the artwork onto it" {
   stretch =
     Warp.corners(banner, Point(0.0, 0.0), Point(4e4, 0.0), Point(4e4, 100.0), Point(0.0, 100.0))
