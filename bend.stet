@@ -11,8 +11,6 @@ import ./shapes
 import ./trials { Job }
 import ./warps as warp_kinds
 
-pub type Halvings = refining.Halvings
-
 pub type Point = shapes.Point
 pub type Segment = shapes.Segment
 pub type Outline = shapes.Outline
@@ -21,6 +19,7 @@ pub type Warp = warp_kinds.Warp
 pub type Fold = folding.Fold
 pub type Moved = formulas.Moved
 pub type Stretch = formulas.Stretch
+pub type Halvings = refining.Halvings
 pub type Steps = trials.Steps
 
 pub data Options {
@@ -89,8 +88,11 @@ Problem is Shown {
 // Bends the outlines by the warps, first to last. It fails if the subdivision limit is reached.
 pub fn apply(outlines: [Outline], warps: [Warp], options: Options = Options {}) -> Bent
     fails Problem {
+  claim if succeeds { keeps_outlines(outlines, result.outlines) }
+
+  // It never succeeds by leaving a rough place out of the list.
   claim if succeeds {
-    keeps_outlines(outlines, result.outlines) and result.rough.is_empty()
+    result.rough.is_empty() and identical(result, apply_lossy(outlines, warps, options))
   }
 
   bent = apply_lossy(outlines, warps, options)
@@ -122,6 +124,10 @@ pub fn apply_lossy(outlines: [Outline], warps: [Warp], options: Options = Option
 
 fn run(job: Job, strength: F64, steps: Steps) -> Bent fails Overflow {
   claim if succeeds { keeps_outlines(job.outlines, result.outlines) }
+  claim if succeeds { identical(result.folds, job.run(strength).folds) }
+  claim if succeeds {
+    result.safe_strength == 0.0 or job.run(result.safe_strength).folds.is_empty()
+  }
 
   Refined { outlines, folds, rough } = job.run(strength)
   var bent = Bent { outlines, folds, safe_strength: strength, rough: rough_at(strength, rough) }

@@ -142,6 +142,8 @@ inline fn Forest.add_root(edit self, curve: Cubic, place: Place, has_loose_end: 
 // Fits and halves pieces until every one has an outcome.
 fn Forest.grow(edit self, edit fits: Fits, stages: [Stage], precision: Precision) fails Overflow {
   shortest = 1.0 / F64(1 << precision.max_halvings)
+
+  // allow(may-not-terminate): a piece is only halved while it's longer than `shortest`.
   while @outcomes.size < @pieces.size {
     first = @outcomes.size
     count = min(lanes, @pieces.size - first)
@@ -200,6 +202,7 @@ inline fn Forest.halve(edit self, piece: Piece) {
 fn Forest.gather(self, piece: Int, edit findings: Findings) {
   match @outcomes[piece] {
     :halved(first_half) => {
+      // allow(may-not-terminate): a tree is no deeper than `max_halvings`.
       @gather(first_half, edit findings)
       @gather(first_half + 1, edit findings)
     }
