@@ -42,6 +42,17 @@ test "a fit isn't close if a warp's detail falls between its samples" {
   expect warps.all(warp => not fit_rule([warp], whole, 0.01).is_close(lanes - 1))
 }
 
+test "however loose the tolerance, a sharper turn needs closer samples" {
+  frame = Frame { left: 0.0, top: -1.0, right: 400.0, bottom: 1.0 }
+  expect fit_rule([:arc(frame, degrees: 110.0)], whole, 1e9).is_close(lanes - 1)
+  expect not fit_rule([:arc(frame, degrees: 120.0)], whole, 1e9).is_close(lanes - 1)
+
+  center = Point(200.0, 0.0)
+  expect fit_rule([:twist(center, radius: 1000.0, degrees: 190.0)], whole, 1e9).is_close(lanes - 1)
+  expect not fit_rule([:twist(center, radius: 1000.0, degrees: 210.0)], whole, 1e9)
+    .is_close(lanes - 1)
+}
+
 test "a small brush that's far from a piece doesn't count against it" {
   push = Warp.push(center: Point(50.0, 200.0), radius: 10.0, offset: Point(0.0, 5.0))
   expect fit_rule([push], whole, 0.01).is_close(lanes - 1)

@@ -45,6 +45,12 @@ test "in a mirror, every sample is reported once and in order" {
   expect folds.all(fold => fold.area == -1.0)
 }
 
+test "a corner of an open outline is reported once" {
+  sides = Outline { ..rectangle(banner), is_closed: false }
+  points = bend.apply([sides], [mirror], no_grid).folds.map(fold => fold.point)
+  expect points.size == 3 * 4 + 1 and points.count(point => point == Point(400.0, 0.0)) == 1
+}
+
 test "two mirrors make no fold" {
   expect bend.apply([rectangle(banner)], [mirror, mirror]).folds == []
 }
@@ -103,4 +109,12 @@ test "every sample that the plain version finds flipped is reported" (seed: u32)
       }
     }
   }
+}
+
+test "an overflow on the grid is a failure, and not a missed fold" {
+  // The bulge leaves these two uprights alone.
+  uprights = [0.0, 400.0].map(x => line(Point(x, 0.0), Point(x, 100.0)))
+  warps: List<Warp> = [:bulge(banner, 1e307)]
+  expect bend.apply(uprights, warps, no_grid) succeeds
+  expect bend.apply(uprights, warps) fails :overflow
 }

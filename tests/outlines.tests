@@ -125,6 +125,12 @@ test "reaching the subdivision limit is a failure, or else is listed once for ea
   expect bent.outlines[1].end() == bent.outlines[1].start
 }
 
+test "a rough place gives its strength, and may be the line that completes an outline" {
+  twist: List<Warp> = [:twist(center: Point(0.0, 50.0), radius: 5.0, degrees: 90.0)]
+  bent = bend.apply_lossy([rectangle(banner)], twist, Options { strength: 0.5, max_halvings: 3 })
+  expect bent.rough == [Rough { outline: 0, segment: 3, strength: 0.5 }]
+}
+
 test "the limit isn't reported if the last halving that's allowed is enough" {
   rule = line(Point(0.0, 0.0), Point(400.0, 0.0))
   expect bend.apply([rule], arch, Options { max_halvings: 3 }).outlines[0].segments.size == 8
@@ -162,4 +168,10 @@ test "bad outlines, warps and options are refused" {
 test "an overflow is a failure, even for the lossy call" {
   expect bend.apply_lossy([rectangle(banner)], [:bulge(banner, 1e308)]) fails :overflow
   expect bend.apply_lossy([line(Point(-1e308, 0.0), Point(1e308, 0.0))], []) fails :overflow
+}
+
+test "a problem says where it is" {
+  limit = bend.Problem.subdivision_limit(Rough { outline: 3, segment: 7, strength: 1.0 })
+  expect "{limit}" == "segment 7 of outline 3 needs more halvings than max_halvings allows"
+  expect "{bend.Problem.bad_outline(2)}" == "outline 2 has a point that isn't finite"
 }
