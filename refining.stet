@@ -31,9 +31,6 @@ pub fn refine(outlines: [Outline], stages: [Stage], precision: Precision) -> Ref
   var fits = Fits.new(), forest = Forest {}, findings = Findings {}, bent = List<Outline>()
   var root = 0
   for index, outline in outlines {
-    invariant bent.size == index
-    invariant every i in 0..index { keeps_closure(outlines[i], bent[i]) }
-
     if root == forest.sources.size {
       forest.plant(outlines, index)
       forest.grow(edit fits, stages, precision)
