@@ -95,4 +95,4 @@ With a stack of all six warps, on one core with AVX-512:
 | A four-letter headline | 26 µs, or 190 µs if it folds |
 | A poster of 840,000 segments | 90 ms, or 190 ms if it folds |
 
-To time it yourself: `stet build bench/main.stet -o tmp/bench && tmp/bench`.
+To time it yourself: `stet build bench/calls.stet -o tmp/calls && tmp/calls`.

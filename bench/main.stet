@@ -1,75 +1,65 @@
-// Times the package on one headline, on a poster of 840,000 segments, and on loose points.
+// Times a designer's working session, in three parts. Name a part to run it alone.
 
-import bend { Frame, Outline, Point, Segment, Warp }
-import extra/timing
-import ../demo/letters
+import bend { Frame, Outline }
+import ./session { Drag }
 
 fn main() {
-  headline = letters.headline()
-  poster = tiled(headline, across: 80, down: 250)
-  points = List.filled_by(10_000, i => Point(3.6 * F64(i % 100), F64(i / 100)))
-  (small_stack, large_stack) = (every_warp(headline, push: 0.3), every_warp(poster, push: 0.3))
-  (small_fold, large_fold) = (every_warp(headline, push: 1.5), every_warp(poster, push: 1.5))
+  parts = Env.args()
+  if parts.is_empty() or parts.has("headline") {
+    bend_repeatedly("headline", session.headline(), drags: 200, moves: 500)
+  }
 
-  (small, large) = (by_segments(headline), by_segments(poster))
-  loose = timing.inputs_with_size([points], "points", list => list.size)
-  report = timing.run(timing.Options { rounds: 10 }, (edit bench) => {
-    bench.time("points", loose, list => bend.move_points(list, small_stack))
-    bench.time("headline", small, outlines => bend.apply(outlines, small_stack))
-    bench.time("headline that folds", small, outlines => bend.apply(outlines, small_fold))
-    bench.time("poster", large, outlines => bend.apply(outlines, large_stack))
-    bench.time("poster that folds", large, outlines => bend.apply(outlines, large_fold))
-  })
+  if parts.is_empty() or parts.has("poster") {
+    bend_repeatedly("poster", session.poster(), drags: 60, moves: 5)
+  }
 
-  Console.print(report.text())
+  if parts.is_empty() or parts.has("points") { move_repeatedly(drags: 100, moves: 300) }
 }
 
-fn by_segments(artwork: List<Outline>) -> timing.Inputs<List<Outline>> {
-  timing.inputs_with_size([artwork], "segments", list => list.sum(outline => outline.segments.size))
-}
-
-// One warp of each kind, sized to the artwork. The push is in radii.
-fn every_warp(artwork: [Outline], push: F64) -> List<Warp> {
+fn bend_repeatedly(name: Str, artwork: [Outline], drags: Size, moves: Size) {
   frame = Frame.around(artwork) else panic("the artwork has outlines")
-  Frame { left, top, right, bottom } = frame
-  (center, height) = (frame.center(), frame.height())
-  [
-    :push(center, radius: height / 2.0, offset: Point(push * height / 2.0, 0.0)),
-    :twist(center, radius: height, degrees: 40.0),
-    :bulge(frame, amount: 0.3),
-    :corners(
-      frame,
-      Point(left, top),
-      Point(right, top + height / 5.0),
-      Point(right, bottom),
-      Point(left, bottom),
-    ),
-    :wave(pole_x: left, wavelength: frame.width() / 2.0, amplitude: height / 10.0),
-    :arc(frame, degrees: 45.0),
-  ]
-}
-
-fn tiled(tile: [Outline], across: Size, down: Size) -> List<Outline> {
-  var outlines = List<Outline>()
-  for i in 0..across * down {
-    offset = Point(400.0 * F64(i % across), 120.0 * F64(i / across))
-    for outline in tile {
-      segments = outline.segments.map(segment => shifted(segment, offset))
-      outlines.push(Outline {
-        start: outline.start.plus(offset),
-        segments,
-        is_closed: outline.is_closed,
-      })
+  var curves = 0, folded = 0, folds = 0, strengths = 0.0
+  start = Clock.monotonic()
+  for seed in 0..drags {
+    drag = Drag.new(frame, seed)
+    for move in 0..moves {
+      bent = bend.apply(artwork, drag.stack((F64(move) + 0.5) / F64(moves)))
+      curves += bent.outlines.sum(outline => outline.segments.size)
+      folded += Int(not bent.folds.is_empty())
+      folds += bent.folds.size
+      strengths += bent.safe_strength
     }
   }
 
-  outlines
+  took = Clock.monotonic() - start
+  segments = artwork.sum(outline => outline.segments.size)
+  Console.print(
+    "{name}: {artwork.size} outlines and {segments} segments, bent {drags * moves} times"
+  )
+  Console.print("  {curves} curves, {folds} folds in {folded} bends, safe strengths of {strengths}")
+  report(took)
 }
 
-fn shifted(segment: Segment, offset: Point) -> Segment {
-  match segment {
-    :line(a) => :line(a.plus(offset))
-    :quadratic(a, b) => :quadratic(a.plus(offset), b.plus(offset))
-    :cubic(a, b, c) => :cubic(a.plus(offset), b.plus(offset), c.plus(offset))
+fn move_repeatedly(drags: Size, moves: Size) {
+  frame = Frame { left: 0.0, top: 0.0, right: 1200.0, bottom: 800.0 }
+  points = session.loose_points(frame, 10_000)
+  var total = 0.0
+  start = Clock.monotonic()
+  for seed in 0..drags {
+    drag = Drag.new(frame, seed)
+    for move in 0..moves {
+      moved = bend.move_points(points, drag.stack((F64(move) + 0.5) / F64(moves)))[move]
+      total += moved.point.x + moved.point.y + moved.stretch.area()
+    }
   }
+
+  took = Clock.monotonic() - start
+  Console.print("points: {points.size}, moved {drags * moves} times, for a checksum of {total}")
+  report(took)
+}
+
+// Times go to the log, so that two builds print the same on standard output.
+fn report(took: Duration) {
+  _ = Stdout.flush()
+  Log.line("  took {took.ms()} ms")
 }
