@@ -1,0 +1,324 @@
+// The package as it was before it was tuned, but one point and one piece at a time. It samples
+// everything, and rounds as the package does, so the two have to give exactly the same answers.
+// It shares no code with the package beyond the sums on a Point, and it expects valid input.
+
+import bend { Bent, Fold, Frame, Moved, Options, Outline, Point, Problem, Rough, Stretch, Warp }
+import math { pi, tau }
+
+pub fn move_points(points: [Point], warps: [Warp], strength: F64) -> List<Moved> fails Problem {
+  points.map(point => {
+    across = sample(point, Point(1.0, 0.0), warps, strength)
+    down = sample(point, Point(0.0, 1.0), warps, strength)
+    if not [across.point, across.step, down.step].all(is_finite) { fail Problem.overflow }
+    Moved { point: across.point, stretch: Stretch { across: across.step, down: down.step } }
+  })
+}
+
+pub fn apply_lossy(outlines: [Outline], warps: [Warp], options: Options) -> Bent fails Problem {
+  var bent = bend_outlines(outlines, warps, options)
+  bent.folds.append(grid_folds(outlines, warps, options))
+  if bent.folds.is_empty() { return bent }
+
+  // The order of these tests only decides whether an overflow at a setting that folds is noticed.
+  var suspect = most_folded_outline(bent.folds)
+  for step in reverse 1..options.strength_steps {
+    strength = options.strength * (F64(step) / F64(options.strength_steps))
+    setting = Options { ..options, strength }
+    if not grid_folds(outlines, warps, setting).is_empty() { continue }
+    if suspect is some(index) and bend_outlines([outlines[index]], warps, setting).folds != [] {
+      continue
+    }
+
+    trial = bend_outlines(outlines, warps, setting)
+    if trial.folds.is_empty() {
+      return Bent { ..bent, safe_strength: strength, rough: bent.rough + trial.rough }
+    }
+
+    suspect = most_folded_outline(trial.folds)
+  }
+
+  Bent { ..bent, safe_strength: 0.0 }
+}
+
+fn most_folded_outline(folds: [Fold]) -> Int? {
+  (try folds.min_by(fold => (fold.outline is none, fold.area))).outline
+}
+
+fn grid_folds(outlines: [Outline], warps: [Warp], options: Options) -> List<Fold> fails Problem {
+  var folds = List<Fold>()
+  cells = options.grid_cells
+  if cells == 0 or outlines.is_empty() { return folds }
+
+  Frame { left, top, right, bottom } = frame_around(outlines)
+  for row in 0..=cells {
+    for column in 0..=cells {
+      (u, v) = (F64(column) / F64(cells), F64(row) / F64(cells))
+      point = Point((1.0 - u) * left + u * right, (1.0 - v) * top + v * bottom)
+      Sample { point: lands_at, area, .. } = sample(point, Point(0.0, 0.0), warps, options.strength)
+      if not (is_finite(lands_at) and area.is_finite()) { fail :overflow }
+      if area <= 0.0 { folds.push(Fold { outline: none, point, lands_at, area }) }
+    }
+  }
+
+  folds
+}
+
+pub fn frame_around(outlines: [Outline]) -> Frame {
+  origin = outlines[0].start
+  var xs = (origin.x, origin.x), ys = (origin.y, origin.y)
+  for outline in outlines {
+    (xs, ys) = (widened(xs, outline.start.x), widened(ys, outline.start.y))
+    for curve in curves(outline) {
+      xs = around(xs, curve[0].x, curve[1].x, curve[2].x, curve[3].x)
+      ys = around(ys, curve[0].y, curve[1].y, curve[2].y, curve[3].y)
+    }
+  }
+
+  Frame { left: xs.0, top: ys.0, right: xs.1, bottom: ys.1 }
+}
+
+fn widened(span: (F64, F64), value: F64) -> (F64, F64) { (min(span.0, value), max(span.1, value)) }
+
+fn around(before: (F64, F64), a: F64, b: F64, c: F64, d: F64) -> (F64, F64) {
+  var span = widened(before, d)
+  if span.0 <= b <= span.1 and span.0 <= c <= span.1 { return span }
+
+  (p, q, r) = ((d - a) + 3.0 * (b - c), (a - b) + (c - b), b - a)
+  pivot = -(q + (q * q - p * r).sqrt().copysign(q))
+  for t in [pivot / p, r / pivot] {
+    if 0.0 < t < 1.0 { span = widened(span, bezier(a, b, c, d, t)) }
+  }
+
+  span
+}
+
+type Curve = [Point; 4]
+
+fn curves(outline: Outline) -> List<Curve> {
+  var found = List<Curve>(), from = outline.start
+  for segment in outline.segments {
+    found.push(match segment {
+      :line(end) => line(from, end)
+      :quadratic(control, end) => [from, third(control, from), third(control, end), end]
+      :cubic(first, second, end) => [from, first, second, end]
+    })
+
+    from = found[found.size - 1][3]
+  }
+
+  if found.is_empty() or (outline.is_closed and from != outline.start) {
+    found.push(line(from, outline.start))
+  }
+
+  found
+}
+
+fn line(from: Point, to: Point) -> Curve { [from, third(from, to), third(to, from), to] }
+
+fn third(from: Point, to: Point) -> Point { from.plus(to.minus(from).times(1.0 / 3.0)) }
+
+fn bezier(a: F64, b: F64, c: F64, d: F64, t: F64) -> F64 {
+  s = 1.0 - t
+  s * s * (s * a + 3.0 * t * b) + t * t * (3.0 * s * c + t * d)
+}
+
+fn point_on(curve: Curve, t: F64) -> Point {
+  [a, b, c, d] = curve
+  Point(bezier(a.x, b.x, c.x, d.x, t), bezier(a.y, b.y, c.y, d.y, t))
+}
+
+fn velocity(curve: Curve, t: F64) -> Point {
+  ([a, b, c, d], s) = (curve, 1.0 - t)
+  early = b.minus(a).times(3.0 * s * s)
+  early.plus(c.minus(b).times(6.0 * s * t)).plus(d.minus(c).times(3.0 * t * t))
+}
+
+fn bend_outlines(outlines: [Outline], warps: [Warp], options: Options) -> Bent fails Problem {
+  var bent = Bent { outlines: [], folds: [], safe_strength: options.strength, rough: [] }
+  for index, outline in outlines {
+    var fitted = List<Curve>()
+    for position, source in curves(outline) {
+      has_loose_end = not outline.is_closed and position == outline.segments.size - 1
+      var waiting: List<(F64, F64)> = [(0.0, 1.0)]
+      while waiting.pop() is some((start, length)) {
+        ts = List.filled_by(5, i => start + length * (F64(i) / 4.0))
+        samples = ts.map(t => {
+          sample(
+            point_on(source, t),
+            velocity(source, t).times(length / 4.0),
+            warps,
+            options.strength,
+          )
+        })
+
+        (curve, is_close) = fit(samples, options.tolerance)
+        if not is_close and length > 1.0 / F64(1 << options.max_halvings) {
+          waiting.extend([(start + length / 2.0, length / 2.0), (start, length / 2.0)])
+          continue
+        }
+
+        fitted.push(curve)
+        rough = Rough { outline: index, segment: position, strength: options.strength }
+        if not is_close and bent.rough.last() != rough { bent.rough.push(rough) }
+        for i, t in ts {
+          Sample { point: lands_at, area, .. } = samples[i]
+          if area <= 0.0 and (i < 4 or (t == 1.0 and has_loose_end)) {
+            bent.folds.push(Fold { outline: index, point: point_on(source, t), lands_at, area })
+          }
+        }
+      }
+    }
+
+    start = fitted[0][0]
+    if outline.is_closed { fitted[fitted.size - 1][3] = start }
+    if outline.segments.is_empty() { fitted.clear() }
+    segments = fitted.map(curve => bend.Segment.cubic(curve[1], curve[2], curve[3]))
+    bent.outlines.push(Outline { start, segments, is_closed: outline.is_closed })
+  }
+
+  bent
+}
+
+// Returns the curve through the ends of five samples, and whether it's close to them all.
+fn fit(samples: [Sample], tolerance: F64) -> (Curve, Bool) fails Problem {
+  (head, tail) = (samples[0], samples[4])
+  first = head.point.plus(head.step.times(4.0 / 3.0))
+  curve = [head.point, first, tail.point.minus(tail.step.times(4.0 / 3.0)), tail.point]
+  var is_close = true
+  for i, taken in samples {
+    t = F64(i) / 4.0
+    miss = point_on(curve, t).minus(taken.point)
+    drift = velocity(curve, t).times(0.25).minus(taken.step).times(1.0 / 3.0)
+    if not (is_finite(miss.plus(drift)) and taken.area.is_finite()) { fail :overflow }
+
+    errors = [miss.minus(drift), miss.plus(drift)].map(gap => gap.times(1.0 / (0.9 * tolerance)))
+    if taken.is_coarse or errors.any(error => error.length_squared() > 1.0) { is_close = false }
+  }
+
+  (curve, is_close)
+}
+
+fn is_finite(point: Point) -> Bool { point.x.is_finite() and point.y.is_finite() }
+
+type Sample { point: Point, step: Point, area: F64, is_coarse: Bool }
+
+fn sample(point: Point, step: Point, warps: [Warp], strength: F64) -> Sample {
+  var now = Sample { point, step, area: 1.0, is_coarse: false }
+  for warp in warps {
+    if strength == 0.0 { break }
+    (moved, across, down, coarseness) = move(now.point, now.step, warp, strength) else continue
+    now = Sample {
+      point: moved,
+      step: across.times(now.step.x).plus(down.times(now.step.y)),
+      area: now.area * (across.x * down.y - across.y * down.x),
+      is_coarse: now.is_coarse or coarseness > 1.0,
+    }
+  }
+
+  now
+}
+
+// Returns where the point lands, the stretching across and down, and the step's coarseness. Returns
+// none for a warp that does nothing.
+fn move(point: Point, step: Point, warp: Warp, strength: F64) -> (Point, Point, Point, F64)? {
+  (right, down) = (Point(1.0, 0.0), Point(0.0, 1.0))
+  match warp {
+    :wave(_, _, amount) | :twist(_, _, amount) if amount == 0.0 => none
+    :push(_, _, offset) if offset == Point(0.0, 0.0) => none
+    :arc(frame, degrees) => {
+      radius = (frame.right - frame.left) / (strength * degrees).to_radians()
+      if not radius.is_finite() { return none }
+      (arm, curvature) = (point.minus(middle(frame)), 1.0 / radius)
+      (sine, versine) = rotation(arm.x * (curvature / tau))
+      (
+        Point(middle(frame).x + (radius - arm.y) * sine, point.y + (radius - arm.y) * versine),
+        Point(1.0 - versine, sine).times(1.0 - arm.y * curvature),
+        Point(-sine, 1.0 - versine),
+        (2.0 * curvature * step.x).abs(),
+      )
+    }
+    :wave(pole_x, wavelength, amplitude) => {
+      (frequency, height) = (1.0 / wavelength, strength * amplitude)
+      (sine, versine) = rotation((point.x - pole_x) * frequency)
+      across = Point(1.0, -height * frequency * tau * (1.0 - versine))
+      (Point(point.x, point.y - height * sine), across, down, (6.0 * frequency * step.x).abs())
+    }
+    :bulge(frame, amount) => {
+      (arm, scale) = (point.minus(middle(frame)), 2.0 / (frame.right - frame.left))
+      along = arm.x * scale
+      growth = strength * amount * (1.0 - along * along)
+      across = Point(1.0, -2.0 * (strength * amount) * scale * along * arm.y)
+      (Point(point.x, point.y + arm.y * growth), across, Point(0.0, 1.0 + growth), 0.0)
+    }
+    :corners(frame, top_left, top_right, bottom_right, bottom_left) => {
+      a = top_left.minus(Point(frame.left, frame.top)).times(strength)
+      b = top_right.minus(Point(frame.right, frame.top)).times(strength)
+      c = bottom_right.minus(Point(frame.right, frame.bottom)).times(strength)
+      d = bottom_left.minus(Point(frame.left, frame.bottom)).times(strength)
+      scale = Point(1.0 / (frame.right - frame.left), 1.0 / (frame.bottom - frame.top))
+      (u, v) = ((point.x - frame.left) * scale.x, (point.y - frame.top) * scale.y)
+      skew = c.minus(d).minus(b.minus(a))
+      (per_u, per_v) = (b.minus(a).plus(skew.times(v)), d.minus(a).plus(skew.times(u)))
+      moved = point.plus(a.plus(per_u.times(u)).plus(d.minus(a).times(v)))
+      (moved, right.plus(per_u.times(scale.x)), down.plus(per_v.times(scale.y)), 0.0)
+    }
+    :twist(center, radius, degrees) => {
+      (arm, turns) = (point.minus(center), strength * degrees / 360.0)
+      (weight, gradient, stride) = brush(arm, step, 1.0 / radius)
+      (sine, versine) = rotation(turns * weight)
+      shift = Point(-versine * arm.x - sine * arm.y, sine * arm.x - versine * arm.y)
+      swing = Point(-(arm.y + shift.y), arm.x + shift.x).times(turns * tau)
+      (
+        point.plus(shift),
+        Point(1.0 - versine, sine).plus(swing.times(gradient.x)),
+        Point(-sine, 1.0 - versine).plus(swing.times(gradient.y)),
+        stride * (4.0 + 1.72 * tau * turns.abs()),
+      )
+    }
+    :push(center, radius, offset) => {
+      (weight, gradient, stride) = brush(point.minus(center), step, 1.0 / radius)
+      pull = offset.times(strength)
+      across = right.plus(pull.times(gradient.x))
+      (point.plus(pull.times(weight)), across, down.plus(pull.times(gradient.y)), 4.0 * stride)
+    }
+  }
+}
+
+fn middle(frame: Frame) -> Point {
+  Point(frame.left + (frame.right - frame.left) / 2.0, frame.top + (frame.bottom - frame.top) / 2.0)
+}
+
+// Returns the weight, its gradient, and the step's length in radii if the brush is within a step.
+fn brush(arm: Point, step: Point, scale: F64) -> (F64, Point, F64) {
+  (spot, length) = (arm.times(scale), step.times(scale).length_squared().sqrt())
+  fade = if spot.length_squared() < 1.0 { 1.0 - spot.length_squared() } else { 0.0 }
+  stride = if spot.length_squared() <= (1.0 + length) * (1.0 + length) { length } else { 0.0 }
+  (fade * fade * fade, spot.times(-6.0 * scale * fade * fade), stride)
+}
+
+// Returns the sine and the versine.
+fn rotation(turns: F64) -> (F64, F64) {
+  half = (turns - turns.round_half_even()) * pi
+  (sine, cosine) = (half * series(half * half, sine_terms), series(half * half, cosine_terms))
+  (2.0 * sine * cosine, 2.0 * sine * sine)
+}
+
+const sine_terms = taylor_terms(1.0)
+const cosine_terms = taylor_terms(0.0)
+
+fn taylor_terms(lowest_power: F64) -> [F64; 10] {
+  var terms = [1.0; 10]
+  for i in 1..10 {
+    power = F64(2 * i) + lowest_power
+    terms[i] = -terms[i - 1] / (power * (power - 1.0))
+  }
+
+  terms
+}
+
+fn series(x: F64, terms: [F64; 10]) -> F64 {
+  (x2, x4) = (x * x, (x * x) * (x * x))
+  low = x2.mul_add(x.mul_add(terms[3], terms[2]), x.mul_add(terms[1], terms[0]))
+  high = x2.mul_add(x.mul_add(terms[7], terms[6]), x.mul_add(terms[5], terms[4]))
+  x4.mul_add(x4.mul_add(x.mul_add(terms[9], terms[8]), high), low)
+}

@@ -1,0 +1,140 @@
+// The package gives exactly the answers of the reference version, and fails just where that does.
+
+import bend { Frame, Options, Outline, Point, Segment, Warp }
+import random { Rng }
+import ../bench/session { Drag }
+import ./reference
+import ./samples { any_artwork, any_point, any_stack, between }
+
+fn expect_same(artwork: [Outline], warps: [Warp], options: Options) {
+  expected = reference.apply_lossy(artwork, warps, options) catch _ {
+    expect bend.apply_lossy(artwork, warps, options) fails :overflow
+    return
+  }
+
+  bent = bend.apply_lossy(artwork, warps, options)
+  expect bent.safe_strength == expected.safe_strength
+  expect bent.rough == expected.rough
+  expect bent.folds == expected.folds
+  expect bent.outlines == expected.outlines
+}
+
+fn expect_same_points(points: [Point], warps: [Warp], strength: F64) {
+  expected = reference.move_points(points, warps, strength) catch _ {
+    expect bend.move_points(points, warps, strength) fails :overflow
+    return
+  }
+
+  expect bend.move_points(points, warps, strength) == expected
+}
+
+fn any_options(edit rng: Rng) -> Options {
+  Options {
+    strength: between(edit rng, 0.05, 2.0),
+    tolerance: 10.0.pow(between(edit rng, -2.0, 1.0)),
+    max_halvings: if rng.chance(0.5) { 12 } else { rng.below(8) },
+    grid_cells: rng.below(20),
+    strength_steps: 1 + rng.below(12),
+  }
+}
+
+// Shrinks each outline toward its start, so that it's small beside the warps, as a letter is.
+fn any_lettering(edit rng: Rng, count: Size) -> List<Outline> {
+  List.filled_by(count, _ => any_artwork(edit rng)).flatten().map(outline => {
+    share = between(edit rng, 0.0, 0.1)
+    reshaped(outline, point => outline.start.plus(point.minus(outline.start).times(share)))
+  })
+}
+
+fn reshaped(outline: Outline, move: fn(Point) -> Point) -> Outline {
+  segments = outline.segments.map(segment => match segment {
+    :line(a) => Segment.line(move(a))
+    :quadratic(a, b) => Segment.quadratic(move(a), move(b))
+    :cubic(a, b, c) => Segment.cubic(move(a), move(b), move(c))
+  })
+
+  Outline { start: move(outline.start), segments, is_closed: outline.is_closed }
+}
+
+// It's ordinary more often than not, and otherwise anything from tiny to huge.
+fn any_factor(edit rng: Rng) -> F64 {
+  match rng.below(8) {
+    0 => 10.0.pow(between(edit rng, -305.0, 305.0))
+    1 => 10.0.pow(between(edit rng, -15.0, 15.0))
+    2 => 10.0.pow(between(edit rng, 295.0, 305.0))
+    else => 1.0
+  }
+}
+
+fn any_extreme_stack(edit rng: Rng) -> List<Warp> {
+  any_stack(edit rng).map(warp => {
+    (size, amount) = (any_factor(edit rng), any_factor(edit rng))
+    match warp {
+      :arc(frame, degrees) => Warp.arc(frame, degrees * amount)
+      :wave(pole_x, wavelength, height) => Warp.wave(pole_x, wavelength / size, height * amount)
+      :bulge(frame, swell) => Warp.bulge(frame, swell * amount)
+      :corners(frame, a, b, c, d) => Warp.corners(frame, a, b.times(size), c.times(amount), d)
+      :twist(center, radius, degrees) => Warp.twist(center, radius / size, degrees * amount)
+      :push(center, radius, offset) => Warp.push(center, radius / size, offset.times(amount))
+    }
+  })
+}
+
+test "on the headline of a designer's session" {
+  headline = session.headline()
+  drag = Drag.new(reference.frame_around(headline), seed: each(0..15))
+  expect_same(headline, drag.stack(0.9), Options {})
+}
+
+test "on the poster of a designer's session" {
+  set_time_limit(120s)
+  poster = session.poster(lines: 6)
+  drag = Drag.new(reference.frame_around(poster), seed: each(3, 4, 9))
+  expect_same(poster, drag.stack(0.9), Options {})
+}
+
+test "on the loose points of a designer's session" {
+  frame = Frame { left: 0.0, top: 0.0, right: 1200.0, bottom: 800.0 }
+  points = session.loose_points(frame, 10_000)
+  expect_same_points(points, Drag.new(frame, seed: each(0..5)).stack(0.7), 1.0)
+}
+
+test "on generated artwork" (seed: u32) {
+  var rng = random.new(seed)
+  expect_same(any_artwork(edit rng), any_stack(edit rng), any_options(edit rng))
+}
+
+test "on generated lettering" (seed: u32) {
+  var rng = random.new(seed)
+  count = if rng.chance(0.1) { 100 } else { 12 }
+  expect_same(any_lettering(edit rng, count), any_stack(edit rng), any_options(edit rng))
+}
+
+test "on numbers that are tiny or huge" (seed: u32) {
+  var rng = random.new(seed)
+  factor = any_factor(edit rng)
+  artwork = any_lettering(edit rng, 3).map(outline => reshaped(outline, at => at.times(factor)))
+  options = Options {
+    ..any_options(edit rng),
+    tolerance: any_factor(edit rng),
+    max_halvings: rng.below(4),
+  }
+
+  expect_same(artwork, any_extreme_stack(edit rng), options)
+}
+
+test "on generated points" (seed: u32, count: u8) {
+  var rng = random.new(seed)
+  factor = any_factor(edit rng)
+  points = List.filled_by(count, _ => any_point(edit rng).times(factor))
+  warps = if rng.chance(0.5) { any_stack(edit rng) } else { any_extreme_stack(edit rng) }
+  expect_same_points(points, warps, between(edit rng, 0.0, 2.0))
+}
+
+test "a frame is the reference version's" (seed: u32) {
+  var rng = random.new(seed)
+  artwork = any_artwork(edit rng) + any_lettering(edit rng, 10)
+  if not artwork.is_empty() {
+    expect Frame.around(artwork) == reference.frame_around(artwork)
+  }
+}
