@@ -45,28 +45,6 @@ pub simd fn Batch.warp(edit self, stages: [Stage]) {
   }
 }
 
-// Loose points. Each carries two tiny steps, which are stretched along the way.
-pub data PointBatch {
-  points: Column<batch_size> = Column(),
-  across: Column<batch_size> = Column(),
-  down: Column<batch_size> = Column(),
-}
-
-pub inline fn PointBatch.load(edit self, slot: Slot, point: Point) {
-  @points.set(slot, point)
-  @across.set(slot, Point(1.0, 0.0))
-  @down.set(slot, Point(0.0, 1.0))
-}
-
-pub PointBatch is Batch {
-  inline fn move_slot<F: Formula>(edit self, slot: Slot, formula: F) {
-    moved = formula.move(@points.get(slot))
-    @points.set(slot, moved.point)
-    @across.set(slot, moved.stretch.apply(@across.get(slot)))
-    @down.set(slot, moved.stretch.apply(@down.get(slot)))
-  }
-}
-
 // Samples of curves. Each carries its curve's tangent, as long as the step to the next sample.
 pub data SampleBatch {
   points: Column<batch_size> = Column(),
@@ -86,7 +64,7 @@ pub inline fn SampleBatch.load(edit self, slot: Slot, point: Point, step: Point)
 pub SampleBatch is Batch {
   inline fn move_slot<F: Formula>(edit self, slot: Slot, formula: F) {
     (point, step) = (@points.get(slot), @steps.get(slot))
-    moved = formula.move(point)
+    moved = formula.move(point, formula.angle(point))
     @points.set(slot, moved.point)
     @steps.set(slot, moved.stretch.apply(step))
     @areas[slot] *= moved.stretch.area()

@@ -3,9 +3,9 @@
 
 pub module
 
-import ./batch { Batch, PointBatch, batch_size }
 import ./folds as folding { Grid }
 import ./formulas { Overflow }
+import ./loose
 import ./refining { Place, Precision, Refined, keeps_closure }
 import ./shapes
 import ./trials { Job }
@@ -152,23 +152,11 @@ spec fn keeps_outlines(before: [Outline], after: [Outline]) -> Bool {
 pub fn move_points(points: [Point], warps: [Warp], strength: F64 = 1.0) -> List<Moved>
     fails Problem {
   check_stack(warps, strength)
-  if points.find_where(point => not point.is_finite()) is some(index) { fail :bad_point(index) }
-
-  stages = formulas.stages(warps, strength)
-  var batch = PointBatch {}, all_moved = List<Moved>()
-  all_moved.reserve(points.size)
-  for start in 0..points.size by batch_size {
-    count = min(batch_size, points.size - start)
-    for slot in 0..count { batch.load(slot, points[start + slot]) }
-    batch.warp(stages)
-    for slot in 0..count {
-      (point, across, down) = (batch.points.get(slot), batch.across.get(slot), batch.down.get(slot))
-      if not (point.is_finite() and across.is_finite() and down.is_finite()) { fail :overflow }
-      all_moved.push(Moved { point, stretch: Stretch { across, down } })
-    }
+  loose.move(points, formulas.stages(warps, strength)) catch _ {
+    // A point that isn't finite never lands on one that is, so that needs no pass of its own.
+    if points.find_where(point => not point.is_finite()) is some(index) { fail :bad_point(index) }
+    fail :overflow
   }
-
-  all_moved
 }
 
 fn check_stack(warps: [Warp], strength: F64) fails Problem {

@@ -3,7 +3,7 @@
 
 import math { tau }
 import ./shapes { Frame, Point }
-import ./turns { Rotation }
+import ./turns { HalfAngle, Rotation, half_angle }
 import ./warps { Warp }
 
 // The local stretching, or Jacobian matrix: what a tiny step to the right becomes, and what a tiny
@@ -18,6 +18,11 @@ pub inline fn Stretch.apply(self, step: Point) -> Point {
   Point(@across.x * step.x + @down.x * step.y, @across.y * step.x + @down.y * step.y)
 }
 
+// The same, for a warp that only moves points up and down.
+inline fn vertically(stretch: Stretch, step: Point) -> Point {
+  Point(step.x, stretch.apply(step).y)
+}
+
 // Where a point lands, and how the artwork is stretched there.
 pub data Moved { point: Point, stretch: Stretch }
 
@@ -29,7 +34,13 @@ inline fn moved(point: Point, across: Point, down: Point) -> Moved {
 pub data Overflow {}
 
 pub trait Formula {
-  move(self, point: Point) -> Moved
+  // The angle whose sine and cosine `move` needs at this point, if it needs any.
+  angle(self, _point: Point) -> HalfAngle { 0.0 }
+
+  move(self, point: Point, angle: HalfAngle) -> Moved
+
+  // Returns what a tiny step becomes, under a stretch that `move` gave.
+  carry(self, stretch: Stretch, step: Point) -> Point { stretch.apply(step) }
 
   // Is more than 1 if samples that are a step apart, near this point, could pass over a detail of
   // the warp without noticing it.
@@ -68,10 +79,12 @@ fn stage(warp: Warp, strength: F64) -> Stage? {
       :corners(Corners.new(frame, [top_left, top_right, bottom_right, bottom_left], strength))
     }
     :twist(center, radius, degrees) => {
-      :twist(Twist { brush: Brush.new(center, radius), turns: strength * degrees / 360.0 })
+      turns = strength * degrees / 360.0
+      :twist(Twist { brush: Brush.new(center, radius, amount: turns.abs()), turns })
     }
     :push(center, radius, offset) => {
-      :push(Push { brush: Brush.new(center, radius), offset: offset.times(strength) })
+      pull = offset.times(strength)
+      :push(Push { brush: Brush.new(center, radius, amount: pull.length_squared()), offset: pull })
     }
   }
 }
@@ -80,9 +93,13 @@ fn stage(warp: Warp, strength: F64) -> Stage? {
 pub type Arc { center: Point, radius: F64, curvature: F64 }
 
 pub Arc is Formula {
-  inline fn move(self, point: Point) -> Moved {
+  inline fn angle(self, point: Point) -> HalfAngle {
+    half_angle((point.x - @center.x) * (@curvature / tau))
+  }
+
+  inline fn move(self, point: Point, angle: HalfAngle) -> Moved {
     depth = point.y - @center.y
-    rotation = Rotation.of_turns((point.x - @center.x) * (@curvature / tau))
+    rotation = Rotation.of(angle)
     (sine, cosine) = (rotation.sine, rotation.cosine())
     spread = 1.0 - depth * @curvature
     x = @center.x + (@radius - depth) * sine
@@ -99,11 +116,15 @@ pub Arc is Formula {
 pub type Wave { pole_x: F64, frequency: F64, amplitude: F64 }
 
 pub Wave is Formula {
-  inline fn move(self, point: Point) -> Moved {
-    phase = Rotation.of_turns((point.x - @pole_x) * @frequency)
+  inline fn angle(self, point: Point) -> HalfAngle { half_angle((point.x - @pole_x) * @frequency) }
+
+  inline fn move(self, point: Point, angle: HalfAngle) -> Moved {
+    phase = Rotation.of(angle)
     slope = -@amplitude * @frequency * tau * phase.cosine()
     moved(Point(point.x, point.y - @amplitude * phase.sine), Point(1.0, slope), Point(0.0, 1.0))
   }
+
+  inline fn carry(self, stretch: Stretch, step: Point) -> Point { vertically(stretch, step) }
 
   // Asks for six samples in each wavelength.
   inline fn coarseness(self, _point: Point, step: Point) -> F64 {
@@ -115,13 +136,15 @@ pub Wave is Formula {
 pub type Bulge { center: Point, scale: F64, amount: F64 }
 
 pub Bulge is Formula {
-  inline fn move(self, point: Point) -> Moved {
+  inline fn move(self, point: Point, _angle: HalfAngle) -> Moved {
     along = (point.x - @center.x) * @scale
     depth = point.y - @center.y
     growth = @amount * (1.0 - along * along)
     slope = -2.0 * @amount * @scale * along * depth
     moved(Point(point.x, point.y + depth * growth), Point(1.0, slope), Point(0.0, 1.0 + growth))
   }
+
+  inline fn carry(self, stretch: Stretch, step: Point) -> Point { vertically(stretch, step) }
 
   // A parabola has no small details.
   inline fn coarseness(self, _point: Point, _step: Point) -> F64 { 0.0 }
@@ -155,7 +178,7 @@ fn Corners.new(frame: Frame, targets: [Point; 4], strength: F64) -> Corners {
 }
 
 pub Corners is Formula {
-  inline fn move(self, point: Point) -> Moved {
+  inline fn move(self, point: Point, _angle: HalfAngle) -> Moved {
     u = (point.x - @origin.x) * @scale.x
     v = (point.y - @origin.y) * @scale.y
     per_u = @across.plus(@skew.times(v))
@@ -173,9 +196,23 @@ pub Corners is Formula {
 
 // A round, soft brush. Its weight is (1 - d²)³ at d radii from its center, which meets 0 at the
 // rim with no jump in slope or curvature, so it leaves no crease.
-type Brush { center: Point, scale: F64 }
+pub type Brush {
+  center: Point,
+  scale: F64,
+  // Up to this many radii away, squared, a weight of 0 isn't multiplied by anything infinite.
+  horizon: F64,
+}
 
-fn Brush.new(center: Point, radius: F64) -> Brush { Brush { center, scale: 1.0 / radius } }
+fn Brush.new(center: Point, radius: F64, amount: F64) -> Brush {
+  is_moderate = 1e-100 < radius < 1e100 and amount < 1e100
+  Brush { center, scale: 1.0 / radius, horizon: if is_moderate { 1e100 } else { 0.0 } }
+}
+
+// Whether the brush's warp would neither change a point here nor overflow, so it can be skipped.
+pub inline fn Brush.leaves_alone(self, point: Point) -> Bool {
+  distance = point.minus(@center).times(@scale).length_squared()
+  (distance >= 1.0) & (distance < @horizon)
+}
 
 // Returns the weight at a point, and the weight's gradient there.
 inline fn Brush.weigh(self, point: Point) -> (F64, Point) {
@@ -192,12 +229,14 @@ inline fn Brush.stride(self, point: Point, step: Point) -> F64 {
   if is_near { length } else { 0.0 }
 }
 
-pub type Twist { brush: Brush, turns: F64 }
+pub type Twist { pub brush: Brush, turns: F64 }
 
 pub Twist is Formula {
-  inline fn move(self, point: Point) -> Moved {
-    (weight, gradient) = @brush.weigh(point)
-    rotation = Rotation.of_turns(@turns * weight)
+  inline fn angle(self, point: Point) -> HalfAngle { half_angle(@turns * @brush.weigh(point).0) }
+
+  inline fn move(self, point: Point, angle: HalfAngle) -> Moved {
+    (_, gradient) = @brush.weigh(point)
+    rotation = Rotation.of(angle)
     (sine, versine, cosine) = (rotation.sine, rotation.versine, rotation.cosine())
     arm = point.minus(@brush.center)
     shift = Point(-versine * arm.x - sine * arm.y, sine * arm.x - versine * arm.y)
@@ -218,10 +257,10 @@ pub Twist is Formula {
   }
 }
 
-pub type Push { brush: Brush, offset: Point }
+pub type Push { pub brush: Brush, offset: Point }
 
 pub Push is Formula {
-  inline fn move(self, point: Point) -> Moved {
+  inline fn move(self, point: Point, _angle: HalfAngle) -> Moved {
     (weight, gradient) = @brush.weigh(point)
     moved(
       point.plus(@offset.times(weight)),

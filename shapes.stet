@@ -6,6 +6,10 @@ pub fn Point.new(x: F64, y: F64) -> Point { Point { x, y } }
 
 pub fn Point.is_finite(self) -> Bool { @x.is_finite() and @y.is_finite() }
 
+// Leaves a 0 as it is if the point is finite, and otherwise makes it NaN. A vector loop can test
+// many points at once this way.
+pub inline fn Point.taint(self, zero: F64) -> F64 { @x.mul_add(0.0, @y.mul_add(0.0, zero)) }
+
 pub inline fn Point.plus(self, other: Point) -> Point { Point(@x + other.x, @y + other.y) }
 
 pub inline fn Point.minus(self, other: Point) -> Point { Point(@x - other.x, @y - other.y) }

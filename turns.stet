@@ -10,14 +10,17 @@ pub data Rotation { sine: F64, versine: F64 }
 
 pub inline fn Rotation.cosine(self) -> F64 { 1.0 - @versine }
 
-// Works with half of the angle, which is within a quarter turn of 0. There, Taylor's series needs
-// only these terms to be as exact as an F64 is.
-pub inline fn Rotation.of_turns(turns: F64) -> Rotation {
-  half = (turns - turns.round_half_even()) * pi
+// Half of an angle, in radians, and within a quarter turn of 0. There, Taylor's series needs only
+// ten terms to be as exact as an F64 is.
+pub type HalfAngle = F64
+
+pub inline fn half_angle(turns: F64) -> HalfAngle { (turns - turns.round_half_even()) * pi }
+
+pub inline fn Rotation.of(half: HalfAngle) -> Rotation {
   square = half * half
   sine = half * series(square, sine_terms)
   cosine = series(square, cosine_terms)
-  Rotation { sine: 2.0 * sine * cosine, versine: 2.0 * sine * sine }
+  Rotation { sine: (sine + sine) * cosine, versine: (sine + sine) * sine }
 }
 
 const sine_terms = taylor_terms(1)

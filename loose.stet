@@ -1,0 +1,80 @@
+// Moves a list of loose points, and works out the stretching at each.
+
+import cpu/simd512
+import ./formulas { Formula, Moved, Overflow, Stage, Stretch }
+import ./rows { Cargo, Lane, Points, Row, lanes, lanes_where }
+import ./shapes { Point }
+
+const rows_per_batch = 16
+
+// How many points a core takes at a time.
+const part_size = 1280
+
+// Two tiny steps from each point.
+type Axes { across: Points = Points {}, down: Points = Points {} }
+
+Axes is Cargo {
+  inline fn follow<F: Formula>(edit self, lane: Lane, formula: F, stretch: Stretch) {
+    @across.set(lane, formula.carry(stretch, @across.get(lane)))
+    @down.set(lane, formula.carry(stretch, @down.get(lane)))
+  }
+}
+
+// A point that isn't finite to begin with counts as an overflow too.
+pub fn move(points: [Point], stages: [Stage]) -> List<Moved> fails Overflow {
+  origin = Point(0.0, 0.0)
+  blank = Moved { point: origin, stretch: Stretch { across: origin, down: origin } }
+
+  var all_moved = List.filled(points.size, blank)
+  all_moved.parallel_chunks(part_size, (start, edit part) => {
+    move_part(points[start..start + part.size], stages, edit part)
+  })
+
+  all_moved
+}
+
+simd fn move_part(points: [Point], stages: [Stage], edit all_moved: [Moved]) fails Overflow {
+  require all_moved.size == points.size
+
+  simd512.enable()
+  var batch = [Row { cargo: Axes {} }; rows_per_batch]
+  for start in 0..points.size by rows_per_batch * lanes {
+    count = min(rows_per_batch, (points.size - start).ceil_div(lanes))
+    for i in 0..count { load(edit batch[i], points[start + i * lanes..]) }
+    rows.warp(edit batch[..count], stages)
+    for i in 0..count { store(batch[i], edit all_moved[start + i * lanes..]) }
+  }
+}
+
+// If there are too few points, the last is repeated.
+inline fn load(edit row: Row<Axes>, points: [Point]) {
+  if points.size >= lanes {
+    for lane in 0..lanes { row.points.set(lane, points[lane]) }
+  } else {
+    for lane in 0..lanes { row.points.set(lane, points[min(lane, points.size - 1)]) }
+  }
+
+  for lane in 0..lanes {
+    row.cargo.across.set(lane, Point(1.0, 0.0))
+    row.cargo.down.set(lane, Point(0.0, 1.0))
+  }
+}
+
+inline fn store(row: Row<Axes>, edit all_moved: [Moved]) fails Overflow {
+  finite = lanes_where(lane => {
+    Moved { point, stretch } = moved_in(row, lane)
+    stretch.down.taint(stretch.across.taint(point.taint(0.0))) == 0.0
+  })
+
+  if finite != 0xff { fail Overflow {} }
+  if all_moved.size >= lanes {
+    for lane in 0..lanes { all_moved[lane] = moved_in(row, lane) }
+  } else {
+    for lane in 0..all_moved.size { all_moved[lane] = moved_in(row, lane) }
+  }
+}
+
+inline fn moved_in(row: Row<Axes>, lane: Lane) -> Moved {
+  stretch = Stretch { across: row.cargo.across.get(lane), down: row.cargo.down.get(lane) }
+  Moved { point: row.points.get(lane), stretch }
+}
