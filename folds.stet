@@ -1,7 +1,10 @@
 // Folds: what counts as one, and the search for them in the space between outlines.
 
-import ./batch { Batch, SampleBatch, batch_size }
-import ./formulas { Overflow, Stage }
+import cpu/simd512
+import ./formulas { Formula, Overflow, Stage, Stretch }
+import ./rows {
+  Cargo, Lane, Numbers, Row, every_lane, first_lanes, for_each_lane, lanes, lanes_where,
+}
 import ./shapes { Frame, Outline, Point }
 
 // A sampled point where the artwork is flipped over, or crushed flat.
@@ -24,36 +27,60 @@ pub fn Grid.over(outlines: [Outline], cells: Size) -> Grid? {
   if cells == 0 { none } else { Grid { frame: try Frame.around(outlines), cells } }
 }
 
-fn Grid.point(self, column: Int, row: Int) -> Point {
-  (u, v) = (F64(column) / F64(@cells), F64(row) / F64(@cells))
-  Point((1.0 - u) * @frame.left + u * @frame.right, (1.0 - v) * @frame.top + v * @frame.bottom)
+// The factor that areas have grown by.
+type Areas { areas: Numbers = [1.0; lanes] }
+
+Areas is Cargo {
+  inline fn follow<F: Formula>(edit self, lane: Lane, _formula: F, stretch: Stretch) {
+    @areas[lane] *= stretch.area()
+  }
 }
+
+const rows_per_batch = 16
 
 // Returns the folds a row at a time, from the top left.
 pub fn Grid.folds(self, stages: [Stage]) -> List<Fold> fails Overflow {
-  var batch = SampleBatch {}, found = List<Fold>(), waiting = List<Point>()
+  xs = List.filled_by(@cells + 1, column => @mix(@frame.left, @frame.right, column))
+  var found = List<Fold>(), waiting = List<Point>()
   for row in 0..=@cells {
-    for column in 0..=@cells {
-      waiting.push(@point(column, row))
-      if waiting.size == batch_size or (row == @cells and column == @cells) {
-        add_folds(edit batch, waiting, stages, edit found)
-        waiting.clear()
-      }
+    y = @mix(@frame.top, @frame.bottom, row)
+    for x in xs { waiting.push(Point(x, y)) }
+    if waiting.size >= 2 * rows_per_batch * lanes or row == @cells {
+      add_folds(waiting, stages, edit found)
+      waiting.clear()
     }
   }
 
   found
 }
 
-fn add_folds(edit batch: SampleBatch, points: [Point], stages: [Stage], edit found: List<Fold>)
-    fails Overflow {
-  require points.size <= batch_size
+fn Grid.mix(self, low: F64, high: F64, line: Int) -> F64 {
+  share = F64(line) / F64(@cells)
+  (1.0 - share) * low + share * high
+}
 
-  for slot, point in points { batch.load(slot, point, Point(0.0, 0.0)) }
-  batch.warp(stages)
-  for slot, point in points {
-    (lands_at, area) = (batch.points.get(slot), batch.areas[slot])
-    if not (lands_at.is_finite() and area.is_finite()) { fail Overflow {} }
-    if is_folded(area) { found.push(Fold { outline: none, point, lands_at, area }) }
+// Adds those of the points that are folded, as points that are on no outline.
+pub simd fn add_folds(points: [Point], stages: [Stage], edit found: List<Fold>) fails Overflow {
+  simd512.enable()
+  var batch = [Row { cargo: Areas {} }; rows_per_batch]
+  for start in 0..points.size by rows_per_batch * lanes {
+    count = min(rows_per_batch, (points.size - start).ceil_div(lanes))
+    for i in 0..count {
+      batch[i].points.load(points[start + i * lanes..])
+      batch[i].cargo = Areas {}
+    }
+
+    rows.warp(edit batch[..count], stages)
+    for i, row in batch[..count] {
+      (first, areas) = (start + i * lanes, row.cargo.areas)
+      finite = lanes_where(lane => row.points.get(lane).taint(0.0 * areas[lane]) == 0.0)
+      if finite != every_lane { fail Overflow {} }
+
+      folded = lanes_where(lane => is_folded(areas[lane])) & first_lanes(points.size - first)
+      for_each_lane(folded, lane => {
+        (point, lands_at) = (points[first + lane], row.points.get(lane))
+        found.push(Fold { outline: none, point, lands_at, area: row.cargo.areas[lane] })
+      })
+    }
   }
 }

@@ -45,6 +45,9 @@ pub trait Formula {
   // Is more than 1 if samples that are a step apart, near this point, could pass over a detail of
   // the warp without noticing it.
   coarseness(self, point: Point, step: Point) -> F64
+
+  // Is false only if the coarseness is at most 1 for this step, wherever it's taken.
+  is_long(self, step: Point) -> Bool { @coarseness(Point(0.0, 0.0), step) > 1.0 }
 }
 
 // A warp at one strength, with everything worked out that doesn't depend on the point.
@@ -229,6 +232,11 @@ inline fn Brush.stride(self, point: Point, step: Point) -> F64 {
   if is_near { length } else { 0.0 }
 }
 
+// Whether a step may be longer than a radius divided by `count`, with a margin for rounding.
+inline fn Brush.is_long(self, step: Point, count: F64) -> Bool {
+  (step.x.abs() + step.y.abs()) * (@scale * count) > 0.99
+}
+
 pub type Twist { pub brush: Brush, turns: F64 }
 
 pub Twist is Formula {
@@ -250,12 +258,16 @@ pub Twist is Formula {
     )
   }
 
-  // Asks for four samples in each radius, and one more for each radian that the angle can change
-  // by. The weight falls by at most 1.72 in a radius.
   inline fn coarseness(self, point: Point, step: Point) -> F64 {
-    @brush.stride(point, step) * (4.0 + 1.72 * tau * @turns.abs())
+    @brush.stride(point, step) * @samples_per_radius()
   }
+
+  inline fn is_long(self, step: Point) -> Bool { @brush.is_long(step, @samples_per_radius()) }
 }
+
+// Four, and one more for each radian that the angle can change by. The weight falls by at most 1.72
+// in a radius.
+inline fn Twist.samples_per_radius(self) -> F64 { 4.0 + 1.72 * tau * @turns.abs() }
 
 pub type Push { pub brush: Brush, offset: Point }
 
@@ -271,4 +283,6 @@ pub Push is Formula {
 
   // Asks for four samples in each radius.
   inline fn coarseness(self, point: Point, step: Point) -> F64 { 4.0 * @brush.stride(point, step) }
+
+  inline fn is_long(self, step: Point) -> Bool { @brush.is_long(step, 4.0) }
 }

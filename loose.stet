@@ -2,7 +2,7 @@
 
 import cpu/simd512
 import ./formulas { Formula, Moved, Overflow, Stage, Stretch }
-import ./rows { Cargo, Lane, Points, Row, lanes, lanes_where }
+import ./rows { Cargo, Lane, Points, Row, every_lane, lanes, lanes_where }
 import ./shapes { Point }
 
 const rows_per_batch = 16
@@ -46,14 +46,8 @@ simd fn move_part(points: [Point], stages: [Stage], edit all_moved: [Moved]) fai
   }
 }
 
-// If there are too few points, the last is repeated.
 inline fn load(edit row: Row<Axes>, points: [Point]) {
-  if points.size >= lanes {
-    for lane in 0..lanes { row.points.set(lane, points[lane]) }
-  } else {
-    for lane in 0..lanes { row.points.set(lane, points[min(lane, points.size - 1)]) }
-  }
-
+  row.points.load(points)
   for lane in 0..lanes {
     row.cargo.across.set(lane, Point(1.0, 0.0))
     row.cargo.down.set(lane, Point(0.0, 1.0))
@@ -66,7 +60,7 @@ inline fn store(row: Row<Axes>, edit all_moved: [Moved]) fails Overflow {
     stretch.down.taint(stretch.across.taint(point.taint(0.0))) == 0.0
   })
 
-  if finite != 0xff { fail Overflow {} }
+  if finite != every_lane { fail Overflow {} }
   if all_moved.size >= lanes {
     for lane in 0..lanes { all_moved[lane] = moved_in(row, lane) }
   } else {

@@ -13,6 +13,16 @@ pub type Lane = Int where 0 <= it < lanes
 // Bit n stands for lane n.
 pub type Mask = u8
 
+pub const every_lane: Mask = 0xff
+
+pub inline fn first_lanes(count: Int) -> Mask {
+  require count >= 0
+
+  if count >= lanes { every_lane } else { (u8(1) << count) - 1 }
+}
+
+pub inline fn has_lane(mask: Mask, lane: Lane) -> Bool { (mask >> lane) & 1 != 0 }
+
 pub inline fn lanes_where(test: fn(Lane) -> Bool) -> Mask {
   var mask: Mask = 0
   for lane in 0..lanes {
@@ -22,8 +32,18 @@ pub inline fn lanes_where(test: fn(Lane) -> Bool) -> Mask {
   mask
 }
 
+pub inline fn for_each_lane(mask: Mask, visit: fn(Lane)) {
+  var rest = mask
+  while rest != 0 {
+    visit(rest.trailing_zeros())
+    rest &= rest - 1
+  }
+}
+
+pub type Numbers = [F64; lanes]
+
 // A point or a step for each lane, with the coordinates apart so that they load as vectors.
-pub data Points { xs: [F64; lanes] = [0.0; lanes], ys: [F64; lanes] = [0.0; lanes] }
+pub data Points { xs: Numbers = [0.0; lanes], ys: Numbers = [0.0; lanes] }
 
 pub inline fn Points.get(self, lane: Lane) -> Point { Point(@xs[lane], @ys[lane]) }
 
@@ -32,15 +52,29 @@ pub inline fn Points.set(edit self, lane: Lane, point: Point) {
   @ys[lane] = point.y
 }
 
+// Takes the first few points. If there are too few, the last is repeated.
+pub inline fn Points.load(edit self, points: [Point]) {
+  if points.size >= lanes {
+    for lane in 0..lanes { @set(lane, points[lane]) }
+  } else {
+    for lane in 0..lanes { @set(lane, points[min(lane, points.size - 1)]) }
+  }
+}
+
 // What each point of a row carries through the warps.
 pub trait Cargo {
   follow<F: Formula>(edit self, lane: Lane, formula: F, stretch: Stretch)
+
+  // Cargo that's a curve's samples can note which are too far apart for a warp's details. That's
+  // rare, so there's a quick test first.
+  may_be_coarse<F: Formula>(self, _formula: F) -> Bool { false }
+  note_coarseness<F: Formula>(edit self, _points: Points, _formula: F) {}
 }
 
 pub data Row<C> {
   points: Points = Points {},
   // Scratch space, for the angles of the warp that's being applied.
-  angles: [F64; lanes] = [0.0; lanes],
+  angles: Numbers = [0.0; lanes],
   cargo: C,
 }
 
@@ -54,11 +88,11 @@ pub simd fn warp<C: Cargo>(edit rows: [Row<C>], stages: [Stage]) {
       :bulge(formula) => move_all(edit rows, formula)
       :corners(formula) => move_all(edit rows, formula)
       :twist(formula) => {
-        (first, end) = under(formula.brush, rows)
+        (first, end) = under(formula.brush, formula, rows)
         turn_all(edit rows[first..end], formula)
       }
       :push(formula) => {
-        (first, end) = under(formula.brush, rows)
+        (first, end) = under(formula.brush, formula, rows)
         move_all(edit rows[first..end], formula)
       }
     }
@@ -66,15 +100,16 @@ pub simd fn warp<C: Cargo>(edit rows: [Row<C>], stages: [Stage]) {
 }
 
 // Returns the range of the rows that the brush may change.
-inline fn under<C: Cargo>(brush: Brush, rows: [Row<C>]) -> (Size, Size) {
+inline fn under<C: Cargo, F: Formula>(brush: Brush, formula: F, rows: [Row<C>]) -> (Size, Size) {
   var first: Size = 0, end: Size = rows.size
-  while first < end and is_clear_of(brush, rows[first].points) { first += 1 }
-  while end > first + 1 and is_clear_of(brush, rows[end - 1].points) { end -= 1 }
+  while first < end and is_clear_of(brush, formula, rows[first]) { first += 1 }
+  while end > first + 1 and is_clear_of(brush, formula, rows[end - 1]) { end -= 1 }
   (first, end)
 }
 
-inline fn is_clear_of(brush: Brush, points: Points) -> Bool {
-  lanes_where(lane => brush.leaves_alone(points.get(lane))) == 0xff
+inline fn is_clear_of<C: Cargo, F: Formula>(brush: Brush, formula: F, row: Row<C>) -> Bool {
+  lanes_where(lane => brush.leaves_alone(row.points.get(lane))) == every_lane
+    and not row.cargo.may_be_coarse(formula)
 }
 
 // The angles have a loop of their own, because the processor overlaps more passes of a short one.
@@ -88,6 +123,7 @@ inline fn turn_all<C: Cargo, F: Formula>(edit rows: [Row<C>], formula: F) {
 
 inline fn move_all<C: Cargo, F: Formula>(edit rows: [Row<C>], formula: F) {
   for edit row in rows {
+    if row.cargo.may_be_coarse(formula) { row.cargo.note_coarseness(row.points, formula) }
     for lane in 0..lanes {
       moved = formula.move(row.points.get(lane), row.angles[lane])
       row.points.set(lane, moved.point)
