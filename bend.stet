@@ -6,7 +6,8 @@ pub module
 import ./folds as folding { Grid }
 import ./formulas { Overflow }
 import ./loose
-import ./refining { Place, Precision, Refined, keeps_closure }
+import ./forest { Place, Precision }
+import ./refining { Refined, keeps_closure }
 import ./shapes
 import ./trials { Job }
 import ./warps as warp_kinds
@@ -19,7 +20,7 @@ pub type Warp = warp_kinds.Warp
 pub type Fold = folding.Fold
 pub type Moved = formulas.Moved
 pub type Stretch = formulas.Stretch
-pub type Halvings = refining.Halvings
+pub type Halvings = forest.Halvings
 pub type Steps = trials.Steps
 
 pub data Options {

@@ -6,18 +6,29 @@ const rule = Cubic.of(Point(0.0, 0.0), :line(Point(400.0, 0.0)))
 const whole = Interval { start: 0.0, length: 1.0 }
 
 // Fits a part of the rule in the last lane.
-fn fit_rule(warps: [Warp], interval: Interval, tolerance: F64) -> Fits {
-  var fits = Fits.new()
-  fits.load(lanes - 1, rule, interval)
-  fits.fit(formulas.stages(warps, 1.0), tolerance)
-  fits
+fn fit_into(warps: [Warp], interval: Interval, tolerance: F64, edit fitted: Cubics) -> Fits {
+  var sources = Cubics {}, samples = [Row { cargo: Tangents {} }; samples_per_piece]
+  sources.set(lanes - 1, rule)
+  take_samples(sources, [interval.start; lanes], interval.length, edit samples)
+  rows.warp(edit samples, formulas.stages(warps, 1.0))
+  fit(samples, error_scale(tolerance), edit fitted)
 }
 
+fn fit_rule(warps: [Warp], interval: Interval, tolerance: F64) -> Fits {
+  var fitted = Cubics {}
+  fit_into(warps, interval, tolerance, edit fitted)
+}
+
+fn Fits.is_close(self, lane: Lane) -> Bool { not rows.has_lane(@loose, lane) }
+
+fn Fits.is_finite(self, lane: Lane) -> Bool { not rows.has_lane(@overflowed, lane) }
+
 test "with no warps, a piece is fitted by itself" {
-  fits = fit_rule([], Interval { start: 0.25, length: 0.75 }, 1e-9)
+  var fitted = Cubics {}
+  fits = fit_into([], Interval { start: 0.25, length: 0.75 }, 1e-9, edit fitted)
   expect fits.is_close(lanes - 1) and fits.is_finite(lanes - 1)
 
-  Cubic { start, first, second, end } = fits.curve(lanes - 1)
+  Cubic { start, first, second, end } = fitted.get(lanes - 1)
   for i, point in [start, first, second, end] {
     expect point.x.is_near(100.0 * F64(i + 1), 1e-9) and point.y == 0.0
   }

@@ -18,6 +18,15 @@ pub inline fn Point.times(self, factor: F64) -> Point { Point(@x * factor, @y * 
 
 pub inline fn Point.length_squared(self) -> F64 { @x * @x + @y * @y }
 
+// These are one instruction each, where `max` and `min` need several to pass on a NaN.
+pub inline fn greater(a: F64, b: F64) -> F64 {
+  if a > b { a } else { b }
+}
+
+pub inline fn lesser(a: F64, b: F64) -> F64 {
+  if a < b { a } else { b }
+}
+
 // Each segment starts where the one before it ended. Its control points come before its end.
 pub type Segment = line(Point) | quadratic(Point, Point) | cubic(Point, Point, Point)
 
@@ -45,7 +54,7 @@ pub fn Outline.is_finite(self) -> Bool {
 // A cubic Bezier curve, which can stand for any kind of segment.
 pub data Cubic { start: Point, first: Point, second: Point, end: Point }
 
-pub fn Cubic.of(start: Point, segment: Segment) -> Cubic {
+pub inline fn Cubic.of(start: Point, segment: Segment) -> Cubic {
   match segment {
     :line(end) => Cubic { start, first: third(start, end), second: third(end, start), end }
     :quadratic(control, end) => {

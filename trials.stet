@@ -2,7 +2,8 @@
 
 import ./folds { Fold, Grid }
 import ./formulas { Overflow, stages }
-import ./refining { Place, Precision, Refined, refine }
+import ./forest { Place, Precision }
+import ./refining { Refined, refine }
 import ./shapes { Outline }
 import ./warps { Warp }
 

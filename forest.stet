@@ -1,0 +1,271 @@
+// Halves the segments of a group of outlines until every piece has a close fit.
+//
+// Each segment is the root of a tree of pieces. The pieces are stored and fitted eight to a pack,
+// and a level at a time: all the roots, then all their halves, and so on.
+
+import cpu/simd512
+import ./fitting { Cubics, Fits, Interval, Tangents, samples_per_piece, take_samples }
+import ./folds { Fold, is_folded }
+import ./formulas { Overflow, Stage }
+import ./rows { Lane, Mask, Numbers, Points, Row, first_lanes, for_each_lane, has_lane, lanes }
+import ./shapes { Cubic, Outline, Point, Segment }
+
+// After 50 halvings, an F64 can only just tell a piece's samples apart.
+pub type Halvings = Int where 0 <= it <= 50
+
+pub data Precision { tolerance: F64, max_halvings: Halvings }
+
+// A segment's position in the caller's artwork. The line that completes a closed outline comes
+// after its last segment.
+pub data Place { outline: Int, segment: Int }
+
+// `rough` has each segment that needed more halvings than it was allowed.
+pub data Findings { folds: List<Fold> = [], rough: List<Place> = [] }
+
+const packs_per_batch = 4
+
+// Piece n is in pack n / 8. Each level starts a new pack.
+pub type Forest {
+  packs: List<Pack> = [],
+  // The pieces so far, including the empty lanes after each level.
+  pub readonly size: Size = 0,
+  flips: List<Flip> = [],
+  samples: [Row<Tangents>; packs_per_batch * samples_per_piece] =
+    [Row { cargo: Tangents {} }; packs_per_batch * samples_per_piece],
+}
+
+pub fn Forest.new() -> Forest { Forest {} }
+
+type Pack {
+  // At first the whole segment that each piece is a part of, and then the curve that's fitted to
+  // it.
+  curves: Cubics = Cubics {},
+  // Where each piece starts on its segment.
+  starts: Numbers = [0.0; lanes],
+  halved: Mask = 0,
+  rough: Mask = 0,
+  // The pieces that were kept, and have a folded sample.
+  folded: Mask = 0,
+  // The halves of the pack's pieces are in order, from this piece on.
+  first_half: Size = 0,
+  // Where its samples start in the forest's `flips`, if any piece is folded.
+  flips: Size = 0,
+}
+
+// One sample from each of a pack's pieces, whether or not it's folded.
+type Flip { points: Points, landings: Points, areas: Numbers }
+
+pub fn Forest.clear(edit self) {
+  @packs.clear()
+  @flips.clear()
+  @size = 0
+}
+
+// The line that completes a closed outline has to be bent like any other. An outline with no
+// segments gets a line of no length, just to find where its start lands.
+inline fn needs_line_to_start(outline: Outline) -> Bool {
+  outline.segments.is_empty() or (outline.is_closed and outline.end() != outline.start)
+}
+
+pub inline fn root_count(outline: Outline) -> Size {
+  outline.segments.size + Int(needs_line_to_start(outline))
+}
+
+// Adds a root for each of the outline's segments.
+pub simd fn Forest.plant(edit self, outline: Outline) {
+  simd512.enable()
+  var piece = @add_pieces(root_count(outline)), from = outline.start
+  edit packs = @packs[..]
+  for segment in outline.segments {
+    curve = Cubic.of(from, segment)
+    packs[piece / lanes].curves.set(piece % lanes, curve)
+    from = curve.end
+    piece += 1
+  }
+
+  if piece < @size {
+    packs[piece / lanes].curves.set(piece % lanes, Cubic.of(from, :line(outline.start)))
+  }
+}
+
+// Returns the first of them.
+inline fn Forest.add_pieces(edit self, count: Size) -> Size {
+  @size += count
+  while @packs.size * lanes < @size { @packs.push(Pack {}) }
+  @size - count
+}
+
+// Fits and halves pieces until every one is close, or has been halved as often as it may be.
+pub simd fn Forest.grow(edit self, stages: [Stage], precision: Precision) fails Overflow {
+  simd512.enable()
+  error_scale = fitting.error_scale(precision.tolerance)
+  var first: Size = 0, length = 1.0, fitted = Cubics {}
+  for depth in 0..=precision.max_halvings {
+    (pieces, end) = (@size, @packs.size)
+    if first == end { break }
+
+    @size = end * lanes
+    for start in first..end by packs_per_batch {
+      count = min(packs_per_batch, end - start)
+      sample_packs(@packs[start..start + count], length, edit @samples)
+      rows.warp(edit @samples[..count * samples_per_piece], stages)
+      for i in 0..count {
+        fits = fitting.fit(
+          @samples[i * samples_per_piece..(i + 1) * samples_per_piece],
+          error_scale,
+          edit fitted,
+        )
+        used = first_lanes(pieces - (start + i) * lanes)
+        if fits.overflowed & used != 0 { fail Overflow {} }
+
+        halved = if depth < precision.max_halvings { fits.loose & used } else { 0 }
+        (kept, first_half, flips) = (used & ~halved, @size, @flips.size)
+        if fits.folded & kept != 0 {
+          add_flips(
+            @packs[start + i],
+            length,
+            @samples[i * samples_per_piece..(i + 1) * samples_per_piece],
+            edit @flips,
+          )
+        }
+
+        if halved != 0 { @halve(start + i, halved, length) }
+
+        edit pack = @packs[start + i]
+        pack.curves = fitted
+        (pack.halved, pack.rough, pack.folded) = (halved, fits.loose & kept, fits.folded & kept)
+        (pack.first_half, pack.flips) = (first_half, flips)
+      }
+    }
+
+    (first, length) = (end, length / 2.0)
+  }
+}
+
+simd fn sample_packs(packs: [Pack], length: F64, edit samples: [Row<Tangents>]) {
+  require samples.size >= packs.size * samples_per_piece
+
+  simd512.enable()
+  for i, pack in packs {
+    edit five = samples[i * samples_per_piece..(i + 1) * samples_per_piece]
+
+    // With constants for the roots, most of the arithmetic is done as this is compiled.
+    if length == 1.0 {
+      take_samples(pack.curves, [0.0; lanes], 1.0, edit five)
+    } else {
+      take_samples(pack.curves, pack.starts, length, edit five)
+    }
+  }
+}
+
+inline fn Forest.halve(edit self, pack: Size, halved: Mask, length: F64) {
+  var piece = @add_pieces(2 * halved.count_ones())
+  edit packs = @packs[..]
+  for_each_lane(halved, lane => {
+    (source, start) = (packs[pack].curves.get(lane), packs[pack].starts[lane])
+    edit halves = packs[piece / lanes]
+    first = piece / 2 % (lanes / 2) * 2
+    halves.curves.set(first, source)
+    halves.curves.set(first + 1, source)
+    halves.starts[first] = start
+    halves.starts[first + 1] = start + length / 2.0
+    piece += 2
+  })
+}
+
+simd fn add_flips(pack: Pack, length: F64, samples: [Row<Tangents>], edit flips: List<Flip>) {
+  require samples.size == samples_per_piece
+
+  simd512.enable()
+  for sample in 0..samples_per_piece {
+    var points = Points {}
+    for lane in 0..lanes {
+      t = Interval { start: pack.starts[lane], length }.at(sample)
+      points.set(lane, pack.curves.get(lane).at(t))
+    }
+
+    flips.push(Flip {
+      points,
+      landings: samples[sample].points,
+      areas: samples[sample].cargo.areas,
+    })
+  }
+}
+
+// Returns the first half of the first piece, from this one on, that was halved.
+inline fn Pack.halves_from(self, lane: Int) -> Size {
+  @first_half + 2 * (@halved & first_lanes(lane)).count_ones()
+}
+
+// The number of curves that a run of roots became. The halves of a run are a run too.
+inline fn Forest.curve_count(self, first_root: Size, roots: Size) -> Size {
+  var first = first_root, pieces = roots, count = roots
+  while pieces > 0 {
+    last = first + pieces - 1
+    end = @packs[last / lanes].halves_from(last % lanes + 1)
+    first = @packs[first / lanes].halves_from(first % lanes)
+    pieces = end - first
+    count += pieces / 2
+  }
+
+  count
+}
+
+// Returns the bent start and segments of the outline at `index`, whose roots begin at `first_root`.
+pub fn Forest.gather(
+  self,
+  outline: Outline,
+  index: Int,
+  first_root: Size,
+  edit findings: Findings,
+) -> (Point, List<Segment>) {
+  roots = root_count(outline)
+  var segments = List<Segment>()
+  segments.reserve_exact(@curve_count(first_root, roots))
+  for root in first_root..first_root + roots {
+    (pack, lane) = (@packs[root / lanes], root % lanes)
+    if has_lane(pack.halved | pack.rough | pack.folded, lane) {
+      place = Place { outline: index, segment: root - first_root }
+      is_loose_end = not outline.is_closed and place.segment == outline.segments.size - 1
+      @gather_tree(root, place, is_loose_end, edit segments, edit findings)
+    } else {
+      segments.push(pack.segment(lane))
+    }
+  }
+
+  (@packs[first_root / lanes].curves.starts.get(first_root % lanes), segments)
+}
+
+inline fn Pack.segment(self, lane: Lane) -> Segment {
+  :cubic(@curves.firsts.get(lane), @curves.seconds.get(lane), @curves.ends.get(lane))
+}
+
+// Visits the kept pieces of one tree, in order along its curve. A loose end is the end of an open
+// outline. Any other end is also the start of a curve, and is left to that one.
+fn Forest.gather_tree(
+  self,
+  piece: Size,
+  place: Place,
+  is_loose_end: Bool,
+  edit segments: List<Segment>,
+  edit findings: Findings,
+) {
+  (pack, lane) = (@packs[piece / lanes], piece % lanes)
+  if has_lane(pack.halved, lane) {
+    // allow(may-not-terminate): a tree is no deeper than `max_halvings`.
+    @gather_tree(pack.halves_from(lane), place, false, edit segments, edit findings)
+    @gather_tree(pack.halves_from(lane) + 1, place, is_loose_end, edit segments, edit findings)
+    return
+  }
+
+  segments.push(pack.segment(lane))
+  if has_lane(pack.rough, lane) and findings.rough.last() != place { findings.rough.push(place) }
+  if has_lane(pack.folded, lane) {
+    for flip in @flips[pack.flips..pack.flips + samples_per_piece - Int(not is_loose_end)] {
+      (point, lands_at, area) = (flip.points.get(lane), flip.landings.get(lane), flip.areas[lane])
+      if is_folded(area) {
+        findings.folds.push(Fold { outline: place.outline, point, lands_at, area })
+      }
+    }
+  }
+}
