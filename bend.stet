@@ -3,11 +3,13 @@
 
 pub module
 
+import ./bounds { Survey }
 import ./folds as folding { Grid }
 import ./formulas { Overflow }
 import ./loose
 import ./forest { Place, Precision }
 import ./refining { Refined, keeps_closure }
+import ./rows { every_lane }
 import ./shapes
 import ./trials { Job }
 import ./warps as warp_kinds
@@ -109,31 +111,39 @@ pub fn apply_lossy(outlines: [Outline], warps: [Warp], options: Options = Option
 
   check_stack(warps, options.strength)
   if not warp_kinds.is_length(options.tolerance) { fail :bad_tolerance }
-  if outlines.find_where(outline => not outline.is_finite()) is some(index) {
-    fail :bad_outline(index)
-  }
+  run(outlines, warps, options) catch _ {
+    // A point that isn't finite always leads to an overflow, so that needs no pass of its own.
+    if outlines.find_where(outline => not outline.is_finite()) is some(index) {
+      fail :bad_outline(index)
+    }
 
-  job = Job {
-    outlines,
-    warps,
-    precision: Precision { tolerance: options.tolerance, max_halvings: options.max_halvings },
-    grid: Grid.over(outlines, options.grid_cells),
+    fail :overflow
   }
-
-  run(job, options.strength, options.strength_steps) catch _ { fail :overflow }
 }
 
-fn run(job: Job, strength: F64, steps: Steps) -> Bent fails Overflow {
-  claim if succeeds { keeps_outlines(job.outlines, result.outlines) }
-  claim if succeeds { identical(result.folds, job.run(strength).folds) }
-  claim if succeeds {
-    result.safe_strength == 0.0 or job.run(result.safe_strength).folds.is_empty()
+fn run(outlines: [Outline], warps: [Warp], options: Options) -> Bent fails Overflow {
+  claim if succeeds { keeps_outlines(outlines, result.outlines) }
+
+  Options { strength, tolerance, max_halvings, grid_cells, strength_steps } = options
+  (stages, precision) = (formulas.stages(warps, strength), Precision { tolerance, max_halvings })
+  Refined { outlines: curves, hulls, folds, rough } = refining.refine(outlines, stages, precision)
+  var bent = Bent {
+    outlines: curves,
+    folds,
+    safe_strength: strength,
+    rough: rough_at(strength, rough),
   }
 
-  Refined { outlines, folds, rough } = job.run(strength)
-  var bent = Bent { outlines, folds, safe_strength: strength, rough: rough_at(strength, rough) }
+  var hull = hulls.first() else return bent
+  for other in hulls { hull = hull.union(other) }
+  if bent.folds.is_empty() and Survey.of_strips(hull, stages).unfolded() == every_lane {
+    return bent
+  }
+
+  job = Job { outlines, warps, precision, grid: Grid.over(outlines, hulls, grid_cells) }
+  if job.grid is some(grid) { bent.folds.append(grid.folds(stages)) }
   if not bent.folds.is_empty() {
-    safe = job.back_off(strength, bent.folds, steps)
+    safe = job.back_off(strength, bent.folds, strength_steps)
     bent.safe_strength = safe.strength
     bent.rough.append(rough_at(safe.strength, safe.rough))
   }

@@ -1,11 +1,12 @@
 // Folds: what counts as one, and the search for them in the space between outlines.
 
 import cpu/simd512
+import ./bounds { Survey }
 import ./formulas { Formula, Overflow, Stage, Stretch }
 import ./rows {
   Cargo, Lane, Numbers, Row, every_lane, first_lanes, for_each_lane, lanes, lanes_where,
 }
-import ./shapes { Frame, Outline, Point }
+import ./shapes { Frame, Outline, Point, widened }
 
 // A sampled point where the artwork is flipped over, or crushed flat.
 pub data Fold {
@@ -23,9 +24,22 @@ pub inline fn is_folded(area: F64) -> Bool { area <= 0.0 }
 // Cuts a frame into equal cells, this many across and down, and samples every corner of them.
 pub data Grid { frame: Frame, cells: Size } where cells >= 1
 
-pub fn Grid.over(outlines: [Outline], cells: Size) -> Grid? {
-  if cells == 0 { none } else { Grid { frame: try Frame.around(outlines), cells } }
+// The hulls are the frames around the outlines' control points.
+pub fn Grid.over(outlines: [Outline], hulls: [Frame], cells: Size) -> Grid? {
+  require hulls.size == outlines.size
+
+  if cells == 0 { return none }
+  var frame = Frame.at((try outlines.first()).start)
+  for i, outline in outlines {
+    if frame.union(hulls[i]) != frame { frame = widened(frame, outline) }
+  }
+
+  Grid { frame, cells }
 }
+
+fn Grid.x(self, column: Int) -> F64 { @frame.x_at(F64(column) / F64(@cells)) }
+
+fn Grid.y(self, row: Int) -> F64 { @frame.y_at(F64(row) / F64(@cells)) }
 
 // The factor that areas have grown by.
 type Areas { areas: Numbers = [1.0; lanes] }
@@ -36,16 +50,25 @@ Areas is Cargo {
   }
 }
 
-const rows_per_batch = 16
+const rows_per_batch = 24
+const batch_size = 16 * lanes
 
 // Returns the folds a row at a time, from the top left.
 pub fn Grid.folds(self, stages: [Stage]) -> List<Fold> fails Overflow {
-  xs = List.filled_by(@cells + 1, column => @mix(@frame.left, @frame.right, column))
+  (first_column, end_column) =
+    @doubtful_lines(stages, (from, to) => Frame { ..@frame, left: @x(from), right: @x(to) })
+  if first_column == end_column { return [] }
+
+  xs = List.filled_by(end_column - first_column, i => @x(first_column + i))
+  columns = Frame { ..@frame, left: @x(first_column), right: @x(end_column - 1) }
+  (first_row, end_row) =
+    @doubtful_lines(stages, (from, to) => Frame { ..columns, top: @y(from), bottom: @y(to) })
   var found = List<Fold>(), waiting = List<Point>()
-  for row in 0..=@cells {
-    y = @mix(@frame.top, @frame.bottom, row)
+  waiting.reserve(batch_size + xs.size)
+  for row in first_row..end_row {
+    y = @y(row)
     for x in xs { waiting.push(Point(x, y)) }
-    if waiting.size >= 2 * rows_per_batch * lanes or row == @cells {
+    if waiting.size >= batch_size or row == end_row - 1 {
       add_folds(waiting, stages, edit found)
       waiting.clear()
     }
@@ -54,10 +77,20 @@ pub fn Grid.folds(self, stages: [Stage]) -> List<Fold> fails Overflow {
   found
 }
 
-fn Grid.mix(self, low: F64, high: F64, line: Int) -> F64 {
-  share = F64(line) / F64(@cells)
-  (1.0 - share) * low + share * high
+// Returns the range of the columns, or of the rows, that may have a fold or an overflow. `strip`
+// gives the frame from one of them to another.
+inline fn Grid.doubtful_lines(self, stages: [Stage], strip: fn(Int, Int) -> Frame) -> (Int, Int) {
+  var strips = [@frame; lanes]
+  for i in 0..lanes {
+    strips[i] = strip(@strip_start(i), max(@strip_start(i + 1) - 1, @strip_start(i)))
+  }
+
+  doubtful = ~Survey.of(strips, stages).unfolded()
+  if doubtful == 0 { return (0, 0) }
+  (@strip_start(doubtful.trailing_zeros()), @strip_start(doubtful.bit_width()))
 }
+
+fn Grid.strip_start(self, strip: Int) -> Int { (@cells + 1) * strip / lanes }
 
 // Adds those of the points that are folded, as points that are on no outline.
 pub simd fn add_folds(points: [Point], stages: [Stage], edit found: List<Fold>) fails Overflow {

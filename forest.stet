@@ -8,7 +8,7 @@ import ./fitting { Cubics, Fits, Interval, Tangents, samples_per_piece, take_sam
 import ./folds { Fold, is_folded }
 import ./formulas { Overflow, Stage }
 import ./rows { Lane, Mask, Numbers, Points, Row, first_lanes, for_each_lane, has_lane, lanes }
-import ./shapes { Cubic, Outline, Point, Segment }
+import ./shapes { Cubic, Frame, Outline, Point, Segment }
 
 // After 50 halvings, an F64 can only just tell a piece's samples apart.
 pub type Halvings = Int where 0 <= it <= 50
@@ -71,14 +71,18 @@ pub inline fn root_count(outline: Outline) -> Size {
   outline.segments.size + Int(needs_line_to_start(outline))
 }
 
-// Adds a root for each of the outline's segments.
-pub simd fn Forest.plant(edit self, outline: Outline) {
+// Adds a root for each of the outline's segments. Returns its hull, which is the frame around all
+// of its control points.
+pub simd fn Forest.plant(edit self, outline: Outline) -> Frame {
   simd512.enable()
   var piece = @add_pieces(root_count(outline)), from = outline.start
+  var hull = Frame.at(from)
   edit packs = @packs[..]
   for segment in outline.segments {
     curve = Cubic.of(from, segment)
     packs[piece / lanes].curves.set(piece % lanes, curve)
+    hull =
+      hull.union(Frame.at(curve.first).union(Frame.at(curve.second)).union(Frame.at(curve.end)))
     from = curve.end
     piece += 1
   }
@@ -86,6 +90,8 @@ pub simd fn Forest.plant(edit self, outline: Outline) {
   if piece < @size {
     packs[piece / lanes].curves.set(piece % lanes, Cubic.of(from, :line(outline.start)))
   }
+
+  hull
 }
 
 // Returns the first of them.

@@ -93,7 +93,7 @@ fn stage(warp: Warp, strength: F64) -> Stage? {
 }
 
 // The radius is that of the frame's middle line, and is negative for a smile.
-pub type Arc { center: Point, radius: F64, curvature: F64 }
+pub data Arc { center: Point, radius: F64, curvature: F64 }
 
 pub Arc is Formula {
   inline fn angle(self, point: Point) -> HalfAngle {
@@ -116,7 +116,7 @@ pub Arc is Formula {
   }
 }
 
-pub type Wave { pole_x: F64, frequency: F64, amplitude: F64 }
+pub data Wave { pole_x: F64, frequency: F64, amplitude: F64 }
 
 pub Wave is Formula {
   inline fn angle(self, point: Point) -> HalfAngle { half_angle((point.x - @pole_x) * @frequency) }
@@ -136,7 +136,7 @@ pub Wave is Formula {
 }
 
 // The scale turns a distance from the center into a number that's -1 and 1 at the frame's ends.
-pub type Bulge { center: Point, scale: F64, amount: F64 }
+pub data Bulge { center: Point, scale: F64, amount: F64 }
 
 pub Bulge is Formula {
   inline fn move(self, point: Point, _angle: HalfAngle) -> Moved {
@@ -155,7 +155,7 @@ pub Bulge is Formula {
 
 // A point that's u of the way across the frame and v of the way down it moves by
 // shift + u across + v down + u v skew.
-pub type Corners {
+pub data Corners {
   origin: Point,
   scale: Point,
   shift: Point,
@@ -199,7 +199,7 @@ pub Corners is Formula {
 
 // A round, soft brush. Its weight is (1 - d²)³ at d radii from its center, which meets 0 at the
 // rim with no jump in slope or curvature, so it leaves no crease.
-pub type Brush {
+pub data Brush {
   center: Point,
   scale: F64,
   // Up to this many radii away, squared, a weight of 0 isn't multiplied by anything infinite.
@@ -237,7 +237,7 @@ inline fn Brush.is_long(self, step: Point, count: F64) -> Bool {
   (step.x.abs() + step.y.abs()) * (@scale * count) > 0.99
 }
 
-pub type Twist { pub brush: Brush, turns: F64 }
+pub data Twist { brush: Brush, turns: F64 }
 
 pub Twist is Formula {
   inline fn angle(self, point: Point) -> HalfAngle { half_angle(@turns * @brush.weigh(point).0) }
@@ -269,7 +269,7 @@ pub Twist is Formula {
 // in a radius.
 inline fn Twist.samples_per_radius(self) -> F64 { 4.0 + 1.72 * tau * @turns.abs() }
 
-pub type Push { pub brush: Brush, offset: Point }
+pub data Push { brush: Brush, offset: Point }
 
 pub Push is Formula {
   inline fn move(self, point: Point, _angle: HalfAngle) -> Moved {

@@ -3,10 +3,16 @@
 import ./folds { Fold }
 import ./forest { Findings, Forest, Place, Precision, root_count }
 import ./formulas { Overflow, Stage }
-import ./shapes { Outline, Point, Segment }
+import ./shapes { Frame, Outline, Point, Segment }
 
-// `rough` has each segment that needed more halvings than it was allowed.
-pub data Refined { outlines: List<Outline>, folds: List<Fold>, rough: List<Place> }
+// `rough` has each segment that needed more halvings than it was allowed, and `hulls` has the
+// frame around each original outline's control points.
+pub data Refined {
+  outlines: List<Outline>,
+  hulls: List<Frame>,
+  folds: List<Fold>,
+  rough: List<Place>,
+}
 
 // Outlines are fitted in groups of about this many segments. That's enough to keep the vector lanes
 // full, and few enough to stay in the cache.
@@ -20,13 +26,15 @@ pub fn refine(outlines: [Outline], stages: [Stage], precision: Precision) -> Ref
   }
 
   var trees = Forest.new(), findings = Findings {}, bent = List<Outline>()
+  var hulls = List<Frame>()
   bent.reserve_exact(outlines.size)
+  hulls.reserve_exact(outlines.size)
   var planted: Size = 0, root: Size = 0
   for index, outline in outlines {
     if index == planted {
       trees.clear()
       while planted < outlines.size and trees.size < group_size {
-        trees.plant(outlines[planted])
+        hulls.push(trees.plant(outlines[planted]))
         planted += 1
       }
 
@@ -39,7 +47,7 @@ pub fn refine(outlines: [Outline], stages: [Stage], precision: Precision) -> Ref
     root += root_count(outline)
   }
 
-  Refined { outlines: bent, folds: findings.folds, rough: findings.rough }
+  Refined { outlines: bent, hulls, folds: findings.folds, rough: findings.rough }
 }
 
 // An open outline stays open. A closed one stays closed, and ends on the very point that it starts.

@@ -8,13 +8,19 @@ pub fn Point.is_finite(self) -> Bool { @x.is_finite() and @y.is_finite() }
 
 // Leaves a 0 as it is if the point is finite, and otherwise makes it NaN. A vector loop can test
 // many points at once this way.
-pub inline fn Point.taint(self, zero: F64) -> F64 { @x.mul_add(0.0, @y.mul_add(0.0, zero)) }
+internal inline fn Point.taint(self, zero: F64) -> F64 { @x.mul_add(0.0, @y.mul_add(0.0, zero)) }
 
 pub inline fn Point.plus(self, other: Point) -> Point { Point(@x + other.x, @y + other.y) }
 
 pub inline fn Point.minus(self, other: Point) -> Point { Point(@x - other.x, @y - other.y) }
 
 pub inline fn Point.times(self, factor: F64) -> Point { Point(@x * factor, @y * factor) }
+
+internal inline fn Point.dot(self, other: Point) -> F64 { @x * other.x + @y * other.y }
+
+internal inline fn Point.abs(self) -> Point { Point(@x.abs(), @y.abs()) }
+
+internal inline fn Point.total(self) -> F64 { @x + @y }
 
 pub inline fn Point.length_squared(self) -> F64 { @x * @x + @y * @y }
 
@@ -97,21 +103,56 @@ pub fn Frame.height(self) -> F64 { @bottom - @top }
 
 pub fn Frame.center(self) -> Point { Point(@left + @width() / 2.0, @top + @height() / 2.0) }
 
+// The places that are a share of the way across the frame, and down it.
+internal fn Frame.x_at(self, share: F64) -> F64 { (1.0 - share) * @left + share * @right }
+
+internal fn Frame.y_at(self, share: F64) -> F64 { (1.0 - share) * @top + share * @bottom }
+
+internal fn Frame.at(point: Point) -> Frame {
+  Frame { left: point.x, top: point.y, right: point.x, bottom: point.y }
+}
+
+internal inline fn Frame.union(self, other: Frame) -> Frame {
+  Frame {
+    left: lesser(@left, other.left),
+    top: lesser(@top, other.top),
+    right: greater(@right, other.right),
+    bottom: greater(@bottom, other.bottom),
+  }
+}
+
 // Returns the smallest frame around the curves themselves, which their control points may lie
 // outside. Returns none if there are no outlines.
 pub fn Frame.around(outlines: [Outline]) -> Frame? {
-  origin = (try outlines.first()).start
-  var across = Span { low: origin.x, high: origin.x }, down = Span { low: origin.y, high: origin.y }
-  for outline in outlines {
-    var from = outline.start
-    across.add(from.x)
-    down.add(from.y)
-    for segment in outline.segments {
+  var frame = Frame.at((try outlines.first()).start)
+  for outline in outlines { frame = widened(frame, outline) }
+  frame
+}
+
+// Returns the smallest frame that holds both this one and the outline's curves.
+pub fn widened(frame: Frame, outline: Outline) -> Frame {
+  var across = Span { low: frame.left, high: frame.right }
+  var down = Span { low: frame.top, high: frame.bottom }
+  var from = outline.start
+  across.add(from.x)
+  down.add(from.y)
+  for segment in outline.segments {
+    to = segment.end()
+    across.add(to.x)
+    down.add(to.y)
+    is_inside = match segment {
+      :line(_) => true
+      :quadratic(control, _) => across.has(control.x) and down.has(control.y)
+      :cubic(_, _, _) => false
+    }
+
+    if not is_inside {
       Cubic { start, first, second, end } = Cubic.of(from, segment)
       across.add_curve(start.x, first.x, second.x, end.x)
       down.add_curve(start.y, first.y, second.y, end.y)
-      from = end
     }
+
+    from = to
   }
 
   Frame { left: across.low, top: down.low, right: across.high, bottom: down.high }
@@ -122,13 +163,12 @@ type Span { low: F64, high: F64 }
 fn Span.has(self, value: F64) -> Bool { @low <= value <= @high }
 
 fn Span.add(edit self, value: F64) {
-  if value < @low { @low = value }
-  if value > @high { @high = value }
+  @low = lesser(value, @low)
+  @high = greater(value, @high)
 }
 
-// Widens the span to hold one coordinate of a cubic curve whose start, `a`, it holds already.
+// Widens the span to hold one coordinate of a cubic curve whose ends it holds already.
 inline fn Span.add_curve(edit self, a: F64, b: F64, c: F64, d: F64) {
-  @add(d)
   if @has(b) and @has(c) { return }
 
   // The curve turns back where its slope, p t² + 2 q t + r, is 0. This form of the roots keeps its

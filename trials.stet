@@ -15,7 +15,7 @@ pub data Job { outlines: [Outline], warps: [Warp], precision: Precision, grid: G
 // A strength that causes no fold, and where its trial reached the subdivision limit.
 pub data Safe { strength: F64, rough: List<Place> }
 
-pub fn Job.run(self, strength: F64) -> Refined fails Overflow {
+fn Job.run(self, strength: F64) -> Refined fails Overflow {
   var refined = refine(@outlines, stages(@warps, strength), @precision)
   refined.folds.append(@grid_folds(strength))
   refined

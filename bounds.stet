@@ -1,0 +1,255 @@
+// Bounds on what a stack of warps does to whole regions of the picture. They say where sampling
+// could find nothing, so that it can be skipped. They never decide that there is a fold.
+//
+// A bound has to hold for the rounded numbers that sampling would get, so each has a margin of a
+// hundred times their error or more.
+
+import math { tau }
+import cpu/simd512
+import ./formulas { Arc, Brush, Bulge, Corners, Formula, Push, Stage, Twist, Wave }
+import ./rows { Lane, Mask, Numbers, Points, lanes, lanes_where }
+import ./shapes { Frame, Point, greater, lesser }
+
+const rounding = 1e-12
+
+// An upright rectangle, which reaches this far on each side of its center.
+type Region { center: Point, reach: Point }
+
+inline fn Region.size(self) -> F64 { @center.abs().total() + @reach.total() }
+
+inline fn Region.padded(self, margin: F64) -> Region {
+  Region { ..self, reach: @reach.plus(Point(margin, margin)) }
+}
+
+// What one warp does to a region.
+type Effect {
+  // It holds every place that the region's points land.
+  region: Region,
+  // It's a lower bound unless it's more than 1.
+  least_area: F64,
+  // No step grows by more than this factor, which is at least 1.
+  slope: F64,
+}
+
+trait Bounded {
+  effect(self, region: Region) -> Effect
+
+  // The sum of the magnitudes of the formula's numbers, which its rounding is in proportion to.
+  size(self) -> F64
+}
+
+Arc is Bounded {
+  inline fn effect(self, region: Region) -> Effect {
+    moved = @move(region.center, @angle(region.center))
+    (depth, curvature) = (region.center.y - @center.y, @curvature.abs())
+    (spread, variation) = (1.0 - depth * @curvature, region.reach.y * curvature)
+
+    // How far the bent region reaches along the arc's tangent at its center, and away from that.
+    along = region.reach.x * (spread.abs() + variation)
+    away = region.reach.y + along * region.reach.x * curvature * 0.5
+    Point { x: sine, y: cosine } = moved.stretch.down.abs()
+    reach = Point(cosine * along + sine * away, sine * along + cosine * away)
+    Effect {
+      region: Region { center: moved.point, reach },
+      least_area: spread - variation,
+      slope: 1.0 + depth.abs() * curvature + variation,
+    }
+  }
+
+  inline fn size(self) -> F64 { @center.abs().total() + @curvature.abs() }
+}
+
+Wave is Bounded {
+  inline fn effect(self, region: Region) -> Effect {
+    Effect {
+      region: Region { ..region, reach: region.reach.plus(Point(0.0, @amplitude.abs())) },
+      least_area: 1.0,
+      slope: 1.0 + @amplitude.abs() * @frequency * tau,
+    }
+  }
+
+  inline fn size(self) -> F64 { @pole_x.abs() + @frequency + @amplitude.abs() }
+}
+
+Bulge is Bounded {
+  inline fn effect(self, region: Region) -> Effect {
+    (arm, reach) = (region.center.minus(@center), region.reach)
+    (near, far) = (greater(arm.x.abs() - reach.x, 0.0) * @scale, (arm.x.abs() + reach.x) * @scale)
+
+    // Depths are multiplied by a factor between these two.
+    (inner, outer) = (1.0 + @amount * (1.0 - near * near), 1.0 + @amount * (1.0 - far * far))
+    (factor, variation) = ((inner + outer) * 0.5, (inner - outer).abs() * 0.5)
+    depth = arm.y.abs() + reach.y
+    Effect {
+      region: Region {
+        center: Point(region.center.x, @center.y + arm.y * factor),
+        reach: Point(reach.x, reach.y * factor.abs() + depth * variation),
+      },
+      least_area: lesser(inner, outer),
+      slope: 1.0 + @amount.abs() * (greater(far * far, 1.0) + 2.0 * @scale * far * depth),
+    }
+  }
+
+  inline fn size(self) -> F64 { @center.abs().total() + @scale + @amount.abs() }
+}
+
+Corners is Bounded {
+  inline fn effect(self, region: Region) -> Effect {
+    moved = @move(region.center, 0.0)
+    (across, down) = (moved.stretch.across, moved.stretch.down)
+    (u_reach, v_reach) = (region.reach.x * @scale.x, region.reach.y * @scale.y)
+    linear = across.abs().times(region.reach.x).plus(down.abs().times(region.reach.y))
+
+    // The area changes in proportion to u and to v.
+    per_u = (across.x * @skew.y - across.y * @skew.x) * @scale.y
+    per_v = (down.y * @skew.x - down.x * @skew.y) * @scale.x
+    arm = region.center.minus(@origin).abs().plus(region.reach)
+    skew = @skew.abs().total()
+    Effect {
+      region: Region {
+        center: moved.point,
+        reach: linear.plus(@skew.abs().times(u_reach * v_reach)),
+      },
+      least_area: moved.stretch.area() - per_u.abs() * u_reach - per_v.abs() * v_reach,
+      slope: 1.0
+        + (@across.abs().total() + skew * arm.y * @scale.y) * @scale.x
+        + (@down.abs().total() + skew * arm.x * @scale.x) * @scale.y,
+    }
+  }
+
+  inline fn size(self) -> F64 {
+    moves = @shift.abs().plus(@across.abs()).plus(@down.abs()).plus(@skew.abs())
+    moves.plus(@origin.abs()).plus(@scale).total()
+  }
+}
+
+// Returns the square of the distance to the region's nearest point, in radii.
+inline fn gap_squared(brush: Brush, region: Region) -> F64 {
+  gap = region.center.minus(brush.center).abs().minus(region.reach)
+  Point(greater(gap.x, 0.0), greater(gap.y, 0.0)).times(brush.scale).length_squared()
+}
+
+Twist is Bounded {
+  inline fn effect(self, region: Region) -> Effect {
+    (fade, angle) = (greater(1.0 - gap_squared(@brush, region), 0.0), @turns.abs() * tau)
+
+    // At d radii from the center, d times the weight is at most 0.24.
+    radii = lesser(angle * lesser(fade * fade * fade, 0.24), 2.0)
+    Effect {
+      region: region.padded(radii * (1.0 / @brush.scale)),
+      least_area: 1.0,
+      slope: if fade > 0.0 { 1.0 + angle } else { 1.0 },
+    }
+  }
+
+  inline fn size(self) -> F64 { @brush.center.abs().total() + @brush.scale + @turns.abs() }
+}
+
+// The weight falls fastest at this many radii from the center.
+const steepest_distance = (0.2).sqrt()
+
+Push is Bounded {
+  inline fn effect(self, region: Region) -> Effect {
+    gap = gap_squared(@brush, region).sqrt()
+    fade = greater(1.0 - gap * gap, 0.0)
+    half_shift = @offset.times(0.5 * fade * fade * fade)
+
+    // At d radii from the center, and u radii ahead of it in the direction of the push, the area is
+    // 1 - 6 strength u (1 - d²)². The worst place is as near the steepest distance as the region
+    // allows, and as far ahead.
+    offset = @offset.times(@brush.scale)
+    strength = offset.length_squared().sqrt()
+    lead = region.center.minus(@brush.center).dot(offset) + region.reach.dot(offset.abs())
+    ahead = lead * (@brush.scale / strength)
+    distance = greater(gap, lesser(ahead, steepest_distance))
+    worst_fade = greater(1.0 - distance * distance, 0.0)
+    Effect {
+      region: Region {
+        center: region.center.plus(half_shift),
+        reach: region.reach.plus(half_shift.abs()),
+      },
+      least_area: 1.0 - 6.0 * strength * lesser(ahead, distance) * worst_fade * worst_fade,
+      slope: if fade > 0.0 { 1.0 + 1.72 * strength } else { 1.0 },
+    }
+  }
+
+  inline fn size(self) -> F64 {
+    @brush.center.abs().plus(@offset.abs()).total() + @brush.scale
+  }
+}
+
+// What's known of one region in each lane, after some of the warps.
+pub type Survey {
+  centers: Points,
+  reaches: Points,
+  // From 0 to 1. No point's area is less, after any number of those warps.
+  least_areas: Numbers = [1.0; lanes],
+  // How far rounding may have moved a point from where exact arithmetic would put it.
+  noises: Numbers,
+}
+
+// The regions in which every number is far too small to overflow.
+pub inline fn Survey.tame(self) -> Mask { lanes_where(lane => @noises[lane] < 1.0) }
+
+// The regions in which no sample could overflow or be folded.
+pub inline fn Survey.unfolded(self) -> Mask {
+  @tame() & lanes_where(lane => @least_areas[lane] > 1e-100)
+}
+
+// Surveys the first few frames. If there are too few, the last is repeated.
+pub simd fn Survey.of(frames: [Frame], stages: [Stage]) -> Survey {
+  require not frames.is_empty()
+
+  simd512.enable()
+  var centers = Points {}, reaches = Points {}, noises = [0.0; lanes]
+  for lane in 0..lanes {
+    frame = frames[min(lane, frames.size - 1)]
+    half = Point(frame.width(), frame.height()).times(0.5)
+    region = Region { center: Point(frame.left, frame.top).plus(half), reach: half.abs() }
+    noise = rounding * (1.0 + region.size())
+    centers.set(lane, region.center)
+    reaches.set(lane, region.padded(noise).reach)
+    noises[lane] = noise
+  }
+
+  var survey = Survey { centers, reaches, noises }
+  for stage in stages {
+    match stage {
+      :arc(formula) => survey.follow(formula)
+      :wave(formula) => survey.follow(formula)
+      :bulge(formula) => survey.follow(formula)
+      :corners(formula) => survey.follow(formula)
+      :twist(formula) => survey.follow(formula)
+      :push(formula) => survey.follow(formula)
+    }
+  }
+
+  survey
+}
+
+inline fn Survey.follow<F: Bounded>(edit self, formula: F) {
+  for lane in 0..lanes {
+    region = Region { center: @centers.get(lane), reach: @reaches.get(lane) }
+    Effect { region: moved, least_area, slope } = formula.effect(region)
+    error = rounding * (slope * (1.0 + region.size() + formula.size()) + moved.size())
+    @centers.set(lane, moved.center)
+    @reaches.set(lane, moved.padded(error).reach)
+    @least_areas[lane] *= lesser(greater(least_area - rounding * slope * slope, 0.0), 1.0)
+    @noises[lane] = @noises[lane] * slope + error
+  }
+}
+
+// Cuts the frame into a strip for each lane, along its longer side.
+pub fn Survey.of_strips(frame: Frame, stages: [Stage]) -> Survey {
+  var strips = [frame; lanes]
+  for i, edit strip in strips {
+    (from, to) = (F64(i) / F64(lanes), F64(i + 1) / F64(lanes))
+    if frame.width() > frame.height() {
+      (strip.left, strip.right) = (frame.x_at(from), frame.x_at(to))
+    } else {
+      (strip.top, strip.bottom) = (frame.y_at(from), frame.y_at(to))
+    }
+  }
+
+  Survey.of(strips, stages)
+}
