@@ -7,7 +7,8 @@ import ./bounds { Survey }
 import ./folds as folding { Grid }
 import ./formulas { Overflow }
 import ./loose
-import ./forest { Place, Precision }
+import ./fitting { Precision }
+import ./forest { Place }
 import ./refining { Refined, keeps_closure }
 import ./rows { every_lane }
 import ./shapes
@@ -22,7 +23,7 @@ pub type Warp = warp_kinds.Warp
 pub type Fold = folding.Fold
 pub type Moved = formulas.Moved
 pub type Stretch = formulas.Stretch
-pub type Halvings = forest.Halvings
+pub type Halvings = fitting.Halvings
 pub type Steps = trials.Steps
 
 pub data Options {
@@ -140,7 +141,15 @@ fn run(outlines: [Outline], warps: [Warp], options: Options) -> Bent fails Overf
     return bent
   }
 
-  job = Job { outlines, warps, precision, grid: Grid.over(outlines, hulls, grid_cells) }
+  job = Job {
+    outlines,
+    hulls,
+    hull,
+    warps,
+    precision,
+    grid: Grid.over(outlines, hulls, grid_cells),
+  }
+
   if job.grid is some(grid) { bent.folds.append(grid.folds(stages)) }
   if not bent.folds.is_empty() {
     safe = job.back_off(strength, bent.folds, strength_steps)

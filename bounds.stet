@@ -6,8 +6,9 @@
 
 import math { tau }
 import cpu/simd512
+import ./fitting { Precision }
 import ./formulas { Arc, Brush, Bulge, Corners, Formula, Push, Stage, Twist, Wave }
-import ./rows { Lane, Mask, Numbers, Points, lanes, lanes_where }
+import ./rows { Lane, Mask, Numbers, Points, first_lanes, for_each_lane, lanes, lanes_where }
 import ./shapes { Frame, Point, greater, lesser }
 
 const rounding = 1e-12
@@ -29,6 +30,9 @@ type Effect {
   least_area: F64,
   // No step grows by more than this factor, which is at least 1.
   slope: F64,
+  // The warp's second derivative is at most `slope` times this, and its third is at most `slope`
+  // times its square. A step's coarseness is at most its length times this.
+  detail: F64,
 }
 
 trait Bounded {
@@ -53,6 +57,7 @@ Arc is Bounded {
       region: Region { center: moved.point, reach },
       least_area: spread - variation,
       slope: 1.0 + depth.abs() * curvature + variation,
+      detail: 2.0 * curvature,
     }
   }
 
@@ -65,6 +70,7 @@ Wave is Bounded {
       region: Region { ..region, reach: region.reach.plus(Point(0.0, @amplitude.abs())) },
       least_area: 1.0,
       slope: 1.0 + @amplitude.abs() * @frequency * tau,
+      detail: @frequency * tau,
     }
   }
 
@@ -87,6 +93,7 @@ Bulge is Bounded {
       },
       least_area: lesser(inner, outer),
       slope: 1.0 + @amount.abs() * (greater(far * far, 1.0) + 2.0 * @scale * far * depth),
+      detail: 2.0 * @scale * (1.0 + far + @scale * depth),
     }
   }
 
@@ -114,6 +121,7 @@ Corners is Bounded {
       slope: 1.0
         + (@across.abs().total() + skew * arm.y * @scale.y) * @scale.x
         + (@down.abs().total() + skew * arm.x * @scale.x) * @scale.y,
+      detail: skew * @scale.x * @scale.y,
     }
   }
 
@@ -123,6 +131,8 @@ Corners is Bounded {
   }
 }
 
+// In radii, the first three derivatives of a brush's weight are at most 1.72, 6 and 48.
+//
 // Returns the square of the distance to the region's nearest point, in radii.
 inline fn gap_squared(brush: Brush, region: Region) -> F64 {
   gap = region.center.minus(brush.center).abs().minus(region.reach)
@@ -139,6 +149,7 @@ Twist is Bounded {
       region: region.padded(radii * (1.0 / @brush.scale)),
       least_area: 1.0,
       slope: if fade > 0.0 { 1.0 + angle } else { 1.0 },
+      detail: (9.0 + 3.0 * angle) * @brush.scale,
     }
   }
 
@@ -170,6 +181,7 @@ Push is Bounded {
       },
       least_area: 1.0 - 6.0 * strength * lesser(ahead, distance) * worst_fade * worst_fade,
       slope: if fade > 0.0 { 1.0 + 1.72 * strength } else { 1.0 },
+      detail: 6.0 * @brush.scale,
     }
   }
 
@@ -186,6 +198,10 @@ pub type Survey {
   least_areas: Numbers = [1.0; lanes],
   // How far rounding may have moved a point from where exact arithmetic would put it.
   noises: Numbers,
+  // For a curve whose control points were in the frame, the first derivative is at most its speed,
+  // and each of the next two is at most its rate times the bound before.
+  speeds: Numbers,
+  rates: Numbers = [4.0; lanes],
 }
 
 // The regions in which every number is far too small to overflow.
@@ -196,12 +212,22 @@ pub inline fn Survey.unfolded(self) -> Mask {
   @tame() & lanes_where(lane => @least_areas[lane] > 1e-100)
 }
 
+// The regions in which a piece that's this share of its segment is sure to have a close fit. By
+// Taylor's theorem, the error that's measured is at most a tenth of the piece's third derivative.
+pub inline fn Survey.fitted(self, length: F64, tolerance: F64) -> Mask {
+  @tame() & lanes_where(lane => {
+    change = @rates[lane] * length
+    error = 0.1 * @speeds[lane] * length * change * change + 4.0 * @noises[lane]
+    (change <= 1.0) & (error <= 0.8 * tolerance)
+  })
+}
+
 // Surveys the first few frames. If there are too few, the last is repeated.
 pub simd fn Survey.of(frames: [Frame], stages: [Stage]) -> Survey {
   require not frames.is_empty()
 
   simd512.enable()
-  var centers = Points {}, reaches = Points {}, noises = [0.0; lanes]
+  var centers = Points {}, reaches = Points {}, noises = [0.0; lanes], speeds = [0.0; lanes]
   for lane in 0..lanes {
     frame = frames[min(lane, frames.size - 1)]
     half = Point(frame.width(), frame.height()).times(0.5)
@@ -210,9 +236,10 @@ pub simd fn Survey.of(frames: [Frame], stages: [Stage]) -> Survey {
     centers.set(lane, region.center)
     reaches.set(lane, region.padded(noise).reach)
     noises[lane] = noise
+    speeds[lane] = 6.0 * region.padded(noise).reach.total()
   }
 
-  var survey = Survey { centers, reaches, noises }
+  var survey = Survey { centers, reaches, noises, speeds }
   for stage in stages {
     match stage {
       :arc(formula) => survey.follow(formula)
@@ -230,12 +257,14 @@ pub simd fn Survey.of(frames: [Frame], stages: [Stage]) -> Survey {
 inline fn Survey.follow<F: Bounded>(edit self, formula: F) {
   for lane in 0..lanes {
     region = Region { center: @centers.get(lane), reach: @reaches.get(lane) }
-    Effect { region: moved, least_area, slope } = formula.effect(region)
+    Effect { region: moved, least_area, slope, detail } = formula.effect(region)
     error = rounding * (slope * (1.0 + region.size() + formula.size()) + moved.size())
     @centers.set(lane, moved.center)
     @reaches.set(lane, moved.padded(error).reach)
     @least_areas[lane] *= lesser(greater(least_area - rounding * slope * slope, 0.0), 1.0)
     @noises[lane] = @noises[lane] * slope + error
+    @rates[lane] += 1.5 * detail * @speeds[lane]
+    @speeds[lane] *= slope
   }
 }
 
@@ -252,4 +281,19 @@ pub fn Survey.of_strips(frame: Frame, stages: [Stage]) -> Survey {
   }
 
   Survey.of(strips, stages)
+}
+
+// Returns the positions of the outlines that may fold, overflow or reach the subdivision limit,
+// given the frames around their control points.
+pub simd fn doubtful_outlines(hulls: [Frame], stages: [Stage], precision: Precision) -> List<Size> {
+  simd512.enable()
+  var found = List<Size>()
+  shortest = 1.0 / F64(1 << precision.max_halvings)
+  for first in 0..hulls.size by lanes {
+    survey = Survey.of(hulls[first..], stages)
+    cleared = survey.unfolded() & survey.fitted(shortest, precision.tolerance)
+    for_each_lane(~cleared & first_lanes(hulls.size - first), lane => found.push(first + lane))
+  }
+
+  found
 }

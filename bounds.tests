@@ -1,6 +1,8 @@
 import random { Rng }
 import ./formulas
 import ./loose
+import ./refining
+import ./shapes { Outline }
 import ./tests/samples { any_point, any_stack, banner, between }
 import ./warps { Warp }
 
@@ -62,4 +64,57 @@ test "nothing is cleared if a number could overflow" {
   ]
 
   expect warps.all(warp => not is_unfolded(banner, [warp]))
+}
+
+test "each warp's derivatives are within its slope and its detail" (seed: u32) {
+  var rng = random.new(seed)
+  for stage in formulas.stages(any_stack(edit rng), between(edit rng, 0.1, 3.0)) {
+    (point, angle, h) = (any_point(edit rng), between(edit rng, 0.0, tau), 1e-3)
+    (region, way) = (Region { center: point, reach: Point(h, h) }, Point(angle.cos(), angle.sin()))
+    Effect { slope, detail, .. } = match stage {
+      :arc(formula) => formula.effect(region)
+      :wave(formula) => formula.effect(region)
+      :bulge(formula) => formula.effect(region)
+      :corners(formula) => formula.effect(region)
+      :twist(formula) => formula.effect(region)
+      :push(formula) => formula.effect(region)
+    }
+
+    line = [-h, 0.0, h].map(distance => point.plus(way.times(distance)))
+    firsts = loose.move(line, [stage]).map(moved => moved.stretch.apply(way))
+    second = firsts[2].minus(firsts[0]).times(0.5 / h)
+    third = firsts[2].minus(firsts[1]).minus(firsts[1].minus(firsts[0])).times(1.0 / (h * h))
+    for order, derivative in [firsts[1], second, third] {
+      expect derivative.length_squared().sqrt() <= slope * (detail.powi(order) + 1e-8)
+    }
+  }
+}
+
+test "an outline that's cleared has no fold and nothing rough, at the very edge of that" (
+  seed: u32,
+) {
+  var rng = random.new(seed)
+  (frame, stages) = (any_frame(edit rng), formulas.stages(any_stack(edit rng), rng.float()))
+  at = List.filled_by(
+    4,
+    _ => Point(frame.x_at(rng.float().round()), frame.y_at(rng.float().round())),
+  )
+  outline = Outline { start: at[0], segments: [:cubic(at[1], at[2], at[3])], is_closed: true }
+  max_halvings = 2 + rng.below(8)
+  for exponent in -45..45 {
+    precision = Precision { tolerance: (2.0).powi(exponent), max_halvings }
+    if doubtful_outlines([frame], stages, precision).is_empty() {
+      refined = refining.refine([outline], stages, precision)
+      expect refined.folds == [] and refined.rough == []
+      break
+    }
+  }
+}
+
+test "only the outlines near a fold are doubtful, unless the limit is low" {
+  hulls = List.filled_by(20, i => Frame { ..banner, left: F64(20 * i), right: F64(20 * i + 15) })
+  stages =
+    formulas.stages([:push(Point(200.0, 50.0), 30.0, Point(20.0, 0.0)), :arc(banner, 90.0)], 1.0)
+  expect doubtful_outlines(hulls, stages, Precision { tolerance: 0.01, max_halvings: 12 }) == [10]
+  expect doubtful_outlines(hulls, stages, Precision { tolerance: 0.01, max_halvings: 1 }).size == 20
 }

@@ -11,6 +11,11 @@ import ./formulas { Formula, Stretch }
 import ./rows { Cargo, Lane, Mask, Numbers, Points, Row, lanes, lanes_where }
 import ./shapes { Cubic, Point, greater, lesser }
 
+// After 50 halvings, an F64 can only just tell a piece's samples apart.
+pub type Halvings = Int where 0 <= it <= 50
+
+pub data Precision { tolerance: F64, max_halvings: Halvings }
+
 // A piece is sampled at its ends and its quarters. So its two halves repeat all of its samples.
 pub const samples_per_piece = 5
 

@@ -4,16 +4,11 @@
 // and a level at a time: all the roots, then all their halves, and so on.
 
 import cpu/simd512
-import ./fitting { Cubics, Fits, Interval, Tangents, samples_per_piece, take_samples }
+import ./fitting { Cubics, Fits, Interval, Precision, Tangents, samples_per_piece, take_samples }
 import ./folds { Fold, is_folded }
 import ./formulas { Overflow, Stage }
 import ./rows { Lane, Mask, Numbers, Points, Row, first_lanes, for_each_lane, has_lane, lanes }
 import ./shapes { Cubic, Frame, Outline, Point, Segment }
-
-// After 50 halvings, an F64 can only just tell a piece's samples apart.
-pub type Halvings = Int where 0 <= it <= 50
-
-pub data Precision { tolerance: F64, max_halvings: Halvings }
 
 // A segment's position in the caller's artwork. The line that completes a closed outline comes
 // after its last segment.
@@ -197,6 +192,9 @@ simd fn add_flips(pack: Pack, length: F64, samples: [Row<Tangents>], edit flips:
     })
   }
 }
+
+// Whether any piece is folded or rough.
+pub fn Forest.has_findings(self) -> Bool { @packs.any(pack => pack.folded | pack.rough != 0) }
 
 // Returns the first half of the first piece, from this one on, that was halved.
 inline fn Pack.halves_from(self, lane: Int) -> Size {

@@ -1,7 +1,8 @@
 // Bends whole outlines, by halving each segment until every piece of it has a close fit.
 
 import ./folds { Fold }
-import ./forest { Findings, Forest, Place, Precision, root_count }
+import ./fitting { Precision }
+import ./forest { Findings, Forest, Place, root_count }
 import ./formulas { Overflow, Stage }
 import ./shapes { Frame, Outline, Point, Segment }
 
@@ -48,6 +49,36 @@ pub fn refine(outlines: [Outline], stages: [Stage], precision: Precision) -> Ref
   }
 
   Refined { outlines: bent, hulls, folds: findings.folds, rough: findings.rough }
+}
+
+// Samples just the chosen outlines, as `refine` would, but stops at the first group that folds.
+pub fn inspect(
+  outlines: [Outline],
+  chosen: [Size],
+  stages: [Stage],
+  precision: Precision,
+) -> Findings fails Overflow {
+  var trees = Forest.new(), findings = Findings {}, first: Size = 0
+  for last, index in chosen {
+    _ = trees.plant(outlines[index])
+    if trees.size < group_size and last < chosen.size - 1 { continue }
+
+    trees.grow(stages, precision)
+    if trees.has_findings() {
+      var root: Size = 0
+      for planted in chosen[first..last + 1] {
+        _ = trees.gather(outlines[planted], planted, root, edit findings)
+        root += root_count(outlines[planted])
+      }
+
+      if not findings.folds.is_empty() { break }
+    }
+
+    trees.clear()
+    first = last + 1
+  }
+
+  findings
 }
 
 // An open outline stays open. A closed one stays closed, and ends on the very point that it starts.

@@ -1,39 +1,58 @@
 // Tries a stack of warps at different strengths, to find the strongest that causes no fold.
 
-import ./folds { Fold, Grid }
-import ./formulas { Overflow, stages }
-import ./forest { Place, Precision }
-import ./refining { Refined, refine }
-import ./shapes { Outline }
+import ./bounds { Survey, doubtful_outlines }
+import ./fitting { Precision }
+import ./folds { Fold, Grid, add_folds }
+import ./forest { Place }
+import ./formulas { Overflow, Stage }
+import ./refining { inspect, refine }
+import ./rows { every_lane, lanes }
+import ./shapes { Frame, Outline, Point }
 import ./warps { Warp }
 
 pub type Steps = Int where it >= 1
 
 // Everything that a trial needs, apart from its strength.
-pub data Job { outlines: [Outline], warps: [Warp], precision: Precision, grid: Grid? }
+pub data Job {
+  outlines: [Outline],
+  // The frame around each outline's control points, and around all of them.
+  hulls: [Frame],
+  hull: Frame,
+  warps: [Warp],
+  precision: Precision,
+  grid: Grid?,
+}
 
 // A strength that causes no fold, and where its trial reached the subdivision limit.
 pub data Safe { strength: F64, rough: List<Place> }
 
-fn Job.run(self, strength: F64) -> Refined fails Overflow {
-  var refined = refine(@outlines, stages(@warps, strength), @precision)
-  refined.folds.append(@grid_folds(strength))
-  refined
-}
-
 // Given the folds at one strength, works down from it in equal steps. It can't bisect, because a
 // stack that folds at one strength may not fold at a stronger one.
+//
+// One fold is enough to turn a setting down, so it looks first where the last ones were. It only
+// takes samples that a whole bend would, and only skips those that the bounds have cleared.
 pub fn Job.back_off(self, strength: F64, folds: [Fold], steps: Steps) -> Safe fails Overflow {
-  claim if succeeds {
-    result.strength == 0.0 or @run(result.strength).folds.is_empty()
-  }
-
-  var suspect = most_folded_outline(folds)
+  var witnesses = witnesses_among(folds), suspect = most_folded_outline(folds), found = List<Fold>()
   for step in reverse 1..steps {
     setting = strength * (F64(step) / F64(steps))
-    if @is_plainly_folded(setting, suspect) { continue }
+    stages = formulas.stages(@warps, setting)
+    if Survey.of_strips(@hull, stages).tame() != every_lane {
+      return @back_off_warily(strength, folds, steps)
+    }
 
-    trial = @run(setting)
+    found.clear()
+    add_folds(witnesses, stages, edit found)
+    if not found.is_empty() { continue }
+
+    witnesses = witnesses_among(@grid_folds(stages))
+    if not witnesses.is_empty() { continue }
+
+    doubtful = doubtful_outlines(@hulls, stages, @precision)
+    if suspect is some(index) and doubtful.size > 1 and doubtful.has(index) {
+      if not inspect(@outlines, [index], stages, @precision).folds.is_empty() { continue }
+    }
+
+    trial = inspect(@outlines, doubtful, stages, @precision)
     if trial.folds.is_empty() { return Safe { strength: setting, rough: trial.rough } }
     suspect = most_folded_outline(trial.folds)
   }
@@ -41,19 +60,46 @@ pub fn Job.back_off(self, strength: F64, folds: [Fold], steps: Steps) -> Safe fa
   Safe { strength: 0.0, rough: [] }
 }
 
-// Runs just the parts of a trial that are likeliest to fold. They sample the very points that the
-// whole trial would, so this never turns down a setting that the trial would pass.
-fn Job.is_plainly_folded(self, strength: F64, suspect: Int?) -> Bool fails Overflow {
-  if not @grid_folds(strength).is_empty() { return true }
-  index = suspect else return false
-  not refine(@outlines[index..index + 1], stages(@warps, strength), @precision).folds.is_empty()
+// The same search, for numbers so large that a sample might overflow. It takes more of the samples,
+// so as not to pass over one that does.
+fn Job.back_off_warily(self, strength: F64, folds: [Fold], steps: Steps) -> Safe fails Overflow {
+  var suspect = most_folded_outline(folds)
+  for step in reverse 1..steps {
+    setting = strength * (F64(step) / F64(steps))
+    stages = formulas.stages(@warps, setting)
+    if not @grid_folds(stages).is_empty() { continue }
+    if suspect is some(index)
+        and not inspect(@outlines, [index], stages, @precision).folds.is_empty() {
+      continue
+    }
+
+    trial = refine(@outlines, stages, @precision)
+    if trial.folds.is_empty() { return Safe { strength: setting, rough: trial.rough } }
+    suspect = most_folded_outline(trial.folds)
+  }
+
+  Safe { strength: 0.0, rough: [] }
 }
 
-fn Job.grid_folds(self, strength: F64) -> List<Fold> fails Overflow {
-  if @grid is some(grid) { grid.folds(stages(@warps, strength)) } else { [] }
+fn Job.grid_folds(self, stages: [Stage]) -> List<Fold> fails Overflow {
+  if @grid is some(grid) { grid.folds(stages) } else { [] }
+}
+
+// Picks points of the grid that may still fold at a weaker setting: the deepest of its folds, and
+// others from all over. The grid's folds come after the outlines'.
+fn witnesses_among(folds: [Fold]) -> List<Point> {
+  on_grid = folds[folds.partition_point(fold => fold.outline is not none)..]
+  deepest = on_grid.min_by(fold => fold.area) else return []
+  count = min(on_grid.size, 2 * lanes)
+  List.filled_by(count, i => if i == 0 {
+    deepest.point
+  } else {
+    on_grid[i * on_grid.size / count].point
+  })
 }
 
 // The outline with the deepest fold is usually the last to unfold.
 fn most_folded_outline(folds: [Fold]) -> Int? {
-  (try folds.min_by(fold => (fold.outline is none, fold.area))).outline
+  on_outlines = folds[..folds.partition_point(fold => fold.outline is not none)]
+  (try on_outlines.min_by(fold => fold.area)).outline
 }
