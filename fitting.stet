@@ -8,7 +8,7 @@ import hint
 import cpu/simd512
 import ./folds { is_folded }
 import ./formulas { Formula, Stretch }
-import ./rows { Cargo, Lane, Mask, Numbers, Points, Row, lanes, lanes_where }
+import ./rows { Cargo, Lane, Mask, Numbers, Points, Row, every_lane, lanes, lanes_where }
 import ./shapes { Cubic, Point, greater, lesser }
 
 // After 50 halvings, an F64 can only just tell a piece's samples apart.
@@ -104,11 +104,8 @@ pub data Fits {
   overflowed: Mask,
 }
 
-// Returns the factor that turns a distance into a share of the error that's allowed.
-pub fn error_scale(tolerance: F64) -> F64 { 1.0 / (margin * tolerance) }
-
 // Fits curves to samples that have been warped.
-pub simd fn fit(samples: [Row<Tangents>], error_scale: F64, edit fitted: Cubics) -> Fits {
+pub simd fn fit(samples: [Row<Tangents>], tolerance: F64, edit fitted: Cubics) -> Fits {
   require samples.size == samples_per_piece
 
   hint.no_inline()
@@ -120,36 +117,100 @@ pub simd fn fit(samples: [Row<Tangents>], error_scale: F64, edit fitted: Cubics)
     seconds.set(lane, tail.points.get(lane).minus(tail.cargo.steps.get(lane).times(4.0 / 3.0)))
   }
 
-  curves = Cubics { starts: head.points, firsts, seconds, ends: tail.points }
-  var errors = [0.0; lanes], least_areas = [1.0; lanes], taints = [0.0; lanes], coarse: Mask = 0
+  fitted = Cubics { starts: head.points, firsts, seconds, ends: tail.points }
+  var least_areas = head.cargo.areas, coarse = head.cargo.coarse
+  for sample in 1..samples_per_piece {
+    coarse |= samples[sample].cargo.coarse
+    for lane in 0..lanes {
+      least_areas[lane] = lesser(samples[sample].cargo.areas[lane], least_areas[lane])
+    }
+  }
+
+  var (strays, is_certain) = estimate(samples, margin * tolerance)
+  var overflowed: Mask = 0
+  if not is_certain {
+    (strays, overflowed) = measure(samples, fitted, margin * tolerance)
+  }
+
+  Fits {
+    loose: coarse | strays,
+    folded: lanes_where(lane => is_folded(least_areas[lane])),
+    overflowed,
+  }
+}
+
+// Returns the curves that stray further than is allowed, and those that have a number which isn't
+// finite.
+simd fn measure(samples: [Row<Tangents>], curves: Cubics, allowed: F64) -> (Mask, Mask) {
+  require samples.size == samples_per_piece
+
+  hint.no_inline()
+  simd512.enable()
+  scale = 1.0 / allowed
+  var errors = [0.0; lanes], taints = [0.0; lanes]
   for sample in 0..samples_per_piece {
     t = F64(sample) / 4.0
     for lane in 0..lanes {
-      (curve, area) = (curves.get(lane), samples[sample].cargo.areas[lane])
+      (curve, step) = (curves.get(lane), samples[sample].cargo.steps.get(lane))
 
       // Between two samples, the error is very nearly a cubic curve itself, and so stays within its
       // own control points. These are the ones on either side of this sample.
       miss = curve.at(t).minus(samples[sample].points.get(lane))
-      step = samples[sample].cargo.steps.get(lane)
       drift = curve.velocity(t).times(0.25).minus(step).times(1.0 / 3.0)
       (behind, ahead) = (miss.minus(drift), miss.plus(drift))
-      error = greater(
-        behind.times(error_scale).length_squared(),
-        ahead.times(error_scale).length_squared(),
-      )
-
+      error = greater(behind.times(scale).length_squared(), ahead.times(scale).length_squared())
       errors[lane] = greater(error, errors[lane])
-      least_areas[lane] = lesser(area, least_areas[lane])
-      taints[lane] = ahead.taint(area.mul_add(0.0, taints[lane]))
+      taints[lane] = ahead.taint(samples[sample].cargo.areas[lane].mul_add(0.0, taints[lane]))
     }
-
-    coarse |= samples[sample].cargo.coarse
   }
 
-  fitted = curves
-  Fits {
-    loose: coarse | lanes_where(lane => errors[lane] > 1.0),
-    folded: lanes_where(lane => is_folded(least_areas[lane])),
-    overflowed: lanes_where(lane => taints[lane] != 0.0),
+  (lanes_where(lane => errors[lane] > 1.0), lanes_where(lane => taints[lane] != 0.0))
+}
+
+// Finds the same errors as `measure` in a third of the work, by Hermite's form of the curve, but
+// rounds them differently. Returns the curves that stray, and whether `measure` is sure to agree
+// and to find every number finite.
+inline fn estimate(samples: [Row<Tangents>], allowed: F64) -> (Mask, Bool) {
+  require samples.size == samples_per_piece
+
+  var errors = [0.0; lanes], sizes = [0.0; lanes], totals = [0.0; lanes]
+  (head, tail) = (samples[0], samples[samples_per_piece - 1])
+  for lane in 0..lanes {
+    (start, end) = (head.points.get(lane), tail.points.get(lane))
+    (early, late) = (head.cargo.steps.get(lane), tail.cargo.steps.get(lane))
+    sizes[lane] =
+      late.dot_plus(late, early.dot_plus(early, end.dot_plus(end, start.dot_plus(start, 1e-200))))
+    totals[lane] = head.cargo.areas[lane] + tail.cargo.areas[lane]
   }
+
+  for sample in 1..samples_per_piece - 1 {
+    (t, s) = (F64(sample) / 4.0, 1.0 - F64(sample) / 4.0)
+    for lane in 0..lanes {
+      (start, chord) = (head.points.get(lane), tail.points.get(lane).minus(head.points.get(lane)))
+      (early, late) = (head.cargo.steps.get(lane), tail.cargo.steps.get(lane))
+      miss = start.minus(samples[sample].points.get(lane))
+        .plus_times(chord, t * t * (1.0 + 2.0 * s))
+        .plus_times(early, 4.0 * t * s * s)
+        .plus_times(late, -4.0 * t * t * s)
+      drift = samples[sample].cargo.steps.get(lane)
+        .times(-1.0 / 3.0)
+        .plus_times(chord, 0.5 * t * s)
+        .plus_times(early, s * (1.0 / 3.0 - t))
+        .plus_times(late, t * (1.0 / 3.0 - s))
+      squares = miss.dot_plus(miss, drift.dot_plus(drift, 0.0))
+      error = miss.dot_plus(drift, 0.0).abs().mul_add(2.0, squares)
+      errors[lane] = greater(error, errors[lane])
+      totals[lane] += error + samples[sample].cargo.areas[lane]
+    }
+  }
+
+  // If no number is over 1e9 times the error that's allowed, rounding changes the square of an
+  // error near that limit by far less than a thousandth.
+  limit = allowed * allowed
+  certain = lanes_where(lane => {
+    is_moderate = (sizes[lane] < lesser(1e18 * limit, 1e200)) & totals[lane].is_finite()
+    is_moderate & ((errors[lane] - limit).abs() > 1e-3 * limit)
+  })
+
+  (lanes_where(lane => errors[lane] > limit), certain == every_lane)
 }

@@ -1,5 +1,7 @@
+import random
 import ./formulas
 import ./shapes { Frame }
+import ./tests/samples { any_point, any_stack }
 import ./warps { Warp }
 
 const rule = Cubic.of(Point(0.0, 0.0), :line(Point(400.0, 0.0)))
@@ -11,7 +13,7 @@ fn fit_into(warps: [Warp], interval: Interval, tolerance: F64, edit fitted: Cubi
   sources.set(lanes - 1, rule)
   take_samples(sources, [interval.start; lanes], interval.length, edit samples)
   rows.warp(edit samples, formulas.stages(warps, 1.0))
-  fit(samples, error_scale(tolerance), edit fitted)
+  fit(samples, tolerance, edit fitted)
 }
 
 fn fit_rule(warps: [Warp], interval: Interval, tolerance: F64) -> Fits {
@@ -72,4 +74,27 @@ test "a small brush that's far from a piece doesn't count against it" {
 test "an overflow is noticed" {
   wave = Warp.wave(pole_x: 0.0, wavelength: 400.0, amplitude: 1e308)
   expect not fit_rule([wave, wave], whole, 0.01).is_finite(lanes - 1)
+}
+
+test "the estimate agrees with the measurement, even on either side of the limit" (seed: u32) {
+  var rng = random.new(seed), sources = Cubics {}, fitted = Cubics {}
+  at = List.filled_by(4, _ => any_point(edit rng))
+  for lane in 0..lanes {
+    sources.set(lane, Cubic.of(at[0], :cubic(at[1], at[2], at[3])))
+  }
+
+  var samples = [Row { cargo: Tangents {} }; samples_per_piece]
+  take_samples(sources, [0.0; lanes], (0.5).powi(rng.below(14)), edit samples)
+  rows.warp(edit samples, formulas.stages(any_stack(edit rng), 1.0))
+  _ = fit(samples, 1.0, edit fitted)
+
+  // Closes in on the allowance at which the measurement changes its answer.
+  var low = 1e-20, high = 1e20
+  for _ in 0..64 {
+    allowed = (low * high).sqrt()
+    ((measured, _), (estimated, is_certain)) =
+      (measure(samples, fitted, allowed), estimate(samples, allowed))
+    expect not is_certain or estimated == measured
+    if measured == 0 { high = allowed } else { low = allowed }
+  }
 }

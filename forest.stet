@@ -99,7 +99,6 @@ inline fn Forest.add_pieces(edit self, count: Size) -> Size {
 // Fits and halves pieces until every one is close, or has been halved as often as it may be.
 pub simd fn Forest.grow(edit self, stages: [Stage], precision: Precision) fails Overflow {
   simd512.enable()
-  error_scale = fitting.error_scale(precision.tolerance)
   var first: Size = 0, length = 1.0, fitted = Cubics {}
   for depth in 0..=precision.max_halvings {
     (pieces, end) = (@size, @packs.size)
@@ -113,7 +112,7 @@ pub simd fn Forest.grow(edit self, stages: [Stage], precision: Precision) fails 
       for i in 0..count {
         fits = fitting.fit(
           @samples[i * samples_per_piece..(i + 1) * samples_per_piece],
-          error_scale,
+          precision.tolerance,
           edit fitted,
         )
         used = first_lanes(pieces - (start + i) * lanes)

@@ -18,6 +18,15 @@ pub inline fn Point.times(self, factor: F64) -> Point { Point(@x * factor, @y * 
 
 internal inline fn Point.dot(self, other: Point) -> F64 { @x * other.x + @y * other.y }
 
+// These two round once where `plus`, `times` and `dot` would round twice.
+internal inline fn Point.plus_times(self, other: Point, factor: F64) -> Point {
+  Point(other.x.mul_add(factor, @x), other.y.mul_add(factor, @y))
+}
+
+internal inline fn Point.dot_plus(self, other: Point, sum: F64) -> F64 {
+  @x.mul_add(other.x, @y.mul_add(other.y, sum))
+}
+
 internal inline fn Point.abs(self) -> Point { Point(@x.abs(), @y.abs()) }
 
 internal inline fn Point.total(self) -> F64 { @x + @y }
