@@ -25,11 +25,19 @@ pub type Forest {
   // The pieces so far, including the empty lanes after each level.
   pub readonly size: Size = 0,
   flips: List<Flip> = [],
+  // Scratch space, for the kept pieces of the outline that's being gathered.
+  kept: List<Size> = [],
   samples: [Row<Tangents>; packs_per_batch * samples_per_piece] =
     [Row { cargo: Tangents {} }; packs_per_batch * samples_per_piece],
 }
 
-pub fn Forest.new() -> Forest { Forest {} }
+// It has room for about this many pieces at first.
+pub fn Forest.new(pieces: Size) -> Forest {
+  var forest = Forest {}
+  forest.packs.reserve(pieces / lanes + 1)
+  forest.kept.reserve(64)
+  forest
+}
 
 type Pack {
   // At first the whole segment that each piece is a part of, and then the curve that's fitted to
@@ -76,8 +84,7 @@ pub simd fn Forest.plant(edit self, outline: Outline) -> Frame {
   for segment in outline.segments {
     curve = Cubic.of(from, segment)
     packs[piece / lanes].curves.set(piece % lanes, curve)
-    hull =
-      hull.union(Frame.at(curve.first).union(Frame.at(curve.second)).union(Frame.at(curve.end)))
+    hull = hull.union(segment.hull())
     from = curve.end
     piece += 1
   }
@@ -195,80 +202,74 @@ simd fn add_flips(pack: Pack, length: F64, samples: [Row<Tangents>], edit flips:
 // Whether any piece is folded or rough.
 pub fn Forest.has_findings(self) -> Bool { @packs.any(pack => pack.folded | pack.rough != 0) }
 
-// Returns the first half of the first piece, from this one on, that was halved.
-inline fn Pack.halves_from(self, lane: Int) -> Size {
-  @first_half + 2 * (@halved & first_lanes(lane)).count_ones()
-}
-
-// The number of curves that a run of roots became. The halves of a run are a run too.
-inline fn Forest.curve_count(self, first_root: Size, roots: Size) -> Size {
-  var first = first_root, pieces = roots, count = roots
-  while pieces > 0 {
-    last = first + pieces - 1
-    end = @packs[last / lanes].halves_from(last % lanes + 1)
-    first = @packs[first / lanes].halves_from(first % lanes)
-    pieces = end - first
-    count += pieces / 2
-  }
-
-  count
-}
-
 // Returns the bent start and segments of the outline at `index`, whose roots begin at `first_root`.
 pub fn Forest.gather(
-  self,
+  edit self,
   outline: Outline,
   index: Int,
   first_root: Size,
   edit findings: Findings,
 ) -> (Point, List<Segment>) {
-  roots = root_count(outline)
-  var segments = List<Segment>()
-  segments.reserve_exact(@curve_count(first_root, roots))
-  for root in first_root..first_root + roots {
-    (pack, lane) = (@packs[root / lanes], root % lanes)
-    if has_lane(pack.halved | pack.rough | pack.folded, lane) {
-      place = Place { outline: index, segment: root - first_root }
-      is_loose_end = not outline.is_closed and place.segment == outline.segments.size - 1
-      @gather_tree(root, place, is_loose_end, edit segments, edit findings)
-    } else {
-      segments.push(pack.segment(lane))
+  packs = @packs[..]
+  edit kept = @kept
+  kept.clear()
+  for segment in 0..root_count(outline) {
+    root = first_root + segment
+    (pack, lane) = (packs[root / lanes], root % lanes)
+    if not has_lane(pack.halved | pack.rough, lane) {
+      kept.push(root)
+    } else if list_kept(packs, root, edit kept) {
+      findings.rough.push(Place { outline: index, segment })
     }
   }
 
-  (@packs[first_root / lanes].curves.starts.get(first_root % lanes), segments)
-}
-
-inline fn Pack.segment(self, lane: Lane) -> Segment {
-  :cubic(@curves.firsts.get(lane), @curves.seconds.get(lane), @curves.ends.get(lane))
-}
-
-// Visits the kept pieces of one tree, in order along its curve. A loose end is the end of an open
-// outline. Any other end is also the start of a curve, and is left to that one.
-fn Forest.gather_tree(
-  self,
-  piece: Size,
-  place: Place,
-  is_loose_end: Bool,
-  edit segments: List<Segment>,
-  edit findings: Findings,
-) {
-  (pack, lane) = (@packs[piece / lanes], piece % lanes)
-  if has_lane(pack.halved, lane) {
-    // allow(may-not-terminate): a tree is no deeper than `max_halvings`.
-    @gather_tree(pack.halves_from(lane), place, false, edit segments, edit findings)
-    @gather_tree(pack.halves_from(lane) + 1, place, is_loose_end, edit segments, edit findings)
-    return
+  if not @flips.is_empty() {
+    @gather_folds(
+      index,
+      not outline.is_closed and not outline.segments.is_empty(),
+      edit findings.folds,
+    )
   }
 
-  segments.push(pack.segment(lane))
-  if has_lane(pack.rough, lane) and findings.rough.last() != place { findings.rough.push(place) }
-  if has_lane(pack.folded, lane) {
-    for flip in @flips[pack.flips..pack.flips + samples_per_piece - Int(not is_loose_end)] {
+  segments = @kept.map(piece => {
+    (curves, lane) = (packs[piece / lanes].curves, piece % lanes)
+    Segment.cubic(curves.firsts.get(lane), curves.seconds.get(lane), curves.ends.get(lane))
+  })
+
+  (packs[first_root / lanes].curves.starts.get(first_root % lanes), segments)
+}
+
+// Lists the kept pieces of one tree, in order along its curve. Returns whether any is rough.
+fn list_kept(packs: [Pack], piece: Size, edit kept: List<Size>) -> Bool {
+  (pack, lane) = (packs[piece / lanes], piece % lanes)
+  if not has_lane(pack.halved, lane) {
+    kept.push(piece)
+    return has_lane(pack.rough, lane)
+  }
+
+  half = pack.first_half + 2 * (pack.halved & first_lanes(lane)).count_ones()
+  (halves, at) = (packs[half / lanes], half % lanes)
+  if ((halves.halved | halves.rough) >> at) & 3 == 0 {
+    kept.push(half)
+    kept.push(half + 1)
+    return false
+  }
+
+  // allow(may-not-terminate): a tree is no deeper than `max_halvings`.
+  list_kept(packs, half, edit kept) | list_kept(packs, half + 1, edit kept)
+}
+
+// This reports each sample once. A piece leaves its end to the piece that starts there, unless it's
+// the loose end of an open outline.
+fn Forest.gather_folds(self, outline: Int, has_loose_end: Bool, edit folds: List<Fold>) {
+  for i, piece in @kept {
+    (pack, lane) = (@packs[piece / lanes], piece % lanes)
+    if not has_lane(pack.folded, lane) { continue }
+
+    own = samples_per_piece - Int(not (has_loose_end and i == @kept.size - 1))
+    for flip in @flips[pack.flips..pack.flips + own] {
       (point, lands_at, area) = (flip.points.get(lane), flip.landings.get(lane), flip.areas[lane])
-      if is_folded(area) {
-        findings.folds.push(Fold { outline: place.outline, point, lands_at, area })
-      }
+      if is_folded(area) { folds.push(Fold { outline, point, lands_at, area }) }
     }
   }
 }

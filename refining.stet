@@ -26,7 +26,7 @@ pub fn refine(outlines: [Outline], stages: [Stage], precision: Precision) -> Ref
     every i, outline in outlines { keeps_closure(outline, result.outlines[i]) }
   }
 
-  var trees = Forest.new(), findings = Findings {}, bent = List<Outline>()
+  var trees = Forest.new(2 * group_size), findings = Findings {}, bent = List<Outline>()
   var hulls = List<Frame>()
   bent.reserve_exact(outlines.size)
   hulls.reserve_exact(outlines.size)
@@ -58,7 +58,7 @@ pub fn inspect(
   stages: [Stage],
   precision: Precision,
 ) -> Findings fails Overflow {
-  var trees = Forest.new(), findings = Findings {}, first: Size = 0
+  var trees = Forest.new(2 * group_size), findings = Findings {}, first: Size = 0
   for last, index in chosen {
     _ = trees.plant(outlines[index])
     if trees.size < group_size and last < chosen.size - 1 { continue }

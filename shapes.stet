@@ -51,10 +51,19 @@ pub fn Segment.end(self) -> Point {
   }
 }
 
+// The frame around its end and its control points.
+internal inline fn Segment.hull(self) -> Frame {
+  match self {
+    :line(end) => Frame.at(end)
+    :quadratic(control, end) => Frame.at(control).union(Frame.at(end))
+    :cubic(first, second, end) => Frame.at(first).union(Frame.at(second)).union(Frame.at(end))
+  }
+}
+
 // A closed outline that doesn't end at its start is completed by a straight line, as in SVG.
 pub data Outline { start: Point, segments: List<Segment>, is_closed: Bool }
 
-pub fn Outline.end(self) -> Point {
+pub inline fn Outline.end(self) -> Point {
   if @segments.last() is some(segment) { segment.end() } else { @start }
 }
 
