@@ -1,7 +1,8 @@
 // Bends whole outlines, by halving each segment until every piece of it has a close fit.
 
+import parallel
 import ./folds { Fold }
-import ./fitting { Precision }
+import ./fitting { Precision, samples_per_piece }
 import ./forest { Findings, Forest, Place, root_count }
 import ./formulas { Overflow, Stage }
 import ./shapes { Frame, Outline, Point, Segment }
@@ -19,7 +20,76 @@ pub data Refined {
 // full, and few enough to stay in the cache.
 const group_size = 256
 
+// A core takes about this many segments at a time. Less work is done before another core could
+// help.
+const part_size = 3 * group_size
+
+// Only this many parts wait to be joined, since each has its own list of folds.
+const parts_at_once = 32
+
+const many_folds = 4096
+
 pub fn refine(outlines: [Outline], stages: [Stage], precision: Precision) -> Refined
+    fails Overflow {
+  tested claim if succeeds { result.outlines.size == outlines.size }
+  tested claim if succeeds {
+    every i, outline in outlines { keeps_closure(outline, result.outlines[i]) }
+  }
+
+  if part_end(outlines, 0) == outlines.size { return refine_part(outlines, 0, stages, precision) }
+
+  var whole = Refined { outlines: [], hulls: [], folds: [], rough: [] }
+  whole.outlines.reserve_exact(outlines.size)
+  whole.hulls.reserve_exact(outlines.size)
+  while whole.outlines.size < outlines.size {
+    starts = next_parts(outlines, whole.outlines.size)
+    parts = parallel.filled_by(starts.size - 1, i => {
+      refine_part(outlines[starts[i]..starts[i + 1]], starts[i], stages, precision)
+    })
+
+    // The folds can outweigh the artwork, and a list that grows is briefly held twice. So once
+    // there are many, this makes room for every root's samples, which costs nothing until it's
+    // written to.
+    if whole.folds.size <= many_folds < whole.folds.size + parts.sum(part => part.folds.size) {
+      whole.folds.reserve_exact(samples_per_piece * outlines.sum(outline => outline.segments.size))
+    }
+
+    for part in take parts { whole.append(part) }
+  }
+
+  whole
+}
+
+fn Refined.append(edit self, take part: Refined) {
+  @outlines.append(take part.outlines)
+  @hulls.extend(part.hulls)
+  @folds.extend(part.folds)
+  @rough.extend(part.rough)
+}
+
+// Returns where each of the next few parts starts, and then where the last of them ends.
+fn next_parts(outlines: [Outline], first: Size) -> List<Size> {
+  var starts: List<Size> = [first], end = first
+  while end < outlines.size and starts.size <= parts_at_once {
+    end = part_end(outlines, end)
+    starts.push(end)
+  }
+
+  starts
+}
+
+fn part_end(outlines: [Outline], first: Size) -> Size {
+  var end = first, segments = 0
+  while end < outlines.size and segments < part_size {
+    segments += outlines[end].segments.size + 1
+    end += 1
+  }
+
+  end
+}
+
+// The part's first outline is at position `first` in the caller's artwork.
+fn refine_part(outlines: [Outline], first: Size, stages: [Stage], precision: Precision) -> Refined
     fails Overflow {
   tested claim if succeeds { result.outlines.size == outlines.size }
   tested claim if succeeds {
@@ -35,6 +105,7 @@ pub fn refine(outlines: [Outline], stages: [Stage], precision: Precision) -> Ref
     if index == planted {
       trees.clear()
       while planted < outlines.size and trees.size < group_size {
+        if outlines.get(planted + 4) is some(later) { prefetch(later) }
         hulls.push(trees.plant(outlines[planted]))
         planted += 1
       }
@@ -43,12 +114,17 @@ pub fn refine(outlines: [Outline], stages: [Stage], precision: Precision) -> Ref
       root = 0
     }
 
-    (start, segments) = trees.gather(outline, index, root, edit findings)
+    (start, segments) = trees.gather(outline, first + index, root, edit findings)
     bent.push(join(outline, start, segments))
     root += root_count(outline)
   }
 
   Refined { outlines: bent, hulls, folds: findings.folds, rough: findings.rough }
+}
+
+// Each outline's segments are a block of their own, so the processor can't guess where they start.
+inline fn prefetch(outline: Outline) {
+  for i in 0..min(outline.segments.size, 32) { outline.segments.prefetch(i) }
 }
 
 // Samples just the chosen outlines, as `refine` would, but stops at the first group that folds.

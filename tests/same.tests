@@ -138,3 +138,24 @@ test "a frame is the reference version's" (seed: u32) {
     expect Frame.around(artwork) == reference.frame_around(artwork)
   }
 }
+
+test "on artwork that's shared among the cores in several rounds" {
+  set_time_limit(120s)
+  artwork = List.filled_by(7000, i => {
+    corner = Point(F64(i % 100 * 4), F64(i / 100))
+    samples.rectangle(Frame {
+      left: corner.x,
+      top: corner.y,
+      right: corner.x + 3.0,
+      bottom: corner.y + 0.5,
+    })
+  })
+
+  // The folds start late, and the ripples are too fine for the limit.
+  warps: List<Warp> = [:push(Point(200.0, 70.0), 30.0, Point(25.0, 0.0)), :wave(0.0, 4.0, 0.1)]
+  expect_same(artwork, warps, Options { max_halvings: 0, strength_steps: 2 })
+
+  var broken = artwork
+  broken[6900].start.y = F64.infinity()
+  expect bend.apply_lossy(broken, [], Options {}) fails :bad_outline(6900)
+}
