@@ -40,7 +40,13 @@ simd fn move_part(points: [Point], stages: [Stage], edit all_moved: [Moved]) fai
   var batch = [Row { cargo: Axes {} }; rows_per_batch]
   for start in 0..points.size by rows_per_batch * lanes {
     count = min(rows_per_batch, (points.size - start).ceil_div(lanes))
-    for i in 0..count { load(edit batch[i], points[start + i * lanes..]) }
+    for i in 0..count {
+      load(edit batch[i], points[start + i * lanes..])
+
+      // The results' memory is likely to be in the cache of the core that allocated it.
+      for lane in 0..lanes { all_moved.prefetch(start + i * lanes + lane) }
+    }
+
     rows.warp(edit batch[..count], stages)
     for i in 0..count { store(batch[i], edit all_moved[start + i * lanes..]) }
   }
