@@ -9,7 +9,7 @@ import ./formulas { Overflow }
 import ./loose
 import ./fitting { Precision }
 import ./forest { Place }
-import ./refining { Refined, keeps_closure }
+import ./refining { Refined, keeps_outlines }
 import ./rows { every_lane }
 import ./shapes
 import ./trials { Job }
@@ -162,10 +162,6 @@ fn run(outlines: [Outline], warps: [Warp], options: Options) -> Bent fails Overf
 
 fn rough_at(strength: F64, places: [Place]) -> List<Rough> {
   places.map(place => Rough { outline: place.outline, segment: place.segment, strength })
-}
-
-spec fn keeps_outlines(before: [Outline], after: [Outline]) -> Bool {
-  after.size == before.size and every i, outline in before { keeps_closure(outline, after[i]) }
 }
 
 // Moves each point through the warps, first to last, and works out the stretching there.

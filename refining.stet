@@ -31,10 +31,7 @@ const many_folds = 4096
 
 pub fn refine(outlines: [Outline], stages: [Stage], precision: Precision) -> Refined
     fails Overflow {
-  tested claim if succeeds { result.outlines.size == outlines.size }
-  tested claim if succeeds {
-    every i, outline in outlines { keeps_closure(outline, result.outlines[i]) }
-  }
+  claim if succeeds { keeps_outlines(outlines, result.outlines) }
 
   if part_end(outlines, 0) == outlines.size { return refine_part(outlines, 0, stages, precision) }
 
@@ -42,10 +39,11 @@ pub fn refine(outlines: [Outline], stages: [Stage], precision: Precision) -> Ref
   whole.outlines.reserve_exact(outlines.size)
   whole.hulls.reserve_exact(outlines.size)
   while whole.outlines.size < outlines.size {
+    invariant whole.outlines.size <= outlines.size
+    invariant every i, outline in whole.outlines { keeps_closure(outlines[i], outline) }
+
     starts = next_parts(outlines, whole.outlines.size)
-    parts = parallel.filled_by(starts.size - 1, i => {
-      refine_part(outlines[starts[i]..starts[i + 1]], starts[i], stages, precision)
-    })
+    parts = refine_parts(outlines, starts, stages, precision)
 
     // The folds can outweigh the artwork, and a list that grows is briefly held twice. So once
     // there are many, this makes room for every root's samples, which costs nothing until it's
@@ -54,13 +52,20 @@ pub fn refine(outlines: [Outline], stages: [Stage], precision: Precision) -> Ref
       whole.folds.reserve_exact(samples_per_piece * outlines.sum(outline => outline.segments.size))
     }
 
-    for part in take parts { whole.append(part) }
+    for index, part in take parts {
+      invariant whole.outlines.size == starts[index]
+      invariant every i, outline in whole.outlines { keeps_closure(outlines[i], outline) }
+
+      whole.append(part)
+    }
   }
 
   whole
 }
 
 fn Refined.append(edit self, take part: Refined) {
+  claim identical(@outlines, old @outlines + part.outlines)
+
   @outlines.append(take part.outlines)
   @hulls.extend(part.hulls)
   @folds.extend(part.folds)
@@ -69,8 +74,16 @@ fn Refined.append(edit self, take part: Refined) {
 
 // Returns where each of the next few parts starts, and then where the last of them ends.
 fn next_parts(outlines: [Outline], first: Size) -> List<Size> {
+  require first < outlines.size
+
+  claim result.size >= 2 and result[0] == first
+  claim every i in 1..result.size { result[i - 1] < result[i] <= outlines.size }
+
   var starts: List<Size> = [first], end = first
   while end < outlines.size and starts.size <= parts_at_once {
+    invariant starts.size >= 1 and starts[0] == first and starts[starts.size - 1] == end
+    invariant every i in 1..starts.size { starts[i - 1] < starts[i] <= outlines.size }
+
     end = part_end(outlines, end)
     starts.push(end)
   }
@@ -79,6 +92,8 @@ fn next_parts(outlines: [Outline], first: Size) -> List<Size> {
 }
 
 fn part_end(outlines: [Outline], first: Size) -> Size {
+  claim if first < outlines.size { first < result <= outlines.size }
+
   var end = first, segments = 0
   while end < outlines.size and segments < part_size {
     segments += outlines[end].segments.size + 1
@@ -88,13 +103,30 @@ fn part_end(outlines: [Outline], first: Size) -> Size {
   end
 }
 
+fn refine_parts(
+  outlines: [Outline],
+  starts: [Size],
+  stages: [Stage],
+  precision: Precision,
+) -> List<Refined> fails Overflow {
+  require starts.size >= 1, every i in 1..starts.size { starts[i - 1] < starts[i] <= outlines.size }
+
+  claim if succeeds { result.size == starts.size - 1 }
+  claim if succeeds {
+    every k, part in result {
+      keeps_outlines(outlines[starts[k]..starts[k + 1]], part.outlines)
+    }
+  }
+
+  parallel.filled_by(starts.size - 1, i => {
+    refine_part(outlines[starts[i]..starts[i + 1]], starts[i], stages, precision)
+  })
+}
+
 // The part's first outline is at position `first` in the caller's artwork.
 fn refine_part(outlines: [Outline], first: Size, stages: [Stage], precision: Precision) -> Refined
     fails Overflow {
-  tested claim if succeeds { result.outlines.size == outlines.size }
-  tested claim if succeeds {
-    every i, outline in outlines { keeps_closure(outline, result.outlines[i]) }
-  }
+  claim if succeeds { keeps_outlines(outlines, result.outlines) }
 
   var trees = Forest.new(2 * group_size), findings = Findings {}, bent = List<Outline>()
   var hulls = List<Frame>()
@@ -157,15 +189,19 @@ pub fn inspect(
   findings
 }
 
+pub spec fn keeps_outlines(before: [Outline], after: [Outline]) -> Bool {
+  after.size == before.size and every i, outline in before { keeps_closure(outline, after[i]) }
+}
+
 // An open outline stays open. A closed one stays closed, and ends on the very point that it starts.
-pub spec fn keeps_closure(before: Outline, after: Outline) -> Bool {
+spec fn keeps_closure(before: Outline, after: Outline) -> Bool {
   after.is_closed == before.is_closed
     and (not before.is_closed or identical(after.end(), after.start))
 }
 
 // Makes the bent outline from the curves that were fitted to the original.
 inline fn join(original: Outline, start: Point, take segments: List<Segment>) -> Outline {
-  tested claim keeps_closure(original, result)
+  claim keeps_closure(original, result)
 
   if original.segments.is_empty() {
     return Outline { start, segments: [], is_closed: original.is_closed }

@@ -48,7 +48,7 @@ pub fn Job.back_off(self, strength: F64, folds: [Fold], steps: Steps) -> Safe fa
     if not witnesses.is_empty() { continue }
 
     doubtful = doubtful_outlines(@hulls, stages, @precision)
-    if suspect is some(index) and doubtful.size > 1 and doubtful.has(index) {
+    if suspect is some(index) and doubtful.size > 1 and doubtful.has(Size(index)) {
       if not inspect(@outlines, [index], stages, @precision).folds.is_empty() { continue }
     }
 
