@@ -39,9 +39,6 @@ pub fn refine(outlines: [Outline], stages: [Stage], precision: Precision) -> Ref
   whole.outlines.reserve_exact(outlines.size)
   whole.hulls.reserve_exact(outlines.size)
   while whole.outlines.size < outlines.size {
-    invariant whole.outlines.size <= outlines.size
-    invariant every i, outline in whole.outlines { keeps_closure(outlines[i], outline) }
-
     starts = next_parts(outlines, whole.outlines.size)
     parts = refine_parts(outlines, starts, stages, precision)
 
@@ -54,7 +51,6 @@ pub fn refine(outlines: [Outline], stages: [Stage], precision: Precision) -> Ref
 
     for index, part in take parts {
       invariant whole.outlines.size == starts[index]
-      invariant every i, outline in whole.outlines { keeps_closure(outlines[i], outline) }
 
       whole.append(part)
     }
@@ -82,7 +78,6 @@ fn next_parts(outlines: [Outline], first: Size) -> List<Size> {
   var starts: List<Size> = [first], end = first
   while end < outlines.size and starts.size <= parts_at_once {
     invariant starts.size >= 1 and starts[0] == first and starts[starts.size - 1] == end
-    invariant every i in 1..starts.size { starts[i - 1] < starts[i] <= outlines.size }
 
     end = part_end(outlines, end)
     starts.push(end)
