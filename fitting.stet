@@ -4,7 +4,6 @@
 // A fitted curve has the warped piece's own ends, and its own tangents there. So two curves whose
 // pieces met smoothly also meet smoothly.
 
-import hint
 import cpu/simd512
 import ./folds { is_folded }
 import ./formulas { Formula, Stretch }
@@ -108,7 +107,6 @@ pub data Fits {
 pub simd fn fit(samples: [Row<Tangents>], tolerance: F64, edit fitted: Cubics) -> Fits {
   require samples.size == samples_per_piece
 
-  hint.no_inline()
   simd512.enable()
   (head, tail) = (samples[0], samples[samples_per_piece - 1])
   var firsts = Points {}, seconds = Points {}
@@ -144,7 +142,6 @@ pub simd fn fit(samples: [Row<Tangents>], tolerance: F64, edit fitted: Cubics) -
 simd fn measure(samples: [Row<Tangents>], curves: Cubics, allowed: F64) -> (Mask, Mask) {
   require samples.size == samples_per_piece
 
-  hint.no_inline()
   simd512.enable()
   scale = 1.0 / allowed
   var errors = [0.0; lanes], taints = [0.0; lanes]
