@@ -175,3 +175,20 @@ test "a problem says where it is" {
   expect "{limit}" == "segment 7 of outline 3 needs more halvings than max_halvings allows"
   expect "{bend.Problem.bad_outline(2)}" == "outline 2 has a point that isn't finite"
 }
+
+test "a bad number is refused wherever it is in an outline, whatever the warps" (seed: u32) {
+  var rng = random.new(seed), numbers = List.filled_by(14, _ => between(edit rng, 0.0, 100.0))
+  numbers[rng.below(14)] = each(F64.nan(), F64.infinity(), -F64.infinity())
+  at = numbers.chunks(2).map(pair => Point(pair[0], pair[1]))
+  segments: List<Segment> = [:line(at[1]), :quadratic(at[2], at[3]), :cubic(at[4], at[5], at[6])]
+  (artwork, warps) = (any_artwork(edit rng), any_stack(edit rng))
+  bad = Outline { start: at[0], segments, is_closed: rng.chance(0.5) }
+  expect bend.apply(artwork + [bad, bad], warps) fails :bad_outline(index) and index == artwork.size
+  expect bend.move_points(at, warps) fails :bad_point(index) and not at[index].is_finite()
+}
+
+test "a bad outline is named even if an earlier one overflows, or it's only a point" {
+  dot = Outline { start: Point(F64.nan(), 0.0), segments: [], is_closed: each(true, false) }
+  expect bend.apply([rectangle(banner), dot], [:bulge(banner, 1e308)]) fails :bad_outline(1)
+  expect bend.apply([dot], []) fails :bad_outline(0)
+}

@@ -1,4 +1,4 @@
-import bend { Options, Point, Rough, Warp }
+import bend { Frame, Options, Point, Rough, Warp }
 import random
 import ./samples { any_artwork, any_stack, banner, between, line, mirror, rectangle }
 
@@ -87,4 +87,12 @@ test "the limit is disclosed if it's only reached in testing the safe strength" 
   rough = Rough { outline: 0, segment: 0, strength: 0.45 }
   expect bend.apply_lossy(artwork, warps, options).rough == [rough]
   expect bend.apply(artwork, warps, options) fails :subdivision_limit(_)
+}
+
+test "an overflow at a weaker setting is a failure, even if that setting folds" {
+  // At full strength the mirror carries the artwork clear of the push, and at 0.95 it doesn't.
+  artwork = [rectangle(Frame { ..banner, right: 10.0 })]
+  warps = [mirror, Warp.push(Point(380.0, 50.0), radius: 8.0, offset: Point(1e308, 1e308))]
+  expect bend.apply(artwork, warps, Options { strength_steps: 1 }).folds != []
+  expect bend.apply(artwork, warps) fails :overflow
 }
