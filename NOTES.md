@@ -28,6 +28,7 @@
   its amount is exactly 0.
 - A point whose area is crushed to exactly nothing counts as a fold, and so does a mirror image.
 - Folds are judged on the whole stack, so two mirror images make no fold.
+- A result that's 0 may be 0.0 or -0.0.
 - A setting that's weaker than the safe one isn't tested, and may fold.
 - The subdivision limit is disclosed for the strength that was asked for and for the safe one. It
   isn't for a setting between them, since that was turned down for a fold anyway.

@@ -72,7 +72,6 @@ degrees, isn't a fold.
 Proved, for every call that returns a result:
 - There are as many outlines as you gave. Each is closed just if yours at that position was, and a
   closed one ends on exactly the point where it starts.
-- Bending again at a `safe_strength` other than 0, with the same other options, reports no fold.
 - `apply` only returns what `apply_lossy` would, and only if that lists nothing as rough.
 
 Only tested, mostly on generated artwork against the plain version in tests/plain.tests:
@@ -80,19 +79,29 @@ Only tested, mostly on generated artwork against the plain version in tests/plai
   that position, to within the tolerance. The error between samples is estimated.
 - Smooth joins stay smooth.
 - Every flipped sample is reported, and every reported fold is real.
+- Bending again at `safe_strength`, with the same other options, reports no fold.
 - Each tested setting above `safe_strength` folds, and strength 0 moves nothing.
 - Every segment that reaches the subdivision limit is listed as rough.
 
-The vector loops' indexes are proved to be in range. Those into the lists of pieces are checked at
-run time.
+Samples are skipped where bounds on the warps show that they could find nothing. The bounds are only
+tested too: directly, and by comparing whole results with tests/reference.tests, which skips none.
+Every number has to be equal.
+
+Indexes into the lists of pieces, and a few others, are checked at run time.
 
 ## Speed
-With a stack of all six warps, on one core with AVX-512:
+A designer's working session, with two to six warps in each stack and a third of the bends folding,
+on a machine with AVX-512:
 
-| Work | Time |
-|-|-|
-| `move_points` | 8 ns a point, where the plain version takes 21 ns and gives no stretching |
-| A four-letter headline | 26 µs, or 190 µs if it folds |
-| A poster of 840,000 segments | 90 ms, or 190 ms if it folds |
+| Each call | On one core | On four | Peak memory |
+|-|-|-|-|
+| A headline of 25 letters and 370 segments | 20 µs | 20 µs | 2 MB |
+| A poster of 5,900 outlines and 88,000 segments | 3.1 ms | 1.4 ms | 45 MB |
+| `move_points` on 10,000 points | 59 µs | 33 µs | 2 MB |
 
-To time it yourself: `stet build bench/calls.stet -o tmp/calls && tmp/calls`.
+The poster's peak includes the poster itself, and 14 MB for its longest list of folds. Artwork of
+more than about 750 segments, and lists of more than 1,280 points, are shared among the idle cores.
+The answers are equal on any number of them, and `STET_CORES` limits it.
+
+To time the session yourself: `stet build bench/main.stet -o tmp/bench && tmp/bench`. bench/calls.stet
+times single calls.

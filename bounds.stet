@@ -131,14 +131,14 @@ Corners is Bounded {
   }
 }
 
-// In radii, the first three derivatives of a brush's weight are at most 1.72, 6 and 48.
-//
 // Returns the square of the distance to the region's nearest point, in radii.
 inline fn gap_squared(brush: Brush, region: Region) -> F64 {
   gap = region.center.minus(brush.center).abs().minus(region.reach)
   Point(greater(gap.x, 0.0), greater(gap.y, 0.0)).times(brush.scale).length_squared()
 }
 
+// In radii, the first three derivatives of a brush's weight are at most 1.72, 6 and 48. A twist's
+// and a push's slope and detail follow from those.
 Twist is Bounded {
   inline fn effect(self, region: Region) -> Effect {
     (fade, angle) = (greater(1.0 - gap_squared(@brush, region), 0.0), @turns.abs() * tau)

@@ -50,8 +50,10 @@ Areas is Cargo {
   }
 }
 
-const rows_per_batch = 24
+// Whole rows of the grid wait until there are `batch_size` points. A batch has room for more, so
+// that the last row seldom needs a batch of its own.
 const batch_size = 16 * lanes
+const rows_per_batch = 24
 
 // Returns the folds a row at a time, from the top left.
 pub fn Grid.folds(self, stages: [Stage]) -> List<Fold> fails Overflow {

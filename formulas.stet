@@ -46,7 +46,8 @@ pub trait Formula {
   // the warp without noticing it.
   coarseness(self, point: Point, step: Point) -> F64
 
-  // Is false only if the coarseness is at most 1 for this step, wherever it's taken.
+  // Is false only if the coarseness is at most 1 for this step, wherever it's taken. A formula
+  // whose coarseness depends on the point needs its own.
   is_long(self, step: Point) -> Bool { @coarseness(Point(0.0, 0.0), step) > 1.0 }
 }
 

@@ -1,8 +1,9 @@
-// Laws about more than one call. This file is only here for its proofs, and users can't import it.
+// Laws about more than one call. This file is only here for its claims, and users can't import it.
 
 import ./bend { Options, Outline, Problem, Warp }
 
-// Bending again at the safe strength reports no fold. The tests cover a safe strength of 0.
+// Bending again at the safe strength reports no fold. Other tests cover a safe strength of 0.
+// A proof would need the bounds in bounds.stet to be proved first.
 pub fn bend_again_safely(outlines: [Outline], warps: [Warp], options: Options) -> Bool
     fails Problem {
   tested claim if succeeds { result }

@@ -20,13 +20,14 @@ pub data Refined {
 // full, and few enough to stay in the cache.
 const group_size = 256
 
-// A core takes about this many segments at a time. Less work is done before another core could
-// help.
+// A core takes about this many segments at a time. Smaller artwork, such as a headline, is no
+// faster for being shared.
 const part_size = 3 * group_size
 
 // Only this many parts wait to be joined, since each has its own list of folds.
 const parts_at_once = 32
 
+// A list of more folds than this is worth allocating just once.
 const many_folds = 4096
 
 pub fn refine(outlines: [Outline], stages: [Stage], precision: Precision) -> Refined
