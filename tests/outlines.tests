@@ -67,6 +67,28 @@ test "smooth joins stay smooth, and so are the new ones" (seed: u32) {
   }
 }
 
+test "a smooth join stays smooth where a closed outline meets its own start" (seed: u32) {
+  var rng = random.new(seed)
+  (start, handle) = (samples.any_point(edit rng), near(edit rng, Point(0.0, 0.0), 40.0))
+  (far, control) = (samples.any_point(edit rng), samples.any_point(edit rng))
+  behind = start.minus(handle.times(0.5))
+
+  // It comes home by a curve, by a line, or by the line that the package adds to complete it.
+  way_home: List<Segment> = match each(0..3) {
+    0 => [:cubic(control, behind, start)]
+    1 => [:quadratic(behind.minus(handle), behind), :line(start)]
+    else => [:quadratic(behind.minus(handle), behind)]
+  }
+
+  way_out: List<Segment> = [:cubic(start.plus(handle), far.times(2.0).minus(control), far)]
+  ring = Outline { start, segments: way_out + way_home, is_closed: true }
+  bent = bend.apply([ring], any_stack(edit rng), Options { max_halvings: 20 }).outlines[0]
+  curves = plain.curves(bent)
+  (first, last) = (curves[0], curves[curves.size - 1])
+  expect curves.size == bent.segments.size and last[3] == first[0]
+  expect distance(direction(last[2], last[3]), direction(first[0], first[1])) < 1e-7
+}
+
 fn direction(from: Point, to: Point) -> Point { to.minus(from).times(1.0 / distance(from, to)) }
 
 test "points are only added where they're needed" {
