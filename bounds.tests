@@ -1,8 +1,10 @@
 import random { Rng }
+import ./fitting { Cubics, Tangents, samples_per_piece }
 import ./formulas
 import ./loose
 import ./refining
-import ./shapes { Outline }
+import ./rows { Row }
+import ./shapes { Cubic, Outline }
 import ./tests/samples { any_point, any_stack, banner, between }
 import ./warps { Warp }
 
@@ -90,16 +92,80 @@ test "each warp's derivatives are within its slope and its detail" (seed: u32) {
   }
 }
 
+// Scales the picture about the origin.
+fn zoom(factor: F64) -> Warp {
+  (right, bottom) = (banner.right * factor, banner.bottom * factor)
+  :corners(banner, Point(0.0, 0.0), Point(right, 0.0), Point(right, bottom), Point(0.0, bottom))
+}
+
+// Its control points are at corners of the frame, which makes it as fast as a curve there can be.
+fn any_fast_curve(edit rng: Rng, frame: Frame) -> Cubic {
+  at = List.filled_by(
+    4,
+    _ => Point(frame.x_at(rng.float().round()), frame.y_at(rng.float().round())),
+  )
+
+  Cubic { start: at[0], first: at[1], second: at[2], end: at[3] }
+}
+
+test "a warped curve's derivatives are within its frame's speed and rate" (seed: u32) {
+  var rng = random.new(seed)
+
+  // The zoom speeds a small curve up, before it meets the other warps' details.
+  factor = 10.0.pow(between(edit rng, 0.0, 3.0))
+  Frame { left, top, right, bottom } = any_frame(edit rng)
+  frame = Frame.at(Point(left, top).times(1.0 / factor))
+    .union(Frame.at(Point(right, bottom).times(1.0 / factor)))
+  stages = formulas.stages([zoom(factor)] + any_stack(edit rng), 1.0)
+  (curve, survey) = (any_fast_curve(edit rng, frame), Survey.of([frame], stages))
+  (speed, rate) = (survey.speeds[0], survey.rates[0])
+
+  h = 0.01 / rate
+  middle = each(h, between(edit rng, h, 1.0 - h), 1.0 - h)
+  firsts = [middle - h, middle, middle + h].map(t => {
+    loose.move([curve.at(t)], stages)[0].stretch.apply(curve.velocity(t))
+  })
+
+  second = firsts[2].minus(firsts[0]).times(0.5 / h)
+  third = firsts[2].minus(firsts[1]).minus(firsts[1].minus(firsts[0])).times(1.0 / (h * h))
+  for order, derivative in [firsts[1], second, third] {
+    expect derivative.length_squared().sqrt() <= speed * rate.powi(order)
+  }
+}
+
+// Samples a piece whose third derivative is 1 or -1 in each eighth of it, as the bits say. Of all
+// the pieces whose third derivative is at most 1, such ones are the hardest to fit.
+fn jerky_samples(signs: u8) -> [Row<Tangents>; samples_per_piece] {
+  var samples = [Row { cargo: Tangents {} }; samples_per_piece]
+  var place = 0.0, speed = 0.0, change = 0.0
+  for eighth in 0..8 {
+    (jerk, h) = (if rows.has_lane(signs, eighth) { 1.0 } else { -1.0 }, 1.0 / 8.0)
+    place += h * (speed + h * (change / 2.0 + h * jerk / 6.0))
+    speed += h * (change + h * jerk / 2.0)
+    change += h * jerk
+    samples[(eighth + 2) / 2].points.set(0, Point(place, 0.0))
+    samples[(eighth + 2) / 2].cargo.steps.set(0, Point(speed / 4.0, 0.0))
+  }
+
+  samples
+}
+
+test "a piece that's sure to have a close fit has one, however its third derivative jumps" {
+  var survey = Survey.of([banner], []), fitted = Cubics {}
+  (survey.speeds, survey.rates) = ([1.0; lanes], [1.0; lanes])
+  var tolerance = 1.0
+  while survey.fitted(1.0, 0.99 * tolerance) != 0 { tolerance *= 0.99 }
+  expect survey.fitted(1.0, tolerance) != 0
+  expect fitting.fit(jerky_samples(u8(each(0..256))), tolerance, edit fitted).loose == 0
+}
+
 test "an outline that's cleared has no fold and nothing rough, at the very edge of that" (
   seed: u32,
 ) {
   var rng = random.new(seed)
   (frame, stages) = (any_frame(edit rng), formulas.stages(any_stack(edit rng), rng.float()))
-  at = List.filled_by(
-    4,
-    _ => Point(frame.x_at(rng.float().round()), frame.y_at(rng.float().round())),
-  )
-  outline = Outline { start: at[0], segments: [:cubic(at[1], at[2], at[3])], is_closed: true }
+  Cubic { start, first, second, end } = any_fast_curve(edit rng, frame)
+  outline = Outline { start, segments: [:cubic(first, second, end)], is_closed: true }
   max_halvings = 2 + rng.below(8)
   for exponent in -45..45 {
     precision = Precision { tolerance: (2.0).powi(exponent), max_halvings }
@@ -109,6 +175,14 @@ test "an outline that's cleared has no fold and nothing rough, at the very edge 
       break
     }
   }
+}
+
+test "an outline isn't cleared if a wave's details could fall between its samples" {
+  rule = samples.line(Point(0.0, 0.0), Point(400.0, 0.0))
+  stages = formulas.stages([:wave(0.0, wavelength: (2.0).powi(each(0..12)), amplitude: 1.0)], 1.0)
+  precision = Precision { tolerance: 1e9, max_halvings: 4 }
+  is_doubtful = doubtful_outlines([Frame { ..banner, bottom: 0.0 }], stages, precision) == [0]
+  expect is_doubtful or refining.refine([rule], stages, precision).rough == []
 }
 
 test "only the outlines near a fold are doubtful, unless the limit is low" {

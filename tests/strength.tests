@@ -89,6 +89,38 @@ test "the limit is disclosed if it's only reached in testing the safe strength" 
   expect bend.apply(artwork, warps, options) fails :subdivision_limit(_)
 }
 
+test "the limit is disclosed at the safe strength if one warp stretches artwork onto another" {
+  // At 0.45 the short line is stretched to a length of about 450, and so crosses the small push. At
+  // full strength the mirror carries it clear.
+  artwork = [line(Point(0.0, 0.0), Point(0.1, 0.0))]
+  stretch =
+    Warp.corners(banner, Point(0.0, 0.0), Point(4e6, 0.0), Point(4e6, 100.0), Point(0.0, 100.0))
+  upside_down =
+    Warp.corners(banner, Point(0.0, 100.0), Point(400.0, 100.0), Point(400.0, 0.0), Point(0.0, 0.0))
+  warps = [
+    stretch,
+    upside_down,
+    Warp.push(Point(225.0, 45.0), radius: 1.0, offset: Point(0.0, 0.1)),
+  ]
+  bent = bend.apply_lossy(artwork, warps, Options { tolerance: 1.0, max_halvings: 5 })
+  expect bent.rough == [Rough { outline: 0, segment: 0, strength: 0.45 }]
+}
+
+test "what's rough at the safe strength is what bending again finds rough" (seed: u32) {
+  var rng = random.new(seed)
+  (artwork, warps) = (any_artwork(edit rng), any_stack(edit rng) + [mirror])
+  options = Options {
+    max_halvings: rng.below(12),
+    tolerance: 10.0.pow(between(edit rng, -6.0, 0.0)),
+  }
+
+  bent = bend.apply_lossy(artwork, warps, options)
+  if bent.safe_strength > 0.0 {
+    again = bend.apply_lossy(artwork, warps, Options { ..options, strength: bent.safe_strength })
+    expect bent.rough.filter(rough => rough.strength == bent.safe_strength) == again.rough
+  }
+}
+
 test "an overflow at a weaker setting is a failure, even if that setting folds" {
   // At full strength the mirror carries the artwork clear of the push, and at 0.95 it doesn't.
   artwork = [rectangle(Frame { ..banner, right: 10.0 })]
