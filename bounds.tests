@@ -34,6 +34,21 @@ test "every point of a frame lands in its region, with at least its least area" 
   }
 }
 
+test "a frame's strips leave out none of it, whichever way it lies" (seed: u32) {
+  var rng = random.new(seed)
+  frame = any_frame(edit rng)
+  survey = Survey.of_strips(frame, [])
+  for i in 0..=200 {
+    point = Point(frame.x_at(F64(i) / 200.0), frame.y_at(F64(i) / 200.0))
+    holders = lanes_where(lane => {
+      (arm, reach) = (point.minus(survey.centers.get(lane)).abs(), survey.reaches.get(lane))
+      arm.x <= reach.x and arm.y <= reach.y
+    })
+
+    expect holders != 0
+  }
+}
+
 test "a warp is cleared until just before it folds" {
   center = banner.center()
   expect is_unfolded(banner, [:arc(banner, 458.0)])

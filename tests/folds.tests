@@ -86,6 +86,19 @@ test "the grid has every corner of every cell" {
   }
 }
 
+test "a fold that only one point of the grid shows is found, wherever that point is" {
+  frame = each(banner, Frame { ..banner, right: 100.0, bottom: 400.0 })
+  corners = [Point(0.0, 0.0), Point(frame.right, frame.bottom)].map(corner => line(corner, corner))
+  for i in 1..160 {
+    // The push is far smaller than a cell, and its fold is just ahead of its center.
+    point = Point(frame.right * F64(i), frame.bottom * F64(i * 7 % 160)).times(1.0 / 160.0)
+    push = Warp.push(point.minus(Point(0.045, 0.0)), radius: 0.1, offset: Point(0.1, 0.0))
+    bent = bend.apply(corners, [push], Options { grid_cells: 160 })
+    expect bent.folds is [fold] and fold.outline is none and distance(fold.point, point) < 1e-9
+    expect bent.safe_strength == 0.55
+  }
+}
+
 test "every fold is real, by the plain version" (seed: u32) {
   var rng = random.new(seed)
   (artwork, warps) = (any_artwork(edit rng), any_stack(edit rng))
