@@ -1,0 +1,57 @@
+// Prints a digest of every number in some results, so that test/builds.sh can compare builds.
+
+import bend { Bent, Frame, Options, Point }
+import ./session { Drag }
+
+fn main() {
+  (headline, poster) = (session.headline(), session.poster(lines: 8))
+  for seed in 0..30 {
+    // The low limits leave some segments rough.
+    options = Options { max_halvings: if seed % 3 == 0 { 1 } else { 12 } }
+    var digest = Digest {}
+    for artwork in [headline, poster] {
+      frame = Frame.around(artwork) else panic("the artwork has outlines")
+      warps = Drag.new(frame, seed).stack(0.9)
+      digest.add_bent(bend.apply_lossy(artwork, warps, options))
+      for moved in bend.move_points(session.loose_points(frame, 3001), warps) {
+        digest.add_points([moved.point, moved.stretch.across, moved.stretch.down])
+      }
+    }
+
+    Console.print("{seed}: {digest.hash}")
+  }
+}
+
+type Digest { hash: u64 = 0 }
+
+// Adding 0.0 turns -0.0 into 0.0, since a result may be either.
+fn Digest.add(edit self, numbers: [F64]) {
+  for number in numbers {
+    mixed = (@hash ^ (number + 0.0).bits()) *% 0x9e37_79b9_7f4a_7c15
+    @hash = mixed ^ (mixed >> 32)
+  }
+}
+
+fn Digest.add_points(edit self, points: [Point]) {
+  for point in points { @add([point.x, point.y]) }
+}
+
+fn Digest.add_bent(edit self, bent: Bent) {
+  @add([bent.safe_strength])
+  for outline in bent.outlines {
+    @add([outline.start.x, outline.start.y, F64(Int(outline.is_closed))])
+    for segment in outline.segments {
+      :cubic(first, second, end) = segment else panic("every bent curve is a cubic")
+      @add_points([first, second, end])
+    }
+  }
+
+  for fold in bent.folds {
+    @add([F64(fold.outline else -1), fold.area])
+    @add_points([fold.point, fold.lands_at])
+  }
+
+  for rough in bent.rough {
+    @add([F64(rough.outline), F64(rough.segment), rough.strength])
+  }
+}
