@@ -60,9 +60,9 @@ pub data Tangents {
 }
 
 pub Tangents is Cargo {
-  inline fn follow<F: Formula>(edit self, lane: Lane, formula: F, stretch: Stretch) {
-    @steps.set(lane, formula.carry(stretch, @steps.get(lane)))
-    @areas[lane] *= stretch.area()
+  inline fn follow<F: Formula>(edit self, lane: Lane, formula: F, stretch: Stretch, stays: Bool) {
+    @steps.carry(lane, formula, stretch, stays)
+    @areas[lane] = rows.grown(@areas[lane], stretch, stays)
   }
 
   inline fn may_be_coarse<F: Formula>(self, formula: F) -> Bool {
@@ -70,7 +70,10 @@ pub Tangents is Cargo {
   }
 
   inline fn note_coarseness<F: Formula>(edit self, points: Points, formula: F) {
-    @coarse |= lanes_where(lane => formula.coarseness(points.get(lane), @steps.get(lane)) > 1.0)
+    @coarse |= lanes_where(lane => {
+      step = @steps.get(lane)
+      formula.is_long(step) & (formula.coarseness(points.get(lane), step) > 1.0)
+    })
   }
 }
 
@@ -124,10 +127,11 @@ pub simd fn fit(samples: [Row<Tangents>], tolerance: F64, edit fitted: Cubics) -
     }
   }
 
-  var (strays, is_certain) = estimate(samples, margin * tolerance)
+  var (strays, certain) = estimate(samples, margin * tolerance)
   var overflowed: Mask = 0
-  if not is_certain {
-    (strays, overflowed) = measure(samples, fitted, margin * tolerance)
+  if certain != every_lane {
+    (measured, tainted) = measure(samples, fitted, margin * tolerance)
+    (strays, overflowed) = ((strays & certain) | (measured & ~certain), tainted & ~certain)
   }
 
   Fits {
@@ -165,9 +169,9 @@ simd fn measure(samples: [Row<Tangents>], curves: Cubics, allowed: F64) -> (Mask
 }
 
 // Finds the same errors as `measure` in a third of the work, by Hermite's form of the curve, but
-// rounds them differently. Returns the curves that stray, and whether `measure` is sure to agree
-// and to find every number finite.
-inline fn estimate(samples: [Row<Tangents>], allowed: F64) -> (Mask, Bool) {
+// rounds them differently. Returns the curves that stray, and those of which `measure` is sure to
+// agree and to find every number finite.
+inline fn estimate(samples: [Row<Tangents>], allowed: F64) -> (Mask, Mask) {
   require samples.size == samples_per_piece
 
   var errors = [0.0; lanes], sizes = [0.0; lanes], totals = [0.0; lanes]
@@ -209,5 +213,5 @@ inline fn estimate(samples: [Row<Tangents>], allowed: F64) -> (Mask, Bool) {
     is_moderate & ((errors[lane] - limit).abs() > 1e-3 * limit)
   })
 
-  (lanes_where(lane => errors[lane] > limit), certain == every_lane)
+  (lanes_where(lane => errors[lane] > limit), certain)
 }

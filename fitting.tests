@@ -92,9 +92,9 @@ test "the estimate agrees with the measurement, even on either side of the limit
   var low = 1e-20, high = 1e20
   for _ in 0..64 {
     allowed = (low * high).sqrt()
-    ((measured, _), (estimated, is_certain)) =
+    ((measured, _), (estimated, certain)) =
       (measure(samples, fitted, allowed), estimate(samples, allowed))
-    expect not is_certain or estimated == measured
+    expect estimated & certain == measured & certain
     if measured == 0 { high = allowed } else { low = allowed }
   }
 }

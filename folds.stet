@@ -45,8 +45,8 @@ fn Grid.y(self, row: Int) -> F64 { @frame.y_at(F64(row) / F64(@cells)) }
 type Areas { areas: Numbers = [1.0; lanes] }
 
 Areas is Cargo {
-  inline fn follow<F: Formula>(edit self, lane: Lane, _formula: F, stretch: Stretch) {
-    @areas[lane] *= stretch.area()
+  inline fn follow<F: Formula>(edit self, lane: Lane, _formula: F, stretch: Stretch, stays: Bool) {
+    @areas[lane] = rows.grown(@areas[lane], stretch, stays)
   }
 }
 

@@ -39,6 +39,9 @@ pub trait Formula {
 
   move(self, point: Point, angle: HalfAngle) -> Moved
 
+  // Whether the warp would neither change a point here nor overflow, so that it can be skipped.
+  leaves_alone(self, _point: Point) -> Bool { false }
+
   // Returns what a tiny step becomes, under a stretch that `move` gave.
   carry(self, stretch: Stretch, step: Point) -> Point { stretch.apply(step) }
 
@@ -212,8 +215,7 @@ fn Brush.new(center: Point, radius: F64, amount: F64) -> Brush {
   Brush { center, scale: 1.0 / radius, horizon: if is_moderate { 1e100 } else { 0.0 } }
 }
 
-// Whether the brush's warp would neither change a point here nor overflow, so it can be skipped.
-pub inline fn Brush.leaves_alone(self, point: Point) -> Bool {
+inline fn Brush.leaves_alone(self, point: Point) -> Bool {
   distance = point.minus(@center).times(@scale).length_squared()
   (distance >= 1.0) & (distance < @horizon)
 }
@@ -259,6 +261,8 @@ pub Twist is Formula {
     )
   }
 
+  inline fn leaves_alone(self, point: Point) -> Bool { @brush.leaves_alone(point) }
+
   inline fn coarseness(self, point: Point, step: Point) -> F64 {
     @brush.stride(point, step) * @samples_per_radius()
   }
@@ -281,6 +285,8 @@ pub Push is Formula {
       Point(0.0, 1.0).plus(@offset.times(gradient.y)),
     )
   }
+
+  inline fn leaves_alone(self, point: Point) -> Bool { @brush.leaves_alone(point) }
 
   // Asks for four samples in each radius.
   inline fn coarseness(self, point: Point, step: Point) -> F64 { 4.0 * @brush.stride(point, step) }

@@ -14,9 +14,9 @@ const part_size = 1280
 type Axes { across: Points = Points {}, down: Points = Points {} }
 
 Axes is Cargo {
-  inline fn follow<F: Formula>(edit self, lane: Lane, formula: F, stretch: Stretch) {
-    @across.set(lane, formula.carry(stretch, @across.get(lane)))
-    @down.set(lane, formula.carry(stretch, @down.get(lane)))
+  inline fn follow<F: Formula>(edit self, lane: Lane, formula: F, stretch: Stretch, stays: Bool) {
+    @across.carry(lane, formula, stretch, stays)
+    @down.carry(lane, formula, stretch, stays)
   }
 }
 

@@ -1,9 +1,10 @@
 // The vector loops, which move rows of points through a stack of warps.
 //
-// Each point gets the same answer in any lane, beside any other points.
+// Each point gets the very same answer in any lane, beside any other points. So a point that a
+// brush leaves alone stays as it is, even if its row can't be skipped.
 
 import cpu/simd512
-import ./formulas { Brush, Formula, Stage, Stretch }
+import ./formulas { Formula, Stage, Stretch }
 import ./shapes { Point }
 
 pub const lanes = 8
@@ -61,9 +62,29 @@ pub inline fn Points.load(edit self, points: [Point]) {
   }
 }
 
+// Chooses without a branch.
+inline fn either(is_first: Bool, first: Point, second: Point) -> Point {
+  Point(if is_first { first.x } else { second.x }, if is_first { first.y } else { second.y })
+}
+
+pub inline fn Points.carry<F: Formula>(
+  edit self,
+  lane: Lane,
+  formula: F,
+  stretch: Stretch,
+  stays: Bool,
+) {
+  @set(lane, either(stays, @get(lane), formula.carry(stretch, @get(lane))))
+}
+
+pub inline fn grown(area: F64, stretch: Stretch, stays: Bool) -> F64 {
+  product = area * stretch.area()
+  if stays { area } else { product }
+}
+
 // What each point of a row carries through the warps.
 pub trait Cargo {
-  follow<F: Formula>(edit self, lane: Lane, formula: F, stretch: Stretch)
+  follow<F: Formula>(edit self, lane: Lane, formula: F, stretch: Stretch, stays: Bool)
 
   // Cargo that's a curve's samples can note which are too far apart for a warp's details. That's
   // rare, so there's a quick test first.
@@ -88,11 +109,11 @@ pub simd fn warp<C: Cargo>(edit rows: [Row<C>], stages: [Stage]) {
       :bulge(formula) => move_all(edit rows, formula)
       :corners(formula) => move_all(edit rows, formula)
       :twist(formula) => {
-        (first, end) = under(formula.brush, formula, rows)
+        (first, end) = under(formula, rows)
         turn_all(edit rows[first..end], formula)
       }
       :push(formula) => {
-        (first, end) = under(formula.brush, formula, rows)
+        (first, end) = under(formula, rows)
         move_all(edit rows[first..end], formula)
       }
     }
@@ -100,15 +121,15 @@ pub simd fn warp<C: Cargo>(edit rows: [Row<C>], stages: [Stage]) {
 }
 
 // Returns the range of the rows that the brush may change.
-inline fn under<C: Cargo, F: Formula>(brush: Brush, formula: F, rows: [Row<C>]) -> (Size, Size) {
+inline fn under<C: Cargo, F: Formula>(formula: F, rows: [Row<C>]) -> (Size, Size) {
   var first: Size = 0, end: Size = rows.size
-  while first < end and is_clear_of(brush, formula, rows[first]) { first += 1 }
-  while end > first + 1 and is_clear_of(brush, formula, rows[end - 1]) { end -= 1 }
+  while first < end and is_clear_of(formula, rows[first]) { first += 1 }
+  while end > first + 1 and is_clear_of(formula, rows[end - 1]) { end -= 1 }
   (first, end)
 }
 
-inline fn is_clear_of<C: Cargo, F: Formula>(brush: Brush, formula: F, row: Row<C>) -> Bool {
-  lanes_where(lane => brush.leaves_alone(row.points.get(lane))) == every_lane
+inline fn is_clear_of<C: Cargo, F: Formula>(formula: F, row: Row<C>) -> Bool {
+  lanes_where(lane => formula.leaves_alone(row.points.get(lane))) == every_lane
     and not row.cargo.may_be_coarse(formula)
 }
 
@@ -125,9 +146,10 @@ inline fn move_all<C: Cargo, F: Formula>(edit rows: [Row<C>], formula: F) {
   for edit row in rows {
     if row.cargo.may_be_coarse(formula) { row.cargo.note_coarseness(row.points, formula) }
     for lane in 0..lanes {
-      moved = formula.move(row.points.get(lane), row.angles[lane])
-      row.points.set(lane, moved.point)
-      row.cargo.follow(lane, formula, moved.stretch)
+      point = row.points.get(lane)
+      (moved, stays) = (formula.move(point, row.angles[lane]), formula.leaves_alone(point))
+      row.points.set(lane, either(stays, point, moved.point))
+      row.cargo.follow(lane, formula, moved.stretch, stays)
     }
   }
 }

@@ -98,6 +98,13 @@ test "a point gets exactly the same answer alone as anywhere in a list" (seed: u
   }
 }
 
+test "not even the sign of a zero depends on the points beside it" {
+  push: List<Warp> = [:push(Point(50.0, 0.0), radius: 10.0, offset: Point(1.0, 1.0))]
+  (far, near) = (Point(-0.0, -0.0), Point(50.0, 0.0))
+  (alone, beside) = (bend.move_points([far], push)[0], bend.move_points([far, near], push)[0])
+  expect alone.point.x.bits() == beside.point.x.bits()
+}
+
 test "strength 0 moves nothing at all" (seed: u32) {
   var rng = random.new(seed)
   point = any_point(edit rng)
