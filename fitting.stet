@@ -7,6 +7,7 @@
 import cpu/simd512
 import ./folds { is_folded }
 import ./formulas { Formula, Stretch }
+import ./model { Probe }
 import ./rows { Cargo, Lane, Mask, Numbers, Points, Row, every_lane, lanes, lanes_where }
 import ./shapes { Cubic, Point, greater, lesser }
 
@@ -60,6 +61,12 @@ pub data Tangents {
 }
 
 pub Tangents is Cargo {
+  spec fn holds(self, lane: Lane, probe: Probe) -> Bool {
+    identical(@steps.get(lane), probe.step)
+      and identical(@areas[lane], probe.area)
+      and rows.has_lane(@coarse, lane) == probe.is_coarse
+  }
+
   inline fn follow<F: Formula>(edit self, lane: Lane, formula: F, stretch: Stretch, stays: Bool) {
     @steps.carry(lane, formula, stretch, stays)
     @areas[lane] = rows.grown(@areas[lane], stretch, stays)

@@ -3,6 +3,7 @@
 import cpu/simd512
 import ./bounds { Survey }
 import ./formulas { Formula, Overflow, Stage, Stretch }
+import ./model { Probe }
 import ./rows {
   Cargo, Lane, Numbers, Row, every_lane, first_lanes, for_each_lane, lanes, lanes_where,
 }
@@ -45,6 +46,8 @@ fn Grid.y(self, row: Int) -> F64 { @frame.y_at(F64(row) / F64(@cells)) }
 type Areas { areas: Numbers = [1.0; lanes] }
 
 Areas is Cargo {
+  spec fn holds(self, lane: Lane, probe: Probe) -> Bool { identical(@areas[lane], probe.area) }
+
   inline fn follow<F: Formula>(edit self, lane: Lane, _formula: F, stretch: Stretch, stays: Bool) {
     @areas[lane] = rows.grown(@areas[lane], stretch, stays)
   }

@@ -2,6 +2,7 @@
 
 import cpu/simd512
 import ./formulas { Formula, Moved, Overflow, Stage, Stretch }
+import ./model { Probe }
 import ./rows { Cargo, Lane, Points, Row, every_lane, lanes, lanes_where }
 import ./shapes { Point }
 
@@ -14,6 +15,9 @@ const part_size = 1280
 type Axes { across: Points = Points {}, down: Points = Points {} }
 
 Axes is Cargo {
+  // Nothing is claimed of the stretching.
+  spec fn holds(self, _lane: Lane, _probe: Probe) -> Bool { true }
+
   inline fn follow<F: Formula>(edit self, lane: Lane, formula: F, stretch: Stretch, stays: Bool) {
     @across.carry(lane, formula, stretch, stays)
     @down.carry(lane, formula, stretch, stays)

@@ -3,8 +3,11 @@
 // Each point gets the very same answer in any lane, beside any other points. So a point that a
 // brush leaves alone stays as it is, even if its row can't be skipped.
 
+part proofs/rows
+
 import cpu/simd512
 import ./formulas { Formula, Stage, Stretch }
+import ./model { Probe }
 import ./shapes { Point }
 
 pub const lanes = 8
@@ -25,6 +28,8 @@ pub inline fn first_lanes(count: Int) -> Mask {
 pub inline fn has_lane(mask: Mask, lane: Lane) -> Bool { (mask >> lane) & 1 != 0 }
 
 pub inline fn lanes_where(test: fn(Lane) -> Bool) -> Mask {
+  claim every lane in 0..lanes { has_lane(result, lane) == test(lane) }
+
   var mask: Mask = 0
   for lane in 0..lanes {
     mask |= if test(lane) { u8(1) << lane } else { 0 }
@@ -84,6 +89,9 @@ pub inline fn grown(area: F64, stretch: Stretch, stays: Bool) -> F64 {
 
 // What each point of a row carries through the warps.
 pub trait Cargo {
+  // Whether the lane agrees with the probe, in all that this kind of cargo keeps.
+  spec holds(self, lane: Lane, probe: Probe) -> Bool
+
   follow<F: Formula>(edit self, lane: Lane, formula: F, stretch: Stretch, stays: Bool)
 
   // Cargo that's a curve's samples can note which are too far apart for a warp's details. That's
@@ -99,57 +107,167 @@ pub data Row<C> {
   cargo: C,
 }
 
+pub spec fn Row.holds<C: Cargo>(self, lane: Lane, probe: Probe) -> Bool {
+  identical(@points.get(lane), probe.point) and @cargo.holds(lane, probe)
+}
+
+// Whether each lane of one row is what the stack makes of that lane of the other.
+pub spec fn Row.is_through<C: Cargo>(self, before: Row<C>, stages: [Stage]) -> Bool {
+  opaque
+  every lane in 0..lanes {
+    every probe: Probe {
+      if before.holds(lane, probe) { @holds(lane, probe.through(stages)) }
+    }
+  }
+}
+
 // Callers pass few enough rows to stay in the fastest cache from one warp to the next.
 pub simd fn warp<C: Cargo>(edit rows: [Row<C>], stages: [Stage]) {
+  claim every i, row in rows { row.is_through((old rows)[i], stages) }
+
   simd512.enable()
-  for stage in stages {
-    match stage {
-      :arc(formula) => turn_all(edit rows, formula)
-      :wave(formula) => turn_all(edit rows, formula)
-      :bulge(formula) => move_all(edit rows, formula)
-      :corners(formula) => move_all(edit rows, formula)
-      :twist(formula) => {
-        (first, end) = under(formula, rows)
-        turn_all(edit rows[first..end], formula)
-      }
-      :push(formula) => {
-        (first, end) = under(formula, rows)
-        move_all(edit rows[first..end], formula)
-      }
+  for done, stage in stages {
+    invariant every i, row in rows { row.is_through((old rows)[i], stages[..done]) }
+
+    spec before = rows
+    warp_once(edit rows, stage)
+    prove every i, row in rows { row.is_through((old rows)[i], stages[..done + 1]) } by {
+      one_more_stage((old rows)[i], before[i], row, stages[..done + 1])
+    }
+  }
+}
+
+inline fn warp_once<C: Cargo>(edit rows: [Row<C>], stage: Stage) {
+  claim every i, row in rows { row.is_after((old rows)[i], stage) }
+
+  match stage {
+    :arc(formula) => turn_all(edit rows, formula)
+    :wave(formula) => turn_all(edit rows, formula)
+    :bulge(formula) => move_all(edit rows, formula)
+    :corners(formula) => move_all(edit rows, formula)
+    :twist(formula) => {
+      (first, end) = under(formula, rows)
+      turn_all(edit rows[first..end], formula)
+    }
+    :push(formula) => {
+      (first, end) = under(formula, rows)
+      move_all(edit rows[first..end], formula)
     }
   }
 }
 
 // Returns the range of the rows that the brush may change.
 inline fn under<C: Cargo, F: Formula>(formula: F, rows: [Row<C>]) -> (Size, Size) {
+  claim result.0 <= result.1 <= rows.size
+  claim every i, row in rows { result.0 <= i < result.1 or row.is_under(row, formula) }
+
   var first: Size = 0, end: Size = rows.size
-  while first < end and is_clear_of(formula, rows[first]) { first += 1 }
-  while end > first + 1 and is_clear_of(formula, rows[end - 1]) { end -= 1 }
+  while first < end and is_clear_of(formula, rows[first]) {
+    invariant every i in 0..first { rows[i].is_under(rows[i], formula) }
+
+    first += 1
+  }
+
+  while end > first + 1 and is_clear_of(formula, rows[end - 1]) {
+    invariant every i in end..rows.size { rows[i].is_under(rows[i], formula) }
+
+    end -= 1
+  }
+
   (first, end)
 }
 
 inline fn is_clear_of<C: Cargo, F: Formula>(formula: F, row: Row<C>) -> Bool {
+  claim if result { row.is_under(row, formula) }
+
   lanes_where(lane => formula.leaves_alone(row.points.get(lane))) == every_lane
     and not row.cargo.may_be_coarse(formula)
 }
 
 // The angles have a loop of their own, because the processor overlaps more passes of a short one.
 inline fn turn_all<C: Cargo, F: Formula>(edit rows: [Row<C>], formula: F) {
-  for edit row in rows {
-    for lane in 0..lanes { row.angles[lane] = formula.angle(row.points.get(lane)) }
+  claim every i, row in rows { row.is_under((old rows)[i], formula) }
+
+  for at, edit row in rows {
+    invariant every i, each in rows {
+      identical(each.points, (old rows)[i].points) and identical(each.cargo, (old rows)[i].cargo)
+    }
+
+    invariant every i in 0..at { rows[i].has_angles(formula) }
+
+    row.find_angles(formula)
   }
 
   move_all(edit rows, formula)
 }
 
+inline fn Row.find_angles<C: Cargo, F: Formula>(edit self, formula: F) {
+  claim identical(@points, old @points) and identical(@cargo, old @cargo) and @has_angles(formula)
+
+  for lane in 0..lanes { @angles[lane] = formula.angle(@points.get(lane)) }
+}
+
 inline fn move_all<C: Cargo, F: Formula>(edit rows: [Row<C>], formula: F) {
-  for edit row in rows {
-    if row.cargo.may_be_coarse(formula) { row.cargo.note_coarseness(row.points, formula) }
-    for lane in 0..lanes {
-      point = row.points.get(lane)
-      (moved, stays) = (formula.move(point, row.angles[lane]), formula.leaves_alone(point))
-      row.points.set(lane, either(stays, point, moved.point))
-      row.cargo.follow(lane, formula, moved.stretch, stays)
+  proved require every row in rows { row.has_angles(formula) }
+  claim every i, row in rows { row.is_under((old rows)[i], formula) }
+
+  for at, edit row in rows {
+    invariant every i in 0..at { rows[i].is_under((old rows)[i], formula) }
+    invariant every i in at..rows.size { identical(rows[i], (old rows)[i]) }
+
+    row.move(formula)
+  }
+}
+
+inline fn Row.move<C: Cargo, F: Formula>(edit self, formula: F) {
+  proved require @has_angles(formula)
+  claim @is_under(old self, formula)
+
+  @note_coarseness(formula)
+  spec noted = self
+  for lane in 0..lanes {
+    invariant identical(@angles, noted.angles)
+    invariant every later in lane..lanes { identical(@points.get(later), noted.points.get(later)) }
+    invariant every other in 0..lanes {
+      every probe: Probe {
+        if noted.holds(other, probe) {
+          @holds(other, if other < lane { probe.moved(formula) } else { probe })
+        }
+      }
+    }
+
+    @move_lane(lane, formula)
+  }
+}
+
+inline fn Row.note_coarseness<C: Cargo, F: Formula>(edit self, formula: F) {
+  claim identical(@points, old @points) and identical(@angles, old @angles)
+  claim every lane in 0..lanes {
+    every probe: Probe {
+      if (old self).holds(lane, probe) { @holds(lane, probe.noted(formula)) }
     }
   }
+
+  if @cargo.may_be_coarse(formula) { @cargo.note_coarseness(@points, formula) }
+}
+
+inline fn Row.move_lane<C: Cargo, F: Formula>(edit self, lane: Lane, formula: F) {
+  proved require is_angle_at(formula, @points.get(lane), @angles[lane])
+  claim identical(@angles, old @angles)
+  claim every other in 0..lanes {
+    other == lane or identical(@points.get(other), (old @points).get(other))
+  }
+
+  claim every other in 0..lanes {
+    every probe: Probe {
+      if (old self).holds(other, probe) {
+        @holds(other, if other == lane { probe.moved(formula) } else { probe })
+      }
+    }
+  }
+
+  point = @points.get(lane)
+  (moved, stays) = (formula.move(point, @angles[lane]), formula.leaves_alone(point))
+  @points.set(lane, either(stays, point, moved.point))
+  @cargo.follow(lane, formula, moved.stretch, stays)
 }

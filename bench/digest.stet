@@ -1,6 +1,6 @@
 // Prints a digest of every number in some results, so that test/builds.sh can compare builds.
 
-import bend { Bent, Frame, Options, Point }
+import bend { Bent, Frame, Options, Outline, Point }
 import ./session { Drag }
 
 fn main() {
@@ -9,15 +9,8 @@ fn main() {
     // The low limits leave some segments rough.
     options = Options { max_halvings: if seed % 3 == 0 { 1 } else { 12 } }
     var digest = Digest {}
-    for artwork in [headline, poster] {
-      frame = Frame.around(artwork) else panic("the artwork has outlines")
-      warps = Drag.new(frame, seed).stack(0.9)
-      digest.add_bent(bend.apply_lossy(artwork, warps, options))
-      for moved in bend.move_points(session.loose_points(frame, 3001), warps) {
-        digest.add_points([moved.point, moved.stretch.across, moved.stretch.down])
-      }
-    }
-
+    digest.add_results(headline, seed, options)
+    digest.add_results(poster, seed, options)
     Console.print("{seed}: {digest.hash}")
   }
 }
@@ -29,6 +22,15 @@ fn Digest.add(edit self, numbers: [F64]) {
   for number in numbers {
     mixed = (@hash ^ (number + 0.0).bits()) *% 0x9e37_79b9_7f4a_7c15
     @hash = mixed ^ (mixed >> 32)
+  }
+}
+
+fn Digest.add_results(edit self, artwork: [Outline], seed: Int, options: Options) {
+  frame = Frame.around(artwork) else panic("the artwork has outlines")
+  warps = Drag.new(frame, seed).stack(0.9)
+  @add_bent(bend.apply_lossy(artwork, warps, options))
+  for moved in bend.move_points(session.loose_points(frame, 3001), warps) {
+    @add_points([moved.point, moved.stretch.across, moved.stretch.down])
   }
 }
 
