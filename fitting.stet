@@ -7,7 +7,7 @@
 import cpu/simd512
 import ./folds { is_folded }
 import ./formulas { Formula, Stretch }
-import ./model { Probe }
+import ./model { Probe, probe_on }
 import ./rows { Cargo, Lane, Mask, Numbers, Points, Row, every_lane, lanes, lanes_where }
 import ./shapes { Cubic, Point, greater, lesser }
 
@@ -22,7 +22,7 @@ pub const samples_per_piece = 5
 pub type Sample = Int where 0 <= it < samples_per_piece
 
 // The error between samples is estimated, so a fit has to be this far inside the tolerance.
-const margin = 0.9
+pub const margin = 0.9
 
 // A part of a curve's parameter, which runs from 0 to 1.
 pub data Interval { start: F64, length: F64 }
@@ -84,6 +84,30 @@ pub Tangents is Cargo {
   }
 }
 
+// One piece's samples.
+pub type Probes = [Probe; samples_per_piece]
+
+inline fn probe_in(row: Row<Tangents>, lane: Lane) -> Probe {
+  Probe {
+    point: row.points.get(lane),
+    step: row.cargo.steps.get(lane),
+    area: row.cargo.areas[lane],
+    is_coarse: rows.has_lane(row.cargo.coarse, lane),
+  }
+}
+
+pub inline fn probes_in(samples: [Row<Tangents>], lane: Lane) -> Probes {
+  require samples.size == samples_per_piece
+
+  [
+    probe_in(samples[0], lane),
+    probe_in(samples[1], lane),
+    probe_in(samples[2], lane),
+    probe_in(samples[3], lane),
+    probe_in(samples[4], lane),
+  ]
+}
+
 // Fills one row for each of the pieces' samples. The pieces all have the same length.
 pub inline fn take_samples(
   sources: Cubics,
@@ -93,17 +117,43 @@ pub inline fn take_samples(
 ) {
   require samples.size == samples_per_piece
 
+  claim every sample in 0..samples_per_piece {
+    every lane in 0..lanes {
+      samples[sample].holds(lane, probe_on(sources.get(lane), starts[lane], length, sample))
+    }
+  }
+
   for sample in 0..samples_per_piece {
-    var points = Points {}, steps = Points {}
-    for lane in 0..lanes {
-      (source, t) = (sources.get(lane), Interval { start: starts[lane], length }.at(sample))
-      points.set(lane, source.at(t))
-      steps.set(lane, source.velocity(t).times(length / 4.0))
+    invariant every done in 0..sample {
+      every lane in 0..lanes {
+        samples[done].holds(lane, probe_on(sources.get(lane), starts[lane], length, done))
+      }
     }
 
-    samples[sample].points = points
-    samples[sample].cargo = Tangents { steps }
+    take_sample(sources, starts, length, sample, edit samples[sample])
   }
+}
+
+inline fn take_sample(
+  sources: Cubics,
+  starts: Numbers,
+  length: F64,
+  sample: Sample,
+  edit row: Row<Tangents>,
+) {
+  claim every lane in 0..lanes {
+    row.holds(lane, probe_on(sources.get(lane), starts[lane], length, sample))
+  }
+
+  var points = Points {}, steps = Points {}
+  for lane in 0..lanes {
+    (source, t) = (sources.get(lane), Interval { start: starts[lane], length }.at(sample))
+    points.set(lane, source.at(t))
+    steps.set(lane, source.velocity(t).times(length / 4.0))
+  }
+
+  row.points = points
+  row.cargo = Tangents { steps }
 }
 
 pub data Fits {
@@ -117,21 +167,19 @@ pub data Fits {
 pub simd fn fit(samples: [Row<Tangents>], tolerance: F64, edit fitted: Cubics) -> Fits {
   require samples.size == samples_per_piece
 
-  simd512.enable()
-  (head, tail) = (samples[0], samples[samples_per_piece - 1])
-  var firsts = Points {}, seconds = Points {}
-  for lane in 0..lanes {
-    firsts.set(lane, head.points.get(lane).plus(head.cargo.steps.get(lane).times(4.0 / 3.0)))
-    seconds.set(lane, tail.points.get(lane).minus(tail.cargo.steps.get(lane).times(4.0 / 3.0)))
+  claim every lane in 0..lanes {
+    probes = probes_in(samples, lane)
+    identical(fitted.get(lane), model.curve_through(probes))
+      and rows.has_lane(result.loose, lane) == model.is_loose(probes, tolerance)
+      and rows.has_lane(result.folded, lane) == model.has_flip(probes)
   }
 
-  fitted = Cubics { starts: head.points, firsts, seconds, ends: tail.points }
-  var least_areas = head.cargo.areas, coarse = head.cargo.coarse
-  for sample in 1..samples_per_piece {
+  simd512.enable()
+  fitted = curves_through(samples)
+  var folded: Mask = 0, coarse: Mask = 0
+  for sample in 0..samples_per_piece {
     coarse |= samples[sample].cargo.coarse
-    for lane in 0..lanes {
-      least_areas[lane] = lesser(samples[sample].cargo.areas[lane], least_areas[lane])
-    }
+    folded |= lanes_where(lane => is_folded(samples[sample].cargo.areas[lane]))
   }
 
   var (strays, certain) = estimate(samples, margin * tolerance)
@@ -141,11 +189,24 @@ pub simd fn fit(samples: [Row<Tangents>], tolerance: F64, edit fitted: Cubics) -
     (strays, overflowed) = ((strays & certain) | (measured & ~certain), tainted & ~certain)
   }
 
-  Fits {
-    loose: coarse | strays,
-    folded: lanes_where(lane => is_folded(least_areas[lane])),
-    overflowed,
+  Fits { loose: coarse | strays, folded, overflowed }
+}
+
+inline fn curves_through(samples: [Row<Tangents>]) -> Cubics {
+  require samples.size == samples_per_piece
+
+  claim every lane in 0..lanes {
+    identical(result.get(lane), model.curve_through(probes_in(samples, lane)))
   }
+
+  (head, tail) = (samples[0], samples[samples_per_piece - 1])
+  var firsts = Points {}, seconds = Points {}
+  for lane in 0..lanes {
+    firsts.set(lane, head.points.get(lane).plus(head.cargo.steps.get(lane).times(4.0 / 3.0)))
+    seconds.set(lane, tail.points.get(lane).minus(tail.cargo.steps.get(lane).times(4.0 / 3.0)))
+  }
+
+  Cubics { starts: head.points, firsts, seconds, ends: tail.points }
 }
 
 // Returns the curves that stray further than is allowed, and those that have a number which isn't
@@ -153,26 +214,38 @@ pub simd fn fit(samples: [Row<Tangents>], tolerance: F64, edit fitted: Cubics) -
 simd fn measure(samples: [Row<Tangents>], curves: Cubics, allowed: F64) -> (Mask, Mask) {
   require samples.size == samples_per_piece
 
-  simd512.enable()
-  scale = 1.0 / allowed
-  var errors = [0.0; lanes], taints = [0.0; lanes]
-  for sample in 0..samples_per_piece {
-    t = F64(sample) / 4.0
-    for lane in 0..lanes {
-      (curve, step) = (curves.get(lane), samples[sample].cargo.steps.get(lane))
+  claim every lane in 0..lanes {
+    error = measure_one(probes_in(samples, lane), curves.get(lane), allowed).0
+    rows.has_lane(result.0, lane) == (error > 1.0)
+  }
 
-      // Between two samples, the error is very nearly a cubic curve itself, and so stays within its
-      // own control points. These are the ones on either side of this sample.
-      miss = curve.at(t).minus(samples[sample].points.get(lane))
-      drift = curve.velocity(t).times(0.25).minus(step).times(1.0 / 3.0)
-      (behind, ahead) = (miss.minus(drift), miss.plus(drift))
-      error = greater(behind.times(scale).length_squared(), ahead.times(scale).length_squared())
-      errors[lane] = greater(error, errors[lane])
-      taints[lane] = ahead.taint(samples[sample].cargo.areas[lane].mul_add(0.0, taints[lane]))
-    }
+  simd512.enable()
+  var errors = [0.0; lanes], taints = [0.0; lanes]
+  for lane in 0..lanes {
+    (errors[lane], taints[lane]) = measure_one(probes_in(samples, lane), curves.get(lane), allowed)
   }
 
   (lanes_where(lane => errors[lane] > 1.0), lanes_where(lane => taints[lane] != 0.0))
+}
+
+// Returns the square of the curve's error, as a share of what's allowed, and its numbers' taint.
+pub inline fn measure_one(probes: Probes, curve: Cubic, allowed: F64) -> (F64, F64) {
+  scale = 1.0 / allowed
+  var worst = 0.0, taint = 0.0
+  for sample in 0..samples_per_piece {
+    (t, probe) = (F64(sample) / 4.0, probes[sample])
+
+    // Between two samples, the error is very nearly a cubic curve itself, and so stays within its
+    // own control points. These are the ones on either side of this sample.
+    miss = curve.at(t).minus(probe.point)
+    drift = curve.velocity(t).times(0.25).minus(probe.step).times(1.0 / 3.0)
+    (behind, ahead) = (miss.minus(drift), miss.plus(drift))
+    error = greater(behind.times(scale).length_squared(), ahead.times(scale).length_squared())
+    worst = greater(error, worst)
+    taint = ahead.taint(probe.area.mul_add(0.0, taint))
+  }
+
+  (worst, taint)
 }
 
 // Finds the same errors as `measure` in a third of the work, by Hermite's form of the curve, but
@@ -181,44 +254,66 @@ simd fn measure(samples: [Row<Tangents>], curves: Cubics, allowed: F64) -> (Mask
 inline fn estimate(samples: [Row<Tangents>], allowed: F64) -> (Mask, Mask) {
   require samples.size == samples_per_piece
 
+  claim every lane in 0..lanes {
+    guess = Estimate.of(probes_in(samples, lane))
+    rows.has_lane(result.0, lane) == guess.strays(allowed)
+      and rows.has_lane(result.1, lane) == guess.is_certain(allowed)
+  }
+
   var errors = [0.0; lanes], sizes = [0.0; lanes], totals = [0.0; lanes]
-  (head, tail) = (samples[0], samples[samples_per_piece - 1])
   for lane in 0..lanes {
-    (start, end) = (head.points.get(lane), tail.points.get(lane))
-    (early, late) = (head.cargo.steps.get(lane), tail.cargo.steps.get(lane))
-    sizes[lane] =
-      late.dot_plus(late, early.dot_plus(early, end.dot_plus(end, start.dot_plus(start, 1e-200))))
-    totals[lane] = head.cargo.areas[lane] + tail.cargo.areas[lane]
+    Estimate { error, size, total } = Estimate.of(probes_in(samples, lane))
+    (errors[lane], sizes[lane], totals[lane]) = (error, size, total)
   }
 
-  for sample in 1..samples_per_piece - 1 {
-    (t, s) = (F64(sample) / 4.0, 1.0 - F64(sample) / 4.0)
-    for lane in 0..lanes {
-      (start, chord) = (head.points.get(lane), tail.points.get(lane).minus(head.points.get(lane)))
-      (early, late) = (head.cargo.steps.get(lane), tail.cargo.steps.get(lane))
-      miss = start.minus(samples[sample].points.get(lane))
-        .plus_times(chord, t * t * (1.0 + 2.0 * s))
-        .plus_times(early, 4.0 * t * s * s)
-        .plus_times(late, -4.0 * t * t * s)
-      drift = samples[sample].cargo.steps.get(lane)
-        .times(-1.0 / 3.0)
-        .plus_times(chord, 0.5 * t * s)
-        .plus_times(early, s * (1.0 / 3.0 - t))
-        .plus_times(late, t * (1.0 / 3.0 - s))
-      squares = miss.dot_plus(miss, drift.dot_plus(drift, 0.0))
-      error = miss.dot_plus(drift, 0.0).abs().mul_add(2.0, squares)
-      errors[lane] = greater(error, errors[lane])
-      totals[lane] += error + samples[sample].cargo.areas[lane]
-    }
-  }
-
-  // If no number is over 1e9 times the error that's allowed, rounding changes the square of an
-  // error near that limit by far less than a thousandth.
-  limit = allowed * allowed
   certain = lanes_where(lane => {
-    is_moderate = (sizes[lane] < lesser(1e18 * limit, 1e200)) & totals[lane].is_finite()
-    is_moderate & ((errors[lane] - limit).abs() > 1e-3 * limit)
+    Estimate { error: errors[lane], size: sizes[lane], total: totals[lane] }.is_certain(allowed)
   })
 
-  (lanes_where(lane => errors[lane] > limit), certain)
+  (lanes_where(lane => errors[lane] > allowed * allowed), certain)
+}
+
+pub data Estimate {
+  // The square of the curve's error.
+  error: F64,
+  // The sum of the squares of the numbers that make the curve.
+  size: F64,
+  // It's only finite if every error and every area is.
+  total: F64,
+}
+
+pub inline fn Estimate.of(probes: Probes) -> Estimate {
+  (head, tail) = (probes[0], probes[samples_per_piece - 1])
+  (start, end, early, late) = (head.point, tail.point, head.step, tail.step)
+  size =
+    late.dot_plus(late, early.dot_plus(early, end.dot_plus(end, start.dot_plus(start, 1e-200))))
+  var worst = 0.0, total = head.area + tail.area
+  for sample in 1..samples_per_piece - 1 {
+    (t, s) = (F64(sample) / 4.0, 1.0 - F64(sample) / 4.0)
+    (probe, chord) = (probes[sample], end.minus(start))
+    miss = start.minus(probe.point)
+      .plus_times(chord, t * t * (1.0 + 2.0 * s))
+      .plus_times(early, 4.0 * t * s * s)
+      .plus_times(late, -4.0 * t * t * s)
+    drift = probe.step.times(-1.0 / 3.0)
+      .plus_times(chord, 0.5 * t * s)
+      .plus_times(early, s * (1.0 / 3.0 - t))
+      .plus_times(late, t * (1.0 / 3.0 - s))
+    squares = miss.dot_plus(miss, drift.dot_plus(drift, 0.0))
+    error = miss.dot_plus(drift, 0.0).abs().mul_add(2.0, squares)
+    worst = greater(error, worst)
+    total += error + probe.area
+  }
+
+  Estimate { error: worst, size, total }
+}
+
+pub spec fn Estimate.strays(self, allowed: F64) -> Bool { @error > allowed * allowed }
+
+// If no number is over 1e9 times the error that's allowed, rounding changes the square of an error
+// near that limit by far less than a thousandth.
+pub inline fn Estimate.is_certain(self, allowed: F64) -> Bool {
+  limit = allowed * allowed
+  is_moderate = (@size < lesser(1e18 * limit, 1e200)) & @total.is_finite()
+  is_moderate & ((@error - limit).abs() > 1e-3 * limit)
 }

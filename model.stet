@@ -2,10 +2,12 @@
 // claims in the other modules prove that the vector loops, the packs and the cores give just these
 // answers.
 //
-// It takes each warp's arithmetic from formulas.stet, which is only tested.
+// It shares two things with the package, which are only tested: each warp's arithmetic, and the
+// arithmetic that finds a curve's error.
 
+import ./fitting { Estimate, Probes, Sample, margin }
 import ./formulas { Formula, Stage }
-import ./shapes { Point }
+import ./shapes { Cubic, Point }
 
 // A sampled point, and what has happened to it so far.
 pub data Probe {
@@ -53,4 +55,42 @@ pub spec fn Probe.after(self, stage: Stage) -> Probe {
 pub spec fn Probe.through(self, stages: [Stage]) -> Probe {
   if stages.is_empty() { return self }
   @through(stages[..stages.size - 1]).after(stages[stages.size - 1])
+}
+
+// A part of a curve's parameter, which runs from 0 to 1, is sampled at its ends and its quarters.
+pub spec fn probe_on(source: Cubic, start: F64, length: F64, sample: Sample) -> Probe {
+  opaque
+  t = start + length * (F64(sample) / 4.0)
+  Probe { point: source.at(t), step: source.velocity(t).times(length / 4.0) }
+}
+
+// The curve that has the samples' own ends, and their own tangents there.
+pub spec fn curve_through(probes: Probes) -> Cubic {
+  opaque
+  (head, tail) = (probes[0], probes[4])
+  Cubic {
+    start: head.point,
+    first: head.point.plus(head.step.times(4.0 / 3.0)),
+    second: tail.point.minus(tail.step.times(4.0 / 3.0)),
+    end: tail.point,
+  }
+}
+
+// Whether that curve strays too far from the samples, or they're too far apart to tell.
+pub spec fn is_loose(probes: Probes, tolerance: F64) -> Bool {
+  opaque
+  (guess, allowed) = (Estimate.of(probes), margin * tolerance)
+  (any sample in 0..5 { probes[sample].is_coarse })
+    or if guess.is_certain(allowed) {
+      guess.strays(allowed)
+    } else {
+      fitting.measure_one(probes, curve_through(probes), allowed).0 > 1.0
+    }
+}
+
+pub spec fn Probe.is_flipped(self) -> Bool { @area <= 0.0 }
+
+pub spec fn has_flip(probes: Probes) -> Bool {
+  opaque
+  any sample in 0..5 { probes[sample].is_flipped() }
 }
