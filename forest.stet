@@ -3,11 +3,16 @@
 // Each segment is the root of a tree of pieces. The pieces are stored and fitted eight to a pack,
 // and a level at a time: all the roots, then all their halves, and so on.
 
+part proofs/forest
+
 import cpu/simd512
-import ./fitting { Cubics, Fits, Interval, Precision, Tangents, samples_per_piece, take_samples }
+import ./fitting {
+  Cubics, Fits, Interval, Precision, Sample, Tangents, samples_per_piece, take_samples,
+}
 import ./folds { Fold, is_folded }
 import ./formulas { Overflow, Stage }
-import ./rows { Lane, Mask, Numbers, Points, Row, first_lanes, for_each_lane, has_lane, lanes }
+import ./model { Piece, Setting }
+import ./rows { Lane, Mask, Numbers, Points, Row, first_lanes, has_lane, lanes }
 import ./shapes { Cubic, Frame, Outline, Point, Segment }
 
 // A segment's position in the caller's artwork. The line that completes a closed outline comes
@@ -29,10 +34,14 @@ pub type Forest {
   kept: List<Size> = [],
   samples: [Row<Tangents>; packs_per_batch * samples_per_piece] =
     [Row { cargo: Tangents {} }; packs_per_batch * samples_per_piece],
+  // The model's piece that each one stands for, or none for an empty lane.
+  pieces: ProofOnly<List<Piece?>> = proof_only([]),
 }
 
 // It has room for about this many pieces at first.
 pub fn Forest.new(pieces: Size) -> Forest {
+  claim result.size == 0 and result.is_planted()
+
   var forest = Forest {}
   forest.packs.reserve(pieces / lanes + 1)
   forest.kept.reserve(64)
@@ -59,9 +68,12 @@ type Pack {
 type Flip { points: Points, landings: Points, areas: Numbers }
 
 pub fn Forest.clear(edit self) {
+  claim @size == 0 and @is_planted()
+
   @packs.clear()
   @flips.clear()
   @size = 0
+  @pieces = proof_only([])
 }
 
 // The line that completes a closed outline has to be bent like any other. An outline with no
@@ -71,33 +83,103 @@ inline fn needs_line_to_start(outline: Outline) -> Bool {
 }
 
 pub inline fn root_count(outline: Outline) -> Size {
+  claim result == model.segment_count(outline)
+
   outline.segments.size + Int(needs_line_to_start(outline))
+}
+
+// Whether it has only roots, which are waiting to be grown.
+pub spec fn Forest.is_planted(self) -> Bool {
+  opaque
+  @is_sized()
+    and (every pack in @packs { identical(pack.starts, [0.0; lanes]) })
+    and every n in 0..@size { is_waiting(@packs, @pieces, n, 1.0, 0) }
+}
+
+// Whether the outline's roots begin at `first_root`.
+pub spec fn Forest.has_roots(self, outline: Outline, first_root: Int) -> Bool {
+  opaque
+  0 <= first_root
+    and first_root + model.segment_count(outline) <= @pieces.size
+    and every segment in 0..model.segment_count(outline) {
+      identical(@pieces[first_root + segment], some(model.whole(model.source(outline, segment))))
+    }
+}
+
+// Whether it has all the pieces that the other has, in the same places.
+pub spec fn Forest.extends(self, other: Forest) -> Bool { is_extension(@pieces, other.pieces) }
+
+// Whether every piece has been fitted, and halved if the model halves it.
+pub spec fn Forest.is_grown(self, setting: Setting) -> Bool {
+  opaque
+  @is_sized() and are_settled(@packs, @flips, @pieces, @packs.size, setting)
 }
 
 // Adds a root for each of the outline's segments. Returns its hull, which is the frame around all
 // of its control points.
 pub simd fn Forest.plant(edit self, outline: Outline) -> Frame {
+  proved require @is_planted()
+  claim @is_planted() and @extends(old self) and @has_roots(outline, old @size)
+  claim @size == old @size + model.segment_count(outline)
+
   simd512.enable()
   var piece = @add_pieces(root_count(outline)), from = outline.start
   var hull = Frame.at(from)
   edit packs = @packs[..]
-  for segment in outline.segments {
+  for done, segment in outline.segments {
+    invariant piece == old @size + done
+    invariant identical(
+      from,
+      if done == 0 { outline.start } else { outline.segments[done - 1].end() },
+    )
+    invariant every pack in packs { identical(pack.starts, [0.0; lanes]) }
+    invariant every n in 0..old @size { identical(source_at(packs, n), source_at(old @packs, n)) }
+    invariant every n in old @size..piece {
+      identical(source_at(packs, n), model.source(outline, n - old @size))
+    }
+
     curve = Cubic.of(from, segment)
-    packs[piece / lanes].curves.set(piece % lanes, curve)
+    prove identical(curve, model.source(outline, done))
+    set_source(edit packs, piece, curve)
     hull = hull.union(segment.hull())
     from = curve.end
     piece += 1
   }
 
   if piece < @size {
-    packs[piece / lanes].curves.set(piece % lanes, Cubic.of(from, :line(outline.start)))
+    curve = Cubic.of(from, :line(outline.start))
+    prove identical(curve, model.source(outline, outline.segments.size))
+    set_source(edit packs, piece, curve)
   }
 
+  @pieces = proof_only(@pieces + roots_of(outline))
   hull
+}
+
+inline fn set_source(edit packs: [Pack], piece: Size, source: Cubic) {
+  proved require piece < packs.size * lanes
+  claim every n in 0..packs.size * lanes {
+    identical(source_at(packs, n), if n == piece { source } else { source_at(old packs, n) })
+  }
+
+  claim every i, pack in packs { identical(pack.starts, (old packs)[i].starts) }
+
+  packs[piece / lanes].curves.set(piece % lanes, source)
 }
 
 // Returns the first of them.
 inline fn Forest.add_pieces(edit self, count: Size) -> Size {
+  proved require @packs.size * lanes < @size + lanes
+  claim result == old @size and @size == old @size + count
+  claim @size <= @packs.size * lanes < @size + lanes and @packs.size >= old @packs.size
+  claim every i, pack in @packs {
+    if i < old @packs.size {
+      identical(pack, (old @packs)[i])
+    } else {
+      identical(pack.starts, [0.0; lanes])
+    }
+  }
+
   @size += count
   while @packs.size * lanes < @size { @packs.push(Pack {}) }
   @size - count
@@ -105,55 +187,213 @@ inline fn Forest.add_pieces(edit self, count: Size) -> Size {
 
 // Fits and halves pieces until every one is close, or has been halved as often as it may be.
 pub simd fn Forest.grow(edit self, stages: [Stage], precision: Precision) fails Overflow {
+  spec setting = Setting { stages, precision }
+
+  proved require @is_planted()
+  claim if succeeds { @is_grown(setting) and @extends(old self) }
+
   simd512.enable()
   var first: Size = 0, length = 1.0, fitted = Cubics {}
-  for depth in 0..=precision.max_halvings {
-    (pieces, end) = (@size, @packs.size)
-    if first == end { break }
-
-    @size = end * lanes
-    for start in first..end by packs_per_batch {
-      count = min(packs_per_batch, end - start)
-      sample_packs(@packs[start..start + count], length, edit @samples)
-      rows.warp(edit @samples[..count * samples_per_piece], stages)
-      for i in 0..count {
-        fits = fitting.fit(
-          @samples[i * samples_per_piece..(i + 1) * samples_per_piece],
-          precision.tolerance,
-          edit fitted,
-        )
-        used = first_lanes(pieces - (start + i) * lanes)
-        if fits.overflowed & used != 0 { fail Overflow {} }
-
-        halved = if depth < precision.max_halvings { fits.loose & used } else { 0 }
-        (kept, first_half, flips) = (used & ~halved, @size, @flips.size)
-        if fits.folded & kept != 0 {
-          add_flips(
-            @packs[start + i],
-            length,
-            @samples[i * samples_per_piece..(i + 1) * samples_per_piece],
-            edit @flips,
-          )
-        }
-
-        if halved != 0 { @halve(start + i, halved, length) }
-
-        edit pack = @packs[start + i]
-        pack.curves = fitted
-        (pack.halved, pack.rough, pack.folded) = (halved, fits.loose & kept, fits.folded & kept)
-        (pack.first_half, pack.flips) = (first_half, flips)
-      }
+  for depth in 0..precision.max_halvings + 1 {
+    invariant @is_sized() and first <= @packs.size and @extends(old self)
+    invariant are_settled(@packs, @flips, @pieces, first, setting)
+    invariant every n in first * lanes..@size { is_waiting(@packs, @pieces, n, length, depth) }
+    invariant 0.0 <= length <= 1.0
+    invariant if length == 1.0 {
+      every pack in @packs { identical(pack.starts, [0.0; lanes]) }
     }
 
-    (first, length) = (end, length / 2.0)
+    invariant depth <= precision.max_halvings or first == @packs.size
+
+    level = Level { pieces: @size, packs: @packs.size, length, depth }
+    if first == level.packs { break }
+
+    @fill_last_pack(first, level, proof_only(setting))
+    for start in first..level.packs by packs_per_batch {
+      invariant @is_growing(start, level, setting) and @extends(old self)
+      invariant if length == 1.0 {
+        every i in start..level.packs { identical(@packs[i].starts, [0.0; lanes]) }
+      }
+
+      @grow_batch(
+        start,
+        min(packs_per_batch, level.packs - start),
+        level,
+        stages,
+        precision,
+        edit fitted,
+      )
+    }
+
+    (first, length) = (level.packs, length / 2.0)
+  }
+}
+
+// The pieces that have all been halved as often. It ends after this many of the forest's pieces,
+// and of its packs.
+type Level { pieces: Size, packs: Size, length: F64, depth: Int }
+
+// The next level starts a new pack.
+inline fn Forest.fill_last_pack(edit self, first: Size, level: Level, setting: ProofOnly<Setting>) {
+  proved require @is_sized() and level.pieces == @size and first < level.packs == @packs.size
+  proved require are_settled(@packs, @flips, @pieces, first, setting)
+  proved require every n in first * lanes..@size {
+    is_waiting(@packs, @pieces, n, level.length, level.depth)
+  }
+
+  claim @is_growing(first, level, setting) and @extends(old self)
+
+  @pieces = proof_only(@pieces + empty_lanes(level.packs * lanes - @size))
+  @size = level.packs * lanes
+  proof stay_settled(@packs, @flips, old @pieces, @packs, @flips, @pieces, first, setting)
+}
+
+inline fn Forest.grow_batch(
+  edit self,
+  start: Size,
+  count: Size,
+  level: Level,
+  stages: [Stage],
+  precision: Precision,
+  edit fitted: Cubics,
+) fails Overflow {
+  spec setting = Setting { stages, precision }
+
+  proved require count <= packs_per_batch and start + count <= level.packs
+  proved require @is_growing(start, level, setting)
+  proved require if level.length == 1.0 {
+    every i in start..level.packs { identical(@packs[i].starts, [0.0; lanes]) }
+  }
+
+  claim if succeeds {
+    @is_growing(start + count, level, setting) and @extends(old self)
+  }
+
+  claim if succeeds {
+    every i in start + count..level.packs { identical(@packs[i], (old @packs)[i]) }
+  }
+
+  sample_batch(@packs[start..start + count], level.length, stages, edit @samples)
+  for i in 0..count {
+    invariant @is_growing(start + i, level, setting) and @extends(old self)
+    invariant every later in start + i..level.packs {
+      identical(@packs[later], (old @packs)[later])
+    }
+
+    fits = fitting.fit(five_of(@samples, i), precision.tolerance, edit fitted)
+    used = first_lanes(level.pieces - (start + i) * lanes)
+    if fits.overflowed & used != 0 { fail Overflow {} }
+
+    halved = if level.depth < precision.max_halvings { fits.loose & used } else { 0 }
+    kept = used & ~halved
+    outcome = Outcome { halved, rough: fits.loose & kept, folded: fits.folded & kept }
+    proof is_the_outcome(
+      five_of(@samples, i),
+      @packs[start + i],
+      level,
+      setting,
+      fits,
+      fitted,
+      used,
+      outcome,
+    )
+    @settle(start + i, i, level, outcome, fitted, proof_only(setting))
+  }
+}
+
+inline fn five_of(samples: [Row<Tangents>], pack: Size) -> [Row<Tangents>] {
+  require (pack + 1) * samples_per_piece <= samples.size
+
+  samples[pack * samples_per_piece..(pack + 1) * samples_per_piece]
+}
+
+// What became of each of a pack's pieces.
+type Outcome { halved: Mask, rough: Mask, folded: Mask }
+
+// Records the fits of the pack at `index`, whose samples are at `slot` in the batch.
+inline fn Forest.settle(
+  edit self,
+  index: Size,
+  slot: Size,
+  level: Level,
+  outcome: Outcome,
+  fitted: Cubics,
+  setting: ProofOnly<Setting>,
+) {
+  proved require @is_growing(index, level, setting)
+    and index < level.packs
+    and slot < packs_per_batch
+  proved require is_sampled(five_of(@samples, slot), @packs[index], level.length, setting.stages)
+  proved require every lane in 0..lanes {
+    if index * lanes + lane < level.pieces {
+      outcome.fits(fitted, lane, @packs[index].piece(lane, level.length, level.depth), setting)
+    } else {
+      not has_lane(outcome.halved, lane)
+    }
+  }
+
+  proved require level.depth < setting.precision.max_halvings or outcome.halved == 0
+  claim @is_growing(index + 1, level, setting) and @extends(old self)
+  claim every later in index + 1..level.packs { identical(@packs[later], (old @packs)[later]) }
+
+  (first_half, flips) = (@size, @flips.size)
+  if outcome.folded != 0 {
+    add_flips(@packs[index], level.length, five_of(@samples, slot), edit @flips)
+  }
+
+  if outcome.halved != 0 { @halve(index, outcome.halved, level) }
+
+  spec before = @packs
+  @packs[index].record(outcome, fitted, first_half, flips)
+  prove every lane in 0..lanes {
+    if @pieces[index * lanes + lane] is some(piece) {
+      is_settled(@packs[index], lane, piece, @flips, @pieces, setting)
+    }
+  }
+
+  proof stay_settled(old @packs, old @flips, old @pieces, @packs, @flips, @pieces, index, setting)
+  proof one_more_settled(@packs, @flips, @pieces, index, setting)
+  prove every n in (index + 1) * lanes..@size { identical(@packs[n / lanes], before[n / lanes]) }
+}
+
+inline fn Pack.record(edit self, outcome: Outcome, fitted: Cubics, first_half: Size, flips: Size) {
+  @curves = fitted
+  (@halved, @rough, @folded) = (outcome.halved, outcome.rough, outcome.folded)
+  (@first_half, @flips) = (first_half, flips)
+}
+
+// Takes and warps five rows of samples for each pack.
+inline fn sample_batch(packs: [Pack], length: F64, stages: [Stage], edit samples: [Row<Tangents>]) {
+  require samples.size >= packs.size * samples_per_piece
+
+  proved require if length == 1.0 {
+    every pack in packs { identical(pack.starts, [0.0; lanes]) }
+  }
+
+  claim every i, pack in packs { is_sampled(five_of(samples, i), pack, length, stages) }
+
+  sample_packs(packs, length, edit samples)
+  spec taken = samples
+  rows.warp(edit samples[..packs.size * samples_per_piece], stages)
+  prove every i, pack in packs { is_sampled(five_of(samples, i), pack, length, stages) } by {
+    warped_samples(five_of(taken, i), five_of(samples, i), pack, length, stages)
   }
 }
 
 simd fn sample_packs(packs: [Pack], length: F64, edit samples: [Row<Tangents>]) {
   require samples.size >= packs.size * samples_per_piece
 
+  proved require if length == 1.0 {
+    every pack in packs { identical(pack.starts, [0.0; lanes]) }
+  }
+
+  claim every i, pack in packs { is_taken(five_of(samples, i), pack, length) }
+
   simd512.enable()
   for i, pack in packs {
+    invariant every done in 0..i { is_taken(five_of(samples, done), packs[done], length) }
+
+    spec before = samples
     edit five = samples[i * samples_per_piece..(i + 1) * samples_per_piece]
 
     // With constants for the roots, most of the arithmetic is done as this is compiled.
@@ -162,41 +402,125 @@ simd fn sample_packs(packs: [Pack], length: F64, edit samples: [Row<Tangents>]) 
     } else {
       take_samples(pack.curves, pack.starts, length, edit five)
     }
+
+    prove is_taken(five_of(samples, i), pack, length)
+    prove every done in 0..i { identical(five_of(samples, done), five_of(before, done)) }
   }
 }
 
-inline fn Forest.halve(edit self, pack: Size, halved: Mask, length: F64) {
-  var piece = @add_pieces(2 * halved.count_ones())
+// Adds the two halves of each of these pieces of the pack at `index`.
+inline fn Forest.halve(edit self, index: Size, halved: Mask, level: Level) {
+  spec length = level.length
+  spec depth = level.depth
+  spec pack = (old @packs)[index]
+
+  proved require @is_sized()
+    and @size % 2 == 0
+    and index < level.packs
+    and level.packs * lanes <= @size
+  proved require every n in level.packs * lanes..@size {
+    is_waiting(@packs, @pieces, n, length / 2.0, depth + 1)
+  }
+
+  claim @is_sized() and @size % 2 == 0 and @size >= old @size and @extends(old self)
+  claim every i in 0..level.packs { identical(@packs[i], (old @packs)[i]) }
+  claim every n in level.packs * lanes..@size {
+    is_waiting(@packs, @pieces, n, length / 2.0, depth + 1)
+  }
+
+  claim every lane in 0..lanes {
+    if has_lane(halved, lane) {
+      has_halves(@pieces, half_of(old @size, halved, lane), pack.piece(lane, length, depth))
+    }
+  }
+
+  var piece = @add_pieces(2 * halved.count_ones()), rest = halved
+  spec var from = 0
   edit packs = @packs[..]
-  for_each_lane(halved, lane => {
-    (source, start) = (packs[pack].curves.get(lane), packs[pack].starts[lane])
-    edit halves = packs[piece / lanes]
-    first = piece / 2 % (lanes / 2) * 2
-    halves.curves.set(first, source)
-    halves.curves.set(first + 1, source)
-    halves.starts[first] = start
-    halves.starts[first + 1] = start + length / 2.0
+  while rest != 0 {
+    invariant 0 <= from <= lanes and rest == halved & ~first_lanes(from)
+    invariant piece == half_of(old @size, halved, from) and piece == @pieces.size and piece % 2 == 0
+    invariant is_extension(@pieces, old @pieces)
+    invariant every i in 0..level.packs { identical(packs[i], (old @packs)[i]) }
+    invariant every n in level.packs * lanes..piece {
+      is_waiting(packs, @pieces, n, length / 2.0, depth + 1)
+    }
+
+    invariant every lane in 0..from {
+      if has_lane(halved, lane) {
+        has_halves(@pieces, half_of(old @size, halved, lane), pack.piece(lane, length, depth))
+      }
+    }
+
+    lane = rest.trailing_zeros()
+    proof next_lane(halved, from, rest)
+    set_halves(
+      edit packs,
+      piece,
+      packs[index].curves.get(lane),
+      packs[index].starts[lane],
+      level.length,
+    )
+    spec parent = pack.piece(lane, length, depth)
+    @pieces = proof_only(@pieces + [some(parent.first_half()), some(parent.second_half())])
     piece += 2
-  })
+    rest &= rest - 1
+    spec from = lane + 1
+  }
+
+  proof no_lane_left(halved, from)
+}
+
+inline fn set_halves(edit packs: [Pack], piece: Size, source: Cubic, start: F64, length: F64) {
+  proved require piece % 2 == 0 and piece < packs.size * lanes
+  claim every i, pack in packs { i == piece / lanes or identical(pack, (old packs)[i]) }
+  claim every n in 0..piece {
+    identical(source_at(packs, n), source_at(old packs, n))
+      and identical(start_at(packs, n), start_at(old packs, n))
+  }
+
+  claim identical(source_at(packs, piece), source)
+    and identical(source_at(packs, piece + 1), source)
+  claim identical(start_at(packs, piece), start)
+    and identical(start_at(packs, piece + 1), start + length / 2.0)
+
+  edit halves = packs[piece / lanes]
+  first = piece / 2 % (lanes / 2) * 2
+  halves.curves.set(first, source)
+  halves.curves.set(first + 1, source)
+  halves.starts[first] = start
+  halves.starts[first + 1] = start + length / 2.0
 }
 
 simd fn add_flips(pack: Pack, length: F64, samples: [Row<Tangents>], edit flips: List<Flip>) {
   require samples.size == samples_per_piece
 
+  claim flips.size == old flips.size + samples_per_piece and is_extension(flips, old flips)
+  claim every sample in 0..samples_per_piece {
+    flips[old flips.size + sample].is_copy(pack, length, sample, samples[sample])
+  }
+
   simd512.enable()
   for sample in 0..samples_per_piece {
-    var points = Points {}
-    for lane in 0..lanes {
-      t = Interval { start: pack.starts[lane], length }.at(sample)
-      points.set(lane, pack.curves.get(lane).at(t))
+    invariant flips.size == old flips.size + sample and is_extension(flips, old flips)
+    invariant every done in 0..sample {
+      flips[old flips.size + done].is_copy(pack, length, done, samples[done])
     }
 
-    flips.push(Flip {
-      points,
-      landings: samples[sample].points,
-      areas: samples[sample].cargo.areas,
-    })
+    flips.push(Flip.of(pack, length, sample, samples[sample]))
   }
+}
+
+inline fn Flip.of(pack: Pack, length: F64, sample: Sample, row: Row<Tangents>) -> Flip {
+  claim result.is_copy(pack, length, sample, row)
+
+  var points = Points {}
+  for lane in 0..lanes {
+    t = Interval { start: pack.starts[lane], length }.at(sample)
+    points.set(lane, pack.curves.get(lane).at(t))
+  }
+
+  Flip { points, landings: row.points, areas: row.cargo.areas }
 }
 
 // Whether any piece is folded or rough.

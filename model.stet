@@ -5,9 +5,9 @@
 // It shares two things with the package, which are only tested: each warp's arithmetic, and the
 // arithmetic that finds a curve's error.
 
-import ./fitting { Estimate, Probes, Sample, margin }
+import ./fitting { Estimate, Precision, Probes, Sample, margin }
 import ./formulas { Formula, Stage }
-import ./shapes { Cubic, Point }
+import ./shapes { Cubic, Outline, Point }
 
 // A sampled point, and what has happened to it so far.
 pub data Probe {
@@ -94,3 +94,80 @@ pub spec fn has_flip(probes: Probes) -> Bool {
   opaque
   any sample in 0..5 { probes[sample].is_flipped() }
 }
+
+// Everything that decides what becomes of an outline.
+pub spec data Setting { stages: List<Stage>, precision: Precision }
+
+// A part of one of the artwork's segments, which has been halved `depth` times.
+pub spec data Piece { source: Cubic, start: F64, length: F64, depth: Int }
+
+pub spec fn Piece.sample(self, sample: Sample, setting: Setting) -> Probe {
+  probe_on(@source, @start, @length, sample).through(setting.stages)
+}
+
+pub spec fn Piece.samples(self, setting: Setting) -> Probes {
+  [
+    @sample(0, setting),
+    @sample(1, setting),
+    @sample(2, setting),
+    @sample(3, setting),
+    @sample(4, setting),
+  ]
+}
+
+pub spec fn Piece.curve(self, setting: Setting) -> Cubic {
+  opaque
+  curve_through(@samples(setting))
+}
+
+pub spec fn Piece.is_loose(self, setting: Setting) -> Bool {
+  opaque
+  is_loose(@samples(setting), setting.precision.tolerance)
+}
+
+pub spec fn Piece.is_folded(self, setting: Setting) -> Bool {
+  opaque
+  has_flip(@samples(setting))
+}
+
+pub spec fn Piece.is_halved(self, setting: Setting) -> Bool {
+  @depth < setting.precision.max_halvings and @is_loose(setting)
+}
+
+pub spec fn Piece.first_half(self) -> Piece {
+  Piece { ..self, length: @length / 2.0, depth: @depth + 1 }
+}
+
+pub spec fn Piece.second_half(self) -> Piece {
+  Piece { ..self, start: @start + @length / 2.0, length: @length / 2.0, depth: @depth + 1 }
+}
+
+// The pieces that it ends up as, in order along its curve.
+pub spec fn Piece.kept(self, setting: Setting) -> [Piece] {
+  decreases max(setting.precision.max_halvings - @depth, 0)
+
+  claim result.size >= 1
+
+  if not @is_halved(setting) { return [self] }
+  @first_half().kept(setting) + @second_half().kept(setting)
+}
+
+// The line that completes a closed outline counts as one more segment. So does the line of no
+// length that stands for an outline with no segments.
+pub spec fn segment_count(outline: Outline) -> Int {
+  needs_line = outline.segments.size == 0 or (outline.is_closed and outline.end() != outline.start)
+  outline.segments.size + if needs_line { 1 } else { 0 }
+}
+
+pub spec fn source(outline: Outline, segment: Int) -> Cubic {
+  opaque
+  from = if outline.segments.get(segment - 1) is some(before) {
+    before.end()
+  } else {
+    outline.start
+  }
+
+  Cubic.of(from, outline.segments.get(segment) else :line(outline.start))
+}
+
+pub spec fn whole(source: Cubic) -> Piece { Piece { source, start: 0.0, length: 1.0, depth: 0 } }

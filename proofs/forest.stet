@@ -1,0 +1,286 @@
+// The terms and lemmas that forest.stet's proofs need.
+
+part of forest
+
+spec fn is_extension<T: Exact>(longer: [T], shorter: [T]) -> Bool {
+  longer.size >= shorter.size and every i, item in shorter { identical(longer[i], item) }
+}
+
+spec fn Forest.is_sized(self) -> Bool {
+  @pieces.size == @size and @size <= @packs.size * lanes < @size + lanes
+}
+
+spec fn source_at(packs: [Pack], n: Int) -> Cubic {
+  require 0 <= n < packs.size * lanes
+
+  packs[n / lanes].source(n % lanes)
+}
+
+spec fn Pack.source(self, lane: Lane) -> Cubic {
+  opaque
+  @curves.get(lane)
+}
+
+spec fn start_at(packs: [Pack], n: Int) -> F64 {
+  require 0 <= n < packs.size * lanes
+
+  packs[n / lanes].starts[n % lanes]
+}
+
+// The piece in a lane that hasn't been fitted yet.
+spec fn Pack.piece(self, lane: Lane, length: F64, depth: Int) -> Piece {
+  Piece { source: @source(lane), start: @starts[lane], length, depth }
+}
+
+spec fn is_waiting(packs: [Pack], pieces: [Piece?], n: Int, length: F64, depth: Int) -> Bool {
+  0 <= n < pieces.size
+    and n < packs.size * lanes
+    and identical(pieces[n], some(packs[n / lanes].piece(n % lanes, length, depth)))
+}
+
+spec fn roots_of(outline: Outline) -> [Piece?] {
+  claim result.size == model.segment_count(outline)
+  claim every i, root in result { identical(root, some(model.whole(model.source(outline, i)))) }
+
+  range_list(0, model.segment_count(outline)).map(i => some(model.whole(model.source(outline, i))))
+}
+
+spec fn empty_lanes(count: Int) -> [Piece?] {
+  claim result.size == max(count, 0) and every piece in result { piece is none }
+
+  if count <= 0 { [] } else { empty_lanes(count - 1) + [none] }
+}
+
+// Whether the first `done` packs are settled, and the rest of this level and the next are waiting.
+spec fn Forest.is_growing(self, done: Int, level: Level, setting: Setting) -> Bool {
+  @is_sized()
+    and 0 <= done <= level.packs
+    and level.pieces <= level.packs * lanes < level.pieces + lanes
+    and level.packs * lanes <= @size
+    and @size % 2 == 0
+    and (level.depth < setting.precision.max_halvings or @size == level.packs * lanes)
+    and are_settled(@packs, @flips, @pieces, done, setting)
+    and (every n in done * lanes..level.pieces {
+      is_waiting(@packs, @pieces, n, level.length, level.depth)
+    })
+    and (every n in level.pieces..level.packs * lanes { @pieces[n] is none })
+    and every n in level.packs * lanes..@size {
+      is_waiting(@packs, @pieces, n, level.length / 2.0, level.depth + 1)
+    }
+}
+
+spec fn are_settled(
+  packs: [Pack],
+  flips: [Flip],
+  pieces: [Piece?],
+  count: Int,
+  setting: Setting,
+) -> Bool {
+  opaque
+  0 <= count <= packs.size and count * lanes <= pieces.size and every n in 0..count * lanes {
+    if pieces[n] is some(piece) {
+      is_settled(packs[n / lanes], n % lanes, piece, flips, pieces, setting)
+    }
+  }
+}
+
+// Whether a lane has all that the model says of its piece.
+spec fn is_settled(
+  pack: Pack,
+  lane: Lane,
+  piece: Piece,
+  flips: [Flip],
+  pieces: [Piece?],
+  setting: Setting,
+) -> Bool {
+  opaque
+  outcome = Outcome { halved: pack.halved, rough: pack.rough, folded: pack.folded }
+  outcome.fits(pack.curves, lane, piece, setting)
+    and (not has_lane(pack.halved, lane)
+      or has_halves(pieces, half_of(pack.first_half, pack.halved, lane), piece))
+    and (not has_lane(pack.folded, lane) or has_flips(flips, pack.flips, lane, piece, setting))
+}
+
+spec fn Outcome.fits(self, curves: Cubics, lane: Lane, piece: Piece, setting: Setting) -> Bool {
+  is_halved = piece.is_halved(setting)
+  has_lane(@halved, lane) == is_halved
+    and has_lane(@rough, lane) == (not is_halved and piece.is_loose(setting))
+    and has_lane(@folded, lane) == (not is_halved and piece.is_folded(setting))
+    and identical(curves.get(lane), piece.curve(setting))
+}
+
+// How many of the mask's lanes come before this one.
+spec fn rank(mask: Mask, lane: Int) -> Int {
+  opaque
+
+  require 0 <= lane <= lanes
+  claim 0 <= result <= mask.count_ones()
+
+  (mask & first_lanes(lane)).count_ones()
+}
+
+spec fn half_of(first_half: Int, halved: Mask, lane: Int) -> Int {
+  require 0 <= lane <= lanes
+
+  first_half + 2 * rank(halved, lane)
+}
+
+spec fn has_halves(pieces: [Piece?], half: Int, piece: Piece) -> Bool {
+  0 <= half < pieces.size - 1
+    and half % 2 == 0
+    and identical(pieces[half], some(piece.first_half()))
+    and identical(pieces[half + 1], some(piece.second_half()))
+}
+
+spec fn has_flips(flips: [Flip], first: Int, lane: Lane, piece: Piece, setting: Setting) -> Bool {
+  0 <= first <= flips.size - samples_per_piece and every sample in 0..samples_per_piece {
+    flips[first + sample].shows(lane, piece, sample, setting)
+  }
+}
+
+spec fn Flip.shows(self, lane: Lane, piece: Piece, sample: Sample, setting: Setting) -> Bool {
+  identical(
+    @points.get(lane),
+    model.probe_on(piece.source, piece.start, piece.length, sample).point,
+  )
+    and identical(@landings.get(lane), piece.sample(sample, setting).point)
+    and identical(@areas[lane], piece.sample(sample, setting).area)
+}
+
+spec fn Flip.is_copy(self, pack: Pack, length: F64, sample: Sample, row: Row<Tangents>) -> Bool {
+  identical(@landings, row.points)
+    and identical(@areas, row.cargo.areas)
+    and every lane in 0..lanes {
+      identical(
+        @points.get(lane),
+        model.probe_on(pack.source(lane), pack.starts[lane], length, sample).point,
+      )
+    }
+}
+
+// Whether the rows have the pack's samples, before any warp.
+spec fn is_taken(five: [Row<Tangents>], pack: Pack, length: F64) -> Bool {
+  opaque
+  five.size == samples_per_piece and every sample, row in five {
+    every lane in 0..lanes {
+      row.holds(lane, model.probe_on(pack.source(lane), pack.starts[lane], length, sample))
+    }
+  }
+}
+
+// The same, after the warps.
+spec fn is_sampled(five: [Row<Tangents>], pack: Pack, length: F64, stages: [Stage]) -> Bool {
+  opaque
+  five.size == samples_per_piece and every sample, row in five {
+    every lane in 0..lanes {
+      row.holds(
+        lane,
+        model.probe_on(pack.source(lane), pack.starts[lane], length, sample).through(stages),
+      )
+    }
+  }
+}
+
+proof fn warped_samples(
+  taken: [Row<Tangents>],
+  five: [Row<Tangents>],
+  pack: Pack,
+  length: F64,
+  stages: [Stage],
+) {
+  require is_taken(taken, pack, length), five.size == taken.size
+  require every i, row in five { row.is_through(taken[i], stages) }
+  claim is_sampled(five, pack, length, stages)
+}
+
+proof fn is_the_outcome(
+  five: [Row<Tangents>],
+  pack: Pack,
+  level: Level,
+  setting: Setting,
+  fits: Fits,
+  fitted: Cubics,
+  used: Mask,
+  outcome: Outcome,
+) {
+  require five.size == samples_per_piece, is_sampled(five, pack, level.length, setting.stages)
+  require every lane in 0..lanes {
+    probes = fitting.probes_in(five, lane)
+    identical(fitted.get(lane), model.curve_through(probes))
+      and has_lane(fits.loose, lane) == model.is_loose(probes, setting.precision.tolerance)
+      and has_lane(fits.folded, lane) == model.has_flip(probes)
+  }
+
+  require outcome.halved
+    == if level.depth < setting.precision.max_halvings { fits.loose & used } else { 0 }
+  require outcome.rough == fits.loose & used & ~outcome.halved
+  require outcome.folded == fits.folded & used & ~outcome.halved
+  claim every lane in 0..lanes {
+    if has_lane(used, lane) {
+      outcome.fits(fitted, lane, pack.piece(lane, level.length, level.depth), setting)
+    } else {
+      not has_lane(outcome.halved, lane)
+    }
+  }
+
+  prove every lane in 0..lanes {
+    identical(
+      fitting.probes_in(five, lane),
+      pack.piece(lane, level.length, level.depth).samples(setting),
+    )
+  }
+}
+
+proof fn stay_settled(
+  packs: [Pack],
+  flips: [Flip],
+  pieces: [Piece?],
+  new_packs: [Pack],
+  new_flips: [Flip],
+  new_pieces: [Piece?],
+  count: Int,
+  setting: Setting,
+) {
+  require are_settled(packs, flips, pieces, count, setting)
+  require is_extension(new_flips, flips), is_extension(new_pieces, pieces)
+  require 0 <= count <= packs.size,
+    count <= new_packs.size,
+    every i in 0..count { identical(new_packs[i], packs[i]) }
+  claim are_settled(new_packs, new_flips, new_pieces, count, setting)
+}
+
+proof fn one_more_settled(
+  packs: [Pack],
+  flips: [Flip],
+  pieces: [Piece?],
+  index: Int,
+  setting: Setting,
+) {
+  require are_settled(packs, flips, pieces, index, setting)
+  require 0 <= index < packs.size, (index + 1) * lanes <= pieces.size
+  require every lane in 0..lanes {
+    if pieces[index * lanes + lane] is some(piece) {
+      is_settled(packs[index], lane, piece, flips, pieces, setting)
+    }
+  }
+
+  claim are_settled(packs, flips, pieces, index + 1, setting)
+}
+
+// What the lowest lane that's left of a mask is, and what's left after that one.
+proof fn next_lane(mask: Mask, from: Int, rest: Mask) {
+  spec lane = rest.trailing_zeros()
+
+  require 0 <= from <= lanes, rest == mask & ~first_lanes(from), rest != 0
+
+  claim from <= lane < lanes and has_lane(mask, lane)
+  claim every skipped in from..lane { not has_lane(mask, skipped) }
+  claim rank(mask, lane) == rank(mask, from) and rank(mask, lane + 1) == rank(mask, from) + 1
+  claim rest & (rest - 1) == mask & ~first_lanes(lane + 1)
+}
+
+proof fn no_lane_left(mask: Mask, from: Int) {
+  require 0 <= from <= lanes, mask & ~first_lanes(from) == 0
+  claim rank(mask, from) == mask.count_ones()
+  claim every lane in from..lanes { not has_lane(mask, lane) }
+}
