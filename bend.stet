@@ -3,13 +3,16 @@
 
 pub module
 
+part proofs/bend
+
 import ./bounds { Survey }
 import ./folds as folding { Grid }
 import ./formulas { Overflow }
 import ./loose
 import ./fitting { Precision }
 import ./forest { Place }
-import ./refining { Refined, keeps_outlines }
+import ./model { Setting }
+import ./refining { Refined, are_bent, are_rough, keeps_outlines }
 import ./rows { every_lane }
 import ./shapes
 import ./trials { Job }
@@ -92,7 +95,14 @@ Problem is Shown {
 // Bends the outlines by the warps, first to last. It fails if the subdivision limit is reached.
 pub fn apply(outlines: [Outline], warps: [Warp], options: Options = Options {}) -> Bent
     fails Problem {
+  spec setting = setting_of(warps, options, options.strength)
+
   claim if succeeds { keeps_outlines(outlines, result.outlines) }
+  claim if succeeds { are_bent(result.outlines, outlines, setting) }
+
+  claim if succeeds {
+    lists_rough(result.rough, outlines, setting, options.strength)
+  }
 
   // It never succeeds by leaving a rough place out of the list.
   claim if succeeds {
@@ -108,7 +118,14 @@ pub fn apply(outlines: [Outline], warps: [Warp], options: Options = Options {}) 
 // and lists those places in `rough`. It suits a quick preview.
 pub fn apply_lossy(outlines: [Outline], warps: [Warp], options: Options = Options {}) -> Bent
     fails Problem {
+  spec setting = setting_of(warps, options, options.strength)
+
   claim if succeeds { keeps_outlines(outlines, result.outlines) }
+  claim if succeeds { are_bent(result.outlines, outlines, setting) }
+
+  claim if succeeds {
+    lists_rough(result.rough, outlines, setting, options.strength)
+  }
 
   check_stack(warps, options.strength)
   if not warp_kinds.is_length(options.tolerance) { fail :bad_tolerance }
@@ -123,7 +140,14 @@ pub fn apply_lossy(outlines: [Outline], warps: [Warp], options: Options = Option
 }
 
 fn run(outlines: [Outline], warps: [Warp], options: Options) -> Bent fails Overflow {
+  spec setting = setting_of(warps, options, options.strength)
+
   claim if succeeds { keeps_outlines(outlines, result.outlines) }
+  claim if succeeds { are_bent(result.outlines, outlines, setting) }
+
+  claim if succeeds {
+    lists_rough(result.rough, outlines, setting, options.strength)
+  }
 
   Options { strength, tolerance, max_halvings, grid_cells, strength_steps } = options
   (stages, precision) = (formulas.stages(warps, strength), Precision { tolerance, max_halvings })
@@ -135,6 +159,7 @@ fn run(outlines: [Outline], warps: [Warp], options: Options) -> Bent fails Overf
     rough: rough_at(strength, rough),
   }
 
+  proof all_are_listed(bent.rough, rough, outlines, setting, strength)
   var hull = hulls.first() else return bent
   for other in hulls { hull = hull.union(other) }
   if bent.folds.is_empty() and Survey.of_strips(hull, stages).unfolded() == every_lane {
@@ -154,13 +179,41 @@ fn run(outlines: [Outline], warps: [Warp], options: Options) -> Bent fails Overf
   if not bent.folds.is_empty() {
     safe = job.back_off(strength, bent.folds, strength_steps)
     bent.safe_strength = safe.strength
-    bent.rough.append(rough_at(safe.strength, safe.rough))
+    more = rough_at(safe.strength, safe.rough)
+    proof still_listed(bent.rough, more, outlines, setting, strength)
+    bent.rough.append(more)
   }
 
   bent
 }
 
+spec fn setting_of(warps: [Warp], options: Options, strength: F64) -> Setting {
+  precision = Precision { tolerance: options.tolerance, max_halvings: options.max_halvings }
+  Setting { stages: formulas.stages(warps, strength), precision }
+}
+
+// Whether the list has every segment that reaches the subdivision limit at this strength.
+spec fn lists_rough(list: [Rough], outlines: [Outline], setting: Setting, strength: F64) -> Bool {
+  opaque
+  every i, outline in outlines {
+    every segment in 0..model.segment_count(outline) {
+      if model.is_rough(outline, segment, setting) { lists(list, i, segment, strength) }
+    }
+  }
+}
+
+spec fn lists(list: [Rough], outline: Int, segment: Int, strength: F64) -> Bool {
+  any rough in list {
+    rough.outline == outline and rough.segment == segment and identical(rough.strength, strength)
+  }
+}
+
 fn rough_at(strength: F64, places: [Place]) -> List<Rough> {
+  claim every i, place in places {
+    i < result.size
+      and identical(result[i], Rough { outline: place.outline, segment: place.segment, strength })
+  }
+
   places.map(place => Rough { outline: place.outline, segment: place.segment, strength })
 }
 

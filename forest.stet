@@ -36,6 +36,8 @@ pub type Forest {
     [Row { cargo: Tangents {} }; packs_per_batch * samples_per_piece],
   // The model's piece that each one stands for, or none for an empty lane.
   pieces: ProofOnly<List<Piece?>> = proof_only([]),
+  // The model's pieces that `kept` stands for.
+  kept_pieces: ProofOnly<List<Piece>> = proof_only([]),
 }
 
 // It has room for about this many pieces at first.
@@ -98,12 +100,7 @@ pub spec fn Forest.is_planted(self) -> Bool {
 
 // Whether the outline's roots begin at `first_root`.
 pub spec fn Forest.has_roots(self, outline: Outline, first_root: Int) -> Bool {
-  opaque
-  0 <= first_root
-    and first_root + model.segment_count(outline) <= @pieces.size
-    and every segment in 0..model.segment_count(outline) {
-      identical(@pieces[first_root + segment], some(model.whole(model.source(outline, segment))))
-    }
+  are_roots(@pieces, outline, first_root)
 }
 
 // Whether it has all the pieces that the other has, in the same places.
@@ -111,7 +108,6 @@ pub spec fn Forest.extends(self, other: Forest) -> Bool { is_extension(@pieces, 
 
 // Whether every piece has been fitted, and halved if the model halves it.
 pub spec fn Forest.is_grown(self, setting: Setting) -> Bool {
-  opaque
   @is_sized() and are_settled(@packs, @flips, @pieces, @packs.size, setting)
 }
 
@@ -533,20 +529,17 @@ pub fn Forest.gather(
   index: Int,
   first_root: Size,
   edit findings: Findings,
+  setting: ProofOnly<Setting>,
 ) -> (Point, List<Segment>) {
-  packs = @packs[..]
-  edit kept = @kept
-  kept.clear()
-  for segment in 0..root_count(outline) {
-    root = first_root + segment
-    (pack, lane) = (packs[root / lanes], root % lanes)
-    if not has_lane(pack.halved | pack.rough, lane) {
-      kept.push(root)
-    } else if list_kept(packs, root, edit kept) {
-      findings.rough.push(Place { outline: index, segment })
-    }
+  proved require @is_grown(setting) and @has_roots(outline, first_root)
+  claim model.are_curves(result.0, result.1, model.pieces(outline, setting), setting)
+  claim every place: Place {
+    findings.rough.has(place)
+      == ((old findings.rough).has(place)
+        or (place.outline == index and model.is_rough(outline, place.segment, setting)))
   }
 
+  @list_outline(outline, index, first_root, edit findings.rough, setting)
   if not @flips.is_empty() {
     @gather_folds(
       index,
@@ -555,32 +548,110 @@ pub fn Forest.gather(
     )
   }
 
+  packs = @packs[..]
+  prove every i, piece in @kept_pieces {
+    identical(source_at(packs, @kept[i]), piece.curve(setting))
+  } by {
+    settled_at(packs, @flips, @pieces, @kept[i], setting)
+  }
+
   segments = @kept.map(piece => {
     (curves, lane) = (packs[piece / lanes].curves, piece % lanes)
     Segment.cubic(curves.firsts.get(lane), curves.seconds.get(lane), curves.ends.get(lane))
   })
 
-  (packs[first_root / lanes].curves.starts.get(first_root % lanes), segments)
+  (packs[@kept[0] / lanes].curves.starts.get(@kept[0] % lanes), segments)
+}
+
+// Lists the outline's kept pieces in `kept`, and adds its rough segments to `rough`.
+inline fn Forest.list_outline(
+  edit self,
+  outline: Outline,
+  index: Int,
+  first_root: Size,
+  edit rough: List<Place>,
+  setting: ProofOnly<Setting>,
+) {
+  proved require @is_grown(setting) and @has_roots(outline, first_root)
+  claim @is_listed() and identical(@kept_pieces, model.pieces(outline, setting))
+  claim every place: Place {
+    rough.has(place)
+      == ((old rough).has(place)
+        or (place.outline == index and model.is_rough(outline, place.segment, setting)))
+  }
+
+  @kept.clear()
+  @kept_pieces = proof_only([])
+  for segment in 0..root_count(outline) {
+    invariant @is_listed()
+      and identical(@kept_pieces, model.first_pieces(outline, segment, setting))
+    invariant every place: Place {
+      rough.has(place)
+        == ((old rough).has(place)
+          or (place.outline == index
+            and place.segment < segment
+            and model.is_rough(outline, place.segment, setting)))
+    }
+
+    root = first_root + segment
+    spec piece = model.whole(model.source(outline, segment))
+    prove @is_at(root, piece)
+    proof settled_at(@packs, @flips, @pieces, root, setting)
+    proof rough_by_halves(piece, setting)
+    (pack, lane) = (@packs[root / lanes], root % lanes)
+    if not has_lane(pack.halved | pack.rough, lane) {
+      @keep(root, proof_only(piece))
+    } else if @list_kept(root, proof_only(piece), setting) {
+      rough.push(Place { outline: index, segment })
+    }
+  }
+}
+
+inline fn Forest.keep(edit self, n: Size, piece: ProofOnly<Piece>) {
+  proved require @is_listed() and @is_at(n, piece)
+  claim @is_listed() and identical(@kept_pieces, old @kept_pieces + [piece])
+
+  @kept.push(n)
+  @kept_pieces = proof_only(@kept_pieces + [piece])
 }
 
 // Lists the kept pieces of one tree, in order along its curve. Returns whether any is rough.
-fn list_kept(packs: [Pack], piece: Size, edit kept: List<Size>) -> Bool {
-  (pack, lane) = (packs[piece / lanes], piece % lanes)
-  if not has_lane(pack.halved, lane) {
-    kept.push(piece)
-    return has_lane(pack.rough, lane)
+fn Forest.list_kept(
+  edit self,
+  n: Size,
+  piece: ProofOnly<Piece>,
+  setting: ProofOnly<Setting>,
+) -> Bool {
+  proved require @is_grown(setting) and @is_listed() and @is_at(n, piece)
+  claim @is_listed() and identical(@kept_pieces, old @kept_pieces + piece.kept(setting))
+  claim result == piece.is_rough(setting)
+
+  proof settled_at(@packs, @flips, @pieces, n, setting)
+  proof rough_by_halves(piece, setting)
+  (pack, lane) = (n / lanes, n % lanes)
+  if not has_lane(@packs[pack].halved, lane) {
+    @keep(n, piece)
+    return has_lane(@packs[pack].rough, lane)
   }
 
-  half = pack.first_half + 2 * (pack.halved & first_lanes(lane)).count_ones()
-  (halves, at) = (packs[half / lanes], half % lanes)
-  if ((halves.halved | halves.rough) >> at) & 3 == 0 {
-    kept.push(half)
-    kept.push(half + 1)
+  half = @packs[pack].first_half + 2 * (@packs[pack].halved & first_lanes(lane)).count_ones()
+  prove half == half_of(@packs[pack].first_half, @packs[pack].halved, lane)
+  spec (first, second) = (piece.first_half(), piece.second_half())
+  unusual = @packs[half / lanes].halved | @packs[half / lanes].rough
+  if (unusual >> (half % lanes)) & 3 == 0 {
+    prove not has_lane(unusual, half % lanes) and not has_lane(unusual, half % lanes + 1)
+    proof settled_at(@packs, @flips, @pieces, half, setting)
+    proof settled_at(@packs, @flips, @pieces, half + 1, setting)
+    proof rough_by_halves(first, setting)
+    proof rough_by_halves(second, setting)
+    @keep(half, proof_only(first))
+    @keep(half + 1, proof_only(second))
     return false
   }
 
   // allow(may-not-terminate): a tree is no deeper than `max_halvings`.
-  list_kept(packs, half, edit kept) | list_kept(packs, half + 1, edit kept)
+  is_rough = @list_kept(half, proof_only(first), setting)
+  @list_kept(half + 1, proof_only(second), setting) or is_rough
 }
 
 // This reports each sample once. A piece leaves its end to the piece that starts there, unless it's

@@ -7,7 +7,7 @@
 
 import ./fitting { Estimate, Precision, Probes, Sample, margin }
 import ./formulas { Formula, Stage }
-import ./shapes { Cubic, Outline, Point }
+import ./shapes { Cubic, Outline, Point, Segment }
 
 // A sampled point, and what has happened to it so far.
 pub data Probe {
@@ -146,7 +146,7 @@ pub spec fn Piece.second_half(self) -> Piece {
 pub spec fn Piece.kept(self, setting: Setting) -> [Piece] {
   decreases max(setting.precision.max_halvings - @depth, 0)
 
-  claim result.size >= 1
+  claim result.size >= 1 and every piece in result { not piece.is_halved(setting) }
 
   if not @is_halved(setting) { return [self] }
   @first_half().kept(setting) + @second_half().kept(setting)
@@ -171,3 +171,55 @@ pub spec fn source(outline: Outline, segment: Int) -> Cubic {
 }
 
 pub spec fn whole(source: Cubic) -> Piece { Piece { source, start: 0.0, length: 1.0, depth: 0 } }
+
+// The pieces that the outline's first few segments end up as.
+pub spec fn first_pieces(outline: Outline, segments: Int, setting: Setting) -> [Piece] {
+  claim result.size >= segments and every piece in result { not piece.is_halved(setting) }
+
+  if segments <= 0 { return [] }
+  first_pieces(outline, segments - 1, setting) + whole(source(outline, segments - 1)).kept(setting)
+}
+
+pub spec fn pieces(outline: Outline, setting: Setting) -> [Piece] {
+  first_pieces(outline, segment_count(outline), setting)
+}
+
+// Whether the start and the segments are those of the curves that were fitted to the pieces.
+pub spec fn are_curves(
+  start: Point,
+  segments: [Segment],
+  pieces: [Piece],
+  setting: Setting,
+) -> Bool {
+  segments.size == pieces.size > 0
+    and identical(start, pieces[0].curve(setting).start)
+    and every i, piece in pieces {
+      curve = piece.curve(setting)
+      identical(segments[i], :cubic(curve.first, curve.second, curve.end))
+    }
+}
+
+// Whether one outline is what the other becomes. That's a curve for each of its pieces, in order,
+// except that a closed outline ends on its own start. It allows just one answer.
+pub spec fn is_bent(after: Outline, before: Outline, setting: Setting) -> Bool {
+  opaque
+  parts = pieces(before, setting)
+  after.is_closed == before.is_closed
+    and identical(after.start, parts[0].curve(setting).start)
+    and after.segments.size == (if before.segments.is_empty() { 0 } else { parts.size })
+    and every i, segment in after.segments {
+      curve = parts[i].curve(setting)
+      end = if before.is_closed and i == parts.size - 1 { after.start } else { curve.end }
+      identical(segment, :cubic(curve.first, curve.second, end))
+    }
+}
+
+// Whether the subdivision limit stopped a piece of this one from being halved, though it was loose.
+pub spec fn Piece.is_rough(self, setting: Setting) -> Bool {
+  opaque
+  any piece in @kept(setting) { piece.is_loose(setting) }
+}
+
+pub spec fn is_rough(outline: Outline, segment: Int, setting: Setting) -> Bool {
+  0 <= segment < segment_count(outline) and whole(source(outline, segment)).is_rough(setting)
+}

@@ -1,10 +1,13 @@
 // Bends whole outlines, by halving each segment until every piece of it has a close fit.
 
+part proofs/refining
+
 import parallel
 import ./folds { Fold }
 import ./fitting { Precision, samples_per_piece }
 import ./forest { Findings, Forest, Place, root_count }
 import ./formulas { Overflow, Stage }
+import ./model { Setting }
 import ./shapes { Frame, Outline, Point, Segment }
 
 // `rough` has each segment that needed more halvings than it was allowed, and `hulls` has the
@@ -32,7 +35,9 @@ const many_folds = 4096
 
 pub fn refine(outlines: [Outline], stages: [Stage], precision: Precision) -> Refined
     fails Overflow {
-  claim if succeeds { keeps_outlines(outlines, result.outlines) }
+  spec setting = Setting { stages, precision }
+
+  claim if succeeds { result.is_from(outlines, 0, setting) }
 
   if part_end(outlines, 0) == outlines.size { return refine_part(outlines, 0, stages, precision) }
 
@@ -40,6 +45,10 @@ pub fn refine(outlines: [Outline], stages: [Stage], precision: Precision) -> Ref
   whole.outlines.reserve_exact(outlines.size)
   whole.hulls.reserve_exact(outlines.size)
   while whole.outlines.size < outlines.size {
+    decreases outlines.size - whole.outlines.size
+    invariant whole.outlines.size <= outlines.size
+    invariant whole.is_from(outlines[..whole.outlines.size], 0, setting)
+
     starts = next_parts(outlines, whole.outlines.size)
     parts = refine_parts(outlines, starts, stages, precision)
 
@@ -52,16 +61,26 @@ pub fn refine(outlines: [Outline], stages: [Stage], precision: Precision) -> Ref
 
     for index, part in take parts {
       invariant whole.outlines.size == starts[index]
+      invariant whole.is_from(outlines[..starts[index]], 0, setting)
 
-      whole.append(part)
+      whole.append(part, proof_only(outlines[..starts[index + 1]]), proof_only(setting))
     }
   }
 
   whole
 }
 
-fn Refined.append(edit self, take part: Refined) {
-  claim identical(@outlines, old @outlines + part.outlines)
+fn Refined.append(
+  edit self,
+  take part: Refined,
+  both: ProofOnly<List<Outline>>,
+  setting: ProofOnly<Setting>,
+) {
+  spec first = old @outlines.size
+
+  proved require first <= both.size and @is_from(both[..first], 0, setting)
+  proved require part.is_from(both[first..], first, setting)
+  claim @is_from(both, 0, setting)
 
   @outlines.append(take part.outlines)
   @hulls.extend(part.hulls)
@@ -110,7 +129,7 @@ fn refine_parts(
   claim if succeeds { result.size == starts.size - 1 }
   claim if succeeds {
     every k, part in result {
-      keeps_outlines(outlines[starts[k]..starts[k + 1]], part.outlines)
+      part.is_from(outlines[starts[k]..starts[k + 1]], starts[k], Setting { stages, precision })
     }
   }
 
@@ -122,7 +141,9 @@ fn refine_parts(
 // The part's first outline is at position `first` in the caller's artwork.
 fn refine_part(outlines: [Outline], first: Size, stages: [Stage], precision: Precision) -> Refined
     fails Overflow {
-  claim if succeeds { keeps_outlines(outlines, result.outlines) }
+  spec setting = Setting { stages, precision }
+
+  claim if succeeds { result.is_from(outlines, first, setting) }
 
   var trees = Forest.new(2 * group_size), findings = Findings {}, bent = List<Outline>()
   var hulls = List<Frame>()
@@ -130,24 +151,53 @@ fn refine_part(outlines: [Outline], first: Size, stages: [Stage], precision: Pre
   hulls.reserve_exact(outlines.size)
   var planted: Size = 0, root: Size = 0
   for index, outline in outlines {
-    if index == planted {
-      trees.clear()
-      while planted < outlines.size and trees.size < group_size {
-        if outlines.get(planted + 4) is some(later) { prefetch(later) }
-        hulls.push(trees.plant(outlines[planted]))
-        planted += 1
-      }
+    invariant index <= planted <= outlines.size and hulls.size == planted
+    invariant index == planted
+      or (trees.is_grown(setting) and has_all_roots(trees, outlines[index..planted], root))
+    invariant are_bent(bent, outlines[..index], setting)
+    invariant are_rough(findings.rough, outlines[..index], first, setting)
 
+    if index == planted {
+      planted += plant_group(edit trees, outlines[index..], edit hulls)
+      spec seedlings = trees
       trees.grow(stages, precision)
+      proof keep_roots(seedlings, trees, outlines[index..planted], 0)
       root = 0
     }
 
-    (start, segments) = trees.gather(outline, first + index, root, edit findings)
-    bent.push(join(outline, start, segments))
+    proof after_the_first(trees, outlines[index..planted], root)
+    spec before = trees
+    (start, segments) =
+      trees.gather(outline, first + index, root, edit findings, proof_only(setting))
+    bent.push(join(outline, start, segments, proof_only(setting)))
     root += root_count(outline)
+    proof keep_roots(before, trees, outlines[index + 1..planted], root)
   }
 
   Refined { outlines: bent, hulls, folds: findings.folds, rough: findings.rough }
+}
+
+// Starts the forest again with the first few outlines, and returns how many those are.
+inline fn plant_group(edit trees: Forest, outlines: [Outline], edit hulls: List<Frame>) -> Size {
+  proved require outlines.size > 0
+  claim 0 < result <= outlines.size and hulls.size == old hulls.size + result
+  claim trees.is_planted() and has_all_roots(trees, outlines[..result], 0)
+
+  trees.clear()
+  var count: Size = 0
+  while count < outlines.size and trees.size < group_size {
+    invariant count <= outlines.size and hulls.size == old hulls.size + count
+    invariant trees.is_planted() and has_all_roots(trees, outlines[..count], 0)
+    invariant trees.size == all_roots(outlines[..count]) and (count > 0 or trees.size == 0)
+
+    if outlines.get(count + 4) is some(later) { prefetch(later) }
+    spec before = trees
+    hulls.push(trees.plant(outlines[count]))
+    proof keep_roots(before, trees, outlines[..count], 0)
+    count += 1
+  }
+
+  count
 }
 
 // Each outline's segments are a block of their own, so the processor can't guess where they start.
@@ -162,19 +212,24 @@ pub fn inspect(
   stages: [Stage],
   precision: Precision,
 ) -> Findings fails Overflow {
+  spec setting = Setting { stages, precision }
+
   var trees = Forest.new(2 * group_size), findings = Findings {}, first: Size = 0
   for last, index in chosen {
+    invariant first <= last and trees.is_planted()
+    invariant has_all_roots(trees, picked(outlines, chosen[first..last]), 0)
+    invariant trees.size == all_roots(picked(outlines, chosen[first..last]))
+
+    spec before = trees
     _ = trees.plant(outlines[index])
+    proof keep_roots(before, trees, picked(outlines, chosen[first..last]), 0)
     if trees.size < group_size and last < chosen.size - 1 { continue }
 
+    spec seedlings = trees
     trees.grow(stages, precision)
+    proof keep_roots(seedlings, trees, picked(outlines, chosen[first..last + 1]), 0)
     if trees.has_findings() {
-      var root: Size = 0
-      for planted in chosen[first..last + 1] {
-        _ = trees.gather(outlines[planted], planted, root, edit findings)
-        root += root_count(outlines[planted])
-      }
-
+      gather_all(edit trees, outlines, chosen[first..last + 1], edit findings, proof_only(setting))
       if not findings.folds.is_empty() { break }
     }
 
@@ -183,6 +238,52 @@ pub fn inspect(
   }
 
   findings
+}
+
+inline fn gather_all(
+  edit trees: Forest,
+  outlines: [Outline],
+  chosen: [Size],
+  edit findings: Findings,
+  setting: ProofOnly<Setting>,
+) {
+  proved require trees.is_grown(setting) and has_all_roots(trees, picked(outlines, chosen), 0)
+
+  var root: Size = 0
+  for done, index in chosen {
+    invariant trees.is_grown(setting)
+      and has_all_roots(trees, picked(outlines, chosen)[done..], root)
+
+    proof after_the_first(trees, picked(outlines, chosen)[done..], root)
+    spec before = trees
+    _ = trees.gather(outlines[index], index, root, edit findings, setting)
+    root += root_count(outlines[index])
+    proof keep_roots(before, trees, picked(outlines, chosen)[done + 1..], root)
+  }
+}
+
+// Whether it's all that the model makes of these outlines, the first of which is at position
+// `first` in the caller's artwork.
+pub spec fn Refined.is_from(self, outlines: [Outline], first: Int, setting: Setting) -> Bool {
+  are_bent(@outlines, outlines, setting)
+    and @hulls.size == outlines.size
+    and are_rough(@rough, outlines, first, setting)
+}
+
+// Whether each outline is what the one at the same position becomes.
+pub spec fn are_bent(after: [Outline], before: [Outline], setting: Setting) -> Bool {
+  after.size == before.size and every i, outline in before {
+    model.is_bent(after[i], outline, setting) and keeps_closure(outline, after[i])
+  }
+}
+
+// Whether the places are just those segments that reach the subdivision limit.
+pub spec fn are_rough(places: [Place], outlines: [Outline], first: Int, setting: Setting) -> Bool {
+  every place: Place {
+    places.has(place)
+      == (outlines.get(place.outline - first) is some(outline)
+        and model.is_rough(outline, place.segment, setting))
+  }
 }
 
 pub spec fn keeps_outlines(before: [Outline], after: [Outline]) -> Bool {
@@ -196,8 +297,14 @@ spec fn keeps_closure(before: Outline, after: Outline) -> Bool {
 }
 
 // Makes the bent outline from the curves that were fitted to the original.
-inline fn join(original: Outline, start: Point, take segments: List<Segment>) -> Outline {
-  claim keeps_closure(original, result)
+inline fn join(
+  original: Outline,
+  start: Point,
+  take segments: List<Segment>,
+  setting: ProofOnly<Setting>,
+) -> Outline {
+  proved require model.are_curves(start, segments, model.pieces(original, setting), setting)
+  claim model.is_bent(result, original, setting) and keeps_closure(original, result)
 
   if original.segments.is_empty() {
     return Outline { start, segments: [], is_closed: original.is_closed }

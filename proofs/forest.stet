@@ -45,6 +45,15 @@ spec fn roots_of(outline: Outline) -> [Piece?] {
   range_list(0, model.segment_count(outline)).map(i => some(model.whole(model.source(outline, i))))
 }
 
+spec fn are_roots(pieces: [Piece?], outline: Outline, first: Int) -> Bool {
+  opaque
+  0 <= first
+    and first + model.segment_count(outline) <= pieces.size
+    and every segment in 0..model.segment_count(outline) {
+      identical(pieces[first + segment], some(model.whole(model.source(outline, segment))))
+    }
+}
+
 spec fn empty_lanes(count: Int) -> [Piece?] {
   claim result.size == max(count, 0) and every piece in result { piece is none }
 
@@ -283,4 +292,38 @@ proof fn no_lane_left(mask: Mask, from: Int) {
   require 0 <= from <= lanes, mask & ~first_lanes(from) == 0
   claim rank(mask, from) == mask.count_ones()
   claim every lane in from..lanes { not has_lane(mask, lane) }
+}
+
+spec fn Forest.is_at(self, n: Int, piece: Piece) -> Bool {
+  0 <= n < @pieces.size and identical(@pieces[n], some(piece))
+}
+
+spec fn Forest.is_listed(self) -> Bool {
+  @kept.size == @kept_pieces.size and every i, piece in @kept_pieces { @is_at(@kept[i], piece) }
+}
+
+proof fn settled_at(packs: [Pack], flips: [Flip], pieces: [Piece?], n: Int, setting: Setting) {
+  spec pack = packs[n / lanes]
+  spec lane = n % lanes
+
+  require are_settled(packs, flips, pieces, packs.size, setting)
+  require 0 <= n < pieces.size <= packs.size * lanes
+
+  claim if pieces[n] is some(piece) {
+    Outcome { halved: pack.halved, rough: pack.rough, folded: pack.folded }.fits(
+      pack.curves, lane, piece, setting,
+    )
+      and (not has_lane(pack.halved, lane)
+        or has_halves(pieces, half_of(pack.first_half, pack.halved, lane), piece))
+      and (not has_lane(pack.folded, lane) or has_flips(flips, pack.flips, lane, piece, setting))
+  }
+}
+
+proof fn rough_by_halves(piece: Piece, setting: Setting) {
+  claim piece.is_rough(setting)
+    == if piece.is_halved(setting) {
+      piece.first_half().is_rough(setting) or piece.second_half().is_rough(setting)
+    } else {
+      piece.is_loose(setting)
+    }
 }

@@ -1,0 +1,49 @@
+// The terms and lemmas that refining.stet's proofs need.
+
+part of refining
+
+spec fn all_roots(outlines: [Outline]) -> Int {
+  claim result >= outlines.size
+
+  last = outlines.last() else return 0
+  all_roots(outlines[..outlines.size - 1]) + model.segment_count(last)
+}
+
+// Whether the forest has these outlines' roots, one after another from `first_root`.
+spec fn has_all_roots(trees: Forest, outlines: [Outline], first_root: Int) -> Bool {
+  last = outlines.last() else return true
+  earlier = outlines[..outlines.size - 1]
+  has_all_roots(trees, earlier, first_root)
+    and trees.has_roots(last, first_root + all_roots(earlier))
+}
+
+proof fn keep_roots(before: Forest, after: Forest, outlines: [Outline], first_root: Int) {
+  require has_all_roots(before, outlines, first_root), after.extends(before)
+  claim has_all_roots(after, outlines, first_root)
+
+  if outlines.size > 0 {
+    keep_roots(before, after, outlines[..outlines.size - 1], first_root)
+  }
+}
+
+proof fn after_the_first(trees: Forest, outlines: [Outline], first_root: Int) {
+  require outlines.size > 0, has_all_roots(trees, outlines, first_root)
+  claim trees.has_roots(outlines[0], first_root)
+  claim has_all_roots(trees, outlines[1..], first_root + model.segment_count(outlines[0]))
+  claim all_roots(outlines) == model.segment_count(outlines[0]) + all_roots(outlines[1..])
+
+  if outlines.size > 1 {
+    after_the_first(trees, outlines[..outlines.size - 1], first_root)
+  }
+}
+
+spec fn picked(outlines: [Outline], chosen: [Size]) -> [Outline] {
+  claim result.size == chosen.size
+  claim every i, index in chosen {
+    index >= outlines.size or identical(result[i], outlines[index])
+  }
+
+  last = chosen.last() else return []
+  nothing = Outline { start: Point(0.0, 0.0), segments: [], is_closed: false }
+  picked(outlines, chosen[..chosen.size - 1]) + [outlines.get(last) else nothing]
+}
