@@ -101,6 +101,10 @@ pub fn apply(outlines: [Outline], warps: [Warp], options: Options = Options {}) 
   claim if succeeds { are_bent(result.outlines, outlines, setting) }
 
   claim if succeeds {
+    starts_with(result.folds, model.all_folds(outlines, 0, setting))
+  }
+
+  claim if succeeds {
     lists_rough(result.rough, outlines, setting, options.strength)
   }
 
@@ -124,6 +128,10 @@ pub fn apply_lossy(outlines: [Outline], warps: [Warp], options: Options = Option
   claim if succeeds { are_bent(result.outlines, outlines, setting) }
 
   claim if succeeds {
+    starts_with(result.folds, model.all_folds(outlines, 0, setting))
+  }
+
+  claim if succeeds {
     lists_rough(result.rough, outlines, setting, options.strength)
   }
 
@@ -144,6 +152,10 @@ fn run(outlines: [Outline], warps: [Warp], options: Options) -> Bent fails Overf
 
   claim if succeeds { keeps_outlines(outlines, result.outlines) }
   claim if succeeds { are_bent(result.outlines, outlines, setting) }
+
+  claim if succeeds {
+    starts_with(result.folds, model.all_folds(outlines, 0, setting))
+  }
 
   claim if succeeds {
     lists_rough(result.rough, outlines, setting, options.strength)
@@ -190,6 +202,10 @@ fn run(outlines: [Outline], warps: [Warp], options: Options) -> Bent fails Overf
 spec fn setting_of(warps: [Warp], options: Options, strength: F64) -> Setting {
   precision = Precision { tolerance: options.tolerance, max_halvings: options.max_halvings }
   Setting { stages: formulas.stages(warps, strength), precision }
+}
+
+spec fn starts_with(folds: [Fold], first: [Fold]) -> Bool {
+  first.size <= folds.size and identical(folds[..first.size], first)
 }
 
 // Whether the list has every segment that reaches the subdivision limit at this strength.

@@ -533,6 +533,7 @@ pub fn Forest.gather(
 ) -> (Point, List<Segment>) {
   proved require @is_grown(setting) and @has_roots(outline, first_root)
   claim model.are_curves(result.0, result.1, model.pieces(outline, setting), setting)
+  claim identical(findings.folds, old findings.folds + model.folds_on(outline, index, setting))
   claim every place: Place {
     findings.rough.has(place)
       == ((old findings.rough).has(place)
@@ -540,13 +541,7 @@ pub fn Forest.gather(
   }
 
   @list_outline(outline, index, first_root, edit findings.rough, setting)
-  if not @flips.is_empty() {
-    @gather_folds(
-      index,
-      not outline.is_closed and not outline.segments.is_empty(),
-      edit findings.folds,
-    )
-  }
+  @gather_folds(outline, index, edit findings.folds, setting)
 
   packs = @packs[..]
   prove every i, piece in @kept_pieces {
@@ -656,15 +651,45 @@ fn Forest.list_kept(
 
 // This reports each sample once. A piece leaves its end to the piece that starts there, unless it's
 // the loose end of an open outline.
-fn Forest.gather_folds(self, outline: Int, has_loose_end: Bool, edit folds: List<Fold>) {
-  for i, piece in @kept {
-    (pack, lane) = (@packs[piece / lanes], piece % lanes)
+inline fn Forest.gather_folds(
+  self,
+  outline: Outline,
+  index: Int,
+  edit folds: List<Fold>,
+  setting: ProofOnly<Setting>,
+) {
+  proved require @is_grown(setting)
+    and @is_listed()
+    and identical(@kept_pieces, model.pieces(outline, setting))
+  claim identical(folds, old folds + model.folds_on(outline, index, setting))
+
+  if @flips.is_empty() {
+    prove every i, piece in @kept_pieces { not piece.is_folded(setting) } by {
+      settled_at(@packs, @flips, @pieces, @kept[i], setting)
+    }
+
+    proof no_folds_on(outline, index, @kept.size, setting)
+    return
+  }
+
+  has_loose_end = not outline.is_closed and not outline.segments.is_empty()
+  for i, n in @kept {
+    invariant identical(folds, old folds + model.first_folds(outline, index, i, setting))
+
+    spec piece = @kept_pieces[i]
+    proof settled_at(@packs, @flips, @pieces, n, setting)
+    proof no_folds_in(piece, model.own_samples(outline, i, @kept.size), index, setting)
+    (pack, lane) = (@packs[n / lanes], n % lanes)
     if not has_lane(pack.folded, lane) { continue }
 
     own = samples_per_piece - Int(not (has_loose_end and i == @kept.size - 1))
-    for flip in @flips[pack.flips..pack.flips + own] {
+    spec before = folds
+    for sample, flip in @flips[pack.flips..pack.flips + own] {
+      invariant identical(folds, before + piece.folds(sample, index, setting))
+
+      prove flip.shows(lane, piece, sample, setting)
       (point, lands_at, area) = (flip.points.get(lane), flip.landings.get(lane), flip.areas[lane])
-      if is_folded(area) { folds.push(Fold { outline, point, lands_at, area }) }
+      if is_folded(area) { folds.push(Fold { outline: index, point, lands_at, area }) }
     }
   }
 }

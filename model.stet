@@ -6,6 +6,7 @@
 // arithmetic that finds a curve's error.
 
 import ./fitting { Estimate, Precision, Probes, Sample, margin }
+import ./folds { Fold }
 import ./formulas { Formula, Stage }
 import ./shapes { Cubic, Outline, Point, Segment }
 
@@ -222,4 +223,42 @@ pub spec fn Piece.is_rough(self, setting: Setting) -> Bool {
 
 pub spec fn is_rough(outline: Outline, segment: Int, setting: Setting) -> Bool {
   0 <= segment < segment_count(outline) and whole(source(outline, segment)).is_rough(setting)
+}
+
+// A fold for each of the piece's first few samples that's flipped over.
+pub spec fn Piece.folds(self, samples: Int, outline: Int, setting: Setting) -> [Fold] {
+  require 0 <= samples <= 5
+
+  if samples == 0 { return [] }
+  earlier = @folds(samples - 1, outline, setting)
+  warped = @sample(samples - 1, setting)
+  if not warped.is_flipped() { return earlier }
+
+  point = probe_on(@source, @start, @length, samples - 1).point
+  earlier + [Fold { outline, point, lands_at: warped.point, area: warped.area }]
+}
+
+// A piece leaves its fifth sample to the piece that starts there, unless that's the loose end of an
+// open outline.
+pub spec fn own_samples(outline: Outline, piece: Int, pieces: Int) -> Int {
+  if not outline.is_closed and outline.segments.size > 0 and piece == pieces - 1 { 5 } else { 4 }
+}
+
+// The folds on the first few pieces of the outline at `index`.
+pub spec fn first_folds(outline: Outline, index: Int, count: Int, setting: Setting) -> [Fold] {
+  parts = pieces(outline, setting)
+  if not 0 < count <= parts.size { return [] }
+  first_folds(outline, index, count - 1, setting)
+    + parts[count - 1].folds(own_samples(outline, count - 1, parts.size), index, setting)
+}
+
+pub spec fn folds_on(outline: Outline, index: Int, setting: Setting) -> [Fold] {
+  first_folds(outline, index, pieces(outline, setting).size, setting)
+}
+
+// The folds on all of these outlines, in order. The first of them is at position `first`.
+pub spec fn all_folds(outlines: [Outline], first: Size, setting: Setting) -> [Fold] {
+  last = outlines.last() else return []
+  all_folds(outlines[..outlines.size - 1], first, setting)
+    + folds_on(last, first + outlines.size - 1, setting)
 }

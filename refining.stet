@@ -78,10 +78,11 @@ fn Refined.append(
 ) {
   spec first = old @outlines.size
 
-  proved require first <= both.size and @is_from(both[..first], 0, setting)
+  proved require first <= both.size <= Size.max_items() and @is_from(both[..first], 0, setting)
   proved require part.is_from(both[first..], first, setting)
   claim @is_from(both, 0, setting)
 
+  proof folds_of_both(both, first, setting)
   @outlines.append(take part.outlines)
   @hulls.extend(part.hulls)
   @folds.extend(part.folds)
@@ -155,6 +156,7 @@ fn refine_part(outlines: [Outline], first: Size, stages: [Stage], precision: Pre
     invariant index == planted
       or (trees.is_grown(setting) and has_all_roots(trees, outlines[index..planted], root))
     invariant are_bent(bent, outlines[..index], setting)
+    invariant identical(findings.folds, model.all_folds(outlines[..index], first, setting))
     invariant are_rough(findings.rough, outlines[..index], first, setting)
 
     if index == planted {
@@ -264,9 +266,10 @@ inline fn gather_all(
 
 // Whether it's all that the model makes of these outlines, the first of which is at position
 // `first` in the caller's artwork.
-pub spec fn Refined.is_from(self, outlines: [Outline], first: Int, setting: Setting) -> Bool {
+pub spec fn Refined.is_from(self, outlines: [Outline], first: Size, setting: Setting) -> Bool {
   are_bent(@outlines, outlines, setting)
     and @hulls.size == outlines.size
+    and identical(@folds, model.all_folds(outlines, first, setting))
     and are_rough(@rough, outlines, first, setting)
 }
 

@@ -47,3 +47,13 @@ spec fn picked(outlines: [Outline], chosen: [Size]) -> [Outline] {
   nothing = Outline { start: Point(0.0, 0.0), segments: [], is_closed: false }
   picked(outlines, chosen[..chosen.size - 1]) + [outlines.get(last) else nothing]
 }
+
+proof fn folds_of_both(outlines: [Outline], cut: Size, setting: Setting) {
+  require cut <= outlines.size
+  claim identical(
+    model.all_folds(outlines, 0, setting),
+    model.all_folds(outlines[..cut], 0, setting) + model.all_folds(outlines[cut..], cut, setting),
+  )
+
+  if cut < outlines.size { folds_of_both(outlines[..outlines.size - 1], cut, setting) }
+}
