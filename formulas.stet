@@ -215,13 +215,13 @@ fn Brush.new(center: Point, radius: F64, amount: F64) -> Brush {
   Brush { center, scale: 1.0 / radius, horizon: if is_moderate { 1e100 } else { 0.0 } }
 }
 
-inline fn Brush.leaves_alone(self, point: Point) -> Bool {
+pub inline fn Brush.leaves_alone(self, point: Point) -> Bool {
   distance = point.minus(@center).times(@scale).length_squared()
   (distance >= 1.0) & (distance < @horizon)
 }
 
 // Returns the weight at a point, and the weight's gradient there.
-inline fn Brush.weigh(self, point: Point) -> (F64, Point) {
+pub inline fn Brush.weigh(self, point: Point) -> (F64, Point) {
   in_radii = point.minus(@center).times(@scale)
   inside = 1.0 - in_radii.length_squared()
   fade = if inside > 0.0 { inside } else { 0.0 }
