@@ -8,7 +8,8 @@ import math { tau }
 import cpu/simd512
 import ./fitting { Precision }
 import ./formulas { Arc, Brush, Bulge, Corners, Formula, Push, Stage, Twist, Wave }
-import ./rows { Lane, Mask, Numbers, Points, first_lanes, for_each_lane, lanes, lanes_where }
+import ./images
+import ./rows { Lane, Mask, Numbers, Points, has_lane, lanes, lanes_where }
 import ./shapes { Frame, Point, greater, lesser }
 
 const rounding = 1e-12
@@ -284,15 +285,28 @@ pub fn Survey.of_strips(frame: Frame, stages: [Stage]) -> Survey {
 }
 
 // Returns the positions of the outlines that may fold, overflow or reach the subdivision limit,
-// given the frames around their control points.
+// given the frames around their control points. The others are proved not to fold.
 pub simd fn doubtful_outlines(hulls: [Frame], stages: [Stage], precision: Precision) -> List<Size> {
+  claim every index in result { index < hulls.size }
+  claim every i, hull in hulls { result.has(i) or images.is_hull_unfolded(hull, stages) }
+
   simd512.enable()
   var found = List<Size>()
   shortest = 1.0 / F64(1 << precision.max_halvings)
   for first in 0..hulls.size by lanes {
-    survey = Survey.of(hulls[first..], stages)
-    cleared = survey.unfolded() & survey.fitted(shortest, precision.tolerance)
-    for_each_lane(~cleared & first_lanes(hulls.size - first), lane => found.push(first + lane))
+    invariant every index in found { index < hulls.size }
+    invariant every i in 0..first { found.has(i) or images.is_hull_unfolded(hulls[i], stages) }
+
+    fitted = Survey.of(hulls[first..], stages).fitted(shortest, precision.tolerance)
+    cleared = fitted & images.unfolded_hulls(hulls[first..], stages)
+    for lane in 0..min(lanes, hulls.size - first) {
+      invariant every index in found { index < hulls.size }
+      invariant every i in 0..first + lane {
+        found.has(i) or images.is_hull_unfolded(hulls[i], stages)
+      }
+
+      if not has_lane(cleared, lane) { found.push(first + lane) }
+    }
   }
 
   found

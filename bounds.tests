@@ -204,6 +204,7 @@ test "only the outlines near a fold are doubtful, unless the limit is low" {
   hulls = List.filled_by(20, i => Frame { ..banner, left: F64(20 * i), right: F64(20 * i + 15) })
   stages =
     formulas.stages([:push(Point(200.0, 50.0), 30.0, Point(20.0, 0.0)), :arc(banner, 90.0)], 1.0)
-  expect doubtful_outlines(hulls, stages, Precision { tolerance: 0.01, max_halvings: 12 }) == [10]
+  expect doubtful_outlines(hulls, stages, Precision { tolerance: 0.01, max_halvings: 12 })
+    == [10, 11]
   expect doubtful_outlines(hulls, stages, Precision { tolerance: 0.01, max_halvings: 1 }).size == 20
 }

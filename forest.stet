@@ -117,6 +117,7 @@ pub simd fn Forest.plant(edit self, outline: Outline) -> Frame {
   proved require @is_planted()
   claim @is_planted() and @extends(old self) and @has_roots(outline, old @size)
   claim @size == old @size + model.segment_count(outline)
+  claim result.is_hull(outline)
 
   simd512.enable()
   var piece = @add_pieces(root_count(outline)), from = outline.start
@@ -124,6 +125,10 @@ pub simd fn Forest.plant(edit self, outline: Outline) -> Frame {
   edit packs = @packs[..]
   for done, segment in outline.segments {
     invariant piece == old @size + done
+    invariant if outline.is_finite() {
+      hull.holds(outline.start) and every i in 0..done { hull.holds_segment(outline.segments[i]) }
+    }
+
     invariant identical(
       from,
       if done == 0 { outline.start } else { outline.segments[done - 1].end() },
@@ -137,7 +142,7 @@ pub simd fn Forest.plant(edit self, outline: Outline) -> Frame {
     curve = Cubic.of(from, segment)
     prove identical(curve, model.source(outline, done))
     set_source(edit packs, piece, curve)
-    hull = hull.union(segment.hull())
+    hull = hull.around_segment(segment)
     from = curve.end
     piece += 1
   }
@@ -668,7 +673,7 @@ inline fn Forest.gather_folds(
       settled_at(@packs, @flips, @pieces, @kept[i], setting)
     }
 
-    proof no_folds_on(outline, index, @kept.size, setting)
+    proof model.no_folds_on(outline, index, @kept.size, setting)
     return
   }
 
@@ -678,7 +683,7 @@ inline fn Forest.gather_folds(
 
     spec piece = @kept_pieces[i]
     proof settled_at(@packs, @flips, @pieces, n, setting)
-    proof no_folds_in(piece, model.own_samples(outline, i, @kept.size), index, setting)
+    proof model.no_folds_in(piece, model.own_samples(outline, i, @kept.size), index, setting)
     (pack, lane) = (@packs[n / lanes], n % lanes)
     if not has_lane(pack.folded, lane) { continue }
 

@@ -1,12 +1,15 @@
 // Proved bounds on what the warps do to a whole rectangle. Each takes the same steps as its formula
 // in formulas.stet, on spans in place of numbers.
 
+part proofs/images
+
 import math { tau }
 import cpu/simd512
+import ./fitting
 import ./formulas { Arc, Brush, Bulge, Corners, Formula, Push, Stage, Twist, Wave }
-import ./model { Probe }
+import ./model { Piece, Probe, Setting }
 import ./rows { Lane, Mask, Numbers, Points, has_lane, lanes, lanes_where }
-import ./shapes { Point, lesser }
+import ./shapes { Frame, Outline, Point, lesser, stray }
 import ./spans { Patch, Span }
 import ./turns { Rotations }
 
@@ -289,19 +292,19 @@ inline fn Tracks.follow<F: Formula + Enclosed>(edit self, formula: F) {
 }
 
 // Whether the warps flip no point of the patch.
-pub spec fn is_unfolded(patch: Patch, stages: [Stage]) -> Bool {
+spec fn is_unfolded(patch: Patch, stages: [Stage]) -> Bool {
+  opaque
   every probe: Probe {
     if patch.holds(probe.point) and probe.area == 1.0 { not probe.through(stages).is_flipped() }
   }
 }
 
 // Returns lanes in which the warps flip no point of the patch. It may leave some of those out.
-pub simd fn unfolded(patches: [Patch; lanes], stages: [Stage]) -> Mask {
+inline fn unfolded(patches: [Patch; lanes], stages: [Stage]) -> Mask {
   claim every lane in 0..lanes {
     if has_lane(result, lane) { is_unfolded(patches[lane], stages) }
   }
 
-  simd512.enable()
   var tracks = Tracks {}
   for lane in 0..lanes {
     invariant every done in 0..lane {
@@ -341,4 +344,33 @@ inline fn Tracks.pass(edit self, stage: Stage) {
     :twist(formula) => @follow(formula)
     :push(formula) => @follow(formula)
   }
+}
+
+// It holds every sample of a curve whose control points are in the hull, if that's moderate.
+inline fn patch_around(hull: Frame) -> Patch {
+  Frame { left, top, right, bottom } = hull.padded(stray)
+  Patch { x: Span { low: left, high: right }, y: Span { low: top, high: bottom } }
+}
+
+// `has_no_folds` shows that an outline with such a hull has no flipped sample.
+pub spec fn is_hull_unfolded(hull: Frame, stages: [Stage]) -> Bool {
+  opaque
+  hull.is_moderate() and is_unfolded(patch_around(hull), stages)
+}
+
+// Tries the first few hulls, one in each lane. If there are too few, the last is repeated.
+pub simd fn unfolded_hulls(hulls: [Frame], stages: [Stage]) -> Mask {
+  require not hulls.is_empty()
+
+  claim every lane in 0..min(lanes, hulls.size) {
+    if has_lane(result, lane) { is_hull_unfolded(hulls[lane], stages) }
+  }
+
+  simd512.enable()
+  var patches = [patch_around(hulls[0]); lanes]
+  for lane in 0..lanes {
+    patches[lane] = patch_around(hulls[min(lane, hulls.size - 1)])
+  }
+
+  unfolded(patches, stages) & lanes_where(lane => hulls[min(lane, hulls.size - 1)].is_moderate())
 }

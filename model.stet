@@ -5,6 +5,8 @@
 // It shares two things with the package, which are only tested: each warp's arithmetic, and the
 // arithmetic that finds a curve's error.
 
+part proofs/model
+
 import ./fitting { Estimate, Precision, Probes, Sample, margin }
 import ./folds { Fold }
 import ./formulas { Formula, Stage }

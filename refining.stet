@@ -152,7 +152,7 @@ fn refine_part(outlines: [Outline], first: Size, stages: [Stage], precision: Pre
   hulls.reserve_exact(outlines.size)
   var planted: Size = 0, root: Size = 0
   for index, outline in outlines {
-    invariant index <= planted <= outlines.size and hulls.size == planted
+    invariant index <= planted <= outlines.size and are_hulls(hulls, outlines[..planted])
     invariant index == planted
       or (trees.is_grown(setting) and has_all_roots(trees, outlines[index..planted], root))
     invariant are_bent(bent, outlines[..index], setting)
@@ -183,12 +183,28 @@ fn refine_part(outlines: [Outline], first: Size, stages: [Stage], precision: Pre
 inline fn plant_group(edit trees: Forest, outlines: [Outline], edit hulls: List<Frame>) -> Size {
   proved require outlines.size > 0
   claim 0 < result <= outlines.size and hulls.size == old hulls.size + result
+  claim every i, hull in hulls {
+    if i < old hulls.size {
+      identical(hull, (old hulls)[i])
+    } else {
+      hull.is_hull(outlines[i - old hulls.size])
+    }
+  }
+
   claim trees.is_planted() and has_all_roots(trees, outlines[..result], 0)
 
   trees.clear()
   var count: Size = 0
   while count < outlines.size and trees.size < group_size {
     invariant count <= outlines.size and hulls.size == old hulls.size + count
+    invariant every i, hull in hulls {
+      if i < old hulls.size {
+        identical(hull, (old hulls)[i])
+      } else {
+        hull.is_hull(outlines[i - old hulls.size])
+      }
+    }
+
     invariant trees.is_planted() and has_all_roots(trees, outlines[..count], 0)
     invariant trees.size == all_roots(outlines[..count]) and (count > 0 or trees.size == 0)
 
@@ -268,7 +284,7 @@ inline fn gather_all(
 // `first` in the caller's artwork.
 pub spec fn Refined.is_from(self, outlines: [Outline], first: Size, setting: Setting) -> Bool {
   are_bent(@outlines, outlines, setting)
-    and @hulls.size == outlines.size
+    and are_hulls(@hulls, outlines)
     and identical(@folds, model.all_folds(outlines, first, setting))
     and are_rough(@rough, outlines, first, setting)
 }
@@ -278,6 +294,10 @@ pub spec fn are_bent(after: [Outline], before: [Outline], setting: Setting) -> B
   after.size == before.size and every i, outline in before {
     model.is_bent(after[i], outline, setting) and keeps_closure(outline, after[i])
   }
+}
+
+pub spec fn are_hulls(hulls: [Frame], outlines: [Outline]) -> Bool {
+  hulls.size == outlines.size and every i, outline in outlines { hulls[i].is_hull(outline) }
 }
 
 // Whether the places are just those segments that reach the subdivision limit.

@@ -1,5 +1,7 @@
 // The artwork: points, outlines and the boxes around them. As in SVG, y grows downward.
 
+part proofs/shapes
+
 pub data Point { x: F64, y: F64 }
 
 pub fn Point.new(x: F64, y: F64) -> Point { Point { x, y } }
@@ -68,11 +70,15 @@ pub inline fn Outline.end(self) -> Point {
 }
 
 pub fn Outline.is_finite(self) -> Bool {
-  @start.is_finite() and @segments.all(segment => match segment {
+  @start.is_finite() and @segments.all(segment => segment.is_finite())
+}
+
+internal fn Segment.is_finite(self) -> Bool {
+  match self {
     :line(end) => end.is_finite()
     :quadratic(control, end) => control.is_finite() and end.is_finite()
     :cubic(first, second, end) => first.is_finite() and second.is_finite() and end.is_finite()
-  })
+  }
 }
 
 // A cubic Bezier curve, which can stand for any kind of segment.
@@ -120,6 +126,58 @@ pub fn Frame.width(self) -> F64 { @right - @left }
 pub fn Frame.height(self) -> F64 { @bottom - @top }
 
 pub fn Frame.center(self) -> Point { Point(@left + @width() / 2.0, @top + @height() / 2.0) }
+
+internal spec fn Frame.holds(self, point: Point) -> Bool {
+  @left <= point.x <= @right and @top <= point.y <= @bottom
+}
+
+// Whether it holds the segment's end and its control points.
+internal spec fn Frame.holds_segment(self, segment: Segment) -> Bool {
+  opaque
+  match segment {
+    :line(end) => @holds(end)
+    :quadratic(control, end) => @holds(control) and @holds(end)
+    :cubic(first, second, end) => @holds(first) and @holds(second) and @holds(end)
+  }
+}
+
+// Whether it holds all of the outline's control points, if those are finite.
+internal spec fn Frame.is_hull(self, outline: Outline) -> Bool {
+  opaque
+  not outline.is_finite()
+    or (@holds(outline.start) and every segment in outline.segments { @holds_segment(segment) })
+}
+
+internal inline fn Frame.around_segment(self, segment: Segment) -> Frame {
+  spec is_sound = @left <= @right and @top <= @bottom and segment.is_finite()
+
+  claim if is_sound { result.holds_segment(segment) }
+  claim every point: Point {
+    if is_sound and @holds(point) { result.holds(point) }
+  }
+
+  claim every other: Segment {
+    if is_sound and @holds_segment(other) { result.holds_segment(other) }
+  }
+
+  @union(segment.hull())
+}
+
+internal inline fn Frame.padded(self, margin: F64) -> Frame {
+  Frame {
+    left: @left - margin,
+    top: @top - margin,
+    right: @right + margin,
+    bottom: @bottom + margin,
+  }
+}
+
+// Whether it's near enough to the origin that rounding moves a curve in it by less than `stray`.
+internal inline fn Frame.is_moderate(self) -> Bool {
+  (@left.abs() <= 1e8) & (@top.abs() <= 1e8) & (@right.abs() <= 1e8) & (@bottom.abs() <= 1e8)
+}
+
+pub const stray = 0.002
 
 // The places that are a share of the way across the frame, and down it.
 internal fn Frame.x_at(self, share: F64) -> F64 { (1.0 - share) * @left + share * @right }

@@ -327,23 +327,3 @@ proof fn rough_by_halves(piece: Piece, setting: Setting) {
       piece.is_loose(setting)
     }
 }
-
-proof fn no_folds_in(piece: Piece, samples: Int, index: Int, setting: Setting) {
-  require 0 <= samples <= samples_per_piece
-  claim piece.is_folded(setting) or piece.folds(samples, index, setting).size == 0
-
-  if samples > 0 { no_folds_in(piece, samples - 1, index, setting) }
-}
-
-pub proof fn no_folds_on(outline: Outline, index: Int, count: Int, setting: Setting) {
-  spec parts = model.pieces(outline, setting)
-
-  require every piece in parts { not piece.is_folded(setting) }
-
-  claim model.first_folds(outline, index, count, setting).size == 0
-
-  if 0 < count <= parts.size {
-    no_folds_on(outline, index, count - 1, setting)
-    no_folds_in(parts[count - 1], model.own_samples(outline, count - 1, parts.size), index, setting)
-  }
-}

@@ -1,0 +1,23 @@
+// Lemmas about the model alone.
+
+part of model
+
+pub proof fn no_folds_in(piece: Piece, samples: Int, index: Int, setting: Setting) {
+  require 0 <= samples <= 5
+  claim piece.is_folded(setting) or piece.folds(samples, index, setting).size == 0
+
+  if samples > 0 { no_folds_in(piece, samples - 1, index, setting) }
+}
+
+pub proof fn no_folds_on(outline: Outline, index: Int, count: Int, setting: Setting) {
+  spec parts = pieces(outline, setting)
+
+  require every piece in parts { not piece.is_folded(setting) }
+
+  claim first_folds(outline, index, count, setting).size == 0
+
+  if 0 < count <= parts.size {
+    no_folds_on(outline, index, count - 1, setting)
+    no_folds_in(parts[count - 1], own_samples(outline, count - 1, parts.size), index, setting)
+  }
+}
