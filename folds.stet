@@ -1,12 +1,12 @@
 // Folds: what counts as one, and the search for them in the space between outlines.
 
+part proofs/folds
+
 import cpu/simd512
 import ./bounds { Survey }
 import ./formulas { Formula, Overflow, Stage, Stretch }
 import ./model { Probe }
-import ./rows {
-  Cargo, Lane, Numbers, Row, every_lane, first_lanes, for_each_lane, lanes, lanes_where,
-}
+import ./rows { Cargo, Lane, Numbers, Row, every_lane, has_lane, lanes, lanes_where }
 import ./shapes { Frame, Outline, Point, widened }
 
 // A sampled point where the artwork is flipped over, or crushed flat.
@@ -58,21 +58,74 @@ Areas is Cargo {
 const batch_size = 16 * lanes
 const rows_per_batch = 24
 
-// Returns the folds a row at a time, from the top left.
-pub fn Grid.folds(self, stages: [Stage]) -> List<Fold> fails Overflow {
+// The columns and the rows of a grid that are sampled.
+data Block { first_column: Size, end_column: Size, first_row: Size, end_row: Size }
+
+// Leaves out the columns and the rows on each side that the bounds have cleared.
+fn Grid.doubtful_block(self, stages: [Stage]) -> Block {
+  claim result.first_column <= result.end_column and result.first_row <= result.end_row
+
   (first_column, end_column) =
     @doubtful_lines(stages, (from, to) => Frame { ..@frame, left: @x(from), right: @x(to) })
-  if first_column == end_column { return [] }
+  if first_column == end_column {
+    return Block { first_column, end_column, first_row: 0, end_row: 0 }
+  }
 
-  xs = List.filled_by(end_column - first_column, i => @x(first_column + i))
   columns = Frame { ..@frame, left: @x(first_column), right: @x(end_column - 1) }
   (first_row, end_row) =
     @doubtful_lines(stages, (from, to) => Frame { ..columns, top: @y(from), bottom: @y(to) })
+  Block { first_column, end_column, first_row, end_row }
+}
+
+// The points that are sampled, a row at a time from the top left.
+pub spec fn Grid.samples(self, stages: [Stage]) -> [Point] {
+  block = @doubtful_block(stages)
+  @first_samples(block, block.end_row)
+}
+
+spec fn Grid.first_samples(self, block: Block, end_row: Size) -> [Point] {
+  if end_row <= block.first_row { return [] }
+  @first_samples(block, end_row - 1) + @row_samples(block, end_row - 1, block.end_column)
+}
+
+spec fn Grid.row_samples(self, block: Block, row: Size, end_column: Size) -> [Point] {
+  if end_column <= block.first_column { return [] }
+  @row_samples(block, row, end_column - 1) + [Point(@x(end_column - 1), @y(row))]
+}
+
+pub fn Grid.folds(self, stages: [Stage]) -> List<Fold> fails Overflow {
+  claim if succeeds {
+    identical(result, model.folds_among(@samples(stages), stages))
+  }
+
+  block = @doubtful_block(stages)
+  Block { first_column, end_column, first_row, end_row } = block
+  if first_row == end_row { return [] }
+
+  xs = List.filled_by(end_column - first_column, i => @x(first_column + i))
   var found = List<Fold>(), waiting = List<Point>()
   waiting.reserve(batch_size + xs.size)
   for row in first_row..end_row {
+    invariant identical(
+      found + model.folds_among(waiting, stages),
+      model.folds_among(@first_samples(block, row), stages),
+    )
+    invariant row < end_row or waiting.is_empty()
+
+    spec earlier = waiting
     y = @y(row)
-    for x in xs { waiting.push(Point(x, y)) }
+    for i, x in xs {
+      invariant identical(waiting, earlier + @row_samples(block, row, first_column + i))
+
+      waiting.push(Point(x, y))
+    }
+
+    proof model.folds_among_both(earlier, @row_samples(block, row, end_column), stages)
+    proof model.folds_among_both(
+      @first_samples(block, row),
+      @row_samples(block, row, end_column),
+      stages,
+    )
     if waiting.size >= batch_size or row == end_row - 1 {
       add_folds(waiting, stages, edit found)
       waiting.clear()
@@ -84,7 +137,9 @@ pub fn Grid.folds(self, stages: [Stage]) -> List<Fold> fails Overflow {
 
 // Returns the range of the columns, or of the rows, that may have a fold or an overflow. `strip`
 // gives the frame from one of them to another.
-inline fn Grid.doubtful_lines(self, stages: [Stage], strip: fn(Int, Int) -> Frame) -> (Int, Int) {
+inline fn Grid.doubtful_lines(self, stages: [Stage], strip: fn(Int, Int) -> Frame) -> (Size, Size) {
+  claim result.0 <= result.1
+
   var strips = [@frame; lanes]
   for i in 0..lanes {
     strips[i] = strip(@strip_start(i), max(@strip_start(i + 1) - 1, @strip_start(i)))
@@ -99,26 +154,85 @@ fn Grid.strip_start(self, strip: Int) -> Int { (@cells + 1) * strip / lanes }
 
 // Adds those of the points that are folded, as points that are on no outline.
 pub simd fn add_folds(points: [Point], stages: [Stage], edit found: List<Fold>) fails Overflow {
+  claim if succeeds {
+    identical(found, old found + model.folds_among(points, stages))
+  }
+
   simd512.enable()
   var batch = [Row { cargo: Areas {} }; rows_per_batch]
   for start in 0..points.size by rows_per_batch * lanes {
+    invariant identical(found, old found + model.folds_among(points[..start], stages))
+
     count = min(rows_per_batch, (points.size - start).ceil_div(lanes))
     for i in 0..count {
-      batch[i].points.load(points[start + i * lanes..])
-      batch[i].cargo = Areas {}
+      invariant every done in 0..i { is_loaded(batch[done], points[start + done * lanes..], []) }
+
+      load(edit batch[i], points[start + i * lanes..])
     }
 
+    spec loaded = batch
     rows.warp(edit batch[..count], stages)
     for i, row in batch[..count] {
-      (first, areas) = (start + i * lanes, row.cargo.areas)
-      finite = lanes_where(lane => row.points.get(lane).taint(0.0 * areas[lane]) == 0.0)
-      if finite != every_lane { fail Overflow {} }
+      invariant identical(
+        found,
+        old found + model.folds_among(points[..min(start + i * lanes, points.size)], stages),
+      )
 
-      folded = lanes_where(lane => is_folded(areas[lane])) & first_lanes(points.size - first)
-      for_each_lane(folded, lane => {
-        (point, lands_at) = (points[first + lane], row.points.get(lane))
-        found.push(Fold { outline: none, point, lands_at, area: row.cargo.areas[lane] })
-      })
+      first = start + i * lanes
+      proof is_warped(loaded[i], row, points[first..], stages)
+      add_row(row, points[first..], edit found, proof_only(stages))
+      proof model.folds_among_both(
+        points[..first],
+        points[first..][..min(lanes, points.size - first)],
+        stages,
+      )
     }
+  }
+}
+
+inline fn load(edit row: Row<Areas>, points: [Point]) {
+  require not points.is_empty()
+
+  claim is_loaded(row, points, [])
+
+  row.points.load(points)
+  row.cargo = Areas {}
+}
+
+// The row has the first few of the points, after the warps.
+inline fn add_row(
+  row: Row<Areas>,
+  points: [Point],
+  edit found: List<Fold>,
+  stages: ProofOnly<List<Stage>>,
+) fails Overflow {
+  proved require is_loaded(row, points, stages)
+  claim if succeeds {
+    identical(found, old found + model.folds_among(points[..min(lanes, points.size)], stages))
+  }
+
+  areas = row.cargo.areas
+  finite = lanes_where(lane => row.points.get(lane).taint(0.0 * areas[lane]) == 0.0)
+  if finite != every_lane { fail Overflow {} }
+
+  folded = lanes_where(lane => is_folded(areas[lane]))
+  if folded == 0 {
+    prove every count in 0..min(lanes, points.size) + 1 {
+      model.folds_among(points[..count], stages).size == 0
+    }
+
+    return
+  }
+
+  for lane in 0..min(lanes, points.size) {
+    invariant identical(found, old found + model.folds_among(points[..lane], stages))
+
+    if not has_lane(folded, lane) { continue }
+    found.push(Fold {
+      outline: none,
+      point: points[lane],
+      lands_at: row.points.get(lane),
+      area: row.cargo.areas[lane],
+    })
   }
 }

@@ -264,3 +264,15 @@ pub spec fn all_folds(outlines: [Outline], first: Size, setting: Setting) -> [Fo
   all_folds(outlines[..outlines.size - 1], first, setting)
     + folds_on(last, first + outlines.size - 1, setting)
 }
+
+// A point that's on no curve.
+pub spec fn probe_at(point: Point) -> Probe { Probe { point, step: Point(0.0, 0.0) } }
+
+// A fold for each of these points that's flipped over.
+pub spec fn folds_among(points: [Point], stages: [Stage]) -> [Fold] {
+  point = points.last() else return []
+  (earlier, warped) =
+    (folds_among(points[..points.size - 1], stages), probe_at(point).through(stages))
+  if not warped.is_flipped() { return earlier }
+  earlier + [Fold { outline: none, point, lands_at: warped.point, area: warped.area }]
+}

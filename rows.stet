@@ -38,14 +38,6 @@ pub inline fn lanes_where(test: fn(Lane) -> Bool) -> Mask {
   mask
 }
 
-pub inline fn for_each_lane(mask: Mask, visit: fn(Lane)) {
-  var rest = mask
-  while rest != 0 {
-    visit(rest.trailing_zeros())
-    rest &= rest - 1
-  }
-}
-
 pub type Numbers = [F64; lanes]
 
 // A point or a step for each lane, with the coordinates apart so that they load as vectors.
@@ -60,6 +52,8 @@ pub inline fn Points.set(edit self, lane: Lane, point: Point) {
 
 // Takes the first few points. If there are too few, the last is repeated.
 pub inline fn Points.load(edit self, points: [Point]) {
+  require not points.is_empty()
+
   if points.size >= lanes {
     for lane in 0..lanes { @set(lane, points[lane]) }
   } else {

@@ -21,3 +21,12 @@ pub proof fn no_folds_on(outline: Outline, index: Int, count: Int, setting: Sett
     no_folds_in(parts[count - 1], own_samples(outline, count - 1, parts.size), index, setting)
   }
 }
+
+pub proof fn folds_among_both(first: [Point], second: [Point], stages: [Stage]) {
+  claim identical(
+    folds_among(first + second, stages),
+    folds_among(first, stages) + folds_among(second, stages),
+  )
+
+  if second.size > 0 { folds_among_both(first, second[..second.size - 1], stages) }
+}
