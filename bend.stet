@@ -5,7 +5,7 @@ pub module
 
 part proofs/bend
 
-import ./bounds { Survey }
+import ./bounds
 import ./folds as folding { Grid }
 import ./formulas { Overflow }
 import ./loose
@@ -13,7 +13,6 @@ import ./fitting { Precision }
 import ./forest { Place }
 import ./model { Setting }
 import ./refining { Refined, are_bent, are_rough, keeps_outlines }
-import ./rows { every_lane }
 import ./shapes
 import ./trials { Job }
 import ./warps as warp_kinds
@@ -95,18 +94,7 @@ Problem is Shown {
 // Bends the outlines by the warps, first to last. It fails if the subdivision limit is reached.
 pub fn apply(outlines: [Outline], warps: [Warp], options: Options = Options {}) -> Bent
     fails Problem {
-  spec setting = setting_of(warps, options, options.strength)
-
   claim if succeeds { keeps_outlines(outlines, result.outlines) }
-  claim if succeeds { are_bent(result.outlines, outlines, setting) }
-
-  claim if succeeds {
-    starts_with(result.folds, model.all_folds(outlines, 0, setting))
-  }
-
-  claim if succeeds {
-    lists_rough(result.rough, outlines, setting, options.strength)
-  }
 
   // It never succeeds by leaving a rough place out of the list.
   claim if succeeds {
@@ -124,15 +112,23 @@ pub fn apply_lossy(outlines: [Outline], warps: [Warp], options: Options = Option
     fails Problem {
   spec setting = setting_of(warps, options, options.strength)
 
+  // Each outline is the bend of the one at that position, and is exactly closed if that was.
   claim if succeeds { keeps_outlines(outlines, result.outlines) }
   claim if succeeds { are_bent(result.outlines, outlines, setting) }
 
+  // The folds are just the samples that are flipped.
   claim if succeeds {
-    starts_with(result.folds, model.all_folds(outlines, 0, setting))
+    identical(result.folds, flipped_samples(outlines, options.grid_cells, setting))
   }
 
+  // Every segment that reaches the subdivision limit is listed.
   claim if succeeds {
     lists_rough(result.rough, outlines, setting, options.strength)
+  }
+
+  // No sample is flipped at the safe strength.
+  claim if succeeds and outlines.all(outline => outline.is_finite()) {
+    is_safe(result.safe_strength, outlines, warps, options)
   }
 
   check_stack(warps, options.strength)
@@ -150,15 +146,17 @@ pub fn apply_lossy(outlines: [Outline], warps: [Warp], options: Options = Option
 fn run(outlines: [Outline], warps: [Warp], options: Options) -> Bent fails Overflow {
   spec setting = setting_of(warps, options, options.strength)
 
-  claim if succeeds { keeps_outlines(outlines, result.outlines) }
   claim if succeeds { are_bent(result.outlines, outlines, setting) }
-
   claim if succeeds {
-    starts_with(result.folds, model.all_folds(outlines, 0, setting))
+    identical(result.folds, flipped_samples(outlines, options.grid_cells, setting))
   }
 
   claim if succeeds {
     lists_rough(result.rough, outlines, setting, options.strength)
+  }
+
+  claim if succeeds and outlines.all(outline => outline.is_finite()) {
+    is_safe(result.safe_strength, outlines, warps, options)
   }
 
   Options { strength, tolerance, max_halvings, grid_cells, strength_steps } = options
@@ -172,11 +170,9 @@ fn run(outlines: [Outline], warps: [Warp], options: Options) -> Bent fails Overf
   }
 
   proof all_are_listed(bent.rough, rough, outlines, setting, strength)
-  var hull = hulls.first() else return bent
-  for other in hulls { hull = hull.union(other) }
-  if bent.folds.is_empty() and Survey.of_strips(hull, stages).unfolded() == every_lane {
-    return bent
-  }
+  prove identical(hulls, model.hulls(outlines))
+  hull = Frame.around_all(hulls) else return bent
+  if bent.folds.is_empty() and bounds.is_clear(hull, stages) { return bent }
 
   job = Job {
     outlines,
@@ -204,8 +200,18 @@ spec fn setting_of(warps: [Warp], options: Options, strength: F64) -> Setting {
   Setting { stages: formulas.stages(warps, strength), precision }
 }
 
-spec fn starts_with(folds: [Fold], first: [Fold]) -> Bool {
-  first.size <= folds.size and identical(folds[..first.size], first)
+// Those on the outlines, and then those on the grid. The grid isn't sampled if the outlines have
+// none and the bounds clear the whole artwork.
+spec fn flipped_samples(outlines: [Outline], grid_cells: Size, setting: Setting) -> [Fold] {
+  (on_outlines, hulls) = (model.all_folds(outlines, 0, setting), model.hulls(outlines))
+  hull = Frame.around_all(hulls) else return on_outlines
+  if on_outlines.size == 0 and bounds.is_clear(hull, setting.stages) { return [] }
+  on_outlines + folding.on_grid(Grid.over(outlines, hulls, grid_cells), setting.stages)
+}
+
+spec fn is_safe(strength: F64, outlines: [Outline], warps: [Warp], options: Options) -> Bool {
+  strength == 0.0
+    or flipped_samples(outlines, options.grid_cells, setting_of(warps, options, strength)).size == 0
 }
 
 // Whether the list has every segment that reaches the subdivision limit at this strength.

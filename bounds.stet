@@ -284,6 +284,11 @@ pub fn Survey.of_strips(frame: Frame, stages: [Stage]) -> Survey {
   Survey.of(strips, stages)
 }
 
+// Whether no point of the frame could be folded, or overflow.
+pub fn is_clear(frame: Frame, stages: [Stage]) -> Bool {
+  Survey.of_strips(frame, stages).unfolded() == rows.every_lane
+}
+
 // Returns the positions of the outlines that may fold, overflow or reach the subdivision limit,
 // given the frames around their control points. The others are proved not to fold.
 pub simd fn doubtful_outlines(hulls: [Frame], stages: [Stage], precision: Precision) -> List<Size> {

@@ -83,6 +83,10 @@ pub spec fn Grid.samples(self, stages: [Stage]) -> [Point] {
   @first_samples(block, block.end_row)
 }
 
+pub spec fn on_grid(grid: Grid?, stages: [Stage]) -> [Fold] {
+  if grid is some(some_grid) { model.folds_among(some_grid.samples(stages), stages) } else { [] }
+}
+
 spec fn Grid.first_samples(self, block: Block, end_row: Size) -> [Point] {
   if end_row <= block.first_row { return [] }
   @first_samples(block, end_row - 1) + @row_samples(block, end_row - 1, block.end_column)

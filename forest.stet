@@ -117,7 +117,7 @@ pub simd fn Forest.plant(edit self, outline: Outline) -> Frame {
   proved require @is_planted()
   claim @is_planted() and @extends(old self) and @has_roots(outline, old @size)
   claim @size == old @size + model.segment_count(outline)
-  claim result.is_hull(outline)
+  claim identical(result, model.hull(outline))
 
   simd512.enable()
   var piece = @add_pieces(root_count(outline)), from = outline.start
@@ -125,10 +125,7 @@ pub simd fn Forest.plant(edit self, outline: Outline) -> Frame {
   edit packs = @packs[..]
   for done, segment in outline.segments {
     invariant piece == old @size + done
-    invariant if outline.is_finite() {
-      hull.holds(outline.start) and every i in 0..done { hull.holds_segment(outline.segments[i]) }
-    }
-
+    invariant identical(hull, model.first_hull(outline, done))
     invariant identical(
       from,
       if done == 0 { outline.start } else { outline.segments[done - 1].end() },
@@ -525,7 +522,15 @@ inline fn Flip.of(pack: Pack, length: F64, sample: Sample, row: Row<Tangents>) -
 }
 
 // Whether any piece is folded or rough.
-pub fn Forest.has_findings(self) -> Bool { @packs.any(pack => pack.folded | pack.rough != 0) }
+pub fn Forest.has_findings(self) -> Bool {
+  claim result or @is_clean()
+
+  @packs.any(pack => pack.folded | pack.rough != 0)
+}
+
+pub spec fn Forest.is_clean(self) -> Bool {
+  every pack in @packs { pack.folded == 0 and pack.rough == 0 }
+}
 
 // Returns the bent start and segments of the outline at `index`, whose roots begin at `first_root`.
 pub fn Forest.gather(

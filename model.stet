@@ -10,7 +10,7 @@ part proofs/model
 import ./fitting { Estimate, Precision, Probes, Sample, margin }
 import ./folds { Fold }
 import ./formulas { Formula, Stage }
-import ./shapes { Cubic, Outline, Point, Segment }
+import ./shapes { Cubic, Frame, Outline, Point, Segment }
 
 // A sampled point, and what has happened to it so far.
 pub data Probe {
@@ -270,9 +270,26 @@ pub spec fn probe_at(point: Point) -> Probe { Probe { point, step: Point(0.0, 0.
 
 // A fold for each of these points that's flipped over.
 pub spec fn folds_among(points: [Point], stages: [Stage]) -> [Fold] {
+  claim every fold in result { fold.outline is none }
+
   point = points.last() else return []
   (earlier, warped) =
     (folds_among(points[..points.size - 1], stages), probe_at(point).through(stages))
   if not warped.is_flipped() { return earlier }
   earlier + [Fold { outline: none, point, lands_at: warped.point, area: warped.area }]
+}
+
+// The frame around the outline's start, and the control points of its first few segments.
+pub spec fn first_hull(outline: Outline, segments: Int) -> Frame {
+  last = outline.segments.get(segments - 1) else return Frame.at(outline.start)
+  first_hull(outline, segments - 1).around_segment(last)
+}
+
+pub spec fn hull(outline: Outline) -> Frame { first_hull(outline, outline.segments.size) }
+
+pub spec fn hulls(outlines: [Outline]) -> [Frame] {
+  claim result.size == outlines.size
+    and every i, outline in outlines { identical(result[i], hull(outline)) }
+
+  outlines.map(outline => hull(outline))
 }

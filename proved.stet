@@ -3,10 +3,9 @@
 import ./bend { Options, Outline, Problem, Warp }
 
 // Bending again at the safe strength reports no fold. Other tests cover a safe strength of 0.
-// A proof would need the bounds in bounds.stet to be proved first.
 pub fn bend_again_safely(outlines: [Outline], warps: [Warp], options: Options) -> Bool
     fails Problem {
-  tested claim if succeeds { result }
+  claim if succeeds and outlines.all(outline => outline.is_finite()) { result }
 
   strength = bend.apply_lossy(outlines, warps, options).safe_strength
   strength == 0.0

@@ -187,7 +187,7 @@ inline fn plant_group(edit trees: Forest, outlines: [Outline], edit hulls: List<
     if i < old hulls.size {
       identical(hull, (old hulls)[i])
     } else {
-      hull.is_hull(outlines[i - old hulls.size])
+      identical(hull, model.hull(outlines[i - old hulls.size]))
     }
   }
 
@@ -201,7 +201,7 @@ inline fn plant_group(edit trees: Forest, outlines: [Outline], edit hulls: List<
       if i < old hulls.size {
         identical(hull, (old hulls)[i])
       } else {
-        hull.is_hull(outlines[i - old hulls.size])
+        identical(hull, model.hull(outlines[i - old hulls.size]))
       }
     }
 
@@ -232,9 +232,14 @@ pub fn inspect(
 ) -> Findings fails Overflow {
   spec setting = Setting { stages, precision }
 
+  require every index in chosen { index < outlines.size }
+
+  claim if succeeds { covers(result, outlines, chosen, setting) }
+
   var trees = Forest.new(2 * group_size), findings = Findings {}, first: Size = 0
   for last, index in chosen {
-    invariant first <= last and trees.is_planted()
+    invariant first <= last and (last < chosen.size or first == last) and trees.is_planted()
+    invariant covers(findings, outlines, chosen[..first], setting)
     invariant has_all_roots(trees, picked(outlines, chosen[first..last]), 0)
     invariant trees.size == all_roots(picked(outlines, chosen[first..last]))
 
@@ -249,6 +254,8 @@ pub fn inspect(
     if trees.has_findings() {
       gather_all(edit trees, outlines, chosen[first..last + 1], edit findings, proof_only(setting))
       if not findings.folds.is_empty() { break }
+    } else {
+      proof none_has_findings(trees, outlines, chosen[first..last + 1], setting)
     }
 
     trees.clear()
@@ -266,9 +273,12 @@ inline fn gather_all(
   setting: ProofOnly<Setting>,
 ) {
   proved require trees.is_grown(setting) and has_all_roots(trees, picked(outlines, chosen), 0)
+  proved require every index in chosen { index < outlines.size }
+  claim covers(findings, outlines, chosen, setting) and keeps(findings, old findings)
 
   var root: Size = 0
   for done, index in chosen {
+    invariant covers(findings, outlines, chosen[..done], setting) and keeps(findings, old findings)
     invariant trees.is_grown(setting)
       and has_all_roots(trees, picked(outlines, chosen)[done..], root)
 
@@ -277,6 +287,29 @@ inline fn gather_all(
     _ = trees.gather(outlines[index], index, root, edit findings, setting)
     root += root_count(outlines[index])
     proof keep_roots(before, trees, picked(outlines, chosen)[done + 1..], root)
+  }
+}
+
+// Unless there's a fold among the findings, none of the chosen outlines has one, and each of their
+// segments that reaches the subdivision limit is listed.
+pub spec fn covers(
+  findings: Findings,
+  outlines: [Outline],
+  chosen: [Size],
+  setting: Setting,
+) -> Bool {
+  findings.folds.size > 0 or every index in chosen {
+    index < outlines.size
+      and model.folds_on(outlines[index], index, setting).size == 0
+      and has_rough_of(findings.rough, outlines[index], index, setting)
+  }
+}
+
+pub spec fn has_rough_of(places: [Place], outline: Outline, index: Int, setting: Setting) -> Bool {
+  every place: Place {
+    if place.outline == index and model.is_rough(outline, place.segment, setting) {
+      places.has(place)
+    }
   }
 }
 
@@ -297,7 +330,8 @@ pub spec fn are_bent(after: [Outline], before: [Outline], setting: Setting) -> B
 }
 
 pub spec fn are_hulls(hulls: [Frame], outlines: [Outline]) -> Bool {
-  hulls.size == outlines.size and every i, outline in outlines { hulls[i].is_hull(outline) }
+  hulls.size == outlines.size
+    and every i, outline in outlines { identical(hulls[i], model.hull(outline)) }
 }
 
 // Whether the places are just those segments that reach the subdivision limit.

@@ -141,11 +141,10 @@ internal spec fn Frame.holds_segment(self, segment: Segment) -> Bool {
   }
 }
 
-// Whether it holds all of the outline's control points, if those are finite.
+// Whether it holds all of the outline's control points.
 internal spec fn Frame.is_hull(self, outline: Outline) -> Bool {
   opaque
-  not outline.is_finite()
-    or (@holds(outline.start) and every segment in outline.segments { @holds_segment(segment) })
+  @holds(outline.start) and every segment in outline.segments { @holds_segment(segment) }
 }
 
 internal inline fn Frame.around_segment(self, segment: Segment) -> Frame {
@@ -195,6 +194,12 @@ internal inline fn Frame.union(self, other: Frame) -> Frame {
     right: greater(@right, other.right),
     bottom: greater(@bottom, other.bottom),
   }
+}
+
+internal fn Frame.around_all(frames: [Frame]) -> Frame? {
+  var whole = try frames.first()
+  for frame in frames { whole = whole.union(frame) }
+  whole
 }
 
 // Returns the smallest frame around the curves themselves, which their control points may lie

@@ -1,11 +1,15 @@
 // Tries a stack of warps at different strengths, to find the strongest that causes no fold.
 
+part proofs/trials
+
 import ./bounds { Survey, doubtful_outlines }
 import ./fitting { Precision }
-import ./folds { Fold, Grid, add_folds }
+import ./folds as folding { Fold, Grid, add_folds }
 import ./forest { Place }
 import ./formulas { Overflow, Stage }
-import ./refining { inspect, refine }
+import ./images
+import ./model { Setting }
+import ./refining { are_hulls, inspect, refine }
 import ./rows { every_lane, lanes }
 import ./shapes { Frame, Outline, Point }
 import ./warps { Warp }
@@ -26,12 +30,28 @@ pub data Job {
 // A strength that causes no fold, and where its trial reached the subdivision limit.
 pub data Safe { strength: F64, rough: List<Place> }
 
+pub spec fn Job.setting(self, strength: F64) -> Setting {
+  Setting { stages: formulas.stages(@warps, strength), precision: @precision }
+}
+
+// Whether no sample is flipped at this strength, on the outlines or on the grid.
+pub spec fn Job.is_unfolded(self, strength: F64) -> Bool {
+  setting = @setting(strength)
+  model.all_folds(@outlines, 0, setting).size == 0
+    and folding.on_grid(@grid, setting.stages).size == 0
+}
+
 // Given the folds at one strength, works down from it in equal steps. It can't bisect, because a
 // stack that folds at one strength may not fold at a stronger one.
 //
 // One fold is enough to turn a setting down, so it looks first where the last ones were. It only
 // takes samples that a whole bend would, and only skips those that the bounds have cleared.
 pub fn Job.back_off(self, strength: F64, folds: [Fold], steps: Steps) -> Safe fails Overflow {
+  proved require are_hulls(@hulls, @outlines)
+  claim if succeeds and @outlines.all(outline => outline.is_finite()) {
+    result.strength == 0.0 or @is_unfolded(result.strength)
+  }
+
   var witnesses = witnesses_among(folds), suspect = most_folded_outline(folds), found = List<Fold>()
   for step in reverse 1..steps {
     setting = strength * (F64(step) / F64(steps))
@@ -53,7 +73,11 @@ pub fn Job.back_off(self, strength: F64, folds: [Fold], steps: Steps) -> Safe fa
     }
 
     trial = inspect(@outlines, doubtful, stages, @precision)
-    if trial.folds.is_empty() { return Safe { strength: setting, rough: trial.rough } }
+    if trial.folds.is_empty() {
+      proof none_folds(@outlines, doubtful, @outlines.size, @setting(setting))
+      return Safe { strength: setting, rough: trial.rough }
+    }
+
     suspect = most_folded_outline(trial.folds)
   }
 
@@ -63,6 +87,10 @@ pub fn Job.back_off(self, strength: F64, folds: [Fold], steps: Steps) -> Safe fa
 // The same search, for numbers so large that a sample might overflow. It takes more of the samples,
 // so as not to pass over one that does.
 fn Job.back_off_warily(self, strength: F64, folds: [Fold], steps: Steps) -> Safe fails Overflow {
+  claim if succeeds and @outlines.all(outline => outline.is_finite()) {
+    result.strength == 0.0 or @is_unfolded(result.strength)
+  }
+
   var suspect = most_folded_outline(folds)
   for step in reverse 1..steps {
     setting = strength * (F64(step) / F64(steps))
@@ -82,12 +110,16 @@ fn Job.back_off_warily(self, strength: F64, folds: [Fold], steps: Steps) -> Safe
 }
 
 fn Job.grid_folds(self, stages: [Stage]) -> List<Fold> fails Overflow {
+  claim if succeeds { identical(result, folding.on_grid(@grid, stages)) }
+
   if @grid is some(grid) { grid.folds(stages) } else { [] }
 }
 
 // Picks points of the grid that may still fold at a weaker setting: the deepest of its folds, and
 // others from all over. The grid's folds come after the outlines'.
 fn witnesses_among(folds: [Fold]) -> List<Point> {
+  claim if result.is_empty() and every fold in folds { fold.outline is none } { folds.is_empty() }
+
   on_grid = folds[folds.partition_point(fold => fold.outline is not none)..]
   deepest = on_grid.min_by(fold => fold.area) else return []
   count = min(on_grid.size, 2 * lanes)

@@ -327,3 +327,49 @@ proof fn rough_by_halves(piece: Piece, setting: Setting) {
       piece.is_loose(setting)
     }
 }
+
+pub proof fn has_no_findings(
+  trees: Forest,
+  outline: Outline,
+  index: Int,
+  first_root: Int,
+  setting: Setting,
+) {
+  spec count = model.segment_count(outline)
+
+  require trees.is_grown(setting), trees.is_clean(), trees.has_roots(outline, first_root)
+
+  claim model.folds_on(outline, index, setting).size == 0
+  claim every segment in 0..count { not model.is_rough(outline, segment, setting) }
+
+  prove every segment in 0..count {
+    is_clean(model.whole(model.source(outline, segment)), setting)
+  } by {
+    tree_is_clean(trees, first_root + segment, model.whole(model.source(outline, segment)), setting)
+  }
+
+  prove every segments in 0..count + 1 {
+    every piece in model.first_pieces(outline, segments, setting) { not piece.is_folded(setting) }
+  }
+
+  model.no_folds_on(outline, index, model.pieces(outline, setting).size, setting)
+}
+
+spec fn is_clean(root: Piece, setting: Setting) -> Bool {
+  not root.is_rough(setting) and every piece in root.kept(setting) { not piece.is_folded(setting) }
+}
+
+proof fn tree_is_clean(trees: Forest, n: Int, piece: Piece, setting: Setting) {
+  decreases max(setting.precision.max_halvings - piece.depth, 0)
+  require trees.is_grown(setting), trees.is_clean(), trees.is_at(n, piece)
+  claim is_clean(piece, setting)
+
+  settled_at(trees.packs, trees.flips, trees.pieces, n, setting)
+  rough_by_halves(piece, setting)
+  if piece.is_halved(setting) {
+    spec pack = trees.packs[n / lanes]
+    spec half = half_of(pack.first_half, pack.halved, n % lanes)
+    tree_is_clean(trees, half, piece.first_half(), setting)
+    tree_is_clean(trees, half + 1, piece.second_half(), setting)
+  }
+}

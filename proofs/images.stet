@@ -2,16 +2,20 @@
 
 part of images
 
-pub proof fn has_no_folds(hull: Frame, outline: Outline, index: Int, setting: Setting) {
-  require outline.is_finite(), hull.is_hull(outline), is_hull_unfolded(hull, setting.stages)
+pub proof fn has_no_folds(outline: Outline, index: Int, setting: Setting) {
+  spec hull = model.hull(outline)
+
+  require outline.is_finite(), is_hull_unfolded(hull, setting.stages)
+
   claim model.folds_on(outline, index, setting).size == 0
 
+  model.hull_holds(outline, outline.segments.size)
   first_are_unfolded(hull, outline, model.segment_count(outline), setting)
   model.no_folds_on(outline, index, model.pieces(outline, setting).size, setting)
 }
 
 proof fn first_are_unfolded(hull: Frame, outline: Outline, segments: Int, setting: Setting) {
-  require outline.is_finite(), hull.is_hull(outline), is_hull_unfolded(hull, setting.stages)
+  require hull.is_hull(outline), is_hull_unfolded(hull, setting.stages)
   claim every piece in model.first_pieces(outline, segments, setting) {
     not piece.is_folded(setting)
   }
@@ -42,7 +46,7 @@ spec fn point_at(curve: shapes.Cubic, t: F64) -> Point {
 }
 
 proof fn source_is_unfolded(hull: Frame, outline: Outline, index: Int, stages: [Stage]) {
-  require outline.is_finite(), hull.is_hull(outline), is_hull_unfolded(hull, stages)
+  require hull.is_hull(outline), is_hull_unfolded(hull, stages)
   claim is_curve_unfolded(model.source(outline, index), stages)
 
   spec from = if outline.segments.get(index - 1) is some(before) {

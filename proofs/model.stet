@@ -30,3 +30,14 @@ pub proof fn folds_among_both(first: [Point], second: [Point], stages: [Stage]) 
 
   if second.size > 0 { folds_among_both(first, second[..second.size - 1], stages) }
 }
+
+pub proof fn hull_holds(outline: Outline, segments: Int) {
+  spec frame = first_hull(outline, segments)
+
+  require outline.is_finite(), 0 <= segments <= outline.segments.size
+
+  claim frame.holds(outline.start)
+    and every i in 0..segments { frame.holds_segment(outline.segments[i]) }
+
+  if segments > 0 { hull_holds(outline, segments - 1) }
+}

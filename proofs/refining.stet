@@ -57,3 +57,29 @@ proof fn folds_of_both(outlines: [Outline], cut: Size, setting: Setting) {
 
   if cut < outlines.size { folds_of_both(outlines[..outlines.size - 1], cut, setting) }
 }
+
+spec fn keeps(after: Findings, before: Findings) -> Bool {
+  after.folds.size >= before.folds.size and every place: Place {
+    if before.rough.has(place) { after.rough.has(place) }
+  }
+}
+
+proof fn none_has_findings(trees: Forest, outlines: [Outline], chosen: [Size], setting: Setting) {
+  require trees.is_grown(setting),
+    trees.is_clean(),
+    has_all_roots(trees, picked(outlines, chosen), 0)
+  require every index in chosen { index < outlines.size }
+  claim covers(Findings {}, outlines, chosen, setting)
+
+  if chosen.last() is some(index) {
+    spec earlier = chosen[..chosen.size - 1]
+    none_has_findings(trees, outlines, earlier, setting)
+    forest.has_no_findings(
+      trees,
+      outlines[index],
+      index,
+      all_roots(picked(outlines, earlier)),
+      setting,
+    )
+  }
+}
