@@ -112,6 +112,10 @@ pub fn apply_lossy(outlines: [Outline], warps: [Warp], options: Options = Option
     fails Problem {
   spec setting = setting_of(warps, options, options.strength)
 
+  claim if succeeds {
+    every outline in outlines { outline.is_finite() }
+  }
+
   // Each outline is the bend of the one at that position, and is exactly closed if that was.
   claim if succeeds { keeps_outlines(outlines, result.outlines) }
   claim if succeeds { are_bent(result.outlines, outlines, setting) }
@@ -127,9 +131,7 @@ pub fn apply_lossy(outlines: [Outline], warps: [Warp], options: Options = Option
   }
 
   // No sample is flipped at the safe strength.
-  claim if succeeds and outlines.all(outline => outline.is_finite()) {
-    is_safe(result.safe_strength, outlines, warps, options)
-  }
+  claim if succeeds { is_safe(result.safe_strength, outlines, warps, options) }
 
   check_stack(warps, options.strength)
   if not warp_kinds.is_length(options.tolerance) { fail :bad_tolerance }
@@ -155,9 +157,7 @@ fn run(outlines: [Outline], warps: [Warp], options: Options) -> Bent fails Overf
     lists_rough(result.rough, outlines, setting, options.strength)
   }
 
-  claim if succeeds and outlines.all(outline => outline.is_finite()) {
-    is_safe(result.safe_strength, outlines, warps, options)
-  }
+  claim if succeeds { is_safe(result.safe_strength, outlines, warps, options) }
 
   Options { strength, tolerance, max_halvings, grid_cells, strength_steps } = options
   (stages, precision) = (formulas.stages(warps, strength), Precision { tolerance, max_halvings })

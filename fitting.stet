@@ -172,6 +172,7 @@ pub simd fn fit(samples: [Row<Tangents>], tolerance: F64, edit fitted: Cubics) -
     identical(fitted.get(lane), model.curve_through(probes))
       and rows.has_lane(result.loose, lane) == model.is_loose(probes, tolerance)
       and rows.has_lane(result.folded, lane) == model.has_flip(probes)
+      and (rows.has_lane(result.overflowed, lane) or probes[0].point.is_finite())
   }
 
   simd512.enable()
@@ -183,10 +184,14 @@ pub simd fn fit(samples: [Row<Tangents>], tolerance: F64, edit fitted: Cubics) -
   }
 
   var (strays, certain) = estimate(samples, margin * tolerance)
-  var overflowed: Mask = 0
+
+  // `measure` would find these too, but the prover can't follow a NaN through `mul_add`.
+  heads = samples[0].points
+  var overflowed = ~lanes_where(lane => heads.xs[lane].is_finite() & heads.ys[lane].is_finite())
   if certain != every_lane {
     (measured, tainted) = measure(samples, fitted, margin * tolerance)
-    (strays, overflowed) = ((strays & certain) | (measured & ~certain), tainted & ~certain)
+    strays = (strays & certain) | (measured & ~certain)
+    overflowed |= tainted & ~certain
   }
 
   Fits { loose: coarse | strays, folded, overflowed }

@@ -45,6 +45,9 @@ pub spec fn Probe.moved<F: Formula>(self, formula: F) -> Probe {
 
 pub spec fn Probe.after(self, stage: Stage) -> Probe {
   opaque
+
+  claim if result.point.is_finite() { @point.is_finite() }
+
   match stage {
     :arc(formula) => @under(formula)
     :wave(formula) => @under(formula)
@@ -56,6 +59,8 @@ pub spec fn Probe.after(self, stage: Stage) -> Probe {
 }
 
 pub spec fn Probe.through(self, stages: [Stage]) -> Probe {
+  claim if result.point.is_finite() { @point.is_finite() }
+
   if stages.is_empty() { return self }
   @through(stages[..stages.size - 1]).after(stages[stages.size - 1])
 }
@@ -63,6 +68,9 @@ pub spec fn Probe.through(self, stages: [Stage]) -> Probe {
 // A part of a curve's parameter, which runs from 0 to 1, is sampled at its ends and its quarters.
 pub spec fn probe_on(source: Cubic, start: F64, length: F64, sample: Sample) -> Probe {
   opaque
+
+  claim if result.point.is_finite() { source.is_finite() }
+
   t = start + length * (F64(sample) / 4.0)
   Probe { point: source.at(t), step: source.velocity(t).times(length / 4.0) }
 }

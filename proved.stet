@@ -5,7 +5,7 @@ import ./bend { Options, Outline, Problem, Warp }
 // Bending again at the safe strength reports no fold. Other tests cover a safe strength of 0.
 pub fn bend_again_safely(outlines: [Outline], warps: [Warp], options: Options) -> Bool
     fails Problem {
-  claim if succeeds and outlines.all(outline => outline.is_finite()) { result }
+  claim if succeeds { result }
 
   strength = bend.apply_lossy(outlines, warps, options).safe_strength
   strength == 0.0

@@ -168,6 +168,7 @@ fn refine_part(outlines: [Outline], first: Size, stages: [Stage], precision: Pre
     }
 
     proof after_the_first(trees, outlines[index..planted], root)
+    proof forest.is_finite(trees, outline, root, setting)
     spec before = trees
     (start, segments) =
       trees.gather(outline, first + index, root, edit findings, proof_only(setting))
@@ -325,7 +326,9 @@ pub spec fn Refined.is_from(self, outlines: [Outline], first: Size, setting: Set
 // Whether each outline is what the one at the same position becomes.
 pub spec fn are_bent(after: [Outline], before: [Outline], setting: Setting) -> Bool {
   after.size == before.size and every i, outline in before {
-    model.is_bent(after[i], outline, setting) and keeps_closure(outline, after[i])
+    outline.is_finite()
+      and model.is_bent(after[i], outline, setting)
+      and keeps_closure(outline, after[i])
   }
 }
 

@@ -84,6 +84,10 @@ internal fn Segment.is_finite(self) -> Bool {
 // A cubic Bezier curve, which can stand for any kind of segment.
 pub data Cubic { start: Point, first: Point, second: Point, end: Point }
 
+internal spec fn Cubic.is_finite(self) -> Bool {
+  @start.is_finite() and @first.is_finite() and @second.is_finite() and @end.is_finite()
+}
+
 pub inline fn Cubic.of(start: Point, segment: Segment) -> Cubic {
   match segment {
     :line(end) => Cubic { start, first: third(start, end), second: third(end, start), end }

@@ -116,6 +116,7 @@ spec fn Outcome.fits(self, curves: Cubics, lane: Lane, piece: Piece, setting: Se
     and has_lane(@rough, lane) == (not is_halved and piece.is_loose(setting))
     and has_lane(@folded, lane) == (not is_halved and piece.is_folded(setting))
     and identical(curves.get(lane), piece.curve(setting))
+    and piece.source.is_finite()
 }
 
 // How many of the mask's lanes come before this one.
@@ -218,6 +219,7 @@ proof fn is_the_outcome(
     identical(fitted.get(lane), model.curve_through(probes))
       and has_lane(fits.loose, lane) == model.is_loose(probes, setting.precision.tolerance)
       and has_lane(fits.folded, lane) == model.has_flip(probes)
+      and (not has_lane(used, lane) or probes[0].point.is_finite())
   }
 
   require outcome.halved
@@ -372,4 +374,22 @@ proof fn tree_is_clean(trees: Forest, n: Int, piece: Piece, setting: Setting) {
     tree_is_clean(trees, half, piece.first_half(), setting)
     tree_is_clean(trees, half + 1, piece.second_half(), setting)
   }
+}
+
+// A point that isn't finite would have led to an overflow.
+pub proof fn is_finite(trees: Forest, outline: Outline, first_root: Int, setting: Setting) {
+  require trees.is_grown(setting), trees.has_roots(outline, first_root)
+  claim outline.is_finite()
+
+  prove every segment in 0..model.segment_count(outline) {
+    model.source(outline, segment).is_finite()
+  } by {
+    settled_at(trees.packs, trees.flips, trees.pieces, first_root + segment, setting)
+  }
+
+  prove every i, segment in outline.segments { segment.is_finite() } by {
+    model.source_is_finite(outline, i)
+  }
+
+  model.source_is_finite(outline, 0)
 }

@@ -41,3 +41,29 @@ pub proof fn hull_holds(outline: Outline, segments: Int) {
 
   if segments > 0 { hull_holds(outline, segments - 1) }
 }
+
+pub proof fn source_is_finite(outline: Outline, index: Int) {
+  require source(outline, index).is_finite()
+  claim index != 0 or outline.start.is_finite()
+  claim if outline.segments.get(index) is some(segment) { segment.is_finite() }
+
+  spec from = if outline.segments.get(index - 1) is some(before) {
+    before.end()
+  } else {
+    outline.start
+  }
+
+  spec segment = outline.segments.get(index) else :line(outline.start)
+  prove identical(source(outline, index), Cubic.of(from, segment))
+  curve_is_finite(from, segment)
+}
+
+proof fn curve_is_finite(start: Point, segment: Segment) {
+  require Cubic.of(start, segment).is_finite()
+  claim start.is_finite() and segment.is_finite()
+
+  if segment is :quadratic(control, _) {
+    prove control.plus(start.minus(control).times(1.0 / 3.0)).is_finite()
+    prove control.is_finite()
+  }
+}
