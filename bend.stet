@@ -5,6 +5,8 @@ pub module
 
 part proofs/bend
 
+must not panic
+
 import ./bounds
 import ./folds as folding { Grid }
 import ./formulas { Overflow }
@@ -94,6 +96,7 @@ Problem is Shown {
 // Bends the outlines by the warps, first to last. It fails if the subdivision limit is reached.
 pub fn apply(outlines: [Outline], warps: [Warp], options: Options = Options {}) -> Bent
     fails Problem {
+  claim terminates
   claim if succeeds { keeps_outlines(outlines, result.outlines) }
 
   // It never succeeds by leaving a rough place out of the list.
@@ -112,6 +115,7 @@ pub fn apply_lossy(outlines: [Outline], warps: [Warp], options: Options = Option
     fails Problem {
   spec setting = setting_of(warps, options, options.strength)
 
+  claim terminates
   claim if succeeds {
     every outline in outlines { outline.is_finite() }
   }
@@ -242,6 +246,8 @@ fn rough_at(strength: F64, places: [Place]) -> List<Rough> {
 // Moves each point through the warps, first to last, and works out the stretching there.
 pub fn move_points(points: [Point], warps: [Warp], strength: F64 = 1.0) -> List<Moved>
     fails Problem {
+  claim terminates
+
   check_stack(warps, strength)
   loose.move(points, formulas.stages(warps, strength)) catch _ {
     // A point that isn't finite never lands on one that is, so that needs no pass of its own.

@@ -12,7 +12,9 @@ import ./rows { Cargo, Lane, Mask, Numbers, Points, Row, every_lane, lanes, lane
 import ./shapes { Cubic, Point, greater, lesser }
 
 // After 50 halvings, an F64 can only just tell a piece's samples apart.
-pub type Halvings = Int where 0 <= it <= 50
+pub const most_halvings = 50
+
+pub type Halvings = Int where 0 <= it <= most_halvings
 
 pub data Precision { tolerance: F64, max_halvings: Halvings }
 

@@ -7,7 +7,8 @@ part proofs/forest
 
 import cpu/simd512
 import ./fitting {
-  Cubics, Fits, Interval, Precision, Sample, Tangents, samples_per_piece, take_samples,
+  Cubics, Fits, Halvings, Interval, Precision, Sample, Tangents, most_halvings, samples_per_piece,
+  take_samples,
 }
 import ./folds { Fold, is_folded }
 import ./formulas { Overflow, Stage }
@@ -167,7 +168,7 @@ inline fn set_source(edit packs: [Pack], piece: Size, source: Cubic) {
 
 // Returns the first of them.
 inline fn Forest.add_pieces(edit self, count: Size) -> Size {
-  proved require @packs.size * lanes < @size + lanes
+  proved require @size <= @packs.size * lanes < @size + lanes and count <= Size.max_items() + 1
   claim result == old @size and @size == old @size + count
   claim @size <= @packs.size * lanes < @size + lanes and @packs.size >= old @packs.size
   claim every i, pack in @packs {
@@ -606,7 +607,7 @@ inline fn Forest.list_outline(
     (pack, lane) = (@packs[root / lanes], root % lanes)
     if not has_lane(pack.halved | pack.rough, lane) {
       @keep(root, proof_only(piece))
-    } else if @list_kept(root, proof_only(piece), setting) {
+    } else if @list_kept(root, 0, proof_only(piece), setting) {
       rough.push(Place { outline: index, segment })
     }
   }
@@ -624,10 +625,12 @@ inline fn Forest.keep(edit self, n: Size, piece: ProofOnly<Piece>) {
 fn Forest.list_kept(
   edit self,
   n: Size,
+  depth: Halvings,
   piece: ProofOnly<Piece>,
   setting: ProofOnly<Setting>,
 ) -> Bool {
-  proved require @is_grown(setting) and @is_listed() and @is_at(n, piece)
+  decreases most_halvings - depth
+  proved require @is_grown(setting) and @is_listed() and @is_at(n, piece) and piece.depth == depth
   claim @is_listed() and identical(@kept_pieces, old @kept_pieces + piece.kept(setting))
   claim result == piece.is_rough(setting)
 
@@ -654,9 +657,8 @@ fn Forest.list_kept(
     return false
   }
 
-  // allow(may-not-terminate): a tree is no deeper than `max_halvings`.
-  is_rough = @list_kept(half, proof_only(first), setting)
-  @list_kept(half + 1, proof_only(second), setting) or is_rough
+  is_rough = @list_kept(half, depth + 1, proof_only(first), setting)
+  @list_kept(half + 1, depth + 1, proof_only(second), setting) or is_rough
 }
 
 // This reports each sample once. A piece leaves its end to the piece that starts there, unless it's

@@ -235,9 +235,17 @@ pub spec fn is_rough(outline: Outline, segment: Int, setting: Setting) -> Bool {
   0 <= segment < segment_count(outline) and whole(source(outline, segment)).is_rough(setting)
 }
 
+// Whether each fold that's on an outline is on one of the first `count`.
+pub spec fn are_within(folds: [Fold], count: Int) -> Bool {
+  every fold in folds {
+    if fold.outline is some(index) { 0 <= index < count }
+  }
+}
+
 // A fold for each of the piece's first few samples that's flipped over.
 pub spec fn Piece.folds(self, samples: Int, outline: Int, setting: Setting) -> [Fold] {
   require 0 <= samples <= 5
+  claim every fold in result { fold.outline == outline }
 
   if samples == 0 { return [] }
   earlier = @folds(samples - 1, outline, setting)
@@ -256,6 +264,8 @@ pub spec fn own_samples(outline: Outline, piece: Int, pieces: Int) -> Int {
 
 // The folds on the first few pieces of the outline at `index`.
 pub spec fn first_folds(outline: Outline, index: Int, count: Int, setting: Setting) -> [Fold] {
+  claim every fold in result { fold.outline == index }
+
   parts = pieces(outline, setting)
   if not 0 < count <= parts.size { return [] }
   first_folds(outline, index, count - 1, setting)
@@ -268,6 +278,8 @@ pub spec fn folds_on(outline: Outline, index: Int, setting: Setting) -> [Fold] {
 
 // The folds on all of these outlines, in order. The first of them is at position `first`.
 pub spec fn all_folds(outlines: [Outline], first: Size, setting: Setting) -> [Fold] {
+  claim are_within(result, first + outlines.size)
+
   last = outlines.last() else return []
   all_folds(outlines[..outlines.size - 1], first, setting)
     + folds_on(last, first + outlines.size - 1, setting)

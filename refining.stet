@@ -7,7 +7,7 @@ import ./folds { Fold }
 import ./fitting { Precision, samples_per_piece }
 import ./forest { Findings, Forest, Place, root_count }
 import ./formulas { Overflow, Stage }
-import ./model { Setting }
+import ./model { Setting, are_within }
 import ./shapes { Frame, Outline, Point, Segment }
 
 // `rough` has each segment that needed more halvings than it was allowed, and `hulls` has the
@@ -44,30 +44,43 @@ pub fn refine(outlines: [Outline], stages: [Stage], precision: Precision) -> Ref
   var whole = Refined { outlines: [], hulls: [], folds: [], rough: [] }
   whole.outlines.reserve_exact(outlines.size)
   whole.hulls.reserve_exact(outlines.size)
-  while whole.outlines.size < outlines.size {
-    decreases outlines.size - whole.outlines.size
-    invariant whole.outlines.size <= outlines.size
-    invariant whole.is_from(outlines[..whole.outlines.size], 0, setting)
+  var done: Size = 0
+  while done < outlines.size {
+    invariant done <= outlines.size and whole.is_from(outlines[..done], 0, setting)
 
-    starts = next_parts(outlines, whole.outlines.size)
+    starts = next_parts(outlines, done)
     parts = refine_parts(outlines, starts, stages, precision)
-
-    // The folds can outweigh the artwork, and a list that grows is briefly held twice. So once
-    // there are many, this makes room for every root's samples, which costs nothing until it's
-    // written to.
-    if whole.folds.size <= many_folds < whole.folds.size + parts.sum(part => part.folds.size) {
-      whole.folds.reserve_exact(samples_per_piece * outlines.sum(outline => outline.segments.size))
-    }
 
     for index, part in take parts {
       invariant whole.outlines.size == starts[index]
       invariant whole.is_from(outlines[..starts[index]], 0, setting)
 
+      // The folds can outweigh the artwork, and a list that grows is briefly held twice. So once
+      // there are many, this makes room for every root's samples, which costs nothing until it's
+      // written to.
+      if whole.folds.size <= many_folds < whole.folds.size + part.folds.size {
+        whole.folds.reserve_exact(root_samples(outlines))
+      }
+
       whole.append(part, proof_only(outlines[..starts[index + 1]]), proof_only(setting))
     }
+
+    done = starts[starts.size - 1]
   }
 
   whole
+}
+
+// How many samples the segments have before any is halved, or as many as a list can hold.
+fn root_samples(outlines: [Outline]) -> Size {
+  var count: Size = 0
+  for outline in outlines {
+    invariant count <= Size.max_items()
+
+    count = min(count + samples_per_piece * outline.segments.size, Size.max_items())
+  }
+
+  count
 }
 
 fn Refined.append(
@@ -93,12 +106,13 @@ fn Refined.append(
 fn next_parts(outlines: [Outline], first: Size) -> List<Size> {
   require first < outlines.size
 
-  claim result.size >= 2 and result[0] == first
+  claim result.size >= 2 and result[0] == first and result[result.size - 1] > first
   claim every i in 1..result.size { result[i - 1] < result[i] <= outlines.size }
 
   var starts: List<Size> = [first], end = first
   while end < outlines.size and starts.size <= parts_at_once {
     invariant starts.size >= 1 and starts[0] == first and starts[starts.size - 1] == end
+    invariant end >= first and (starts.size == 1 or end > first)
 
     end = part_end(outlines, end)
     starts.push(end)
@@ -233,14 +247,16 @@ pub fn inspect(
 ) -> Findings fails Overflow {
   spec setting = Setting { stages, precision }
 
-  require every index in chosen { index < outlines.size }
+  proved require every index in chosen { index < outlines.size }
 
   claim if succeeds { covers(result, outlines, chosen, setting) }
+  claim if succeeds { are_within(result.folds, outlines.size) }
 
   var trees = Forest.new(2 * group_size), findings = Findings {}, first: Size = 0
   for last, index in chosen {
     invariant first <= last and (last < chosen.size or first == last) and trees.is_planted()
     invariant covers(findings, outlines, chosen[..first], setting)
+    invariant are_within(findings.folds, outlines.size)
     invariant has_all_roots(trees, picked(outlines, chosen[first..last]), 0)
     invariant trees.size == all_roots(picked(outlines, chosen[first..last]))
 
@@ -276,9 +292,16 @@ inline fn gather_all(
   proved require trees.is_grown(setting) and has_all_roots(trees, picked(outlines, chosen), 0)
   proved require every index in chosen { index < outlines.size }
   claim covers(findings, outlines, chosen, setting) and keeps(findings, old findings)
+  claim if are_within(old findings.folds, outlines.size) {
+    are_within(findings.folds, outlines.size)
+  }
 
   var root: Size = 0
   for done, index in chosen {
+    invariant if are_within(old findings.folds, outlines.size) {
+      are_within(findings.folds, outlines.size)
+    }
+
     invariant covers(findings, outlines, chosen[..done], setting) and keeps(findings, old findings)
     invariant trees.is_grown(setting)
       and has_all_roots(trees, picked(outlines, chosen)[done..], root)
@@ -371,7 +394,7 @@ inline fn join(
   }
 
   if original.is_closed {
-    :cubic(first, second, _) = segments[segments.size - 1] else panic("every bent curve is a cubic")
+    :cubic(first, second, _) = segments[segments.size - 1] else never
     segments[segments.size - 1] = :cubic(first, second, start)
   }
 

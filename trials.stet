@@ -8,7 +8,7 @@ import ./folds as folding { Fold, Grid, add_folds }
 import ./forest { Place }
 import ./formulas { Overflow, Stage }
 import ./images
-import ./model { Setting }
+import ./model { Setting, are_within }
 import ./refining { are_hulls, inspect, refine }
 import ./rows { every_lane, lanes }
 import ./shapes { Frame, Outline, Point }
@@ -47,13 +47,15 @@ pub spec fn Job.is_unfolded(self, strength: F64) -> Bool {
 // One fold is enough to turn a setting down, so it looks first where the last ones were. It only
 // takes samples that a whole bend would, and only skips those that the bounds have cleared.
 pub fn Job.back_off(self, strength: F64, folds: [Fold], steps: Steps) -> Safe fails Overflow {
-  proved require are_hulls(@hulls, @outlines)
+  proved require are_hulls(@hulls, @outlines) and are_within(folds, @outlines.size)
   claim if succeeds and @outlines.all(outline => outline.is_finite()) {
     result.strength == 0.0 or @is_unfolded(result.strength)
   }
 
   var witnesses = witnesses_among(folds), suspect = most_folded_outline(folds), found = List<Fold>()
   for step in reverse 1..steps {
+    invariant if suspect is some(index) { 0 <= index < @outlines.size }
+
     setting = strength * (F64(step) / F64(steps))
     stages = formulas.stages(@warps, setting)
     if Survey.of_strips(@hull, stages).tame() != every_lane {
@@ -87,12 +89,15 @@ pub fn Job.back_off(self, strength: F64, folds: [Fold], steps: Steps) -> Safe fa
 // The same search, for numbers so large that a sample might overflow. It takes more of the samples,
 // so as not to pass over one that does.
 fn Job.back_off_warily(self, strength: F64, folds: [Fold], steps: Steps) -> Safe fails Overflow {
+  proved require are_within(folds, @outlines.size)
   claim if succeeds and @outlines.all(outline => outline.is_finite()) {
     result.strength == 0.0 or @is_unfolded(result.strength)
   }
 
   var suspect = most_folded_outline(folds)
   for step in reverse 1..steps {
+    invariant if suspect is some(index) { 0 <= index < @outlines.size }
+
     setting = strength * (F64(step) / F64(steps))
     stages = formulas.stages(@warps, setting)
     if not @grid_folds(stages).is_empty() { continue }
@@ -132,6 +137,10 @@ fn witnesses_among(folds: [Fold]) -> List<Point> {
 
 // The outline with the deepest fold is usually the last to unfold.
 fn most_folded_outline(folds: [Fold]) -> Int? {
+  claim if result is some(index) {
+    any fold in folds { fold.outline == index }
+  }
+
   on_outlines = folds[..folds.partition_point(fold => fold.outline is not none)]
   (try on_outlines.min_by(fold => fold.area)).outline
 }
