@@ -14,7 +14,7 @@ import ./loose
 import ./fitting { Precision }
 import ./forest { Place }
 import ./model { Setting }
-import ./refining { Refined, are_bent, are_rough, keeps_outlines }
+import ./refining { Refined, are_bent, has_rough_of, keeps_outlines }
 import ./shapes
 import ./trials { Job }
 import ./warps as warp_kinds
@@ -134,6 +134,8 @@ pub fn apply_lossy(outlines: [Outline], warps: [Warp], options: Options = Option
     lists_rough(result.rough, outlines, setting, options.strength)
   }
 
+  claim if succeeds { lists_rough_when_safe(result, outlines, warps, options) }
+
   // No sample is flipped at the safe strength.
   claim if succeeds { is_safe(result.safe_strength, outlines, warps, options) }
 
@@ -160,6 +162,8 @@ fn run(outlines: [Outline], warps: [Warp], options: Options) -> Bent fails Overf
   claim if succeeds {
     lists_rough(result.rough, outlines, setting, options.strength)
   }
+
+  claim if succeeds { lists_rough_when_safe(result, outlines, warps, options) }
 
   claim if succeeds { is_safe(result.safe_strength, outlines, warps, options) }
 
@@ -192,7 +196,9 @@ fn run(outlines: [Outline], warps: [Warp], options: Options) -> Bent fails Overf
     safe = job.back_off(strength, bent.folds, strength_steps)
     bent.safe_strength = safe.strength
     more = rough_at(safe.strength, safe.rough)
+    proof all_are_listed(more, safe.rough, outlines, job.setting(safe.strength), safe.strength)
     proof still_listed(bent.rough, more, outlines, setting, strength)
+    proof still_listed(bent.rough, more, outlines, job.setting(safe.strength), safe.strength)
     bent.rough.append(more)
   }
 
@@ -220,11 +226,35 @@ spec fn is_safe(strength: F64, outlines: [Outline], warps: [Warp], options: Opti
 
 // Whether the list has every segment that reaches the subdivision limit at this strength.
 spec fn lists_rough(list: [Rough], outlines: [Outline], setting: Setting, strength: F64) -> Bool {
-  opaque
-  every i, outline in outlines {
-    every segment in 0..model.segment_count(outline) {
-      if model.is_rough(outline, segment, setting) { lists(list, i, segment, strength) }
+  every i, outline in outlines { lists_rough_of(list, outline, i, setting, strength) }
+}
+
+// The same at the safe strength, where the search only samples outlines that the bounds leave in
+// doubt.
+spec fn lists_rough_when_safe(
+  bent: Bent,
+  outlines: [Outline],
+  warps: [Warp],
+  options: Options,
+) -> Bool {
+  setting = setting_of(warps, options, bent.safe_strength)
+  bent.safe_strength == 0.0 or every i, outline in outlines {
+    if bounds.doubtful_outlines(model.hulls(outlines), setting.stages, setting.precision).has(i) {
+      lists_rough_of(bent.rough, outline, i, setting, bent.safe_strength)
     }
+  }
+}
+
+spec fn lists_rough_of(
+  list: [Rough],
+  outline: Outline,
+  index: Int,
+  setting: Setting,
+  strength: F64,
+) -> Bool {
+  opaque
+  every segment in 0..model.segment_count(outline) {
+    if model.is_rough(outline, segment, setting) { lists(list, index, segment, strength) }
   }
 }
 

@@ -9,7 +9,7 @@ import ./forest { Place }
 import ./formulas { Overflow, Stage }
 import ./images
 import ./model { Setting, are_within }
-import ./refining { are_hulls, inspect, refine }
+import ./refining { are_hulls, has_rough_of, inspect, refine }
 import ./rows { every_lane, lanes }
 import ./shapes { Frame, Outline, Point }
 import ./warps { Warp }
@@ -41,6 +41,17 @@ pub spec fn Job.is_unfolded(self, strength: F64) -> Bool {
     and folding.on_grid(@grid, setting.stages).size == 0
 }
 
+// Whether it has each segment that reaches the limit, of the outlines that the bounds leave in
+// doubt.
+pub spec fn Job.lists_rough(self, safe: Safe) -> Bool {
+  setting = @setting(safe.strength)
+  every i, outline in @outlines {
+    if doubtful_outlines(@hulls, setting.stages, @precision).has(i) {
+      has_rough_of(safe.rough, outline, i, setting)
+    }
+  }
+}
+
 // Given the folds at one strength, works down from it in equal steps. It can't bisect, because a
 // stack that folds at one strength may not fold at a stronger one.
 //
@@ -51,6 +62,8 @@ pub fn Job.back_off(self, strength: F64, folds: [Fold], steps: Steps) -> Safe fa
   claim if succeeds and @outlines.all(outline => outline.is_finite()) {
     result.strength == 0.0 or @is_unfolded(result.strength)
   }
+
+  claim if succeeds { result.strength == 0.0 or @lists_rough(result) }
 
   var witnesses = witnesses_among(folds), suspect = most_folded_outline(folds), found = List<Fold>()
   for step in reverse 1..steps {
@@ -93,6 +106,8 @@ fn Job.back_off_warily(self, strength: F64, folds: [Fold], steps: Steps) -> Safe
   claim if succeeds and @outlines.all(outline => outline.is_finite()) {
     result.strength == 0.0 or @is_unfolded(result.strength)
   }
+
+  claim if succeeds { result.strength == 0.0 or @lists_rough(result) }
 
   var suspect = most_folded_outline(folds)
   for step in reverse 1..steps {

@@ -9,24 +9,33 @@ proof fn all_are_listed(
   setting: Setting,
   strength: F64,
 ) {
-  require are_rough(places, outlines, 0, setting)
   require every place in places { lists(list, place.outline, place.segment, strength) }
-  claim lists_rough(list, outlines, setting, strength)
+  claim every i, outline in outlines {
+    if has_rough_of(places, outline, i, setting) {
+      lists_rough_of(list, outline, i, setting, strength)
+    }
+  }
 
   prove every i, outline in outlines {
     every segment in 0..model.segment_count(outline) {
-      if model.is_rough(outline, segment, setting) { places.has(Place { outline: i, segment }) }
+      if has_rough_of(places, outline, i, setting) and model.is_rough(outline, segment, setting) {
+        places.has(Place { outline: i, segment })
+      }
     }
   }
 }
 
 proof fn still_listed(
-  list: [Rough],
-  more: [Rough],
+  first: [Rough],
+  second: [Rough],
   outlines: [Outline],
   setting: Setting,
   strength: F64,
 ) {
-  require lists_rough(list, outlines, setting, strength)
-  claim lists_rough(list + more, outlines, setting, strength)
+  claim every i, outline in outlines {
+    if lists_rough_of(first, outline, i, setting, strength)
+        or lists_rough_of(second, outline, i, setting, strength) {
+      lists_rough_of(first + second, outline, i, setting, strength)
+    }
+  }
 }
