@@ -197,7 +197,6 @@ fn run(outlines: [Outline], warps: [Warp], options: Options) -> Bent fails Overf
     bent.safe_strength = safe.strength
     more = rough_at(safe.strength, safe.rough)
     proof all_are_listed(more, safe.rough, outlines, job.setting(safe.strength), safe.strength)
-    proof still_listed(bent.rough, more, outlines, setting, strength)
     proof still_listed(bent.rough, more, outlines, job.setting(safe.strength), safe.strength)
     bent.rough.append(more)
   }

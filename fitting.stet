@@ -126,12 +126,6 @@ pub inline fn take_samples(
   }
 
   for sample in 0..samples_per_piece {
-    invariant every done in 0..sample {
-      every lane in 0..lanes {
-        samples[done].holds(lane, probe_on(sources.get(lane), starts[lane], length, done))
-      }
-    }
-
     take_sample(sources, starts, length, sample, edit samples[sample])
   }
 }

@@ -236,8 +236,6 @@ inline fn add_row(
   }
 
   for lane in 0..min(lanes, points.size) {
-    invariant identical(found, old found + model.folds_among(points[..lane], stages))
-
     if not has_lane(folded, lane) { continue }
     found.push(Fold {
       outline: none,

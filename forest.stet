@@ -126,7 +126,6 @@ pub simd fn Forest.plant(edit self, outline: Outline) -> Frame {
   edit packs = @packs[..]
   for done, segment in outline.segments {
     invariant piece == old @size + done
-    invariant identical(hull, model.first_hull(outline, done))
     invariant identical(
       from,
       if done == 0 { outline.start } else { outline.segments[done - 1].end() },
@@ -138,7 +137,6 @@ pub simd fn Forest.plant(edit self, outline: Outline) -> Frame {
     }
 
     curve = Cubic.of(from, segment)
-    prove identical(curve, model.source(outline, done))
     set_source(edit packs, piece, curve)
     hull = hull.around_segment(segment)
     from = curve.end
@@ -244,7 +242,6 @@ inline fn Forest.fill_last_pack(edit self, first: Size, level: Level, setting: P
 
   @pieces = proof_only(@pieces + empty_lanes(level.packs * lanes - @size))
   @size = level.packs * lanes
-  proof stay_settled(@packs, @flips, old @pieces, @packs, @flips, @pieces, first, setting)
 }
 
 inline fn Forest.grow_batch(
@@ -342,17 +339,10 @@ inline fn Forest.settle(
 
   if outcome.halved != 0 { @halve(index, outcome.halved, level) }
 
-  spec before = @packs
   @packs[index].record(outcome, fitted, first_half, flips)
-  prove every lane in 0..lanes {
-    if @pieces[index * lanes + lane] is some(piece) {
-      is_settled(@packs[index], lane, piece, @flips, @pieces, setting)
-    }
-  }
 
   proof stay_settled(old @packs, old @flips, old @pieces, @packs, @flips, @pieces, index, setting)
   proof one_more_settled(@packs, @flips, @pieces, index, setting)
-  prove every n in (index + 1) * lanes..@size { identical(@packs[n / lanes], before[n / lanes]) }
 }
 
 inline fn Pack.record(edit self, outcome: Outcome, fitted: Cubics, first_half: Size, flips: Size) {
@@ -372,11 +362,7 @@ inline fn sample_batch(packs: [Pack], length: F64, stages: [Stage], edit samples
   claim every i, pack in packs { is_sampled(five_of(samples, i), pack, length, stages) }
 
   sample_packs(packs, length, edit samples)
-  spec taken = samples
   rows.warp(edit samples[..packs.size * samples_per_piece], stages)
-  prove every i, pack in packs { is_sampled(five_of(samples, i), pack, length, stages) } by {
-    warped_samples(five_of(taken, i), five_of(samples, i), pack, length, stages)
-  }
 }
 
 simd fn sample_packs(packs: [Pack], length: F64, edit samples: [Row<Tangents>]) {
@@ -390,9 +376,6 @@ simd fn sample_packs(packs: [Pack], length: F64, edit samples: [Row<Tangents>]) 
 
   simd512.enable()
   for i, pack in packs {
-    invariant every done in 0..i { is_taken(five_of(samples, done), packs[done], length) }
-
-    spec before = samples
     edit five = samples[i * samples_per_piece..(i + 1) * samples_per_piece]
 
     // With constants for the roots, most of the arithmetic is done as this is compiled.
@@ -403,7 +386,6 @@ simd fn sample_packs(packs: [Pack], length: F64, edit samples: [Row<Tangents>]) 
     }
 
     prove is_taken(five_of(samples, i), pack, length)
-    prove every done in 0..i { identical(five_of(samples, done), five_of(before, done)) }
   }
 }
 
@@ -437,9 +419,9 @@ inline fn Forest.halve(edit self, index: Size, halved: Mask, level: Level) {
   spec var from = 0
   edit packs = @packs[..]
   while rest != 0 {
+    // The lanes before `from` have their halves, and `rest` has the others.
     invariant 0 <= from <= lanes and rest == halved & ~first_lanes(from)
     invariant piece == half_of(old @size, halved, from) and piece == @pieces.size and piece % 2 == 0
-    invariant is_extension(@pieces, old @pieces)
     invariant every i in 0..level.packs { identical(packs[i], (old @packs)[i]) }
     invariant every n in level.packs * lanes..piece {
       is_waiting(packs, @pieces, n, length / 2.0, depth + 1)
@@ -500,14 +482,7 @@ simd fn add_flips(pack: Pack, length: F64, samples: [Row<Tangents>], edit flips:
   }
 
   simd512.enable()
-  for sample in 0..samples_per_piece {
-    invariant flips.size == old flips.size + sample and is_extension(flips, old flips)
-    invariant every done in 0..sample {
-      flips[old flips.size + done].is_copy(pack, length, done, samples[done])
-    }
-
-    flips.push(Flip.of(pack, length, sample, samples[sample]))
-  }
+  for sample in 0..samples_per_piece { flips.push(Flip.of(pack, length, sample, samples[sample])) }
 }
 
 inline fn Flip.of(pack: Pack, length: F64, sample: Sample, row: Row<Tangents>) -> Flip {
@@ -676,10 +651,6 @@ inline fn Forest.gather_folds(
   claim identical(folds, old folds + model.folds_on(outline, index, setting))
 
   if @flips.is_empty() {
-    prove every i, piece in @kept_pieces { not piece.is_folded(setting) } by {
-      settled_at(@packs, @flips, @pieces, @kept[i], setting)
-    }
-
     proof model.no_folds_on(outline, index, @kept.size, setting)
     return
   }
@@ -699,7 +670,6 @@ inline fn Forest.gather_folds(
     for sample, flip in @flips[pack.flips..pack.flips + own] {
       invariant identical(folds, before + piece.folds(sample, index, setting))
 
-      prove flip.shows(lane, piece, sample, setting)
       (point, lands_at, area) = (flip.points.get(lane), flip.landings.get(lane), flip.areas[lane])
       if is_folded(area) { folds.push(Fold { outline: index, point, lands_at, area }) }
     }

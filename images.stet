@@ -284,7 +284,6 @@ inline fn Tracks.follow<F: Formula + Enclosed>(edit self, formula: F) {
   claim every lane in 0..lanes { @get(lane).is_after((old self).get(lane), formula) }
 
   for lane in 0..lanes {
-    invariant every done in 0..lane { @get(done).is_after((old self).get(done), formula) }
     invariant every later in lane..lanes { identical(@get(later), (old self).get(later)) }
 
     @set(lane, formula.follow(@get(lane)))
@@ -307,10 +306,6 @@ inline fn unfolded(patches: [Patch; lanes], stages: [Stage]) -> Mask {
 
   var tracks = Tracks {}
   for lane in 0..lanes {
-    invariant every done in 0..lane {
-      identical(tracks.get(done), Track { patch: patches[done], least_area: 1.0 })
-    }
-
     tracks.set(lane, Track { patch: patches[lane], least_area: 1.0 })
   }
 

@@ -46,6 +46,7 @@ pub fn refine(outlines: [Outline], stages: [Stage], precision: Precision) -> Ref
   whole.hulls.reserve_exact(outlines.size)
   var done: Size = 0
   while done < outlines.size {
+    // What's joined so far is all that the model makes of the outlines so far.
     invariant done <= outlines.size and whole.is_from(outlines[..done], 0, setting)
 
     starts = next_parts(outlines, done)
@@ -53,7 +54,6 @@ pub fn refine(outlines: [Outline], stages: [Stage], precision: Precision) -> Ref
 
     for index, part in take parts {
       invariant whole.outlines.size == starts[index]
-      invariant whole.is_from(outlines[..starts[index]], 0, setting)
 
       // The folds can outweigh the artwork, and a list that grows is briefly held twice. So once
       // there are many, this makes room for every root's samples, which costs nothing until it's
@@ -75,8 +75,6 @@ pub fn refine(outlines: [Outline], stages: [Stage], precision: Precision) -> Ref
 fn root_samples(outlines: [Outline]) -> Size {
   var count: Size = 0
   for outline in outlines {
-    invariant count <= Size.max_items()
-
     count = min(count + samples_per_piece * outline.segments.size, Size.max_items())
   }
 
@@ -111,9 +109,6 @@ fn next_parts(outlines: [Outline], first: Size) -> List<Size> {
 
   var starts: List<Size> = [first], end = first
   while end < outlines.size and starts.size <= parts_at_once {
-    invariant starts.size >= 1 and starts[0] == first and starts[starts.size - 1] == end
-    invariant end >= first and (starts.size == 1 or end > first)
-
     end = part_end(outlines, end)
     starts.push(end)
   }
@@ -169,6 +164,8 @@ fn refine_part(outlines: [Outline], first: Size, stages: [Stage], precision: Pre
     invariant index <= planted <= outlines.size and are_hulls(hulls, outlines[..planted])
     invariant index == planted
       or (trees.is_grown(setting) and has_all_roots(trees, outlines[index..planted], root))
+
+    // Each outline so far has its curves, its folds and its rough segments.
     invariant are_bent(bent, outlines[..index], setting)
     invariant identical(findings.folds, model.all_folds(outlines[..index], first, setting))
     invariant are_rough(findings.rough, outlines[..index], first, setting)
@@ -183,12 +180,10 @@ fn refine_part(outlines: [Outline], first: Size, stages: [Stage], precision: Pre
 
     proof after_the_first(trees, outlines[index..planted], root)
     proof forest.is_finite(trees, outline, root, setting)
-    spec before = trees
     (start, segments) =
       trees.gather(outline, first + index, root, edit findings, proof_only(setting))
     bent.push(join(outline, start, segments, proof_only(setting)))
     root += root_count(outline)
-    proof keep_roots(before, trees, outlines[index + 1..planted], root)
   }
 
   Refined { outlines: bent, hulls, folds: findings.folds, rough: findings.rough }
@@ -211,16 +206,6 @@ inline fn plant_group(edit trees: Forest, outlines: [Outline], edit hulls: List<
   trees.clear()
   var count: Size = 0
   while count < outlines.size and trees.size < group_size {
-    invariant count <= outlines.size and hulls.size == old hulls.size + count
-    invariant every i, hull in hulls {
-      if i < old hulls.size {
-        identical(hull, (old hulls)[i])
-      } else {
-        identical(hull, model.hull(outlines[i - old hulls.size]))
-      }
-    }
-
-    invariant trees.is_planted() and has_all_roots(trees, outlines[..count], 0)
     invariant trees.size == all_roots(outlines[..count]) and (count > 0 or trees.size == 0)
 
     if outlines.get(count + 4) is some(later) { prefetch(later) }
@@ -256,7 +241,6 @@ pub fn inspect(
   for last, index in chosen {
     invariant first <= last and (last < chosen.size or first == last) and trees.is_planted()
     invariant covers(findings, outlines, chosen[..first], setting)
-    invariant are_within(findings.folds, outlines.size)
     invariant has_all_roots(trees, picked(outlines, chosen[first..last]), 0)
     invariant trees.size == all_roots(picked(outlines, chosen[first..last]))
 
@@ -298,19 +282,9 @@ inline fn gather_all(
 
   var root: Size = 0
   for done, index in chosen {
-    invariant if are_within(old findings.folds, outlines.size) {
-      are_within(findings.folds, outlines.size)
-    }
-
-    invariant covers(findings, outlines, chosen[..done], setting) and keeps(findings, old findings)
-    invariant trees.is_grown(setting)
-      and has_all_roots(trees, picked(outlines, chosen)[done..], root)
-
     proof after_the_first(trees, picked(outlines, chosen)[done..], root)
-    spec before = trees
     _ = trees.gather(outlines[index], index, root, edit findings, setting)
     root += root_count(outlines[index])
-    proof keep_roots(before, trees, picked(outlines, chosen)[done + 1..], root)
   }
 }
 

@@ -156,17 +156,8 @@ inline fn under<C: Cargo, F: Formula>(formula: F, rows: [Row<C>]) -> (Size, Size
   claim every i, row in rows { result.0 <= i < result.1 or row.is_under(row, formula) }
 
   var first: Size = 0, end: Size = rows.size
-  while first < end and is_clear_of(formula, rows[first]) {
-    invariant every i in 0..first { rows[i].is_under(rows[i], formula) }
-
-    first += 1
-  }
-
-  while end > first + 1 and is_clear_of(formula, rows[end - 1]) {
-    invariant every i in end..rows.size { rows[i].is_under(rows[i], formula) }
-
-    end -= 1
-  }
+  while first < end and is_clear_of(formula, rows[first]) { first += 1 }
+  while end > first + 1 and is_clear_of(formula, rows[end - 1]) { end -= 1 }
 
   (first, end)
 }
@@ -182,15 +173,7 @@ inline fn is_clear_of<C: Cargo, F: Formula>(formula: F, row: Row<C>) -> Bool {
 inline fn turn_all<C: Cargo, F: Formula>(edit rows: [Row<C>], formula: F) {
   claim every i, row in rows { row.is_under((old rows)[i], formula) }
 
-  for at, edit row in rows {
-    invariant every i, each in rows {
-      identical(each.points, (old rows)[i].points) and identical(each.cargo, (old rows)[i].cargo)
-    }
-
-    invariant every i in 0..at { rows[i].has_angles(formula) }
-
-    row.find_angles(formula)
-  }
+  for edit row in rows { row.find_angles(formula) }
 
   move_all(edit rows, formula)
 }
@@ -205,12 +188,7 @@ inline fn move_all<C: Cargo, F: Formula>(edit rows: [Row<C>], formula: F) {
   proved require every row in rows { row.has_angles(formula) }
   claim every i, row in rows { row.is_under((old rows)[i], formula) }
 
-  for at, edit row in rows {
-    invariant every i in 0..at { rows[i].is_under((old rows)[i], formula) }
-    invariant every i in at..rows.size { identical(rows[i], (old rows)[i]) }
-
-    row.move(formula)
-  }
+  for edit row in rows { row.move(formula) }
 }
 
 inline fn Row.move<C: Cargo, F: Formula>(edit self, formula: F) {
@@ -220,7 +198,6 @@ inline fn Row.move<C: Cargo, F: Formula>(edit self, formula: F) {
   @note_coarseness(formula)
   spec noted = self
   for lane in 0..lanes {
-    invariant identical(@angles, noted.angles)
     invariant every later in lane..lanes { identical(@points.get(later), noted.points.get(later)) }
     invariant every other in 0..lanes {
       every probe: Probe {

@@ -132,6 +132,7 @@ pub inline fn Span.mul_add(self, factor: Span, sum: Span) -> Span {
       }
     }
   } by {
+    // Each end of the result is reached at the same end of the factor and of the sum.
     fused_rises(x, factor.low, sum.low, y, z)
     fused_rises(x, y, z, factor.high, sum.high)
     fused_is_between(@low, x, @high, factor.low, sum.low)

@@ -67,8 +67,6 @@ pub fn Job.back_off(self, strength: F64, folds: [Fold], steps: Steps) -> Safe fa
 
   var witnesses = witnesses_among(folds), suspect = most_folded_outline(folds), found = List<Fold>()
   for step in reverse 1..steps {
-    invariant if suspect is some(index) { 0 <= index < @outlines.size }
-
     setting = strength * (F64(step) / F64(steps))
     stages = formulas.stages(@warps, setting)
     if Survey.of_strips(@hull, stages).tame() != every_lane {
@@ -111,8 +109,6 @@ fn Job.back_off_warily(self, strength: F64, folds: [Fold], steps: Steps) -> Safe
 
   var suspect = most_folded_outline(folds)
   for step in reverse 1..steps {
-    invariant if suspect is some(index) { 0 <= index < @outlines.size }
-
     setting = strength * (F64(step) / F64(steps))
     stages = formulas.stages(@warps, setting)
     if not @grid_folds(stages).is_empty() { continue }

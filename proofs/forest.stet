@@ -191,18 +191,6 @@ spec fn is_sampled(five: [Row<Tangents>], pack: Pack, length: F64, stages: [Stag
   }
 }
 
-proof fn warped_samples(
-  taken: [Row<Tangents>],
-  five: [Row<Tangents>],
-  pack: Pack,
-  length: F64,
-  stages: [Stage],
-) {
-  require is_taken(taken, pack, length), five.size == taken.size
-  require every i, row in five { row.is_through(taken[i], stages) }
-  claim is_sampled(five, pack, length, stages)
-}
-
 proof fn is_the_outcome(
   five: [Row<Tangents>],
   pack: Pack,
@@ -232,13 +220,6 @@ proof fn is_the_outcome(
     } else {
       not has_lane(outcome.halved, lane)
     }
-  }
-
-  prove every lane in 0..lanes {
-    identical(
-      fitting.probes_in(five, lane),
-      pack.piece(lane, level.length, level.depth).samples(setting),
-    )
   }
 }
 
@@ -383,8 +364,6 @@ pub proof fn is_finite(trees: Forest, outline: Outline, first_root: Int, setting
 
   prove every segment in 0..model.segment_count(outline) {
     model.source(outline, segment).is_finite()
-  } by {
-    settled_at(trees.packs, trees.flips, trees.pieces, first_root + segment, setting)
   }
 
   prove every i, segment in outline.segments { segment.is_finite() } by {

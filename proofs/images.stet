@@ -56,8 +56,6 @@ proof fn source_is_unfolded(hull: Frame, outline: Outline, index: Int, stages: [
   }
 
   spec segment = outline.segments.get(index) else :line(outline.start)
-  prove hull.is_moderate() and hull.holds(from) and hull.holds_segment(segment)
-  prove identical(model.source(outline, index), shapes.Cubic.of(from, segment))
   prove every t: F64 {
     if shapes.is_on_curve(t) {
       patch_around(hull).holds(point_at(model.source(outline, index), t))
@@ -102,6 +100,6 @@ proof fn sample_is_unfolded(piece: Piece, sample: fitting.Sample, setting: Setti
 
   spec t = piece.start + piece.length * (F64(sample) / 4.0)
   spec probe = model.probe_on(piece.source, piece.start, piece.length, sample)
-  prove shapes.is_on_curve(t) by { cases sample }
+  prove shapes.is_on_curve(t)
   prove identical(probe.point, point_at(piece.source, t)) and probe.area == 1.0
 }

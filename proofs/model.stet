@@ -54,7 +54,6 @@ pub proof fn source_is_finite(outline: Outline, index: Int) {
   }
 
   spec segment = outline.segments.get(index) else :line(outline.start)
-  prove identical(source(outline, index), Cubic.of(from, segment))
   curve_is_finite(from, segment)
 }
 

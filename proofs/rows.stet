@@ -28,16 +28,6 @@ proof fn one_more_stage<C: Cargo>(first: Row<C>, before: Row<C>, after: Row<C>, 
   require stages.size > 0, before.is_through(first, stages[..stages.size - 1])
   require after.is_after(before, stages[stages.size - 1])
   claim after.is_through(first, stages)
-
-  spec (earlier, stage) = (stages[..stages.size - 1], stages[stages.size - 1])
-  prove every lane in 0..lanes {
-    every probe: Probe {
-      if before.holds(lane, probe) { after.holds(lane, probe.after(stage)) }
-    }
-  } by {
-    cases stage
-    unfold after.is_after(before, stage)
-  }
 }
 
 // Whether `move` gives the right answer with this angle. It does with any, if it needs none.

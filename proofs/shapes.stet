@@ -72,7 +72,6 @@ proof fn bezier_rises(a: F64, b: F64, c: F64, d: F64, e: F64, f: F64, g: F64, h:
   claim bezier(a, b, c, d, t) <= bezier(e, f, g, h, t)
 
   spec s = 1.0 - t
-  prove 0.0 <= s <= 1.0
   blend_rises(s, 3.0 * t, a, b, e, f)
   blend_rises(3.0 * s, t, c, d, g, h)
   blend_rises(

@@ -23,10 +23,7 @@ proof fn square_rises(a: F64, b: F64) {
 }
 
 proof fn square_has_no_sign(x: F64) {
-  claim if x.is_finite() { x * x == x.abs() * x.abs() } by {
-    cases x >= 0.0
-    prove x * x == (-x) * (-x)
-  }
+  claim if x.is_finite() { x * x == x.abs() * x.abs() } by { prove x * x == (-x) * (-x) }
 }
 
 proof fn fused_rises(x: F64, a: F64, b: F64, c: F64, d: F64) {
