@@ -195,6 +195,10 @@ fn run(outlines: [Outline], warps: [Warp], options: Options) -> Bent fails Overf
   if not bent.folds.is_empty() {
     safe = job.back_off(strength, bent.folds, strength_steps)
     bent.safe_strength = safe.strength
+    proof if safe.strength == 0.0 {
+      nothing_is_flipped(outlines, grid_cells, job.setting(safe.strength))
+    }
+
     more = rough_at(safe.strength, safe.rough)
     proof all_are_listed(more, safe.rough, outlines, job.setting(safe.strength), safe.strength)
     proof still_listed(bent.rough, more, outlines, job.setting(safe.strength), safe.strength)
@@ -219,8 +223,7 @@ spec fn flipped_samples(outlines: [Outline], grid_cells: Size, setting: Setting)
 }
 
 spec fn is_safe(strength: F64, outlines: [Outline], warps: [Warp], options: Options) -> Bool {
-  strength == 0.0
-    or flipped_samples(outlines, options.grid_cells, setting_of(warps, options, strength)).size == 0
+  flipped_samples(outlines, options.grid_cells, setting_of(warps, options, strength)).size == 0
 }
 
 // Whether the list has every segment that reaches the subdivision limit at this strength.

@@ -2,12 +2,11 @@
 
 import ./bend { Options, Outline, Problem, Warp }
 
-// Bending again at the safe strength reports no fold. Other tests cover a safe strength of 0.
+// Bending again at the safe strength reports no fold.
 pub fn bend_again_safely(outlines: [Outline], warps: [Warp], options: Options) -> Bool
     fails Problem {
   claim if succeeds { result }
 
   strength = bend.apply_lossy(outlines, warps, options).safe_strength
-  strength == 0.0
-    or bend.apply_lossy(outlines, warps, Options { ..options, strength }).folds.is_empty()
+  bend.apply_lossy(outlines, warps, Options { ..options, strength }).folds.is_empty()
 }

@@ -39,3 +39,14 @@ proof fn still_listed(
     }
   }
 }
+
+// At strength 0 there are no stages.
+proof fn nothing_is_flipped(outlines: [Outline], grid_cells: Size, setting: Setting) {
+  require setting.stages.size == 0
+  claim flipped_samples(outlines, grid_cells, setting).size == 0
+
+  model.no_folds_without_stages(outlines, setting)
+  if Grid.over(outlines, model.hulls(outlines), grid_cells) is some(grid) {
+    model.none_among_without_stages(grid.samples(setting.stages), setting.stages)
+  }
+}

@@ -66,3 +66,18 @@ proof fn curve_is_finite(start: Point, segment: Segment) {
     prove control.is_finite()
   }
 }
+
+pub proof fn no_folds_without_stages(outlines: [Outline], setting: Setting) {
+  require setting.stages.size == 0
+  claim all_folds(outlines, 0, setting).size == 0
+
+  if outlines.last() is some(last) {
+    no_folds_without_stages(outlines[..outlines.size - 1], setting)
+    no_folds_on(last, outlines.size - 1, pieces(last, setting).size, setting)
+  }
+}
+
+pub proof fn none_among_without_stages(points: [Point], stages: [Stage]) {
+  require stages.size == 0
+  claim folds_among(points, stages).size == 0
+}
