@@ -31,4 +31,5 @@
 - A result that's 0 may be 0.0 or -0.0.
 - A setting that's weaker than the safe one isn't tested, and may fold.
 - The subdivision limit is disclosed for the strength that was asked for and for the safe one. It
-  isn't for a setting between them, since that was turned down for a fold anyway.
+  isn't for a setting between them, since that was turned down for a fold anyway, or for a safe
+  strength of 0, which needs no trial.

@@ -69,25 +69,41 @@ between samples is missed. Artwork that overlaps without flipping, as under an a
 degrees, isn't a fold.
 
 ## What's proved, and what's tested
-Proved, for every call that returns a result:
-- There are as many outlines as you gave. Each is closed just if yours at that position was, and a
-  closed one ends on exactly the point where it starts.
-- `apply` only returns what `apply_lossy` would, and only if that lists nothing as rough.
+It's proved that no call panics, whatever you give it, and that `apply`, `apply_lossy` and
+`move_points` always end. A call can still run out of memory.
 
-Only tested, mostly on generated artwork against the plain version in tests/plain.tests:
-- Points and their stretching match the plain version, and each outline is the warp of yours at
-  that position, to within the tolerance. The error between samples is estimated.
-- Smooth joins stay smooth.
-- Every flipped sample is reported, and every reported fold is real.
+These are proved for every call of `apply` or `apply_lossy` that returns a result:
+- You get as many outlines as you gave, in the same order. Each is made from yours at that position
+  and nothing else, with one curve for each of its pieces.
+- Each is closed just if yours was, and a closed one ends on exactly the point where it starts.
+- `folds` has each sample that's flipped over, in order, and nothing else.
+- Every segment that reaches the subdivision limit, at the strength that you asked for, is listed
+  as rough. `apply` only returns what `apply_lossy` would, and only if that lists nothing.
 - Bending again at `safe_strength`, with the same other options, reports no fold.
-- Each tested setting above `safe_strength` folds, and strength 0 moves nothing.
-- Every segment that reaches the subdivision limit is listed as rough.
+- Your artwork had only finite numbers.
 
-Samples are skipped where bounds on the warps show that they could find nothing. The bounds are only
-tested too: directly, and by comparing whole results with tests/reference.tests, which skips none.
-Every number has to be equal.
+Those proofs compare the vector code with model.stet, which takes one sample and one piece at a time.
+This is where they stop, and the rest is only tested:
+- **The arithmetic.** The model uses the package's own formulas for the warps, for a point on a
+  curve and for a curve's error. So it's only tested that points and their stretching match the
+  plain version, that curves are within the tolerance, and that smooth joins stay smooth, including
+  where a closed outline meets its start. The error between samples is estimated.
+- **Where two pieces meet.** That point is reported once, as the first sample of the piece that
+  starts there. It's only tested that the other piece's last sample agrees with it.
+- **Which points of the grid are sampled.** Every piece of every outline is, but parts of the grid
+  are skipped where bounds.stet says that they can't fold. Those bounds, and the grid's frame, are
+  only tested.
+- **The limit at the safe strength.** The search samples the outlines that could fold or reach the
+  limit, and it's proved to list their rough segments. That the others can't fold is proved
+  (images.stet), but that they can't reach the limit is only tested.
+- **That `safe_strength` is the strongest.** It's only tested that each tested setting above it
+  folds, and that strength 0 moves nothing.
+- **That good input gets a result,** and that an overflow is a failure.
 
-Indexes into the lists of pieces, and a few others, are checked at run time.
+The tests mostly use generated artwork. They compare it with the plain version in tests/plain.tests,
+and with tests/reference.tests, which skips no samples and has to give equal numbers. Each bound is
+tested directly too. The scripts in test/ run the same tests on optimized code, and check that
+builds with and without vector instructions give the same numbers, on one core and on four.
 
 ## Speed
 A designer's working session, with two to six warps in each stack and a third of the bends folding,
@@ -95,7 +111,7 @@ on a machine with AVX-512:
 
 | Each call | On one core | On four | Peak memory |
 |-|-|-|-|
-| A headline of 25 letters and 370 segments | 20 µs | 20 µs | 2 MB |
+| A headline of 25 letters and 370 segments | 22 µs | 22 µs | 2 MB |
 | A poster of 5,900 outlines and 88,000 segments | 3.1 ms | 1.4 ms | 45 MB |
 | `move_points` on 10,000 points | 59 µs | 33 µs | 2 MB |
 

@@ -2,7 +2,8 @@
 // could find nothing, so that it can be skipped. They never decide that there is a fold.
 //
 // A bound has to hold for the rounded numbers that sampling would get, so each has a margin of a
-// hundred times their error or more.
+// hundred times their error or more. They were derived by hand, and are only tested. So it's the
+// looser, proved bounds in images.stet that say whether an outline could fold.
 
 import math { tau }
 import cpu/simd512

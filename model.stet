@@ -2,8 +2,8 @@
 // claims in the other modules prove that the vector loops, the packs and the cores give just these
 // answers.
 //
-// It shares two things with the package, which are only tested: each warp's arithmetic, and the
-// arithmetic that finds a curve's error.
+// It shares the package's arithmetic for the warps, for a point on a curve and for a curve's error,
+// all of which is only tested.
 
 part proofs/model
 
@@ -23,6 +23,7 @@ pub data Probe {
   is_coarse: Bool = false,
 }
 
+// One warp notes whether the step is too long for it, and then moves the point.
 pub spec fn Probe.under<F: Formula>(self, formula: F) -> Probe { @noted(formula).moved(formula) }
 
 pub spec fn Probe.noted<F: Formula>(self, formula: F) -> Probe {

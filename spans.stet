@@ -15,6 +15,7 @@ pub spec fn Span.holds(self, x: F64) -> Bool {
   not @is_finite() or @low <= x <= @high
 }
 
+// Each operation's claim says that it bounds the one on numbers.
 pub inline fn Span.at(x: F64) -> Span {
   claim result.holds(x)
 
