@@ -17,12 +17,14 @@ fn move_once(point: Point, warp: Warp, strength: F64) -> Point {
       angle = strength * degrees * pi / 180.0
       if angle == 0.0 { return point }
       radius = (frame.right - frame.left) / angle
-      hub = Point {
-        x: (frame.left + frame.right) / 2.0,
-        y: (frame.top + frame.bottom) / 2.0 + radius,
-      }
+      middle = Point { x: (frame.left + frame.right) / 2.0, y: (frame.top + frame.bottom) / 2.0 }
 
-      rotate(Point { x: hub.x, y }, hub, (x - hub.x) / radius)
+      // The hub is a radius below the middle.
+      rotate(
+        Point { x: middle.x, y },
+        Point { x: 0.0, y: y - middle.y - radius },
+        (x - middle.x) / radius,
+      )
     }
     :wave(pole_x, wavelength, amplitude) => {
       Point { x, y: y - strength * amplitude * (2.0 * pi * (x - pole_x) / wavelength).sin() }
@@ -38,7 +40,11 @@ fn move_once(point: Point, warp: Warp, strength: F64) -> Point {
       mix(point, mix(mix(top_left, top_right, u), mix(bottom_left, bottom_right, u), v), strength)
     }
     :twist(center, radius, degrees) => {
-      rotate(point, center, strength * softness(point, center, radius) * degrees * pi / 180.0)
+      rotate(
+        point,
+        Point { x: x - center.x, y: y - center.y },
+        strength * softness(point, center, radius) * degrees * pi / 180.0,
+      )
     }
     :push(center, radius, offset) => {
       share = strength * softness(point, center, radius)
@@ -56,13 +62,11 @@ pub fn mix(a: Point, b: Point, t: F64) -> Point {
   Point { x: a.x + (b.x - a.x) * t, y: a.y + (b.y - a.y) * t }
 }
 
-// Turns clockwise, as it's seen with y growing downward.
-fn rotate(point: Point, hub: Point, angle: F64) -> Point {
-  (x, y) = (point.x - hub.x, point.y - hub.y)
-  Point {
-    x: hub.x + x * angle.cos() - y * angle.sin(),
-    y: hub.y + x * angle.sin() + y * angle.cos(),
-  }
+// Turns clockwise, as it's seen with y growing downward, about a hub that's `arm` away. It adds the
+// change to the point, since working from a distant hub would lose most of the point's digits.
+fn rotate(point: Point, arm: Point, angle: F64) -> Point {
+  (sine, drop) = (angle.sin(), 2.0 * (angle / 2.0).sin().powi(2))
+  Point { x: point.x - arm.x * drop - arm.y * sine, y: point.y + arm.x * sine - arm.y * drop }
 }
 
 pub fn stretch(point: Point, warps: [Warp], strength: F64 = 1.0) -> Stretch {
