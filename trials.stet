@@ -16,6 +16,9 @@ import ./warps { Warp }
 
 pub type Steps = Int where it >= 1
 
+// With no more doubtful outlines than this, it doesn't pay to sample the likeliest one first.
+const few_outlines = 16
+
 // Everything that a trial needs, apart from its strength.
 pub data Job {
   outlines: [Outline],
@@ -81,7 +84,7 @@ pub fn Job.back_off(self, strength: F64, folds: [Fold], steps: Steps) -> Safe fa
     if not witnesses.is_empty() { continue }
 
     doubtful = doubtful_outlines(@hulls, stages, @precision)
-    if suspect is some(index) and doubtful.size > 1 and doubtful.has(Size(index)) {
+    if suspect is some(index) and doubtful.size > few_outlines and doubtful.has(Size(index)) {
       if not inspect(@outlines, [index], stages, @precision).folds.is_empty() { continue }
     }
 

@@ -93,6 +93,12 @@ test "on the poster of a designer's session" {
   expect_same(poster, drag.stack(0.9), Options {})
 }
 
+test "on many outlines that fold, with no grid to turn a setting down first" {
+  rules = List.filled_by(40, i => samples.line(Point(0.0, F64(i)), Point(400.0, F64(i))))
+  push = Warp.push(Point(200.0, 20.0), radius: 50.0, offset: Point(60.0, 0.0))
+  expect_same(rules, [push], Options { grid_cells: 0 })
+}
+
 test "on the loose points of a designer's session" {
   frame = Frame { left: 0.0, top: 0.0, right: 1200.0, bottom: 800.0 }
   points = session.loose_points(frame, 10_000)
