@@ -131,6 +131,13 @@ test "a small push is noticed where an earlier warp has stretched the artwork on
   expect segments.any(segment => segment.end().y > 0.9)
 }
 
+test "a push is noticed where a line only clips its rim, between two samples" {
+  rule = line(Point(-1480.0, 3960.0), Point(2480.0, 3960.0))
+  push: List<Warp> = [:push(Point(0.0, 0.0), radius: 4000.0, offset: Point(0.0, 2000.0))]
+  bent = bend.apply([rule], push).outlines[0]
+  expect plain.worst_error(rule, bent, push) is some(error) and error <= 0.01
+}
+
 test "reaching the subdivision limit is a failure, or else is listed once for each segment" {
   // Upright lines stay straight, so only the rectangle's top and bottom need halving.
   artwork = [line(Point(5.0, 0.0), Point(5.0, 90.0)), rectangle(banner)]
