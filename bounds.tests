@@ -107,12 +107,6 @@ test "each warp's derivatives are within its slope and its detail" (seed: u32) {
   }
 }
 
-// Scales the picture about the origin.
-fn zoom(factor: F64) -> Warp {
-  (right, bottom) = (banner.right * factor, banner.bottom * factor)
-  :corners(banner, Point(0.0, 0.0), Point(right, 0.0), Point(right, bottom), Point(0.0, bottom))
-}
-
 // Its control points are at corners of the frame, which makes it as fast as a curve there can be.
 fn any_fast_curve(edit rng: Rng, frame: Frame) -> Cubic {
   at = List.filled_by(
@@ -131,7 +125,7 @@ test "a warped curve's derivatives are within its frame's speed and rate" (seed:
   Frame { left, top, right, bottom } = any_frame(edit rng)
   frame = Frame.at(Point(left, top).times(1.0 / factor))
     .union(Frame.at(Point(right, bottom).times(1.0 / factor)))
-  stages = formulas.stages([zoom(factor)] + any_stack(edit rng), 1.0)
+  stages = formulas.stages([samples.zoom(factor, factor)] + any_stack(edit rng), 1.0)
   (curve, survey) = (any_fast_curve(edit rng, frame), Survey.of([frame], stages))
   (speed, rate) = (survey.speeds[0], survey.rates[0])
 

@@ -1,5 +1,5 @@
 import bend { Frame, Options, Outline, Point, Rough, Segment, Warp }
-import random
+import random { Rng }
 import ./plain { distance }
 import ./samples { any_artwork, any_stack, banner, between, line, near, rectangle }
 
@@ -136,6 +136,52 @@ test "a push is noticed where a line only clips its rim, between two samples" {
   push: List<Warp> = [:push(Point(0.0, 0.0), radius: 4000.0, offset: Point(0.0, 2000.0))]
   bent = bend.apply([rule], push).outlines[0]
   expect plain.worst_error(rule, bent, push) is some(error) and error <= 0.01
+}
+
+test "a curve that only clips a brush is within tolerance, whatever comes before and after" (
+  seed: u32,
+) {
+  var rng = random.new(seed)
+  for _ in 0..10 {
+    (stroke, before, after) = (any_stroke(edit rng), maybe_warp(edit rng), maybe_warp(edit rng))
+    (brush, dent) = any_clipping_brush(edit rng, stroke, before)
+    (across, down) = (10.0.pow(between(edit rng, 0.0, 2.0)), 10.0.pow(between(edit rng, 0.0, 2.0)))
+    warps = before + [brush] + after + [samples.zoom(across, down)]
+
+    // It's about the size of the dent, so that leaving out even a part of that is noticed.
+    tolerance = max(dent * max(across, down) * between(edit rng, 0.05, 1.0), 1e-6)
+    bent = bend.apply([stroke], warps, Options { tolerance, max_halvings: 20, strength_steps: 1 })
+    expect plain.worst_error(stroke, bent.outlines[0], warps) is some(error) and error <= tolerance
+  }
+}
+
+fn any_stroke(edit rng: Rng) -> Outline {
+  start = samples.any_point(edit rng)
+  segment = samples.any_segment(edit rng, samples.any_point(edit rng))
+  Outline { start, segments: [segment], is_closed: false }
+}
+
+fn maybe_warp(edit rng: Rng) -> List<Warp> {
+  if rng.chance(0.3) { [samples.any_warp(edit rng)] } else { [] }
+}
+
+// Returns a push or a twist whose rim just takes in some point of the warped stroke, from one side,
+// and about how far it moves that point.
+fn any_clipping_brush(edit rng: Rng, stroke: Outline, warps: [Warp]) -> (Warp, F64) {
+  (controls, t) = (plain.curves(stroke)[0], rng.float())
+  [point, next] =
+    [t, t + 1e-6].map(at => plain.move(plain.point_on(controls, at), warps)) else never
+  ahead = direction(point, next)
+  side = Point(-ahead.y, ahead.x).times(if rng.chance(0.5) { 1.0 } else { -1.0 })
+  (radius, depth) = (10.0.pow(between(edit rng, 1.5, 3.3)), 10.0.pow(between(edit rng, -3.5, -1.3)))
+  center = point.plus(side.times(radius * (1.0 - depth)))
+  brush: Warp = if rng.chance(0.5) {
+    :push(center, radius, offset: near(edit rng, Point(0.0, 0.0), radius))
+  } else {
+    :twist(center, radius, degrees: between(edit rng, -90.0, 90.0))
+  }
+
+  (brush, distance(plain.move(point, [brush]), point))
 }
 
 test "reaching the subdivision limit is a failure, or else is listed once for each segment" {

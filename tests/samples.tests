@@ -8,6 +8,12 @@ pub const banner = Frame { left: 0.0, top: 0.0, right: 400.0, bottom: 100.0 }
 pub const mirror =
   Warp.corners(banner, Point(400.0, 0.0), Point(0.0, 0.0), Point(0.0, 100.0), Point(400.0, 100.0))
 
+// Scales the picture about the origin.
+pub fn zoom(across: F64, down: F64) -> Warp {
+  (right, bottom) = (banner.right * across, banner.bottom * down)
+  :corners(banner, Point(0.0, 0.0), Point(right, 0.0), Point(right, bottom), Point(0.0, bottom))
+}
+
 pub fn between(edit rng: Rng, low: F64, high: F64) -> F64 { low + (high - low) * rng.float() }
 
 pub fn any_point(edit rng: Rng) -> Point {
@@ -40,14 +46,18 @@ fn any_outline(edit rng: Rng) -> Outline {
   var segments = List<Segment>()
   for i in 0..count {
     end = if i > 0 and i == count - 1 and rng.chance(0.5) { start } else { any_point(edit rng) }
-    segments.push(match rng.below(3) {
-      0 => :line(end)
-      1 => :quadratic(any_point(edit rng), end)
-      else => :cubic(any_point(edit rng), any_point(edit rng), end)
-    })
+    segments.push(any_segment(edit rng, end))
   }
 
   Outline { start, segments, is_closed: rng.chance(0.6) }
+}
+
+pub fn any_segment(edit rng: Rng, end: Point) -> Segment {
+  match rng.below(3) {
+    0 => :line(end)
+    1 => :quadratic(any_point(edit rng), end)
+    else => :cubic(any_point(edit rng), any_point(edit rng), end)
+  }
 }
 
 // Up to four warps, some of them strong enough to fold the banner.
@@ -55,7 +65,7 @@ pub fn any_stack(edit rng: Rng) -> List<Warp> {
   List.filled_by(rng.below(5), _ => any_warp(edit rng))
 }
 
-fn any_warp(edit rng: Rng) -> Warp {
+pub fn any_warp(edit rng: Rng) -> Warp {
   Point { x: left, y: top } = any_point(edit rng)
   frame = Frame { left: left - 200.0, top: top - 50.0, right: left + 250.0, bottom: top + 60.0 }
   amount = between(edit rng, -1.0, 1.0)
