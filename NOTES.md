@@ -25,7 +25,7 @@
 - A join is kept smooth through its control points. One that lies on its own end point stays there,
   and then the curve's direction at that end is only as good as the tolerance makes it.
 - A warp with small details adds points near them, however little it moves the artwork, unless
-  its amount is exactly 0.
+  its amount is exactly 0. So does a twist or a push whose rim an outline only grazes.
 - A point whose area is crushed to exactly nothing counts as a fold, and so does a mirror image.
 - Folds are judged on the whole stack, so two mirror images make no fold.
 - A result that's 0 may be 0.0 or -0.0.

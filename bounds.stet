@@ -216,11 +216,14 @@ pub inline fn Survey.unfolded(self) -> Mask {
 
 // The regions in which a piece that's this share of its segment is sure to have a close fit. By
 // Taylor's theorem, the error that's measured is at most a tenth of the piece's third derivative.
+//
+// Near a brush, the slope of its depth changes by at most 0.005 of `change` squared in a step. So
+// with a change of an eighth, that's less than `grazes.least_depth`, and no piece is a graze.
 pub inline fn Survey.fitted(self, length: F64, tolerance: F64) -> Mask {
   @tame() & lanes_where(lane => {
     change = @rates[lane] * length
     error = 0.1 * @speeds[lane] * length * change * change + 4.0 * @noises[lane]
-    (change <= 1.0) & (error <= 0.8 * tolerance)
+    (change <= 0.125) & (error <= 0.8 * tolerance)
   })
 }
 

@@ -161,7 +161,7 @@ fn jerky_samples(signs: u8) -> [Row<Tangents>; samples_per_piece] {
 
 test "a piece that's sure to have a close fit has one, however its third derivative jumps" {
   var survey = Survey.of([banner], []), fitted = Cubics {}
-  (survey.speeds, survey.rates) = ([1.0; lanes], [1.0; lanes])
+  (survey.speeds, survey.rates) = ([64.0; lanes], [0.125; lanes])  // That allows 1.
   var tolerance = 1.0
   while survey.fitted(1.0, 0.99 * tolerance) != 0 { tolerance *= 0.99 }
   expect survey.fitted(1.0, tolerance) != 0
@@ -192,6 +192,25 @@ test "an outline isn't cleared if a wave's details could fall between its sample
   precision = Precision { tolerance: 1e9, max_halvings: 4 }
   is_doubtful = doubtful_outlines([Frame { ..banner, bottom: 0.0 }], stages, precision) == [0]
   expect is_doubtful or refining.refine([rule], stages, precision).rough == []
+}
+
+test "an outline isn't cleared if it could still be grazing a brush at the limit" {
+  // The curve turns back at a third of the way along, just inside the rim.
+  hook = Outline {
+    start: Point(10.0, 0.0),
+    segments: [:quadratic(Point(-10.0, 0.0), Point(30.0, 0.0))],
+    is_closed: false,
+  }
+
+  (radius, depth) = (1.5.powi(each(0..16)), 1e-4 * 1.5.powi(each(-4..8)))
+  push = Warp.push(Point(10.0 / 3.0 - radius * (1.0 - depth), 0.0), radius, Point(0.0, 1e-3))
+  (stages, hull) =
+    (formulas.stages([push], 1.0), Frame { left: -10.0, top: 0.0, right: 30.0, bottom: 0.0 })
+  for max_halvings in 0..12 {
+    precision = Precision { tolerance: 1e9, max_halvings }
+    is_doubtful = doubtful_outlines([hull], stages, precision) == [0]
+    expect is_doubtful or refining.refine([hook], stages, precision).rough == []
+  }
 }
 
 test "only the outlines near a fold are doubtful, unless the limit is low" {

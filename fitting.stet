@@ -110,6 +110,13 @@ pub inline fn probes_in(samples: [Row<Tangents>], lane: Lane) -> Probes {
   ]
 }
 
+// The rows of one pack of pieces, among those of several.
+pub inline fn five_of(samples: [Row<Tangents>], pack: Size) -> [Row<Tangents>] {
+  require (pack + 1) * samples_per_piece <= samples.size
+
+  samples[pack * samples_per_piece..(pack + 1) * samples_per_piece]
+}
+
 // Fills one row for each of the pieces' samples. The pieces all have the same length.
 pub inline fn take_samples(
   sources: Cubics,

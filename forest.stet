@@ -7,11 +7,12 @@ part proofs/forest
 
 import cpu/simd512
 import ./fitting {
-  Cubics, Fits, Halvings, Interval, Precision, Sample, Tangents, most_halvings, samples_per_piece,
-  take_samples,
+  Cubics, Fits, Halvings, Interval, Precision, Sample, Tangents, five_of, most_halvings,
+  samples_per_piece, take_samples,
 }
 import ./folds { Fold, is_folded }
 import ./formulas { Overflow, Stage }
+import ./grazes
 import ./model { Piece, Setting }
 import ./rows { Lane, Mask, Numbers, Points, Row, first_lanes, has_lane, lanes }
 import ./shapes { Cubic, Frame, Outline, Point, Segment }
@@ -269,7 +270,7 @@ inline fn Forest.grow_batch(
     every i in start + count..level.packs { identical(@packs[i], (old @packs)[i]) }
   }
 
-  sample_batch(@packs[start..start + count], level.length, stages, edit @samples)
+  grazing = sample_batch(@packs[start..start + count], level.length, stages, edit @samples)
   for i in 0..count {
     invariant @is_growing(start + i, level, setting) and @extends(old self)
     invariant every later in start + i..level.packs {
@@ -280,27 +281,23 @@ inline fn Forest.grow_batch(
     used = first_lanes(level.pieces - (start + i) * lanes)
     if fits.overflowed & used != 0 { fail Overflow {} }
 
-    halved = if level.depth < precision.max_halvings { fits.loose & used } else { 0 }
+    loose = fits.loose | grazing[i]
+    halved = if level.depth < precision.max_halvings { loose & used } else { 0 }
     kept = used & ~halved
-    outcome = Outcome { halved, rough: fits.loose & kept, folded: fits.folded & kept }
+    outcome = Outcome { halved, rough: loose & kept, folded: fits.folded & kept }
     proof is_the_outcome(
       five_of(@samples, i),
       @packs[start + i],
       level,
       setting,
       fits,
+      grazing[i],
       fitted,
       used,
       outcome,
     )
     @settle(start + i, i, level, outcome, fitted, proof_only(setting))
   }
-}
-
-inline fn five_of(samples: [Row<Tangents>], pack: Size) -> [Row<Tangents>] {
-  require (pack + 1) * samples_per_piece <= samples.size
-
-  samples[pack * samples_per_piece..(pack + 1) * samples_per_piece]
 }
 
 // What became of each of a pack's pieces.
@@ -351,18 +348,26 @@ inline fn Pack.record(edit self, outcome: Outcome, fitted: Cubics, first_half: S
   (@first_half, @flips) = (first_half, flips)
 }
 
-// Takes and warps five rows of samples for each pack.
-inline fn sample_batch(packs: [Pack], length: F64, stages: [Stage], edit samples: [Row<Tangents>]) {
-  require samples.size >= packs.size * samples_per_piece
+// Takes and warps five rows of samples for each pack. Returns each one's pieces that graze a brush.
+inline fn sample_batch(
+  packs: [Pack],
+  length: F64,
+  stages: [Stage],
+  edit samples: [Row<Tangents>],
+) -> [Mask; packs_per_batch] {
+  require packs.size <= packs_per_batch, samples.size >= packs.size * samples_per_piece
 
   proved require if length == 1.0 {
     every pack in packs { identical(pack.starts, [0.0; lanes]) }
   }
 
   claim every i, pack in packs { is_sampled(five_of(samples, i), pack, length, stages) }
+  claim every i, pack in packs { are_grazing(result[i], pack, length, stages) }
 
   sample_packs(packs, length, edit samples)
-  rows.warp(edit samples[..packs.size * samples_per_piece], stages)
+  var grazing: [Mask; packs_per_batch] = [0; packs_per_batch]
+  grazes.warp(edit samples[..packs.size * samples_per_piece], stages, edit grazing[..packs.size])
+  grazing
 }
 
 simd fn sample_packs(packs: [Pack], length: F64, edit samples: [Row<Tangents>]) {

@@ -57,6 +57,14 @@ pub trait Formula {
 // A warp at one strength, with everything worked out that doesn't depend on the point.
 pub type Stage = arc(Arc) | wave(Wave) | bulge(Bulge) | corners(Corners) | twist(Twist) | push(Push)
 
+pub inline fn Stage.brush(self) -> Brush? {
+  match self {
+    :twist(twist) => twist.brush
+    :push(push) => push.brush
+    :arc(_) | :wave(_) | :bulge(_) | :corners(_) => none
+  }
+}
+
 // At strength 0 there are no stages, so that not even rounding moves a point.
 pub fn stages(warps: [Warp], strength: F64) -> List<Stage> {
   if strength == 0.0 { [] } else { warps.filter_map(warp => stage(warp, strength)) }
@@ -226,6 +234,12 @@ pub inline fn Brush.weigh(self, point: Point) -> (F64, Point) {
   inside = 1.0 - in_radii.length_squared()
   fade = if inside > 0.0 { inside } else { 0.0 }
   (fade * fade * fade, in_radii.times(-6.0 * @scale * fade * fade))
+}
+
+// Returns 1 - d², which is negative outside the rim, and how fast that changes along the step.
+pub inline fn Brush.depth(self, point: Point, step: Point) -> (F64, F64) {
+  (arm, factor) = (point.minus(@center).times(@scale), -2.0 * @scale)
+  (-arm.dot_plus(arm, -1.0), arm.dot(step) * factor)
 }
 
 // Returns the length of the step in radii, or 0 if the brush is more than a step away.

@@ -2,14 +2,15 @@
 // claims in the other modules prove that the vector loops, the packs and the cores give just these
 // answers.
 //
-// It shares the package's arithmetic for the warps, for a point on a curve and for a curve's error,
-// all of which is only tested.
+// It shares the package's arithmetic for the warps, for a point on a curve, for a curve's error and
+// for a graze, all of which is only tested.
 
 part proofs/model
 
 import ./fitting { Estimate, Precision, Probes, Sample, margin }
 import ./folds { Fold }
 import ./formulas { Formula, Stage }
+import ./grazes
 import ./shapes { Cubic, Frame, Outline, Point, Segment }
 
 // A sampled point, and what has happened to it so far.
@@ -107,6 +108,24 @@ pub spec fn has_flip(probes: Probes) -> Bool {
   any sample in 0..5 { probes[sample].is_flipped() }
 }
 
+// Whether a piece with these samples grazes any brush, as the warps before that have left it.
+pub spec fn has_graze(probes: Probes, stages: [Stage]) -> Bool {
+  last = stages.last() else return false
+  earlier = stages[..stages.size - 1]
+  has_graze(probes, earlier)
+    or (last.brush() is some(brush) and grazes.is_graze(all_through(probes, earlier), brush))
+}
+
+pub spec fn all_through(probes: Probes, stages: [Stage]) -> Probes {
+  [
+    probes[0].through(stages),
+    probes[1].through(stages),
+    probes[2].through(stages),
+    probes[3].through(stages),
+    probes[4].through(stages),
+  ]
+}
+
 // Everything that decides what becomes of an outline.
 pub spec data Setting { stages: List<Stage>, precision: Precision }
 
@@ -117,14 +136,19 @@ pub spec fn Piece.sample(self, sample: Sample, setting: Setting) -> Probe {
   probe_on(@source, @start, @length, sample).through(setting.stages)
 }
 
-pub spec fn Piece.samples(self, setting: Setting) -> Probes {
+// Its samples before any warp.
+pub spec fn Piece.probes(self) -> Probes {
   [
-    @sample(0, setting),
-    @sample(1, setting),
-    @sample(2, setting),
-    @sample(3, setting),
-    @sample(4, setting),
+    probe_on(@source, @start, @length, 0),
+    probe_on(@source, @start, @length, 1),
+    probe_on(@source, @start, @length, 2),
+    probe_on(@source, @start, @length, 3),
+    probe_on(@source, @start, @length, 4),
   ]
+}
+
+pub spec fn Piece.samples(self, setting: Setting) -> Probes {
+  all_through(@probes(), setting.stages)
 }
 
 pub spec fn Piece.curve(self, setting: Setting) -> Cubic {
@@ -134,7 +158,7 @@ pub spec fn Piece.curve(self, setting: Setting) -> Cubic {
 
 pub spec fn Piece.is_loose(self, setting: Setting) -> Bool {
   opaque
-  is_loose(@samples(setting), setting.precision.tolerance)
+  is_loose(@samples(setting), setting.precision.tolerance) or has_graze(@probes(), setting.stages)
 }
 
 pub spec fn Piece.is_folded(self, setting: Setting) -> Bool {

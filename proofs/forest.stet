@@ -191,17 +191,27 @@ spec fn is_sampled(five: [Row<Tangents>], pack: Pack, length: F64, stages: [Stag
   }
 }
 
+// Whether the mask has just those of the pack's pieces that graze a brush.
+spec fn are_grazing(mask: Mask, pack: Pack, length: F64, stages: [Stage]) -> Bool {
+  opaque
+  every lane in 0..lanes {
+    has_lane(mask, lane) == model.has_graze(pack.piece(lane, length, 0).probes(), stages)
+  }
+}
+
 proof fn is_the_outcome(
   five: [Row<Tangents>],
   pack: Pack,
   level: Level,
   setting: Setting,
   fits: Fits,
+  grazing: Mask,
   fitted: Cubics,
   used: Mask,
   outcome: Outcome,
 ) {
   require five.size == samples_per_piece, is_sampled(five, pack, level.length, setting.stages)
+  require are_grazing(grazing, pack, level.length, setting.stages)
   require every lane in 0..lanes {
     probes = fitting.probes_in(five, lane)
     identical(fitted.get(lane), model.curve_through(probes))
@@ -211,8 +221,8 @@ proof fn is_the_outcome(
   }
 
   require outcome.halved
-    == if level.depth < setting.precision.max_halvings { fits.loose & used } else { 0 }
-  require outcome.rough == fits.loose & used & ~outcome.halved
+    == if level.depth < setting.precision.max_halvings { (fits.loose | grazing) & used } else { 0 }
+  require outcome.rough == (fits.loose | grazing) & used & ~outcome.halved
   require outcome.folded == fits.folded & used & ~outcome.halved
   claim every lane in 0..lanes {
     if has_lane(used, lane) {

@@ -151,7 +151,8 @@ fn bend_outlines(outlines: [Outline], warps: [Warp], options: Options) -> Bent f
           )
         })
 
-        (curve, is_close) = fit(samples, options.tolerance)
+        (curve, is_within) = fit(samples, options.tolerance)
+        is_close = is_within and not grazes_a_brush(samples)
         if not is_close and length > 1.0 / F64(1 << options.max_halvings) {
           waiting.extend([(start + length / 2.0, length / 2.0), (start, length / 2.0)])
           continue
@@ -200,18 +201,46 @@ fn fit(samples: [Sample], tolerance: F64) -> (Curve, Bool) fails Problem {
 
 fn is_finite(point: Point) -> Bool { point.x.is_finite() and point.y.is_finite() }
 
-type Sample { point: Point, step: Point, area: F64, is_coarse: Bool }
+fn grazes_a_brush(samples: [Sample]) -> Bool {
+  for brush in 0..samples[0].depths.size {
+    depths = samples.map(taken => taken.depths[brush].0)
+    slopes = samples.map(taken => taken.depths[brush].1)
+    var deepest = depths[0], flattest = slopes[0].abs(), turn = 0.0
+    for i in 1..5 {
+      leaving = slopes[i - 1].mul_add(1.0 / 3.0, depths[i - 1])
+      arriving = slopes[i].mul_add(-1.0 / 3.0, depths[i])
+      deepest = max(max(deepest, depths[i]), max(leaving, arriving))
+      flattest = min(flattest, slopes[i].abs())
+      turn = max(turn, (slopes[i] - slopes[i - 1]).abs())
+    }
+
+    if 1e-4 < deepest < turn and flattest < 2.0 * turn { return true }
+  }
+
+  false
+}
+
+// `depths` has how far it was inside each brush, and how fast that changed along its step.
+type Sample { point: Point, step: Point, area: F64, is_coarse: Bool, depths: List<(F64, F64)> = [] }
 
 fn sample(point: Point, step: Point, warps: [Warp], strength: F64) -> Sample {
   var now = Sample { point, step, area: 1.0, is_coarse: false }
   for warp in warps {
     if strength == 0.0 { break }
     (moved, across, down, coarseness) = move(now.point, now.step, warp, strength) else continue
+    var depths = take now.depths
+    if warp is :twist(center, radius, _) | :push(center, radius, _) {
+      spot = now.point.minus(center).times(1.0 / radius)
+      slope = (spot.x * now.step.x + spot.y * now.step.y) * (-2.0 * (1.0 / radius))
+      depths.push((-spot.x.mul_add(spot.x, spot.y.mul_add(spot.y, -1.0)), slope))
+    }
+
     now = Sample {
       point: moved,
       step: across.times(now.step.x).plus(down.times(now.step.y)),
       area: now.area * (across.x * down.y - across.y * down.x),
       is_coarse: now.is_coarse or coarseness > 1.0,
+      depths,
     }
   }
 
