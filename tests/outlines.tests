@@ -184,6 +184,14 @@ fn any_clipping_brush(edit rng: Rng, stroke: Outline, warps: [Warp]) -> (Warp, F
   (brush, distance(plain.move(point, [brush]), point))
 }
 
+test "a squiggle in the middle of a bulge is within tolerance" {
+  turns = Segment.cubic(Point(158.0, 86.0), Point(250.0, 16.0), Point(182.0, 46.0))
+  squiggle = Outline { start: Point(206.0, 48.0), segments: [turns], is_closed: false }
+  bulge: List<Warp> = [:bulge(banner, 0.5)]
+  bent = bend.apply([squiggle], bulge).outlines[0]
+  expect plain.worst_error(squiggle, bent, bulge) is some(error) and error <= 0.01
+}
+
 test "reaching the subdivision limit is a failure, or else is listed once for each segment" {
   // Upright lines stay straight, so only the rectangle's top and bottom need halving.
   artwork = [line(Point(5.0, 0.0), Point(5.0, 90.0)), rectangle(banner)]
