@@ -192,6 +192,38 @@ test "a squiggle in the middle of a bulge is within tolerance" {
   expect plain.worst_error(squiggle, bent, bulge) is some(error) and error <= 0.01
 }
 
+test "a tolerance that a curve just misses gets a closer one, however it doubles back" (seed: u32) {
+  var rng = random.new(seed)
+  for _ in 0..40 {
+    squiggle = any_squiggle(edit rng, banner.center())
+
+    // Each of these turns from bending one way to the other at the banner's center.
+    warps = List.filled_by(1 + rng.below(2), _ => match rng.below(3) {
+      0 => Warp.wave(pole_x: 200.0, wavelength: between(edit rng, 400.0, 2000.0), amplitude: 30.0)
+      else => Warp.bulge(banner, between(edit rng, -0.9, 0.9))
+    })
+
+    var tolerance = 1e9
+    for _ in 0..2 {
+      bent = bend.apply([squiggle], warps, Options { tolerance, grid_cells: 0 }).outlines[0]
+      error = plain.worst_error(squiggle, bent, warps) else panic("the curves don't match")
+      expect error <= tolerance
+      tolerance = max(0.99 * error, 1e-9)
+    }
+  }
+}
+
+// One curve that crosses the center about three times, both across and down.
+fn any_squiggle(edit rng: Rng, center: Point) -> Outline {
+  size = near(edit rng, Point(0.0, 0.0), 10.0)
+  [start, first, second, end] = [1.0, -5.0, 5.0, -1.0].map(reach => {
+    arm = near(edit rng, Point(reach, reach), 1.0)
+    center.plus(Point(arm.x * size.x, arm.y * size.y))
+  }) else never
+
+  Outline { start, segments: [:cubic(first, second, end)], is_closed: false }
+}
+
 test "reaching the subdivision limit is a failure, or else is listed once for each segment" {
   // Upright lines stay straight, so only the rectangle's top and bottom need halving.
   artwork = [line(Point(5.0, 0.0), Point(5.0, 90.0)), rectangle(banner)]
