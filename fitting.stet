@@ -239,7 +239,7 @@ simd fn measure(samples: [Row<Tangents>], curves: Cubics, allowed: F64) -> (Mask
 // Returns the square of the curve's error, as a share of what's allowed, and its numbers' taint.
 pub inline fn measure_one(probes: Probes, curve: Cubic, allowed: F64) -> (F64, F64) {
   scale = 1.0 / allowed
-  var worst = 0.0, taint = 0.0
+  var worst = 0.0, taint = 0.0, humps = Humps {}
   for sample in 0..samples_per_piece {
     (t, probe) = (F64(sample) / 4.0, probes[sample])
 
@@ -251,9 +251,40 @@ pub inline fn measure_one(probes: Probes, curve: Cubic, allowed: F64) -> (F64, F
     error = greater(behind.times(scale).length_squared(), ahead.times(scale).length_squared())
     worst = greater(error, worst)
     taint = ahead.taint(probe.area.mul_add(0.0, taint))
+    if 0 < sample < samples_per_piece - 1 {
+      humps = humps.with_sample(sample, miss.times(scale), drift.times(scale))
+    }
   }
 
-  (worst, taint)
+  (greater(humps.error(), worst), taint)
+}
+
+// A curve always agrees with its first and last samples, so those say nothing of a hump in the
+// error beside them. These are the errors an eighth of the way in from each end, by the polynomial
+// that has every sample's miss and drift. Under one bulge or one stretch, the error is that
+// polynomial.
+data Humps { early: Point = Point(0.0, 0.0), late: Point = Point(0.0, 0.0) }
+
+// What each inner sample's miss and drift add to the early hump. The late one is its mirror image.
+const miss_weights = [1225.0 / 6144.0, 1225.0 / 4096.0, 1519.0 / 6144.0]
+const drift_weights = [-3675.0 / 2048.0, -11025.0 / 8192.0, -735.0 / 2048.0]
+
+inline fn Humps.with_sample(self, sample: Sample, miss: Point, drift: Point) -> Humps {
+  require 1 <= sample <= 3
+
+  (i, mirrored) = (sample - 1, 3 - sample)
+  Humps {
+    early: @early.plus_times(miss, miss_weights[i]).plus_times(drift, drift_weights[i]),
+    late: @late
+      .plus_times(miss, miss_weights[mirrored])
+      .plus_times(drift, -drift_weights[mirrored]),
+  }
+}
+
+// The square of twice the larger one. Doubling it allows for other warps, and seldom adds a point,
+// since an ordinary curve's error is five times as large in its middle.
+inline fn Humps.error(self) -> F64 {
+  4.0 * greater(@early.length_squared(), @late.length_squared())
 }
 
 // Finds the same errors as `measure` in a third of the work, by Hermite's form of the curve, but
@@ -295,7 +326,7 @@ pub inline fn Estimate.of(probes: Probes) -> Estimate {
   (start, end, early, late) = (head.point, tail.point, head.step, tail.step)
   size =
     late.dot_plus(late, early.dot_plus(early, end.dot_plus(end, start.dot_plus(start, 1e-200))))
-  var worst = 0.0, total = head.area + tail.area
+  var worst = 0.0, total = head.area + tail.area, humps = Humps {}
   for sample in 1..samples_per_piece - 1 {
     (t, s) = (F64(sample) / 4.0, 1.0 - F64(sample) / 4.0)
     (probe, chord) = (probes[sample], end.minus(start))
@@ -311,9 +342,10 @@ pub inline fn Estimate.of(probes: Probes) -> Estimate {
     error = miss.dot_plus(drift, 0.0).abs().mul_add(2.0, squares)
     worst = greater(error, worst)
     total += error + probe.area
+    humps = humps.with_sample(sample, miss, drift)
   }
 
-  Estimate { error: worst, size, total }
+  Estimate { error: greater(humps.error(), worst), size, total }
 }
 
 pub spec fn Estimate.strays(self, allowed: F64) -> Bool { @error > allowed * allowed }

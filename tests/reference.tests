@@ -185,7 +185,7 @@ fn fit(samples: [Sample], tolerance: F64) -> (Curve, Bool) fails Problem {
   (head, tail) = (samples[0], samples[4])
   first = head.point.plus(head.step.times(4.0 / 3.0))
   curve = [head.point, first, tail.point.minus(tail.step.times(4.0 / 3.0)), tail.point]
-  var is_close = true
+  var is_close = true, gaps = List<(Point, Point)>()
   for i, taken in samples {
     t = F64(i) / 4.0
     miss = point_on(curve, t).minus(taken.point)
@@ -194,9 +194,25 @@ fn fit(samples: [Sample], tolerance: F64) -> (Curve, Bool) fails Problem {
 
     errors = [miss.minus(drift), miss.plus(drift)].map(gap => gap.times(1.0 / (0.9 * tolerance)))
     if taken.is_coarse or errors.any(error => error.length_squared() > 1.0) { is_close = false }
+    gaps.push((miss.times(1.0 / (0.9 * tolerance)), drift.times(1.0 / (0.9 * tolerance))))
   }
 
-  (curve, is_close)
+  (curve, is_close and not has_hump(gaps, 1.0) and not has_hump(gaps, -1.0))
+}
+
+// Whether the error is over half of what's allowed, an eighth of the way from the piece's start, or
+// from its end if the way is -1. Each gap is a sample's miss and its drift.
+fn has_hump(gaps: [(Point, Point)], way: F64) -> Bool {
+  weights = [(4900.0, -44100.0), (7350.0, -33075.0), (6076.0, -8820.0)]
+  var hump = Point(0.0, 0.0)
+  for i, (miss, drift) in gaps[1..4] {
+    (of_miss, of_drift) = weights[if way > 0.0 { i } else { 2 - i }]
+    for (gap, weight) in [(miss, of_miss / 24576.0), (drift, way * of_drift / 24576.0)] {
+      hump = Point(gap.x.mul_add(weight, hump.x), gap.y.mul_add(weight, hump.y))
+    }
+  }
+
+  hump.length_squared() > 0.25
 }
 
 fn is_finite(point: Point) -> Bool { point.x.is_finite() and point.y.is_finite() }
