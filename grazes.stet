@@ -32,7 +32,13 @@ pub inline fn is_graze(probes: Probes, brush: Brush) -> Bool {
   }
 
   // It gets in, but is shallow enough and level enough to turn and leave within a step or two.
-  (deepest > least_depth) & (deepest < turn) & (flattest < 2.0 * turn)
+  is_nearby(probes, brush) & (deepest > least_depth) & (deepest < turn) & (flattest < 2.0 * turn)
+}
+
+// Whether the piece's middle is within four radii of the center. One that reaches the brush from
+// further away has samples that are too far apart for it, and is halved for that.
+inline fn is_nearby(probes: Probes, brush: Brush) -> Bool {
+  brush.depth(probes[2].point, probes[2].step).0 > 1.0 - 4.0 * 4.0
 }
 
 // Warps five rows of samples for each mask, and adds the pieces that graze a brush to that mask.
@@ -79,6 +85,7 @@ inline fn grazing_lanes(five: [Row<Tangents>], brush: Brush) -> Mask {
     has_lane(result, lane) == is_graze(probes_in(five, lane), brush)
   }
 
+  if lanes_where(lane => is_nearby(probes_in(five, lane), brush)) == 0 { return 0 }
   lanes_where(lane => is_graze(probes_in(five, lane), brush))
 }
 

@@ -116,6 +116,26 @@ test "on generated lettering" (seed: u32) {
   expect_same(any_lettering(edit rng, count), any_stack(edit rng), any_options(edit rng))
 }
 
+test "under so many pushes that the bounds give up" (seed: u32) {
+  var rng = random.new(seed)
+  pushes = List.filled_by(20 + rng.below(60), _ => {
+    Warp.push(
+      any_point(edit rng),
+      radius: 60.0,
+      offset: samples.near(edit rng, Point(0.0, 0.0), 30.0),
+    )
+  })
+
+  options = Options {
+    tolerance: 0.1,
+    max_halvings: rng.below(5),
+    grid_cells: rng.below(4),
+    strength_steps: 6,
+  }
+
+  expect_same(any_artwork(edit rng), pushes, options)
+}
+
 test "on numbers that are tiny or huge" (seed: u32) {
   var rng = random.new(seed)
   factor = any_factor(edit rng)
