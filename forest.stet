@@ -662,6 +662,7 @@ inline fn Forest.gather_folds(
 
   has_loose_end = not outline.is_closed and not outline.segments.is_empty()
   for i, n in @kept {
+    // Each piece so far has added its own flipped samples.
     invariant identical(folds, old folds + model.first_folds(outline, index, i, setting))
 
     spec piece = @kept_pieces[i]

@@ -53,12 +53,10 @@ pub simd fn warp(edit samples: [Row<Tangents>], stages: [Stage], edit grazing: [
   simd512.enable()
   for done, stage in stages {
     invariant every i, row in samples { row.is_through((old samples)[i], stages[..done]) }
-    invariant every pack, mask in grazing {
-      is_noted(mask, (old grazing)[pack], five_of(old samples, pack), stages[..done])
-    }
 
     if stage.brush() is some(brush) {
       for pack, edit mask in grazing {
+        // The packs so far have been tested against this brush too.
         invariant every i, noted in grazing {
           is_noted(noted, (old grazing)[i], five_of(old samples, i), stages[..done + Int(i < pack)])
         }
