@@ -118,7 +118,7 @@ test "on generated lettering" (seed: u32) {
 
 test "under so many pushes that the bounds give up" (seed: u32) {
   var rng = random.new(seed)
-  pushes = List.filled_by(20 + rng.below(60), _ => {
+  pushes = List.filled_by(20 + rng.below(130), _ => {
     Warp.push(
       any_point(edit rng),
       radius: 60.0,
@@ -130,7 +130,7 @@ test "under so many pushes that the bounds give up" (seed: u32) {
     tolerance: 0.1,
     max_halvings: rng.below(5),
     grid_cells: rng.below(4),
-    strength_steps: 6,
+    strength_steps: 12,
   }
 
   expect_same(any_artwork(edit rng), pushes, options)
