@@ -8,6 +8,18 @@
 - **What is a "setting"?** Taken as one strength that scales the whole stack, where 0 changes
   nothing and 1 is the stack as written. The outlines come back at the strength that was asked for,
   even if they fold, and the strongest safe one is reported beside them.
+- **Must a join with a retracted handle stay exactly smooth?** Taken as no: the handle stays on its
+  point, and the curve stays within the tolerance. But under a 90 degree twist such a join can turn
+  by 5 degrees at the default tolerance, and by 19 at 0.1. Keeping it smooth would mean giving the
+  designer a handle that they had put away.
+- **Should a fold that no sample shows be reported?** Taken as no, since the spec speaks of sampled
+  points. So a push of radius 24 can turn part of a 1600 by 100 shape over, between the default
+  grid's columns, and full strength is called safe. The alternative is to sample under each push too.
+- **Should `apply` give up as soon as it reaches the subdivision limit?** It bends everything first.
+  With a wavelength of 0.001, 8,700 segments take 2 GB before it fails, and a poster would take ten
+  times that. Stopping early wouldn't help `apply_lossy`, which would need a limit on its curves.
+- **Should an arc or a bulge take a frame with no height?** It's refused, like any size that isn't
+  positive, though neither formula needs one. So a lone level line can't be arched in its own frame.
 
 ## Rules that must always hold
 1. An outline that I closed comes back exactly closed, with no gap however small.
@@ -17,13 +29,13 @@
    setting that was tested does fold.
 5. Points land where the plain formulas put them, and the new curves stay within my tolerance.
 6. If the subdivision limit stops a curve from being refined, I'm always told.
-7. A join that was smooth stays smooth.
+7. A join that was smooth stays smooth, unless a control point lies on the join itself.
 
 ## Other rules
 - A closed outline that doesn't end at its start gets a straight line there, which is bent too.
-- An outline with no segments is moved as a point, and still has no segments.
-- A join is kept smooth through its control points. One that lies on its own end point stays there,
-  and then the curve's direction at that end is only as good as the tolerance makes it.
+- An outline with no segments is moved as a point, and still has no segments. If it's flipped
+  over, that's reported as four folds.
+- A control point that lies on its own end point stays there.
 - A warp with small details adds points near them, however little it moves the artwork, unless
   its amount is exactly 0. So does a twist or a push whose rim an outline only grazes.
 - A point whose area is crushed to exactly nothing counts as a fold, and so does a mirror image.

@@ -54,22 +54,30 @@ As in SVG, y grows downward. Warps run first to last, each on what the one befor
 | `apply_lossy(outlines, warps, options)` | Carries on at the limit, and lists those segments in `rough`. |
 | `move_points(points, warps, strength)` | Returns where each point lands, and the local stretching there. |
 
-All three fail on a number that isn't finite, a size that isn't positive, or an overflow.
+All three fail on a number that isn't finite, a size that isn't positive, or an overflow. A warp's
+frame needs both a width and a height, so the frame around one straight, level line is refused.
 
 | Option | Default | What it sets |
 |-|-|-|
 | `strength` | 1 | How much of each warp is applied. 0 changes nothing. |
 | `tolerance` | 0.01 | How far a curve may stray from the exact warp, in your units. |
-| `max_halvings` | 12 | The subdivision limit. A segment becomes at most 2 to this power curves. |
+| `max_halvings` | 12 | The subdivision limit, from 0 to 50. A segment becomes at most 2 to this power curves. |
 | `grid_cells` | 32 | The size of a grid over the artwork that's also checked for folds. 0 turns it off. |
-| `strength_steps` | 20 | How many equal steps the search takes from `strength` down to 0. |
+| `strength_steps` | 20 | How many equal steps the search takes from `strength` down to 0. It's at least 1. |
+
+Making an `Options` with `max_halvings` or `strength_steps` out of range, or a negative `grid_cells`,
+panics in your own code. So check those first if a user types them.
 
 Folds are found by sampling: five points on each new curve, and the grid. One that lies wholly
 between samples is missed. Artwork that overlaps without flipping, as under an arc of more than 360
 degrees, isn't a fold.
 
+A smooth join stays smooth, unless a control point there lies on the join itself, as a retracted
+handle does. The curve is still within the tolerance, but the join may turn by a few degrees, and by
+more at a looser tolerance.
+
 ## What's proved, and what's tested
-It's proved that no call panics, whatever you give it, and that `apply`, `apply_lossy` and
+It's proved that no call panics, whatever arguments it gets, and that `apply`, `apply_lossy` and
 `move_points` always end. A call can still run out of memory.
 
 These are proved for every call of `apply` or `apply_lossy` that returns a result:
@@ -85,9 +93,10 @@ These are proved for every call of `apply` or `apply_lossy` that returns a resul
 Those proofs compare the vector code with model.stet, which takes one sample and one piece at a time.
 This is where they stop, and the rest is only tested:
 - **The arithmetic.** The model uses the package's own formulas for the warps, for a point on a
-  curve and for a curve's error. So it's only tested that points and their stretching match the
+  curve and for whether a curve fits. So it's only tested that points and their stretching match the
   plain version, that curves are within the tolerance, and that smooth joins stay smooth, including
   where a closed outline meets its start. The error between samples is estimated.
+- **What `move_points` returns.** None of that is proved.
 - **Where two pieces meet.** That point is reported once, as the first sample of the piece that
   starts there. It's only tested that the other piece's last sample agrees with it.
 - **Which points of the grid are sampled.** Every piece of every outline is, but parts of the grid
