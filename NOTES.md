@@ -1,13 +1,6 @@
 # Notes
 
 ## Open questions about the spec
-- **Is the blank space between letters part of "the artwork"?** Taken as yes. A fold in the gap
-  between two letters can slide one over the other while no point of either is flipped, so a grid
-  over the outlines' bounding box is sampled too. Such a fold says that it's on no outline, and the
-  grid can be turned off.
-- **What is a "setting"?** Taken as one strength that scales the whole stack, where 0 changes
-  nothing and 1 is the stack as written. The outlines come back at the strength that was asked for,
-  even if they fold, and the strongest safe one is reported beside them.
 - **Must a join with a retracted handle stay exactly smooth?** Taken as no: the handle stays on its
   point, and the curve stays within the tolerance. But under a 90 degree twist such a join can turn
   by 5 degrees at the default tolerance, and by 19 at 0.1. Keeping it smooth would mean giving the
@@ -32,6 +25,10 @@
 7. A join that was smooth stays smooth, unless a control point lies on the join itself.
 
 ## Other rules
+- The blank space between letters is part of the artwork, since a fold there can slide one letter
+  over another. Such a fold says that it's on no outline.
+- A setting is one strength that scales the whole stack. The outlines come back at the strength that
+  was asked for, even if they fold, and the strongest safe one is reported beside them.
 - A closed outline that doesn't end at its start gets a straight line there, which is bent too.
 - An outline with no segments is moved as a point, and still has no segments. If it's flipped
   over, that's reported as four folds.
