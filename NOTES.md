@@ -11,8 +11,6 @@
 - **Should `apply` give up as soon as it reaches the subdivision limit?** It bends everything first.
   With a wavelength of 0.001, 8,700 segments take 2 GB before it fails, and a poster would take ten
   times that. Stopping early wouldn't help `apply_lossy`, which would need a limit on its curves.
-- **Should an arc or a bulge take a frame with no height?** It's refused, like any size that isn't
-  positive, though neither formula needs one. So a lone level line can't be arched in its own frame.
 
 ## Rules that must always hold
 1. An outline that I closed comes back exactly closed, with no gap however small.

@@ -54,8 +54,9 @@ As in SVG, y grows downward. Warps run first to last, each on what the one befor
 | `apply_lossy(outlines, warps, options)` | Carries on at the limit, and lists those segments in `rough`. |
 | `move_points(points, warps, strength)` | Returns where each point lands, and the local stretching there. |
 
-All three fail on a number that isn't finite, a size that isn't positive, or an overflow. A warp's
-frame needs both a width and a height, so the frame around one straight, level line is refused.
+All three fail on a number that isn't finite, a size that isn't positive, or an overflow. The
+frame of an arc or a bulge may have a height of exactly 0, so a lone level line can be arched in its
+own frame. The frame of `:corners` may not.
 
 | Option | Default | What it sets |
 |-|-|-|

@@ -31,11 +31,11 @@ pub type Warp =
 // Whether every number is finite, and every length that a formula divides by is positive.
 pub fn Warp.is_valid(self) -> Bool {
   match self {
-    :arc(frame, degrees) => has_area(frame) and degrees.is_finite()
+    :arc(frame, degrees) => has_middle_line(frame) and degrees.is_finite()
     :wave(pole_x, wavelength, amplitude) => {
       pole_x.is_finite() and is_length(wavelength) and amplitude.is_finite()
     }
-    :bulge(frame, amount) => has_area(frame) and amount.is_finite()
+    :bulge(frame, amount) => has_middle_line(frame) and amount.is_finite()
     :corners(frame, a, b, c, d) =>
       has_area(frame) and [a, b, c, d].all(corner => corner.is_finite())
     :twist(center, radius, degrees) =>
@@ -48,3 +48,8 @@ pub fn Warp.is_valid(self) -> Bool {
 pub fn is_length(value: F64) -> Bool { F64.smallest_normal() <= value <= F64.max_value() }
 
 fn has_area(frame: Frame) -> Bool { is_length(frame.width()) and is_length(frame.height()) }
+
+// An arc and a bulge only use the frame's middle line, so that line is frame enough.
+fn has_middle_line(frame: Frame) -> Bool {
+  has_area(frame) or (is_length(frame.width()) and frame.height() == 0.0)
+}

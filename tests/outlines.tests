@@ -280,6 +280,32 @@ test "bad outlines, warps and options are refused" {
   expect bend.apply([square], arch, Options { tolerance }) fails :bad_tolerance
 }
 
+test "a lone level line can be arched or bulged in its own frame" {
+  rule = [line(Point(0.0, 50.0), Point(400.0, 50.0))]
+  frame = Frame.around(rule) else panic("there's an outline")
+  arched = bend.apply(rule, [:arc(frame, degrees: 90.0)])
+  outline = arched.outlines[0]
+  expect distance(outline.start, Point(19.937, 124.585)) < 5e-4
+  expect outline.segments.any(segment => distance(segment.end(), Point(200.0, 50.0)) < 5e-4)
+  expect distance(outline.end(), Point(380.063, 124.585)) < 5e-4 and arched.folds == []
+  expect bend.apply(rule, [:bulge(frame, 0.5)]) == bend.apply(rule, [])
+}
+
+test "a flat frame can't be stretched, and no frame may be upside down or have no width" {
+  (left, right) = (Point(0.0, 50.0), Point(400.0, 50.0))
+  flat = Frame { left: 0.0, top: 50.0, right: 400.0, bottom: 50.0 }
+  warp = each(
+    Warp.corners(flat, left, right, right, left),
+    Warp.arc(Frame { ..flat, bottom: 49.0 }, degrees: 90.0),
+    Warp.bulge(Frame { ..flat, bottom: 49.0 }, 0.5),
+    Warp.arc(Frame { ..flat, right: 0.0 }, degrees: 90.0),
+    Warp.bulge(Frame { ..flat, right: 0.0 }, 0.5),
+    Warp.arc(Frame { ..flat, top: F64.infinity(), bottom: F64.infinity() }, degrees: 90.0),
+  )
+
+  expect bend.apply([line(left, right)], [warp]) fails :bad_warp(0)
+}
+
 test "an overflow is a failure, even for the lossy call" {
   expect bend.apply_lossy([rectangle(banner)], [:bulge(banner, 1e308)]) fails :overflow
   expect bend.apply_lossy([line(Point(-1e308, 0.0), Point(1e308, 0.0))], []) fails :overflow
