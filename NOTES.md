@@ -5,9 +5,9 @@
   point, and the curve stays within the tolerance. But under a 90 degree twist such a join can turn
   by 5 degrees at the default tolerance, and by 19 at 0.1. Keeping it smooth would mean giving the
   designer a handle that they had put away.
-- **Should a fold that no sample shows be reported?** Taken as no, since the spec speaks of sampled
-  points. So a push of radius 24 can turn part of a 1600 by 100 shape over, between the default
-  grid's columns, and full strength is called safe. The alternative is to sample under each push too.
+- **May the search under a push give up on artwork that's piled thousands of layers deep?** Taken as
+  yes, since otherwise it might never end. It follows 10,000 layers from each spot, which takes an
+  arc of some 5,000 turns, or hundreds of pushes that fold one another, to use up.
 - **Should `apply` give up as soon as it reaches the subdivision limit?** It bends everything first.
   With a wavelength of 0.001, 8,700 segments take 2 GB before it fails, and a poster would take ten
   times that. Stopping early wouldn't help `apply_lossy`, which would need a limit on its curves.
@@ -21,8 +21,13 @@
 5. Points land where the plain formulas put them, and the new curves stay within my tolerance.
 6. If the subdivision limit stops a curve from being refined, I'm always told.
 7. A join that was smooth stays smooth, unless a control point lies on the join itself.
+8. If a push flips a patch inside my artwork's frame that can hold a circle a fifth of its radius
+   across, I'm told of a fold in it, and it flips none that large at the safe strength. README.md
+   has the limits.
 
 ## Other rules
+- A push adds at most one fold of its own, after the grid's. It adds none if the grid's nearest
+  point is in the same patch.
 - The blank space between letters is part of the artwork, since a fold there can slide one letter
   over another. Such a fold says that it's on no outline.
 - A setting is one strength that scales the whole stack. The outlines come back at the strength that

@@ -69,9 +69,19 @@ own frame. The frame of `:corners` may not.
 Making an `Options` with `max_halvings` or `strength_steps` out of range, or a negative `grid_cells`,
 panics in your own code. So check those first if a user types them.
 
-Folds are found by sampling: five points on each new curve, and the grid. One that lies wholly
-between samples is missed. Artwork that overlaps without flipping, as under an arc of more than 360
-degrees, isn't a fold.
+Folds are found by sampling: five points on each new curve, the grid, and a search under each push
+that's strong enough to fold. Artwork that overlaps without flipping, as under an arc of more than
+360 degrees, isn't a fold.
+
+If the patch that a push flips inside the artwork's frame can hold a circle a fifth of the push's
+radius across, a fold in it is reported, wherever the grid falls. That's measured in the picture that
+the push acts on, and goes for each setting that's tested for the safe strength too. The limits are:
+- A smaller patch may be missed, and so may another warp's fold that lies wholly between samples.
+- It holds for a radius down to a millionth of the artwork's longer side. Smaller pushes are
+  searched too, but rounding may hide their folds.
+- Where earlier warps pile up the artwork, as an arc of thousands of turns does, only 10,000 layers
+  are searched.
+- `grid_cells` 0 turns it off, with the grid.
 
 A smooth join stays smooth, unless a control point there lies on the join itself, as a retracted
 handle does. The curve is still within the tolerance, but the join may turn by a few degrees, and by
@@ -103,6 +113,8 @@ This is where they stop, and the rest is only tested:
 - **Which points of the grid are sampled.** Every piece of every outline is, but parts of the grid
   are skipped where bounds.stet says that they can't fold. Those bounds, and the grid's frame, are
   only tested.
+- **Which point under a push is sampled.** That it's reported if it's flipped is proved. That the
+  search finds one in every patch that's large enough is only tested.
 - **The limit at the safe strength.** The search samples the outlines that could fold or reach the
   limit, and it's proved to list their rough segments. That the others can't fold is proved
   (images.stet), but that they can't reach the limit is only tested.
@@ -111,8 +123,8 @@ This is where they stop, and the rest is only tested:
 - **That good input gets a result,** and that an overflow is a failure.
 
 The tests mostly use generated artwork. They compare it with the plain version in tests/plain.tests,
-and with tests/reference.tests, which skips no samples and has to give equal numbers. Each bound is
-tested directly too. The scripts in test/ run the same tests on optimized code, and check that
+and with tests/reference.tests, which skips no samples and has to give equal numbers. That one is
+told which point under a push to sample. Each bound is tested directly too. The scripts in test/ run the same tests on optimized code, and check that
 builds with and without vector instructions give the same numbers, on one core and on four.
 
 ## Speed

@@ -38,7 +38,8 @@ pub data Options {
   // The subdivision limit. Each halving can double the number of curves that a segment becomes.
   max_halvings: Halvings = 12,
   // Folds are also looked for on a grid over the artwork's frame, with this many cells across and
-  // down, since a fold in a gap can slide one letter over another. With 0 there's no grid.
+  // down, since a fold in a gap can slide one letter over another. With 0 there's no grid, and no
+  // search under the pushes.
   grid_cells: Size = 32,
   // If there's a fold, weaker settings are tried, in this many equal steps from `strength` to 0.
   strength_steps: Steps = 20,
@@ -47,7 +48,8 @@ pub data Options {
 pub data Bent {
   // One for each of the original outlines, in the same order. Every segment is a cubic curve.
   outlines: List<Outline>,
-  // Every sampled point that's flipped over: those on the outlines in order, and then the grid's.
+  // Every sampled point that's flipped over: those on the outlines in order, then the grid's, and
+  // then those under the pushes.
   folds: List<Fold>,
   // The strongest tested setting that causes no fold. With no folds, it's the one that was asked
   // for.

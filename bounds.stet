@@ -18,6 +18,11 @@ const rounding = 1e-12
 // An upright rectangle, which reaches this far on each side of its center.
 type Region { center: Point, reach: Point }
 
+inline fn Region.of(frame: Frame) -> Region {
+  half = Point(frame.width(), frame.height()).times(0.5)
+  Region { center: Point(frame.left, frame.top).plus(half), reach: half.abs() }
+}
+
 inline fn Region.size(self) -> F64 { @center.abs().total() + @reach.total() }
 
 inline fn Region.padded(self, margin: F64) -> Region {
@@ -159,7 +164,7 @@ Twist is Bounded {
 }
 
 // The weight falls fastest at this many radii from the center.
-const steepest_distance = (0.2).sqrt()
+pub const steepest_distance = (0.2).sqrt()
 
 Push is Bounded {
   inline fn effect(self, region: Region) -> Effect {
@@ -189,6 +194,39 @@ Push is Bounded {
 
   inline fn size(self) -> F64 {
     @brush.center.abs().plus(@offset.abs()).total() + @brush.scale
+  }
+}
+
+// Returns the frame, and then one around the picture that each stage makes of it.
+pub fn pictures(frame: Frame, stages: [Stage]) -> List<Frame> {
+  claim result.size == stages.size + 1
+
+  var found: List<Frame> = [frame], region = Region.of(frame)
+  for stage in stages {
+    region = match stage {
+      :arc(formula) => within_ring(formula, region)
+      :wave(formula) => formula.effect(region).region
+      :bulge(formula) => formula.effect(region).region
+      :corners(formula) => formula.effect(region).region
+      :twist(formula) => formula.effect(region).region
+      :push(formula) => formula.effect(region).region
+    }
+
+    (low, high) = (region.center.minus(region.reach), region.center.plus(region.reach))
+    found.push(Frame { left: low.x, top: low.y, right: high.x, bottom: high.y })
+  }
+
+  found
+}
+
+// A long region is wound around the center of the arc's circle, which bounds it far more closely.
+fn within_ring(arc: Arc, region: Region) -> Region {
+  (bent, hub) = (arc.effect(region).region, arc.center.plus(Point(0.0, arc.radius)))
+  reach = (hub.y - region.center.y).abs() + region.reach.y
+  if 2.0 * reach < bent.reach.total() {
+    Region { center: hub, reach: Point(reach, reach) }
+  } else {
+    bent
   }
 }
 
@@ -234,9 +272,7 @@ pub simd fn Survey.of(frames: [Frame], stages: [Stage]) -> Survey {
   simd512.enable()
   var centers = Points {}, reaches = Points {}, noises = [0.0; lanes], speeds = [0.0; lanes]
   for lane in 0..lanes {
-    frame = frames[min(lane, frames.size - 1)]
-    half = Point(frame.width(), frame.height()).times(0.5)
-    region = Region { center: Point(frame.left, frame.top).plus(half), reach: half.abs() }
+    region = Region.of(frames[min(lane, frames.size - 1)])
     noise = rounding * (1.0 + region.size())
     centers.set(lane, region.center)
     reaches.set(lane, region.padded(noise).reach)

@@ -6,12 +6,13 @@ import cpu/simd512
 import ./bounds { Survey }
 import ./formulas { Formula, Overflow, Stage, Stretch }
 import ./model { Probe }
+import ./pushes
 import ./rows { Cargo, Lane, Numbers, Row, every_lane, has_lane, lanes, lanes_where }
 import ./shapes { Frame, Outline, Point, widened }
 
 // A sampled point where the artwork is flipped over, or crushed flat.
 pub data Fold {
-  // The outline that the point is on, or none if it's a point of the grid.
+  // The outline that the point is on, or none if it's a point of the grid or under a push.
   outline: Int?,
   // Where it is in the original artwork.
   point: Point,
@@ -22,7 +23,8 @@ pub data Fold {
 
 pub inline fn is_folded(area: F64) -> Bool { area <= 0.0 }
 
-// Cuts a frame into equal cells, this many across and down, and samples every corner of them.
+// Cuts a frame into equal cells, this many across and down, and samples every corner of them. It
+// also samples each push that folds the frame between those.
 pub data Grid { frame: Frame, cells: Size } where cells >= 1
 
 // The hulls are the frames around the outlines' control points.
@@ -41,6 +43,29 @@ pub fn Grid.over(outlines: [Outline], hulls: [Frame], cells: Size) -> Grid? {
 fn Grid.x(self, column: Int) -> F64 { @frame.x_at(F64(column) / F64(@cells)) }
 
 fn Grid.y(self, row: Int) -> F64 { @frame.y_at(F64(row) / F64(@cells)) }
+
+pub fn Grid.nearest_corner(self, point: Point) -> Point {
+  across = (point.x - @frame.left) / @frame.width()
+  down = (point.y - @frame.top) / @frame.height()
+  Point(@x(@nearest_line(across)), @y(@nearest_line(down)))
+}
+
+fn Grid.nearest_line(self, share: F64) -> Int {
+  (share * F64(@cells)).round().to_int_clamped(0, @cells)
+}
+
+// A point in the patch that each push flips, unless the nearest corner of a cell is in it too.
+fn Grid.under_pushes(self, stages: [Stage]) -> List<Point> {
+  claim result.size <= stages.size
+
+  var points = List<Point>()
+  for index in 0..stages.size {
+    point = pushes.flipped_point(@frame, stages, index) else continue
+    if not pushes.shows_fold(@nearest_corner(point), stages, index) { points.push(point) }
+  }
+
+  points
+}
 
 // The factor that areas have grown by.
 type Areas { areas: Numbers = [1.0; lanes] }
@@ -80,8 +105,13 @@ fn Grid.doubtful_block(self, stages: [Stage]) -> Block {
   Block { first_column, end_column, first_row, end_row }
 }
 
-// The points that are sampled, a row at a time from the top left.
+// The points that are sampled.
 pub spec fn Grid.samples(self, stages: [Stage]) -> [Point] {
+  @corners(stages) + @under_pushes(stages)
+}
+
+// The corners that are sampled, a row at a time from the top left.
+spec fn Grid.corners(self, stages: [Stage]) -> [Point] {
   block = @doubtful_block(stages)
   @first_samples(block, block.end_row)
 }
@@ -103,6 +133,17 @@ spec fn Grid.row_samples(self, block: Block, row: Line, end_column: Line) -> [Po
 pub fn Grid.folds(self, stages: [Stage]) -> List<Fold> fails Overflow {
   claim if succeeds {
     identical(result, model.folds_among(@samples(stages), stages))
+  }
+
+  var found = @folded_corners(stages)
+  proof model.folds_among_both(@corners(stages), @under_pushes(stages), stages)
+  add_folds(@under_pushes(stages), stages, edit found)
+  found
+}
+
+fn Grid.folded_corners(self, stages: [Stage]) -> List<Fold> fails Overflow {
+  claim if succeeds {
+    identical(result, model.folds_among(@corners(stages), stages))
   }
 
   block = @doubtful_block(stages)

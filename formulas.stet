@@ -65,6 +65,22 @@ pub inline fn Stage.brush(self) -> Brush? {
   }
 }
 
+// Moves one point by itself, outside the vector loops.
+pub fn Stage.move(self, point: Point) -> Moved {
+  match self {
+    :arc(formula) => move_by(formula, point)
+    :wave(formula) => move_by(formula, point)
+    :bulge(formula) => move_by(formula, point)
+    :corners(formula) => move_by(formula, point)
+    :twist(formula) => move_by(formula, point)
+    :push(formula) => move_by(formula, point)
+  }
+}
+
+inline fn move_by<F: Formula>(formula: F, point: Point) -> Moved {
+  formula.move(point, formula.angle(point))
+}
+
 // At strength 0 there are no stages, so that not even rounding moves a point.
 pub fn stages(warps: [Warp], strength: F64) -> List<Stage> {
   if strength == 0.0 { [] } else { warps.filter_map(warp => stage(warp, strength)) }
@@ -289,6 +305,9 @@ pub Twist is Formula {
 inline fn Twist.samples_per_radius(self) -> F64 { 4.0 + 1.72 * tau * @turns.abs() }
 
 pub data Push { brush: Brush, offset: Point }
+
+// The length of its offset, in radii.
+pub fn Push.strength(self) -> F64 { @offset.length() * @brush.scale }
 
 pub Push is Formula {
   inline fn move(self, point: Point, _angle: HalfAngle) -> Moved {

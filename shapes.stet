@@ -20,6 +20,16 @@ pub inline fn Point.times(self, factor: F64) -> Point { Point(@x * factor, @y * 
 
 internal inline fn Point.dot(self, other: Point) -> F64 { @x * other.x + @y * other.y }
 
+internal fn Point.cross(self, other: Point) -> F64 { @x * other.y - @y * other.x }
+
+internal fn Point.length(self) -> F64 { @x.hypot(@y) }
+
+// The step of length 1 that goes the same way. It isn't finite for a step of no length.
+internal fn Point.unit(self) -> Point {
+  length = @length()
+  Point(@x / length, @y / length)
+}
+
 // These two round once where `plus`, `times` and `dot` would round twice.
 internal inline fn Point.plus_times(self, other: Point, factor: F64) -> Point {
   Point(other.x.mul_add(factor, @x), other.y.mul_add(factor, @y))

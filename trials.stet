@@ -68,7 +68,9 @@ pub fn Job.back_off(self, strength: F64, folds: [Fold], steps: Steps) -> Safe fa
 
   claim if succeeds { result.strength == 0.0 or @lists_rough(result) }
 
-  var witnesses = witnesses_among(folds), suspect = most_folded_outline(folds), found = List<Fold>()
+  var witnesses = @witnesses_among(folds)
+  var suspect = most_folded_outline(folds)
+  var found = List<Fold>()
   for step in reverse 1..steps {
     setting = strength * (F64(step) / F64(steps))
     stages = formulas.stages(@warps, setting)
@@ -80,7 +82,7 @@ pub fn Job.back_off(self, strength: F64, folds: [Fold], steps: Steps) -> Safe fa
     add_folds(witnesses, stages, edit found)
     if not found.is_empty() { continue }
 
-    witnesses = witnesses_among(@grid_folds(stages))
+    witnesses = @witnesses_among(@grid_folds(stages))
     if not witnesses.is_empty() { continue }
 
     doubtful = doubtful_outlines(@hulls, stages, @precision)
@@ -135,17 +137,21 @@ fn Job.grid_folds(self, stages: [Stage]) -> List<Fold> fails Overflow {
 }
 
 // Picks points of the grid that may still fold at a weaker setting: the deepest of its folds, and
-// others from all over. The grid's folds come after the outlines'.
-fn witnesses_among(folds: [Fold]) -> List<Point> {
-  claim if result.is_empty() and every fold in folds { fold.outline is none } { folds.is_empty() }
+// others from all over. The grid's folds come after the outlines'. A sample under a push is only
+// taken at its own setting, so the nearest corner stands in for it.
+fn Job.witnesses_among(self, folds: [Fold]) -> List<Point> {
+  claim if result.is_empty() and every fold in folds { fold.outline is none } {
+    folds.is_empty() or @grid is none
+  }
 
+  grid = @grid else return []
   on_grid = folds[folds.partition_point(fold => fold.outline is not none)..]
   deepest = on_grid.min_by(fold => fold.area) else return []
   count = min(on_grid.size, 2 * lanes)
-  List.filled_by(count, i => if i == 0 {
-    deepest.point
-  } else {
-    on_grid[i * on_grid.size / count].point
+  List.filled_by(count, i => {
+    grid.nearest_corner(
+      if i == 0 { deepest.point } else { on_grid[i * on_grid.size / count].point }
+    )
   })
 }
 

@@ -14,9 +14,16 @@ pub fn move_points(points: [Point], warps: [Warp], strength: F64) -> List<Moved>
   })
 }
 
-pub fn apply_lossy(outlines: [Outline], warps: [Warp], options: Options) -> Bent fails Problem {
+// Any point in a push's patch will do to show its fold, so the caller suggests some for a strength.
+// They're judged here like any other sample.
+pub fn apply_lossy(
+  outlines: [Outline],
+  warps: [Warp],
+  options: Options,
+  suggest: fn(F64) -> List<Point> fails Problem,
+) -> Bent fails Problem {
   var bent = bend_outlines(outlines, warps, options)
-  bent.folds.append(grid_folds(outlines, warps, options))
+  bent.folds.append(grid_folds(outlines, warps, options, suggest))
   if bent.folds.is_empty() { return bent }
 
   // The order of these tests only decides whether an overflow at a setting that folds is noticed.
@@ -24,7 +31,7 @@ pub fn apply_lossy(outlines: [Outline], warps: [Warp], options: Options) -> Bent
   for step in reverse 1..options.strength_steps {
     strength = options.strength * (F64(step) / F64(options.strength_steps))
     setting = Options { ..options, strength }
-    if not grid_folds(outlines, warps, setting).is_empty() { continue }
+    if not grid_folds(outlines, warps, setting, suggest).is_empty() { continue }
     if suspect is some(index) and bend_outlines([outlines[index]], warps, setting).folds != [] {
       continue
     }
@@ -44,7 +51,12 @@ fn most_folded_outline(folds: [Fold]) -> Int? {
   (try folds.min_by(fold => (fold.outline is none, fold.area))).outline
 }
 
-fn grid_folds(outlines: [Outline], warps: [Warp], options: Options) -> List<Fold> fails Problem {
+fn grid_folds(
+  outlines: [Outline],
+  warps: [Warp],
+  options: Options,
+  suggest: fn(F64) -> List<Point> fails Problem,
+) -> List<Fold> fails Problem {
   var folds = List<Fold>()
   cells = options.grid_cells
   if cells == 0 or outlines.is_empty() { return folds }
@@ -54,13 +66,28 @@ fn grid_folds(outlines: [Outline], warps: [Warp], options: Options) -> List<Fold
     for column in 0..=cells {
       (u, v) = (F64(column) / F64(cells), F64(row) / F64(cells))
       point = Point((1.0 - u) * left + u * right, (1.0 - v) * top + v * bottom)
-      Sample { point: lands_at, area, .. } = sample(point, Point(0.0, 0.0), warps, options.strength)
-      if not (is_finite(lands_at) and area.is_finite()) { fail :overflow }
-      if area <= 0.0 { folds.push(Fold { outline: none, point, lands_at, area }) }
+      if fold_at(point, warps, options.strength) is some(fold) { folds.push(fold) }
     }
   }
 
+  // Each push that's strong enough to fold may have one more sample, after the grid's.
+  strong = warps.count(warp => {
+    warp is :push(_, radius, offset) and options.strength * offset.x.hypot(offset.y) > 0.58 * radius
+  })
+
+  if strong == 0 { return folds }
+  suggested = suggest(options.strength)
+  for point in suggested[min(folds.size, suggested.size)..].first_items(strong) {
+    if fold_at(point, warps, options.strength) is some(fold) { folds.push(fold) }
+  }
+
   folds
+}
+
+fn fold_at(point: Point, warps: [Warp], strength: F64) -> Fold? fails Problem {
+  Sample { point: lands_at, area, .. } = sample(point, Point(0.0, 0.0), warps, strength)
+  if not (is_finite(lands_at) and area.is_finite()) { fail :overflow }
+  if area <= 0.0 { Fold { outline: none, point, lands_at, area } } else { none }
 }
 
 pub fn frame_around(outlines: [Outline]) -> Frame {

@@ -7,7 +7,9 @@ import ./reference
 import ./samples { any_artwork, any_point, any_stack, between }
 
 fn expect_same(artwork: [Outline], warps: [Warp], options: Options) {
-  expected = reference.apply_lossy(artwork, warps, options) catch _ {
+  expected = reference.apply_lossy(artwork, warps, options, strength => {
+    folds_off_outlines(artwork, warps, Options { ..options, strength })
+  }) catch _ {
     expect bend.apply_lossy(artwork, warps, options) fails :overflow
     return
   }
@@ -17,6 +19,15 @@ fn expect_same(artwork: [Outline], warps: [Warp], options: Options) {
   expect bent.rough == expected.rough
   expect bent.folds == expected.folds
   expect bent.outlines == expected.outlines
+}
+
+// Two dots have the same frame as the artwork. pushes.tests checks that these miss no push's fold.
+fn folds_off_outlines(artwork: [Outline], warps: [Warp], options: Options) -> List<Point> {
+  Frame { left, top, right, bottom } = reference.frame_around(artwork)
+  dots = [Point(left, top), Point(right, bottom)].map(at => samples.line(at, at))
+  folds =
+    bend.apply_lossy(dots, warps, Options { ..options, max_halvings: 0, strength_steps: 1 }).folds
+  folds.filter(fold => fold.outline is none).map(fold => fold.point)
 }
 
 fn expect_same_points(points: [Point], warps: [Warp], strength: F64) {

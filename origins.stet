@@ -1,0 +1,105 @@
+// Runs a warp backward, to find the points that it takes to a target. There are several where it
+// lays the picture over itself. One that doesn't exist may be given as a point that isn't finite.
+
+import math { pi, tau }
+import ./formulas { Arc, Bulge, Corners, Push, Stage, Twist, Wave }
+import ./shapes { Frame, Point }
+
+// An arc can wind any number of layers onto one spot, and each push that folds can triple them. So
+// a search follows only this many, or it might never end.
+pub const most_layers = 10_000
+
+// Only those in the picture are wanted, and others may be left out.
+pub fn of(target: Point, stage: Stage, picture: Frame) -> List<Point> {
+  match stage {
+    :arc(arc) => under_arc(target, arc, picture)
+    :wave(wave) => [Stage.wave(Wave { ..wave, amplitude: -wave.amplitude }).move(target).point]
+    :bulge(bulge) => [under_bulge(target, bulge)]
+    :corners(corners) => under_corners(target, corners)
+    :twist(twist) => [Stage.twist(Twist { ..twist, turns: -twist.turns }).move(target).point]
+    :push(push) => under_push(target, push)
+  }
+}
+
+// There's one in every half turn, first on this side of the circle's center and then beyond it.
+fn under_arc(target: Point, arc: Arc, picture: Frame) -> List<Point> {
+  arm = target.minus(arc.center)
+  (sine, cosine) = (arm.x * arc.curvature, 1.0 - arm.y * arc.curvature)
+  (spread, angle) = (sine.hypot(cosine), sine.atan2(cosine))
+
+  // The first is the radius times 1 - spread, in a form that keeps a gentle arc's digits.
+  depths = [(arm.y * (1.0 + cosine) - arm.x * sine) / (1.0 + spread), arc.radius * (1.0 + spread)]
+
+  // The half turns that the picture spans. If its bounds say nothing, those nearest the arc's
+  // frame.
+  lead = ((picture.center().x - arc.center.x) * arc.curvature - angle) / pi
+  (half_span, most) = (picture.width() * arc.curvature.abs() / tau, most_layers / 2)
+  middle = lead.to_int(-(1 << 53), 1 << 53) else 0
+  reach = half_span.ceil().to_int(0, most) else most
+  List.filled_by(2 * reach + 1, i => {
+    count = middle - reach + i
+    arc.center.plus(Point((angle + F64(count) * pi) * arc.radius, depths[count.floor_mod(2)]))
+  })
+}
+
+fn under_bulge(target: Point, bulge: Bulge) -> Point {
+  factor = Stage.bulge(bulge).move(target).stretch.down.y
+  Point(target.x, bulge.center.y + (target.y - bulge.center.y) / factor)
+}
+
+// A point that's x across and y down from the frame's corner lands x across + y down + x y skew
+// from where that corner does. Leaving out x gives a quadratic in y.
+fn under_corners(target: Point, corners: Corners) -> List<Point> {
+  corner = Stage.corners(corners).move(corners.origin)
+  (arm, across, down) = (target.minus(corner.point), corner.stretch.across, corner.stretch.down)
+  skew = corners.skew.times(corners.scale.x).times(corners.scale.y)
+  (p, q, r) = (skew.cross(down), 0.5 * (arm.cross(skew) + across.cross(down)), arm.cross(across))
+  pivot = -(q + (q * q - p * r).sqrt().copysign(q))
+  [pivot / p, r / pivot].map(y => {
+    row = across.plus(skew.times(y))
+    corners.origin.plus(Point(arm.minus(down.times(y)).dot(row) / row.length_squared(), y))
+  })
+}
+
+// A push slides points along lines, so this searches the target's line, in radii from its middle.
+// Along it the landings go forward, then back if the push folds there, and then forward again.
+fn under_push(target: Point, push: Push) -> List<Point> {
+  (arm, way, strength) =
+    (target.minus(push.brush.center).times(push.brush.scale), push.offset.unit(), push.strength())
+  (goal, depth) = (arm.dot(way), 1.0 - arm.cross(way) * arm.cross(way))
+  rim = depth.sqrt()
+  if not -rim < goal < rim + strength { return [target] }
+
+  steepest = (0.2 * depth).sqrt()
+  back = crossing(0.0, steepest, at => strength * fall(at, depth) > 1.0)
+  forward = crossing(rim, steepest, at => strength * fall(at, depth) > 1.0)
+  var found = List<Point>()
+  for (least, most) in [(-rim, back), (forward, back), (forward, rim)] {
+    if least + strength * weight(least, depth) <= goal < most + strength * weight(most, depth) {
+      origin = crossing(least, most, at => at + strength * weight(at, depth) > goal)
+      found.push(target.minus(push.offset.times(weight(origin, depth))))
+    }
+  }
+
+  if goal >= rim { found.push(target) }
+  found
+}
+
+// A brush's weight, on a line whose middle is this deep in it.
+fn weight(at: F64, depth: F64) -> F64 { (depth - at * at).powi(3) }
+
+// How fast that weight falls along the line.
+pub fn fall(at: F64, depth: F64) -> F64 { 6.0 * at * (depth - at * at).powi(2) }
+
+// Returns where the test starts to hold on the way from one number to another, or else the latter.
+fn crossing(from: F64, to: F64, is_past: fn(F64) -> Bool) -> F64 {
+  if not is_past(to) { return to }
+
+  var before = from, past = to
+  for _ in 0..52 {
+    middle = 0.5 * (before + past)
+    if is_past(middle) { past = middle } else { before = middle }
+  }
+
+  past
+}
