@@ -1,7 +1,9 @@
 // A join that was smooth stays smooth, even where a handle is retracted.
 
 import bend { Options, Outline, Point, Segment, Warp }
+import random { Rng }
 import ./plain { distance }
+import ./samples { any_point, any_stack, between }
 
 const joint = Point(100.0, 0.0)
 const twist: List<Warp> = [:twist(Point(80.0, 20.0), radius: 100.0, degrees: 90.0)]
@@ -49,4 +51,60 @@ test "at strength 0, or with no warps, a handle stays retracted" {
   (warps, strength) = each((twist, 0.0), (List<Warp>(), 1.0))
   bent = bend.apply([line_into(hook)], warps, Options { strength }).outlines[0]
   expect bent.segments[1] is :cubic(first, _, _) and first == joint
+}
+
+test "two curves that meet smoothly come back smooth, wherever their handles are" (seed: u32) {
+  var rng = random.new(seed)
+  for _ in 0..10 {
+    // Whole numbers keep a handle exactly in line, however short it is.
+    knot = Point(F64(rng.below(400)), F64(rng.below(100)))
+    way = Point(F64(1 + rng.below(9)), F64(rng.below(19) - 9))
+    (behind, ahead) = (any_curve(edit rng, knot, way.times(-1.0)), any_curve(edit rng, knot, way))
+    (arriving, leaving) = (segment_of(behind.reversed()), segment_of(ahead))
+    far = behind[behind.size - 1]
+    stroke = Outline { start: far, segments: [arriving, leaving], is_closed: false }
+    ring = Outline { start: knot, segments: [leaving, :line(far), arriving], is_closed: true }
+
+    (warps, tolerance) = (any_stack(edit rng), 10.0.pow(between(edit rng, -4.0, 1.0)))
+    options = Options { tolerance, max_halvings: 20, grid_cells: 0, strength_steps: 1 }
+    bent = bend.apply([stroke, ring], warps, options).outlines
+    expect plain.worst_error(stroke, bent[0], warps) is some(error) and error <= tolerance
+    expect turn_at(bent[1].start, bent[1]) is some(degrees) and degrees < 0.001
+
+    // That goes for the new joins too.
+    curves = plain.curves(bent[0])
+    for i in 1..curves.size {
+      expect turn(curves[i - 1], curves[i]) is some(angle) and angle < 0.001
+    }
+  }
+}
+
+// The control points of a curve that leaves the knot this way.
+fn any_curve(edit rng: Rng, knot: Point, way: Point) -> List<Point> {
+  (on, barely) =
+    (knot.plus(way.times(F64(1 + rng.below(20)))), knot.plus(way.times((0.5).powi(42))))
+  (free, end) = (any_point(edit rng), any_point(edit rng))
+  match rng.below(11) {
+    0 => [knot, on]
+    1 => [knot, on, end]
+    2 => [knot, knot, on]
+    3 => [knot, on, on]
+    4 => [knot, on, free, end]
+    5 => [knot, knot, on, end]
+    6 => [knot, knot, on, on]
+    7 => [knot, knot, knot, on]
+    8 => [knot, on, on, on]
+    9 => [knot, barely, on, end]
+    // It's a straight line, which pauses halfway.
+    else => [knot, on, knot, on]
+  }
+}
+
+fn segment_of(controls: [Point]) -> Segment {
+  match controls {
+    [_, end] => :line(end)
+    [_, control, end] => :quadratic(control, end)
+    [_, first, second, end] => :cubic(first, second, end)
+    else => panic("a segment has two to four control points")
+  }
 }
