@@ -1,10 +1,6 @@
 # Notes
 
 ## Open questions about the spec
-- **Must a join with a retracted handle stay exactly smooth?** Taken as no: the handle stays on its
-  point, and the curve stays within the tolerance. But under a 90 degree twist such a join can turn
-  by 5 degrees at the default tolerance, and by 19 at 0.1. Keeping it smooth would mean giving the
-  designer a handle that they had put away.
 - **May the search under a push give up on artwork that's piled thousands of layers deep?** Taken as
   yes, since otherwise it might never end. It follows 10,000 layers from each spot, which takes an
   arc of some 5,000 turns, or hundreds of pushes that fold one another, to use up.
@@ -20,7 +16,8 @@
    setting that was tested does fold.
 5. Points land where the plain formulas put them, and the new curves stay within my tolerance.
 6. If the subdivision limit stops a curve from being refined, I'm always told.
-7. A join that was smooth stays smooth, unless a control point lies on the join itself.
+7. A join that was smooth stays smooth, retracted handle or not, wherever the warps don't crush the
+   artwork.
 8. If a push flips a patch inside my artwork's frame that can hold a circle a fifth of its radius
    across, I'm told of a fold in it, and it flips none that large at the safe strength. README.md
    has the limits.
@@ -35,7 +32,9 @@
 - A closed outline that doesn't end at its start gets a straight line there, which is bent too.
 - An outline with no segments is moved as a point, and still has no segments. If it's flipped
   over, that's reported as four folds.
-- A control point that lies on its own end point stays there.
+- A retracted handle only comes out at a join that turns by 10 degrees or less, and only if its curve
+  would otherwise go the wrong way. One that's within a billionth of its coordinates of its point
+  counts as retracted.
 - A warp with small details adds points near them, however little it moves the artwork, unless
   its amount is exactly 0. So does a twist or a push whose rim an outline only grazes.
 - A point whose area is crushed to exactly nothing counts as a fold, and so does a mirror image.

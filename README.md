@@ -83,9 +83,12 @@ the push acts on, and goes for each setting that's tested for the safe strength 
   are searched.
 - `grid_cells` 0 turns it off, with the grid.
 
-A smooth join stays smooth, unless a control point there lies on the join itself, as a retracted
-handle does. The curve is still within the tolerance, but the join may turn by a few degrees, and by
-more at a looser tolerance.
+A smooth join stays smooth, wherever the warps don't crush the artwork. A curve's direction at its
+end is toward the nearest control point, in order, that isn't on that end. So a retracted handle at
+such a join may come out of its point, by up to a 32nd of the tolerance. Keep enough digits for that
+when you save the curves. Rounding turns it by less than 0.001 degrees, if the tolerance is at least
+a billionth of your coordinates. At a corner, at a loose end, at strength 0 or with no warps, a
+handle stays retracted.
 
 ## What's proved, and what's tested
 It's proved that no call panics, whatever arguments it gets, and that `apply`, `apply_lossy` and
@@ -104,9 +107,10 @@ These are proved for every call of `apply` or `apply_lossy` that returns a resul
 Those proofs compare the vector code with model.stet, which takes one sample and one piece at a time.
 This is where they stop, and the rest is only tested:
 - **The arithmetic.** The model uses the package's own formulas for the warps, for a point on a
-  curve and for whether a curve fits. So it's only tested that points and their stretching match the
-  plain version, that curves are within the tolerance, and that smooth joins stay smooth, including
-  where a closed outline meets its start. The error between samples is estimated.
+  curve, for whether a curve fits and for a retracted handle. So it's only tested that points and
+  their stretching match the plain version, that curves are within the tolerance, and that smooth
+  joins stay smooth, including where a closed outline meets its start. The error between samples is
+  estimated.
 - **What `move_points` returns.** None of that is proved.
 - **Where two pieces meet.** That point is reported once, as the first sample of the piece that
   starts there. It's only tested that the other piece's last sample agrees with it.

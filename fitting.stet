@@ -2,7 +2,7 @@
 // and measures how well each one fits.
 //
 // A fitted curve has the warped piece's own ends, and its own tangents there. So two curves whose
-// pieces met smoothly also meet smoothly.
+// pieces met smoothly also meet smoothly, unless a tangent has no length. handles.stet mends those.
 
 import cpu/simd512
 import ./folds { is_folded }

@@ -13,6 +13,7 @@ import ./fitting {
 import ./folds { Fold, is_folded }
 import ./formulas { Overflow, Stage }
 import ./grazes
+import ./handles { Part }
 import ./model { Piece, Setting }
 import ./rows { Lane, Mask, Numbers, Points, Row, first_lanes, has_lane, lanes }
 import ./shapes { Cubic, Frame, Outline, Point, Segment }
@@ -33,7 +34,7 @@ pub type Forest {
   pub readonly size: Size = 0,
   flips: List<Flip> = [],
   // Scratch space, for the kept pieces of the outline that's being gathered.
-  kept: List<Size> = [],
+  kept: List<Node> = [],
   samples: [Row<Tangents>; packs_per_batch * samples_per_piece] =
     [Row { cargo: Tangents {} }; packs_per_batch * samples_per_piece],
   // The model's piece that each one stands for, or none for an empty lane.
@@ -66,6 +67,18 @@ type Pack {
   first_half: Size = 0,
   // Where its samples start in the forest's `flips`, if any piece is folded.
   flips: Size = 0,
+}
+
+// Piece n of the forest, and where it is on its outline.
+type Node { n: Size, segment: Size, interval: Interval }
+
+// Its halves are pieces `half` and `half + 1`.
+inline fn Node.halves(self, half: Size) -> (Node, Node) {
+  (start, length) = (@interval.start, @interval.length / 2.0)
+  (
+    Node { ..self, n: half, interval: Interval { start, length } },
+    Node { ..self, n: half + 1, interval: Interval { start: start + length, length } },
+  )
 }
 
 // One sample from each of a pack's pieces, whether or not it's folded.
@@ -520,10 +533,13 @@ pub fn Forest.gather(
   index: Int,
   first_root: Size,
   edit findings: Findings,
-  setting: ProofOnly<Setting>,
+  stages: [Stage],
+  precision: Precision,
 ) -> (Point, List<Segment>) {
+  spec setting = Setting { stages, precision }
+
   proved require @is_grown(setting) and @has_roots(outline, first_root)
-  claim model.are_curves(result.0, result.1, model.pieces(outline, setting), setting)
+  claim model.are_curves(result.0, result.1, outline, setting)
   claim identical(findings.folds, old findings.folds + model.folds_on(outline, index, setting))
   claim every place: Place {
     findings.rough.has(place)
@@ -531,22 +547,70 @@ pub fn Forest.gather(
         or (place.outline == index and model.is_rough(outline, place.segment, setting)))
   }
 
-  @list_outline(outline, index, first_root, edit findings.rough, setting)
-  @gather_folds(outline, index, edit findings.folds, setting)
+  @list_outline(outline, index, first_root, edit findings.rough, proof_only(setting))
+  @gather_folds(outline, index, edit findings.folds, proof_only(setting))
 
   packs = @packs[..]
   prove every i, piece in @kept_pieces {
-    identical(source_at(packs, @kept[i]), piece.curve(setting))
+    identical(source_at(packs, @kept[i].n), piece.curve(setting))
   } by {
-    settled_at(packs, @flips, @pieces, @kept[i], setting)
+    settled_at(packs, @flips, @pieces, @kept[i].n, setting)
   }
 
-  segments = @kept.map(piece => {
-    (curves, lane) = (packs[piece / lanes].curves, piece % lanes)
-    Segment.cubic(curves.firsts.get(lane), curves.seconds.get(lane), curves.ends.get(lane))
+  segments = List.filled_by(@kept.size, i => {
+    n = @kept[i].n
+    fitted = packs[n / lanes].curves.get(n % lanes)
+    curve = if handles.has_retracted(fitted) {
+      @aimed(fitted, i, outline, stages, precision)
+    } else {
+      fitted
+    }
+
+    Segment.cubic(curve.first, curve.second, curve.end)
   })
 
-  (packs[@kept[0] / lanes].curves.starts.get(@kept[0] % lanes), segments)
+  (packs[@kept[0].n / lanes].curves.starts.get(@kept[0].n % lanes), segments)
+}
+
+// Aims the retracted handles of the curve that was fitted to the outline's kept piece i.
+fn Forest.aimed(
+  self,
+  fitted: Cubic,
+  i: Size,
+  outline: Outline,
+  stages: [Stage],
+  precision: Precision,
+) -> Cubic {
+  spec setting = Setting { stages, precision }
+
+  proved require @is_listed(outline) and i < @kept.size
+  proved require identical(fitted, @kept_pieces[i].curve(setting)) and handles.has_retracted(fitted)
+  claim identical(result, model.curve_at(@kept_pieces, i, outline.is_closed, setting))
+
+  last = @kept.size - 1
+  before = if i > 0 { @kept.get(i - 1) } else if outline.is_closed { @kept.last() } else { none }
+  after = if i < last { @kept.get(i + 1) } else if outline.is_closed { @kept.first() } else { none }
+  handles.aimed(
+    fitted,
+    @kept[i].part(outline),
+    before.map(node => node.part(outline)),
+    after.map(node => node.part(outline)),
+    stages,
+    precision.tolerance,
+  )
+}
+
+inline fn Node.part(self, outline: Outline) -> Part {
+  claim identical(result, Part { source: model.source(outline, @segment), interval: @interval })
+
+  from = if outline.segments.get(@segment - 1) is some(before) {
+    before.end()
+  } else {
+    outline.start
+  }
+
+  source = Cubic.of(from, outline.segments.get(@segment) else :line(outline.start))
+  Part { source, interval: @interval }
 }
 
 // Lists the outline's kept pieces in `kept`, and adds its rough segments to `rough`.
@@ -559,7 +623,7 @@ inline fn Forest.list_outline(
   setting: ProofOnly<Setting>,
 ) {
   proved require @is_grown(setting) and @has_roots(outline, first_root)
-  claim @is_listed() and identical(@kept_pieces, model.pieces(outline, setting))
+  claim @is_listed(outline) and identical(@kept_pieces, model.pieces(outline, setting))
   claim every place: Place {
     rough.has(place)
       == ((old rough).has(place)
@@ -569,7 +633,7 @@ inline fn Forest.list_outline(
   @kept.clear()
   @kept_pieces = proof_only([])
   for segment in 0..root_count(outline) {
-    invariant @is_listed()
+    invariant @is_listed(outline)
       and identical(@kept_pieces, model.first_pieces(outline, segment, setting))
     invariant every place: Place {
       rough.has(place)
@@ -579,52 +643,55 @@ inline fn Forest.list_outline(
             and model.is_rough(outline, place.segment, setting)))
     }
 
-    root = first_root + segment
+    root = Node { n: first_root + segment, segment, interval: Interval { start: 0.0, length: 1.0 } }
     spec piece = model.whole(model.source(outline, segment))
-    prove @is_at(root, piece)
-    proof settled_at(@packs, @flips, @pieces, root, setting)
+    prove @is_at(root.n, piece)
+    proof settled_at(@packs, @flips, @pieces, root.n, setting)
     proof rough_by_halves(piece, setting)
-    (pack, lane) = (@packs[root / lanes], root % lanes)
+    (pack, lane) = (@packs[root.n / lanes], root.n % lanes)
     if not has_lane(pack.halved | pack.rough, lane) {
-      @keep(root, proof_only(piece))
-    } else if @list_kept(root, 0, proof_only(piece), setting) {
+      @keep(root, outline, proof_only(piece))
+    } else if @list_kept(root, 0, outline, proof_only(piece), setting) {
       rough.push(Place { outline: index, segment })
     }
   }
 }
 
-inline fn Forest.keep(edit self, n: Size, piece: ProofOnly<Piece>) {
-  proved require @is_listed() and @is_at(n, piece)
-  claim @is_listed() and identical(@kept_pieces, old @kept_pieces + [piece])
+inline fn Forest.keep(edit self, node: Node, outline: Outline, piece: ProofOnly<Piece>) {
+  proved require @is_listed(outline) and @is_node(node, outline, piece)
+  claim @is_listed(outline) and identical(@kept_pieces, old @kept_pieces + [piece])
 
-  @kept.push(n)
+  @kept.push(node)
   @kept_pieces = proof_only(@kept_pieces + [piece])
 }
 
 // Lists the kept pieces of one tree, in order along its curve. Returns whether any is rough.
 fn Forest.list_kept(
   edit self,
-  n: Size,
+  node: Node,
   depth: Halvings,
+  outline: Outline,
   piece: ProofOnly<Piece>,
   setting: ProofOnly<Setting>,
 ) -> Bool {
   decreases most_halvings - depth
-  proved require @is_grown(setting) and @is_listed() and @is_at(n, piece) and piece.depth == depth
-  claim @is_listed() and identical(@kept_pieces, old @kept_pieces + piece.kept(setting))
+  proved require @is_grown(setting) and @is_listed(outline)
+  proved require @is_node(node, outline, piece) and piece.depth == depth
+  claim @is_listed(outline) and identical(@kept_pieces, old @kept_pieces + piece.kept(setting))
   claim result == piece.is_rough(setting)
 
-  proof settled_at(@packs, @flips, @pieces, n, setting)
+  proof settled_at(@packs, @flips, @pieces, node.n, setting)
   proof rough_by_halves(piece, setting)
-  (pack, lane) = (n / lanes, n % lanes)
+  (pack, lane) = (node.n / lanes, node.n % lanes)
   if not has_lane(@packs[pack].halved, lane) {
-    @keep(n, piece)
+    @keep(node, outline, piece)
     return has_lane(@packs[pack].rough, lane)
   }
 
   half = @packs[pack].first_half + 2 * (@packs[pack].halved & first_lanes(lane)).count_ones()
   prove half == half_of(@packs[pack].first_half, @packs[pack].halved, lane)
   spec (first, second) = (piece.first_half(), piece.second_half())
+  (early, late) = node.halves(half)
   unusual = @packs[half / lanes].halved | @packs[half / lanes].rough
   if (unusual >> (half % lanes)) & 3 == 0 {
     prove not has_lane(unusual, half % lanes) and not has_lane(unusual, half % lanes + 1)
@@ -632,13 +699,13 @@ fn Forest.list_kept(
     proof settled_at(@packs, @flips, @pieces, half + 1, setting)
     proof rough_by_halves(first, setting)
     proof rough_by_halves(second, setting)
-    @keep(half, proof_only(first))
-    @keep(half + 1, proof_only(second))
+    @keep(early, outline, proof_only(first))
+    @keep(late, outline, proof_only(second))
     return false
   }
 
-  is_rough = @list_kept(half, depth + 1, proof_only(first), setting)
-  @list_kept(half + 1, depth + 1, proof_only(second), setting) or is_rough
+  is_rough = @list_kept(early, depth + 1, outline, proof_only(first), setting)
+  @list_kept(late, depth + 1, outline, proof_only(second), setting) or is_rough
 }
 
 // This reports each sample once. A piece leaves its end to the piece that starts there, unless it's
@@ -651,7 +718,7 @@ inline fn Forest.gather_folds(
   setting: ProofOnly<Setting>,
 ) {
   proved require @is_grown(setting)
-    and @is_listed()
+    and @is_listed(outline)
     and identical(@kept_pieces, model.pieces(outline, setting))
   claim identical(folds, old folds + model.folds_on(outline, index, setting))
 
@@ -661,14 +728,14 @@ inline fn Forest.gather_folds(
   }
 
   has_loose_end = not outline.is_closed and not outline.segments.is_empty()
-  for i, n in @kept {
+  for i, node in @kept {
     // Each piece so far has added its own flipped samples.
     invariant identical(folds, old folds + model.first_folds(outline, index, i, setting))
 
     spec piece = @kept_pieces[i]
-    proof settled_at(@packs, @flips, @pieces, n, setting)
+    proof settled_at(@packs, @flips, @pieces, node.n, setting)
     proof model.no_folds_in(piece, model.own_samples(outline, i, @kept.size), index, setting)
-    (pack, lane) = (@packs[n / lanes], n % lanes)
+    (pack, lane) = (@packs[node.n / lanes], node.n % lanes)
     if not has_lane(pack.folded, lane) { continue }
 
     own = samples_per_piece - Int(not (has_loose_end and i == @kept.size - 1))

@@ -2,15 +2,16 @@
 // claims in the other modules prove that the vector loops, the packs and the cores give just these
 // answers.
 //
-// It shares the package's arithmetic for the warps, for a point on a curve, for a curve's error and
-// for a graze, all of which is only tested.
+// It shares the package's arithmetic for the warps, for a point on a curve, for a curve's error,
+// for a graze and for a retracted handle, all of which is only tested.
 
 part proofs/model
 
-import ./fitting { Estimate, Precision, Probes, Sample, margin }
+import ./fitting { Estimate, Interval, Precision, Probes, Sample, margin }
 import ./folds { Fold }
 import ./formulas { Formula, Stage }
 import ./grazes
+import ./handles { Part }
 import ./shapes { Cubic, Frame, Outline, Point, Segment }
 
 // A sampled point, and what has happened to it so far.
@@ -220,18 +221,52 @@ pub spec fn pieces(outline: Outline, setting: Setting) -> [Piece] {
   first_pieces(outline, segment_count(outline), setting)
 }
 
-// Whether the start and the segments are those of the curves that were fitted to the pieces.
+pub spec fn Piece.part(self) -> Part {
+  Part { source: @source, interval: Interval { start: @start, length: @length } }
+}
+
+// A closed outline's last piece comes before its first, and its first after its last.
+pub spec fn part_at(pieces: [Piece], i: Int, is_closed: Bool) -> Part? {
+  around = if i < 0 { pieces.size - 1 } else if i == pieces.size { 0 } else { i }
+  (try pieces.get(if is_closed { around } else { i })).part()
+}
+
+// The curve that was fitted to one of an outline's pieces, with any retracted handle aimed.
+pub spec fn curve_at(pieces: [Piece], i: Int, is_closed: Bool, setting: Setting) -> Cubic {
+  opaque
+
+  require 0 <= i < pieces.size
+
+  claim identical(result.end, pieces[i].curve(setting).end)
+
+  fitted = pieces[i].curve(setting)
+  if not handles.has_retracted(fitted) { return fitted }
+  if setting.stages.size > Size.max_items() { return fitted }  // No real list is so long.
+
+  (before, after) = (part_at(pieces, i - 1, is_closed), part_at(pieces, i + 1, is_closed))
+  handles.aimed(
+    fitted,
+    pieces[i].part(),
+    before,
+    after,
+    setting.stages,
+    setting.precision.tolerance,
+  )
+}
+
+// Whether the start and the segments are those of the curves for the outline's pieces.
 pub spec fn are_curves(
   start: Point,
   segments: [Segment],
-  pieces: [Piece],
+  outline: Outline,
   setting: Setting,
 ) -> Bool {
-  segments.size == pieces.size > 0
-    and identical(start, pieces[0].curve(setting).start)
-    and every i, piece in pieces {
-      curve = piece.curve(setting)
-      identical(segments[i], :cubic(curve.first, curve.second, curve.end))
+  parts = pieces(outline, setting)
+  segments.size == parts.size > 0
+    and identical(start, parts[0].curve(setting).start)
+    and every i, segment in segments {
+      curve = curve_at(parts, i, outline.is_closed, setting)
+      identical(segment, :cubic(curve.first, curve.second, curve.end))
     }
 }
 
@@ -244,7 +279,7 @@ pub spec fn is_bent(after: Outline, before: Outline, setting: Setting) -> Bool {
     and identical(after.start, parts[0].curve(setting).start)
     and after.segments.size == (if before.segments.is_empty() { 0 } else { parts.size })
     and every i, segment in after.segments {
-      curve = parts[i].curve(setting)
+      curve = curve_at(parts, i, before.is_closed, setting)
       end = if before.is_closed and i == parts.size - 1 { after.start } else { curve.end }
       identical(segment, :cubic(curve.first, curve.second, end))
     }

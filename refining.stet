@@ -180,8 +180,7 @@ fn refine_part(outlines: [Outline], first: Size, stages: [Stage], precision: Pre
 
     proof after_the_first(trees, outlines[index..planted], root)
     proof forest.is_finite(trees, outline, root, setting)
-    (start, segments) =
-      trees.gather(outline, first + index, root, edit findings, proof_only(setting))
+    (start, segments) = trees.gather(outline, first + index, root, edit findings, stages, precision)
     bent.push(join(outline, start, segments, proof_only(setting)))
     root += root_count(outline)
   }
@@ -253,7 +252,7 @@ pub fn inspect(
     trees.grow(stages, precision)
     proof keep_roots(seedlings, trees, picked(outlines, chosen[first..last + 1]), 0)
     if trees.has_findings() {
-      gather_all(edit trees, outlines, chosen[first..last + 1], edit findings, proof_only(setting))
+      gather_all(edit trees, outlines, chosen[first..last + 1], edit findings, stages, precision)
       if not findings.folds.is_empty() { break }
     } else {
       proof none_has_findings(trees, outlines, chosen[first..last + 1], setting)
@@ -271,8 +270,11 @@ inline fn gather_all(
   outlines: [Outline],
   chosen: [Size],
   edit findings: Findings,
-  setting: ProofOnly<Setting>,
+  stages: [Stage],
+  precision: Precision,
 ) {
+  spec setting = Setting { stages, precision }
+
   proved require trees.is_grown(setting) and has_all_roots(trees, picked(outlines, chosen), 0)
   proved require every index in chosen { index < outlines.size }
   claim covers(findings, outlines, chosen, setting) and keeps(findings, old findings)
@@ -283,7 +285,7 @@ inline fn gather_all(
   var root: Size = 0
   for done, index in chosen {
     proof after_the_first(trees, picked(outlines, chosen)[done..], root)
-    _ = trees.gather(outlines[index], index, root, edit findings, setting)
+    _ = trees.gather(outlines[index], index, root, edit findings, stages, precision)
     root += root_count(outlines[index])
   }
 }
@@ -360,7 +362,7 @@ inline fn join(
   take segments: List<Segment>,
   setting: ProofOnly<Setting>,
 ) -> Outline {
-  proved require model.are_curves(start, segments, model.pieces(original, setting), setting)
+  proved require model.are_curves(start, segments, original, setting)
   claim model.is_bent(result, original, setting) and keeps_closure(original, result)
 
   if original.segments.is_empty() {

@@ -291,8 +291,16 @@ spec fn Forest.is_at(self, n: Int, piece: Piece) -> Bool {
   0 <= n < @pieces.size and identical(@pieces[n], some(piece))
 }
 
-spec fn Forest.is_listed(self) -> Bool {
-  @kept.size == @kept_pieces.size and every i, piece in @kept_pieces { @is_at(@kept[i], piece) }
+spec fn Forest.is_node(self, node: Node, outline: Outline, piece: Piece) -> Bool {
+  @is_at(node.n, piece) and identical(piece.part(), Part {
+    source: model.source(outline, node.segment),
+    interval: node.interval,
+  })
+}
+
+spec fn Forest.is_listed(self, outline: Outline) -> Bool {
+  @kept.size == @kept_pieces.size
+    and every i, piece in @kept_pieces { @is_node(@kept[i], outline, piece) }
 }
 
 proof fn settled_at(packs: [Pack], flips: [Flip], pieces: [Piece?], n: Int, setting: Setting) {

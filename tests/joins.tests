@@ -53,6 +53,20 @@ test "at strength 0, or with no warps, a handle stays retracted" {
   expect bent.segments[1] is :cubic(first, _, _) and first == joint
 }
 
+test "a handle stays retracted at a corner, and where the warps leave the curve alone" {
+  elsewhere: List<Warp> = [:twist(Point(0.0, 0.0), radius: 50.0, degrees: 90.0)]
+  (start, warps) = each((Point(100.0, -80.0), twist), (Point(0.0, 0.0), elsewhere))
+  bent = bend.apply([Outline { ..line_into(hook), start }], warps).outlines[0]
+  expect plain.curves(bent).any(curve => {
+    distance(curve[0], plain.move(joint, warps)) < 1e-9 and curve[1] == curve[0]
+  })
+}
+
+test "a join that's very nearly smooth doesn't become a corner" {
+  bent = bend.apply([Outline { ..line_into(hook), start: Point(0.0, 0.01) }], twist).outlines[0]
+  expect turn_at(plain.move(joint, twist), bent) is some(degrees) and degrees < 0.05
+}
+
 test "two curves that meet smoothly come back smooth, wherever their handles are" (seed: u32) {
   var rng = random.new(seed)
   for _ in 0..10 {

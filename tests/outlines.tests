@@ -115,7 +115,7 @@ test "a warp that's turned right down adds no points, however small its details"
   expect bend.apply([rectangle(banner)], warps).outlines[0].segments.size == 4
 }
 
-test "a control point that's on its end point stays there" {
+test "a control point that's on a loose end stays there" {
   (start, end) = (Point(10.0, 20.0), Point(300.0, 90.0))
   stroke = Outline { start, segments: [:cubic(start, end, end)], is_closed: false }
   curves = plain.curves(bend.apply([stroke], arch).outlines[0])

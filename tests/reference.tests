@@ -163,7 +163,7 @@ fn velocity(curve: Curve, t: F64) -> Point {
 fn bend_outlines(outlines: [Outline], warps: [Warp], options: Options) -> Bent fails Problem {
   var bent = Bent { outlines: [], folds: [], safe_strength: options.strength, rough: [] }
   for index, outline in outlines {
-    var fitted = List<Curve>()
+    var fitted = List<Curve>(), ends = List<(End, End)>()
     for position, source in curves(outline) {
       has_loose_end = not outline.is_closed and position == outline.segments.size - 1
       var waiting: List<(F64, F64)> = [(0.0, 1.0)]
@@ -186,6 +186,7 @@ fn bend_outlines(outlines: [Outline], warps: [Warp], options: Options) -> Bent f
         }
 
         fitted.push(curve)
+        ends.push((end_at(source, start), end_at(backward(source), 1.0 - (start + length))))
         rough = Rough { outline: index, segment: position, strength: options.strength }
         if not is_close and bent.rough.last() != rough { bent.rough.push(rough) }
         for i, t in ts {
@@ -197,6 +198,20 @@ fn bend_outlines(outlines: [Outline], warps: [Warp], options: Options) -> Bent f
       }
     }
 
+    for i, edit curve in fitted {
+      (before, after) = ((i - 1).floor_mod(ends.size), (i + 1) % ends.size)
+      leaving = way_on(curve, ends[i].0, ends[before].1, outline.is_closed or i > 0, warps, options)
+      arriving = way_on(
+        backward(curve),
+        ends[i].1,
+        ends[after].0,
+        outline.is_closed or after > 0,
+        warps,
+        options,
+      )
+      curve = aimed(curve, leaving, arriving, options.tolerance)
+    }
+
     start = fitted[0][0]
     if outline.is_closed { fitted[fitted.size - 1][3] = start }
     if outline.segments.is_empty() { fitted.clear() }
@@ -205,6 +220,67 @@ fn bend_outlines(outlines: [Outline], warps: [Warp], options: Options) -> Bent f
   }
 
   bent
+}
+
+// A point of a curve, and the way that the curve goes on from there.
+type End { point: Point, way: Point }
+
+fn end_at(curve: Curve, t: F64) -> End {
+  var gaps = List.filled_by(3, i => curve[i + 1].minus(curve[i]))
+  for count in [2, 1] {
+    for i in 0..count { gaps[i] = gaps[i].times(1.0 - t).plus(gaps[i + 1].times(t)) }
+  }
+
+  End { point: point_on(curve, t), way: gaps.first_where(gap => span(gap) != 0.0) else gaps[2] }
+}
+
+fn backward(curve: Curve) -> Curve { [curve[3], curve[2], curve[1], curve[0]] }
+
+fn span(step: Point) -> F64 { step.x.abs() + step.y.abs() }
+
+fn scaled(step: Point) -> Point { step.times(1.0 / span(step)) }
+
+// The way that a bent curve has to leave its start, if that's a smooth join with a retracted
+// handle.
+fn way_on(
+  curve: Curve,
+  own: End,
+  other: End,
+  is_join: Bool,
+  warps: [Warp],
+  options: Options,
+) -> Point? {
+  is_warped = options.strength != 0.0
+    and warps.any(warp => move(own.point, own.way, warp, options.strength) is not none)
+  if not (is_join and is_warped and span(curve[1].minus(curve[0])) <= 1e-9 * span(curve[0])) {
+    return none
+  }
+
+  (on, back) = (own.way, other.way)
+  slope = (10.0).to_radians().tan()
+  is_corner = (on.x * back.y - on.y * back.x).abs() > -slope * (on.x * back.x + on.y * back.y)
+  way = scaled(sample(own.point, on, warps, options.strength).step)
+  if is_corner or not is_finite(way) { none } else { way }
+}
+
+// Pulls out the handles, if that brings the curve nearer to going those ways.
+fn aimed(curve: Curve, leaving: Point?, arriving: Point?, tolerance: F64) -> Curve {
+  size = max(span(curve[3].minus(curve[0])), span(curve[2].minus(curve[1])))
+  length = min(tolerance / 32.0, size / 4.0)
+  var pulled = curve
+  for (way, end, handle) in [(leaving, 0, 1), (arriving, 3, 2)] {
+    if way is some(step) and span(curve[handle].minus(curve[end])) < length {
+      pulled[handle] = curve[end].plus(step.times(length))
+    }
+  }
+
+  misses =
+    [curve, pulled].map(choice => max(miss(choice, leaving), miss(backward(choice), arriving)))
+  if misses[1] + 1e-9 < misses[0] { pulled } else { curve }
+}
+
+fn miss(curve: Curve, way: Point?) -> F64 {
+  if way is some(step) { span(scaled(end_at(curve, 0.0).way).minus(step)) } else { 0.0 }
 }
 
 // Returns the curve through the ends of five samples, and whether it's close to them all.

@@ -127,6 +127,16 @@ test "on generated lettering" (seed: u32) {
   expect_same(any_lettering(edit rng, count), any_stack(edit rng), any_options(edit rng))
 }
 
+test "on artwork whose few points are used again and again" (seed: u32) {
+  // That makes retracted handles, smooth joins, corners, cusps and segments of no length.
+  var rng = random.new(seed)
+  artwork = any_artwork(edit rng).map(outline => {
+    reshaped(outline, _ => Point(100.0 * F64(rng.below(3)), 100.0 * F64(rng.below(2))))
+  })
+
+  expect_same(artwork, any_stack(edit rng), any_options(edit rng))
+}
+
 test "under so many pushes that the bounds give up" (seed: u32) {
   var rng = random.new(seed)
   pushes = List.filled_by(20 + rng.below(130), _ => {

@@ -1,0 +1,135 @@
+// Keeps a smooth join smooth where a handle is retracted.
+//
+// A fitted curve's handles are its piece's warped tangents. A retracted one has no length, so the
+// curve takes its direction from a further control point, which the warps have moved out of line.
+// Such a handle is pulled out a little, the way that the warped outline really goes.
+
+import ./fitting { Interval }
+import ./formulas { Stage }
+import ./shapes { Cubic, Point, greater, lesser }
+
+// A handle comes out by at most this share of the tolerance. That moves its curve by less than a
+// quarter of what `fitting.margin` leaves spare.
+const reach = 1.0 / 32.0
+
+// Drawn artwork has rounded numbers, so a join is only a corner if it turns by over 10 degrees.
+const corner_slope = (10.0).to_radians().tan()
+
+// The part of a segment that a curve was fitted to.
+pub data Part { source: Cubic, interval: Interval }
+
+pub inline fn has_retracted(curve: Cubic) -> Bool {
+  is_retracted(curve.first, curve.start) | is_retracted(curve.second, curve.end)
+}
+
+// One that's very nearly on its point counts too, since rounding turns it any way.
+inline fn is_retracted(handle: Point, point: Point) -> Bool {
+  span(handle.minus(point)) <= 1e-9 * span(point)
+}
+
+// The curve was fitted to `part`, which joins the parts before and after it, if there are any. A
+// handle stays as it is at a loose end or a corner, or if the curve already goes the right way.
+pub inline fn aimed(
+  curve: Cubic,
+  part: Part,
+  before: Part?,
+  after: Part?,
+  stages: [Stage],
+  tolerance: F64,
+) -> Cubic {
+  claim identical(result.start, curve.start) and identical(result.end, curve.end)
+
+  if stages.is_empty() { return curve }
+  leaving = true_way(curve, part.head(), before.map(other => other.tail()), stages)
+  arriving = true_way(reversed(curve), part.tail(), after.map(other => other.head()), stages)
+  if leaving is none and arriving is none { return curve }
+
+  // On a tiny curve, a longer handle would make a loop.
+  size = greater(span(curve.end.minus(curve.start)), span(curve.second.minus(curve.first)))
+  length = lesser(reach * tolerance, size / 4.0)
+  pulled = Cubic {
+    ..curve,
+    first: pulled_out(curve.first, curve.start, leaving, length),
+    second: pulled_out(curve.second, curve.end, arriving, length),
+  }
+
+  if worst_miss(pulled, leaving, arriving) + 1e-9 < worst_miss(curve, leaving, arriving) {
+    pulled
+  } else {
+    curve
+  }
+}
+
+// One end of a part, and the way into the part from there.
+type End { point: Point, way: Point }
+
+inline fn Part.head(self) -> End { end_at(@source, @interval.start) }
+
+inline fn Part.tail(self) -> End {
+  end_at(reversed(@source), 1.0 - (@interval.start + @interval.length))
+}
+
+// Takes the rest of the curve from t on, by De Casteljau's construction on its control points'
+// gaps.
+inline fn end_at(curve: Cubic, t: F64) -> End {
+  (early, middle, late) =
+    (curve.first.minus(curve.start), curve.second.minus(curve.first), curve.end.minus(curve.second))
+  if t == 0.0 {
+    return End { point: curve.start, way: first_step(early, middle, late) }
+  }
+
+  next = mix(middle, late, t)
+  End { point: curve.at(t), way: first_step(mix(mix(early, middle, t), next, t), next, late) }
+}
+
+inline fn mix(a: Point, b: Point, t: F64) -> Point { a.times(1.0 - t).plus(b.times(t)) }
+
+// A curve's direction is toward the nearest control point, in order, that isn't on its end.
+inline fn first_step(first: Point, second: Point, third: Point) -> Point {
+  still = Point(0.0, 0.0)
+  if first != still { first } else if second != still { second } else { third }
+}
+
+inline fn reversed(curve: Cubic) -> Cubic {
+  Cubic { start: curve.end, first: curve.second, second: curve.first, end: curve.start }
+}
+
+// The way that the curve should leave its start, if its handle there is retracted at a smooth join.
+// Returns none where the warps crush the artwork.
+inline fn true_way(curve: Cubic, own: End, other: End?, stages: [Stage]) -> Point? {
+  if not is_retracted(curve.first, curve.start) { return none }
+  behind = (try other).way
+  if own.way.cross(behind).abs() > -corner_slope * own.way.dot(behind) { return none }
+
+  var point = own.point, step = own.way
+  for stage in stages {
+    moved = stage.move(point)
+    (point, step) = (moved.point, moved.stretch.apply(step))
+  }
+
+  way = scaled(step)
+  if way.is_finite() { way } else { none }
+}
+
+inline fn pulled_out(handle: Point, point: Point, way: Point?, length: F64) -> Point {
+  if way is some(unit) and span(handle.minus(point)) < length {
+    point.plus(unit.times(length))
+  } else {
+    handle
+  }
+}
+
+// About how many radians the curve is from going those ways.
+inline fn worst_miss(curve: Cubic, leaving: Point?, arriving: Point?) -> F64 {
+  greater(miss(curve, leaving), miss(reversed(curve), arriving))
+}
+
+inline fn miss(curve: Cubic, way: Point?) -> F64 {
+  wanted = way else return 0.0
+  span(scaled(end_at(curve, 0.0).way).minus(wanted))
+}
+
+// A step's length across plus its length down, which needs no square root.
+inline fn span(step: Point) -> F64 { step.abs().total() }
+
+inline fn scaled(step: Point) -> Point { step.times(1.0 / span(step)) }
