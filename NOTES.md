@@ -4,9 +4,9 @@
 - **May the search under a push give up on artwork that's piled thousands of layers deep?** Taken as
   yes, since otherwise it might never end. It follows 10,000 layers from each spot, which takes an
   arc of some 5,000 turns, or hundreds of pushes that fold one another, to use up.
-- **Should `apply` give up as soon as it reaches the subdivision limit?** It bends everything first.
-  With a wavelength of 0.001, 8,700 segments take 2 GB before it fails, and a poster would take ten
-  times that. Stopping early wouldn't help `apply_lossy`, which would need a limit on its curves.
+- **Must `apply` be prompt if the limit is only reached at the safe strength?** Taken as no. That
+  setting only counts if no outline folds at it, so its trial has to be finished first. A poster
+  that's crushed flat and then finely waved takes 12 seconds and 120 MB to fail.
 
 ## Rules that must always hold
 1. An outline that I closed comes back exactly closed, with no gap however small.
@@ -23,6 +23,7 @@
    has the limits.
 
 ## Other rules
+- If a bend both overflows and reaches the limit, `apply` may fail with either.
 - A push adds at most one fold of its own, after the grid's. It adds none if the grid's nearest
   point is in the same patch.
 - The blank space between letters is part of the artwork, since a fold there can slide one letter

@@ -69,6 +69,16 @@ own frame. The frame of `:corners` may not.
 Making an `Options` with `max_halvings` or `strength_steps` out of range, or a negative `grid_cells`,
 panics in your own code. So check those first if a user types them.
 
+At the limit, `apply` fails promptly and in little memory, and names the first rough segment. Input
+that isn't valid is reported ahead of that. If the limit is only reached at the safe strength, it has
+to finish testing that setting first, which can take as long as `apply_lossy` would.
+
+`apply_lossy` makes every curve, so its answer can be huge. Each segment may become 2 to the power
+`max_halvings` curves of 56 bytes, and each of those may have four folds of 56 bytes. At the default
+of 12, that's 230 KB of curves for a segment, and 20 GB for the poster below. For a preview, lower
+`max_halvings`: at 4, that poster's curves take at most 80 MB. A looser tolerance isn't enough, since
+a warp's small details add points at any tolerance.
+
 Folds are found by sampling: five points on each new curve, the grid, and a search under each push
 that's strong enough to fold. Artwork that overlaps without flipping, as under an arc of more than
 360 degrees, isn't a fold.
@@ -100,7 +110,7 @@ These are proved for every call of `apply` or `apply_lossy` that returns a resul
 - Each is closed just if yours was, and a closed one ends on exactly the point where it starts.
 - `folds` has each sample that's flipped over, in order, and nothing else.
 - Every segment that reaches the subdivision limit, at the strength that you asked for, is listed
-  as rough. `apply` only returns what `apply_lossy` would, and only if that lists nothing.
+  as rough, and `apply` only returns if there's none. If both calls return, their answers are equal.
 - Bending again at `safe_strength`, with the same other options, reports no fold.
 - Your artwork had only finite numbers.
 
@@ -122,6 +132,8 @@ This is where they stop, and the rest is only tested:
 - **The limit at the safe strength.** The search samples the outlines that could fold or reach the
   limit, and it's proved to list their rough segments. That the others can't fold is proved
   (images.stet), but that they can't reach the limit is only tested.
+- **How `apply` fails.** It's only tested that it names the first rough segment, that it's prompt,
+  and that it otherwise fails just where `apply_lossy` does.
 - **That `safe_strength` is the strongest.** It's only tested that each tested setting above it
   folds, and that strength 0 moves nothing.
 - **That good input gets a result,** and that an overflow is a failure.
@@ -144,6 +156,9 @@ on a machine with AVX-512:
 The poster's peak includes the poster itself, and 14 MB for its longest list of folds. Artwork of
 more than about 750 segments, and lists of more than 1,280 points, are shared among the idle cores.
 The answers are equal on any number of them, and `STET_CORES` limits it.
+
+A retracted handle adds up to about 80 ns. If hundreds of segments each need more than about 64 curves,
+`apply` looks for the limit before it makes them, which can double its time.
 
 To time the session yourself: `stet build bench/main.stet -o tmp/bench && tmp/bench`. bench/calls.stet
 times single calls.

@@ -9,7 +9,7 @@ must not panic
 
 import ./bounds
 import ./folds as folding { Grid }
-import ./formulas { Overflow }
+import ./formulas { Overflow, Stage }
 import ./loose
 import ./fitting { Precision }
 import ./forest { Place }
@@ -95,18 +95,54 @@ Problem is Shown {
   }
 }
 
-// Bends the outlines by the warps, first to last. It fails if the subdivision limit is reached.
+// Bends the outlines by the warps, first to last. If the subdivision limit is reached, it fails
+// promptly, and names the first segment that reaches it.
 pub fn apply(outlines: [Outline], warps: [Warp], options: Options = Options {}) -> Bent
     fails Problem {
+  spec setting = setting_of(warps, options, options.strength)
+
   claim terminates
   claim if succeeds { keeps_outlines(outlines, result.outlines) }
+  claim if succeeds { are_bent(result.outlines, outlines, setting) }
+  claim if succeeds {
+    identical(result.folds, flipped_samples(outlines, options.grid_cells, setting))
+  }
+
+  claim if succeeds { is_safe(result.safe_strength, outlines, warps, options) }
 
   // It never succeeds by leaving a rough place out of the list.
   claim if succeeds {
-    result.rough.is_empty() and identical(result, apply_lossy(outlines, warps, options))
+    result.rough.is_empty()
+      and lists_rough(result.rough, outlines, setting, options.strength)
+      and lists_rough_when_safe(result, outlines, warps, options)
   }
 
-  bent = apply_lossy(outlines, warps, options)
+  claim if succeeds and apply_lossy(outlines, warps, options) succeeds {
+    identical(result, apply_lossy(outlines, warps, options))
+  }
+
+  (stages, precision) = prepared(warps, options)
+  refined = refining.refine_strictly(outlines, stages, precision) catch e {
+    fail bad_outline(outlines) else match e {
+      Overflow(_) => :overflow
+      Place(place) => :subdivision_limit(Rough {
+        outline: place.outline,
+        segment: place.segment,
+        strength: options.strength,
+      })
+    }
+  }
+
+  proof if refining.refine(outlines, stages, precision) succeeds {
+    refining.is_the_only_one(
+      refined,
+      refining.refine(outlines, stages, precision),
+      outlines,
+      setting,
+    )
+  }
+
+  bent = finish(refined, outlines, warps, stages, options) catch _ { fail :overflow }
   if bent.rough.first() is some(rough) { fail :subdivision_limit(rough) }
   bent
 }
@@ -141,21 +177,37 @@ pub fn apply_lossy(outlines: [Outline], warps: [Warp], options: Options = Option
   // No sample is flipped at the safe strength.
   claim if succeeds { is_safe(result.safe_strength, outlines, warps, options) }
 
-  check_stack(warps, options.strength)
-  if not warp_kinds.is_length(options.tolerance) { fail :bad_tolerance }
-  run(outlines, warps, options) catch _ {
-    // A point that isn't finite always leads to an overflow, so that needs no pass of its own.
-    if outlines.find_where(outline => not outline.is_finite()) is some(index) {
-      fail :bad_outline(index)
-    }
-
-    fail :overflow
+  (stages, precision) = prepared(warps, options)
+  refined = refining.refine(outlines, stages, precision) catch _ {
+    fail bad_outline(outlines) else :overflow
   }
+
+  finish(refined, outlines, warps, stages, options) catch _ { fail :overflow }
 }
 
-fn run(outlines: [Outline], warps: [Warp], options: Options) -> Bent fails Overflow {
+fn prepared(warps: [Warp], options: Options) -> (List<Stage>, Precision) fails Problem {
+  Options { strength, tolerance, max_halvings, .. } = options
+  check_stack(warps, strength)
+  if not warp_kinds.is_length(tolerance) { fail :bad_tolerance }
+  (formulas.stages(warps, strength), Precision { tolerance, max_halvings })
+}
+
+// Refining always fails on a point that isn't finite, so only a failure needs this pass.
+fn bad_outline(outlines: [Outline]) -> Problem? {
+  :bad_outline(try outlines.find_where(outline => not outline.is_finite()))
+}
+
+// Adds the folds that are on no outline, and finds the safe strength.
+fn finish(
+  take refined: Refined,
+  outlines: [Outline],
+  warps: [Warp],
+  stages: [Stage],
+  options: Options,
+) -> Bent fails Overflow {
   spec setting = setting_of(warps, options, options.strength)
 
+  proved require identical(stages, setting.stages) and refined.is_from(outlines, 0, setting)
   claim if succeeds { are_bent(result.outlines, outlines, setting) }
   claim if succeeds {
     identical(result.folds, flipped_samples(outlines, options.grid_cells, setting))
@@ -170,8 +222,7 @@ fn run(outlines: [Outline], warps: [Warp], options: Options) -> Bent fails Overf
   claim if succeeds { is_safe(result.safe_strength, outlines, warps, options) }
 
   Options { strength, tolerance, max_halvings, grid_cells, strength_steps } = options
-  (stages, precision) = (formulas.stages(warps, strength), Precision { tolerance, max_halvings })
-  Refined { outlines: curves, hulls, folds, rough } = refining.refine(outlines, stages, precision)
+  Refined { outlines: curves, hulls, folds, rough } = take refined
   var bent = Bent {
     outlines: curves,
     folds,
@@ -189,7 +240,7 @@ fn run(outlines: [Outline], warps: [Warp], options: Options) -> Bent fails Overf
     hulls,
     hull,
     warps,
-    precision,
+    precision: Precision { tolerance, max_halvings },
     grid: Grid.over(outlines, hulls, grid_cells),
   }
 

@@ -167,7 +167,7 @@ pub data Fits {
 }
 
 // Fits curves to samples that have been warped.
-pub simd fn fit(samples: [Row<Tangents>], tolerance: F64, edit fitted: Cubics) -> Fits {
+pub inline simd fn fit(samples: [Row<Tangents>], tolerance: F64, edit fitted: Cubics) -> Fits {
   require samples.size == samples_per_piece
 
   claim every lane in 0..lanes {

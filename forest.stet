@@ -15,7 +15,7 @@ import ./formulas { Overflow, Stage }
 import ./grazes
 import ./handles { Part }
 import ./model { Piece, Setting }
-import ./rows { Lane, Mask, Numbers, Points, Row, first_lanes, has_lane, lanes }
+import ./rows { Lane, Mask, Numbers, Points, Row, first_lanes, has_lane, lanes, lanes_where }
 import ./shapes { Cubic, Frame, Outline, Point, Segment }
 
 // A segment's position in the caller's artwork. The line that completes a closed outline comes
@@ -26,6 +26,10 @@ pub data Place { outline: Int, segment: Int }
 pub data Findings { folds: List<Fold> = [], rough: List<Place> = [] }
 
 const packs_per_batch = 4
+
+// A forest is crowded once it has this many pieces, which take 3 MB, and a few more for each root.
+const many_pieces = 1 << 15
+const pieces_per_root = 8
 
 // Piece n is in pack n / 8. Each level starts a new pack.
 pub type Forest {
@@ -57,29 +61,23 @@ type Pack {
   // At first the whole segment that each piece is a part of, and then the curve that's fitted to
   // it.
   curves: Cubics = Cubics {},
-  // Where each piece starts on its segment.
+  // Where each piece starts on its segment, and once they're fitted, how long they all are.
   starts: Numbers = [0.0; lanes],
+  length: F64 = 1.0,
   halved: Mask = 0,
   rough: Mask = 0,
   // The pieces that were kept, and have a folded sample.
   folded: Mask = 0,
+  // The pieces whose curves have a retracted handle.
+  retracted: Mask = 0,
   // The halves of the pack's pieces are in order, from this piece on.
   first_half: Size = 0,
   // Where its samples start in the forest's `flips`, if any piece is folded.
   flips: Size = 0,
 }
 
-// Piece n of the forest, and where it is on its outline.
-type Node { n: Size, segment: Size, interval: Interval }
-
-// Its halves are pieces `half` and `half + 1`.
-inline fn Node.halves(self, half: Size) -> (Node, Node) {
-  (start, length) = (@interval.start, @interval.length / 2.0)
-  (
-    Node { ..self, n: half, interval: Interval { start, length } },
-    Node { ..self, n: half + 1, interval: Interval { start: start + length, length } },
-  )
-}
+// Piece n of the forest, and which of its outline's segments it's a part of.
+type Node { n: Size, segment: Size }
 
 // One sample from each of a pack's pieces, whether or not it's folded.
 type Flip { points: Points, landings: Points, areas: Numbers }
@@ -196,14 +194,21 @@ inline fn Forest.add_pieces(edit self, count: Size) -> Size {
   @size - count
 }
 
-// Fits and halves pieces until every one is close, or has been halved as often as it may be.
-pub simd fn Forest.grow(edit self, stages: [Stage], precision: Precision) fails Overflow {
+// Fits and halves pieces until every one is close, or has been halved as often as it may be. It
+// keeps calling `when_crowded` once the forest is, and that can stop it by failing.
+pub simd fn Forest.grow<E>(
+  edit self,
+  stages: [Stage],
+  precision: Precision,
+  when_crowded: pure fn() fails E,
+) fails Overflow | E {
   spec setting = Setting { stages, precision }
 
   proved require @is_planted()
   claim if succeeds { @is_grown(setting) and @extends(old self) }
 
   simd512.enable()
+  room = many_pieces + pieces_per_root * @size
   var first: Size = 0, length = 1.0, fitted = Cubics {}
   for depth in 0..precision.max_halvings + 1 {
     invariant @is_sized() and first <= @packs.size and @extends(old self)
@@ -226,6 +231,7 @@ pub simd fn Forest.grow(edit self, stages: [Stage], precision: Precision) fails 
         every i in start..level.packs { identical(@packs[i].starts, [0.0; lanes]) }
       }
 
+      if @size > room { when_crowded() }
       @grow_batch(
         start,
         min(packs_per_batch, level.packs - start),
@@ -349,14 +355,22 @@ inline fn Forest.settle(
 
   if outcome.halved != 0 { @halve(index, outcome.halved, level) }
 
-  @packs[index].record(outcome, fitted, first_half, flips)
+  @packs[index].record(outcome, fitted, level.length, first_half, flips)
 
   proof stay_settled(old @packs, old @flips, old @pieces, @packs, @flips, @pieces, index, setting)
   proof one_more_settled(@packs, @flips, @pieces, index, setting)
 }
 
-inline fn Pack.record(edit self, outcome: Outcome, fitted: Cubics, first_half: Size, flips: Size) {
-  @curves = fitted
+inline fn Pack.record(
+  edit self,
+  outcome: Outcome,
+  fitted: Cubics,
+  length: F64,
+  first_half: Size,
+  flips: Size,
+) {
+  (@curves, @length) = (fitted, length)
+  @retracted = lanes_where(lane => handles.has_retracted(fitted.get(lane)))
   (@halved, @rough, @folded) = (outcome.halved, outcome.rough, outcome.folded)
   (@first_half, @flips) = (first_half, flips)
 }
@@ -383,7 +397,7 @@ inline fn sample_batch(
   grazing
 }
 
-simd fn sample_packs(packs: [Pack], length: F64, edit samples: [Row<Tangents>]) {
+inline simd fn sample_packs(packs: [Pack], length: F64, edit samples: [Row<Tangents>]) {
   require samples.size >= packs.size * samples_per_piece
 
   proved require if length == 1.0 {
@@ -553,20 +567,19 @@ pub fn Forest.gather(
   packs = @packs[..]
   prove every i, piece in @kept_pieces {
     identical(source_at(packs, @kept[i].n), piece.curve(setting))
+      and packs[@kept[i].n / lanes].describes(@kept[i].n % lanes, piece)
   } by {
     settled_at(packs, @flips, @pieces, @kept[i].n, setting)
   }
 
   segments = List.filled_by(@kept.size, i => {
-    n = @kept[i].n
-    fitted = packs[n / lanes].curves.get(n % lanes)
-    curve = if handles.has_retracted(fitted) {
-      @aimed(fitted, i, outline, stages, precision)
-    } else {
-      fitted
+    (pack, lane) = (packs[@kept[i].n / lanes], @kept[i].n % lanes)
+    if has_lane(pack.retracted, lane) {
+      return @aimed(pack.curves.get(lane), i, outline, stages, precision)
     }
 
-    Segment.cubic(curve.first, curve.second, curve.end)
+    curves = pack.curves
+    Segment.cubic(curves.firsts.get(lane), curves.seconds.get(lane), curves.ends.get(lane))
   })
 
   (packs[@kept[0].n / lanes].curves.starts.get(@kept[0].n % lanes), segments)
@@ -580,37 +593,42 @@ fn Forest.aimed(
   outline: Outline,
   stages: [Stage],
   precision: Precision,
-) -> Cubic {
+) -> Segment {
   spec setting = Setting { stages, precision }
 
-  proved require @is_listed(outline) and i < @kept.size
+  proved require @is_grown(setting) and @is_listed(outline) and i < @kept.size
   proved require identical(fitted, @kept_pieces[i].curve(setting)) and handles.has_retracted(fitted)
-  claim identical(result, model.curve_at(@kept_pieces, i, outline.is_closed, setting))
+  claim identical(result, model.curve_at(@kept_pieces, i, outline.is_closed, setting).segment())
 
   last = @kept.size - 1
-  before = if i > 0 { @kept.get(i - 1) } else if outline.is_closed { @kept.last() } else { none }
-  after = if i < last { @kept.get(i + 1) } else if outline.is_closed { @kept.first() } else { none }
-  handles.aimed(
-    fitted,
-    @kept[i].part(outline),
-    before.map(node => node.part(outline)),
-    after.map(node => node.part(outline)),
-    stages,
-    precision.tolerance,
-  )
-}
-
-inline fn Node.part(self, outline: Outline) -> Part {
-  claim identical(result, Part { source: model.source(outline, @segment), interval: @interval })
-
-  from = if outline.segments.get(@segment - 1) is some(before) {
-    before.end()
+  before = if i > 0 or outline.is_closed {
+    some(@part(if i > 0 { i - 1 } else { last }, outline, proof_only(setting)))
   } else {
-    outline.start
+    none
   }
 
-  source = Cubic.of(from, outline.segments.get(@segment) else :line(outline.start))
-  Part { source, interval: @interval }
+  after = if i < last or outline.is_closed {
+    some(@part(if i < last { i + 1 } else { 0 }, outline, proof_only(setting)))
+  } else {
+    none
+  }
+
+  part = @part(i, outline, proof_only(setting))
+  handles.aimed(fitted, part, before, after, stages, precision.tolerance).segment()
+}
+
+// The part of its segment that the outline's kept piece i stands for.
+inline fn Forest.part(self, i: Size, outline: Outline, setting: ProofOnly<Setting>) -> Part {
+  proved require @is_grown(setting) and @is_listed(outline) and i < @kept.size
+  claim identical(result, @kept_pieces[i].part())
+
+  Node { n, segment } = @kept[i]
+  proof settled_at(@packs, @flips, @pieces, n, setting)
+  pack = @packs[n / lanes]
+  Part {
+    source: outline.curve(segment),
+    interval: Interval { start: pack.starts[n % lanes], length: pack.length },
+  }
 }
 
 // Lists the outline's kept pieces in `kept`, and adds its rough segments to `rough`.
@@ -643,7 +661,7 @@ inline fn Forest.list_outline(
             and model.is_rough(outline, place.segment, setting)))
     }
 
-    root = Node { n: first_root + segment, segment, interval: Interval { start: 0.0, length: 1.0 } }
+    root = Node { n: first_root + segment, segment }
     spec piece = model.whole(model.source(outline, segment))
     prove @is_at(root.n, piece)
     proof settled_at(@packs, @flips, @pieces, root.n, setting)
@@ -691,7 +709,7 @@ fn Forest.list_kept(
   half = @packs[pack].first_half + 2 * (@packs[pack].halved & first_lanes(lane)).count_ones()
   prove half == half_of(@packs[pack].first_half, @packs[pack].halved, lane)
   spec (first, second) = (piece.first_half(), piece.second_half())
-  (early, late) = node.halves(half)
+  (early, late) = (Node { ..node, n: half }, Node { ..node, n: half + 1 })
   unusual = @packs[half / lanes].halved | @packs[half / lanes].rough
   if (unusual >> (half % lanes)) & 3 == 0 {
     prove not has_lane(unusual, half % lanes) and not has_lane(unusual, half % lanes + 1)

@@ -42,7 +42,7 @@ inline fn is_nearby(probes: Probes, brush: Brush) -> Bool {
 }
 
 // Warps five rows of samples for each mask, and adds the pieces that graze a brush to that mask.
-pub simd fn warp(edit samples: [Row<Tangents>], stages: [Stage], edit grazing: [Mask]) {
+pub inline simd fn warp(edit samples: [Row<Tangents>], stages: [Stage], edit grazing: [Mask]) {
   require samples.size == grazing.size * samples_per_piece
 
   claim every i, row in samples { row.is_through((old samples)[i], stages) }

@@ -7,6 +7,7 @@ import ./folds { Fold }
 import ./fitting { Precision, samples_per_piece }
 import ./forest { Findings, Forest, Place, root_count }
 import ./formulas { Overflow, Stage }
+import ./limit
 import ./model { Setting, are_within }
 import ./shapes { Frame, Outline, Point, Segment }
 
@@ -35,11 +36,39 @@ const many_folds = 4096
 
 pub fn refine(outlines: [Outline], stages: [Stage], precision: Precision) -> Refined
     fails Overflow {
+  claim if succeeds { result.is_from(outlines, 0, Setting { stages, precision }) }
+
+  refine_watched(outlines, stages, precision, () => {})
+}
+
+// The same, but it fails with the first segment that reaches the subdivision limit. Such segments
+// can take gigabytes, so at the first sign of one it drops its curves and just looks for that.
+pub fn refine_strictly(outlines: [Outline], stages: [Stage], precision: Precision) -> Refined
+    fails Overflow | Place {
+  claim if succeeds { result.is_from(outlines, 0, Setting { stages, precision }) }
+
+  refine_watched(outlines, stages, precision, () => { fail Suspect {} }) catch Suspect(_) {
+    if limit.first_rough(outlines, stages, precision) is some(place) { fail place }
+    refine(outlines, stages, precision)
+  }
+}
+
+type Suspect {}
+
+// Calls `when_suspect` if a group has a rough segment, or so many pieces that it may have.
+fn refine_watched<E>(
+  outlines: [Outline],
+  stages: [Stage],
+  precision: Precision,
+  when_suspect: pure fn() fails E,
+) -> Refined fails Overflow | E {
   spec setting = Setting { stages, precision }
 
   claim if succeeds { result.is_from(outlines, 0, setting) }
 
-  if part_end(outlines, 0) == outlines.size { return refine_part(outlines, 0, stages, precision) }
+  if part_end(outlines, 0) == outlines.size {
+    return refine_part(outlines, 0, stages, precision, when_suspect)
+  }
 
   var whole = Refined { outlines: [], hulls: [], folds: [], rough: [] }
   whole.outlines.reserve_exact(outlines.size)
@@ -50,7 +79,7 @@ pub fn refine(outlines: [Outline], stages: [Stage], precision: Precision) -> Ref
     invariant done <= outlines.size and whole.is_from(outlines[..done], 0, setting)
 
     starts = next_parts(outlines, done)
-    parts = refine_parts(outlines, starts, stages, precision)
+    parts = refine_parts(outlines, starts, stages, precision, when_suspect)
 
     for index, part in take parts {
       invariant whole.outlines.size == starts[index]
@@ -128,12 +157,13 @@ fn part_end(outlines: [Outline], first: Size) -> Size {
   end
 }
 
-fn refine_parts(
+fn refine_parts<E>(
   outlines: [Outline],
   starts: [Size],
   stages: [Stage],
   precision: Precision,
-) -> List<Refined> fails Overflow {
+  when_suspect: pure fn() fails E,
+) -> List<Refined> fails Overflow | E {
   require starts.size >= 1, every i in 1..starts.size { starts[i - 1] < starts[i] <= outlines.size }
 
   claim if succeeds { result.size == starts.size - 1 }
@@ -144,13 +174,18 @@ fn refine_parts(
   }
 
   parallel.filled_by(starts.size - 1, i => {
-    refine_part(outlines[starts[i]..starts[i + 1]], starts[i], stages, precision)
+    refine_part(outlines[starts[i]..starts[i + 1]], starts[i], stages, precision, when_suspect)
   })
 }
 
 // The part's first outline is at position `first` in the caller's artwork.
-fn refine_part(outlines: [Outline], first: Size, stages: [Stage], precision: Precision) -> Refined
-    fails Overflow {
+fn refine_part<E>(
+  outlines: [Outline],
+  first: Size,
+  stages: [Stage],
+  precision: Precision,
+  when_suspect: pure fn() fails E,
+) -> Refined fails Overflow | E {
   spec setting = Setting { stages, precision }
 
   claim if succeeds { result.is_from(outlines, first, setting) }
@@ -173,7 +208,7 @@ fn refine_part(outlines: [Outline], first: Size, stages: [Stage], precision: Pre
     if index == planted {
       planted += plant_group(edit trees, outlines[index..], edit hulls)
       spec seedlings = trees
-      trees.grow(stages, precision)
+      trees.grow(stages, precision, when_suspect)
       proof keep_roots(seedlings, trees, outlines[index..planted], 0)
       root = 0
     }
@@ -181,6 +216,7 @@ fn refine_part(outlines: [Outline], first: Size, stages: [Stage], precision: Pre
     proof after_the_first(trees, outlines[index..planted], root)
     proof forest.is_finite(trees, outline, root, setting)
     (start, segments) = trees.gather(outline, first + index, root, edit findings, stages, precision)
+    if not findings.rough.is_empty() { when_suspect() }
     bent.push(join(outline, start, segments, proof_only(setting)))
     root += root_count(outline)
   }
@@ -249,7 +285,7 @@ pub fn inspect(
     if trees.size < group_size and last < chosen.size - 1 { continue }
 
     spec seedlings = trees
-    trees.grow(stages, precision)
+    trees.grow(stages, precision, () => {})
     proof keep_roots(seedlings, trees, picked(outlines, chosen[first..last + 1]), 0)
     if trees.has_findings() {
       gather_all(edit trees, outlines, chosen[first..last + 1], edit findings, stages, precision)

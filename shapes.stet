@@ -79,6 +79,12 @@ pub inline fn Outline.end(self) -> Point {
   if @segments.last() is some(segment) { segment.end() } else { @start }
 }
 
+// After its last segment comes the line back to its start.
+internal inline fn Outline.curve(self, segment: Size) -> Cubic {
+  from = if @segments.get(segment - 1) is some(before) { before.end() } else { @start }
+  Cubic.of(from, @segments.get(segment) else :line(@start))
+}
+
 pub fn Outline.is_finite(self) -> Bool {
   @start.is_finite() and @segments.all(segment => segment.is_finite())
 }
@@ -107,6 +113,11 @@ pub inline fn Cubic.of(start: Point, segment: Segment) -> Cubic {
     :cubic(first, second, end) => Cubic { start, first, second, end }
   }
 }
+
+// The frame around its ends and its control points.
+internal fn Cubic.hull(self) -> Frame { Frame.at(@start).union(@segment().hull()) }
+
+internal inline fn Cubic.segment(self) -> Segment { :cubic(@first, @second, @end) }
 
 // The point that's a third of the way from one point to another.
 fn third(from: Point, to: Point) -> Point { from.plus(to.minus(from).times(1.0 / 3.0)) }

@@ -105,9 +105,17 @@ spec fn is_settled(
   opaque
   outcome = Outcome { halved: pack.halved, rough: pack.rough, folded: pack.folded }
   outcome.fits(pack.curves, lane, piece, setting)
+    and pack.describes(lane, piece)
     and (not has_lane(pack.halved, lane)
       or has_halves(pieces, half_of(pack.first_half, pack.halved, lane), piece))
     and (not has_lane(pack.folded, lane) or has_flips(flips, pack.flips, lane, piece, setting))
+}
+
+// Whether it has where the lane's piece is on its segment, and whether a handle is retracted.
+spec fn Pack.describes(self, lane: Lane, piece: Piece) -> Bool {
+  identical(@starts[lane], piece.start)
+    and identical(@length, piece.length)
+    and has_lane(@retracted, lane) == handles.has_retracted(@curves.get(lane))
 }
 
 spec fn Outcome.fits(self, curves: Cubics, lane: Lane, piece: Piece, setting: Setting) -> Bool {
@@ -292,10 +300,7 @@ spec fn Forest.is_at(self, n: Int, piece: Piece) -> Bool {
 }
 
 spec fn Forest.is_node(self, node: Node, outline: Outline, piece: Piece) -> Bool {
-  @is_at(node.n, piece) and identical(piece.part(), Part {
-    source: model.source(outline, node.segment),
-    interval: node.interval,
-  })
+  @is_at(node.n, piece) and identical(piece.source, model.source(outline, node.segment))
 }
 
 spec fn Forest.is_listed(self, outline: Outline) -> Bool {
@@ -314,6 +319,7 @@ proof fn settled_at(packs: [Pack], flips: [Flip], pieces: [Piece?], n: Int, sett
     Outcome { halved: pack.halved, rough: pack.rough, folded: pack.folded }.fits(
       pack.curves, lane, piece, setting,
     )
+      and pack.describes(lane, piece)
       and (not has_lane(pack.halved, lane)
         or has_halves(pieces, half_of(pack.first_half, pack.halved, lane), piece))
       and (not has_lane(pack.folded, lane) or has_flips(flips, pack.flips, lane, piece, setting))

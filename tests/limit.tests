@@ -61,3 +61,13 @@ test "it returns what the lossy call does, or names the first segment that that 
     expect bend.apply(artwork, warps, options) == lossy
   }
 }
+
+test "a bend that needs very many curves, but not the limit, still gets them" {
+  ripples: List<Warp> = [:wave(pole_x: 0.0, wavelength: 1.0, amplitude: 10.0)]
+  bent = bend.apply(squares(30), ripples)
+  expect bent.outlines.sum(outline => outline.segments.size) > 25_000
+  expect bent == bend.apply_lossy(squares(30), ripples)
+
+  too_long = line(Point(0.0, -1e308), Point(0.0, 1e308))
+  expect bend.apply(squares(70) + [too_long], ripples) fails :overflow
+}

@@ -11,6 +11,7 @@ fn expect_same(artwork: [Outline], warps: [Warp], options: Options) {
     folds_off_outlines(artwork, warps, Options { ..options, strength })
   }) catch _ {
     expect bend.apply_lossy(artwork, warps, options) fails :overflow
+    expect bend.apply(artwork, warps, options) fails :overflow | :subdivision_limit(_)
     return
   }
 
@@ -19,6 +20,11 @@ fn expect_same(artwork: [Outline], warps: [Warp], options: Options) {
   expect bent.rough == expected.rough
   expect bent.folds == expected.folds
   expect bent.outlines == expected.outlines
+  if expected.rough.first() is some(first) {
+    expect bend.apply(artwork, warps, options) fails :subdivision_limit(rough) and rough == first
+  } else {
+    expect bend.apply(artwork, warps, options) == expected
+  }
 }
 
 // Two dots have the same frame as the artwork. pushes.tests checks that these miss no push's fold.
