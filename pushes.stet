@@ -53,6 +53,7 @@ fn flipped_origin(target: Point, pictures: [Frame], stages: [Stage], index: Size
   // Each is a point, and how many of the stages come before its picture.
   var waiting: List<(Point, Size)> = [(target, index)]
   for _ in 0..most_layers + index {
+    // So each has a picture, and the claims that call this needn't assume that it returns.
     invariant every entry in waiting { entry.1 <= index }
 
     (point, done) = try waiting.pop()

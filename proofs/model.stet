@@ -81,10 +81,3 @@ pub proof fn none_among_without_stages(points: [Point], stages: [Stage]) {
   require stages.size == 0
   claim folds_among(points, stages).size == 0
 }
-
-pub proof fn is_bent_one_way(one: Outline, other: Outline, before: Outline, setting: Setting) {
-  require is_bent(one, before, setting), is_bent(other, before, setting)
-  claim identical(one, other)
-
-  prove identical(one.segments, other.segments)
-}

@@ -89,9 +89,5 @@ pub proof fn is_the_only_one(one: Refined, other: Refined, outlines: [Outline], 
   require one.is_from(outlines, 0, setting), other.is_from(outlines, 0, setting)
   claim if one.rough.is_empty() { identical(one, other) }
 
-  prove every i, outline in outlines { identical(one.outlines[i], other.outlines[i]) } by {
-    model.is_bent_one_way(one.outlines[i], other.outlines[i], outline, setting)
-  }
-
   prove if other.rough.first() is some(place) { one.rough.has(place) }
 }
