@@ -71,12 +71,22 @@ fn under_push(target: Point, push: Push) -> List<Point> {
   if not -rim < goal < rim + strength { return [target] }
 
   steepest = (0.2 * depth).sqrt()
-  back = crossing(0.0, steepest, at => strength * fall(at, depth) > 1.0)
-  forward = crossing(rim, steepest, at => strength * fall(at, depth) > 1.0)
+  var back = steepest, forward = steepest
+  if strength * fall(steepest, depth) > 1.0 {
+    back = solve(0.0, steepest, 1.0 / strength, at => (fall(at, depth), steepening(at, depth)))
+    forward = solve(rim, steepest, 1.0 / strength, at => (fall(at, depth), steepening(at, depth)))
+  }
+
   var found = List<Point>()
   for (least, most) in [(-rim, back), (forward, back), (forward, rim)] {
     if least + strength * weight(least, depth) <= goal < most + strength * weight(most, depth) {
-      origin = crossing(least, most, at => at + strength * weight(at, depth) > goal)
+      origin = solve(
+        least,
+        most,
+        goal,
+        at => (at + strength * weight(at, depth), 1.0 - strength * fall(at, depth)),
+      )
+
       found.push(target.minus(push.offset.times(weight(origin, depth))))
     }
   }
@@ -91,15 +101,21 @@ fn weight(at: F64, depth: F64) -> F64 { (depth - at * at).powi(3) }
 // How fast that weight falls along the line.
 pub fn fall(at: F64, depth: F64) -> F64 { 6.0 * at * (depth - at * at).powi(2) }
 
-// Returns where the test starts to hold on the way from one number to another, or else the latter.
-fn crossing(from: F64, to: F64, is_past: fn(F64) -> Bool) -> F64 {
-  if not is_past(to) { return to }
+// How fast that fall grows.
+fn steepening(at: F64, depth: F64) -> F64 { 6.0 * (depth - at * at) * (depth - 5.0 * at * at) }
 
-  var before = from, past = to
-  for _ in 0..52 {
-    middle = 0.5 * (before + past)
-    if is_past(middle) { past = middle } else { before = middle }
+// Returns where a function reaches the goal, between a place where it's under that and one where
+// it's over. The function gives its slope too, for Newton's method, and a step that would leave the
+// range halves it instead.
+fn solve(from: F64, to: F64, goal: F64, function: fn(F64) -> (F64, F64)) -> F64 {
+  var under = from, over = to, at = 0.5 * (from + to)
+  for _ in 0..100 {
+    (value, slope) = function(at)
+    if value > goal { over = at } else { under = at }
+    next = at - (value - goal) / slope
+    if (next - at).abs() < 1e-14 or (over - under).abs() < 1e-15 { break }
+    at = if (next - under) * (next - over) < 0.0 { next } else { 0.5 * (under + over) }
   }
 
-  past
+  at
 }
