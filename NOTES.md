@@ -33,9 +33,9 @@
 - A closed outline that doesn't end at its start gets a straight line there, which is bent too.
 - An outline with no segments is moved as a point, and still has no segments. If it's flipped
   over, that's reported as four folds.
-- A retracted handle only comes out at a join that turns by 10 degrees or less, and only if its curve
-  would otherwise go the wrong way. One that's within a billionth of its coordinates of its point
-  counts as retracted.
+- A retracted handle only comes out at a join that turns by 10 degrees or less, and only if its
+  curve would otherwise go the wrong way. One counts as retracted if its length is at most a
+  billionth of its point's coordinates.
 - A warp with small details adds points near them, however little it moves the artwork, unless
   its amount is exactly 0. So does a twist or a push whose rim an outline only grazes.
 - A point whose area is crushed to exactly nothing counts as a fold, and so does a mirror image.

@@ -63,15 +63,16 @@ own frame. The frame of `:corners` may not.
 | `strength` | 1 | How much of each warp is applied. 0 changes nothing. |
 | `tolerance` | 0.01 | How far a curve may stray from the exact warp, in your units. |
 | `max_halvings` | 12 | The subdivision limit, from 0 to 50. A segment becomes at most 2 to this power curves. |
-| `grid_cells` | 32 | The size of a grid over the artwork that's also checked for folds. 0 turns it off. |
+| `grid_cells` | 32 | The size of a grid over the artwork that's also checked for folds. 0 turns it off, and the search under pushes too. |
 | `strength_steps` | 20 | How many equal steps the search takes from `strength` down to 0. It's at least 1. |
 
 Making an `Options` with `max_halvings` or `strength_steps` out of range, or a negative `grid_cells`,
 panics in your own code. So check those first if a user types them.
 
 At the limit, `apply` fails promptly and in little memory, and names the first rough segment. Input
-that isn't valid is reported ahead of that. If the limit is only reached at the safe strength, it has
-to finish testing that setting first, which can take as long as `apply_lossy` would.
+that isn't valid is reported ahead of that. It still has to check the segments before that one, and
+may hold up to about 64 curves for each. If the limit is only reached at the safe strength, it has
+to finish testing that setting first, which costs as much as in `apply_lossy`.
 
 `apply_lossy` makes every curve, so its answer can be huge. Each segment may become 2 to the power
 `max_halvings` curves of 56 bytes, and each of those may have four folds of 56 bytes. At the default
@@ -140,8 +141,9 @@ This is where they stop, and the rest is only tested:
 
 The tests mostly use generated artwork. They compare it with the plain version in tests/plain.tests,
 and with tests/reference.tests, which skips no samples and has to give equal numbers. That one is
-told which point under a push to sample. Each bound is tested directly too. The scripts in test/ run the same tests on optimized code, and check that
-builds with and without vector instructions give the same numbers, on one core and on four.
+told which point under a push to sample. Each bound is tested directly too. The scripts in test/ run
+the same tests on optimized code, and check that builds with and without vector instructions give
+the same numbers, on one core and on four.
 
 ## Speed
 A designer's working session, with two to six warps in each stack and a third of the bends folding,
@@ -157,8 +159,12 @@ The poster's peak includes the poster itself, and 14 MB for its longest list of 
 more than about 750 segments, and lists of more than 1,280 points, are shared among the idle cores.
 The answers are equal on any number of them, and `STET_CORES` limits it.
 
-A retracted handle adds up to about 80 ns. If hundreds of segments each need more than about 64 curves,
-`apply` looks for the limit before it makes them, which can double its time.
+Three things cost more:
+- Each retracted handle adds up to about 80 ns.
+- Each push that folds is traced back through the warps before it. A headline under a dozen takes
+  about 0.2 ms, but under 150 it takes 15 to 130 ms.
+- If hundreds of segments each need more than about 64 curves, `apply` looks for the limit before it
+  makes them, which can double its time.
 
 To time the session yourself: `stet build bench/main.stet -o tmp/bench && tmp/bench`. bench/calls.stet
 times single calls.
