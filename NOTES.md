@@ -1,12 +1,11 @@
 # Notes
 
 ## Open questions about the spec
-- **May the search under a push give up on artwork that's piled thousands of layers deep?** Taken as
-  yes, since otherwise it might never end. It follows 10,000 layers from each spot, which takes an
-  arc of some 5,000 turns, or hundreds of pushes that fold one another, to use up.
-- **Must `apply` be prompt if the limit is only reached at the safe strength?** Taken as no. That
-  setting only counts if no outline folds at it, so its trial has to be finished first. A poster
-  that's crushed flat and then finely waved takes 12 seconds and 120 MB to fail.
+- **Does a point that's added at a crease count toward the subdivision limit?** Taken as yes, as one
+  halving, so a segment still becomes at most 2 to the power `max_halvings` curves. A segment that
+  crosses thousands of sharp creases needs more than the default.
+- **Does a badge fit if it goes over part of an edge twice?** Taken as no. An upright line meets it
+  once for each time that it passes.
 
 ## Rules that must always hold
 1. An outline that I closed comes back exactly closed, with no gap however small.
@@ -17,10 +16,13 @@
 5. Points land where the plain formulas put them, and the new curves stay within my tolerance.
 6. If the subdivision limit stops a curve from being refined, I'm always told.
 7. A join that was smooth stays smooth, retracted handle or not, wherever the warps don't crush the
-   artwork.
+   artwork. Only on a fill's crease may it become a corner.
 8. If a push flips a patch inside my artwork's frame that can hold a circle a fifth of its radius
    across, I'm told of a fold in it, and it flips none that large at the safe strength. README.md
    has the limits.
+9. If a fill comes last, at strength 1, whatever reaches it inside its frame ends up inside my badge,
+   within my tolerance, unless I'm told of the subdivision limit.
+10. By itself, at strength 1 or less, a fill never folds artwork that's inside its frame.
 
 ## Other rules
 - If a bend both overflows and reaches the limit, `apply` may fail with either.
@@ -45,3 +47,7 @@
 - The subdivision limit is disclosed for the strength that was asked for and for the safe one. It
   isn't for a setting between them, since that was turned down for a fold anyway, or for a safe
   strength of 0, which needs no trial.
+- A badge that isn't marked as closed doesn't fit, even if it ends at its start.
+- A badge's edges have to be more than a trillionth of their coordinates apart. A stray segment or a
+  gap of about a hundredth of that is taken for rounding, and ignored.
+- An outline may get a point where two of a badge's segments join smoothly, and stays smooth there.
