@@ -78,11 +78,9 @@ inline fn end_at(curve: Cubic, t: F64) -> End {
     return End { point: curve.start, way: first_step(early, middle, late) }
   }
 
-  next = mix(middle, late, t)
-  End { point: curve.at(t), way: first_step(mix(mix(early, middle, t), next, t), next, late) }
+  next = middle.mix(late, t)
+  End { point: curve.at(t), way: first_step(early.mix(middle, t).mix(next, t), next, late) }
 }
-
-inline fn mix(a: Point, b: Point, t: F64) -> Point { a.times(1.0 - t).plus(b.times(t)) }
 
 // A curve's direction is toward the nearest control point, in order, that isn't on its end.
 inline fn first_step(first: Point, second: Point, third: Point) -> Point {

@@ -18,6 +18,11 @@ pub inline fn Point.minus(self, other: Point) -> Point { Point(@x - other.x, @y 
 
 pub inline fn Point.times(self, factor: F64) -> Point { Point(@x * factor, @y * factor) }
 
+// The point that's a share of the way to the other. It's exactly one of them at 0 and at 1.
+internal inline fn Point.mix(self, other: Point, share: F64) -> Point {
+  @times(1.0 - share).plus(other.times(share))
+}
+
 internal inline fn Point.dot(self, other: Point) -> F64 { @x * other.x + @y * other.y }
 
 internal fn Point.cross(self, other: Point) -> F64 { @x * other.y - @y * other.x }
@@ -277,14 +282,14 @@ fn Span.add(edit self, value: F64) {
 inline fn Span.add_curve(edit self, a: F64, b: F64, c: F64, d: F64) {
   if @has(b) and @has(c) { return }
 
-  // The curve turns back where its slope, p t² + 2 q t + r, is 0. This form of the roots keeps its
-  // precision when p is near 0. A root that doesn't exist is infinite or NaN, and so isn't in
-  // range.
-  p = (d - a) + 3.0 * (b - c)
-  q = (a - b) + (c - b)
-  r = b - a
-  pivot = -(q + (q * q - p * r).sqrt().copysign(q))
-  for t in [pivot / p, r / pivot] {
+  for t in turning_points((d - a) + 3.0 * (b - c), (a - b) + (c - b), b - a) {
     if 0.0 < t < 1.0 { @add(bezier(a, b, c, d, t)) }
   }
+}
+
+// A curve turns back where its slope, p t² + 2 q t + r, is 0. This form of the roots keeps its
+// precision when p is near 0. A root that doesn't exist is infinite or NaN.
+internal inline fn turning_points(p: F64, q: F64, r: F64) -> [F64; 2] {
+  pivot = -(q + (q * q - p * r).sqrt().copysign(q))
+  [pivot / p, r / pivot]
 }

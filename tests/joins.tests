@@ -3,7 +3,7 @@
 import bend { Options, Outline, Point, Segment, Warp }
 import random { Rng }
 import ./plain { distance }
-import ./samples { any_point, any_stack, between }
+import ./samples { any_point, any_stack, between, segment_of }
 
 const joint = Point(100.0, 0.0)
 const twist: List<Warp> = [:twist(Point(80.0, 20.0), radius: 100.0, degrees: 90.0)]
@@ -111,14 +111,5 @@ fn any_curve(edit rng: Rng, knot: Point, way: Point) -> List<Point> {
     9 => [knot, barely, on, end]
     // It's a straight line, which pauses halfway.
     else => [knot, on, knot, on]
-  }
-}
-
-fn segment_of(controls: [Point]) -> Segment {
-  match controls {
-    [_, end] => :line(end)
-    [_, control, end] => :quadratic(control, end)
-    [_, first, second, end] => :cubic(first, second, end)
-    else => panic("a segment has two to four control points")
   }
 }

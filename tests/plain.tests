@@ -53,6 +53,48 @@ fn move_once(point: Point, warp: Warp, strength: F64) -> Point {
   }
 }
 
+// The y of a badge's top and of its bottom. Beyond left and right, they carry on straight.
+pub fn edges_at(x: F64, badge: Outline, left: F64, right: F64) -> (F64, F64) {
+  inside = x.clamp(left, right)
+  var found = List<(F64, F64)>()
+  for controls in curves(badge) {
+    // No test's curve turns back between its ends.
+    rising = if controls[0].x < controls[controls.size - 1].x {
+      controls
+    } else {
+      controls.reversed()
+    }
+
+    (from, to) = (rising[0].x, rising[rising.size - 1].x)
+    if not (if inside < right { from <= inside < to } else { from < inside <= to }) { continue }
+
+    t = if inside == from { 0.0 } else if inside == to { 1.0 } else { reaches(rising, inside) }
+    y = point_on(rising, t).y
+    found.push((y, if x == inside { y } else { y + (x - inside) * slope_on(rising, t) }))
+  }
+
+  [top, bottom] = found.sorted() else panic("an upright line meets a badge twice")
+  (top.1, bottom.1)
+}
+
+fn reaches(controls: [Point], x: F64) -> F64 {
+  var low = 0.0, high = 1.0
+  for _ in 0..55 {
+    middle = (low + high) / 2.0
+    if point_on(controls, middle).x < x { low = middle } else { high = middle }
+  }
+
+  low
+}
+
+// At an end, a curve heads for the nearest control point that isn't on it.
+fn slope_on(controls: [Point], t: F64) -> F64 {
+  gaps = List.filled_by(controls.size - 1, i => controls[i + 1].minus(controls[i]))
+  moving = gaps.filter(gap => gap.x != 0.0)
+  way = point_on(if t == 0.0 or t == 1.0 { moving } else { gaps }, t)
+  way.y / way.x
+}
+
 fn softness(point: Point, center: Point, radius: F64) -> F64 {
   d = distance(point, center) / radius
   if d >= 1.0 { 0.0 } else { (1.0 - d * d).powi(3) }
@@ -112,8 +154,9 @@ pub fn curves(outline: Outline) -> List<List<Point>> {
 
 // De Casteljau's construction, for a curve of any degree.
 pub fn point_on(controls: [Point], t: F64) -> Point {
-  var points = copy controls
-  for count in reverse 1..points.size {
+  var points = [controls[0]; 4]
+  for i, control in controls { points[i] = control }
+  for count in reverse 1..controls.size {
     for i in 0..count { points[i] = mix(points[i], points[i + 1], t) }
   }
 

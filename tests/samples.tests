@@ -35,6 +35,15 @@ pub fn rectangle(frame: Frame) -> Outline {
   Outline { start: Point(left, top), segments, is_closed: true }
 }
 
+pub fn segment_of(controls: [Point]) -> Segment {
+  match controls {
+    [_, end] => :line(end)
+    [_, control, end] => :quadratic(control, end)
+    [_, first, second, end] => :cubic(first, second, end)
+    else => panic("a segment has two to four control points")
+  }
+}
+
 // Up to three outlines, each of up to four segments, inside the banner.
 pub fn any_artwork(edit rng: Rng) -> List<Outline> {
   List.filled_by(rng.below(4), _ => any_outline(edit rng))

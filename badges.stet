@@ -1,0 +1,174 @@
+// Finds the top and the bottom edge of a badge, or else why it doesn't fit.
+
+import ./edges { Edge, Slat, slope_spread }
+import ./shapes { Frame, Outline, Point, greater, lesser, turning_points, widened }
+
+// What's wrong with a badge, between its fill's left and right.
+pub type Misfit = open | too_narrow | extra_crossing | too_steep | edges_meet
+
+pub table Misfit.reason(self) -> Str {
+  :open           => "it isn't closed"
+  :too_narrow     => "it doesn't reach from left to right"
+  :extra_crossing => "an upright line between left and right meets it in more than two points"
+  :too_steep      => "an edge is steeper than 100 to 1"
+  :edges_meet     => "its top and bottom edges meet"
+}
+
+// The margin lets in a slope of exactly 100, however it's rounded.
+pub const steepest_slope = 100.0 + 1e-9
+
+// A number may be out by this share of a badge's coordinates, just from how it was worked out.
+const rounding = 1e-14
+
+// A slat that has been halved this often is far smaller than that.
+const most_halvings = 60
+
+type Depth = Int where 0 <= it <= most_halvings
+
+pub data Badge {
+  top: Edge,
+  bottom: Edge,
+  // Between left and right, the edges are at least this far apart.
+  least_gap: F64,
+}
+
+// The x positions that a badge is filled between.
+data Strip { left: F64, right: F64 }
+
+// The numbers have to be finite, with left less than right.
+pub fn Badge.of(outline: Outline, left: F64, right: F64) -> Badge fails Misfit {
+  if not outline.is_closed { fail :open }
+
+  strip = Strip { left, right }
+  (extent, slack) = (widened(Frame.at(outline.start), outline), strip.slack(0.0))
+  if extent.left > left + slack or extent.right < right - slack { fail :too_narrow }
+
+  (rightward, leftward) = strip.runs(outline)
+  var top = strip.edge(rightward), bottom = strip.edge(leftward)
+  if top.height(left).y > bottom.height(left).y { swap(edit top, edit bottom) }
+  least_gap = strip.least_gap(top, bottom)
+  Badge { top, bottom, least_gap }
+}
+
+// How far rounding may have moved a point of the strip that's at this y.
+fn Strip.slack(self, y: F64) -> F64 { rounding * greater(y.abs(), greater(-@left, @right)) }
+
+fn Strip.is_speck(self, slat: Slat) -> Bool {
+  slat.end.minus(slat.start).abs().total() <= @slack(slat.start.y)
+}
+
+// Cuts the outline wherever it turns back. Returns the parts in the strip that go to the right, and
+// those that go to the left, turned round.
+fn Strip.runs(self, outline: Outline) -> (List<Slat>, List<Slat>) fails Misfit {
+  var rightward = List<Slat>(), leftward = List<Slat>(), from = outline.start
+  for i in 0..=outline.segments.size {
+    whole = Slat.of(from, outline.segments.get(i) else :line(outline.start))
+    from = whole.end
+
+    var start = 0.0
+    for end in turns_of(whole) {
+      if not start < end <= 1.0 { continue }
+      run = whole.part(start, end)
+      start = end
+      if run.start.x <= run.end.x {
+        @add_run(run, edit rightward)
+      } else {
+        @add_run(run.reversed(), edit leftward)
+      }
+    }
+  }
+
+  (rightward, leftward)
+}
+
+// Where a segment may turn back, in order, and then its end.
+fn turns_of(slat: Slat) -> [F64; 3] {
+  [a, b, c] = slat.velocity
+  size = a.x.abs() + b.x.abs() + c.x.abs()
+  [one, other] = turning_points((a.x - b.x + (c.x - b.x)) / size, (b.x - a.x) / size, a.x / size)
+  if one < other { [one, other, 1.0] } else { [other, one, 1.0] }
+}
+
+fn Strip.add_run(self, run: Slat, edit runs: List<Slat>) fails Misfit {
+  slack = @slack(0.0)
+  if run.end.x <= @left + slack or run.start.x >= @right - slack or @is_speck(run) { return }
+  if run.start.x == run.end.x { fail :extra_crossing }
+  runs.push(run.clipped(@left, @right))
+}
+
+// Joins the runs that go one way into an edge. They have to cover the strip just once.
+fn Strip.edge(self, take runs: List<Slat>) -> Edge fails Misfit {
+  runs.sort_by(run => run.start.x)
+  var reached = Point(@left, 0.0)
+  for run in runs {
+    @check_join(reached, run.start.x)
+    reached = run.end
+  }
+
+  @check_join(reached, @right)
+  var slats = List<Slat>()
+  for run in runs { @add_slats(run, 0, edit slats) }
+  Edge.of(slats) else fail :too_narrow
+}
+
+// A few specks may have been left out of the join.
+fn Strip.check_join(self, reached: Point, next: F64) fails Misfit {
+  if not (next - reached.x).abs() <= 4.0 * @slack(reached.y) { fail :extra_crossing }
+}
+
+// Halves the run until each part is even. Toward a retracted handle they never are, and there it
+// stops when rounding has left them no width.
+fn Strip.add_slats(self, run: Slat, depth: Depth, edit slats: List<Slat>) fails Misfit {
+  decreases most_halvings - depth
+
+  slat = run.straightened()
+  has_width = slat.start.x < slat.end.x
+  if has_width and depth < most_halvings and not slat.is_even() {
+    @add_slats(slat.part(0.0, 0.5), depth + 1, edit slats)
+    @add_slats(slat.part(0.5, 1.0), depth + 1, edit slats)
+  } else if has_width and slat.is_even() and not slat.is_steeper(steepest_slope) {
+    slats.push(slat)
+  } else if not (slat.end.y - slat.start.y).abs() <= steepest_slope * @slack(slat.start.y) {
+    fail :too_steep
+  }
+}
+
+// Goes along both edges, from each x where a slat starts to the next.
+fn Strip.least_gap(self, top: Edge, bottom: Edge) -> F64 fails Misfit {
+  var least = F64.infinity()
+  for upper in top.slats[1..top.slats.size - 1] {
+    first = bottom.slat_at(upper.start.x)
+    for lower in bottom.slats[first..max(first, bottom.slat_at(upper.end.x)) + 1] {
+      (from, to) = (greater(upper.start.x, lower.start.x), lesser(upper.end.x, lower.end.x))
+      if from < to {
+        least = lesser(@gap_between(upper, lower, from, to, 0), least)
+      }
+    }
+  }
+
+  least
+}
+
+// Returns a lower bound on the gap between two x positions, halving them until it's a close one.
+fn Strip.gap_between(self, upper: Slat, lower: Slat, from: F64, to: F64, depth: Depth) -> F64
+    fails Misfit {
+  decreases most_halvings - depth
+
+  gap = lesser(@gap_at(upper, lower, from), @gap_at(upper, lower, to))
+  sag = 0.25 * (to - from) * slope_spread(upper, lower, from, to)
+  if sag <= 0.5 * gap { return gap - sag }
+  if depth == most_halvings { fail :edges_meet }
+
+  middle = from + 0.5 * (to - from)
+  lesser(
+    @gap_between(upper, lower, from, middle, depth + 1),
+    @gap_between(upper, lower, middle, to, depth + 1),
+  )
+}
+
+// The edges have to be so far apart that rounding can't swap them, which would be a fold.
+fn Strip.gap_at(self, upper: Slat, lower: Slat, x: F64) -> F64 fails Misfit {
+  (top, bottom) = (upper.height(x).y, lower.height(x).y)
+  if not bottom - top > steepest_slope * @slack(top) { fail :edges_meet }
+  bottom - top
+}

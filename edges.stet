@@ -1,0 +1,165 @@
+// The top or the bottom edge of a badge, as a height for every x.
+//
+// An edge is a row of slats. Each is a part of one of the badge's segments, along which x grows
+// nearly evenly. So a few steps of Newton's method find an x on it, and it has no detail that's
+// much narrower than itself.
+
+import arrays
+import ./shapes { Point, Segment, greater, lesser }
+
+// A part of a segment. Its velocity is the quadratic curve with those three control points, which
+// keep their digits however short it is.
+pub data Slat { start: Point, end: Point, velocity: [Point; 3] }
+
+// An edge's y at some x, and how fast that changes.
+pub data Height { y: F64, slope: F64 }
+
+pub fn Slat.of(start: Point, segment: Segment) -> Slat {
+  velocity = match segment {
+    :line(end) => [end.minus(start); 3]
+    :quadratic(control, end) => {
+      [control.minus(start).times(2.0), end.minus(start), end.minus(control).times(2.0)]
+    }
+    :cubic(first, second, end) => {
+      [first.minus(start).times(3.0), second.minus(first).times(3.0), end.minus(second).times(3.0)]
+    }
+  }
+
+  Slat { start, end: segment.end(), velocity }
+}
+
+pub fn Slat.reversed(self) -> Slat {
+  [a, b, c] = @velocity
+  Slat { start: @end, end: @start, velocity: [c.times(-1.0), b.times(-1.0), a.times(-1.0)] }
+}
+
+// De Casteljau's construction, with s in its first round and t in its second. It's the velocity at
+// t if they're equal.
+inline fn Slat.blend(self, s: F64, t: F64) -> Point {
+  [a, b, c] = @velocity
+  a.mix(b, s).mix(b.mix(c, s), t)
+}
+
+// How far it is from its start at t.
+inline fn Slat.travel(self, t: F64) -> Point {
+  [a, b, c] = @velocity
+  (early, late) = (b.minus(a), c.minus(b))
+  a.plus(early.plus(late.minus(early).times(t * (1.0 / 3.0))).times(t)).times(t)
+}
+
+fn Slat.point(self, t: F64) -> Point {
+  if t == 1.0 { @end } else { @start.plus(@travel(t)) }
+}
+
+pub fn Slat.part(self, from: F64, to: F64) -> Slat {
+  length = to - from
+  Slat {
+    start: @point(from),
+    end: @point(to),
+    velocity: [
+      @blend(from, from).times(length),
+      @blend(from, to).times(length),
+      @blend(to, to).times(length),
+    ],
+  }
+}
+
+// The part that's between two x positions, of a slat that only goes to the right.
+pub fn Slat.clipped(self, left: F64, right: F64) -> Slat {
+  (is_early, is_late) = (@start.x < left, @end.x > right)
+  if not (is_early or is_late) { return self }
+
+  var slat =
+    @part(if is_early { @search(left) } else { 0.0 }, if is_late { @search(right) } else { 1.0 })
+  (slat.start.x, slat.end.x) = (greater(@start.x, left), lesser(@end.x, right))
+  slat
+}
+
+// Finds where it reaches x by halving, which works however unevenly it goes.
+fn Slat.search(self, x: F64) -> F64 {
+  var t = 0.0, length = 1.0
+  for _ in 0..53 {
+    length *= 0.5
+    if @travel(t + length).x <= x - @start.x { t += length }
+  }
+
+  t
+}
+
+// The same, for a slat that's even. Beyond an end, it returns that end.
+inline fn Slat.find(self, x: F64) -> F64 {
+  [a, b, c] = @velocity
+  width = (a.x + b.x + c.x) * (1.0 / 3.0)
+  goal = lesser(greater(x - @start.x, 0.0), width)
+  var t = goal / width
+  if a.x == b.x and b.x == c.x { return t }
+
+  for _ in 0..4 { t -= (@travel(t).x - goal) / @blend(t, t).x }
+  t
+}
+
+// The slat has to be even. Beyond its ends, it carries on straight.
+pub inline fn Slat.height(self, x: F64) -> Height {
+  t = @find(x)
+  (travel, way) = (@travel(t), @blend(t, t))
+  slope = way.y / way.x
+  Height { y: @start.y + travel.y + slope * (x - @start.x - travel.x), slope }
+}
+
+// How far the slopes of two even slats can drift from each other, between two x positions.
+pub fn slope_spread(one: Slat, other: Slat, left: F64, right: F64) -> F64 {
+  [one, other].sum(slat => {
+    (from, to) = (slat.find(left), slat.find(right))
+    [a, b, c] = arrays.map([(from, from), (from, to), (to, to)], ((s, t)) => {
+      way = slat.blend(s, t)
+      way.y / way.x
+    })
+
+    greater(a, greater(b, c)) - lesser(a, lesser(b, c))
+  })
+}
+
+// Whether x grows at most twice as fast in one place as in another.
+pub fn Slat.is_even(self) -> Bool {
+  [a, b, c] = @velocity
+  slowest = lesser(a.x, lesser(b.x, c.x))
+  slowest > 0.0 and @velocity.all(way => way.x <= 2.0 * slowest)
+}
+
+// If it's straight, returns it as a line, which is even wherever its handles were.
+pub fn Slat.straightened(self) -> Slat {
+  [a, b, c] = @velocity
+  chord = a.plus(b).plus(c).times(1.0 / 3.0)
+  is_straight =
+    @velocity.all(way => (way.y - way.x * (chord.y / chord.x)).abs() <= 1e-13 * chord.abs().total())
+  if is_straight { Slat { ..self, velocity: [chord; 3] } } else { self }
+}
+
+// Whether an even slat is anywhere steeper than this, going either up or down.
+pub fn Slat.is_steeper(self, slope: F64) -> Bool {
+  [slope, -slope].any(limit => {
+    [a, b, c] = arrays.map(@velocity, way => way.x - way.y / limit)
+    not (a >= 0.0 and c >= 0.0 and b >= -a.sqrt() * c.sqrt())
+  })
+}
+
+// The slats go from left to right. The first and the last are the lines that carry it on beyond
+// those, and so never end.
+pub type Edge { pub readonly slats: List<Slat> } where slats.size >= 3
+
+// The slats have to be even, and in order. Returns none if there aren't any.
+pub fn Edge.of(take slats: List<Slat>) -> Edge? {
+  (first, last) = (copy try slats.first(), copy try slats.last())
+  slats.insert(0, Slat { start: first.start, end: first.start, velocity: [first.velocity[0]; 3] })
+  slats.push(Slat { start: last.end, end: last.end, velocity: [last.velocity[2]; 3] })
+  Edge { slats }
+}
+
+// The position of the slat that has x. Where two meet, it's the one on the right.
+pub inline fn Edge.slat_at(self, x: F64) -> Size {
+  claim result < @slats.size
+
+  @slats[1..].partition_point(slat => slat.start.x <= x)
+}
+
+pub inline fn Edge.height(self, x: F64) -> Height { @slats[@slat_at(x)].height(x) }
