@@ -28,7 +28,8 @@ type Depth = Int where 0 <= it <= most_halvings
 pub data Badge {
   top: Edge,
   bottom: Edge,
-  // Between left and right, the edges are at least this far apart.
+  // Between left and right, the edges are in this frame, and are at least this far apart.
+  extent: Frame,
   least_gap: F64,
 }
 
@@ -40,14 +41,15 @@ pub fn Badge.of(outline: Outline, left: F64, right: F64) -> Badge fails Misfit {
   if not outline.is_closed { fail :open }
 
   strip = Strip { left, right }
-  (extent, slack) = (widened(Frame.at(outline.start), outline), strip.slack(0.0))
-  if extent.left > left + slack or extent.right < right - slack { fail :too_narrow }
+  (whole, slack) = (widened(Frame.at(outline.start), outline), strip.slack(0.0))
+  if whole.left > left + slack or whole.right < right - slack { fail :too_narrow }
 
   (rightward, leftward) = strip.runs(outline)
   var top = strip.edge(rightward), bottom = strip.edge(leftward)
   if top.height(left).y > bottom.height(left).y { swap(edit top, edit bottom) }
   least_gap = strip.least_gap(top, bottom)
-  Badge { top, bottom, least_gap }
+  extent = top.hull().union(bottom.hull())
+  Badge { top, bottom, extent, least_gap }
 }
 
 // How far rounding may have moved a point of the strip that's at this y.

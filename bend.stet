@@ -7,6 +7,7 @@ part proofs/bend
 
 must not panic
 
+import ./badges { Badge }
 import ./bounds
 import ./folds as folding { Grid }
 import ./formulas { Overflow, Stage }
@@ -24,6 +25,7 @@ pub type Segment = shapes.Segment
 pub type Outline = shapes.Outline
 pub type Frame = shapes.Frame
 pub type Warp = warp_kinds.Warp
+pub type Misfit = badges.Misfit
 pub type Fold = folding.Fold
 pub type Moved = formulas.Moved
 pub type Stretch = formulas.Stretch
@@ -73,6 +75,7 @@ pub type Problem =
   | bad_point(index: Int)
   | bad_outline(index: Int)
   | bad_warp(index: Int)
+  | bad_badge(index: Int, misfit: Misfit)
   | bad_strength
   | bad_tolerance
   | overflow
@@ -85,6 +88,7 @@ Problem is Shown {
       :bad_outline(index) => "outline {index} has a point that isn't finite"
       :bad_warp(index) =>
         "warp {index} has a number that isn't finite, or a size that isn't positive"
+      :bad_badge(index, misfit) => "the badge of warp {index} doesn't fit: {misfit.reason()}"
       :bad_strength => "the strength has to be finite, and 0 or more"
       :bad_tolerance => "the tolerance has to be finite, and more than 0"
       :overflow => "the warps produce a number that's too large to hold"
@@ -343,5 +347,10 @@ pub fn move_points(points: [Point], warps: [Warp], strength: F64 = 1.0) -> List<
 
 fn check_stack(warps: [Warp], strength: F64) fails Problem {
   if not (strength.is_finite() and strength >= 0.0) { fail :bad_strength }
-  if warps.find_where(warp => not warp.is_valid()) is some(index) { fail :bad_warp(index) }
+  for index, warp in warps {
+    if not warp.is_valid() { fail :bad_warp(index) }
+    if warp is :fill(_, badge, left, right) {
+      _ = Badge.of(badge, left, right) catch misfit { fail :bad_badge(index, misfit) }
+    }
+  }
 }

@@ -7,8 +7,9 @@
 
 import math { tau }
 import cpu/simd512
+import ./badges { steepest_slope }
 import ./fitting { Precision }
-import ./formulas { Arc, Brush, Bulge, Corners, Formula, Push, Stage, Twist, Wave }
+import ./formulas { Arc, Brush, Bulge, Corners, Fill, Formula, Push, Stage, Twist, Wave }
 import ./images
 import ./rows { Lane, Mask, Numbers, Points, has_lane, lanes, lanes_where }
 import ./shapes { Frame, Point, greater, lesser }
@@ -197,6 +198,39 @@ Push is Bounded {
   }
 }
 
+Fill is Bounded {
+  fn effect(self, region: Region) -> Effect {
+    (from, to) =
+      (@place(region.center.minus(region.reach)), @place(region.center.plus(region.reach)))
+
+    // Beyond left and right the edges are straight, so there only the region's sides matter.
+    var high = @badge.extent.top, low = @badge.extent.bottom, gap = @badge.least_gap
+    for x in [from.x, to.x] {
+      (top, bottom) = (@badge.top.height(x).y, @badge.bottom.height(x).y)
+      (high, low) = (lesser(lesser(top, bottom), high), greater(greater(top, bottom), low))
+      gap = lesser(bottom - top - rounding * (top.abs() + bottom.abs()), gap)
+    }
+
+    // This is 1 in the frame, and grows above and below it.
+    spread = greater(2.0 * greater(-from.y, to.y - 1.0), 0.0) + 1.0
+    center = Point(0.5 * (from.x + to.x), 0.5 * (high + low))
+    reach = Point(0.5 * (to.x - from.x), 0.5 * (low - high) * spread)
+    rest = 1.0 - @strength
+    Effect {
+      region: Region {
+        center: region.center.mix(center, @strength),
+        reach: region.reach.times(rest.abs()).plus(reach.times(@strength)),
+      },
+      least_area: greater(rest + @strength * @scale.x, 0.0) * (rest + @strength * gap * @scale.y),
+      slope: 1.0
+        + @strength * (1.0 + @scale.x * (1.0 + steepest_slope * spread) + (low - high) * @scale.y),
+      detail: F64.infinity(),  // It may have a crease.
+    }
+  }
+
+  inline fn size(self) -> F64 { @origin.abs().total() + Region.of(@badge.extent).size() }
+}
+
 // Returns the frame, and then one around the picture that each stage makes of it.
 pub fn pictures(frame: Frame, stages: [Stage]) -> List<Frame> {
   claim result.size == stages.size + 1
@@ -210,6 +244,7 @@ pub fn pictures(frame: Frame, stages: [Stage]) -> List<Frame> {
       :corners(formula) => formula.effect(region).region
       :twist(formula) => formula.effect(region).region
       :push(formula) => formula.effect(region).region
+      :fill(formula) => formula.effect(region).region
     }
 
     (low, high) = (region.center.minus(region.reach), region.center.plus(region.reach))
@@ -289,6 +324,7 @@ pub simd fn Survey.of(frames: [Frame], stages: [Stage]) -> Survey {
       :corners(formula) => survey.follow(formula)
       :twist(formula) => survey.follow(formula)
       :push(formula) => survey.follow(formula)
+      :fill(formula) => survey.follow(formula)
     }
   }
 

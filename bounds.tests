@@ -95,6 +95,7 @@ test "each warp's derivatives are within its slope and its detail" (seed: u32) {
       :corners(formula) => formula.effect(region)
       :twist(formula) => formula.effect(region)
       :push(formula) => formula.effect(region)
+      :fill(formula) => formula.effect(region)
     }
 
     line = [-h, 0.0, h].map(distance => point.plus(way.times(distance)))

@@ -5,7 +5,7 @@
 // much narrower than itself.
 
 import arrays
-import ./shapes { Point, Segment, greater, lesser }
+import ./shapes { Frame, Point, Segment, greater, lesser }
 
 // A part of a segment. Its velocity is the quadratic curve with those three control points, which
 // keep their digits however short it is.
@@ -153,6 +153,18 @@ pub fn Edge.of(take slats: List<Slat>) -> Edge? {
   slats.insert(0, Slat { start: first.start, end: first.start, velocity: [first.velocity[0]; 3] })
   slats.push(Slat { start: last.end, end: last.end, velocity: [last.velocity[2]; 3] })
   Edge { slats }
+}
+
+// The frame around the control points of all but its first and last slats.
+pub fn Edge.hull(self) -> Frame {
+  var hull = Frame.at(@slats[0].start)
+  for slat in @slats[1..@slats.size - 1] {
+    first = slat.start.plus(slat.velocity[0].times(1.0 / 3.0))
+    second = slat.end.minus(slat.velocity[2].times(1.0 / 3.0))
+    hull = hull.union(Segment.cubic(first, second, slat.end).hull())
+  }
+
+  hull
 }
 
 // The position of the slat that has x. Where two meet, it's the one on the right.

@@ -2,6 +2,7 @@
 // choose between values, but mustn't skip work.
 
 import math { tau }
+import ./badges { Badge }
 import ./shapes { Frame, Point }
 import ./turns { HalfAngle, Rotation, half_angle }
 import ./warps { Warp }
@@ -55,13 +56,20 @@ pub trait Formula {
 }
 
 // A warp at one strength, with everything worked out that doesn't depend on the point.
-pub type Stage = arc(Arc) | wave(Wave) | bulge(Bulge) | corners(Corners) | twist(Twist) | push(Push)
+pub type Stage =
+  | arc(Arc)
+  | wave(Wave)
+  | bulge(Bulge)
+  | corners(Corners)
+  | twist(Twist)
+  | push(Push)
+  | fill(Fill)
 
 pub inline fn Stage.brush(self) -> Brush? {
   match self {
     :twist(twist) => twist.brush
     :push(push) => push.brush
-    :arc(_) | :wave(_) | :bulge(_) | :corners(_) => none
+    :arc(_) | :wave(_) | :bulge(_) | :corners(_) | :fill(_) => none
   }
 }
 
@@ -74,6 +82,7 @@ pub fn Stage.move(self, point: Point) -> Moved {
     :corners(formula) => move_by(formula, point)
     :twist(formula) => move_by(formula, point)
     :push(formula) => move_by(formula, point)
+    :fill(formula) => move_by(formula, point)
   }
 }
 
@@ -116,6 +125,17 @@ fn stage(warp: Warp, strength: F64) -> Stage? {
     :push(center, radius, offset) => {
       pull = offset.times(strength)
       :push(Push { brush: Brush.new(center, radius, amount: pull.length_squared()), offset: pull })
+    }
+    :fill(frame, outline, left, right) => {
+      // The public calls have already refused a badge that doesn't fit.
+      badge = Badge.of(outline, left, right) catch _ { return none }
+      :fill(Fill {
+        badge,
+        origin: Point(frame.left, frame.top),
+        scale: Point((right - left) / frame.width(), 1.0 / frame.height()),
+        left,
+        strength,
+      })
     }
   }
 }
@@ -325,4 +345,30 @@ pub Push is Formula {
   inline fn coarseness(self, point: Point, step: Point) -> F64 { 4.0 * @brush.stride(point, step) }
 
   inline fn is_long(self, step: Point) -> Bool { @brush.is_long(step, 4.0) }
+}
+
+// The origin is the frame's top left. The scale turns a step from there into a distance across the
+// badge, and a share of the way down it.
+pub data Fill { badge: Badge, origin: Point, scale: Point, left: F64, strength: F64 }
+
+// Returns the point's x in the badge, and its share of the way from the top edge to the bottom one.
+pub inline fn Fill.place(self, point: Point) -> Point {
+  Point(@left + (point.x - @origin.x) * @scale.x, (point.y - @origin.y) * @scale.y)
+}
+
+pub Fill is Formula {
+  // It searches the badge's edges, so this one isn't vectorized. A mix of two positive numbers is
+  // positive however it's rounded, so a weaker fill doesn't fold either.
+  fn move(self, point: Point, _angle: HalfAngle) -> Moved {
+    Point { x, y: share } = @place(point)
+    (top, bottom) = (@badge.top.height(x), @badge.bottom.height(x))
+    (gap, slope) = (bottom.y - top.y, top.slope + share * (bottom.slope - top.slope))
+    moved(
+      point.mix(Point(x, top.y + share * gap), @strength),
+      Point(1.0, 0.0).mix(Point(@scale.x, slope * @scale.x), @strength),
+      Point(0.0, 1.0).mix(Point(0.0, gap * @scale.y), @strength),
+    )
+  }
+
+  inline fn coarseness(self, _point: Point, _step: Point) -> F64 { 0.0 }
 }

@@ -6,7 +6,7 @@ part proofs/images
 import math { tau }
 import cpu/simd512
 import ./fitting
-import ./formulas { Arc, Brush, Bulge, Corners, Formula, Push, Stage, Twist, Wave }
+import ./formulas { Arc, Brush, Bulge, Corners, Fill, Formula, Push, Stage, Twist, Wave }
 import ./model { Piece, Probe, Setting }
 import ./rows { Lane, Mask, Numbers, Points, has_lane, lanes, lanes_where }
 import ./shapes { Frame, Outline, Point, lesser, stray }
@@ -280,6 +280,17 @@ Push is Enclosed {
   }
 }
 
+// Nothing is known after a fill, so every outline is sampled. It would be anyway, since bounds.stet
+// can't say that a curve across a crease will fit.
+Fill is Enclosed {
+  inline fn follow(self, track: Track) -> Track {
+    claim result.is_after(track, self)
+
+    anywhere = Span { low: -F64.infinity(), high: F64.infinity() }
+    Track { patch: Patch { x: anywhere, y: anywhere }, least_area: 0.0 }
+  }
+}
+
 inline fn Tracks.follow<F: Formula + Enclosed>(edit self, formula: F) {
   claim every lane in 0..lanes { @get(lane).is_after((old self).get(lane), formula) }
 
@@ -338,6 +349,7 @@ inline fn Tracks.pass(edit self, stage: Stage) {
     :corners(formula) => @follow(formula)
     :twist(formula) => @follow(formula)
     :push(formula) => @follow(formula)
+    :fill(formula) => @follow(formula)
   }
 }
 

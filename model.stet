@@ -58,6 +58,7 @@ pub spec fn Probe.after(self, stage: Stage) -> Probe {
     :corners(formula) => @under(formula)
     :twist(formula) => @under(formula)
     :push(formula) => @under(formula)
+    :fill(formula) => @under(formula)
   }
 }
 

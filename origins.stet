@@ -2,7 +2,7 @@
 // lays the picture over itself. One that doesn't exist may be given as a point that isn't finite.
 
 import math { pi, tau }
-import ./formulas { Arc, Bulge, Corners, Push, Stage, Twist, Wave }
+import ./formulas { Arc, Bulge, Corners, Fill, Push, Stage, Twist, Wave }
 import ./shapes { Frame, Point }
 
 // An arc can wind any number of layers onto one spot, and each push that folds can triple them. So
@@ -18,6 +18,7 @@ pub fn of(target: Point, stage: Stage, picture: Frame) -> List<Point> {
     :corners(corners) => under_corners(target, corners)
     :twist(twist) => [Stage.twist(Twist { ..twist, turns: -twist.turns }).move(target).point]
     :push(push) => under_push(target, push)
+    :fill(fill) => [under_fill(target, fill)]
   }
 }
 
@@ -59,6 +60,14 @@ fn under_corners(target: Point, corners: Corners) -> List<Point> {
     row = across.plus(skew.times(y))
     corners.origin.plus(Point(arm.minus(down.times(y)).dot(row) / row.length_squared(), y))
   })
+}
+
+// A fill spaces x evenly, and at each x it spaces y evenly.
+fn under_fill(target: Point, fill: Fill) -> Point {
+  corner = fill.move(fill.origin, 0.0)
+  x = fill.origin.x + (target.x - corner.point.x) / corner.stretch.across.x
+  top = fill.move(Point(x, fill.origin.y), 0.0)
+  Point(x, fill.origin.y + (target.y - top.point.y) / top.stretch.down.y)
 }
 
 // A push slides points along lines, so this searches the target's line, in radii from its middle.

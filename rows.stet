@@ -147,6 +147,7 @@ inline fn warp_once<C: Cargo>(edit rows: [Row<C>], stage: Stage) {
       (first, end) = under(formula, rows)
       move_all(edit rows[first..end], formula)
     }
+    :fill(formula) => move_all(edit rows, formula)
   }
 }
 

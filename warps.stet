@@ -1,6 +1,6 @@
 // The warps, as a designer describes them. Their formulas are in formulas.stet.
 
-import ./shapes { Frame, Point }
+import ./shapes { Frame, Outline, Point }
 
 // Each warp in a stack acts on what the ones before it made, so its frame or center is a place in
 // that picture. A warp with a frame carries on smoothly beyond it.
@@ -27,6 +27,9 @@ pub type Warp =
   // Drags the center by the offset, fading to nothing at the radius. By itself, it folds once the
   // offset is about 0.58 of the radius.
   | push(center: Point, radius: F64, offset: Point)
+  // Spreads the frame's width from left to right, and takes its top and its bottom to the edges of
+  // the badge, which is one closed outline. Beyond left and right, those edges carry on straight.
+  | fill(frame: Frame, badge: Outline, left: F64, right: F64)
 
 // Whether every number is finite, and every length that a formula divides by is positive.
 pub fn Warp.is_valid(self) -> Bool {
@@ -41,6 +44,8 @@ pub fn Warp.is_valid(self) -> Bool {
     :twist(center, radius, degrees) =>
       center.is_finite() and is_length(radius) and degrees.is_finite()
     :push(center, radius, offset) => center.is_finite() and is_length(radius) and offset.is_finite()
+    :fill(frame, badge, left, right) =>
+      has_area(frame) and badge.is_finite() and is_length(right - left)
   }
 }
 

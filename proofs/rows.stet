@@ -21,6 +21,7 @@ spec fn Row.is_after<C: Cargo>(self, before: Row<C>, stage: Stage) -> Bool {
     :corners(formula) => @is_under(before, formula)
     :twist(formula) => @is_under(before, formula)
     :push(formula) => @is_under(before, formula)
+    :fill(formula) => @is_under(before, formula)
   }
 }
 

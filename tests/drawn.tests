@@ -1,9 +1,11 @@
 // Badges for the other tests.
 
-import bend { Outline, Point, Segment }
+import bend { Frame, Outline, Point, Segment, Warp }
 import random { Rng }
 import ./plain
 import ./samples { between }
+
+pub const bar_frame = Frame { left: 0.0, top: 0.0, right: 1600.0, bottom: 100.0 }
 
 pub const shield = polygon([(0.0, 0.0), (400.0, 0.0), (400.0, 200.0), (150.0, 300.0), (0.0, 200.0)])
 
@@ -47,6 +49,20 @@ pub fn redrawn(outline: Outline, first: Size, is_backward: Bool) -> Outline {
   curves = curves[first % curves.size..] + curves[..first % curves.size]
   if is_backward { curves = curves.reversed().map(curve => curve.reversed()) }
   Outline { start: curves[0][0], segments: curves.map(samples.segment_of), is_closed: true }
+}
+
+// Its frame is near the banner, and often leaves some of that out.
+pub fn any_fill(edit rng: Rng, is_smooth: Bool = false) -> Warp {
+  Point { x: left, y: top } = samples.near(edit rng, Point(0.0, 0.0), 30.0)
+  Point { x: right, y: bottom } = samples.near(edit rng, Point(400.0, 100.0), 30.0)
+  frame = if rng.chance(0.3) { samples.banner } else { Frame { left, top, right, bottom } }
+  (from, to) = if rng.chance(0.5) {
+    (0.0, 400.0)
+  } else {
+    (between(edit rng, 0.0, 100.0), between(edit rng, 300.0, 400.0))
+  }
+
+  :fill(frame, any_badge(edit rng, is_smooth), from, to)
 }
 
 // It fits anywhere from 0 to 400. Its details are of many sizes, and unless it's smooth it has

@@ -50,6 +50,12 @@ fn move_once(point: Point, warp: Warp, strength: F64) -> Point {
       share = strength * softness(point, center, radius)
       Point { x: x + share * offset.x, y: y + share * offset.y }
     }
+    :fill(frame, badge, left, right) => {
+      across = left + (right - left) * (x - frame.left) / (frame.right - frame.left)
+      (top, bottom) = edges_at(across, badge, left, right)
+      down = top + (bottom - top) * (y - frame.top) / (frame.bottom - frame.top)
+      mix(point, Point { x: across, y: down }, strength)
+    }
   }
 }
 

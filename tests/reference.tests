@@ -1,14 +1,27 @@
 // The package as it was before it was tuned, but one point and one piece at a time. It samples
 // everything, and rounds as the package does, so the two have to give exactly the same answers.
-// It shares no code with the package beyond the sums on a Point, and it expects valid input.
+// It expects valid input. It shares no code with the package beyond the sums on a Point, but it's
+// told how high a badge's edges are. The plain version checks that.
 
 import bend { Bent, Fold, Frame, Moved, Options, Outline, Point, Problem, Rough, Stretch, Warp }
 import math { pi, tau }
+import ../hints { Badge }
+
+// A warp, and its badge's edges if it's a fill.
+type Layer { warp: Warp, badge: Badge? }
+
+fn layers_of(warps: [Warp]) -> List<Layer> {
+  warps.map(warp => {
+    :fill(_, outline, left, right) = warp else return Layer { warp, badge: none }
+    Layer { warp, badge: hints.badge(outline, left, right) }
+  })
+}
 
 pub fn move_points(points: [Point], warps: [Warp], strength: F64) -> List<Moved> fails Problem {
+  layers = layers_of(warps)
   points.map(point => {
-    across = sample(point, Point(1.0, 0.0), warps, strength)
-    down = sample(point, Point(0.0, 1.0), warps, strength)
+    across = sample(point, Point(1.0, 0.0), layers, strength)
+    down = sample(point, Point(0.0, 1.0), layers, strength)
     if not [across.point, across.step, down.step].all(is_finite) { fail Problem.overflow }
     Moved { point: across.point, stretch: Stretch { across: across.step, down: down.step } }
   })
@@ -22,8 +35,9 @@ pub fn apply_lossy(
   options: Options,
   suggest: fn(F64) -> List<Point> fails Problem,
 ) -> Bent fails Problem {
-  var bent = bend_outlines(outlines, warps, options)
-  bent.folds.append(grid_folds(outlines, warps, options, suggest))
+  layers = layers_of(warps)
+  var bent = bend_outlines(outlines, layers, options)
+  bent.folds.append(grid_folds(outlines, layers, options, suggest))
   if bent.folds.is_empty() { return bent }
 
   // The order of these tests only decides whether an overflow at a setting that folds is noticed.
@@ -31,12 +45,12 @@ pub fn apply_lossy(
   for step in reverse 1..options.strength_steps {
     strength = options.strength * (F64(step) / F64(options.strength_steps))
     setting = Options { ..options, strength }
-    if not grid_folds(outlines, warps, setting, suggest).is_empty() { continue }
-    if suspect is some(index) and bend_outlines([outlines[index]], warps, setting).folds != [] {
+    if not grid_folds(outlines, layers, setting, suggest).is_empty() { continue }
+    if suspect is some(index) and bend_outlines([outlines[index]], layers, setting).folds != [] {
       continue
     }
 
-    trial = bend_outlines(outlines, warps, setting)
+    trial = bend_outlines(outlines, layers, setting)
     if trial.folds.is_empty() {
       return Bent { ..bent, safe_strength: strength, rough: bent.rough + trial.rough }
     }
@@ -53,7 +67,7 @@ fn most_folded_outline(folds: [Fold]) -> Int? {
 
 fn grid_folds(
   outlines: [Outline],
-  warps: [Warp],
+  layers: [Layer],
   options: Options,
   suggest: fn(F64) -> List<Point> fails Problem,
 ) -> List<Fold> fails Problem {
@@ -66,26 +80,27 @@ fn grid_folds(
     for column in 0..=cells {
       (u, v) = (F64(column) / F64(cells), F64(row) / F64(cells))
       point = Point((1.0 - u) * left + u * right, (1.0 - v) * top + v * bottom)
-      if fold_at(point, warps, options.strength) is some(fold) { folds.push(fold) }
+      if fold_at(point, layers, options.strength) is some(fold) { folds.push(fold) }
     }
   }
 
   // Each push that's strong enough to fold may have one more sample, after the grid's.
-  strong = warps.count(warp => {
-    warp is :push(_, radius, offset) and options.strength * offset.x.hypot(offset.y) > 0.58 * radius
+  strong = layers.count(layer => {
+    layer.warp is :push(_, radius, offset)
+      and options.strength * offset.x.hypot(offset.y) > 0.58 * radius
   })
 
   if strong == 0 { return folds }
   suggested = suggest(options.strength)
   for point in suggested[min(folds.size, suggested.size)..].first_items(strong) {
-    if fold_at(point, warps, options.strength) is some(fold) { folds.push(fold) }
+    if fold_at(point, layers, options.strength) is some(fold) { folds.push(fold) }
   }
 
   folds
 }
 
-fn fold_at(point: Point, warps: [Warp], strength: F64) -> Fold? fails Problem {
-  Sample { point: lands_at, area, .. } = sample(point, Point(0.0, 0.0), warps, strength)
+fn fold_at(point: Point, layers: [Layer], strength: F64) -> Fold? fails Problem {
+  Sample { point: lands_at, area, .. } = sample(point, Point(0.0, 0.0), layers, strength)
   if not (is_finite(lands_at) and area.is_finite()) { fail :overflow }
   if area <= 0.0 { Fold { outline: none, point, lands_at, area } } else { none }
 }
@@ -160,7 +175,7 @@ fn velocity(curve: Curve, t: F64) -> Point {
   early.plus(c.minus(b).times(6.0 * s * t)).plus(d.minus(c).times(3.0 * t * t))
 }
 
-fn bend_outlines(outlines: [Outline], warps: [Warp], options: Options) -> Bent fails Problem {
+fn bend_outlines(outlines: [Outline], layers: [Layer], options: Options) -> Bent fails Problem {
   var bent = Bent { outlines: [], folds: [], safe_strength: options.strength, rough: [] }
   for index, outline in outlines {
     var fitted = List<Curve>(), ends = List<(End, End)>()
@@ -173,7 +188,7 @@ fn bend_outlines(outlines: [Outline], warps: [Warp], options: Options) -> Bent f
           sample(
             point_on(source, t),
             velocity(source, t).times(length / 4.0),
-            warps,
+            layers,
             options.strength,
           )
         })
@@ -200,13 +215,14 @@ fn bend_outlines(outlines: [Outline], warps: [Warp], options: Options) -> Bent f
 
     for i, edit curve in fitted {
       (before, after) = ((i - 1).floor_mod(ends.size), (i + 1) % ends.size)
-      leaving = way_on(curve, ends[i].0, ends[before].1, outline.is_closed or i > 0, warps, options)
+      leaving =
+        way_on(curve, ends[i].0, ends[before].1, outline.is_closed or i > 0, layers, options)
       arriving = way_on(
         backward(curve),
         ends[i].1,
         ends[after].0,
         outline.is_closed or after > 0,
-        warps,
+        layers,
         options,
       )
       curve = aimed(curve, leaving, arriving, options.tolerance)
@@ -247,11 +263,11 @@ fn way_on(
   own: End,
   other: End,
   is_join: Bool,
-  warps: [Warp],
+  layers: [Layer],
   options: Options,
 ) -> Point? {
   is_warped = options.strength != 0.0
-    and warps.any(warp => move(own.point, own.way, warp, options.strength) is not none)
+    and layers.any(layer => move(own.point, own.way, layer, options.strength) is not none)
   if not (is_join and is_warped and span(curve[1].minus(curve[0])) <= 1e-9 * span(curve[0])) {
     return none
   }
@@ -259,7 +275,7 @@ fn way_on(
   (on, back) = (own.way, other.way)
   slope = (10.0).to_radians().tan()
   is_corner = (on.x * back.y - on.y * back.x).abs() > -slope * (on.x * back.x + on.y * back.y)
-  way = scaled(sample(own.point, on, warps, options.strength).step)
+  way = scaled(sample(own.point, on, layers, options.strength).step)
   if is_corner or not is_finite(way) { none } else { way }
 }
 
@@ -342,13 +358,13 @@ fn grazes_a_brush(samples: [Sample]) -> Bool {
 // `depths` has how far it was inside each brush, and how fast that changed along its step.
 type Sample { point: Point, step: Point, area: F64, is_coarse: Bool, depths: List<(F64, F64)> = [] }
 
-fn sample(point: Point, step: Point, warps: [Warp], strength: F64) -> Sample {
+fn sample(point: Point, step: Point, layers: [Layer], strength: F64) -> Sample {
   var now = Sample { point, step, area: 1.0, is_coarse: false }
-  for warp in warps {
+  for layer in layers {
     if strength == 0.0 { break }
-    (moved, across, down, coarseness) = move(now.point, now.step, warp, strength) else continue
+    (moved, across, down, coarseness) = move(now.point, now.step, layer, strength) else continue
     var depths = take now.depths
-    if warp is :twist(center, radius, _) | :push(center, radius, _) {
+    if layer.warp is :twist(center, radius, _) | :push(center, radius, _) {
       spot = now.point.minus(center).times(1.0 / radius)
       slope = (spot.x * now.step.x + spot.y * now.step.y) * (-2.0 * (1.0 / radius))
       depths.push((-spot.x.mul_add(spot.x, spot.y.mul_add(spot.y, -1.0)), slope))
@@ -368,9 +384,9 @@ fn sample(point: Point, step: Point, warps: [Warp], strength: F64) -> Sample {
 
 // Returns where the point lands, the stretching across and down, and the step's coarseness. Returns
 // none for a warp that does nothing.
-fn move(point: Point, step: Point, warp: Warp, strength: F64) -> (Point, Point, Point, F64)? {
+fn move(point: Point, step: Point, layer: Layer, strength: F64) -> (Point, Point, Point, F64)? {
   (right, down) = (Point(1.0, 0.0), Point(0.0, 1.0))
-  match warp {
+  match layer.warp {
     :wave(_, _, amount) | :twist(_, _, amount) if amount == 0.0 => none
     :push(_, _, offset) if offset == Point(0.0, 0.0) => none
     :arc(frame, degrees) => {
@@ -428,6 +444,19 @@ fn move(point: Point, step: Point, warp: Warp, strength: F64) -> (Point, Point, 
       pull = offset.times(strength)
       across = right.plus(pull.times(gradient.x))
       (point.plus(pull.times(weight)), across, down.plus(pull.times(gradient.y)), 4.0 * stride)
+    }
+    :fill(frame, _, from, to) => {
+      badge = layer.badge else panic("a fill has a badge")
+      scale = Point((to - from) / (frame.right - frame.left), 1.0 / (frame.bottom - frame.top))
+      (x, v) = (from + (point.x - frame.left) * scale.x, (point.y - frame.top) * scale.y)
+      (top, bottom) = (badge.top.height(x), badge.bottom.height(x))
+      (gap, slope) = (bottom.y - top.y, top.slope + v * (bottom.slope - top.slope))
+      (
+        point.times(1.0 - strength).plus(Point(x, top.y + v * gap).times(strength)),
+        right.times(1.0 - strength).plus(Point(scale.x, slope * scale.x).times(strength)),
+        down.times(1.0 - strength).plus(Point(0.0, gap * scale.y).times(strength)),
+        0.0,
+      )
     }
   }
 }

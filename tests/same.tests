@@ -93,6 +93,10 @@ fn any_extreme_stack(edit rng: Rng) -> List<Warp> {
       :corners(frame, a, b, c, d) => Warp.corners(frame, a, b.times(size), c.times(amount), d)
       :twist(center, radius, degrees) => Warp.twist(center, radius / size, degrees * amount)
       :push(center, radius, offset) => Warp.push(center, radius / size, offset.times(amount))
+      :fill(frame, badge, left, right) => {
+        drawing = reshaped(badge, point => point.times(size))
+        Warp.fill(Frame { ..frame, top: 0.0, bottom: amount }, drawing, left * size, right * size)
+      }
     }
   })
 }

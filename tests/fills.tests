@@ -1,0 +1,131 @@
+// A fill moves points into a badge, and refuses a badge that doesn't fit.
+
+import bend { Frame, Misfit, Options, Outline, Point, Problem, Warp }
+import random
+import ./drawn { any_fill, bar_frame, disc, lens, polygon, redrawn, ribbon, shield }
+import ./plain { distance }
+import ./reference
+import ./samples { any_point, between, line, rectangle }
+
+const bar = rectangle(bar_frame)
+
+fn lands_at(warp: Warp, from: Point, to: Point, strength: F64 = 1.0) -> Bool {
+  distance(bend.move_points([from], [warp], strength)[0].point, to) < 1e-9
+}
+
+test "points land in the shield, whichever way it's drawn" {
+  fill = Warp.fill(bar_frame, each(shield, redrawn(shield, 3, true)), left: 0.0, right: 400.0)
+  expect lands_at(fill, Point(600.0, 100.0), Point(150.0, 300.0))
+  expect lands_at(fill, Point(600.0, 50.0), Point(150.0, 150.0))
+  expect lands_at(fill, Point(1100.0, 100.0), Point(275.0, 250.0))
+  expect lands_at(fill, Point(600.0, 100.0), Point(375.0, 200.0), strength: 0.5)
+}
+
+test "points land in the lens, below it, and along its edges' straight ends" {
+  fill = Warp.fill(bar_frame, lens, left: 100.0, right: 300.0)
+  expect lands_at(fill, Point(0.0, 0.0), Point(100.0, 25.0))
+  expect lands_at(fill, Point(800.0, 100.0), Point(200.0, 200.0))
+  expect lands_at(fill, Point(800.0, 150.0), Point(200.0, 300.0))
+  expect lands_at(fill, Point(-800.0, 0.0), Point(0.0, 75.0))
+
+  stretch = bend.move_points([Point(0.0, 0.0)], [fill])[0].stretch
+  expect distance(stretch.across, Point(0.125, -0.0625)) < 1e-9
+  expect distance(stretch.down, Point(0.0, 1.5)) < 1e-9
+}
+
+test "artwork folds past where the lens's straight edges cross" {
+  fill = Warp.fill(bar_frame, lens, left: 100.0, right: 300.0)
+  bent = bend.apply([line(Point(-2200.0, 50.0), Point(0.0, 50.0))], [fill])
+  expect bent.folds != [] and bent.safe_strength == 0.4
+}
+
+test "points land in the disc" {
+  fill = Warp.fill(bar_frame, disc, left: 40.0, right: 360.0)
+  expect lands_at(fill, Point(1506.25, 0.0), Point(341.25, 58.75))
+  expect lands_at(fill, Point(1506.25, 25.0), Point(341.25, 129.375))
+}
+
+test "the ribbon fits between its tails" {
+  fill = Warp.fill(bar_frame, ribbon, left: 40.0, right: 360.0)
+  expect lands_at(fill, Point(0.0, 0.0), Point(40.0, 0.0))
+  expect lands_at(fill, Point(1600.0, 100.0), Point(360.0, 100.0))
+}
+
+test "on a crease, the stretching is that of one side" {
+  fill = Warp.fill(bar_frame, shield, left: 0.0, right: 400.0)
+  slope = bend.move_points([Point(600.0, 100.0)], [fill])[0].stretch.across.y * 4.0
+  expect slope.is_near(100.0 / 150.0, 1e-9) or slope.is_near(-100.0 / 250.0, 1e-9)
+}
+
+test "a fill's points and their stretching match the plain version" (seed: u32) {
+  var rng = random.new(seed)
+  (fill, strength) = (any_fill(edit rng), between(edit rng, 0.05, 1.2))
+  points = List.filled_by(20, _ => any_point(edit rng))
+  all_moved = bend.move_points(points, [fill], strength)
+  expect all_moved == reference.move_points(points, [fill], strength)
+
+  for i, moved in all_moved {
+    expect distance(moved.point, plain.move(points[i], [fill], strength)) < 1e-6
+
+    stretch = plain.stretch(points[i], [fill], strength)
+    expect distance(moved.stretch.across, stretch.across) < 1e-4
+    expect distance(moved.stretch.down, stretch.down) < 1e-4
+  }
+}
+
+test "a badge that doesn't fit is refused at any strength, with its warp's position" {
+  step =
+    polygon([(0.0, 0.0), (200.0, 0.0), (200.0, 40.0), (400.0, 40.0), (400.0, 100.0), (0.0, 100.0)])
+  bow_tie = polygon([(0.0, 0.0), (400.0, 100.0), (400.0, 0.0), (0.0, 100.0)])
+  (badge, left, right, misfit) = each(
+    (Outline { ..shield, is_closed: false }, 0.0, 400.0, Misfit.open),
+    (shield, 0.0, 401.0, Misfit.too_narrow),
+    (lens, 0.0, 300.0, Misfit.edges_meet),
+    (disc, 0.0, 360.0, Misfit.too_steep),
+    (step, 0.0, 400.0, Misfit.extra_crossing),
+    (bow_tie, 0.0, 400.0, Misfit.edges_meet),
+    (ribbon, 20.0, 360.0, Misfit.extra_crossing),
+  )
+
+  warps: List<Warp> = [:bulge(bar_frame, 0.5), :fill(bar_frame, badge, left, right)]
+  (strength, wanted) = (each(1.0, 0.0), Problem.bad_badge(1, misfit))
+  expect bend.apply([bar], warps, Options { strength }) fails problem and problem == wanted
+  expect bend.apply_lossy([], warps, Options { strength }) fails problem and problem == wanted
+  expect bend.move_points([], warps, strength) fails problem and problem == wanted
+}
+
+test "a badge's problem says what's wrong" {
+  expect "{Problem.bad_badge(1, :open)}" == "the badge of warp 1 doesn't fit: it isn't closed"
+}
+
+test "a fill with a bad number or no size is a bad warp, even if its badge doesn't fit either" {
+  bad = each(F64.nan(), F64.infinity())
+  lost = Outline { ..shield, segments: shield.segments + [:line(Point(bad, 0.0))] }
+  fill = each(
+    Warp.fill(bar_frame, shield, left: 200.0, right: 200.0),
+    Warp.fill(bar_frame, shield, left: 400.0, right: 0.0),
+    Warp.fill(bar_frame, shield, left: -bad, right: 400.0),
+    Warp.fill(bar_frame, lost, left: 0.0, right: 400.0),
+    Warp.fill(Frame { ..bar_frame, bottom: 0.0 }, shield, left: 0.0, right: 400.0),
+    Warp.fill(Frame { ..bar_frame, right: bad }, ribbon, left: 0.0, right: 400.0),
+  )
+
+  expect bend.apply([bar], [fill]) fails :bad_warp(0)
+}
+
+test "the first warp at fault is the one that's named" {
+  (misfit, bad) = (Warp.fill(bar_frame, shield, 0.0, 401.0), Warp.bulge(bar_frame, F64.nan()))
+  expect bend.apply([bar], [misfit, bad]) fails :bad_badge(0, _)
+  expect bend.apply([bar], [bad, misfit]) fails :bad_warp(0)
+}
+
+test "a push's fold is found after a fill, between the grid's columns" {
+  warps: List<Warp> = [
+    :fill(bar_frame, shield, left: 0.0, right: 400.0),
+    :push(Point(206.0, 120.0), radius: 4.0, offset: Point(0.0, 3.5)),
+  ]
+
+  bent = bend.apply_lossy([bar], warps)
+  expect bent.folds != [] and bent.folds.all(fold => 808.0 <= fold.point.x <= 840.0)
+  expect bent.safe_strength == 0.65 or bent.safe_strength == 0.7
+}
