@@ -28,6 +28,8 @@ type Depth = Int where 0 <= it <= most_halvings
 pub data Badge {
   top: Edge,
   bottom: Edge,
+  // The x of each corner of either edge, in order.
+  creases: List<F64>,
   // Between left and right, the edges are in this frame, and are at least this far apart.
   extent: Frame,
   least_gap: F64,
@@ -49,7 +51,7 @@ pub fn Badge.of(outline: Outline, left: F64, right: F64) -> Badge fails Misfit {
   if top.height(left).y > bottom.height(left).y { swap(edit top, edit bottom) }
   least_gap = strip.least_gap(top, bottom)
   extent = top.hull().union(bottom.hull())
-  Badge { top, bottom, extent, least_gap }
+  Badge { top, bottom, creases: (top.corners() + bottom.corners()).sorted(), extent, least_gap }
 }
 
 // How far rounding may have moved a point of the strip that's at this y.

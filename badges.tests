@@ -106,3 +106,13 @@ test "outside left and right, a badge can be any shape" {
   badge = Badge.of(with_top(Point(-50.0, 0.0), top), 0.0, 400.0)
   expect badge.top.height(123.0).y == 0.0 and badge.least_gap == 100.0
 }
+
+test "a badge has a crease at each corner of its edges, and none where they're smooth" {
+  expect Badge.of(shield, 0.0, 400.0).creases == [150.0]
+  expect Badge.of(shield, 150.0, 400.0).creases == []
+  expect Badge.of(disc, 1.0, 399.0).creases == []
+
+  knot = Point(100.0, 0.0)
+  hooked: List<Segment> = [:line(knot), :cubic(knot, Point(110.0, 0.0), Point(400.0, 50.0))]
+  expect Badge.of(with_top(Point(0.0, 0.0), hooked), 0.0, 400.0).creases == []
+}

@@ -143,6 +143,9 @@ pub fn Slat.is_steeper(self, slope: F64) -> Bool {
   })
 }
 
+// In radians. Beside a retracted handle, rounding can turn a smooth join by a tenth of this.
+const least_turn = 1e-5
+
 // The slats go from left to right. The first and the last are the lines that carry it on beyond
 // those, and so never end.
 pub type Edge { pub readonly slats: List<Slat> } where slats.size >= 3
@@ -172,6 +175,26 @@ pub inline fn Edge.slat_at(self, x: F64) -> Size {
   claim result < @slats.size
 
   @slats[1..].partition_point(slat => slat.start.x <= x)
+}
+
+// How much the slope jumps where the slat at `index` starts. It's 0 if the join there is smooth.
+pub fn Edge.kink(self, index: Size) -> F64 {
+  require 0 < index < @slats.size
+
+  (behind, ahead) = (@slats[index - 1].velocity[2], @slats[index].velocity[0])
+  (before, after) = (behind.y / behind.x, ahead.y / ahead.x)
+  jump = (after - before).abs()
+  if jump > least_turn * (1.0 + before * after) { jump } else { 0.0 }
+}
+
+// The x of each corner, in order.
+pub fn Edge.corners(self) -> List<F64> {
+  var found = List<F64>()
+  for index in 1..@slats.size {
+    if @kink(index) > 0.0 { found.push(@slats[index].start.x) }
+  }
+
+  found
 }
 
 pub inline fn Edge.height(self, x: F64) -> Height { @slats[@slat_at(x)].height(x) }

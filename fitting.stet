@@ -60,6 +60,8 @@ pub data Tangents {
   areas: Numbers = [1.0; lanes],
   // The samples that are too far apart for some warp.
   coarse: Mask = 0,
+  // Whether they're the last samples of their pieces.
+  is_end: Bool = false,
 }
 
 pub Tangents is Cargo {
@@ -67,10 +69,19 @@ pub Tangents is Cargo {
     identical(@steps.get(lane), probe.step)
       and identical(@areas[lane], probe.area)
       and rows.has_lane(@coarse, lane) == probe.is_coarse
+      and @is_end == probe.is_end
   }
 
-  inline fn follow<F: Formula>(edit self, lane: Lane, formula: F, stretch: Stretch, stays: Bool) {
-    @steps.carry(lane, formula, stretch, stays)
+  inline fn follow<F: Formula>(
+    edit self,
+    lane: Lane,
+    formula: F,
+    point: Point,
+    stretch: Stretch,
+    stays: Bool,
+  ) {
+    step = @steps.get(lane)
+    @steps.set(lane, rows.either(stays, step, formula.tangent(point, stretch, step, @is_end)))
     @areas[lane] = rows.grown(@areas[lane], stretch, stays)
   }
 
@@ -95,6 +106,7 @@ inline fn probe_in(row: Row<Tangents>, lane: Lane) -> Probe {
     step: row.cargo.steps.get(lane),
     area: row.cargo.areas[lane],
     is_coarse: rows.has_lane(row.cargo.coarse, lane),
+    is_end: row.cargo.is_end,
   }
 }
 
@@ -156,7 +168,7 @@ inline fn take_sample(
   }
 
   row.points = points
-  row.cargo = Tangents { steps }
+  row.cargo = Tangents { steps, is_end: sample == samples_per_piece - 1 }
 }
 
 pub data Fits {

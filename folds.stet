@@ -73,7 +73,14 @@ type Areas { areas: Numbers = [1.0; lanes] }
 Areas is Cargo {
   spec fn holds(self, lane: Lane, probe: Probe) -> Bool { identical(@areas[lane], probe.area) }
 
-  inline fn follow<F: Formula>(edit self, lane: Lane, _formula: F, stretch: Stretch, stays: Bool) {
+  inline fn follow<F: Formula>(
+    edit self,
+    lane: Lane,
+    _formula: F,
+    _point: Point,
+    stretch: Stretch,
+    stays: Bool,
+  ) {
     @areas[lane] = rows.grown(@areas[lane], stretch, stays)
   }
 }

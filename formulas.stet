@@ -3,7 +3,7 @@
 
 import math { tau }
 import ./badges { Badge }
-import ./shapes { Frame, Point }
+import ./shapes { Frame, Point, greater }
 import ./turns { HalfAngle, Rotation, half_angle }
 import ./warps { Warp }
 
@@ -45,6 +45,12 @@ pub trait Formula {
 
   // Returns what a tiny step becomes, under a stretch that `move` gave.
   carry(self, stretch: Stretch, step: Point) -> Point { stretch.apply(step) }
+
+  // The same, for the tangent of a curve that leaves the point, or that ends there. On a crease,
+  // that's stretched as the curve's own side is.
+  tangent(self, _point: Point, stretch: Stretch, step: Point, _is_end: Bool) -> Point {
+    @carry(stretch, step)
+  }
 
   // Is more than 1 if samples that are a step apart, near this point, could pass over a detail of
   // the warp without noticing it.
@@ -90,6 +96,13 @@ inline fn move_by<F: Formula>(formula: F, point: Point) -> Moved {
   formula.move(point, formula.angle(point))
 }
 
+// Moves a point of a curve by itself, and its tangent there.
+pub fn Stage.follow(self, point: Point, step: Point, is_end: Bool) -> (Point, Point) {
+  Moved { point: landing, stretch } = @move(point)
+  :fill(fill) = self else return (landing, stretch.apply(step))
+  (landing, fill.tangent(point, stretch, step, is_end))
+}
+
 // At strength 0 there are no stages, so that not even rounding moves a point.
 pub fn stages(warps: [Warp], strength: F64) -> List<Stage> {
   if strength == 0.0 { [] } else { warps.filter_map(warp => stage(warp, strength)) }
@@ -129,13 +142,9 @@ fn stage(warp: Warp, strength: F64) -> Stage? {
     :fill(frame, outline, left, right) => {
       // The public calls have already refused a badge that doesn't fit.
       badge = Badge.of(outline, left, right) catch _ { return none }
-      :fill(Fill {
-        badge,
-        origin: Point(frame.left, frame.top),
-        scale: Point((right - left) / frame.width(), 1.0 / frame.height()),
-        left,
-        strength,
-      })
+      scale = Point((right - left) / frame.width(), 1.0 / frame.height())
+      blur = 1e-11 * (greater(-left, right) + greater(-frame.left, frame.right) * scale.x)
+      :fill(Fill { badge, origin: Point(frame.left, frame.top), scale, left, strength, blur })
     }
   }
 }
@@ -347,9 +356,17 @@ pub Push is Formula {
   inline fn is_long(self, step: Point) -> Bool { @brush.is_long(step, 4.0) }
 }
 
-// The origin is the frame's top left. The scale turns a step from there into a distance across the
-// badge, and a share of the way down it.
-pub data Fill { badge: Badge, origin: Point, scale: Point, left: F64, strength: F64 }
+pub data Fill {
+  badge: Badge,
+  // The frame's top left. The scale turns a step from there into a distance across the badge, and a
+  // share of the way down it.
+  origin: Point,
+  scale: Point,
+  left: F64,
+  strength: F64,
+  // A point that's this near a crease, across the badge, is on it but for rounding.
+  blur: F64,
+}
 
 // Returns the point's x in the badge, and its share of the way from the top edge to the bottom one.
 pub inline fn Fill.place(self, point: Point) -> Point {
@@ -368,6 +385,15 @@ pub Fill is Formula {
       Point(1.0, 0.0).mix(Point(@scale.x, slope * @scale.x), @strength),
       Point(0.0, 1.0).mix(Point(0.0, gap * @scale.y), @strength),
     )
+  }
+
+  fn tangent(self, point: Point, stretch: Stretch, step: Point, is_end: Bool) -> Point {
+    (x, creases) = (@place(point).x, @badge.creases)
+    next = creases.get(creases.partition_point(crease => crease < x - @blur)) else F64.infinity()
+    if next > x + @blur { return stretch.apply(step) }
+
+    aside = (@blur / @scale.x).copysign(if is_end { -step.x } else { step.x })
+    @move(Point(point.x + 2.0 * aside, point.y), 0.0).stretch.apply(step)
   }
 
   inline fn coarseness(self, _point: Point, _step: Point) -> F64 { 0.0 }

@@ -100,10 +100,7 @@ inline fn true_way(curve: Cubic, own: End, other: End?, stages: [Stage]) -> Poin
   if own.way.cross(behind).abs() > -corner_slope * own.way.dot(behind) { return none }
 
   var point = own.point, step = own.way
-  for stage in stages {
-    moved = stage.move(point)
-    (point, step) = (moved.point, moved.stretch.apply(step))
-  }
+  for stage in stages { (point, step) = stage.follow(point, step, is_end: false) }
 
   way = scaled(step)
   if way.is_finite() { way } else { none }

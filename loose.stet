@@ -18,7 +18,14 @@ Axes is Cargo {
   // Nothing is claimed of the stretching.
   spec fn holds(self, _lane: Lane, _probe: Probe) -> Bool { true }
 
-  inline fn follow<F: Formula>(edit self, lane: Lane, formula: F, stretch: Stretch, stays: Bool) {
+  inline fn follow<F: Formula>(
+    edit self,
+    lane: Lane,
+    formula: F,
+    _point: Point,
+    stretch: Stretch,
+    stays: Bool,
+  ) {
     @across.carry(lane, formula, stretch, stays)
     @down.carry(lane, formula, stretch, stays)
   }

@@ -23,6 +23,8 @@ pub data Probe {
   area: F64 = 1.0,
   // Whether that step has been too long for some warp's details.
   is_coarse: Bool = false,
+  // Whether it's the last sample of its piece.
+  is_end: Bool = false,
 }
 
 // One warp notes whether the step is too long for it, and then moves the point.
@@ -40,9 +42,10 @@ pub spec fn Probe.moved<F: Formula>(self, formula: F) -> Probe {
   moved = formula.move(@point, formula.angle(@point))
   Probe {
     point: moved.point,
-    step: formula.carry(moved.stretch, @step),
+    step: formula.tangent(@point, moved.stretch, @step, @is_end),
     area: @area * moved.stretch.area(),
     is_coarse: @is_coarse,
+    is_end: @is_end,
   }
 }
 
@@ -76,7 +79,7 @@ pub spec fn probe_on(source: Cubic, start: F64, length: F64, sample: Sample) -> 
   claim if result.point.is_finite() { source.is_finite() }
 
   t = start + length * (F64(sample) / 4.0)
-  Probe { point: source.at(t), step: source.velocity(t).times(length / 4.0) }
+  Probe { point: source.at(t), step: source.velocity(t).times(length / 4.0), is_end: sample == 4 }
 }
 
 // The curve that has the samples' own ends, and their own tangents there.

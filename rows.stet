@@ -62,7 +62,7 @@ pub inline fn Points.load(edit self, points: [Point]) {
 }
 
 // Chooses without a branch.
-inline fn either(is_first: Bool, first: Point, second: Point) -> Point {
+pub inline fn either(is_first: Bool, first: Point, second: Point) -> Point {
   Point(if is_first { first.x } else { second.x }, if is_first { first.y } else { second.y })
 }
 
@@ -86,7 +86,7 @@ pub trait Cargo {
   // Whether the lane agrees with the probe, in all that this kind of cargo keeps.
   spec holds(self, lane: Lane, probe: Probe) -> Bool
 
-  follow<F: Formula>(edit self, lane: Lane, formula: F, stretch: Stretch, stays: Bool)
+  follow<F: Formula>(edit self, lane: Lane, formula: F, point: Point, stretch: Stretch, stays: Bool)
 
   // Cargo that's a curve's samples can note which are too far apart for a warp's details. That's
   // rare, so there's a quick test first.
@@ -241,5 +241,5 @@ inline fn Row.move_lane<C: Cargo, F: Formula>(edit self, lane: Lane, formula: F)
   point = @points.get(lane)
   (moved, stays) = (formula.move(point, @angles[lane]), formula.leaves_alone(point))
   @points.set(lane, either(stays, point, moved.point))
-  @cargo.follow(lane, formula, moved.stretch, stays)
+  @cargo.follow(lane, formula, point, moved.stretch, stays)
 }

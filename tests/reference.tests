@@ -184,12 +184,13 @@ fn bend_outlines(outlines: [Outline], layers: [Layer], options: Options) -> Bent
       var waiting: List<(F64, F64)> = [(0.0, 1.0)]
       while waiting.pop() is some((start, length)) {
         ts = List.filled_by(5, i => start + length * (F64(i) / 4.0))
-        samples = ts.map(t => {
+        samples = List.filled_by(5, i => {
           sample(
-            point_on(source, t),
-            velocity(source, t).times(length / 4.0),
+            point_on(source, ts[i]),
+            velocity(source, ts[i]).times(length / 4.0),
             layers,
             options.strength,
+            heading: if i == 4 { -1.0 } else { 1.0 },
           )
         })
 
@@ -275,7 +276,7 @@ fn way_on(
   (on, back) = (own.way, other.way)
   slope = (10.0).to_radians().tan()
   is_corner = (on.x * back.y - on.y * back.x).abs() > -slope * (on.x * back.x + on.y * back.y)
-  way = scaled(sample(own.point, on, layers, options.strength).step)
+  way = scaled(sample(own.point, on, layers, options.strength, heading: 1.0).step)
   if is_corner or not is_finite(way) { none } else { way }
 }
 
@@ -358,11 +359,23 @@ fn grazes_a_brush(samples: [Sample]) -> Bool {
 // `depths` has how far it was inside each brush, and how fast that changed along its step.
 type Sample { point: Point, step: Point, area: F64, is_coarse: Bool, depths: List<(F64, F64)> = [] }
 
-fn sample(point: Point, step: Point, layers: [Layer], strength: F64) -> Sample {
+// The heading is 1 if a curve goes on from the point along the step, and -1 if it ends there.
+fn sample(
+  point: Point,
+  step: Point,
+  layers: [Layer],
+  strength: F64,
+  heading: F64? = none,
+) -> Sample {
   var now = Sample { point, step, area: 1.0, is_coarse: false }
   for layer in layers {
     if strength == 0.0 { break }
-    (moved, across, down, coarseness) = move(now.point, now.step, layer, strength) else continue
+    var (moved, across, down, coarseness) = move(now.point, now.step, layer, strength) else continue
+    area = now.area * (across.x * down.y - across.y * down.x)
+    if heading is some(sign) and off_crease(now.point, sign * now.step.x, layer) is some(beside) {
+      (_, across, down, _) = move(beside, now.step, layer, strength) else continue
+    }
+
     var depths = take now.depths
     if layer.warp is :twist(center, radius, _) | :push(center, radius, _) {
       spot = now.point.minus(center).times(1.0 / radius)
@@ -373,13 +386,23 @@ fn sample(point: Point, step: Point, layers: [Layer], strength: F64) -> Sample {
     now = Sample {
       point: moved,
       step: across.times(now.step.x).plus(down.times(now.step.y)),
-      area: now.area * (across.x * down.y - across.y * down.x),
+      area,
       is_coarse: now.is_coarse or coarseness > 1.0,
       depths,
     }
   }
 
   now
+}
+
+// If the point is on a crease, returns one that's just to the side where `way` leads.
+fn off_crease(point: Point, way: F64, layer: Layer) -> Point? {
+  :fill(frame, _, left, right) = layer.warp else return none
+  scale = (right - left) / (frame.right - frame.left)
+  x = left + (point.x - frame.left) * scale
+  blur = 1e-11 * (max(-left, right) + max(-frame.left, frame.right) * scale)
+  if not (try layer.badge).creases.any(crease => x - blur <= crease <= x + blur) { return none }
+  Point(point.x + 2.0 * (blur / scale).copysign(way), point.y)
 }
 
 // Returns where the point lands, the stretching across and down, and the step's coarseness. Returns
