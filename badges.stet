@@ -1,7 +1,7 @@
 // Finds the top and the bottom edge of a badge, or else why it doesn't fit.
 
 import ./edges { Edge, Slat, slope_spread }
-import ./shapes { Frame, Outline, Point, greater, lesser, turning_points, widened }
+import ./shapes { Frame, Outline, Point, greater, lesser, widened }
 
 // What's wrong with a badge, between its fill's left and right.
 pub type Misfit = open | too_narrow | extra_crossing | too_steep | edges_meet
@@ -70,7 +70,7 @@ fn Strip.runs(self, outline: Outline) -> (List<Slat>, List<Slat>) fails Misfit {
     from = whole.end
 
     var start = 0.0
-    for end in turns_of(whole) {
+    for end in whole.turns() {
       if not start < end <= 1.0 { continue }
       run = whole.part(start, end)
       start = end
@@ -83,14 +83,6 @@ fn Strip.runs(self, outline: Outline) -> (List<Slat>, List<Slat>) fails Misfit {
   }
 
   (rightward, leftward)
-}
-
-// Where a segment may turn back, in order, and then its end.
-fn turns_of(slat: Slat) -> [F64; 3] {
-  [a, b, c] = slat.velocity
-  size = a.x.abs() + b.x.abs() + c.x.abs()
-  [one, other] = turning_points((a.x - b.x + (c.x - b.x)) / size, (b.x - a.x) / size, a.x / size)
-  if one < other { [one, other, 1.0] } else { [other, one, 1.0] }
 }
 
 fn Strip.add_run(self, run: Slat, edit runs: List<Slat>) fails Misfit {

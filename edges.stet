@@ -5,7 +5,7 @@
 // much narrower than itself.
 
 import arrays
-import ./shapes { Frame, Point, Segment, greater, lesser }
+import ./shapes { Frame, Point, Segment, greater, lesser, turning_points }
 
 // A part of a segment. Its velocity is the quadratic curve with those three control points, which
 // keep their digits however short it is.
@@ -26,6 +26,12 @@ pub fn Slat.of(start: Point, segment: Segment) -> Slat {
   }
 
   Slat { start, end: segment.end(), velocity }
+}
+
+// The cubic curve that has these ends, and these velocities there.
+pub inline fn Slat.between(start: Point, leaving: Point, end: Point, arriving: Point) -> Slat {
+  middle = end.minus(start).times(3.0).minus(leaving).minus(arriving)
+  Slat { start, end, velocity: [leaving, middle, arriving] }
 }
 
 pub fn Slat.reversed(self) -> Slat {
@@ -62,6 +68,14 @@ pub fn Slat.part(self, from: F64, to: F64) -> Slat {
       @blend(to, to).times(length),
     ],
   }
+}
+
+// Where its x may turn back, in order, and then 1. Those that aren't between 0 and 1 mean nothing.
+pub fn Slat.turns(self) -> [F64; 3] {
+  [a, b, c] = @velocity
+  scale = 1.0 / (a.x.abs() + b.x.abs() + c.x.abs())
+  [one, other] = turning_points((a.x - b.x + (c.x - b.x)) * scale, (b.x - a.x) * scale, a.x * scale)
+  if one < other { [one, other, 1.0] } else { [other, one, 1.0] }
 }
 
 // The part that's between two x positions, of a slat that only goes to the right.

@@ -31,6 +31,21 @@ pub data Interval { start: F64, length: F64 }
 
 pub inline fn Interval.at(self, sample: Sample) -> F64 { @start + @length * (F64(sample) / 4.0) }
 
+// Returns how long its first part is, if it's cut about this far along. That's a multiple of 2^-52,
+// so that the second part ends exactly where the whole did. A cut on an end is made in the middle.
+pub inline fn Interval.first_length(self, about: F64) -> F64 {
+  claim if 0.0 <= @length <= 1.0 { 0.0 <= result <= @length }
+
+  rounded = (about + 1.0) - 1.0
+  if (0.0 < rounded) & (rounded < @length) { rounded } else { @length / 2.0 }
+}
+
+pub inline fn Interval.before(self, cut: F64) -> Interval { Interval { ..self, length: cut } }
+
+pub inline fn Interval.after(self, cut: F64) -> Interval {
+  Interval { start: @start + cut, length: @length - cut }
+}
+
 pub data Cubics {
   starts: Points = Points {},
   firsts: Points = Points {},
@@ -129,42 +144,43 @@ pub inline fn five_of(samples: [Row<Tangents>], pack: Size) -> [Row<Tangents>] {
   samples[pack * samples_per_piece..(pack + 1) * samples_per_piece]
 }
 
-// Fills one row for each of the pieces' samples. The pieces all have the same length.
+// Fills one row for each of the pieces' samples.
 pub inline fn take_samples(
   sources: Cubics,
   starts: Numbers,
-  length: F64,
+  lengths: Numbers,
   edit samples: [Row<Tangents>],
 ) {
   require samples.size == samples_per_piece
 
   claim every sample in 0..samples_per_piece {
     every lane in 0..lanes {
-      samples[sample].holds(lane, probe_on(sources.get(lane), starts[lane], length, sample))
+      samples[sample].holds(lane, probe_on(sources.get(lane), starts[lane], lengths[lane], sample))
     }
   }
 
   for sample in 0..samples_per_piece {
-    take_sample(sources, starts, length, sample, edit samples[sample])
+    take_sample(sources, starts, lengths, sample, edit samples[sample])
   }
 }
 
 inline fn take_sample(
   sources: Cubics,
   starts: Numbers,
-  length: F64,
+  lengths: Numbers,
   sample: Sample,
   edit row: Row<Tangents>,
 ) {
   claim every lane in 0..lanes {
-    row.holds(lane, probe_on(sources.get(lane), starts[lane], length, sample))
+    row.holds(lane, probe_on(sources.get(lane), starts[lane], lengths[lane], sample))
   }
 
   var points = Points {}, steps = Points {}
   for lane in 0..lanes {
-    (source, t) = (sources.get(lane), Interval { start: starts[lane], length }.at(sample))
+    (source, t) =
+      (sources.get(lane), Interval { start: starts[lane], length: lengths[lane] }.at(sample))
     points.set(lane, source.at(t))
-    steps.set(lane, source.velocity(t).times(length / 4.0))
+    steps.set(lane, source.velocity(t).times(lengths[lane] / 4.0))
   }
 
   row.points = points

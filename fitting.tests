@@ -11,7 +11,7 @@ const whole = Interval { start: 0.0, length: 1.0 }
 fn fit_into(warps: [Warp], interval: Interval, tolerance: F64, edit fitted: Cubics) -> Fits {
   var sources = Cubics {}, samples = [Row { cargo: Tangents {} }; samples_per_piece]
   sources.set(lanes - 1, rule)
-  take_samples(sources, [interval.start; lanes], interval.length, edit samples)
+  take_samples(sources, [interval.start; lanes], [interval.length; lanes], edit samples)
   rows.warp(edit samples, formulas.stages(warps, 1.0))
   fit(samples, tolerance, edit fitted)
 }
@@ -84,7 +84,7 @@ test "the estimate agrees with the measurement, even on either side of the limit
   }
 
   var samples = [Row { cargo: Tangents {} }; samples_per_piece]
-  take_samples(sources, [0.0; lanes], (0.5).powi(rng.below(14)), edit samples)
+  take_samples(sources, [0.0; lanes], [(0.5).powi(rng.below(14)); lanes], edit samples)
   rows.warp(edit samples, formulas.stages(any_stack(edit rng), 1.0))
   _ = fit(samples, 1.0, edit fitted)
 

@@ -1,11 +1,13 @@
 // Halves the segments of a group of outlines until every piece has a close fit.
 //
 // Each segment is the root of a tree of pieces. The pieces are stored and fitted eight to a pack,
-// and a level at a time: all the roots, then all their halves, and so on.
+// and a level at a time: all the roots, then all their halves, and so on. Under a fill, a
+// piece may be cut into halves that aren't equal.
 
 part proofs/forest
 
 import cpu/simd512
+import ./creases { Cuts }
 import ./fitting {
   Cubics, Fits, Halvings, Interval, Precision, Sample, Tangents, five_of, most_halvings,
   samples_per_piece, take_samples,
@@ -61,9 +63,9 @@ type Pack {
   // At first the whole segment that each piece is a part of, and then the curve that's fitted to
   // it.
   curves: Cubics = Cubics {},
-  // Where each piece starts on its segment, and once they're fitted, how long they all are.
+  // Where each piece starts on its segment, and how long it is.
   starts: Numbers = [0.0; lanes],
-  length: F64 = 1.0,
+  lengths: Numbers = [1.0; lanes],
   halved: Mask = 0,
   rough: Mask = 0,
   // The pieces that were kept, and have a folded sample.
@@ -107,8 +109,8 @@ pub inline fn root_count(outline: Outline) -> Size {
 pub spec fn Forest.is_planted(self) -> Bool {
   opaque
   @is_sized()
-    and (every pack in @packs { identical(pack.starts, [0.0; lanes]) })
-    and every n in 0..@size { is_waiting(@packs, @pieces, n, 1.0, 0) }
+    and (every pack in @packs { pack.is_whole() })
+    and every n in 0..@size { is_waiting(@packs, @pieces, n, 0) }
 }
 
 // Whether the outline's roots begin at `first_root`.
@@ -142,7 +144,7 @@ pub simd fn Forest.plant(edit self, outline: Outline) -> Frame {
       from,
       if done == 0 { outline.start } else { outline.segments[done - 1].end() },
     )
-    invariant every pack in packs { identical(pack.starts, [0.0; lanes]) }
+    invariant every pack in packs { pack.is_whole() }
     invariant every n in 0..old @size { identical(source_at(packs, n), source_at(old @packs, n)) }
     invariant every n in old @size..piece {
       identical(source_at(packs, n), model.source(outline, n - old @size))
@@ -171,7 +173,7 @@ inline fn set_source(edit packs: [Pack], piece: Size, source: Cubic) {
     identical(source_at(packs, n), if n == piece { source } else { source_at(old packs, n) })
   }
 
-  claim every i, pack in packs { identical(pack.starts, (old packs)[i].starts) }
+  claim every i, pack in packs { pack.is_whole() == (old packs)[i].is_whole() }
 
   packs[piece / lanes].curves.set(piece % lanes, source)
 }
@@ -182,11 +184,7 @@ inline fn Forest.add_pieces(edit self, count: Size) -> Size {
   claim result == old @size and @size == old @size + count
   claim @size <= @packs.size * lanes < @size + lanes and @packs.size >= old @packs.size
   claim every i, pack in @packs {
-    if i < old @packs.size {
-      identical(pack, (old @packs)[i])
-    } else {
-      identical(pack.starts, [0.0; lanes])
-    }
+    if i < old @packs.size { identical(pack, (old @packs)[i]) } else { pack.is_whole() }
   }
 
   @size += count
@@ -209,26 +207,25 @@ pub simd fn Forest.grow<E>(
 
   simd512.enable()
   room = many_pieces + pieces_per_root * @size
-  var first: Size = 0, length = 1.0, fitted = Cubics {}
+  var first: Size = 0, fitted = Cubics {}
   for depth in 0..precision.max_halvings + 1 {
     invariant @is_sized() and first <= @packs.size and @extends(old self)
     invariant are_settled(@packs, @flips, @pieces, first, setting)
-    invariant every n in first * lanes..@size { is_waiting(@packs, @pieces, n, length, depth) }
-    invariant 0.0 <= length <= 1.0
-    invariant if length == 1.0 {
-      every pack in @packs { identical(pack.starts, [0.0; lanes]) }
+    invariant every n in first * lanes..@size { is_waiting(@packs, @pieces, n, depth) }
+    invariant if depth == 0 {
+      every pack in @packs { pack.is_whole() }
     }
 
     invariant depth <= precision.max_halvings or first == @packs.size
 
-    level = Level { pieces: @size, packs: @packs.size, length, depth }
+    level = Level { pieces: @size, packs: @packs.size, depth }
     if first == level.packs { break }
 
     @fill_last_pack(first, level, proof_only(setting))
     for start in first..level.packs by packs_per_batch {
       invariant @is_growing(start, level, setting) and @extends(old self)
-      invariant if length == 1.0 {
-        every i in start..level.packs { identical(@packs[i].starts, [0.0; lanes]) }
+      invariant if depth == 0 {
+        every i in start..level.packs { @packs[i].is_whole() }
       }
 
       if @size > room { when_crowded() }
@@ -242,21 +239,19 @@ pub simd fn Forest.grow<E>(
       )
     }
 
-    (first, length) = (level.packs, length / 2.0)
+    first = level.packs
   }
 }
 
 // The pieces that have all been halved as often. It ends after this many of the forest's pieces,
 // and of its packs.
-type Level { pieces: Size, packs: Size, length: F64, depth: Int }
+type Level { pieces: Size, packs: Size, depth: Int }
 
 // The next level starts a new pack.
 inline fn Forest.fill_last_pack(edit self, first: Size, level: Level, setting: ProofOnly<Setting>) {
   proved require @is_sized() and level.pieces == @size and first < level.packs == @packs.size
   proved require are_settled(@packs, @flips, @pieces, first, setting)
-  proved require every n in first * lanes..@size {
-    is_waiting(@packs, @pieces, n, level.length, level.depth)
-  }
+  proved require every n in first * lanes..@size { is_waiting(@packs, @pieces, n, level.depth) }
 
   claim @is_growing(first, level, setting) and @extends(old self)
 
@@ -277,8 +272,8 @@ inline fn Forest.grow_batch(
 
   proved require count <= packs_per_batch and start + count <= level.packs
   proved require @is_growing(start, level, setting)
-  proved require if level.length == 1.0 {
-    every i in start..level.packs { identical(@packs[i].starts, [0.0; lanes]) }
+  proved require if level.depth == 0 {
+    every i in start..level.packs { @packs[i].is_whole() }
   }
 
   claim if succeeds {
@@ -289,7 +284,7 @@ inline fn Forest.grow_batch(
     every i in start + count..level.packs { identical(@packs[i], (old @packs)[i]) }
   }
 
-  grazing = sample_batch(@packs[start..start + count], level.length, stages, edit @samples)
+  grazing = sample_batch(@packs[start..start + count], level.depth == 0, stages, edit @samples)
   for i in 0..count {
     invariant @is_growing(start + i, level, setting) and @extends(old self)
     invariant every later in start + i..level.packs {
@@ -300,7 +295,9 @@ inline fn Forest.grow_batch(
     used = first_lanes(level.pieces - (start + i) * lanes)
     if fits.overflowed & used != 0 { fail Overflow {} }
 
-    loose = fits.loose | grazing[i]
+    pack = @packs[start + i]
+    cuts = Cuts.of(pack.curves, pack.starts, pack.lengths, used, stages, precision.tolerance)
+    loose = fits.loose | grazing[i] | cuts.needed
     halved = if level.depth < precision.max_halvings { loose & used } else { 0 }
     kept = used & ~halved
     outcome = Outcome { halved, rough: loose & kept, folded: fits.folded & kept }
@@ -311,11 +308,12 @@ inline fn Forest.grow_batch(
       setting,
       fits,
       grazing[i],
+      cuts,
       fitted,
       used,
       outcome,
     )
-    @settle(start + i, i, level, outcome, fitted, proof_only(setting))
+    @settle(start + i, i, level, outcome, fitted, cuts.first_lengths, proof_only(setting))
   }
 }
 
@@ -330,46 +328,41 @@ inline fn Forest.settle(
   level: Level,
   outcome: Outcome,
   fitted: Cubics,
+  first_lengths: Numbers,
   setting: ProofOnly<Setting>,
 ) {
   proved require @is_growing(index, level, setting)
     and index < level.packs
     and slot < packs_per_batch
-  proved require is_sampled(five_of(@samples, slot), @packs[index], level.length, setting.stages)
+  proved require is_sampled(five_of(@samples, slot), @packs[index], setting.stages)
   proved require every lane in 0..lanes {
     if index * lanes + lane < level.pieces {
-      outcome.fits(fitted, lane, @packs[index].piece(lane, level.length, level.depth), setting)
+      outcome.fits(fitted, lane, @packs[index].piece(lane, level.depth), setting)
     } else {
       not has_lane(outcome.halved, lane)
     }
   }
 
+  proved require @packs[index].is_cut(outcome.halved, first_lengths, level.depth, setting)
   proved require level.depth < setting.precision.max_halvings or outcome.halved == 0
   claim @is_growing(index + 1, level, setting) and @extends(old self)
   claim every later in index + 1..level.packs { identical(@packs[later], (old @packs)[later]) }
 
   (first_half, flips) = (@size, @flips.size)
   if outcome.folded != 0 {
-    add_flips(@packs[index], level.length, five_of(@samples, slot), edit @flips)
+    add_flips(@packs[index], five_of(@samples, slot), edit @flips)
   }
 
-  if outcome.halved != 0 { @halve(index, outcome.halved, level) }
+  if outcome.halved != 0 { @halve(index, outcome.halved, first_lengths, level, setting) }
 
-  @packs[index].record(outcome, fitted, level.length, first_half, flips)
+  @packs[index].record(outcome, fitted, first_half, flips)
 
   proof stay_settled(old @packs, old @flips, old @pieces, @packs, @flips, @pieces, index, setting)
   proof one_more_settled(@packs, @flips, @pieces, index, setting)
 }
 
-inline fn Pack.record(
-  edit self,
-  outcome: Outcome,
-  fitted: Cubics,
-  length: F64,
-  first_half: Size,
-  flips: Size,
-) {
-  (@curves, @length) = (fitted, length)
+inline fn Pack.record(edit self, outcome: Outcome, fitted: Cubics, first_half: Size, flips: Size) {
+  @curves = fitted
   @retracted = lanes_where(lane => handles.has_retracted(fitted.get(lane)))
   (@halved, @rough, @folded) = (outcome.halved, outcome.rough, outcome.folded)
   (@first_half, @flips) = (first_half, flips)
@@ -378,52 +371,58 @@ inline fn Pack.record(
 // Takes and warps five rows of samples for each pack. Returns each one's pieces that graze a brush.
 inline fn sample_batch(
   packs: [Pack],
-  length: F64,
+  are_roots: Bool,
   stages: [Stage],
   edit samples: [Row<Tangents>],
 ) -> [Mask; packs_per_batch] {
   require packs.size <= packs_per_batch, samples.size >= packs.size * samples_per_piece
 
-  proved require if length == 1.0 {
-    every pack in packs { identical(pack.starts, [0.0; lanes]) }
+  proved require if are_roots {
+    every pack in packs { pack.is_whole() }
   }
 
-  claim every i, pack in packs { is_sampled(five_of(samples, i), pack, length, stages) }
-  claim every i, pack in packs { are_grazing(result[i], pack, length, stages) }
+  claim every i, pack in packs { is_sampled(five_of(samples, i), pack, stages) }
+  claim every i, pack in packs { are_grazing(result[i], pack, stages) }
 
-  sample_packs(packs, length, edit samples)
+  sample_packs(packs, are_roots, edit samples)
   var grazing: [Mask; packs_per_batch] = [0; packs_per_batch]
   grazes.warp(edit samples[..packs.size * samples_per_piece], stages, edit grazing[..packs.size])
   grazing
 }
 
-inline simd fn sample_packs(packs: [Pack], length: F64, edit samples: [Row<Tangents>]) {
+inline simd fn sample_packs(packs: [Pack], are_roots: Bool, edit samples: [Row<Tangents>]) {
   require samples.size >= packs.size * samples_per_piece
 
-  proved require if length == 1.0 {
-    every pack in packs { identical(pack.starts, [0.0; lanes]) }
+  proved require if are_roots {
+    every pack in packs { pack.is_whole() }
   }
 
-  claim every i, pack in packs { is_taken(five_of(samples, i), pack, length) }
+  claim every i, pack in packs { is_taken(five_of(samples, i), pack) }
 
   simd512.enable()
   for i, pack in packs {
     edit five = samples[i * samples_per_piece..(i + 1) * samples_per_piece]
 
     // With constants for the roots, most of the arithmetic is done as this is compiled.
-    if length == 1.0 {
-      take_samples(pack.curves, [0.0; lanes], 1.0, edit five)
+    if are_roots {
+      take_samples(pack.curves, [0.0; lanes], [1.0; lanes], edit five)
     } else {
-      take_samples(pack.curves, pack.starts, length, edit five)
+      take_samples(pack.curves, pack.starts, pack.lengths, edit five)
     }
 
-    prove is_taken(five_of(samples, i), pack, length)
+    prove is_taken(five_of(samples, i), pack)
   }
 }
 
 // Adds the two halves of each of these pieces of the pack at `index`.
-inline fn Forest.halve(edit self, index: Size, halved: Mask, level: Level) {
-  spec length = level.length
+inline fn Forest.halve(
+  edit self,
+  index: Size,
+  halved: Mask,
+  first_lengths: Numbers,
+  level: Level,
+  setting: ProofOnly<Setting>,
+) {
   spec depth = level.depth
   spec pack = (old @packs)[index]
 
@@ -431,19 +430,16 @@ inline fn Forest.halve(edit self, index: Size, halved: Mask, level: Level) {
     and @size % 2 == 0
     and index < level.packs
     and level.packs * lanes <= @size
-  proved require every n in level.packs * lanes..@size {
-    is_waiting(@packs, @pieces, n, length / 2.0, depth + 1)
-  }
+  proved require @packs[index].is_cut(halved, first_lengths, depth, setting)
+  proved require every n in level.packs * lanes..@size { is_waiting(@packs, @pieces, n, depth + 1) }
 
   claim @is_sized() and @size % 2 == 0 and @size >= old @size and @extends(old self)
   claim every i in 0..level.packs { identical(@packs[i], (old @packs)[i]) }
-  claim every n in level.packs * lanes..@size {
-    is_waiting(@packs, @pieces, n, length / 2.0, depth + 1)
-  }
+  claim every n in level.packs * lanes..@size { is_waiting(@packs, @pieces, n, depth + 1) }
 
   claim every lane in 0..lanes {
     if has_lane(halved, lane) {
-      has_halves(@pieces, half_of(old @size, halved, lane), pack.piece(lane, length, depth))
+      has_halves(@pieces, half_of(old @size, halved, lane), pack.piece(lane, depth), setting)
     }
   }
 
@@ -455,13 +451,11 @@ inline fn Forest.halve(edit self, index: Size, halved: Mask, level: Level) {
     invariant 0 <= from <= lanes and rest == halved & ~first_lanes(from)
     invariant piece == half_of(old @size, halved, from) and piece == @pieces.size and piece % 2 == 0
     invariant every i in 0..level.packs { identical(packs[i], (old @packs)[i]) }
-    invariant every n in level.packs * lanes..piece {
-      is_waiting(packs, @pieces, n, length / 2.0, depth + 1)
-    }
+    invariant every n in level.packs * lanes..piece { is_waiting(packs, @pieces, n, depth + 1) }
 
     invariant every lane in 0..from {
       if has_lane(halved, lane) {
-        has_halves(@pieces, half_of(old @size, halved, lane), pack.piece(lane, length, depth))
+        has_halves(@pieces, half_of(old @size, halved, lane), pack.piece(lane, depth), setting)
       }
     }
 
@@ -471,11 +465,12 @@ inline fn Forest.halve(edit self, index: Size, halved: Mask, level: Level) {
       edit packs,
       piece,
       packs[index].curves.get(lane),
-      packs[index].starts[lane],
-      level.length,
+      Interval { start: packs[index].starts[lane], length: packs[index].lengths[lane] },
+      first_lengths[lane],
     )
-    spec parent = pack.piece(lane, length, depth)
-    @pieces = proof_only(@pieces + [some(parent.first_half()), some(parent.second_half())])
+    spec parent = pack.piece(lane, depth)
+    @pieces =
+      proof_only(@pieces + [some(parent.first_half(setting)), some(parent.second_half(setting))])
     piece += 2
     rest &= rest - 1
     spec from = lane + 1
@@ -484,45 +479,52 @@ inline fn Forest.halve(edit self, index: Size, halved: Mask, level: Level) {
   proof no_lane_left(halved, from)
 }
 
-inline fn set_halves(edit packs: [Pack], piece: Size, source: Cubic, start: F64, length: F64) {
+inline fn set_halves(
+  edit packs: [Pack],
+  piece: Size,
+  source: Cubic,
+  whole: Interval,
+  first_length: F64,
+) {
   proved require piece % 2 == 0 and piece < packs.size * lanes
   claim every i, pack in packs { i == piece / lanes or identical(pack, (old packs)[i]) }
   claim every n in 0..piece {
     identical(source_at(packs, n), source_at(old packs, n))
-      and identical(start_at(packs, n), start_at(old packs, n))
+      and identical(interval_at(packs, n), interval_at(old packs, n))
   }
 
   claim identical(source_at(packs, piece), source)
     and identical(source_at(packs, piece + 1), source)
-  claim identical(start_at(packs, piece), start)
-    and identical(start_at(packs, piece + 1), start + length / 2.0)
+  claim identical(interval_at(packs, piece), whole.before(first_length))
+    and identical(interval_at(packs, piece + 1), whole.after(first_length))
 
   edit halves = packs[piece / lanes]
   first = piece / 2 % (lanes / 2) * 2
   halves.curves.set(first, source)
   halves.curves.set(first + 1, source)
-  halves.starts[first] = start
-  halves.starts[first + 1] = start + length / 2.0
+  (early, late) = (whole.before(first_length), whole.after(first_length))
+  (halves.starts[first], halves.lengths[first]) = (early.start, early.length)
+  (halves.starts[first + 1], halves.lengths[first + 1]) = (late.start, late.length)
 }
 
-simd fn add_flips(pack: Pack, length: F64, samples: [Row<Tangents>], edit flips: List<Flip>) {
+simd fn add_flips(pack: Pack, samples: [Row<Tangents>], edit flips: List<Flip>) {
   require samples.size == samples_per_piece
 
   claim flips.size == old flips.size + samples_per_piece and is_extension(flips, old flips)
   claim every sample in 0..samples_per_piece {
-    flips[old flips.size + sample].is_copy(pack, length, sample, samples[sample])
+    flips[old flips.size + sample].is_copy(pack, sample, samples[sample])
   }
 
   simd512.enable()
-  for sample in 0..samples_per_piece { flips.push(Flip.of(pack, length, sample, samples[sample])) }
+  for sample in 0..samples_per_piece { flips.push(Flip.of(pack, sample, samples[sample])) }
 }
 
-inline fn Flip.of(pack: Pack, length: F64, sample: Sample, row: Row<Tangents>) -> Flip {
-  claim result.is_copy(pack, length, sample, row)
+inline fn Flip.of(pack: Pack, sample: Sample, row: Row<Tangents>) -> Flip {
+  claim result.is_copy(pack, sample, row)
 
   var points = Points {}
   for lane in 0..lanes {
-    t = Interval { start: pack.starts[lane], length }.at(sample)
+    t = Interval { start: pack.starts[lane], length: pack.lengths[lane] }.at(sample)
     points.set(lane, pack.curves.get(lane).at(t))
   }
 
@@ -627,7 +629,7 @@ inline fn Forest.part(self, i: Size, outline: Outline, setting: ProofOnly<Settin
   pack = @packs[n / lanes]
   Part {
     source: outline.curve(segment),
-    interval: Interval { start: pack.starts[n % lanes], length: pack.length },
+    interval: Interval { start: pack.starts[n % lanes], length: pack.lengths[n % lanes] },
   }
 }
 
@@ -708,7 +710,7 @@ fn Forest.list_kept(
 
   half = @packs[pack].first_half + 2 * (@packs[pack].halved & first_lanes(lane)).count_ones()
   prove half == half_of(@packs[pack].first_half, @packs[pack].halved, lane)
-  spec (first, second) = (piece.first_half(), piece.second_half())
+  spec (first, second) = (piece.first_half(setting), piece.second_half(setting))
   (early, late) = (Node { ..node, n: half }, Node { ..node, n: half + 1 })
   unusual = @packs[half / lanes].halved | @packs[half / lanes].rough
   if (unusual >> (half % lanes)) & 3 == 0 {

@@ -6,15 +6,22 @@
 import parallel
 import cpu/simd512
 import ./bounds { Survey }
-import ./fitting { Cubics, Halvings, Precision, Tangents, most_halvings, samples_per_piece }
+import ./creases { Cuts }
+import ./fitting {
+  Cubics, Halvings, Interval, Precision, Tangents, most_halvings, samples_per_piece,
+}
 import ./forest { Place, root_count }
 import ./formulas { Overflow, Stage }
 import ./grazes
-import ./rows { Mask, Row, first_lanes, has_lane, lanes }
+import ./rows { Mask, Numbers, Row, first_lanes, has_lane, lanes }
 import ./shapes { Cubic, Outline }
 
-// A part of an outline's segment. Its length follows from how often that has been halved.
-type Piece { segment: Int, source: Cubic, start: F64 }
+// A part of an outline's segment.
+type Piece {
+  segment: Int,
+  source: Cubic,
+  interval: Interval = Interval { start: 0.0, length: 1.0 },
+}
 
 pub fn first_rough(outlines: [Outline], stages: [Stage], precision: Precision) -> Place?
     fails Overflow {
@@ -31,11 +38,11 @@ fn first_rough_segment(outline: Outline, stages: [Stage], precision: Precision) 
   count = root_count(outline)
   for first in 0..count by lanes {
     roots = List.filled_by(min(lanes, count - first), i => {
-      Piece { segment: first + i, source: outline.curve(first + i), start: 0.0 }
+      Piece { segment: first + i, source: outline.curve(first + i) }
     })
 
     fitted = Survey.of(roots.map(root => root.source.hull()), stages)
-      .fitted(length_after(precision.max_halvings), precision.tolerance)
+      .fitted(1.0 / F64(1 << precision.max_halvings), precision.tolerance)
     doubtful = roots.filter(root => not has_lane(fitted, root.segment.floor_mod(lanes)))
     if first_rough_among(doubtful, 0, stages, precision) is some(segment) { return segment }
   }
@@ -52,10 +59,9 @@ fn first_rough_among(
 ) -> Int? fails Overflow {
   decreases most_halvings - depth
 
-  length = length_after(depth)
   for first in 0..pieces.size by lanes {
     pack = pieces[first..min(first + lanes, pieces.size)]
-    loose = loose_lanes(pack, length, stages, precision.tolerance)
+    (loose, first_lengths) = loose_lanes(pack, stages, precision.tolerance)
     if loose == 0 { continue }
     if depth >= precision.max_halvings { return pack[loose.trailing_zeros()].segment }
 
@@ -63,7 +69,8 @@ fn first_rough_among(
     halves.reserve_exact(2 * lanes)
     for lane, piece in pack {
       if not has_lane(loose, lane) { continue }
-      halves.extend([piece, Piece { ..piece, start: piece.start + length / 2.0 }])
+      halves.push(Piece { ..piece, interval: piece.interval.before(first_lengths[lane]) })
+      halves.push(Piece { ..piece, interval: piece.interval.after(first_lengths[lane]) })
     }
 
     if first_rough_among(halves, depth + 1, stages, precision) is some(segment) { return segment }
@@ -72,26 +79,27 @@ fn first_rough_among(
   none
 }
 
-fn length_after(halvings: Halvings) -> F64 { 1.0 / F64(1 << halvings) }
-
-simd fn loose_lanes(pack: [Piece], length: F64, stages: [Stage], tolerance: F64) -> Mask
+// Also returns how long each piece's first half is.
+simd fn loose_lanes(pack: [Piece], stages: [Stage], tolerance: F64) -> (Mask, Numbers)
     fails Overflow {
   require pack.size <= lanes
 
-  claim if succeeds and result != 0 { result.trailing_zeros() < pack.size }
+  claim if succeeds and result.0 != 0 { result.0.trailing_zeros() < pack.size }
 
   simd512.enable()
-  var sources = Cubics {}, starts = [0.0; lanes]
+  var sources = Cubics {}, starts = [0.0; lanes], lengths = [1.0; lanes]
   for lane, piece in pack {
     sources.set(lane, piece.source)
-    starts[lane] = piece.start
+    (starts[lane], lengths[lane]) = (piece.interval.start, piece.interval.length)
   }
 
   var samples = [Row { cargo: Tangents {} }; samples_per_piece], grazing: [Mask; 1] = [0]
   var fitted = Cubics {}
-  fitting.take_samples(sources, starts, length, edit samples)
+  fitting.take_samples(sources, starts, lengths, edit samples)
   grazes.warp(edit samples, stages, edit grazing)
   (fits, used) = (fitting.fit(samples, tolerance, edit fitted), first_lanes(pack.size))
   if fits.overflowed & used != 0 { fail Overflow {} }
-  (fits.loose | grazing[0]) & used
+
+  cuts = Cuts.of(sources, starts, lengths, used, stages, tolerance)
+  ((fits.loose | grazing[0] | cuts.needed) & used, cuts.first_lengths)
 }

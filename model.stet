@@ -3,10 +3,11 @@
 // answers.
 //
 // It shares the package's arithmetic for the warps, for a point on a curve, for a curve's error,
-// for a graze and for a retracted handle, all of which is only tested.
+// for a graze, for a cut under a fill and for a retracted handle, all of which is only tested.
 
 part proofs/model
 
+import ./creases
 import ./fitting { Estimate, Interval, Precision, Probes, Sample, margin }
 import ./folds { Fold }
 import ./formulas { Formula, Stage }
@@ -163,7 +164,25 @@ pub spec fn Piece.curve(self, setting: Setting) -> Cubic {
 
 pub spec fn Piece.is_loose(self, setting: Setting) -> Bool {
   opaque
-  is_loose(@samples(setting), setting.precision.tolerance) or has_graze(@probes(), setting.stages)
+  is_loose(@samples(setting), setting.precision.tolerance)
+    or has_graze(@probes(), setting.stages)
+    or @cut(setting) is not none
+}
+
+// How far along it a fill needs it cut, if one does.
+pub spec fn Piece.cut(self, setting: Setting) -> F64? {
+  opaque
+  if setting.stages.size > Size.max_items() { return none }  // No real list is so long.
+  creases.cut(@part(), setting.stages, setting.precision.tolerance)
+}
+
+// How long its first half is. The halves are only equal if no fill needs it cut.
+pub spec fn Piece.first_length(self, setting: Setting) -> F64 {
+  opaque
+
+  claim if 0.0 <= @length <= 1.0 { 0.0 <= result <= @length }
+
+  @part().interval.first_length(@cut(setting) else @length / 2.0)
 }
 
 pub spec fn Piece.is_folded(self, setting: Setting) -> Bool {
@@ -175,12 +194,13 @@ pub spec fn Piece.is_halved(self, setting: Setting) -> Bool {
   @depth < setting.precision.max_halvings and @is_loose(setting)
 }
 
-pub spec fn Piece.first_half(self) -> Piece {
-  Piece { ..self, length: @length / 2.0, depth: @depth + 1 }
+pub spec fn Piece.first_half(self, setting: Setting) -> Piece {
+  Piece { ..self, length: @first_length(setting), depth: @depth + 1 }
 }
 
-pub spec fn Piece.second_half(self) -> Piece {
-  Piece { ..self, start: @start + @length / 2.0, length: @length / 2.0, depth: @depth + 1 }
+pub spec fn Piece.second_half(self, setting: Setting) -> Piece {
+  first = @first_length(setting)
+  Piece { ..self, start: @start + first, length: @length - first, depth: @depth + 1 }
 }
 
 // The pieces that it ends up as, in order along its curve.
@@ -190,7 +210,7 @@ pub spec fn Piece.kept(self, setting: Setting) -> [Piece] {
   claim result.size >= 1 and every piece in result { not piece.is_halved(setting) }
 
   if not @is_halved(setting) { return [self] }
-  @first_half().kept(setting) + @second_half().kept(setting)
+  @first_half(setting).kept(setting) + @second_half(setting).kept(setting)
 }
 
 // The line that completes a closed outline counts as one more segment. So does the line of no

@@ -116,7 +116,7 @@ fn steepening(at: F64, depth: F64) -> F64 { 6.0 * (depth - at * at) * (depth - 5
 // Returns where a function reaches the goal, between a place where it's under that and one where
 // it's over. The function gives its slope too, for Newton's method, and a step that would leave the
 // range halves it instead.
-fn solve(from: F64, to: F64, goal: F64, function: fn(F64) -> (F64, F64)) -> F64 {
+pub fn solve(from: F64, to: F64, goal: F64, function: fn(F64) -> (F64, F64)) -> F64 {
   var under = from, over = to, at = 0.5 * (from + to)
   for _ in 0..100 {
     (value, slope) = function(at)

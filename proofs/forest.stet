@@ -21,21 +21,44 @@ spec fn Pack.source(self, lane: Lane) -> Cubic {
   @curves.get(lane)
 }
 
-spec fn start_at(packs: [Pack], n: Int) -> F64 {
+spec fn interval_at(packs: [Pack], n: Int) -> Interval {
   require 0 <= n < packs.size * lanes
 
-  packs[n / lanes].starts[n % lanes]
+  Interval {
+    start: packs[n / lanes].starts[n % lanes],
+    length: packs[n / lanes].lengths[n % lanes],
+  }
+}
+
+// Whether each lane has all of its segment, as in a new pack.
+spec fn Pack.is_whole(self) -> Bool {
+  identical(@starts, [0.0; lanes]) and identical(@lengths, [1.0; lanes])
+}
+
+// Whether each of these lanes has the length of its piece's first half.
+spec fn Pack.is_cut(
+  self,
+  mask: Mask,
+  first_lengths: Numbers,
+  depth: Int,
+  setting: Setting,
+) -> Bool {
+  every lane in 0..lanes {
+    if has_lane(mask, lane) {
+      identical(first_lengths[lane], @piece(lane, depth).first_length(setting))
+    }
+  }
 }
 
 // The piece in a lane that hasn't been fitted yet.
-spec fn Pack.piece(self, lane: Lane, length: F64, depth: Int) -> Piece {
-  Piece { source: @source(lane), start: @starts[lane], length, depth }
+spec fn Pack.piece(self, lane: Lane, depth: Int) -> Piece {
+  Piece { source: @source(lane), start: @starts[lane], length: @lengths[lane], depth }
 }
 
-spec fn is_waiting(packs: [Pack], pieces: [Piece?], n: Int, length: F64, depth: Int) -> Bool {
+spec fn is_waiting(packs: [Pack], pieces: [Piece?], n: Int, depth: Int) -> Bool {
   0 <= n < pieces.size
     and n < packs.size * lanes
-    and identical(pieces[n], some(packs[n / lanes].piece(n % lanes, length, depth)))
+    and identical(pieces[n], some(packs[n / lanes].piece(n % lanes, depth)))
 }
 
 spec fn roots_of(outline: Outline) -> [Piece?] {
@@ -69,13 +92,9 @@ spec fn Forest.is_growing(self, done: Int, level: Level, setting: Setting) -> Bo
     and @size % 2 == 0
     and (level.depth < setting.precision.max_halvings or @size == level.packs * lanes)
     and are_settled(@packs, @flips, @pieces, done, setting)
-    and (every n in done * lanes..level.pieces {
-      is_waiting(@packs, @pieces, n, level.length, level.depth)
-    })
+    and (every n in done * lanes..level.pieces { is_waiting(@packs, @pieces, n, level.depth) })
     and (every n in level.pieces..level.packs * lanes { @pieces[n] is none })
-    and every n in level.packs * lanes..@size {
-      is_waiting(@packs, @pieces, n, level.length / 2.0, level.depth + 1)
-    }
+    and every n in level.packs * lanes..@size { is_waiting(@packs, @pieces, n, level.depth + 1) }
 }
 
 spec fn are_settled(
@@ -107,14 +126,14 @@ spec fn is_settled(
   outcome.fits(pack.curves, lane, piece, setting)
     and pack.describes(lane, piece)
     and (not has_lane(pack.halved, lane)
-      or has_halves(pieces, half_of(pack.first_half, pack.halved, lane), piece))
+      or has_halves(pieces, half_of(pack.first_half, pack.halved, lane), piece, setting))
     and (not has_lane(pack.folded, lane) or has_flips(flips, pack.flips, lane, piece, setting))
 }
 
 // Whether it has where the lane's piece is on its segment, and whether a handle is retracted.
 spec fn Pack.describes(self, lane: Lane, piece: Piece) -> Bool {
   identical(@starts[lane], piece.start)
-    and identical(@length, piece.length)
+    and identical(@lengths[lane], piece.length)
     and has_lane(@retracted, lane) == handles.has_retracted(@curves.get(lane))
 }
 
@@ -143,11 +162,11 @@ spec fn half_of(first_half: Int, halved: Mask, lane: Int) -> Int {
   first_half + 2 * rank(halved, lane)
 }
 
-spec fn has_halves(pieces: [Piece?], half: Int, piece: Piece) -> Bool {
+spec fn has_halves(pieces: [Piece?], half: Int, piece: Piece, setting: Setting) -> Bool {
   0 <= half < pieces.size - 1
     and half % 2 == 0
-    and identical(pieces[half], some(piece.first_half()))
-    and identical(pieces[half + 1], some(piece.second_half()))
+    and identical(pieces[half], some(piece.first_half(setting)))
+    and identical(pieces[half + 1], some(piece.second_half(setting)))
 }
 
 spec fn has_flips(flips: [Flip], first: Int, lane: Lane, piece: Piece, setting: Setting) -> Bool {
@@ -165,45 +184,49 @@ spec fn Flip.shows(self, lane: Lane, piece: Piece, sample: Sample, setting: Sett
     and identical(@areas[lane], piece.sample(sample, setting).area)
 }
 
-spec fn Flip.is_copy(self, pack: Pack, length: F64, sample: Sample, row: Row<Tangents>) -> Bool {
+spec fn Flip.is_copy(self, pack: Pack, sample: Sample, row: Row<Tangents>) -> Bool {
   identical(@landings, row.points)
     and identical(@areas, row.cargo.areas)
     and every lane in 0..lanes {
       identical(
         @points.get(lane),
-        model.probe_on(pack.source(lane), pack.starts[lane], length, sample).point,
+        model.probe_on(pack.source(lane), pack.starts[lane], pack.lengths[lane], sample).point,
       )
     }
 }
 
 // Whether the rows have the pack's samples, before any warp.
-spec fn is_taken(five: [Row<Tangents>], pack: Pack, length: F64) -> Bool {
-  opaque
-  five.size == samples_per_piece and every sample, row in five {
-    every lane in 0..lanes {
-      row.holds(lane, model.probe_on(pack.source(lane), pack.starts[lane], length, sample))
-    }
-  }
-}
-
-// The same, after the warps.
-spec fn is_sampled(five: [Row<Tangents>], pack: Pack, length: F64, stages: [Stage]) -> Bool {
+spec fn is_taken(five: [Row<Tangents>], pack: Pack) -> Bool {
   opaque
   five.size == samples_per_piece and every sample, row in five {
     every lane in 0..lanes {
       row.holds(
         lane,
-        model.probe_on(pack.source(lane), pack.starts[lane], length, sample).through(stages),
+        model.probe_on(pack.source(lane), pack.starts[lane], pack.lengths[lane], sample),
+      )
+    }
+  }
+}
+
+// The same, after the warps.
+spec fn is_sampled(five: [Row<Tangents>], pack: Pack, stages: [Stage]) -> Bool {
+  opaque
+  five.size == samples_per_piece and every sample, row in five {
+    every lane in 0..lanes {
+      row.holds(
+        lane,
+        model.probe_on(pack.source(lane), pack.starts[lane], pack.lengths[lane], sample)
+          .through(stages),
       )
     }
   }
 }
 
 // Whether the mask has just those of the pack's pieces that graze a brush.
-spec fn are_grazing(mask: Mask, pack: Pack, length: F64, stages: [Stage]) -> Bool {
+spec fn are_grazing(mask: Mask, pack: Pack, stages: [Stage]) -> Bool {
   opaque
   every lane in 0..lanes {
-    has_lane(mask, lane) == model.has_graze(pack.piece(lane, length, 0).probes(), stages)
+    has_lane(mask, lane) == model.has_graze(pack.piece(lane, 0).probes(), stages)
   }
 }
 
@@ -214,12 +237,13 @@ proof fn is_the_outcome(
   setting: Setting,
   fits: Fits,
   grazing: Mask,
+  cuts: Cuts,
   fitted: Cubics,
   used: Mask,
   outcome: Outcome,
 ) {
-  require five.size == samples_per_piece, is_sampled(five, pack, level.length, setting.stages)
-  require are_grazing(grazing, pack, level.length, setting.stages)
+  require five.size == samples_per_piece, is_sampled(five, pack, setting.stages)
+  require are_grazing(grazing, pack, setting.stages)
   require every lane in 0..lanes {
     probes = fitting.probes_in(five, lane)
     identical(fitted.get(lane), model.curve_through(probes))
@@ -228,13 +252,20 @@ proof fn is_the_outcome(
       and (not has_lane(used, lane) or probes[0].point.is_finite())
   }
 
+  require cuts.are_of(pack.curves, pack.starts, pack.lengths, used, setting)
   require outcome.halved
-    == if level.depth < setting.precision.max_halvings { (fits.loose | grazing) & used } else { 0 }
-  require outcome.rough == (fits.loose | grazing) & used & ~outcome.halved
+    == if level.depth < setting.precision.max_halvings {
+      (fits.loose | grazing | cuts.needed) & used
+    } else {
+      0
+    }
+
+  require outcome.rough == (fits.loose | grazing | cuts.needed) & used & ~outcome.halved
   require outcome.folded == fits.folded & used & ~outcome.halved
+  claim pack.is_cut(outcome.halved, cuts.first_lengths, level.depth, setting)
   claim every lane in 0..lanes {
     if has_lane(used, lane) {
-      outcome.fits(fitted, lane, pack.piece(lane, level.length, level.depth), setting)
+      outcome.fits(fitted, lane, pack.piece(lane, level.depth), setting)
     } else {
       not has_lane(outcome.halved, lane)
     }
@@ -321,7 +352,7 @@ proof fn settled_at(packs: [Pack], flips: [Flip], pieces: [Piece?], n: Int, sett
     )
       and pack.describes(lane, piece)
       and (not has_lane(pack.halved, lane)
-        or has_halves(pieces, half_of(pack.first_half, pack.halved, lane), piece))
+        or has_halves(pieces, half_of(pack.first_half, pack.halved, lane), piece, setting))
       and (not has_lane(pack.folded, lane) or has_flips(flips, pack.flips, lane, piece, setting))
   }
 }
@@ -329,7 +360,7 @@ proof fn settled_at(packs: [Pack], flips: [Flip], pieces: [Piece?], n: Int, sett
 proof fn rough_by_halves(piece: Piece, setting: Setting) {
   claim piece.is_rough(setting)
     == if piece.is_halved(setting) {
-      piece.first_half().is_rough(setting) or piece.second_half().is_rough(setting)
+      piece.first_half(setting).is_rough(setting) or piece.second_half(setting).is_rough(setting)
     } else {
       piece.is_loose(setting)
     }
@@ -376,8 +407,8 @@ proof fn tree_is_clean(trees: Forest, n: Int, piece: Piece, setting: Setting) {
   if piece.is_halved(setting) {
     spec pack = trees.packs[n / lanes]
     spec half = half_of(pack.first_half, pack.halved, n % lanes)
-    tree_is_clean(trees, half, piece.first_half(), setting)
-    tree_is_clean(trees, half + 1, piece.second_half(), setting)
+    tree_is_clean(trees, half, piece.first_half(setting), setting)
+    tree_is_clean(trees, half + 1, piece.second_half(setting), setting)
   }
 }
 

@@ -79,9 +79,9 @@ proof fn kept_are_unfolded(piece: Piece, setting: Setting) {
   claim every kept in piece.kept(setting) { not kept.is_folded(setting) }
 
   if piece.is_halved(setting) {
-    halves_are_on_it(piece)
-    kept_are_unfolded(piece.first_half(), setting)
-    kept_are_unfolded(piece.second_half(), setting)
+    halves_are_on_it(piece, setting)
+    kept_are_unfolded(piece.first_half(setting), setting)
+    kept_are_unfolded(piece.second_half(setting), setting)
   } else {
     prove every sample in 0..5 { not piece.sample(sample, setting).is_flipped() } by {
       sample_is_unfolded(piece, sample, setting)
@@ -89,9 +89,9 @@ proof fn kept_are_unfolded(piece: Piece, setting: Setting) {
   }
 }
 
-proof fn halves_are_on_it(piece: Piece) {
+proof fn halves_are_on_it(piece: Piece, setting: Setting) {
   require is_on_its_curve(piece), piece.depth < 50
-  claim is_on_its_curve(piece.first_half()) and is_on_its_curve(piece.second_half())
+  claim is_on_its_curve(piece.first_half(setting)) and is_on_its_curve(piece.second_half(setting))
 }
 
 proof fn sample_is_unfolded(piece: Piece, sample: fitting.Sample, setting: Setting) {

@@ -1,11 +1,130 @@
 // Outlines under a fill get a corner at each crease, and stay within the tolerance.
 
-import bend { Options, Outline, Point, Warp }
-import ./drawn { bar_frame, polygon, redrawn, shield }
+import bend { Options, Outline, Point, Segment, Warp }
+import ./drawn { bar_frame, disc, polygon, redrawn, shield, with_top }
 import ./plain { distance }
-import ./samples { line }
+import ./reference
+import ./samples { line, rectangle }
 
 const into_shield: List<Warp> = [:fill(bar_frame, shield, left: 0.0, right: 400.0)]
+const bar = rectangle(bar_frame)
+
+// Bends the outline, and checks it against the plain version.
+fn checked(outline: Outline, warps: [Warp], options: Options = Options {}) -> Outline {
+  bent = bend.apply([outline], warps, options).outlines[0]
+  ends = reference.curve_ends(outline, warps, options)
+  expect plain.worst_filled_error(outline, bent, ends, warps, options.strength) is some(error)
+    and error <= options.tolerance
+  bent
+}
+
+// The joins that turn by 0.001 degrees or more.
+fn corners(outline: Outline) -> List<Point> {
+  curves = plain.curves(outline)
+  var found = List<Point>()
+  for i in Int(not outline.is_closed)..curves.size {
+    degrees = plain.turn(curves[(i - 1).floor_mod(curves.size)], curves[i]) else 180.0
+    if degrees >= 0.001 { found.push(curves[i][0]) }
+  }
+
+  found
+}
+
+fn has_corner(outline: Outline, point: Point) -> Bool {
+  corners(outline).any(corner => distance(corner, point) < 1e-6)
+}
+
+// A badge as large as the bar, with a notch in its top at each of these places.
+fn notched(xs: [F64], width: F64, depth: F64) -> Warp {
+  notches =
+    xs.map(x => [(x - width / 2.0, 0.0), (x, depth), (x + width / 2.0, 0.0)].list()).flatten()
+  badge = polygon([(0.0, 0.0)].list() + notches + [(1600.0, 0.0), (1600.0, 100.0), (0.0, 100.0)])
+  :fill(bar_frame, badge, left: 0.0, right: 1600.0)
+}
+
+test "the bar comes back as the shield, whichever way that's drawn" {
+  fill = Warp.fill(bar_frame, each(shield, redrawn(shield, 3, true)), left: 0.0, right: 400.0)
+  outline = checked(bar, [fill])
+  expect outline.is_closed and outline.end() == outline.start and outline.segments.size == 5
+  expect plain.curves(shield).all(side => has_corner(outline, side[0]))
+
+  bent = bend.apply([bar], [fill])
+  expect bent.folds == [] and bent.safe_strength == 1.0
+}
+
+test "a line across the disc stays smooth" {
+  rule = line(Point(0.0, 25.0), Point(1600.0, 25.0))
+  bent = checked(rule, [:fill(bar_frame, disc, left: 40.0, right: 360.0)])
+  expect bent.segments.any(segment => distance(segment.end(), Point(200.0, 100.0)) < 0.01)
+  expect corners(bent) == []
+}
+
+test "the bar fills a disc that's almost too steep, within the limit" {
+  expect corners(checked(bar, [:fill(bar_frame, disc, left: 0.011, right: 399.989)])).size == 4
+}
+
+test "a narrow notch is followed, by itself or after a twist" {
+  fill = notched([812.0], width: 2.0, depth: 30.0)
+  bent = checked(bar, [fill])
+  expect has_corner(bent, Point(812.0, 30.0)) and bent.segments.size == 7
+
+  twisted = checked(bar, [:twist(Point(800.0, 50.0), radius: 200.0, degrees: 30.0), fill])
+  expect corners(twisted).size == 10
+}
+
+test "a notch is followed however small it is, once a later warp makes it matter" {
+  width = each(1e-4, 1e-6)
+  fill = notched([812.3], width, depth: width)
+  expect checked(bar, [fill]).segments.size == 4
+  expect corners(checked(bar, [fill, samples.zoom(1.0, 0.1 / width)])).size == 7
+}
+
+test "a small, smooth bump is followed, and makes no corner" {
+  size = each(1.0, 0.01, 0.001)
+  at = [(0.0, 0.0), (1.0, 0.0), (1.0, 30.0), (2.0, 30.0), (3.0, 30.0), (3.0, 0.0), (4.0, 0.0)].map(
+    ((x, y)) => Point(123.0 + size * x, size * y)
+  )
+  top: List<Segment> = [
+    :line(at[0]),
+    :cubic(at[1], at[2], at[3]),
+    :cubic(at[4], at[5], at[6]),
+    :line(Point(400.0, 0.0)),
+  ]
+  bent = checked(bar, [:fill(bar_frame, with_top(Point(0.0, 0.0), top), 0.0, 400.0)])
+  expect corners(bent).size == 4
+}
+
+test "a curve that only pokes across a crease, between two samples, gets both corners" {
+  // It turns back 0.1 past the crease, a third of the way along.
+  hook = Segment.quadratic(Point(800.1, 100.0), Point(200.1, 150.0))
+  stroke = Outline { start: Point(500.1, 50.0), segments: [hook], is_closed: false }
+  found = corners(checked(stroke, into_shield))
+  expect found.size == 2 and found.all(corner => corner.x.is_near(150.0, 1e-9))
+}
+
+test "a thousand notches are within the limit, and each corner takes one curve" {
+  fill = notched(List.filled_by(1000, i => 1.0 + 1.5 * F64(i)), width: 1.0, depth: 5.0)
+  expect bend.apply([bar], [fill]).outlines[0].segments.size == 3004
+}
+
+test "thousands of faint creases don't each need a point" {
+  top = List.filled_by(10_000, i => {
+    Segment.line(Point(0.04 * F64(i + 1), 20.0 * (F64(i + 1) / 5000.0).sin()))
+  })
+
+  fill = Warp.fill(bar_frame, with_top(Point(0.0, 0.0), top), left: 0.0, right: 400.0)
+  expect bend.apply([bar], [fill]).outlines[0].segments.size < 200
+}
+
+test "a cut at a crease counts toward the subdivision limit" {
+  expect bend.apply([bar], into_shield, Options { max_halvings: 1 }) succeeds
+
+  options = Options { max_halvings: 0 }
+  expect bend.apply([bar], into_shield, options) fails :subdivision_limit(rough)
+    and rough.segment == 2
+  lossy = bend.apply_lossy([bar], into_shield, options)
+  expect lossy.rough.map(place => place.segment) == [2] and lossy.outlines[0].segments.size == 4
+}
 
 test "a line that ends on a crease stays one straight curve, whichever side rounding puts it" {
   x = 600.0 + each(0.0, 1e-12, -1e-12)

@@ -2,7 +2,7 @@
 
 import bend { Options, Outline, Point, Segment, Warp }
 import random { Rng }
-import ./plain { distance }
+import ./plain { distance, turn }
 import ./samples { any_point, any_stack, between, segment_of }
 
 const joint = Point(100.0, 0.0)
@@ -11,17 +11,6 @@ const hook = Segment.cubic(joint, Point(150.0, 0.0), Point(150.0, 50.0))
 
 fn line_into(curve: Segment) -> Outline {
   Outline { start: Point(0.0, 0.0), segments: [:line(joint), curve], is_closed: false }
-}
-
-// The way to the nearest control point, in order, that isn't on the first.
-fn way_out(controls: [Point]) -> Point? {
-  (try controls.first_where(point => point != controls[0])).minus(controls[0])
-}
-
-// In degrees. Returns none if either curve is only a point.
-fn turn(arriving: [Point], leaving: [Point]) -> F64? {
-  (back, on) = (try way_out(arriving.reversed()), try way_out(leaving))
-  (back.x * on.y - back.y * on.x).abs().atan2(-(back.x * on.x + back.y * on.y)).to_degrees()
 }
 
 fn turn_at(point: Point, outline: Outline) -> F64? {

@@ -212,3 +212,68 @@ pub fn worst_error(outline: Outline, bent: Outline, warps: [Warp], strength: F64
 
   worst
 }
+
+// The same, for a stack with fills, whose curves may end anywhere on a segment. So it's told where,
+// and it also looks wherever the outline passes over a knot of a badge, or between two.
+pub fn worst_filled_error(
+  outline: Outline,
+  bent: Outline,
+  ends: [List<F64>],
+  warps: [Warp],
+  strength: F64,
+) -> F64? {
+  bent_curves = curves(bent)
+  var worst = distance(bent.start, move(outline.start, warps, strength)), count = 0
+  for segment, original in curves(outline) {
+    var start = 0.0
+    for end in ends[segment] {
+      piece = Piece { bent: try bent_curves.get(count), original, start, length: end - start }
+      for t in List.filled_by(14, i => F64(i) / 13.0) + piece.near_knots(warps, strength) {
+        exact = move(piece.original_at(t), warps, strength)
+        worst = max(worst, distance(point_on(piece.bent, t), exact))
+      }
+
+      (start, count) = (end, count + 1)
+    }
+
+    if start != 1.0 { return none }
+  }
+
+  if count == bent_curves.size { worst } else { none }
+}
+
+fn Piece.near_knots(self, warps: [Warp], strength: F64) -> List<F64> {
+  var found = List<F64>()
+  for i, warp in warps {
+    :fill(frame, badge, left, right) = warp else continue
+    knots =
+      curves(badge).map(curve => frame.left + (curve[0].x - left) / (right - left) * frame.width())
+    xs = List.filled_by(14, step => move(@original_at(F64(step) / 13.0), warps[..i], strength).x)
+    for step in 0..13 {
+      for knot in knots.filter(x => (xs[step] < x) != (xs[step + 1] < x)) {
+        var low = F64(step) / 13.0, high = F64(step + 1) / 13.0
+        for _ in 0..40 {
+          middle = (low + high) / 2.0
+          x = move(@original_at(middle), warps[..i], strength).x
+          if (x < knot) == (xs[step] < knot) { low = middle } else { high = middle }
+        }
+
+        found.push(low)
+      }
+    }
+  }
+
+  found.sort()
+  found + List.filled_by(max(found.size - 1, 0), i => (found[i] + found[i + 1]) / 2.0)
+}
+
+// The way to the nearest control point, in order, that isn't on the first.
+fn way_out(controls: [Point]) -> Point? {
+  (try controls.first_where(point => point != controls[0])).minus(controls[0])
+}
+
+// In degrees. Returns none if either curve is only a point.
+pub fn turn(arriving: [Point], leaving: [Point]) -> F64? {
+  (back, on) = (try way_out(arriving.reversed()), try way_out(leaving))
+  (back.x * on.y - back.y * on.x).abs().atan2(-(back.x * on.x + back.y * on.y)).to_degrees()
+}

@@ -1,11 +1,11 @@
 // The package as it was before it was tuned, but one point and one piece at a time. It samples
 // everything, and rounds as the package does, so the two have to give exactly the same answers.
 // It expects valid input. It shares no code with the package beyond the sums on a Point, but it's
-// told how high a badge's edges are. The plain version checks that.
+// told a badge's edges, and where a fill needs a piece cut. The plain version checks those.
 
 import bend { Bent, Fold, Frame, Moved, Options, Outline, Point, Problem, Rough, Stretch, Warp }
 import math { pi, tau }
-import ../hints { Badge }
+import ../hints { Badge, Cutter }
 
 // A warp, and its badge's edges if it's a fill.
 type Layer { warp: Warp, badge: Badge? }
@@ -177,35 +177,20 @@ fn velocity(curve: Curve, t: F64) -> Point {
 
 fn bend_outlines(outlines: [Outline], layers: [Layer], options: Options) -> Bent fails Problem {
   var bent = Bent { outlines: [], folds: [], safe_strength: options.strength, rough: [] }
+  cutter = Cutter(layers.map(layer => layer.warp), options.strength, options.tolerance)
   for index, outline in outlines {
     var fitted = List<Curve>(), ends = List<(End, End)>()
     for position, source in curves(outline) {
       has_loose_end = not outline.is_closed and position == outline.segments.size - 1
-      var waiting: List<(F64, F64)> = [(0.0, 1.0)]
-      while waiting.pop() is some((start, length)) {
-        ts = List.filled_by(5, i => start + length * (F64(i) / 4.0))
-        samples = List.filled_by(5, i => {
-          sample(
-            point_on(source, ts[i]),
-            velocity(source, ts[i]).times(length / 4.0),
-            layers,
-            options.strength,
-            heading: if i == 4 { -1.0 } else { 1.0 },
-          )
-        })
-
-        (curve, is_within) = fit(samples, options.tolerance)
-        is_close = is_within and not grazes_a_brush(samples)
-        if not is_close and length > 1.0 / F64(1 << options.max_halvings) {
-          waiting.extend([(start + length / 2.0, length / 2.0), (start, length / 2.0)])
-          continue
-        }
-
+      for Piece { start, length, samples, curve, is_close } in pieces(
+        source, layers, cutter, options,
+      ) {
         fitted.push(curve)
         ends.push((end_at(source, start), end_at(backward(source), 1.0 - (start + length))))
         rough = Rough { outline: index, segment: position, strength: options.strength }
         if not is_close and bent.rough.last() != rough { bent.rough.push(rough) }
-        for i, t in ts {
+        for i in 0..5 {
+          t = start + length * (F64(i) / 4.0)
           Sample { point: lands_at, area, .. } = samples[i]
           if area <= 0.0 and (i < 4 or (t == 1.0 and has_loose_end)) {
             bent.folds.push(Fold { outline: index, point: point_on(source, t), lands_at, area })
@@ -237,6 +222,42 @@ fn bend_outlines(outlines: [Outline], layers: [Layer], options: Options) -> Bent
   }
 
   bent
+}
+
+type Piece { start: F64, length: F64, samples: List<Sample>, curve: Curve, is_close: Bool }
+
+fn pieces(source: Curve, layers: [Layer], cutter: Cutter, options: Options) -> List<Piece>
+    fails Problem {
+  var found = List<Piece>(), waiting: List<(F64, F64, Int)> = [(0.0, 1.0, 0)]
+  while waiting.pop() is some((start, length, depth)) {
+    samples = List.filled_by(5, i => {
+      t = start + length * (F64(i) / 4.0)
+      step = velocity(source, t).times(length / 4.0)
+      sample(point_on(source, t), step, layers, options.strength, if i == 4 { -1.0 } else { 1.0 })
+    })
+
+    (curve, is_within) = fit(samples, options.tolerance)
+    cut = cutter.cut(source, start, length)
+    is_close = is_within and not grazes_a_brush(samples) and cut is none
+    if is_close or depth == options.max_halvings {
+      found.push(Piece { start, length, samples, curve, is_close })
+    } else {
+      rounded = ((cut else length / 2.0) * F64(1 << 52)).round_half_even() / F64(1 << 52)
+      first = if 0.0 < rounded < length { rounded } else { length / 2.0 }
+      waiting.extend([(start + first, length - first, depth + 1), (start, first, depth + 1)])
+    }
+  }
+
+  found
+}
+
+// For each of the outline's segments, how far along it each of its bent curves ends.
+pub fn curve_ends(outline: Outline, warps: [Warp], options: Options) -> List<List<F64>>
+    fails Problem {
+  (layers, cutter) = (layers_of(warps), Cutter(warps, options.strength, options.tolerance))
+  curves(outline).map(source => {
+    pieces(source, layers, cutter, options).map(piece => piece.start + piece.length)
+  })
 }
 
 // A point of a curve, and the way that the curve goes on from there.

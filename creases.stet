@@ -1,0 +1,275 @@
+// Finds where a fill needs a piece of an outline to be cut.
+//
+// A piece's samples show how well it's fitted as long as it stays on one slat of each edge. If it
+// goes on to others, there may be a crease or a small detail between two samples. So that stretch
+// of the edge is compared with one smooth curve, and if they differ, the piece is cut at a knot,
+// where a slat starts. That's done in place of halving it.
+
+import arrays
+import ./edges { Edge, Slat }
+import ./fitting { Cubics, Interval, samples_per_piece }
+import ./formulas { Fill, Stage }
+import ./handles { Part }
+import ./model { Piece, Setting }
+import ./origins
+import ./rows { Mask, Numbers, has_lane, lanes }
+import ./shapes { Point, greater, lesser }
+
+// A detail that moves a curve by this share of the tolerance can be left out. Twice that fits in
+// what `fitting.margin` leaves spare, beside a retracted handle's share.
+const faint = 1.0 / 32.0
+
+// The pieces of a pack that a fill needs cut, and how long each piece's first half would be.
+pub data Cuts { needed: Mask, first_lengths: Numbers }
+
+pub inline fn Cuts.of(
+  sources: Cubics,
+  starts: Numbers,
+  lengths: Numbers,
+  used: Mask,
+  stages: [Stage],
+  tolerance: F64,
+) -> Cuts {
+  var needed: Mask = 0, first_lengths = [0.0; lanes]
+  for lane in 0..lanes { first_lengths[lane] = lengths[lane] / 2.0 }
+  if stages.any(stage => stage is :fill(_)) {
+    for lane in 0..lanes {
+      if not has_lane(used, lane) { continue }
+      interval = Interval { start: starts[lane], length: lengths[lane] }
+      first_lengths[lane] =
+        cut(Part { source: sources.get(lane), interval }, stages, tolerance) else continue
+      needed |= u8(1) << lane
+    }
+  }
+
+  for lane in 0..lanes {
+    first_lengths[lane] =
+      Interval { start: starts[lane], length: lengths[lane] }.first_length(first_lengths[lane])
+  }
+
+  Cuts { needed, first_lengths }
+}
+
+pub spec fn Cuts.are_of(
+  self,
+  sources: Cubics,
+  starts: Numbers,
+  lengths: Numbers,
+  used: Mask,
+  setting: Setting,
+) -> Bool {
+  every lane in 0..lanes {
+    piece = Piece {
+      source: sources.get(lane),
+      start: starts[lane],
+      length: lengths[lane],
+      depth: 0,
+    }
+
+    if has_lane(used, lane) {
+      has_lane(@needed, lane) == (piece.cut(setting) is not none)
+        and identical(@first_lengths[lane], piece.first_length(setting))
+    }
+  }
+}
+
+// Returns about how far along the part to cut it, or none if its samples show all that matters.
+pub fn cut(part: Part, stages: [Stage], tolerance: F64) -> F64? {
+  last = try stages.find_last_where(stage => stage is :fill(_))
+  var samples = arrays.map([0, 1, 2, 3, 4], i => sample_at(part, part.interval.at(i), []))
+  for index, stage in stages[..last + 1] {
+    if stage is :fill(fill) {
+      approach = Approach { part, earlier: stages[..index], fill, samples }
+      if approach.cut(stages[index + 1..], tolerance) is some(length) { return length }
+    }
+
+    if index == last { break }
+    for i, edit sample in samples {
+      sample = sample.after(stage, is_end: i == samples_per_piece - 1)
+    }
+  }
+
+  none
+}
+
+// A point of a piece, and its tangent there, as long as the step to the next sample.
+type Sample { point: Point, step: Point }
+
+inline fn Sample.after(self, stage: Stage, is_end: Bool = false) -> Sample {
+  (point, step) = stage.follow(@point, @step, is_end)
+  Sample { point, step }
+}
+
+inline fn sample_at(part: Part, t: F64, stages: [Stage]) -> Sample {
+  step = part.source.velocity(t).times(part.interval.length / 4.0)
+  var sample = Sample { point: part.source.at(t), step }
+  for stage in stages { sample = sample.after(stage) }
+  sample
+}
+
+// A piece, and its samples as the earlier warps bring them to a fill.
+type Approach {
+  part: Part,
+  earlier: [Stage],
+  fill: read Fill,
+  samples: [Sample; samples_per_piece],
+}
+
+fn Approach.cut(self, later: [Stage], tolerance: F64) -> F64? {
+  var (from, to) = (F64.infinity(), -F64.infinity())
+  @each_leg((one, other) => {
+    (from, to) = (lesser(lesser(one.x, other.x), from), greater(greater(one.x, other.x), to))
+  })
+
+  // A knot that the piece only ends on doesn't count.
+  (from, to) = (from + @fill.blur, to - @fill.blur)
+  (top, bottom) = (Span.of(@fill.badge.top, from, to), Span.of(@fill.badge.bottom, from, to))
+  if not (top.has_knot() or bottom.has_knot()) { return none }
+
+  (above, below) = @shares()
+  allowed = faint * tolerance / (@fill.strength * @gain(later))
+  upper = top.need(allowed / greater(1.0 - above, below - 1.0), @fill.blur)
+  lower = bottom.need(allowed / greater(-above, below), @fill.blur)
+  need = if upper is some(one) and lower is some(other) {
+    if (one.is_crease, one.count) < (other.is_crease, other.count) { other } else { one }
+  } else {
+    try (upper else lower)
+  }
+
+  @crossing(need.x) - @part.interval.start
+}
+
+// How far along its segment a piece is, and its x in the badge there.
+type Stop { t: F64, x: F64 }
+
+// Visits the stretches of the piece that only go one way across the badge, in order. It may turn
+// back between two samples.
+inline fn Approach.each_leg(self, visit: fn(Stop, Stop)) {
+  interval = @part.interval
+  var last = Stop { t: interval.start, x: @fill.place(@samples[0].point).x }
+  for i in 1..samples_per_piece {
+    (before, after) = (@samples[i - 1], @samples[i])
+    for share in Slat.between(before.point, before.step, after.point, after.step).turns() {
+      if not 0.0 < share <= 1.0 { continue }
+      t = interval.at(i - 1) + share * interval.length / 4.0
+      point = if share == 1.0 { after.point } else { sample_at(@part, t, @earlier).point }
+      next = Stop { t, x: @fill.place(point).x }
+      visit(last, next)
+      last = next
+    }
+  }
+}
+
+// The least and the most of the way down the frame that the piece goes.
+fn Approach.shares(self) -> (F64, F64) {
+  var above = F64.infinity(), below = -F64.infinity()
+  for sample in @samples {
+    (share, reach) = (@fill.place(sample.point).y, sample.step.y.abs() * @fill.scale.y / 3.0)
+    (above, below) = (lesser(share - reach, above), greater(share + reach, below))
+  }
+
+  (above, below)
+}
+
+// The most that the later warps enlarge a step down by, where the fill puts the samples.
+fn Approach.gain(self, later: [Stage]) -> F64 {
+  if later.is_empty() { return 1.0 }
+
+  var most = 0.0
+  for sample in @samples {
+    var down = Sample { point: @fill.move(sample.point, 0.0).point, step: Point(0.0, 1.0) }
+    for stage in later { down = down.after(stage) }
+    most = greater(down.step.abs().total(), most)
+  }
+
+  most
+}
+
+// Returns where the piece reaches this x in the badge. Of several places, it's the most central.
+fn Approach.crossing(self, x: F64) -> F64 {
+  middle = @part.interval.at(2)
+  var nearest = F64.infinity(), under = middle, over = middle
+  @each_leg((one, other) => {
+    distance = (0.5 * (one.t + other.t) - middle).abs()
+    if (one.x < x) != (other.x < x) and distance < nearest {
+      nearest = distance
+      (under, over) = if one.x < x { (one.t, other.t) } else { (other.t, one.t) }
+    }
+  })
+
+  origins.solve(under, over, x, t => {
+    Sample { point, step } = sample_at(@part, t, @earlier)
+    (@fill.place(point).x, step.x * @fill.scale.x * 4.0 / @part.interval.length)
+  })
+}
+
+// The stretch of an edge that a piece passes over, and the slats that have its two ends.
+type Span { edge: read Edge, from: F64, to: F64, first: Size, last: Size }
+
+inline fn Span.of(edge: Edge, from: F64, to: F64) -> Span {
+  Span { edge, from, to, first: edge.slat_at(from), last: edge.slat_at(to) }
+}
+
+fn Span.has_knot(self) -> Bool { @first < @last }
+
+// An x to cut a piece at, which was chosen from this many.
+type Need { x: F64, is_crease: Bool, count: Size }
+
+// Returns none if the edge is within `allowed` of being one smooth curve.
+fn Span.need(self, allowed: F64, blur: F64) -> Need? {
+  if not (@has_knot() and @strays(allowed)) { return none }
+
+  width = @to - @from
+  if @central(knot => 0.25 * width * @edge.kink(knot) > allowed) is some((x, count)) {
+    return Need { x, is_crease: true, count }
+  }
+
+  // Too near an end, a cut would leave a curve so short that rounding could kink its joins.
+  (from, to) = (@from + 100.0 * blur, @to - 100.0 * blur)
+  (x, count) = @central(knot => from < @edge.slats[knot].start.x < to) else (@from + 0.5 * width, 0)
+  Need { x, is_crease: false, count }
+}
+
+// Compares each slat with the cubic curve that has the span's own ends, and its slopes there.
+fn Span.strays(self, allowed: F64) -> Bool {
+  (head, tail, width) =
+    (@edge.slats[@first].height(@from), @edge.slats[@last].height(@to), @to - @from)
+  smooth = Slat.between(
+    Point(@from, head.y),
+    Point(width, width * head.slope),
+    Point(@to, tail.y),
+    Point(width, width * tail.slope),
+  )
+
+  for index in @first..@last + 1 {
+    slat = @edge.slats[index]
+    from = if index == @first { @from } else { slat.start.x }
+    to = if index == @last { @to } else { slat.end.x }
+    for x in [from, 0.5 * (from + to), to] {
+      (real, guess) = (slat.height(x), smooth.height(x))
+      if (real.y - guess.y).abs() + (real.slope - guess.slope).abs() * (to - from) / 6.0 > allowed {
+        return true
+      }
+    }
+  }
+
+  false
+}
+
+// Chooses among the knots that are wanted, and counts them. Each cut uses up a halving, so it has
+// to share out both those knots and the span's width.
+inline fn Span.central(self, is_wanted: fn(Size) -> Bool) -> (F64, Size)? {
+  var count: Size = 0
+  for knot in @first + 1..@last + 1 { count += Int(is_wanted(knot)) }
+
+  var best: (F64, Size)? = none, least = F64.infinity(), rank = 0.0
+  for knot in @first + 1..@last + 1 {
+    if not is_wanted(knot) { continue }
+    rank += 1.0
+    x = @edge.slats[knot].start.x
+    imbalance = (rank / F64(count + 1) + (x - @from) / (@to - @from) - 1.0).abs()
+    if imbalance < least { (best, least) = ((x, count), imbalance) }
+  }
+
+  best
+}
