@@ -5,6 +5,7 @@ import ./loose
 import ./refining
 import ./rows { Row }
 import ./shapes { Cubic, Outline }
+import ./tests/drawn { any_mixed_stack }
 import ./tests/samples { any_point, any_stack, banner, between }
 import ./warps { Warp }
 
@@ -21,7 +22,7 @@ fn is_unfolded(frame: Frame, warps: [Warp]) -> Bool {
 test "every point of a frame lands in its region, with at least its least area" (seed: u32) {
   var rng = random.new(seed)
   frame = any_frame(edit rng)
-  stages = formulas.stages(any_stack(edit rng), between(edit rng, 0.0, 2.0))
+  stages = formulas.stages(any_mixed_stack(edit rng), between(edit rng, 0.0, 2.0))
   survey = Survey.of([frame], stages)
   (center, reach, least_area) =
     (survey.centers.get(0), survey.reaches.get(0), survey.least_areas[0])
@@ -85,7 +86,7 @@ test "nothing is cleared if a number could overflow" {
 
 test "each warp's derivatives are within its slope and its detail" (seed: u32) {
   var rng = random.new(seed)
-  for stage in formulas.stages(any_stack(edit rng), between(edit rng, 0.1, 3.0)) {
+  for stage in formulas.stages(any_mixed_stack(edit rng), between(edit rng, 0.1, 3.0)) {
     (point, angle, h) = (any_point(edit rng), between(edit rng, 0.0, tau), 1e-3)
     (region, way) = (Region { center: point, reach: Point(h, h) }, Point(angle.cos(), angle.sin()))
     Effect { slope, detail, .. } = match stage {
@@ -173,7 +174,7 @@ test "an outline that's cleared has no fold and nothing rough, at the very edge 
   seed: u32,
 ) {
   var rng = random.new(seed)
-  (frame, stages) = (any_frame(edit rng), formulas.stages(any_stack(edit rng), rng.float()))
+  (frame, stages) = (any_frame(edit rng), formulas.stages(any_mixed_stack(edit rng), rng.float()))
   Cubic { start, first, second, end } = any_fast_curve(edit rng, frame)
   outline = Outline { start, segments: [:cubic(first, second, end)], is_closed: true }
   max_halvings = 2 + rng.below(8)

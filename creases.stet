@@ -136,7 +136,7 @@ fn Approach.cut(self, later: [Stage], tolerance: F64) -> F64? {
     try (upper else lower)
   }
 
-  @crossing(need.x) - @part.interval.start
+  @crossing(need) - @part.interval.start
 }
 
 // How far along its segment a piece is, and its x in the badge there.
@@ -151,7 +151,7 @@ inline fn Approach.each_leg(self, visit: fn(Stop, Stop)) {
     (before, after) = (@samples[i - 1], @samples[i])
     for share in Slat.between(before.point, before.step, after.point, after.step).turns() {
       if not 0.0 < share <= 1.0 { continue }
-      t = interval.at(i - 1) + share * interval.length / 4.0
+      t = interval.at(i) - (1.0 - share) * interval.length / 4.0
       point = if share == 1.0 { after.point } else { sample_at(@part, t, @earlier).point }
       next = Stop { t, x: @fill.place(point).x }
       visit(last, next)
@@ -185,13 +185,17 @@ fn Approach.gain(self, later: [Stage]) -> F64 {
   most
 }
 
-// Returns where the piece reaches this x in the badge. Of several places, it's the most central.
-fn Approach.crossing(self, x: F64) -> F64 {
-  middle = @part.interval.at(2)
+// Returns where the piece crosses the knot. Of several places, it's the most central. An end that's
+// on the knot already isn't one of them.
+fn Approach.crossing(self, need: Need) -> F64 {
+  (x, interval) = (need.x, @part.interval)
+  middle = interval.at(2)
   var nearest = F64.infinity(), under = middle, over = middle
   @each_leg((one, other) => {
     distance = (0.5 * (one.t + other.t) - middle).abs()
-    if (one.x < x) != (other.x < x) and distance < nearest {
+    is_at_end = (one.t == interval.start and (one.x - x).abs() < need.clearance)
+      or (other.t == interval.at(4) and (other.x - x).abs() < need.clearance)
+    if (one.x < x) != (other.x < x) and not is_at_end and distance < nearest {
       nearest = distance
       (under, over) = if one.x < x { (one.t, other.t) } else { (other.t, one.t) }
     }
@@ -199,7 +203,7 @@ fn Approach.crossing(self, x: F64) -> F64 {
 
   origins.solve(under, over, x, t => {
     Sample { point, step } = sample_at(@part, t, @earlier)
-    (@fill.place(point).x, step.x * @fill.scale.x * 4.0 / @part.interval.length)
+    (@fill.place(point).x, step.x * @fill.scale.x * 4.0 / interval.length)
   })
 }
 
@@ -212,8 +216,9 @@ inline fn Span.of(edge: Edge, from: F64, to: F64) -> Span {
 
 fn Span.has_knot(self) -> Bool { @first < @last }
 
-// An x to cut a piece at, which was chosen from this many.
-type Need { x: F64, is_crease: Bool, count: Size }
+// A knot to cut a piece at, which was chosen from `count`. An end of the piece that's within the
+// clearance counts as being on it.
+type Need { x: F64, is_crease: Bool, count: Size, clearance: F64 }
 
 // Returns none if the edge is within `allowed` of being one smooth curve.
 fn Span.need(self, allowed: F64, blur: F64) -> Need? {
@@ -221,13 +226,14 @@ fn Span.need(self, allowed: F64, blur: F64) -> Need? {
 
   width = @to - @from
   if @central(knot => 0.25 * width * @edge.kink(knot) > allowed) is some((x, count)) {
-    return Need { x, is_crease: true, count }
+    return Need { x, is_crease: true, count, clearance: blur }
   }
 
   // Too near an end, a cut would leave a curve so short that rounding could kink its joins.
-  (from, to) = (@from + 100.0 * blur, @to - 100.0 * blur)
+  clearance = 100.0 * blur
+  (from, to) = (@from + clearance, @to - clearance)
   (x, count) = @central(knot => from < @edge.slats[knot].start.x < to) else (@from + 0.5 * width, 0)
-  Need { x, is_crease: false, count }
+  Need { x, is_crease: false, count, clearance }
 }
 
 // Compares each slat with the cubic curve that has the span's own ends, and its slopes there.

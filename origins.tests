@@ -1,5 +1,6 @@
 import random
 import ./formulas
+import ./tests/drawn { any_fill }
 import ./tests/samples { any_point, any_warp, banner, between }
 
 test "a point is among the origins of where it lands, and so is nothing that lands elsewhere" (
@@ -7,7 +8,7 @@ test "a point is among the origins of where it lands, and so is nothing that lan
 ) {
   var rng = random.new(seed)
   for stage in formulas.stages(
-    List.filled_by(20, _ => any_warp(edit rng)),
+    List.filled_by(20, _ => any_warp(edit rng)) + [any_fill(edit rng)],
     between(edit rng, 0.1, 5.0),
   ) {
     point = any_point(edit rng)

@@ -1,10 +1,13 @@
 // Outlines under a fill get a corner at each crease, and stay within the tolerance.
 
-import bend { Options, Outline, Point, Segment, Warp }
-import ./drawn { bar_frame, disc, polygon, redrawn, shield, with_top }
+import bend { Frame, Options, Outline, Point, Segment, Warp }
+import random
+import ./drawn {
+  any_badge, any_fill, any_filled_stack, bar_frame, disc, polygon, redrawn, shield, with_top,
+}
 import ./plain { distance }
 import ./reference
-import ./samples { line, rectangle }
+import ./samples { any_artwork, any_point, any_stack, any_stroke, banner, between, line, rectangle }
 
 const into_shield: List<Warp> = [:fill(bar_frame, shield, left: 0.0, right: 400.0)]
 const bar = rectangle(bar_frame)
@@ -137,4 +140,77 @@ test "a line that ends on a crease stays one straight curve, whichever side roun
 test "an upright stem along a crease stays one upright curve" {
   bent = bend.apply([line(Point(600.0, -20.0), Point(600.0, 130.0))], into_shield).outlines[0]
   expect plain.curves(bent) is [curve] and curve.all(point => point.x.is_near(150.0, 1e-9))
+}
+
+test "with fills anywhere in the stack, an outline is within tolerance unless it's rough" (
+  seed: u32,
+) {
+  var rng = random.new(seed)
+  (outline, warps) = (any_stroke(edit rng), any_filled_stack(edit rng))
+  options = Options {
+    strength: if rng.chance(0.5) { 1.0 } else { between(edit rng, 0.05, 1.2) },
+    tolerance: 10.0.pow(between(edit rng, -3.0, 1.0)),
+    max_halvings: if rng.chance(0.8) { 30 } else { rng.below(10) },
+    grid_cells: 0,
+    strength_steps: 1,
+  }
+
+  if options.max_halvings == 30 or bend.apply_lossy([outline], warps, options).rough == [] {
+    _ = checked(outline, warps, options)
+  }
+}
+
+test "under a fill, a tolerance that a curve just misses gets a closer one" (seed: u32) {
+  var rng = random.new(seed), tolerance = 10.0.pow(between(edit rng, -1.0, 3.0))
+  (stroke, warps) = (any_stroke(edit rng), [any_fill(edit rng)].list())
+  for _ in 0..4 {
+    options = Options { tolerance, max_halvings: 30, grid_cells: 0, strength_steps: 1 }
+    (bent, ends) = (checked(stroke, warps, options), reference.curve_ends(stroke, warps, options))
+    error = plain.worst_filled_error(stroke, bent, ends, warps, 1.0) else never
+    tolerance = max(0.99 * error, 1e-4)
+  }
+}
+
+test "a smooth stroke only gets a corner on a crease, and none from a smooth badge" (seed: u32) {
+  expect_smooth(seed)
+}
+
+test "it gets none where it starts on a knot, and comes back across that" {
+  expect_smooth(1_225_937_486)
+}
+
+fn expect_smooth(seed: u32) {
+  var rng = random.new(seed)
+  is_smooth = rng.chance(0.5)
+  (before, badge) = (any_stack(edit rng), any_badge(edit rng, is_smooth))
+  warps = before + [Warp.fill(banner, badge, left: 0.0, right: 400.0)]
+  options = Options { max_halvings: 30, grid_cells: 0, strength_steps: 1 }
+  bent = bend.apply([line(any_point(edit rng), any_point(edit rng))], warps, options).outlines[0]
+  for corner in corners(bent) {
+    expect not is_smooth and plain.curves(badge).any(side => side[0].x.is_near(corner.x, 1e-7))
+  }
+}
+
+test "what reaches the last fill inside its frame ends up inside the badge" (seed: u32) {
+  var rng = random.new(seed)
+  (artwork, before) = (any_artwork(edit rng) + [rectangle(banner)], samples.maybe_warp(edit rng))
+  options = Options { tolerance: 10.0.pow(between(edit rng, -2.0, 0.0)), strength_steps: 1 }
+  arriving = bend.apply(artwork, before, Options { tolerance: 1e-6, max_halvings: 30 }).outlines
+  (frame, badge) = (Frame.around(arriving) else never, any_badge(edit rng))
+  bent = bend.apply_lossy(artwork, before + [Warp.fill(frame, badge, 0.0, 400.0)], options)
+  for i, outline in bent.outlines {
+    if bent.rough.any(rough => rough.outline == i) { continue }
+    for curve in plain.curves(outline) {
+      expect is_near_badge(plain.point_on(curve, rng.float()), badge, options.tolerance)
+    }
+  }
+}
+
+// Whether the point is no further than this from the badge, either across or down.
+fn is_near_badge(point: Point, badge: Outline, reach: F64) -> Bool {
+  knots = plain.curves(badge).map(side => side[0].x).filter(x => (x - point.x).abs() <= reach)
+  (knots + [point.x, point.x - reach, point.x + reach]).any(x => {
+    (top, bottom) = plain.edges_at(x, badge, 0.0, 400.0)
+    0.0 <= x <= 400.0 and top - reach <= point.y <= bottom + reach
+  })
 }

@@ -51,6 +51,20 @@ pub fn redrawn(outline: Outline, first: Size, is_backward: Bool) -> Outline {
   Outline { start: curves[0][0], segments: curves.map(samples.segment_of), is_closed: true }
 }
 
+// Up to four warps of the other kinds, and one or two fills among them.
+pub fn any_filled_stack(edit rng: Rng, is_smooth: Bool = false) -> List<Warp> {
+  var warps = samples.any_stack(edit rng)
+  for _ in 0..1 + Int(rng.chance(0.3)) {
+    warps.insert(rng.below(warps.size + 1), any_fill(edit rng, is_smooth))
+  }
+
+  warps
+}
+
+pub fn any_mixed_stack(edit rng: Rng, is_smooth: Bool = false) -> List<Warp> {
+  if rng.chance(0.3) { any_filled_stack(edit rng, is_smooth) } else { samples.any_stack(edit rng) }
+}
+
 // Its frame is near the banner, and often leaves some of that out.
 pub fn any_fill(edit rng: Rng, is_smooth: Bool = false) -> Warp {
   Point { x: left, y: top } = samples.near(edit rng, Point(0.0, 0.0), 30.0)

@@ -129,3 +129,23 @@ test "a push's fold is found after a fill, between the grid's columns" {
   expect bent.folds != [] and bent.folds.all(fold => 808.0 <= fold.point.x <= 840.0)
   expect bent.safe_strength == 0.65 or bent.safe_strength == 0.7
 }
+
+test "by itself, at strength 1 or less, a fill folds nothing inside its frame" (seed: u32) {
+  var rng = random.new(seed)
+
+  // The frame may be vastly larger or smaller than the badge, whose edges may all but touch.
+  (across, down) =
+    (10.0.pow(between(edit rng, -20.0, 20.0)), 10.0.pow(between(edit rng, -20.0, 20.0)))
+  frame = Frame { left: -across, top: 2.0 * down, right: 3.0 * across, bottom: 3.0 * down }
+  (badge, left, right) = if rng.chance(0.7) {
+    (drawn.any_badge(edit rng), 0.0, 400.0)
+  } else {
+    (lens, 1e-9, 400.0 - 1e-9)
+  }
+
+  artwork = [rectangle(frame), line(Point(frame.left, frame.top), Point(frame.right, frame.bottom))]
+  strength = each(1.0, 1.0 - 1e-16, rng.float())
+  options = Options { strength, max_halvings: 6, grid_cells: 8 }
+  bent = bend.apply_lossy(artwork, [:fill(frame, badge, left, right)], options)
+  expect bent.folds == [] and bent.safe_strength == strength
+}

@@ -1,6 +1,7 @@
 import bend { Frame, Options, Outline, Point, Warp }
 import random
 import ./plain { distance }
+import ./drawn { any_mixed_stack }
 import ./samples { any_artwork, any_stack, banner, line, mirror, rectangle }
 
 const no_grid = Options { grid_cells: 0 }
@@ -101,7 +102,7 @@ test "a fold that only one point of the grid shows is found, wherever that point
 
 test "every fold is real, by the plain version" (seed: u32) {
   var rng = random.new(seed)
-  (artwork, warps) = (any_artwork(edit rng), any_stack(edit rng))
+  (artwork, warps) = (any_artwork(edit rng), any_mixed_stack(edit rng))
   for fold in bend.apply_lossy(artwork, warps, Options { grid_cells: 4 }).folds {
     expect distance(fold.lands_at, plain.move(fold.point, warps)) < 1e-6
     expect fold.area <= 0.0 and plain.is_flipped(fold.point, warps) != false

@@ -2,7 +2,8 @@
 
 import bend { Frame, Options, Outline, Point, Rough, Segment, Warp }
 import random
-import ./samples { any_artwork, any_stack, between, line, mirror, rectangle }
+import ./drawn { any_mixed_stack }
+import ./samples { any_artwork, between, line, mirror, rectangle }
 
 const fine_wave: List<Warp> = [:wave(pole_x: 0.0, wavelength: 0.001, amplitude: 10.0)]
 const first_side = Rough { outline: 0, segment: 0, strength: 1.0 }
@@ -52,7 +53,7 @@ test "it returns what the lossy call does, or names the first segment that that 
 
   // Some of these need so many curves that `apply` looks for the limit before it makes them.
   ripples = Warp.wave(0.0, wavelength: 10.0.pow(between(edit rng, 0.0, 2.0)), amplitude: 3.0)
-  warps = any_stack(edit rng) + [ripples]
+  warps = any_mixed_stack(edit rng) + [ripples]
   options = Options { max_halvings: 6 + rng.below(8), grid_cells: 2, strength_steps: 2 }
   lossy = bend.apply_lossy(artwork, warps, options)
   if lossy.rough.first() is some(first) {

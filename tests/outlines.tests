@@ -1,7 +1,10 @@
 import bend { Frame, Options, Outline, Point, Rough, Segment, Warp }
 import random { Rng }
 import ./plain { distance }
-import ./samples { any_artwork, any_stack, banner, between, line, near, rectangle }
+import ./drawn { any_mixed_stack }
+import ./samples {
+  any_artwork, any_stack, any_stroke, banner, between, line, maybe_warp, near, rectangle,
+}
 
 const arch: List<Warp> = [:arc(banner, degrees: 120.0)]
 const ripples: List<Warp> = [:wave(pole_x: 0.0, wavelength: 10.0, amplitude: 3.0)]
@@ -153,16 +156,6 @@ test "a curve that only clips a brush is within tolerance, whatever comes before
     bent = bend.apply([stroke], warps, Options { tolerance, max_halvings: 20, strength_steps: 1 })
     expect plain.worst_error(stroke, bent.outlines[0], warps) is some(error) and error <= tolerance
   }
-}
-
-fn any_stroke(edit rng: Rng) -> Outline {
-  start = samples.any_point(edit rng)
-  segment = samples.any_segment(edit rng, samples.any_point(edit rng))
-  Outline { start, segments: [segment], is_closed: false }
-}
-
-fn maybe_warp(edit rng: Rng) -> List<Warp> {
-  if rng.chance(0.3) { [samples.any_warp(edit rng)] } else { [] }
 }
 
 // Returns a push or a twist whose rim just takes in some point of the warped stroke, from one side,
@@ -322,7 +315,7 @@ test "a bad number is refused wherever it is in an outline, whatever the warps" 
   numbers[rng.below(14)] = each(F64.nan(), F64.infinity(), -F64.infinity())
   at = numbers.chunks(2).map(pair => Point(pair[0], pair[1]))
   segments: List<Segment> = [:line(at[1]), :quadratic(at[2], at[3]), :cubic(at[4], at[5], at[6])]
-  (artwork, warps) = (any_artwork(edit rng), any_stack(edit rng))
+  (artwork, warps) = (any_artwork(edit rng), any_mixed_stack(edit rng))
   bad = Outline { start: at[0], segments, is_closed: rng.chance(0.5) }
   expect bend.apply(artwork + [bad, bad], warps) fails :bad_outline(index) and index == artwork.size
   expect bend.move_points(at, warps) fails :bad_point(index) and not at[index].is_finite()

@@ -2,6 +2,7 @@ import bend { Frame, Point, Warp }
 import math { pi }
 import random
 import ./plain { distance }
+import ./drawn { any_mixed_stack }
 import ./samples { any_point, any_stack, banner, between }
 
 fn lands_at(warp: Warp, from: Point, to: Point) -> Bool {
@@ -96,7 +97,7 @@ fn expect_plain(seed: u32, count: u8) {
 
 test "a point gets exactly the same answer alone as anywhere in a list" (seed: u32) {
   var rng = random.new(seed)
-  warps = any_stack(edit rng)
+  warps = any_mixed_stack(edit rng)
   points = List.filled_by(each(79, 80, 81, 161), _ => any_point(edit rng))
   all_moved = bend.move_points(points, warps)
   for i in [0, rng.below(points.size), points.size - 1] {
@@ -114,7 +115,7 @@ test "not even the sign of a zero depends on the points beside it" {
 test "strength 0 moves nothing at all" (seed: u32) {
   var rng = random.new(seed)
   point = any_point(edit rng)
-  moved = bend.move_points([point], any_stack(edit rng), 0.0)[0]
+  moved = bend.move_points([point], any_mixed_stack(edit rng), 0.0)[0]
   expect moved.point == point and moved.stretch.area() == 1.0
 }
 

@@ -4,7 +4,8 @@ import bend { Frame, Options, Outline, Point, Warp }
 import math { tau }
 import random { Rng }
 import ./plain { distance }
-import ./samples { any_point, any_stack, banner, between, line, mirror, rectangle, zoom }
+import ./drawn { any_mixed_stack }
+import ./samples { any_point, banner, between, line, mirror, rectangle, zoom }
 
 const bar_frame = Frame { left: 0.0, top: 0.0, right: 1600.0, bottom: 100.0 }
 const spot = Point(825.0, 50.0)
@@ -110,7 +111,7 @@ type Scene { frame: Frame, before: List<Warp>, push: Push, after: List<Warp> }
 // The circle only just fits in one corner of the frame, and often in the patch too. The push may
 // act on a hugely stretched or squashed picture, which is then put back.
 fn any_scene(edit rng: Rng) -> Scene? {
-  (early, late) = (any_hard_stack(edit rng), any_stack(edit rng))
+  (early, late) = (any_hard_stack(edit rng), any_mixed_stack(edit rng))
   (across, down) = (any_factor(edit rng), any_factor(edit rng))
   (before, back) = (early + [zoom(across, down)], zoom(1.0 / across, 1.0 / down))
   (origin, radius) = (any_point(edit rng), 10.0.pow(between(edit rng, -3.0, 2.0)))
@@ -152,7 +153,7 @@ fn any_hard_stack(edit rng: Rng) -> List<Warp> {
     else => zoom(between(edit rng, 0.1, 3.0), between(edit rng, -3.0, 3.0))
   }
 
-  var warps = any_stack(edit rng)
+  var warps = any_mixed_stack(edit rng)
   warps.insert(rng.below(warps.size + 1), hard)
   warps
 }

@@ -4,7 +4,8 @@ import bend { Frame, Options, Outline, Point, Segment, Warp }
 import random { Rng }
 import ../bench/session { Drag }
 import ./reference
-import ./samples { any_artwork, any_point, any_stack, between }
+import ./drawn { any_mixed_stack }
+import ./samples { any_artwork, any_point, between }
 
 fn expect_same(artwork: [Outline], warps: [Warp], options: Options) {
   expected = reference.apply_lossy(artwork, warps, options, strength => {
@@ -84,7 +85,7 @@ fn any_factor(edit rng: Rng) -> F64 {
 }
 
 fn any_extreme_stack(edit rng: Rng) -> List<Warp> {
-  any_stack(edit rng).map(warp => {
+  any_mixed_stack(edit rng).map(warp => {
     (size, amount) = (any_factor(edit rng), any_factor(edit rng))
     match warp {
       :arc(frame, degrees) => Warp.arc(frame, degrees * amount)
@@ -128,13 +129,13 @@ test "on the loose points of a designer's session" {
 
 test "on generated artwork" (seed: u32) {
   var rng = random.new(seed)
-  expect_same(any_artwork(edit rng), any_stack(edit rng), any_options(edit rng))
+  expect_same(any_artwork(edit rng), any_mixed_stack(edit rng), any_options(edit rng))
 }
 
 test "on generated lettering" (seed: u32) {
   var rng = random.new(seed)
   count = if rng.chance(0.1) { 100 } else { 12 }
-  expect_same(any_lettering(edit rng, count), any_stack(edit rng), any_options(edit rng))
+  expect_same(any_lettering(edit rng, count), any_mixed_stack(edit rng), any_options(edit rng))
 }
 
 test "on artwork whose few points are used again and again" (seed: u32) {
@@ -144,7 +145,7 @@ test "on artwork whose few points are used again and again" (seed: u32) {
     reshaped(outline, _ => Point(100.0 * F64(rng.below(3)), 100.0 * F64(rng.below(2))))
   })
 
-  expect_same(artwork, any_stack(edit rng), any_options(edit rng))
+  expect_same(artwork, any_mixed_stack(edit rng), any_options(edit rng))
 }
 
 test "under so many pushes that the bounds give up" (seed: u32) {
@@ -184,7 +185,7 @@ test "on generated points" (seed: u32, count: u8) {
   var rng = random.new(seed)
   factor = any_factor(edit rng)
   points = List.filled_by(count, _ => any_point(edit rng).times(factor))
-  warps = if rng.chance(0.5) { any_stack(edit rng) } else { any_extreme_stack(edit rng) }
+  warps = if rng.chance(0.5) { any_mixed_stack(edit rng) } else { any_extreme_stack(edit rng) }
   expect_same_points(points, warps, between(edit rng, 0.0, 2.0))
 }
 

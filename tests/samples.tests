@@ -74,6 +74,16 @@ pub fn any_stack(edit rng: Rng) -> List<Warp> {
   List.filled_by(rng.below(5), _ => any_warp(edit rng))
 }
 
+pub fn any_stroke(edit rng: Rng) -> Outline {
+  start = any_point(edit rng)
+  segment = any_segment(edit rng, any_point(edit rng))
+  Outline { start, segments: [segment], is_closed: false }
+}
+
+pub fn maybe_warp(edit rng: Rng) -> List<Warp> {
+  if rng.chance(0.3) { [any_warp(edit rng)] } else { [] }
+}
+
 pub fn any_warp(edit rng: Rng) -> Warp {
   Point { x: left, y: top } = any_point(edit rng)
   frame = Frame { left: left - 200.0, top: top - 50.0, right: left + 250.0, bottom: top + 60.0 }

@@ -1,6 +1,7 @@
 import bend { Frame, Options, Point, Rough, Warp }
 import random
-import ./samples { any_artwork, any_stack, banner, between, line, mirror, rectangle }
+import ./drawn { any_mixed_stack }
+import ./samples { any_artwork, banner, between, line, mirror, rectangle }
 
 test "with no fold, the safe strength is the one that was asked for" {
   strength = each(0.0, 0.3, 1.0, 2.5)
@@ -63,7 +64,7 @@ test "an outline that folds less deeply, but for longer, still limits the streng
 
 test "the search agrees with trying every setting" (seed: u32) {
   var rng = random.new(seed)
-  (artwork, warps) = (any_artwork(edit rng), any_stack(edit rng))
+  (artwork, warps) = (any_artwork(edit rng), any_mixed_stack(edit rng))
   (strength, steps) = (between(edit rng, 0.5, 3.0), 1 + rng.below(8))
   options = Options { strength, strength_steps: steps, grid_cells: rng.below(3), max_halvings: 5 }
   safe_settings = List
@@ -108,7 +109,7 @@ test "the limit is disclosed at the safe strength if one warp stretches artwork 
 
 test "what's rough at the safe strength is what bending again finds rough" (seed: u32) {
   var rng = random.new(seed)
-  (artwork, warps) = (any_artwork(edit rng), any_stack(edit rng) + [mirror])
+  (artwork, warps) = (any_artwork(edit rng), any_mixed_stack(edit rng) + [mirror])
   options = Options {
     max_halvings: rng.below(12),
     tolerance: 10.0.pow(between(edit rng, -6.0, 0.0)),
