@@ -3,6 +3,7 @@
 import bend { Frame, Outline, Point, Segment, Warp }
 import extra/timing
 import ../demo/letters
+import ./session
 
 fn main() {
   headline = letters.headline()
@@ -11,12 +12,22 @@ fn main() {
   (small_stack, large_stack) = (every_warp(headline, push: 0.3), every_warp(poster, push: 0.3))
   (small_fold, large_fold) = (every_warp(headline, push: 1.5), every_warp(poster, push: 1.5))
 
+  long_headline = session.headline()
+  fill: List<Warp> = [
+    session.scalloped_fill(Frame.around(long_headline) else panic("it has outlines")),
+  ]
+
   (small, large) = (by_segments(headline), by_segments(poster))
   loose = timing.inputs_with_size([points], "points", list => list.size)
   report = timing.run(timing.Options { rounds: 10 }, (edit bench) => {
     bench.time("points", loose, list => bend.move_points(list, small_stack))
     bench.time("headline", small, outlines => bend.apply(outlines, small_stack))
     bench.time("headline that folds", small, outlines => bend.apply(outlines, small_fold))
+    bench.time(
+      "headline in a badge",
+      by_segments(long_headline),
+      outlines => bend.apply(outlines, fill),
+    )
     bench.time("poster", large, outlines => bend.apply(outlines, large_stack))
     bench.time("poster that folds", large, outlines => bend.apply(outlines, large_fold))
   })

@@ -27,7 +27,11 @@ fn Digest.add(edit self, numbers: [F64]) {
 
 fn Digest.add_results(edit self, artwork: [Outline], seed: Int, options: Options) {
   frame = Frame.around(artwork) else panic("the artwork has outlines")
-  warps = Drag.new(frame, seed).stack(0.9)
+  var warps = Drag.new(frame, seed).stack(0.9)
+  if seed % 4 == 0 {
+    warps.insert(seed % warps.size, session.scalloped_fill(frame))
+  }
+
   @add_bent(bend.apply_lossy(artwork, warps, options))
   for moved in bend.move_points(session.loose_points(frame, 3001), warps) {
     @add_points([moved.point, moved.stretch.across, moved.stretch.down])

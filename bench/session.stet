@@ -1,6 +1,6 @@
 // The artwork and the warps of a designer's working session, as TICKET.md describes it.
 
-import bend { Frame, Outline, Point, Warp }
+import bend { Frame, Outline, Point, Segment, Warp }
 import random { Rng }
 import ./font
 
@@ -74,4 +74,18 @@ fn Tool.warp(self, frame: Frame, amount: F64) -> Warp {
 
 fn inside(frame: Frame, edit rng: Rng) -> Point {
   Point(frame.left + frame.width() * rng.float(), frame.top + frame.height() * rng.float())
+}
+
+// Fills a badge of 20 curves, with a corner between each two.
+pub fn scalloped_fill(frame: Frame) -> Warp {
+  segments = List.filled_by(
+    20,
+    i => Segment.quadratic(on_oval(F64(i) + 0.5, 1.05), on_oval(F64(i + 1), 1.0)),
+  )
+  :fill(frame, Outline { start: on_oval(0.0, 1.0), segments, is_closed: true }, -370.0, 370.0)
+}
+
+fn on_oval(twentieths: F64, size: F64) -> Point {
+  angle = (18.0 * twentieths).to_radians()
+  Point(400.0 * size * angle.cos(), 150.0 * size * angle.sin())
 }
