@@ -1,7 +1,7 @@
 // The top or the bottom edge of a badge, as a height for every x.
 //
 // An edge is a row of slats. Each is a part of one of the badge's segments, along which x grows
-// nearly evenly. So a few steps of Newton's method find an x on it, and it has no detail that's
+// nearly evenly. So two steps of Halley's method find an x on it, and it has no detail that's
 // much narrower than itself.
 
 import arrays
@@ -103,12 +103,21 @@ fn Slat.search(self, x: F64) -> F64 {
 // The same, for a slat that's even. Beyond an end, it returns that end.
 inline fn Slat.find(self, x: F64) -> F64 {
   [a, b, c] = @velocity
-  width = (a.x + b.x + c.x) * (1.0 / 3.0)
-  goal = lesser(greater(x - @start.x, 0.0), width)
-  var t = goal / width
-  if a.x == b.x and b.x == c.x { return t }
+  scale = 3.0 / (a.x + b.x + c.x)
+  goal = lesser(greater((x - @start.x) * scale, 0.0), 1.0)
+  (linear, square) = (a.x * scale, (b.x - a.x) * scale)
+  cube = 1.0 - linear - square
+  var t = goal
+  if square.abs() + cube.abs() <= 1e-14 { return t }
 
-  for _ in 0..4 { t -= (@travel(t).x - goal) / @blend(t, t).x }
+  // That's out by about a tenth at worst, and each step cubes the error.
+  for _ in 0..2 {
+    miss = linear * t - goal + t * t * (square + cube * t)
+    half_change = square + 3.0 * cube * t
+    speed = linear + t * (square + half_change)
+    t -= miss * speed / (speed * speed - miss * half_change)
+  }
+
   t
 }
 
