@@ -7,12 +7,12 @@
 
 import arrays
 import ./edges { Edge, Slat }
-import ./fitting { Cubics, Interval, samples_per_piece }
+import ./fitting { Cubics, Interval, Precision, samples_per_piece }
 import ./formulas { Fill, Stage }
 import ./handles { Part }
-import ./model { Piece, Setting }
+import ./model { Setting }
 import ./origins
-import ./rows { Mask, Numbers, has_lane, lanes }
+import ./rows { Mask, Numbers, has_lane, lanes, lanes_where }
 import ./shapes { Point, greater, lesser }
 
 // A detail that moves a curve by this share of the tolerance can be left out. Twice that fits in
@@ -28,28 +28,55 @@ pub inline fn Cuts.of(
   lengths: Numbers,
   used: Mask,
   stages: [Stage],
-  tolerance: F64,
+  precision: Precision,
 ) -> Cuts {
-  var needed: Mask = 0, first_lengths = [0.0; lanes]
-  for lane in 0..lanes { first_lengths[lane] = lengths[lane] / 2.0 }
-  if stages.any(stage => stage is :fill(_)) {
-    for lane in 0..lanes {
-      if not has_lane(used, lane) { continue }
-      interval = Interval { start: starts[lane], length: lengths[lane] }
-      first_lengths[lane] =
-        cut(Part { source: sources.get(lane), interval }, stages, tolerance) else continue
-      needed |= u8(1) << lane
-    }
+  claim result.are_of(sources, starts, lengths, used, Setting { stages, precision })
+
+  if has_fill(stages) {
+    return Cuts.under_fills(sources, starts, lengths, used, stages, precision)
   }
 
+  var first_lengths = [0.0; lanes]
   for lane in 0..lanes {
-    first_lengths[lane] =
-      Interval { start: starts[lane], length: lengths[lane] }.first_length(first_lengths[lane])
+    first_lengths[lane] = Interval { start: starts[lane], length: lengths[lane] }.first_length(none)
   }
 
-  Cuts { needed, first_lengths }
+  Cuts { needed: 0, first_lengths }
 }
 
+fn Cuts.under_fills(
+  sources: Cubics,
+  starts: Numbers,
+  lengths: Numbers,
+  used: Mask,
+  stages: [Stage],
+  precision: Precision,
+) -> Cuts {
+  spec setting = Setting { stages, precision }
+
+  claim result.are_of(sources, starts, lengths, used, setting)
+
+  var is_needed = [false; lanes], first_lengths = [0.0; lanes]
+  for lane in 0..lanes {
+    invariant every done in 0..lane {
+      part = Part {
+        source: sources.get(done),
+        interval: Interval { start: starts[done], length: lengths[done] },
+      }
+
+      if has_lane(used, done) { is_cut(part, is_needed[done], first_lengths[done], setting) }
+    }
+
+    if not has_lane(used, lane) { continue }
+    interval = Interval { start: starts[lane], length: lengths[lane] }
+    found = cut(Part { source: sources.get(lane), interval }, stages, precision.tolerance)
+    (is_needed[lane], first_lengths[lane]) = (found is not none, interval.first_length(found))
+  }
+
+  Cuts { needed: lanes_where(lane => is_needed[lane]), first_lengths }
+}
+
+// Whether it has what the model says of each piece that's used.
 pub spec fn Cuts.are_of(
   self,
   sources: Cubics,
@@ -58,23 +85,32 @@ pub spec fn Cuts.are_of(
   used: Mask,
   setting: Setting,
 ) -> Bool {
+  opaque
   every lane in 0..lanes {
-    piece = Piece {
+    part = Part {
       source: sources.get(lane),
-      start: starts[lane],
-      length: lengths[lane],
-      depth: 0,
+      interval: Interval { start: starts[lane], length: lengths[lane] },
     }
 
     if has_lane(used, lane) {
-      has_lane(@needed, lane) == (piece.cut(setting) is not none)
-        and identical(@first_lengths[lane], piece.first_length(setting))
+      is_cut(part, has_lane(@needed, lane), @first_lengths[lane], setting)
     }
   }
 }
 
+spec fn is_cut(part: Part, is_needed: Bool, first_length: F64, setting: Setting) -> Bool {
+  is_needed == (model.cut(part, setting) is not none)
+    and identical(first_length, part.interval.first_length(model.cut(part, setting)))
+}
+
+inline fn has_fill(stages: [Stage]) -> Bool { stages.any(stage => stage is :fill(_)) }
+
 // Returns about how far along the part to cut it, or none if its samples show all that matters.
 pub fn cut(part: Part, stages: [Stage], tolerance: F64) -> F64? {
+  claim never panics
+  claim terminates
+  claim has_fill(stages) or result is none
+
   last = try stages.find_last_where(stage => stage is :fill(_))
   var samples = arrays.map([0, 1, 2, 3, 4], i => sample_at(part, part.interval.at(i), []))
   for index, stage in stages[..last + 1] {
@@ -209,6 +245,7 @@ fn Approach.crossing(self, need: Need) -> F64 {
 
 // The stretch of an edge that a piece passes over, and the slats that have its two ends.
 type Span { edge: read Edge, from: F64, to: F64, first: Size, last: Size }
+  where first < edge.slats.size and last < edge.slats.size
 
 inline fn Span.of(edge: Edge, from: F64, to: F64) -> Span {
   Span { edge, from, to, first: edge.slat_at(from), last: edge.slat_at(to) }

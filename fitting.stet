@@ -31,12 +31,12 @@ pub data Interval { start: F64, length: F64 }
 
 pub inline fn Interval.at(self, sample: Sample) -> F64 { @start + @length * (F64(sample) / 4.0) }
 
-// Returns how long its first part is, if it's cut about this far along. That's a multiple of 2^-52,
-// so that the second part ends exactly where the whole did. A cut on an end is made in the middle.
-pub inline fn Interval.first_length(self, about: F64) -> F64 {
+// Returns how long its first part is, if it's cut about this far along, or else in the middle.
+// That's a multiple of 2^-52, so that the second part ends exactly where the whole did.
+pub inline fn Interval.first_length(self, about: F64?) -> F64 {
   claim if 0.0 <= @length <= 1.0 { 0.0 <= result <= @length }
 
-  rounded = (about + 1.0) - 1.0
+  rounded = ((about else @length / 2.0) + 1.0) - 1.0
   if (0.0 < rounded) & (rounded < @length) { rounded } else { @length / 2.0 }
 }
 

@@ -296,7 +296,7 @@ inline fn Forest.grow_batch(
     if fits.overflowed & used != 0 { fail Overflow {} }
 
     pack = @packs[start + i]
-    cuts = Cuts.of(pack.curves, pack.starts, pack.lengths, used, stages, precision.tolerance)
+    cuts = Cuts.of(pack.curves, pack.starts, pack.lengths, used, stages, precision)
     loose = fits.loose | grazing[i] | cuts.needed
     halved = if level.depth < precision.max_halvings { loose & used } else { 0 }
     kept = used & ~halved

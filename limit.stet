@@ -61,7 +61,7 @@ fn first_rough_among(
 
   for first in 0..pieces.size by lanes {
     pack = pieces[first..min(first + lanes, pieces.size)]
-    (loose, first_lengths) = loose_lanes(pack, stages, precision.tolerance)
+    (loose, first_lengths) = loose_lanes(pack, stages, precision)
     if loose == 0 { continue }
     if depth >= precision.max_halvings { return pack[loose.trailing_zeros()].segment }
 
@@ -80,7 +80,7 @@ fn first_rough_among(
 }
 
 // Also returns how long each piece's first half is.
-simd fn loose_lanes(pack: [Piece], stages: [Stage], tolerance: F64) -> (Mask, Numbers)
+simd fn loose_lanes(pack: [Piece], stages: [Stage], precision: Precision) -> (Mask, Numbers)
     fails Overflow {
   require pack.size <= lanes
 
@@ -97,9 +97,9 @@ simd fn loose_lanes(pack: [Piece], stages: [Stage], tolerance: F64) -> (Mask, Nu
   var fitted = Cubics {}
   fitting.take_samples(sources, starts, lengths, edit samples)
   grazes.warp(edit samples, stages, edit grazing)
-  (fits, used) = (fitting.fit(samples, tolerance, edit fitted), first_lanes(pack.size))
+  (fits, used) = (fitting.fit(samples, precision.tolerance, edit fitted), first_lanes(pack.size))
   if fits.overflowed & used != 0 { fail Overflow {} }
 
-  cuts = Cuts.of(sources, starts, lengths, used, stages, tolerance)
+  cuts = Cuts.of(sources, starts, lengths, used, stages, precision)
   ((fits.loose | grazing[0] | cuts.needed) & used, cuts.first_lengths)
 }

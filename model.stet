@@ -166,14 +166,14 @@ pub spec fn Piece.is_loose(self, setting: Setting) -> Bool {
   opaque
   is_loose(@samples(setting), setting.precision.tolerance)
     or has_graze(@probes(), setting.stages)
-    or @cut(setting) is not none
+    or cut(@part(), setting) is not none
 }
 
-// How far along it a fill needs it cut, if one does.
-pub spec fn Piece.cut(self, setting: Setting) -> F64? {
+// How far along the part a fill needs it cut, if one does.
+pub spec fn cut(part: Part, setting: Setting) -> F64? {
   opaque
   if setting.stages.size > Size.max_items() { return none }  // No real list is so long.
-  creases.cut(@part(), setting.stages, setting.precision.tolerance)
+  creases.cut(part, setting.stages, setting.precision.tolerance)
 }
 
 // How long its first half is. The halves are only equal if no fill needs it cut.
@@ -182,7 +182,7 @@ pub spec fn Piece.first_length(self, setting: Setting) -> F64 {
 
   claim if 0.0 <= @length <= 1.0 { 0.0 <= result <= @length }
 
-  @part().interval.first_length(@cut(setting) else @length / 2.0)
+  @part().interval.first_length(cut(@part(), setting))
 }
 
 pub spec fn Piece.is_folded(self, setting: Setting) -> Bool {
