@@ -121,8 +121,10 @@ pub fn apply(outlines: [Outline], warps: [Warp], options: Options = Options {}) 
       and lists_rough_when_safe(result, outlines, warps, options)
   }
 
-  claim if succeeds and apply_lossy(outlines, warps, options) succeeds {
-    identical(result, apply_lossy(outlines, warps, options))
+  // The lossy call returns whenever this one does, with the same answer.
+  claim if succeeds {
+    apply_lossy(outlines, warps, options) succeeds
+      and identical(result, apply_lossy(outlines, warps, options))
   }
 
   (stages, precision) = prepared(warps, options)
@@ -137,6 +139,7 @@ pub fn apply(outlines: [Outline], warps: [Warp], options: Options = Options {}) 
     }
   }
 
+  prove model.none_overflows(outlines, setting)
   proof if refining.refine(outlines, stages, precision) succeeds {
     refining.is_the_only_one(
       refined,

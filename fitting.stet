@@ -203,7 +203,7 @@ pub inline simd fn fit(samples: [Row<Tangents>], tolerance: F64, edit fitted: Cu
     identical(fitted.get(lane), model.curve_through(probes))
       and rows.has_lane(result.loose, lane) == model.is_loose(probes, tolerance)
       and rows.has_lane(result.folded, lane) == model.has_flip(probes)
-      and (rows.has_lane(result.overflowed, lane) or probes[0].point.is_finite())
+      and rows.has_lane(result.overflowed, lane) == model.is_tainted(probes, tolerance)
   }
 
   simd512.enable()
@@ -251,8 +251,9 @@ simd fn measure(samples: [Row<Tangents>], curves: Cubics, allowed: F64) -> (Mask
   require samples.size == samples_per_piece
 
   claim every lane in 0..lanes {
-    error = measure_one(probes_in(samples, lane), curves.get(lane), allowed).0
+    (error, taint) = measure_one(probes_in(samples, lane), curves.get(lane), allowed)
     rows.has_lane(result.0, lane) == (error > 1.0)
+      and rows.has_lane(result.1, lane) == (taint != 0.0)
   }
 
   simd512.enable()

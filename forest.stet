@@ -85,7 +85,7 @@ type Node { n: Size, segment: Size }
 type Flip { points: Points, landings: Points, areas: Numbers }
 
 pub fn Forest.clear(edit self) {
-  claim @size == 0 and @is_planted()
+  claim @size == 0 and @is_planted() and every setting: Setting { @is_sound(setting) }
 
   @packs.clear()
   @flips.clear()
@@ -121,6 +121,9 @@ pub spec fn Forest.has_roots(self, outline: Outline, first_root: Int) -> Bool {
 // Whether it has all the pieces that the other has, in the same places.
 pub spec fn Forest.extends(self, other: Forest) -> Bool { is_extension(@pieces, other.pieces) }
 
+// Whether none of its pieces overflows, nor any that they're halved into.
+pub spec fn Forest.is_sound(self, setting: Setting) -> Bool { are_sound(@pieces, setting) }
+
 // Whether every piece has been fitted, and halved if the model halves it.
 pub spec fn Forest.is_grown(self, setting: Setting) -> Bool {
   @is_sized() and are_settled(@packs, @flips, @pieces, @packs.size, setting)
@@ -133,6 +136,11 @@ pub simd fn Forest.plant(edit self, outline: Outline) -> Frame {
   claim @is_planted() and @extends(old self) and @has_roots(outline, old @size)
   claim @size == old @size + model.segment_count(outline)
   claim identical(result, model.hull(outline))
+  claim every setting: Setting {
+    if (old self).is_sound(setting) and not model.overflows(outline, setting) { @is_sound(setting) }
+  } by {
+    stay_sound(old @pieces, roots_of(outline), setting)
+  }
 
   simd512.enable()
   var piece = @add_pieces(root_count(outline)), from = outline.start
@@ -204,6 +212,7 @@ pub simd fn Forest.grow<E>(
 
   proved require @is_planted()
   claim if succeeds { @is_grown(setting) and @extends(old self) }
+  claim if (old self).is_sound(setting) { never fails Overflow }
 
   simd512.enable()
   room = many_pieces + pieces_per_root * @size
@@ -216,6 +225,7 @@ pub simd fn Forest.grow<E>(
       every pack in @packs { pack.is_whole() }
     }
 
+    invariant if (old self).is_sound(setting) { @is_sound(setting) }
     invariant depth <= precision.max_halvings or first == @packs.size
 
     level = Level { pieces: @size, packs: @packs.size, depth }
@@ -224,6 +234,7 @@ pub simd fn Forest.grow<E>(
     @fill_last_pack(first, level, proof_only(setting))
     for start in first..level.packs by packs_per_batch {
       invariant @is_growing(start, level, setting) and @extends(old self)
+      invariant if (old self).is_sound(setting) { @is_sound(setting) }
       invariant if depth == 0 {
         every i in start..level.packs { @packs[i].is_whole() }
       }
@@ -254,7 +265,9 @@ inline fn Forest.fill_last_pack(edit self, first: Size, level: Level, setting: P
   proved require every n in first * lanes..@size { is_waiting(@packs, @pieces, n, level.depth) }
 
   claim @is_growing(first, level, setting) and @extends(old self)
+  claim if (old self).is_sound(setting) { @is_sound(setting) }
 
+  proof stay_sound(@pieces, empty_lanes(level.packs * lanes - @size), setting)
   @pieces = proof_only(@pieces + empty_lanes(level.packs * lanes - @size))
   @size = level.packs * lanes
 }
@@ -284,15 +297,19 @@ inline fn Forest.grow_batch(
     every i in start + count..level.packs { identical(@packs[i], (old @packs)[i]) }
   }
 
+  claim if (old self).is_sound(setting) { succeeds and @is_sound(setting) }
+
   grazing = sample_batch(@packs[start..start + count], level.depth == 0, stages, edit @samples)
   for i in 0..count {
     invariant @is_growing(start + i, level, setting) and @extends(old self)
+    invariant if (old self).is_sound(setting) { @is_sound(setting) }
     invariant every later in start + i..level.packs {
       identical(@packs[later], (old @packs)[later])
     }
 
     fits = fitting.fit(five_of(@samples, i), precision.tolerance, edit fitted)
     used = first_lanes(level.pieces - (start + i) * lanes)
+    proof lanes_are_untainted(self, start + i, five_of(@samples, i), level, setting)
     if fits.overflowed & used != 0 { fail Overflow {} }
 
     pack = @packs[start + i]
@@ -346,6 +363,7 @@ inline fn Forest.settle(
   proved require @packs[index].is_cut(outcome.halved, first_lengths, level.depth, setting)
   proved require level.depth < setting.precision.max_halvings or outcome.halved == 0
   claim @is_growing(index + 1, level, setting) and @extends(old self)
+  claim if (old self).is_sound(setting) { @is_sound(setting) }
   claim every later in index + 1..level.packs { identical(@packs[later], (old @packs)[later]) }
 
   (first_half, flips) = (@size, @flips.size)
@@ -431,10 +449,15 @@ inline fn Forest.halve(
     and index < level.packs
     and level.packs * lanes <= @size
   proved require @packs[index].is_cut(halved, first_lengths, depth, setting)
+  proved require every lane in 0..lanes {
+    if has_lane(halved, lane) { @is_at(index * lanes + lane, pack.piece(lane, depth)) }
+  }
+
   proved require every n in level.packs * lanes..@size { is_waiting(@packs, @pieces, n, depth + 1) }
 
   claim @is_sized() and @size % 2 == 0 and @size >= old @size and @extends(old self)
   claim every i in 0..level.packs { identical(@packs[i], (old @packs)[i]) }
+  claim if (old self).is_sound(setting) { @is_sound(setting) }
   claim every n in level.packs * lanes..@size { is_waiting(@packs, @pieces, n, depth + 1) }
 
   claim every lane in 0..lanes {
@@ -451,6 +474,8 @@ inline fn Forest.halve(
     invariant 0 <= from <= lanes and rest == halved & ~first_lanes(from)
     invariant piece == half_of(old @size, halved, from) and piece == @pieces.size and piece % 2 == 0
     invariant every i in 0..level.packs { identical(packs[i], (old @packs)[i]) }
+    invariant is_extension(@pieces, old @pieces)
+    invariant if are_sound(old @pieces, setting) { are_sound(@pieces, setting) }
     invariant every n in level.packs * lanes..piece { is_waiting(packs, @pieces, n, depth + 1) }
 
     invariant every lane in 0..from {
@@ -469,6 +494,7 @@ inline fn Forest.halve(
       first_lengths[lane],
     )
     spec parent = pack.piece(lane, depth)
+    proof halves_are_sound(@pieces, index * lanes + lane, parent, setting)
     @pieces =
       proof_only(@pieces + [some(parent.first_half(setting)), some(parent.second_half(setting))])
     piece += 2

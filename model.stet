@@ -107,6 +107,18 @@ pub spec fn is_loose(probes: Probes, tolerance: F64) -> Bool {
     }
 }
 
+// Whether fitting that curve meets a number that isn't finite.
+pub spec fn is_tainted(probes: Probes, tolerance: F64) -> Bool {
+  opaque
+
+  claim result or probes[0].point.is_finite()
+
+  allowed = margin * tolerance
+  not probes[0].point.is_finite()
+    or (not Estimate.of(probes).is_certain(allowed)
+      and fitting.measure_one(probes, curve_through(probes), allowed).1 != 0.0)
+}
+
 pub spec fn Probe.is_flipped(self) -> Bool { @area <= 0.0 }
 
 pub spec fn has_flip(probes: Probes) -> Bool {
@@ -213,6 +225,20 @@ pub spec fn Piece.kept(self, setting: Setting) -> [Piece] {
   @first_half(setting).kept(setting) + @second_half(setting).kept(setting)
 }
 
+pub spec fn Piece.is_tainted(self, setting: Setting) -> Bool {
+  opaque
+  is_tainted(@samples(setting), setting.precision.tolerance)
+}
+
+// Whether it's tainted, or any piece that it's halved into on the way to those.
+pub spec fn Piece.overflows(self, setting: Setting) -> Bool {
+  decreases max(setting.precision.max_halvings - @depth, 0)
+
+  @is_tainted(setting)
+    or (@is_halved(setting)
+      and (@first_half(setting).overflows(setting) or @second_half(setting).overflows(setting)))
+}
+
 // The line that completes a closed outline counts as one more segment. So does the line of no
 // length that stands for an outline with no segments.
 pub spec fn segment_count(outline: Outline) -> Int {
@@ -232,6 +258,15 @@ pub spec fn source(outline: Outline, segment: Int) -> Cubic {
 }
 
 pub spec fn whole(source: Cubic) -> Piece { Piece { source, start: 0.0, length: 1.0, depth: 0 } }
+
+pub spec fn overflows(outline: Outline, setting: Setting) -> Bool {
+  opaque
+  any segment in 0..segment_count(outline) { whole(source(outline, segment)).overflows(setting) }
+}
+
+pub spec fn none_overflows(outlines: [Outline], setting: Setting) -> Bool {
+  every outline in outlines { not overflows(outline, setting) }
+}
 
 // The pieces that the outline's first few segments end up as.
 pub spec fn first_pieces(outline: Outline, segments: Int, setting: Setting) -> [Piece] {

@@ -8,7 +8,7 @@ import ./fitting { Precision, samples_per_piece }
 import ./forest { Findings, Forest, Place, root_count }
 import ./formulas { Overflow, Stage }
 import ./limit
-import ./model { Setting, are_within }
+import ./model { Setting, are_within, none_overflows }
 import ./shapes { Frame, Outline, Point, Segment }
 
 // `rough` has each segment that needed more halvings than it was allowed, and `hulls` has the
@@ -37,6 +37,7 @@ const many_folds = 4096
 pub fn refine(outlines: [Outline], stages: [Stage], precision: Precision) -> Refined
     fails Overflow {
   claim if succeeds { result.is_from(outlines, 0, Setting { stages, precision }) }
+  claim succeeds == none_overflows(outlines, Setting { stages, precision })
 
   refine_watched(outlines, stages, precision, () => {})
 }
@@ -65,6 +66,7 @@ fn refine_watched<E>(
   spec setting = Setting { stages, precision }
 
   claim if succeeds { result.is_from(outlines, 0, setting) }
+  claim if none_overflows(outlines, setting) { never fails Overflow }
 
   if part_end(outlines, 0) == outlines.size {
     return refine_part(outlines, 0, stages, precision, when_suspect)
@@ -166,6 +168,7 @@ fn refine_parts<E>(
 ) -> List<Refined> fails Overflow | E {
   require starts.size >= 1, every i in 1..starts.size { starts[i - 1] < starts[i] <= outlines.size }
 
+  claim if none_overflows(outlines, Setting { stages, precision }) { never fails Overflow }
   claim if succeeds { result.size == starts.size - 1 }
   claim if succeeds {
     every k, part in result {
@@ -189,6 +192,7 @@ fn refine_part<E>(
   spec setting = Setting { stages, precision }
 
   claim if succeeds { result.is_from(outlines, first, setting) }
+  claim if none_overflows(outlines, setting) { never fails Overflow }
 
   var trees = Forest.new(2 * group_size), findings = Findings {}, bent = List<Outline>()
   var hulls = List<Frame>()
@@ -206,7 +210,7 @@ fn refine_part<E>(
     invariant are_rough(findings.rough, outlines[..index], first, setting)
 
     if index == planted {
-      planted += plant_group(edit trees, outlines[index..], edit hulls)
+      planted += plant_group(edit trees, outlines[index..], edit hulls, proof_only(setting))
       spec seedlings = trees
       trees.grow(stages, precision, when_suspect)
       proof keep_roots(seedlings, trees, outlines[index..planted], 0)
@@ -215,6 +219,7 @@ fn refine_part<E>(
 
     proof after_the_first(trees, outlines[index..planted], root)
     proof forest.is_finite(trees, outline, root, setting)
+    proof forest.has_no_overflow(trees, outline, root, setting)
     (start, segments) = trees.gather(outline, first + index, root, edit findings, stages, precision)
     if not findings.rough.is_empty() { when_suspect() }
     bent.push(join(outline, start, segments, proof_only(setting)))
@@ -225,7 +230,12 @@ fn refine_part<E>(
 }
 
 // Starts the forest again with the first few outlines, and returns how many those are.
-inline fn plant_group(edit trees: Forest, outlines: [Outline], edit hulls: List<Frame>) -> Size {
+inline fn plant_group(
+  edit trees: Forest,
+  outlines: [Outline],
+  edit hulls: List<Frame>,
+  setting: ProofOnly<Setting>,
+) -> Size {
   proved require outlines.size > 0
   claim 0 < result <= outlines.size and hulls.size == old hulls.size + result
   claim every i, hull in hulls {
@@ -237,11 +247,13 @@ inline fn plant_group(edit trees: Forest, outlines: [Outline], edit hulls: List<
   }
 
   claim trees.is_planted() and has_all_roots(trees, outlines[..result], 0)
+  claim if none_overflows(outlines, setting) { trees.is_sound(setting) }
 
   trees.clear()
   var count: Size = 0
   while count < outlines.size and trees.size < group_size {
     invariant trees.size == all_roots(outlines[..count]) and (count > 0 or trees.size == 0)
+    invariant if none_overflows(outlines, setting) { trees.is_sound(setting) }
 
     if outlines.get(count + 4) is some(later) { prefetch(later) }
     spec before = trees
@@ -362,6 +374,7 @@ pub spec fn Refined.is_from(self, outlines: [Outline], first: Size, setting: Set
 pub spec fn are_bent(after: [Outline], before: [Outline], setting: Setting) -> Bool {
   after.size == before.size and every i, outline in before {
     outline.is_finite()
+      and not model.overflows(outline, setting)
       and model.is_bent(after[i], outline, setting)
       and keeps_closure(outline, after[i])
   }

@@ -35,7 +35,7 @@ spec fn Pack.is_whole(self) -> Bool {
   identical(@starts, [0.0; lanes]) and identical(@lengths, [1.0; lanes])
 }
 
-// Whether each of these lanes has the length of its piece's first half.
+// Whether each of these lanes is halved, and has the length of its piece's first half.
 spec fn Pack.is_cut(
   self,
   mask: Mask,
@@ -45,7 +45,8 @@ spec fn Pack.is_cut(
 ) -> Bool {
   every lane in 0..lanes {
     if has_lane(mask, lane) {
-      identical(first_lengths[lane], @piece(lane, depth).first_length(setting))
+      @piece(lane, depth).is_halved(setting)
+        and identical(first_lengths[lane], @piece(lane, depth).first_length(setting))
     }
   }
 }
@@ -75,6 +76,56 @@ spec fn are_roots(pieces: [Piece?], outline: Outline, first: Int) -> Bool {
     and every segment in 0..model.segment_count(outline) {
       identical(pieces[first + segment], some(model.whole(model.source(outline, segment))))
     }
+}
+
+spec fn are_sound(pieces: [Piece?], setting: Setting) -> Bool {
+  opaque
+  every entry in pieces {
+    if entry is some(piece) { not piece.overflows(setting) }
+  }
+}
+
+proof fn stay_sound(pieces: [Piece?], more: [Piece?], setting: Setting) {
+  claim if are_sound(pieces, setting) and every entry in more {
+    if entry is some(piece) { not piece.overflows(setting) }
+  } {
+    are_sound(pieces + more, setting)
+  }
+}
+
+proof fn halves_are_sound(pieces: [Piece?], n: Int, parent: Piece, setting: Setting) {
+  require 0 <= n < pieces.size, identical(pieces[n], some(parent)), parent.is_halved(setting)
+  claim if are_sound(pieces, setting) {
+    are_sound(
+      pieces + [some(parent.first_half(setting)), some(parent.second_half(setting))],
+      setting,
+    )
+  }
+}
+
+proof fn lanes_are_untainted(
+  trees: Forest,
+  index: Int,
+  five: [Row<Tangents>],
+  level: Level,
+  setting: Setting,
+) {
+  require trees.is_growing(index, level, setting), index < level.packs
+  require five.size == samples_per_piece, is_sampled(five, trees.packs[index], setting.stages)
+  claim every lane in 0..lanes {
+    if trees.is_sound(setting) and index * lanes + lane < level.pieces {
+      not model.is_tainted(fitting.probes_in(five, lane), setting.precision.tolerance)
+    }
+  }
+
+  prove every lane in 0..lanes {
+    if trees.is_sound(setting) and index * lanes + lane < level.pieces {
+      not trees.packs[index].piece(lane, level.depth).overflows(setting)
+    }
+  } by {
+    prove is_waiting(trees.packs, trees.pieces, index * lanes + lane, level.depth)
+      or index * lanes + lane >= level.pieces
+  }
 }
 
 spec fn empty_lanes(count: Int) -> [Piece?] {
@@ -144,6 +195,7 @@ spec fn Outcome.fits(self, curves: Cubics, lane: Lane, piece: Piece, setting: Se
     and has_lane(@folded, lane) == (not is_halved and piece.is_folded(setting))
     and identical(curves.get(lane), piece.curve(setting))
     and piece.source.is_finite()
+    and not piece.is_tainted(setting)
 }
 
 // How many of the mask's lanes come before this one.
@@ -249,7 +301,7 @@ proof fn is_the_outcome(
     identical(fitted.get(lane), model.curve_through(probes))
       and has_lane(fits.loose, lane) == model.is_loose(probes, setting.precision.tolerance)
       and has_lane(fits.folded, lane) == model.has_flip(probes)
-      and (not has_lane(used, lane) or probes[0].point.is_finite())
+      and not (has_lane(used, lane) and model.is_tainted(probes, setting.precision.tolerance))
   }
 
   require cuts.are_of(pack.curves, pack.starts, pack.lengths, used, setting)
@@ -426,4 +478,29 @@ pub proof fn is_finite(trees: Forest, outline: Outline, first_root: Int, setting
   }
 
   model.source_is_finite(outline, 0)
+}
+
+pub proof fn has_no_overflow(trees: Forest, outline: Outline, first_root: Int, setting: Setting) {
+  require trees.is_grown(setting), trees.has_roots(outline, first_root)
+  claim not model.overflows(outline, setting)
+
+  prove every segment in 0..model.segment_count(outline) {
+    not model.whole(model.source(outline, segment)).overflows(setting)
+  } by {
+    tree_is_sound(trees, first_root + segment, model.whole(model.source(outline, segment)), setting)
+  }
+}
+
+proof fn tree_is_sound(trees: Forest, n: Int, piece: Piece, setting: Setting) {
+  decreases max(setting.precision.max_halvings - piece.depth, 0)
+  require trees.is_grown(setting), trees.is_at(n, piece)
+  claim not piece.overflows(setting)
+
+  settled_at(trees.packs, trees.flips, trees.pieces, n, setting)
+  if piece.is_halved(setting) {
+    spec pack = trees.packs[n / lanes]
+    spec half = half_of(pack.first_half, pack.halved, n % lanes)
+    tree_is_sound(trees, half, piece.first_half(setting), setting)
+    tree_is_sound(trees, half + 1, piece.second_half(setting), setting)
+  }
 }
