@@ -71,7 +71,8 @@ fn Strip.runs(self, outline: Outline) -> (List<Slat>, List<Slat>) fails Misfit {
 
     var start = 0.0
     for end in whole.turns() {
-      if not start < end <= 1.0 { continue }
+      // A retracted handle is a turn too, which rounding may put just short of the end.
+      if not (end == 1.0 or start < end < 1.0 - 1e-12) or start == 1.0 { continue }
       run = whole.part(start, end)
       start = end
       if run.start.x <= run.end.x {
@@ -113,16 +114,16 @@ fn Strip.check_join(self, reached: Point, next: F64) fails Misfit {
 }
 
 // Halves the run until each part is even. Toward a retracted handle they never are, and there it
-// stops when rounding has left them no width.
+// stops when rounding has left one no width. That one's middle has the curve's own direction.
 fn Strip.add_slats(self, run: Slat, depth: Depth, edit slats: List<Slat>) fails Misfit {
   decreases most_halvings - depth
 
-  slat = run.straightened()
-  has_width = slat.start.x < slat.end.x
-  if has_width and depth < most_halvings and not slat.is_even() {
+  is_last = depth == most_halvings or not run.start.x < run.end.x
+  slat = if is_last { Slat { ..run, velocity: [run.velocity[1]; 3] } } else { run.straightened() }
+  if not (is_last or slat.is_even()) {
     @add_slats(slat.part(0.0, 0.5), depth + 1, edit slats)
     @add_slats(slat.part(0.5, 1.0), depth + 1, edit slats)
-  } else if has_width and slat.is_even() and not slat.is_steeper(steepest_slope) {
+  } else if slat.is_even() and not slat.is_steeper(steepest_slope) {
     slats.push(slat)
   } else if not (slat.end.y - slat.start.y).abs() <= steepest_slope * @slack(slat.start.y) {
     fail :too_steep

@@ -14,7 +14,7 @@ test "a badge's edges are the plain version's, between left and right and beyond
   knots = plain.curves(outline).map(curve => curve[0].x + between(edit rng, -1e-3, 1e-3))
   for x in knots + List.filled_by(20, _ => between(edit rng, -50.0, 450.0)) {
     (top, bottom) = plain.edges_at(x, outline, left, right)
-    slack = if left <= x <= right { 1e-10 } else { 1e-5 }
+    slack = if left <= x <= right { 1e-10 } else { 1e-7 }
     expect (badge.top.height(x).y - top).abs() < slack
     expect (badge.bottom.height(x).y - bottom).abs() < slack
     expect not left <= x <= right or 0.0 < badge.least_gap <= bottom - top + 1e-10
@@ -115,4 +115,15 @@ test "a badge has a crease at each corner of its edges, and none where they're s
   knot = Point(100.0, 0.0)
   hooked: List<Segment> = [:line(knot), :cubic(knot, Point(110.0, 0.0), Point(400.0, 50.0))]
   expect Badge.of(with_top(Point(0.0, 0.0), hooked), 0.0, 400.0).creases == []
+}
+
+test "past a retracted handle, an edge carries on in the curve's own direction" {
+  (start, end) = (Point(100.0, 0.0), Point(400.0, 0.0))
+  top = each(
+    Segment.cubic(start, Point(110.0, -50.0), end),
+    Segment.cubic(Point(390.0, -50.0), end, end),
+  )
+  sides: List<Segment> = [top, :line(Point(400.0, 100.0)), :line(Point(100.0, 100.0))]
+  edge = Badge.of(Outline { start, segments: sides, is_closed: true }, 100.0, 400.0).top
+  expect max(edge.height(0.0).y, edge.height(500.0).y).is_near(500.0, 1e-9)
 }
