@@ -191,6 +191,32 @@ fn expect_smooth(seed: u32) {
   }
 }
 
+test "a retracted handle stays smooth under smooth badges, wherever they are in the stack" (
+  seed: u32,
+) {
+  var rng = random.new(seed)
+  knot = Point(F64(rng.below(400)), F64(rng.below(100)))
+  way = Point(F64(10 + rng.below(90)), F64(rng.below(41) - 20))
+  segments: List<Segment> = [:line(knot), :cubic(knot, knot.plus(way), any_point(edit rng))]
+  stroke = Outline { start: knot.minus(way), segments, is_closed: false }
+  options = Options { max_halvings: 30, grid_cells: 0, strength_steps: 1 }
+  expect corners(checked(stroke, any_filled_stack(edit rng, is_smooth: true), options)) == []
+}
+
+test "a badge's smooth join makes no corner, even where its handle is retracted" {
+  knot = Point(each(100.0, 123.4), 0.0)
+  top: List<Segment> = [:line(knot), :cubic(knot, Point(200.0, 0.0), Point(400.0, 60.0))]
+  fill = Warp.fill(bar_frame, with_top(Point(0.0, 0.0), top), left: 0.0, right: 400.0)
+  expect corners(checked(bar, [fill], Options { tolerance: each(0.01, 1e-4) })).size == 4
+}
+
+test "a badge that's filled twice makes one corner for each crease" {
+  (left, creases) = each((0.0, 1), (50.0, 2))
+  again = Warp.fill(Frame { ..banner, bottom: 300.0 }, shield, left, right: 400.0)
+  found = corners(checked(line(Point(0.0, 80.0), Point(1600.0, 90.0)), into_shield + [again]))
+  expect found.size == creases
+}
+
 test "what reaches the last fill inside its frame ends up inside the badge" (seed: u32) {
   var rng = random.new(seed)
   (artwork, before) = (any_artwork(edit rng) + [rectangle(banner)], samples.maybe_warp(edit rng))

@@ -61,8 +61,8 @@ pub fn any_filled_stack(edit rng: Rng, is_smooth: Bool = false) -> List<Warp> {
   warps
 }
 
-pub fn any_mixed_stack(edit rng: Rng, is_smooth: Bool = false) -> List<Warp> {
-  if rng.chance(0.3) { any_filled_stack(edit rng, is_smooth) } else { samples.any_stack(edit rng) }
+pub fn any_mixed_stack(edit rng: Rng) -> List<Warp> {
+  if rng.chance(0.3) { any_filled_stack(edit rng) } else { samples.any_stack(edit rng) }
 }
 
 // Its frame is near the banner, and often leaves some of that out.
