@@ -262,7 +262,7 @@ fn Span.need(self, allowed: F64, blur: F64) -> Need? {
   if not (@has_knot() and @strays(allowed)) { return none }
 
   width = @to - @from
-  if @central(knot => 0.25 * width * @edge.kink(knot) > allowed) is some((x, count)) {
+  if @central(knot => 0.25 * width * @edge.kinks[knot] > allowed) is some((x, count)) {
     return Need { x, is_crease: true, count, clearance: blur }
   }
 
@@ -311,7 +311,8 @@ inline fn Span.central(self, is_wanted: fn(Size) -> Bool) -> (F64, Size)? {
     rank += 1.0
     x = @edge.slats[knot].start.x
     imbalance = (rank / F64(count + 1) + (x - @from) / (@to - @from) - 1.0).abs()
-    if imbalance < least { (best, least) = ((x, count), imbalance) }
+    if imbalance > least { break }
+    (best, least) = ((x, count), imbalance)
   }
 
   best

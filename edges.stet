@@ -171,14 +171,26 @@ const least_turn = 1e-5
 
 // The slats go from left to right. The first and the last are the lines that carry it on beyond
 // those, and so never end.
-pub type Edge { pub readonly slats: List<Slat> } where slats.size >= 3
+pub type Edge {
+  pub readonly slats: List<Slat>,
+  // How much the slope jumps where each slat starts. It's 0 if the join there is smooth.
+  pub readonly kinks: List<F64>,
+} where slats.size >= 3 and kinks.size == slats.size
 
 // The slats have to be even, and in order. Returns none if there aren't any.
 pub fn Edge.of(take slats: List<Slat>) -> Edge? {
   (first, last) = (copy try slats.first(), copy try slats.last())
   slats.insert(0, Slat { start: first.start, end: first.start, velocity: [first.velocity[0]; 3] })
   slats.push(Slat { start: last.end, end: last.end, velocity: [last.velocity[2]; 3] })
-  Edge { slats }
+  kinks =
+    List.filled_by(slats.size, i => kink(slats[max(i - 1, 0)].velocity[2], slats[i].velocity[0]))
+  Edge { slats, kinks }
+}
+
+fn kink(behind: Point, ahead: Point) -> F64 {
+  (before, after) = (behind.y / behind.x, ahead.y / ahead.x)
+  jump = (after - before).abs()
+  if jump > least_turn * (1.0 + before * after) { jump } else { 0.0 }
 }
 
 // The frame around the control points of all but its first and last slats.
@@ -200,21 +212,11 @@ pub inline fn Edge.slat_at(self, x: F64) -> Size {
   @slats[1..].partition_point(slat => slat.start.x <= x)
 }
 
-// How much the slope jumps where the slat at `index` starts. It's 0 if the join there is smooth.
-pub fn Edge.kink(self, index: Size) -> F64 {
-  require 0 < index < @slats.size
-
-  (behind, ahead) = (@slats[index - 1].velocity[2], @slats[index].velocity[0])
-  (before, after) = (behind.y / behind.x, ahead.y / ahead.x)
-  jump = (after - before).abs()
-  if jump > least_turn * (1.0 + before * after) { jump } else { 0.0 }
-}
-
 // The x of each corner, in order.
 pub fn Edge.corners(self) -> List<F64> {
   var found = List<F64>()
-  for index in 1..@slats.size {
-    if @kink(index) > 0.0 { found.push(@slats[index].start.x) }
+  for index, slat in @slats {
+    if @kinks[index] > 0.0 { found.push(slat.start.x) }
   }
 
   found

@@ -74,9 +74,10 @@ test "a bend that needs very many curves, but not the limit, still gets them" {
 }
 
 test "a poster in a badge with too many corners fails at its first segment" {
-  teeth = List.filled_by(10_000, i => Segment.line(Point(0.04 * F64(i + 1), F64((i + 1) % 2))))
+  teeth = List.filled_by(800, i => Segment.line(Point(0.5 * F64(i + 1), F64((i + 1) % 2))))
   frame = Frame { left: 0.0, top: 0.0, right: 50.0, bottom: 50.0 }
   fill = Warp.fill(frame, drawn.with_top(Point(0.0, 0.0), teeth), left: 0.0, right: 400.0)
-  expect bend.apply(List.filled(22_000, rectangle(frame)), [fill]) fails :subdivision_limit(rough)
-    and rough == first_side
+  expect bend.apply(List.filled(22_000, rectangle(frame)), [fill], Options {
+    max_halvings: 9,
+  }) fails :subdivision_limit(rough) and rough == first_side
 }
