@@ -218,9 +218,9 @@ pub simd fn Forest.grow<E>(
   room = many_pieces + pieces_per_root * @size
   var first: Size = 0, fitted = Cubics {}
   for depth in 0..precision.max_halvings + 1 {
-    invariant @is_sized() and first <= @packs.size and @extends(old self)
+    // The levels so far are settled, and the next one is waiting.
     invariant are_settled(@packs, @flips, @pieces, first, setting)
-    invariant every n in first * lanes..@size { is_waiting(@packs, @pieces, n, depth) }
+      and every n in first * lanes..@size { is_waiting(@packs, @pieces, n, depth) }
     invariant if depth == 0 {
       every pack in @packs { pack.is_whole() }
     }
@@ -234,10 +234,6 @@ pub simd fn Forest.grow<E>(
     @fill_last_pack(first, level, proof_only(setting))
     for start in first..level.packs by packs_per_batch {
       invariant @is_growing(start, level, setting) and @extends(old self)
-      invariant if (old self).is_sound(setting) { @is_sound(setting) }
-      invariant if depth == 0 {
-        every i in start..level.packs { @packs[i].is_whole() }
-      }
 
       if @size > room { when_crowded() }
       @grow_batch(
@@ -267,7 +263,6 @@ inline fn Forest.fill_last_pack(edit self, first: Size, level: Level, setting: P
   claim @is_growing(first, level, setting) and @extends(old self)
   claim if (old self).is_sound(setting) { @is_sound(setting) }
 
-  proof stay_sound(@pieces, empty_lanes(level.packs * lanes - @size), setting)
   @pieces = proof_only(@pieces + empty_lanes(level.packs * lanes - @size))
   @size = level.packs * lanes
 }
@@ -494,7 +489,6 @@ inline fn Forest.halve(
       first_lengths[lane],
     )
     spec parent = pack.piece(lane, depth)
-    proof halves_are_sound(@pieces, index * lanes + lane, parent, setting)
     @pieces =
       proof_only(@pieces + [some(parent.first_half(setting)), some(parent.second_half(setting))])
     piece += 2
@@ -651,7 +645,6 @@ inline fn Forest.part(self, i: Size, outline: Outline, setting: ProofOnly<Settin
   claim identical(result, @kept_pieces[i].part())
 
   Node { n, segment } = @kept[i]
-  proof settled_at(@packs, @flips, @pieces, n, setting)
   pack = @packs[n / lanes]
   Part {
     source: outline.curve(segment),

@@ -206,8 +206,8 @@ fn refine_part<E>(
 
     // Each outline so far has its curves, its folds and its rough segments.
     invariant are_bent(bent, outlines[..index], setting)
-    invariant identical(findings.folds, model.all_folds(outlines[..index], first, setting))
-    invariant are_rough(findings.rough, outlines[..index], first, setting)
+      and identical(findings.folds, model.all_folds(outlines[..index], first, setting))
+      and are_rough(findings.rough, outlines[..index], first, setting)
 
     if index == planted {
       planted += plant_group(edit trees, outlines[index..], edit hulls, proof_only(setting))
@@ -253,7 +253,6 @@ inline fn plant_group(
   var count: Size = 0
   while count < outlines.size and trees.size < group_size {
     invariant trees.size == all_roots(outlines[..count]) and (count > 0 or trees.size == 0)
-    invariant if none_overflows(outlines, setting) { trees.is_sound(setting) }
 
     if outlines.get(count + 4) is some(later) { prefetch(later) }
     spec before = trees

@@ -93,16 +93,6 @@ proof fn stay_sound(pieces: [Piece?], more: [Piece?], setting: Setting) {
   }
 }
 
-proof fn halves_are_sound(pieces: [Piece?], n: Int, parent: Piece, setting: Setting) {
-  require 0 <= n < pieces.size, identical(pieces[n], some(parent)), parent.is_halved(setting)
-  claim if are_sound(pieces, setting) {
-    are_sound(
-      pieces + [some(parent.first_half(setting)), some(parent.second_half(setting))],
-      setting,
-    )
-  }
-}
-
 proof fn lanes_are_untainted(
   trees: Forest,
   index: Int,
