@@ -22,7 +22,8 @@
    has the limits.
 9. If a fill comes last, at strength 1, whatever reaches it inside its frame ends up inside my badge,
    within my tolerance, unless I'm told of the subdivision limit.
-10. By itself, at strength 1 or less, a fill never folds artwork that's inside its frame.
+10. By itself, at strength 1 or less, a fill never folds artwork that's inside its frame, unless its
+    areas are too small for a number to hold.
 
 ## Other rules
 - If a bend both overflows and reaches the limit, `apply` may fail with either.
@@ -51,3 +52,4 @@
 - A badge's edges have to be more than a trillionth of their coordinates apart. A stray segment or a
   gap of about a hundredth of that is taken for rounding, and ignored.
 - An outline may get a point where two of a badge's segments join smoothly, and stays smooth there.
+  A join that turns by less than about 0.0006 degrees counts as smooth.

@@ -1,6 +1,7 @@
 # bend
-Arches, twists and bulges vector artwork. Give it outlines and a stack of warps. It returns smooth
-cubic curves, with points added where they're needed, and tells you if the artwork folded over.
+Arches, twists and bulges vector artwork, or fills a badge with it. Give it outlines and a stack of
+warps. It returns smooth cubic curves, with points added where they're needed, and tells you if the
+artwork folded over.
 
 Add it to a project with `stet add PATH_TO_THIS_FOLDER art/bend`, and then:
 
@@ -31,7 +32,7 @@ fn main() {
 }
 ```
 
-The demo draws a headline under each kind of warp:
+The demo draws a headline under each kind of warp, and in a shield and a disc:
 
     stet build demo/main.stet -o tmp/demo && tmp/demo > tmp/demo.svg
 
@@ -46,6 +47,41 @@ As in SVG, y grows downward. Warps run first to last, each on what the one befor
 | `:corners(frame, top_left, top_right, bottom_right, bottom_left)` | Stretches the frame to four new corners. |
 | `:twist(center, radius, degrees)` | Turns the center clockwise, fading out at the radius. |
 | `:push(center, radius, offset)` | Drags the center, fading out at the radius. |
+| `:fill(frame, badge, left, right)` | Fills an outline that you drew, between two x positions. |
+
+## Filling a badge
+```stet
+corners = [Point(400.0, 0.0), Point(400.0, 200.0), Point(150.0, 300.0), Point(0.0, 200.0)]
+sides = corners.map(corner => Segment.line(corner))
+shield = Outline { start: Point(0.0, 0.0), segments: sides, is_closed: true }
+filled = bend.apply(artwork, [:fill(frame, shield, left: 0.0, right: 400.0)])
+```
+
+The frame's width is spread evenly from `left` to `right`, so upright stems stay upright. At each x,
+the frame's top goes to the badge's top edge and its bottom to the bottom edge. The rest is spaced
+evenly, also above and below the frame. Beyond `left` and `right` the edges carry on straight, and
+artwork folds past where they cross. At another strength, each point moves that share of the way.
+
+A badge may be drawn either way round, from any start. It fits if:
+- It has `is_closed` set. If it doesn't end at its start, a straight line completes it. Segments of
+  no length are ignored.
+- Every upright line strictly between `left` and `right` meets it in exactly two points.
+- Those two edges are still apart at `left` and at `right`, and from one to the other neither is ever
+  steeper than 100 to 1. So for a disc, choose them a little inside its sides.
+
+The rest can be any shape, and an upright side may lie exactly at `left` or `right`. Rounding may
+decide a badge that's right on one of these limits. One that doesn't fit fails with
+`:bad_badge(index, misfit)` at any strength, and the message says what's wrong.
+
+A corner in either edge creases the artwork along an upright line. An outline that crosses a crease
+gets one sharp corner there, unless that's too faint to matter within the tolerance. Exactly on a
+crease, `move_points` gives the stretching of either side.
+
+The tolerance holds however small the badge's details are. Cutting a curve at one of them counts as
+a halving, so a segment that crosses thousands of sharp creases needs a higher `max_halvings`.
+
+By itself, at strength 1 or less, a fill never folds artwork that's inside its frame. The exception
+is one that shrinks areas by over 300 powers of ten, so that they round to 0.
 
 ## Calls
 | Call | What it does |
@@ -54,9 +90,10 @@ As in SVG, y grows downward. Warps run first to last, each on what the one befor
 | `apply_lossy(outlines, warps, options)` | Carries on at the limit, and lists those segments in `rough`. |
 | `move_points(points, warps, strength)` | Returns where each point lands, and the local stretching there. |
 
-All three fail on a number that isn't finite, a size that isn't positive, or an overflow. The
-frame of an arc or a bulge may have a height of exactly 0, so a lone level line can be arched in its
-own frame. The frame of `:corners` may not.
+All three fail on a number that isn't finite, a size that isn't positive, a badge that doesn't fit,
+or an overflow. They name the first warp at fault. A fill's `left` has to be less than its `right`.
+The frame of an arc or a bulge may have a height of exactly 0, so a lone level line can be arched in
+its own frame. The frame of `:corners` or `:fill` may not.
 
 | Option | Default | What it sets |
 |-|-|-|
@@ -94,16 +131,16 @@ the push acts on, and goes for each setting that's tested for the safe strength 
   are searched.
 - `grid_cells` 0 turns it off, with the grid.
 
-A smooth join stays smooth, wherever the warps don't crush the artwork. A curve's direction at its
-end is toward the nearest control point, in order, that isn't on that end. So a retracted handle at
-such a join may come out of its point, by up to a 32nd of the tolerance. Keep enough digits for that
-when you save the curves. Rounding turns it by less than 0.001 degrees, if the tolerance is at least
-a billionth of your coordinates. At a corner, at a loose end, at strength 0 or with no warps, a
-handle stays retracted.
+A smooth join stays smooth, except on a fill's crease or where the warps crush the artwork. A
+curve's direction at its end is toward the nearest control point, in order, that isn't on that end.
+So a retracted handle at such a join may come out of its point, by up to a 32nd of the tolerance.
+Keep enough digits for that when you save the curves. Rounding turns it by less than 0.001 degrees,
+if the tolerance is at least a billionth of your coordinates. At a corner, at a loose end, at
+strength 0 or with no warps, a handle stays retracted.
 
 ## What's proved, and what's tested
 It's proved that no call panics, whatever arguments it gets, and that `apply`, `apply_lossy` and
-`move_points` always end. A call can still run out of memory.
+`move_points` always end. A call can still run out of memory, and the proofs suppose that it doesn't.
 
 These are proved for every call of `apply` or `apply_lossy` that returns a result:
 - You get as many outlines as you gave, in the same order. Each is made from yours at that position
@@ -111,17 +148,21 @@ These are proved for every call of `apply` or `apply_lossy` that returns a resul
 - Each is closed just if yours was, and a closed one ends on exactly the point where it starts.
 - `folds` has each sample that's flipped over, in order, and nothing else.
 - Every segment that reaches the subdivision limit, at the strength that you asked for, is listed
-  as rough, and `apply` only returns if there's none. If both calls return, their answers are equal.
+  as rough, and `apply` only returns if there's none.
+- Whenever `apply` returns, so does `apply_lossy`, with the same answer.
 - Bending again at `safe_strength`, with the same other options, reports no fold.
 - Your artwork had only finite numbers.
 
 Those proofs compare the vector code with model.stet, which takes one sample and one piece at a time.
 This is where they stop, and the rest is only tested:
 - **The arithmetic.** The model uses the package's own formulas for the warps, for a point on a
-  curve, for whether a curve fits and for a retracted handle. So it's only tested that points and
-  their stretching match the plain version, that curves are within the tolerance, and that smooth
-  joins stay smooth, including where a closed outline meets its start. The error between samples is
-  estimated.
+  curve, for whether a curve fits, for where a fill cuts it and for a retracted handle. So it's only
+  tested that points and their stretching match the plain version, that curves are within the
+  tolerance, and that smooth joins stay smooth, including where a closed outline meets its start.
+  The error between samples is estimated.
+- **A fill's promises.** The proofs above hold with fills in the stack. It's only tested which
+  badges fit, that a crease gets its corner, that artwork ends up inside the badge, and that a fill
+  by itself doesn't fold it.
 - **What `move_points` returns.** None of that is proved.
 - **Where two pieces meet.** That point is reported once, as the first sample of the piece that
   starts there. It's only tested that the other piece's last sample agrees with it.
@@ -134,16 +175,17 @@ This is where they stop, and the rest is only tested:
   limit, and it's proved to list their rough segments. That the others can't fold is proved
   (images.stet), but that they can't reach the limit is only tested.
 - **How `apply` fails.** It's only tested that it names the first rough segment, that it's prompt,
-  and that it otherwise fails just where `apply_lossy` does.
+  and that it has no other reason to fail where `apply_lossy` returns.
 - **That `safe_strength` is the strongest.** It's only tested that each tested setting above it
   folds, and that strength 0 moves nothing.
 - **That good input gets a result,** and that an overflow is a failure.
 
 The tests mostly use generated artwork. They compare it with the plain version in tests/plain.tests,
 and with tests/reference.tests, which skips no samples and has to give equal numbers. That one is
-told which point under a push to sample. Each bound is tested directly too. The scripts in test/ run
-the same tests on optimized code, and check that builds with and without vector instructions give
-the same numbers, on one core and on four.
+told which point under a push to sample, where a badge's edges are, and where a fill cuts a curve.
+Each bound is tested directly too. The scripts in test/ run the same tests on optimized code, and
+check that builds with and without vector instructions give the same numbers, on one core and on
+four.
 
 ## Speed
 A designer's working session, with two to six warps in each stack and a third of the bends folding,
@@ -159,7 +201,11 @@ The poster's peak includes the poster itself, and 14 MB for its longest list of 
 more than about 750 segments, and lists of more than 1,280 points, are shared among the idle cores.
 The answers are equal on any number of them, and `STET_CORES` limits it.
 
-Three things cost more:
+Four things cost more:
+- A fill isn't vectorized. That headline takes about 0.2 ms in a badge of 20 curves, or 0.5 ms if
+  each has a retracted handle, and the poster takes 30 ms on four cores. The time grows with the
+  number of the badge's segments that the artwork crosses, and so does that of a failure at the
+  limit. Curved edges that run a billionth apart take a second to check.
 - Each retracted handle adds up to about 80 ns.
 - Each push that folds is traced back through the warps before it. A headline under a dozen takes
   about 0.2 ms, but under 150 it takes 15 to 130 ms.

@@ -1,5 +1,5 @@
-// Arches, twists and bulges vector artwork. It keeps curves smooth, and warns when a warp folds
-// the artwork over.
+// Arches, twists and bulges vector artwork, or fills a badge with it. It keeps curves smooth, and
+// warns when a warp folds the artwork over.
 
 pub module
 
