@@ -5,7 +5,6 @@
 // of the edge is compared with one smooth curve, and if they differ, the piece is cut at a knot,
 // where a slat starts. That's done in place of halving it.
 
-import arrays
 import ./edges { Edge, Slat }
 import ./fitting { Cubics, Interval, Precision, samples_per_piece }
 import ./formulas { Fill, Stage }
@@ -112,7 +111,9 @@ pub fn cut(part: Part, stages: [Stage], tolerance: F64) -> F64? {
   claim has_fill(stages) or result is none
 
   last = try stages.find_last_where(stage => stage is :fill(_))
-  var samples = arrays.map([0, 1, 2, 3, 4], i => sample_at(part, part.interval.at(i), []))
+  var samples = [sample_at(part, part.interval.at(0), []); samples_per_piece]
+  for i in 1..samples_per_piece { samples[i] = sample_at(part, part.interval.at(i), []) }
+
   for index, stage in stages[..last + 1] {
     if stage is :fill(fill) {
       approach = Approach { part, earlier: stages[..index], fill, samples }

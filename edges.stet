@@ -4,7 +4,6 @@
 // nearly evenly. So two steps of Halley's method find an x on it, and it has no detail that's
 // much narrower than itself.
 
-import arrays
 import ./shapes { Frame, Point, Segment, greater, lesser, turning_points }
 
 // A part of a segment. Its velocity is the quadratic curve with those three control points, which
@@ -13,6 +12,8 @@ pub data Slat { start: Point, end: Point, velocity: [Point; 3] }
 
 // An edge's y at some x, and how fast that changes.
 pub data Height { y: F64, slope: F64 }
+
+inline fn slope_of(way: Point) -> F64 { way.y / way.x }
 
 pub fn Slat.of(start: Point, segment: Segment) -> Slat {
   velocity = match segment {
@@ -124,8 +125,7 @@ inline fn Slat.find(self, x: F64) -> F64 {
 // The slat has to be even. Beyond its ends, it carries on straight.
 pub inline fn Slat.height(self, x: F64) -> Height {
   t = @find(x)
-  (travel, way) = (@travel(t), @blend(t, t))
-  slope = way.y / way.x
+  (travel, slope) = (@travel(t), slope_of(@blend(t, t)))
   Height { y: @start.y + travel.y + slope * (x - @start.x - travel.x), slope }
 }
 
@@ -133,11 +133,11 @@ pub inline fn Slat.height(self, x: F64) -> Height {
 pub fn slope_spread(one: Slat, other: Slat, left: F64, right: F64) -> F64 {
   [one, other].sum(slat => {
     (from, to) = (slat.find(left), slat.find(right))
-    [a, b, c] = arrays.map([(from, from), (from, to), (to, to)], ((s, t)) => {
-      way = slat.blend(s, t)
-      way.y / way.x
-    })
-
+    (a, b, c) = (
+      slope_of(slat.blend(from, from)),
+      slope_of(slat.blend(from, to)),
+      slope_of(slat.blend(to, to)),
+    )
     greater(a, greater(b, c)) - lesser(a, lesser(b, c))
   })
 }
@@ -154,14 +154,15 @@ pub fn Slat.straightened(self) -> Slat {
   [a, b, c] = @velocity
   chord = a.plus(b).plus(c).times(1.0 / 3.0)
   is_straight =
-    @velocity.all(way => (way.y - way.x * (chord.y / chord.x)).abs() <= 1e-13 * chord.abs().total())
+    @velocity.all(way => (way.y - way.x * slope_of(chord)).abs() <= 1e-13 * chord.abs().total())
   if is_straight { Slat { ..self, velocity: [chord; 3] } } else { self }
 }
 
 // Whether an even slat is anywhere steeper than this, going either up or down.
 pub fn Slat.is_steeper(self, slope: F64) -> Bool {
+  [early, middle, late] = @velocity
   [slope, -slope].any(limit => {
-    [a, b, c] = arrays.map(@velocity, way => way.x - way.y / limit)
+    (a, b, c) = (early.x - early.y / limit, middle.x - middle.y / limit, late.x - late.y / limit)
     not (a >= 0.0 and c >= 0.0 and b >= -a.sqrt() * c.sqrt())
   })
 }
@@ -188,7 +189,7 @@ pub fn Edge.of(take slats: List<Slat>) -> Edge? {
 }
 
 fn kink(behind: Point, ahead: Point) -> F64 {
-  (before, after) = (behind.y / behind.x, ahead.y / ahead.x)
+  (before, after) = (slope_of(behind), slope_of(ahead))
   jump = (after - before).abs()
   if jump > least_turn * (1.0 + before * after) { jump } else { 0.0 }
 }
