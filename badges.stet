@@ -1,6 +1,7 @@
 // Finds the top and the bottom edge of a badge, or else why it doesn't fit.
 
 import ./edges { Edge, Slat, slope_spread }
+import ./formulas { Overflow }
 import ./shapes { Frame, Outline, Point, greater, lesser, widened }
 
 // What's wrong with a badge, between its fill's left and right.
@@ -39,7 +40,7 @@ pub data Badge {
 data Strip { left: F64, right: F64 }
 
 // The numbers have to be finite, with left less than right.
-pub fn Badge.of(outline: Outline, left: F64, right: F64) -> Badge fails Misfit {
+pub fn Badge.of(outline: Outline, left: F64, right: F64) -> Badge fails Misfit | Overflow {
   if not outline.is_closed { fail :open }
 
   strip = Strip { left, right }
@@ -63,7 +64,7 @@ fn Strip.is_speck(self, slat: Slat) -> Bool {
 
 // Cuts the outline wherever it turns back. Returns the parts in the strip that go to the right, and
 // those that go to the left, turned round.
-fn Strip.runs(self, outline: Outline) -> (List<Slat>, List<Slat>) fails Misfit {
+fn Strip.runs(self, outline: Outline) -> (List<Slat>, List<Slat>) fails Misfit | Overflow {
   var rightward = List<Slat>(), leftward = List<Slat>(), from = outline.start
   for i in 0..=outline.segments.size {
     whole = Slat.of(from, outline.segments.get(i) else :line(outline.start))
@@ -86,9 +87,10 @@ fn Strip.runs(self, outline: Outline) -> (List<Slat>, List<Slat>) fails Misfit {
   (rightward, leftward)
 }
 
-fn Strip.add_run(self, run: Slat, edit runs: List<Slat>) fails Misfit {
+fn Strip.add_run(self, run: Slat, edit runs: List<Slat>) fails Misfit | Overflow {
   slack = @slack(0.0)
   if run.end.x <= @left + slack or run.start.x >= @right - slack or @is_speck(run) { return }
+  if not (2.0 * run.velocity.sum(way => way.abs().total())).is_finite() { fail Overflow {} }
   if run.start.x == run.end.x { fail :extra_crossing }
   runs.push(run.clipped(@left, @right))
 }

@@ -41,7 +41,7 @@ test "a badge that doesn't fit says why, however it's drawn" {
   )
 
   drawing = redrawn(outline, each(0..6), each(false, true))
-  expect Badge.of(drawing, left, right) fails reason and reason == misfit
+  expect Badge.of(drawing, left, right) fails Misfit(reason) and reason == misfit
 }
 
 test "a badge has to be closed, and more than a point or a line" {

@@ -353,7 +353,12 @@ fn check_stack(warps: [Warp], strength: F64) fails Problem {
   for index, warp in warps {
     if not warp.is_valid() { fail :bad_warp(index) }
     if warp is :fill(_, badge, left, right) {
-      _ = Badge.of(badge, left, right) catch misfit { fail :bad_badge(index, misfit) }
+      _ = Badge.of(badge, left, right) catch e {
+        fail match e {
+          Misfit(misfit) => :bad_badge(index, misfit)
+          Overflow(_) => :overflow
+        }
+      }
     }
   }
 }

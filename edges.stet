@@ -55,7 +55,7 @@ inline fn Slat.travel(self, t: F64) -> Point {
 }
 
 fn Slat.point(self, t: F64) -> Point {
-  if t == 1.0 { @end } else { @start.plus(@travel(t)) }
+  if t == 0.0 { @start } else if t == 1.0 { @end } else { @start.plus(@travel(t)) }
 }
 
 pub fn Slat.part(self, from: F64, to: F64) -> Slat {
@@ -74,8 +74,8 @@ pub fn Slat.part(self, from: F64, to: F64) -> Slat {
 // Where its x may turn back, in order, and then 1. Those that aren't between 0 and 1 mean nothing.
 pub fn Slat.turns(self) -> [F64; 3] {
   [a, b, c] = @velocity
-  scale = 1.0 / (a.x.abs() + b.x.abs() + c.x.abs())
-  [one, other] = turning_points((a.x - b.x + (c.x - b.x)) * scale, (b.x - a.x) * scale, a.x * scale)
+  size = a.x.abs() + b.x.abs() + c.x.abs()
+  [one, other] = turning_points((a.x - b.x + (c.x - b.x)) / size, (b.x - a.x) / size, a.x / size)
   if one < other { [one, other, 1.0] } else { [other, one, 1.0] }
 }
 
@@ -104,9 +104,9 @@ fn Slat.search(self, x: F64) -> F64 {
 // The same, for a slat that's even. Beyond an end, it returns that end.
 inline fn Slat.find(self, x: F64) -> F64 {
   [a, b, c] = @velocity
-  scale = 3.0 / (a.x + b.x + c.x)
-  goal = lesser(greater((x - @start.x) * scale, 0.0), 1.0)
-  (linear, square) = (a.x * scale, (b.x - a.x) * scale)
+  width = (a.x + b.x + c.x) * (1.0 / 3.0)
+  goal = lesser(greater((x - @start.x) / width, 0.0), 1.0)
+  (linear, square) = (a.x / width, (b.x - a.x) / width)
   cube = 1.0 - linear - square
   var t = goal
   if square.abs() + cube.abs() <= 1e-14 { return t }

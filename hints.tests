@@ -1,17 +1,21 @@
 // What tests/reference.tests is told, from modules that it can't import.
 
 import ./badges
+import ./bend { Problem }
 import ./creases
 import ./fitting { Interval }
-import ./formulas
+import ./formulas { Overflow }
 import ./handles { Part }
 import ./shapes { Cubic, Outline, Point }
 import ./warps { Warp }
 
 pub type Badge = badges.Badge
 
-pub fn badge(outline: Outline, left: F64, right: F64) -> Badge {
-  badges.Badge.of(outline, left, right) catch _ { panic("the badge fits") }
+pub fn badge(outline: Outline, left: F64, right: F64) -> Badge fails Problem {
+  badges.Badge.of(outline, left, right) catch e {
+    if e is not Overflow(_) { panic("the badge fits") }
+    fail :overflow
+  }
 }
 
 pub type Cutter { stages: List<formulas.Stage>, tolerance: F64 }

@@ -149,3 +149,20 @@ test "by itself, at strength 1 or less, a fill folds nothing inside its frame" (
   bent = bend.apply_lossy(artwork, [:fill(frame, badge, left, right)], options)
   expect bent.folds == [] and bent.safe_strength == strength
 }
+
+test "a badge fits however tiny or huge it is, until its numbers overflow" (seed: u32) {
+  var rng = random.new(seed)
+  size = each(1e-305, 1e-295, 1e300)
+  badge = samples.reshaped(drawn.any_badge(edit rng), point => point.times(size))
+  expect bend.move_points([], [:fill(bar_frame, badge, 10.0 * size, 390.0 * size)]) succeeds
+
+  vast = samples.reshaped(drawn.any_badge(edit rng), point => point.times(1e305))
+  _ = bend.move_points([], [:fill(bar_frame, vast, 1e306, 3.9e307)]) catch e {
+    expect e == :overflow
+  }
+}
+
+test "a badge whose numbers overflow is an overflow, and not a misfit" {
+  vast = samples.reshaped(lens, point => point.times(4e305))
+  expect bend.move_points([], [:fill(bar_frame, vast, 4e307, 1e308)]) fails :overflow
+}

@@ -10,7 +10,7 @@ import ../hints { Badge, Cutter }
 // A warp, and its badge's edges if it's a fill.
 type Layer { warp: Warp, badge: Badge? }
 
-fn layers_of(warps: [Warp]) -> List<Layer> {
+fn layers_of(warps: [Warp]) -> List<Layer> fails Problem {
   warps.map(warp => {
     :fill(_, outline, left, right) = warp else return Layer { warp, badge: none }
     Layer { warp, badge: hints.badge(outline, left, right) }

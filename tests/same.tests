@@ -5,7 +5,7 @@ import random { Rng }
 import ../bench/session { Drag }
 import ./reference
 import ./drawn { any_mixed_stack }
-import ./samples { any_artwork, any_point, between }
+import ./samples { any_artwork, any_point, between, reshaped }
 
 fn expect_same(artwork: [Outline], warps: [Warp], options: Options) {
   expected = reference.apply_lossy(artwork, warps, options, strength => {
@@ -62,16 +62,6 @@ fn any_lettering(edit rng: Rng, count: Size) -> List<Outline> {
     share = between(edit rng, 0.0, 0.1)
     reshaped(outline, point => outline.start.plus(point.minus(outline.start).times(share)))
   })
-}
-
-fn reshaped(outline: Outline, move: fn(Point) -> Point) -> Outline {
-  segments = outline.segments.map(segment => match segment {
-    :line(a) => Segment.line(move(a))
-    :quadratic(a, b) => Segment.quadratic(move(a), move(b))
-    :cubic(a, b, c) => Segment.cubic(move(a), move(b), move(c))
-  })
-
-  Outline { start: move(outline.start), segments, is_closed: outline.is_closed }
 }
 
 // It's ordinary more often than not, and otherwise anything from tiny to huge.

@@ -44,6 +44,16 @@ pub fn segment_of(controls: [Point]) -> Segment {
   }
 }
 
+pub fn reshaped(outline: Outline, move: fn(Point) -> Point) -> Outline {
+  segments = outline.segments.map(segment => match segment {
+    :line(a) => Segment.line(move(a))
+    :quadratic(a, b) => Segment.quadratic(move(a), move(b))
+    :cubic(a, b, c) => Segment.cubic(move(a), move(b), move(c))
+  })
+
+  Outline { start: move(outline.start), segments, is_closed: outline.is_closed }
+}
+
 // Up to three outlines, each of up to four segments, inside the banner.
 pub fn any_artwork(edit rng: Rng) -> List<Outline> {
   List.filled_by(rng.below(4), _ => any_outline(edit rng))
