@@ -125,7 +125,7 @@ test "a push's fold is found after a fill, between the grid's columns" {
     :push(Point(206.0, 120.0), radius: 4.0, offset: Point(0.0, 3.5)),
   ]
 
-  bent = bend.apply_lossy([bar], warps)
+  bent = bend.apply([bar], warps)
   expect bent.folds != [] and bent.folds.all(fold => 808.0 <= fold.point.x <= 840.0)
   expect bent.safe_strength == 0.65 or bent.safe_strength == 0.7
 }
