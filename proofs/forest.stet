@@ -304,12 +304,22 @@ proof fn is_the_outcome(
 
   require outcome.rough == (fits.loose | grazing | cuts.needed) & used & ~outcome.halved
   require outcome.folded == fits.folded & used & ~outcome.halved
-  claim pack.is_cut(outcome.halved, cuts.first_lengths, level.depth, setting)
   claim every lane in 0..lanes {
     if has_lane(used, lane) {
       outcome.fits(fitted, lane, pack.piece(lane, level.depth), setting)
     } else {
       not has_lane(outcome.halved, lane)
+    }
+  }
+
+  claim pack.is_cut(outcome.halved, cuts.first_lengths, level.depth, setting)
+
+  // Without this, the proof takes a long search.
+  prove every lane in 0..lanes {
+    piece = pack.piece(lane, level.depth)
+    if has_lane(used, lane) {
+      has_lane(cuts.needed, lane) == (model.cut(piece.part(), setting) is not none)
+        and identical(cuts.first_lengths[lane], piece.first_length(setting))
     }
   }
 }
