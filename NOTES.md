@@ -1,11 +1,11 @@
 # Notes
 
 ## Open questions about the spec
-- **Does a point that's added at a crease count toward the subdivision limit?** Taken as yes, as one
-  halving, so a segment still becomes at most 2 to the power `max_halvings` curves. A segment that
-  crosses thousands of sharp creases needs more than the default.
-- **Does a badge fit if it goes over part of an edge twice?** Taken as no. An upright line meets it
-  once for each time that it passes.
+- **Does a straight curve become a line if that would put a corner in a smooth join?** Taken as no,
+  since rule 7 outranks the ticket. Its handles can be within a tenth of the tolerance and still
+  point another way than the line. Such a curve stays cubic.
+- **Which joins are smooth enough for that?** Taken as those that turn by less than 0.001 degrees
+  with lines off. At a join that was drawn only nearly smooth, a straight curve does become a line.
 
 ## Rules that must always hold
 1. An outline that I closed comes back exactly closed, with no gap however small.
@@ -24,6 +24,10 @@
    within my tolerance, unless I'm told of the subdivision limit.
 10. By itself, at strength 1 or less, a fill never folds artwork that's inside its frame, unless its
     areas are too small for a number to hold.
+11. Asking for lines never adds, drops or moves a point where two segments meet.
+12. The folds, the safe strength and what I'm told of the subdivision limit are the same with lines
+    on or off.
+13. With lines off, every segment comes back as a cubic curve, and the option changes no answer.
 
 ## Other rules
 - If a bend both overflows and reaches the limit, `apply` may fail with either.
@@ -53,3 +57,7 @@
   gap of about a hundredth of that is taken for rounding, and ignored.
 - An outline may get a point where two of a badge's segments join smoothly, and stays smooth there.
   A join that turns by less than about 0.0006 degrees counts as smooth.
+- A badge that goes over part of an edge twice doesn't fit, since an upright line meets it once for
+  each time that it passes.
+- With lines on, a segment of no length is no corner: the curves on either side of it still join.
+- If two straight curves can't both be lines without a corner between them, one may still be.
