@@ -277,3 +277,18 @@ pub fn turn(arriving: [Point], leaving: [Point]) -> F64? {
   (back, on) = (try way_out(arriving.reversed()), try way_out(leaving))
   (back.x * on.y - back.y * on.x).abs().atan2(-(back.x * on.x + back.y * on.y)).to_degrees()
 }
+
+// How far the point is from the nearest point of the line that stops at these two ends.
+pub fn distance_to_line(point: Point, from: Point, to: Point) -> F64 {
+  if from == to { return distance(point, from) }
+  along = (point.x - from.x) * (to.x - from.x) + (point.y - from.y) * (to.y - from.y)
+  distance(point, mix(from, to, (along / distance(from, to).powi(2)).clamp(0.0, 1.0)))
+}
+
+// How far a cubic's further handle is from the line that joins its ends.
+pub fn handle_gap(curve: [Point]) -> F64 {
+  max(
+    distance_to_line(curve[1], curve[0], curve[3]),
+    distance_to_line(curve[2], curve[0], curve[3]),
+  )
+}
