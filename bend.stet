@@ -11,6 +11,7 @@ import ./badges { Badge }
 import ./bounds
 import ./folds as folding { Grid }
 import ./formulas { Overflow, Stage }
+import ./lines
 import ./loose
 import ./fitting { Precision }
 import ./forest { Place }
@@ -45,10 +46,13 @@ pub data Options {
   grid_cells: Size = 32,
   // If there's a fold, weaker settings are tried, in this many equal steps from `strength` to 0.
   strength_steps: Steps = 20,
+  // Whether a curve that's straight comes back as a line between the same two ends.
+  wants_lines: Bool = false,
 }
 
 pub data Bent {
-  // One for each of the original outlines, in the same order. Every segment is a cubic curve.
+  // One for each of the original outlines, in the same order. Every segment is a cubic curve,
+  // unless lines were asked for.
   outlines: List<Outline>,
   // Every sampled point that's flipped over: those on the outlines in order, then the grid's, and
   // then those under the pushes.
@@ -151,7 +155,7 @@ pub fn apply(outlines: [Outline], warps: [Warp], options: Options = Options {}) 
 
   bent = finish(refined, outlines, warps, stages, options) catch _ { fail :overflow }
   if bent.rough.first() is some(rough) { fail :subdivision_limit(rough) }
-  bent
+  with_lines(bent, options)
 }
 
 // Like `apply`, but where the subdivision limit is reached it keeps the best curves that it has,
@@ -189,7 +193,14 @@ pub fn apply_lossy(outlines: [Outline], warps: [Warp], options: Options = Option
     fail bad_outline(outlines) else :overflow
   }
 
-  finish(refined, outlines, warps, stages, options) catch _ { fail :overflow }
+  bent = finish(refined, outlines, warps, stages, options) catch _ { fail :overflow }
+  with_lines(bent, options)
+}
+
+// This comes last, so that the option can't change how the curves are found or judged.
+fn with_lines(take bent: Bent, options: Options) -> Bent {
+  if options.wants_lines { lines.straighten(edit bent.outlines, options.tolerance) }
+  bent
 }
 
 fn prepared(warps: [Warp], options: Options) -> (List<Stage>, Precision) fails Problem {
@@ -228,7 +239,7 @@ fn finish(
 
   claim if succeeds { is_safe(result.safe_strength, outlines, warps, options) }
 
-  Options { strength, tolerance, max_halvings, grid_cells, strength_steps } = options
+  Options { strength, tolerance, max_halvings, grid_cells, strength_steps, .. } = options
   Refined { outlines: curves, hulls, folds, rough } = take refined
   var bent = Bent {
     outlines: curves,

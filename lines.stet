@@ -1,11 +1,20 @@
 // Turns the straight curves of bent outlines into lines.
 
-import ./shapes { Cubic, Point, greater, lesser }
+import ./shapes { Cubic, Outline, Point, greater, lesser }
 
 // A curve is straight if both of its handles are within this share of the tolerance of its line.
 const reach = 0.1
 
-pub inline fn is_straight(curve: Cubic, tolerance: F64) -> Bool {
+pub fn straighten(edit outlines: [Outline], tolerance: F64) {
+  for edit outline in outlines {
+    for i in 0..outline.segments.size {
+      curve = outline.curve(i)
+      if is_straight(curve, tolerance) { outline.segments[i] = :line(curve.end) }
+    }
+  }
+}
+
+inline fn is_straight(curve: Cubic, tolerance: F64) -> Bool {
   line = Line.between(curve.start, curve.end)
   line.is_near(curve.first, reach, tolerance) & line.is_near(curve.second, reach, tolerance)
 }

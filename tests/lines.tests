@@ -1,0 +1,171 @@
+// With `wants_lines`, straight curves come back as lines, and nothing else changes.
+
+import bend { Bent, Options, Outline, Point, Rough, Segment, Warp }
+import random { Rng }
+import ./drawn { any_mixed_stack, shield }
+import ./plain { distance, handle_gap }
+import ./samples { any_artwork, banner, between, line, rectangle, reshaped }
+
+const lines_on = Options { wants_lines: true }
+const bar = rectangle(banner)
+const origin = Point(0.0, 0.0)
+const arch: List<Warp> = [:arc(banner, degrees: 90.0)]
+
+fn with_lines(outline: Outline, warps: [Warp] = [], options: Options = Options {}) -> Outline {
+  wanted = Options { ..options, wants_lines: true }
+  bent = bend.apply([outline], warps, wanted)
+  expect bent == bend.apply_lossy([outline], warps, wanted)
+  bent.outlines[0]
+}
+
+fn stroke(segments: List<Segment>) -> Outline {
+  Outline { start: origin, segments, is_closed: false }
+}
+
+// An L for each line and a C for each cubic.
+fn kinds(outline: Outline) -> Text {
+  outline.segments
+    .map(segment => match segment {
+      :line(_) => "L"
+      :quadratic(_, _) => "Q"
+      :cubic(_, _, _) => "C"
+    })
+    .join("")
+}
+
+fn is_at(point: Point, x: F64, y: F64) -> Bool { distance(point, Point(x, y)) < 0.001 }
+
+fn is_polygon(outline: Outline, corners: [(F64, F64)]) -> Bool {
+  sides = plain.curves(outline)
+  for i, (x, y) in corners {
+    if not is_at(sides[i][0], x, y) { return false }
+  }
+
+  kinds(outline) == "L".repeat(corners.size) and outline.end() == outline.start
+}
+
+test "with no warps, or at strength 0, the bar comes back as four lines" {
+  (warps, options) = each((List<Warp>(), Options {}), (arch, Options { strength: 0.0 }))
+  expect with_lines(bar, warps, options)
+    == Outline { ..bar, segments: bar.segments + [Segment.line(origin)] }
+  expect kinds(bend.apply([bar], warps, options).outlines[0]) == "CCCC"
+}
+
+test "the bar fills a shield with five lines" {
+  filled = with_lines(bar, [:fill(banner, shield, left: 0.0, right: 400.0)])
+  expect is_polygon(filled, [
+    (0.0, 0.0),
+    (400.0, 0.0),
+    (400.0, 200.0),
+    (150.0, 300.0),
+    (0.0, 200.0),
+  ])
+}
+
+test "under an arc, only the bar's two ends are lines" {
+  (curves, before) =
+    (plain.curves(with_lines(bar, arch)), plain.curves(bend.apply([bar], arch).outlines[0]))
+  [right, left] = curves.filter(curve => curve.size == 2) else panic("there aren't two lines")
+  expect is_at(right[0], 415.419, 89.229) and is_at(right[1], 344.708, 159.940)
+  expect is_at(left[0], 55.292, 159.940) and is_at(left[1], -15.419, 89.229)
+  expect curves.size == before.size
+  for i, curve in curves { expect curve.size == 2 or curve == before[i] }
+}
+
+test "a four-corner stretch keeps the bar's sides straight, but not its diagonal" {
+  corners = [(0.0, -50.0), (400.0, 20.0), (380.0, 90.0), (10.0, 150.0)]
+  [a, b, c, d] = corners.map(((x, y)) => Point(x, y)) else never
+  stretch: List<Warp> = [:corners(banner, a, b, c, d)]
+  expect is_polygon(with_lines(bar, stretch), corners)
+  expect kinds(with_lines(line(origin, Point(400.0, 100.0)), stretch)) == "C"
+}
+
+test "both handles have to be within a tenth of the tolerance of the line" {
+  (first, second, tolerance, kind) = each(
+    (Point(30.0, 0.0009), Point(70.0, -0.0009), 0.01, "L"),
+    (Point(30.0, 0.0009), Point(70.0, -0.0011), 0.01, "C"),
+    (Point(30.0, 0.0009), Point(70.0, -0.0011), 0.1, "L"),
+    (origin, Point(100.0, 0.0), 0.01, "L"),
+    (Point(150.0, 0.0), Point(70.0, 0.0), 0.01, "C"),
+  )
+
+  curve = stroke([:cubic(first, second, Point(100.0, 0.0))])
+  expect kinds(with_lines(curve, [], Options { tolerance })) == kind
+}
+
+test "a loop stays cubic, and no line is dropped, merged or made up" {
+  expect kinds(with_lines(stroke([:cubic(Point(50.0, 0.0), Point(0.0, 50.0), origin)]))) == "C"
+
+  unchanged = each(
+    line(origin, origin),
+    stroke([]),
+    Outline { ..stroke([]), is_closed: true },
+    stroke([:line(Point(5.0, 3.0)), :line(Point(5.0, 3.0)), :line(Point(10.0, 6.0))]),
+  )
+
+  expect with_lines(unchanged) == unchanged
+}
+
+test "a push inside the bar leaves only lines, and the same folds" {
+  push: List<Warp> = [:push(Point(200.0, 50.0), radius: 24.0, offset: Point(0.0, 20.0))]
+  (before, after) = (bend.apply([bar], push), bend.apply([bar], push, lines_on))
+  expect kinds(after.outlines[0]) == "L".repeat(before.outlines[0].segments.size)
+  expect after.folds == before.folds and not after.folds.is_empty()
+  expect after.safe_strength.is_near(0.65, 1e-12)
+}
+
+test "the subdivision limit is disclosed just as it is without lines" {
+  fine: List<Warp> = [:wave(pole_x: 0.0, wavelength: 0.001, amplitude: 10.0)]
+  expect bend.apply([bar], fine, lines_on) fails :subdivision_limit(rough)
+    and rough == Rough { outline: 0, segment: 0, strength: 1.0 }
+
+  listed = bend.apply_lossy([bar], fine, lines_on).rough
+  expect listed == bend.apply_lossy([bar], fine).rough and not listed.is_empty()
+}
+
+test "just the straight curves become lines, and nothing else changes" (seed: u32) {
+  var rng = random.new(seed)
+  (artwork, warps) = (any_lettering(edit rng), any_mixed_stack(edit rng))
+  options = Options {
+    strength: [0.0, 1e-4, 1.0][rng.below(3)],
+    tolerance: 10.0.pow(between(edit rng, -2.0, 1.0)),
+    max_halvings: rng.below(13),
+    grid_cells: 4,
+    strength_steps: 4,
+  }
+
+  wanted = Options { ..options, wants_lines: true }
+  (before, after) =
+    (bend.apply_lossy(artwork, warps, options), bend.apply_lossy(artwork, warps, wanted))
+  expect Bent { ..after, outlines: before.outlines } == before
+  expect after.outlines.size == artwork.size
+  for i, outline in before.outlines { expect_lines(outline, after.outlines[i], options.tolerance) }
+
+  if before.rough.first() is some(first) {
+    expect bend.apply(artwork, warps, wanted) fails :subdivision_limit(rough) and rough == first
+  } else {
+    expect bend.apply(artwork, warps, wanted) == after
+  }
+}
+
+// Its outlines are of many sizes. Some use a few points again and again, which makes retracted
+// handles, smooth joins, cusps and segments of no length.
+fn any_lettering(edit rng: Rng) -> List<Outline> {
+  (any_artwork(edit rng) + any_artwork(edit rng)).map(outline => {
+    (size, is_snapped) = (10.0.pow(between(edit rng, -3.0, 0.0)), rng.chance(0.5))
+    reshaped(outline, point => {
+      snapped = Point(100.0 * F64(rng.below(3)), 100.0 * F64(rng.below(2)))
+      plain.mix(outline.start, if is_snapped { snapped } else { point }, size)
+    })
+  })
+}
+
+// Compares an outline that was bent without lines to the same one with them.
+fn expect_lines(before: Outline, after: Outline, tolerance: F64) {
+  expect after.start == before.start and after.is_closed == before.is_closed
+  expect after.segments.size == before.segments.size
+  for i, curve in plain.curves(before) {
+    is_straight = handle_gap(curve) <= 0.1 * tolerance
+    expect after.segments[i] == if is_straight { :line(curve[3]) } else { before.segments[i] }
+  }
+}
