@@ -88,7 +88,9 @@ inline fn first_step(first: Point, second: Point, third: Point) -> Point {
   if first != still { first } else if second != still { second } else { third }
 }
 
-inline fn reversed(curve: Cubic) -> Cubic {
+pub inline fn way_out(curve: Cubic) -> Point { end_at(curve, 0.0).way }
+
+pub inline fn reversed(curve: Cubic) -> Cubic {
   Cubic { start: curve.end, first: curve.second, second: curve.first, end: curve.start }
 }
 
@@ -121,7 +123,7 @@ inline fn worst_miss(curve: Cubic, leaving: Point?, arriving: Point?) -> F64 {
 
 inline fn miss(curve: Cubic, way: Point?) -> F64 {
   wanted = way else return 0.0
-  span(scaled(end_at(curve, 0.0).way).minus(wanted))
+  span(scaled(way_out(curve)).minus(wanted))
 }
 
 // A step's length across plus its length down, which needs no square root.

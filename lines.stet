@@ -1,17 +1,99 @@
 // Turns the straight curves of bent outlines into lines.
+//
+// A straight curve's handles may still point another way than its line does. So it stays cubic if
+// that line would put a corner in a smooth join.
 
+import ./handles { reversed, way_out }
 import ./shapes { Cubic, Outline, Point, greater, lesser }
 
 // A curve is straight if both of its handles are within this share of the tolerance of its line.
 const reach = 0.1
 
+// A join is smooth if it turns by less than rounding is allowed to turn it.
+const smooth_slope = (0.001).to_radians().tan()
+
 pub fn straighten(edit outlines: [Outline], tolerance: F64) {
+  // Whether each of an outline's curves is to become a line.
+  var chosen = List<Bool>()
   for edit outline in outlines {
-    for i in 0..outline.segments.size {
-      curve = outline.curve(i)
-      if is_straight(curve, tolerance) { outline.segments[i] = :line(curve.end) }
+    chosen.clear()
+    for i in 0..outline.segments.size { chosen.push(is_straight(outline.curve(i), tolerance)) }
+    keep_smooth(outline, edit chosen)
+    for i, edit segment in outline.segments {
+      if chosen[i] { segment = :line(segment.end()) }
     }
   }
+}
+
+// Takes back each choice that would spoil a smooth join. The curves on either side may have been
+// relying on that line, and so may the ones beyond them.
+fn keep_smooth(outline: Outline, edit chosen: [Bool]) {
+  for i in 0..chosen.size {
+    if not (chosen[i] and spoils_a_join(outline, chosen, i)) { continue }
+
+    chosen[i] = false
+    for side in Side.all {
+      var at = i
+      while neighbor(outline, at, side) is some(next)
+          and chosen[next]
+          and spoils_a_join(outline, chosen, next) {
+        chosen[next] = false
+        at = next
+      }
+    }
+  }
+}
+
+type Side = before | after
+
+inline fn spoils_a_join(outline: Outline, chosen: [Bool], i: Size) -> Bool {
+  spoils(outline, chosen, i, :before) or spoils(outline, chosen, i, :after)
+}
+
+// Whether the join on this side of curve i is smooth, the chosen lines would make it a corner, and
+// this curve's line is to blame.
+inline fn spoils(outline: Outline, chosen: [Bool], i: Size, side: Side) -> Bool {
+  other = neighbor(outline, i, side) else return false
+
+  // Both curves start at the join.
+  (near, far) = match side {
+    :before => (outline.curve(i), reversed(outline.curve(other)))
+    :after => (reversed(outline.curve(i)), outline.curve(other))
+  }
+
+  if not is_smooth(way_out(near), way_out(far)) { return false }
+  (near_line, far_line) = (near.end.minus(near.start), far.end.minus(far.start))
+  if chosen[other] and is_smooth(near_line, far_line) { return false }
+  if not is_smooth(near_line, way_out(far)) { return true }
+
+  // If either line would do by itself, the earlier one stays.
+  chosen[other] and other < i and is_smooth(way_out(near), far_line)
+}
+
+// The curve that curve i joins, past any that are only a point. There's none at a loose end.
+inline fn neighbor(outline: Outline, i: Size, side: Side) -> Size? {
+  if is_point(outline.curve(i)) { return none }
+
+  last = outline.segments.size - 1
+  var at = i
+  for _ in 0..=last {
+    (edge, around, next) = if side is :before { (0, last, at - 1) } else { (last, 0, at + 1) }
+    if at == edge and not outline.is_closed { break }
+    at = if at == edge { around } else { next }
+    if not is_point(outline.curve(at)) { return at }
+  }
+
+  none
+}
+
+inline fn is_point(curve: Cubic) -> Bool {
+  curve.end == curve.start and curve.first == curve.start and curve.second == curve.start
+}
+
+// Whether two steps away from a join go opposite ways. One of no length goes no way at all.
+inline fn is_smooth(one: Point, other: Point) -> Bool {
+  way = heading(one)
+  way.cross(other).abs() < -smooth_slope * way.dot(other)
 }
 
 inline fn is_straight(curve: Cubic, tolerance: F64) -> Bool {

@@ -123,7 +123,9 @@ test "the subdivision limit is disclosed just as it is without lines" {
   expect listed == bend.apply_lossy([bar], fine).rough and not listed.is_empty()
 }
 
-test "just the straight curves become lines, and nothing else changes" (seed: u32) {
+test "straight curves become lines, smooth joins stay smooth, and nothing else changes" (
+  seed: u32,
+) {
   var rng = random.new(seed)
   (artwork, warps) = (any_lettering(edit rng), any_mixed_stack(edit rng))
   options = Options {
@@ -164,8 +166,100 @@ fn any_lettering(edit rng: Rng) -> List<Outline> {
 fn expect_lines(before: Outline, after: Outline, tolerance: F64) {
   expect after.start == before.start and after.is_closed == before.is_closed
   expect after.segments.size == before.segments.size
-  for i, curve in plain.curves(before) {
-    is_straight = handle_gap(curve) <= 0.1 * tolerance
-    expect after.segments[i] == if is_straight { :line(curve[3]) } else { before.segments[i] }
+
+  (curves, after_curves) = (plain.curves(before), plain.curves(after))
+  could_be = curves.map(curve => {
+    if handle_gap(curve) <= 0.1 * tolerance { [curve[0], curve[3]].list() } else { curve }
+  })
+
+  // A straight curve may only stay cubic if its line would have made a corner.
+  var is_needed = List.filled(curves.size, false)
+  for (a, b) in joins(before) {
+    if not is_smooth(curves[a], curves[b]) { continue }
+    expect is_smooth(after_curves[a], after_curves[b])
+
+    do_lines_clash = not is_smooth(could_be[a], could_be[b])
+    if do_lines_clash or not is_smooth(could_be[a], after_curves[b]) { is_needed[a] = true }
+    if do_lines_clash or not is_smooth(after_curves[a], could_be[b]) { is_needed[b] = true }
   }
+
+  for i, curve in after_curves {
+    expect curve == could_be[i] or (is_needed[i] and curve == curves[i])
+  }
+}
+
+// The positions of each two curves that meet, leaving out any that are only a point.
+fn joins(outline: Outline) -> List<(Int, Int)> {
+  var real = List<Int>()
+  for i, curve in plain.curves(outline) {
+    if curve.any(point => point != curve[0]) { real.push(i) }
+  }
+
+  count = if outline.is_closed { real.size } else { max(real.size - 1, 0) }
+  List.filled_by(count, i => (real[i], real[(i + 1) % real.size]))
+}
+
+fn is_smooth(arriving: [Point], leaving: [Point]) -> Bool {
+  plain.turn(arriving, leaving) is some(degrees) and degrees < 0.001
+}
+
+// A straight curve, 10 long and level, whose ends point uphill or downhill by these slopes.
+fn wobble(from_x: F64, leaving: F64, arriving: F64) -> Segment {
+  :cubic(Point(from_x + 1.0, leaving), Point(from_x + 9.0, -arriving), Point(from_x + 10.0, 0.0))
+}
+
+// It turns a join by 0.03 degrees.
+const tilt = 0.0005
+
+test "a straight curve stays cubic if its line would put a corner in a smooth join" {
+  pause = Segment.line(Point(10.0, 0.0))
+  (onward, corner) = (Segment.line(Point(20.0, 10.0 * tilt)), Segment.line(Point(20.0, 0.0)))
+  (rest, expected) = each(
+    ([onward].list(), "CL"),
+    ([pause, pause, onward].list(), "CLLL"),
+    ([corner].list(), "LL"),
+    ([pause, corner].list(), "LLL"),
+    ([Segment.line(Point(0.0, -10.0 * tilt))].list(), "LL"),
+  )
+
+  expect kinds(with_lines(stroke([wobble(0.0, 0.0, tilt)].list() + rest))) == expected
+}
+
+test "curves whose lines run on from each other become lines, unless one of them can't" {
+  run = List.filled_by(4, i => wobble(10.0 * F64(i), tilt, tilt))
+  expect kinds(with_lines(stroke(run))) == "LLLL"
+
+  // Each line was relying on the next, wherever the outline starts and whichever way it goes.
+  sides: List<Segment> = [:line(Point(50.0, 10.0 * tilt)), :line(Point(0.0, 20.0)), :line(origin)]
+  ring =
+    drawn.redrawn(Outline { ..stroke(run + sides), is_closed: true }, each(0..7), each(false, true))
+  after = with_lines(ring)
+  expect kinds(after).count("C") == 4
+  expect_lines(bend.apply([ring], []).outlines[0], after, 0.01)
+}
+
+test "if only one of two curves can be a line, the earlier one is" {
+  // One line turns their join by 0.0007 degrees, and two turn it by twice that.
+  slope = (0.0007).to_radians()
+  bow = List.filled_by(4, i => {
+    (middle, end) = (F64(i) + 0.5, F64(i + 1))
+    Segment.quadratic(Point(middle, slope * F64(i) * end), Point(end, slope * end * end))
+  })
+
+  expect kinds(with_lines(stroke(bow))) == "LCLC"
+}
+
+test "a line gets no corner where it grazes a push, or runs into a retracted handle" {
+  joint = Point(100.0, 0.0)
+  hooked = stroke([:line(joint), :cubic(joint, Point(101.0, 0.0), Point(101.0, 0.0))])
+  warp = each(
+    Warp.push(Point(50.0, 19.0), radius: 20.0, offset: Point(0.0, 5.0)),
+    Warp.twist(Point(80.0, 20.0), radius: 100.0, degrees: 90.0),
+  )
+
+  options = Options { tolerance: each(0.1, 1.0) }
+  before = bend.apply([hooked], [warp], options).outlines[0]
+  after = plain.curves(with_lines(hooked, [warp], options))
+  expect after.any(curve => curve.size == 4 and handle_gap(curve) <= 0.1 * options.tolerance)
+  for (a, b) in joins(before) { expect is_smooth(after[a], after[b]) }
 }
