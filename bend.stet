@@ -155,7 +155,7 @@ pub fn apply(outlines: [Outline], warps: [Warp], options: Options = Options {}) 
 
   bent = finish(refined, outlines, warps, stages, options) catch _ { fail :overflow }
   if bent.rough.first() is some(rough) { fail :subdivision_limit(rough) }
-  with_lines(bent, options)
+  with_lines(bent, outlines, stages, precision, options.wants_lines)
 }
 
 // Like `apply`, but where the subdivision limit is reached it keeps the best curves that it has,
@@ -194,12 +194,21 @@ pub fn apply_lossy(outlines: [Outline], warps: [Warp], options: Options = Option
   }
 
   bent = finish(refined, outlines, warps, stages, options) catch _ { fail :overflow }
-  with_lines(bent, options)
+  with_lines(bent, outlines, stages, precision, options.wants_lines)
 }
 
 // This comes last, so that the option can't change how the curves are found or judged.
-fn with_lines(take bent: Bent, options: Options) -> Bent {
-  if options.wants_lines { lines.straighten(edit bent.outlines, options.tolerance) }
+fn with_lines(
+  take bent: Bent,
+  outlines: [Outline],
+  stages: [Stage],
+  precision: Precision,
+  is_wanted: Bool,
+) -> Bent {
+  if is_wanted {
+    lines.straighten(edit bent.outlines, outlines, stages, precision)
+  }
+
   bent
 }
 

@@ -102,7 +102,7 @@ spec fn is_cut(part: Part, is_needed: Bool, first_length: F64, setting: Setting)
     and identical(first_length, part.interval.first_length(model.cut(part, setting)))
 }
 
-inline fn has_fill(stages: [Stage]) -> Bool { stages.any(stage => stage is :fill(_)) }
+pub inline fn has_fill(stages: [Stage]) -> Bool { stages.any(stage => stage is :fill(_)) }
 
 // Returns about how far along the part to cut it, or none if its samples show all that matters.
 pub fn cut(part: Part, stages: [Stage], tolerance: F64) -> F64? {
@@ -142,6 +142,11 @@ inline fn sample_at(part: Part, t: F64, stages: [Stage]) -> Sample {
   var sample = Sample { point: part.source.at(t), step }
   for stage in stages { sample = sample.after(stage) }
   sample
+}
+
+// Where the warps put the point that's a share of the way along the part.
+pub fn landing(part: Part, share: F64, stages: [Stage]) -> Point {
+  sample_at(part, part.interval.start + share * part.interval.length, stages).point
 }
 
 // A piece, and its samples as the earlier warps bring them to a fill.

@@ -607,6 +607,16 @@ pub fn Forest.gather(
   (packs[@kept[0].n / lanes].curves.starts.get(@kept[0].n % lanes), segments)
 }
 
+// Returns the part of a segment that each curve stands for, given a forest of just this outline.
+pub fn Forest.parts(edit self, outline: Outline, setting: ProofOnly<Setting>) -> List<Part> {
+  proved require @is_grown(setting) and @has_roots(outline, 0)
+  claim result.size == model.pieces(outline, setting).size
+
+  var rough = List<Place>()
+  @list_outline(outline, 0, 0, edit rough, setting)
+  List.filled_by(@kept.size, i => @part(i, outline, setting))
+}
+
 // Aims the retracted handles of the curve that was fitted to the outline's kept piece i.
 fn Forest.aimed(
   self,

@@ -1,9 +1,15 @@
 // Turns the straight curves of bent outlines into lines.
 //
 // A straight curve's handles may still point another way than its line does. So it stays cubic if
-// that line would put a corner in a smooth join.
+// that line would put a corner in a smooth join. It also does if the line might leave the
+// tolerance, which can only happen under a fill.
 
-import ./handles { reversed, way_out }
+import ./creases
+import ./fitting { Precision }
+import ./formulas { Stage }
+import ./handles { Part, reversed, way_out }
+import ./model { Setting }
+import ./refining { are_bent }
 import ./shapes { Cubic, Outline, Point, greater, lesser }
 
 // A curve is straight if both of its handles are within this share of the tolerance of its line.
@@ -12,34 +18,85 @@ const reach = 0.1
 // A join is smooth if it turns by less than rounding is allowed to turn it.
 const smooth_slope = (0.001).to_radians().tan()
 
-pub fn straighten(edit outlines: [Outline], tolerance: F64) {
+// Each outline is what the original at the same position was bent into.
+pub fn straighten(
+  edit outlines: [Outline],
+  originals: [Outline],
+  stages: [Stage],
+  precision: Precision,
+) {
+  proved require are_bent(outlines, originals, Setting { stages, precision })
+
   // Whether each of an outline's curves is to become a line.
   var chosen = List<Bool>()
-  for edit outline in outlines {
+  for index, edit outline in outlines {
     chosen.clear()
-    for i in 0..outline.segments.size { chosen.push(is_straight(outline.curve(i), tolerance)) }
+    for i in 0..outline.segments.size {
+      chosen.push(is_straight(outline.curve(i), precision.tolerance))
+    }
+
     keep_smooth(outline, edit chosen)
+    if creases.has_fill(stages) {
+      keep_tolerance(outline, originals[index], stages, precision, edit chosen)
+    }
+
     for i, edit segment in outline.segments {
       if chosen[i] { segment = :line(segment.end()) }
     }
   }
 }
 
-// Takes back each choice that would spoil a smooth join. The curves on either side may have been
-// relying on that line, and so may the ones beyond them.
 fn keep_smooth(outline: Outline, edit chosen: [Bool]) {
   for i in 0..chosen.size {
-    if not (chosen[i] and spoils_a_join(outline, chosen, i)) { continue }
+    if chosen[i] and spoils_a_join(outline, chosen, i) { keep_cubic(outline, edit chosen, i) }
+  }
+}
 
-    chosen[i] = false
-    for side in Side.all {
-      var at = i
-      while neighbor(outline, at, side) is some(next)
-          and chosen[next]
-          and spoils_a_join(outline, chosen, next) {
-        chosen[next] = false
-        at = next
-      }
+// A line is within 3/4 of its handles' gap from its curve, which fits in what `fitting.margin`
+// leaves spare. But a badge's faint details may have used over half of that. So a line whose
+// handles use over half of their reach is compared with the exact warp.
+fn keep_tolerance(
+  outline: Outline,
+  original: Outline,
+  stages: [Stage],
+  precision: Precision,
+  edit chosen: [Bool],
+) {
+  var parts = List<Part>()
+  for i in 0..chosen.size {
+    if not chosen[i] or is_straight(outline.curve(i), precision.tolerance / 2.0) { continue }
+    if parts.is_empty() { parts = refining.parts_of(original, stages, precision) }
+    if may_stray(outline.curve(i), parts[i], stages, precision.tolerance) {
+      keep_cubic(outline, edit chosen, i)
+    }
+  }
+}
+
+// Whether the curve's line is too near the tolerance to leave room for a faint detail between two
+// samples. One that's well past it belongs to a rough curve, which is no closer.
+fn may_stray(curve: Cubic, part: Part, stages: [Stage], tolerance: F64) -> Bool {
+  line = Line.between(curve.start, curve.end)
+  var is_close = true
+  for sixteenths in 1..16 {
+    point = creases.landing(part, F64(sixteenths) / 16.0, stages)
+    if not line.is_near(point, 1.0 + reach, tolerance) { return false }
+    is_close = is_close and line.is_near(point, 0.85, tolerance)
+  }
+
+  not is_close
+}
+
+// Takes back the choice of line i. The lines on either side may have been relying on it for a
+// smooth join, and so may the ones beyond them.
+fn keep_cubic(outline: Outline, edit chosen: [Bool], i: Size) {
+  chosen[i] = false
+  for side in Side.all {
+    var at = i
+    while neighbor(outline, at, side) is some(next)
+        and chosen[next]
+        and spoils_a_join(outline, chosen, next) {
+      chosen[next] = false
+      at = next
     }
   }
 }

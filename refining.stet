@@ -7,6 +7,7 @@ import ./folds { Fold }
 import ./fitting { Precision, samples_per_piece }
 import ./forest { Findings, Forest, Place, root_count }
 import ./formulas { Overflow, Stage }
+import ./handles { Part }
 import ./limit
 import ./model { Setting, are_within, none_overflows }
 import ./shapes { Frame, Outline, Point, Segment }
@@ -267,6 +268,21 @@ inline fn plant_group(
 // Each outline's segments are a block of their own, so the processor can't guess where they start.
 inline fn prefetch(outline: Outline) {
   for i in 0..min(outline.segments.size, 32) { outline.segments.prefetch(i) }
+}
+
+// Halves an outline again that `refine` has bent, to find the part of it that each curve stands
+// for.
+pub fn parts_of(outline: Outline, stages: [Stage], precision: Precision) -> List<Part> {
+  spec setting = Setting { stages, precision }
+
+  proved require not model.overflows(outline, setting)
+  claim result.size == model.pieces(outline, setting).size
+
+  var trees = Forest.new(root_count(outline))
+  trees.clear()
+  _ = trees.plant(outline)
+  trees.grow(stages, precision, () => {}) catch _ { never }
+  trees.parts(outline, proof_only(setting))
 }
 
 // Samples just the chosen outlines, as `refine` would, but stops at the first group that folds.

@@ -1,9 +1,10 @@
 // With `wants_lines`, straight curves come back as lines, and nothing else changes.
 
-import bend { Bent, Options, Outline, Point, Rough, Segment, Warp }
+import bend { Bent, Frame, Options, Outline, Point, Rough, Segment, Warp }
 import random { Rng }
 import ./drawn { any_mixed_stack, shield }
 import ./plain { distance, handle_gap }
+import ./reference
 import ./samples { any_artwork, banner, between, line, rectangle, reshaped }
 
 const lines_on = Options { wants_lines: true }
@@ -262,4 +263,60 @@ test "a line gets no corner where it grazes a push, or runs into a retracted han
   after = plain.curves(with_lines(hooked, [warp], options))
   expect after.any(curve => curve.size == 4 and handle_gap(curve) <= 0.1 * options.tolerance)
   for (a, b) in joins(before) { expect is_smooth(after[a], after[b]) }
+}
+
+// The fill nudges the banner up by a detail that's too faint to be cut at, between two samples.
+fn faint_fill(height: F64) -> Warp {
+  edge = [(0.0, 0.0), (201.0, 0.0), (202.0, -height), (203.0, 0.0), (400.0, 0.0)]
+  badge = drawn.polygon(edge.list() + edge.reversed().map(((x, y)) => (x, y + 100.0)))
+  :fill(banner, badge, left: 0.0, right: 400.0)
+}
+
+// Two bulges that lift the middle of the banner. The curve that's fitted to a line across that
+// rises by `bow`, and misses the other `hump`.
+fn lift(bow: F64, hump: F64) -> List<Warp> {
+  (frame, amount) = (Frame { ..banner, top: -1950.0, bottom: 50.0 }, (hump / 1000.0).sqrt())
+  [:bulge(frame, amount - bow / 2000.0), :bulge(frame, -amount - bow / 2000.0)]
+}
+
+test "a straight curve stays cubic if a badge's faint detail would put its line out of tolerance" {
+  rule = line(Point(0.0, 50.0), Point(400.0, 50.0))
+  (hump, kind) = each((0.00895, "C"), (0.007, "L"))
+  warps = [faint_fill(0.0005)].list() + lift(bow: 0.00074, hump)
+  [curve] = plain.curves(bend.apply([rule], warps).outlines[0]) else panic("it was cut")
+  expect handle_gap(curve) < 0.001
+
+  peak = plain.move(Point(202.0, 50.0), warps)
+  expect distance(peak, plain.point_on(curve, 202.0 / 400.0)) <= 0.01
+  expect (plain.distance_to_line(peak, curve[0], curve[3]) > 0.01) == (kind == "C")
+  expect kinds(with_lines(rule, warps)) == kind
+}
+
+test "a rough curve that's straight becomes a line under a fill too" {
+  warps = [faint_fill(0.0005)].list() + lift(bow: 0.00074, hump: 0.02)
+  rule = line(Point(0.0, 50.0), Point(400.0, 50.0))
+  bent = bend.apply_lossy([rule], warps, Options { ..lines_on, max_halvings: 0 })
+  expect kinds(bent.outlines[0]) == "L" and bent.rough.size == 1
+}
+
+test "a line is within the tolerance of the exact warp, even if it's only just straight" (
+  seed: u32,
+) {
+  var rng = random.new(seed)
+  for _ in 0..10 {
+    (from, warps) = (samples.any_point(edit rng), any_mixed_stack(edit rng))
+    to = samples.near(edit rng, from, 10.0.pow(between(edit rng, 0.0, 2.5)))
+    loose = Options { tolerance: 100.0, max_halvings: 30, grid_cells: 0, strength_steps: 1 }
+    gap = handle_gap(plain.curves(bend.apply([line(from, to)], warps, loose).outlines[0])[0])
+    options = Options { ..loose, tolerance: max(10.1 * gap, 0.001) }
+    [ends] = reference.curve_ends(line(from, to), warps, options) else never
+    for i, curve in plain.curves(with_lines(line(from, to), warps, options)) {
+      [head, tail] = curve else continue
+      (start, end) = (plain.mix(from, to, ends.get(i - 1) else 0.0), plain.mix(from, to, ends[i]))
+      for step in 0..=13 {
+        exact = plain.move(plain.mix(start, end, F64(step) / 13.0), warps)
+        expect plain.distance_to_line(exact, head, tail) <= options.tolerance
+      }
+    }
+  }
 }
