@@ -30,10 +30,7 @@ pub fn straighten(
   // Whether each of an outline's curves is to become a line.
   var chosen = List<Bool>()
   for index, edit outline in outlines {
-    chosen.clear()
-    for i in 0..outline.segments.size {
-      chosen.push(is_straight(outline.curve(i), precision.tolerance))
-    }
+    if not choose_straight(outline, precision.tolerance, edit chosen) { continue }
 
     keep_smooth(outline, edit chosen)
     if creases.has_fill(stages) {
@@ -44,6 +41,20 @@ pub fn straighten(
       if chosen[i] { segment = :line(segment.end()) }
     }
   }
+}
+
+// Chooses each curve that's straight, and returns whether there are any.
+fn choose_straight(outline: Outline, tolerance: F64, edit chosen: List<Bool>) -> Bool {
+  chosen.clear()
+  chosen.grow_to(outline.segments.size, false)
+  var start = outline.start, has_any = false
+  for i, segment in outline.segments {
+    curve = Cubic.of(start, segment)
+    if is_straight(curve, tolerance) { (chosen[i], has_any) = (true, true) }
+    start = curve.end
+  }
+
+  has_any
 }
 
 fn keep_smooth(outline: Outline, edit chosen: [Bool]) {
@@ -65,7 +76,10 @@ fn keep_tolerance(
   var parts = List<Part>()
   for i in 0..chosen.size {
     if not chosen[i] or is_straight(outline.curve(i), precision.tolerance / 2.0) { continue }
-    if parts.is_empty() { parts = refining.parts_of(original, stages, precision) }
+    if parts.is_empty() {
+      parts = refining.parts_of(original, chosen.size, stages, precision)
+    }
+
     if may_stray(outline.curve(i), parts[i], stages, precision.tolerance) {
       keep_cubic(outline, edit chosen, i)
     }
@@ -104,7 +118,15 @@ fn keep_cubic(outline: Outline, edit chosen: [Bool], i: Size) {
 type Side = before | after
 
 inline fn spoils_a_join(outline: Outline, chosen: [Bool], i: Size) -> Bool {
-  spoils(outline, chosen, i, :before) or spoils(outline, chosen, i, :after)
+  not is_aligned(outline.curve(i))
+    and (spoils(outline, chosen, i, :before) or spoils(outline, chosen, i, :after))
+}
+
+// Whether both of its handles go its line's way, but for rounding, as most straight curves' do.
+inline fn is_aligned(curve: Cubic) -> Bool {
+  way = heading(curve.end.minus(curve.start))
+  is_along(way, curve.first.minus(curve.start), 1e-10)
+    and is_along(way, curve.end.minus(curve.second), 1e-10)
 }
 
 // Whether the join on this side of curve i is smooth, the chosen lines would make it a corner, and
@@ -147,13 +169,23 @@ inline fn is_point(curve: Cubic) -> Bool {
   curve.end == curve.start and curve.first == curve.start and curve.second == curve.start
 }
 
-// Whether two steps away from a join go opposite ways. One of no length goes no way at all.
+// Whether two steps away from a join go opposite ways.
 inline fn is_smooth(one: Point, other: Point) -> Bool {
-  way = heading(one)
-  way.cross(other).abs() < -smooth_slope * way.dot(other)
+  is_along(heading(one), other.times(-1.0), smooth_slope)
+}
+
+// Whether the step turns from that way by less than this slope. One of no length goes no way at
+// all.
+inline fn is_along(way: Point, step: Point, slope: F64) -> Bool {
+  way.cross(step).abs() < slope * way.dot(step)
 }
 
 inline fn is_straight(curve: Cubic, tolerance: F64) -> Bool {
+  // Most curves are far from straight, which takes no division to see. Tiny areas may be rounding.
+  chord = curve.end.minus(curve.start)
+  area = chord.cross(curve.first.minus(curve.start)).abs()
+  if area > reach * tolerance * chord.abs().total() + 1e-300 { return false }
+
   line = Line.between(curve.start, curve.end)
   line.is_near(curve.first, reach, tolerance) & line.is_near(curve.second, reach, tolerance)
 }

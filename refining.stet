@@ -4,7 +4,7 @@ part proofs/refining
 
 import parallel
 import ./folds { Fold }
-import ./fitting { Precision, samples_per_piece }
+import ./fitting { Interval, Precision, samples_per_piece }
 import ./forest { Findings, Forest, Place, root_count }
 import ./formulas { Overflow, Stage }
 import ./handles { Part }
@@ -270,13 +270,24 @@ inline fn prefetch(outline: Outline) {
   for i in 0..min(outline.segments.size, 32) { outline.segments.prefetch(i) }
 }
 
-// Halves an outline again that `refine` has bent, to find the part of it that each curve stands
-// for.
-pub fn parts_of(outline: Outline, stages: [Stage], precision: Precision) -> List<Part> {
+// Returns the part of the outline that each of its `count` bent curves stands for. Unless they're
+// whole segments, it has to be halved again to find those.
+pub fn parts_of(
+  outline: Outline,
+  count: Size,
+  stages: [Stage],
+  precision: Precision,
+) -> List<Part> {
   spec setting = Setting { stages, precision }
 
   proved require not model.overflows(outline, setting)
-  claim result.size == model.pieces(outline, setting).size
+    and count == model.pieces(outline, setting).size
+  claim result.size == count
+
+  if count == root_count(outline) {
+    whole = Interval { start: 0.0, length: 1.0 }
+    return List.filled_by(count, i => Part { source: outline.curve(i), interval: whole })
+  }
 
   var trees = Forest.new(root_count(outline))
   trees.clear()
