@@ -11,7 +11,6 @@ import ./badges { Badge }
 import ./bounds
 import ./folds as folding { Grid }
 import ./formulas { Overflow, Stage }
-import ./lines
 import ./loose
 import ./fitting { Precision }
 import ./forest { Place }
@@ -132,7 +131,7 @@ pub fn apply(outlines: [Outline], warps: [Warp], options: Options = Options {}) 
   }
 
   (stages, precision) = prepared(warps, options)
-  refined = refining.refine_strictly(outlines, stages, precision) catch e {
+  refined = refining.refine_strictly(outlines, stages, precision, options.wants_lines) catch e {
     fail bad_outline(outlines) else match e {
       Overflow(_) => :overflow
       Place(place) => :subdivision_limit(Rough {
@@ -144,10 +143,10 @@ pub fn apply(outlines: [Outline], warps: [Warp], options: Options = Options {}) 
   }
 
   prove model.none_overflows(outlines, setting)
-  proof if refining.refine(outlines, stages, precision) succeeds {
+  proof if refining.refine(outlines, stages, precision, options.wants_lines) succeeds {
     refining.is_the_only_one(
       refined,
-      refining.refine(outlines, stages, precision),
+      refining.refine(outlines, stages, precision, options.wants_lines),
       outlines,
       setting,
     )
@@ -155,7 +154,7 @@ pub fn apply(outlines: [Outline], warps: [Warp], options: Options = Options {}) 
 
   bent = finish(refined, outlines, warps, stages, options) catch _ { fail :overflow }
   if bent.rough.first() is some(rough) { fail :subdivision_limit(rough) }
-  with_lines(bent, outlines, stages, precision, options.wants_lines)
+  bent
 }
 
 // Like `apply`, but where the subdivision limit is reached it keeps the best curves that it has,
@@ -189,27 +188,11 @@ pub fn apply_lossy(outlines: [Outline], warps: [Warp], options: Options = Option
   claim if succeeds { is_safe(result.safe_strength, outlines, warps, options) }
 
   (stages, precision) = prepared(warps, options)
-  refined = refining.refine(outlines, stages, precision) catch _ {
+  refined = refining.refine(outlines, stages, precision, options.wants_lines) catch _ {
     fail bad_outline(outlines) else :overflow
   }
 
-  bent = finish(refined, outlines, warps, stages, options) catch _ { fail :overflow }
-  with_lines(bent, outlines, stages, precision, options.wants_lines)
-}
-
-// This comes last, so that the option can't change how the curves are found or judged.
-fn with_lines(
-  take bent: Bent,
-  outlines: [Outline],
-  stages: [Stage],
-  precision: Precision,
-  is_wanted: Bool,
-) -> Bent {
-  if is_wanted {
-    lines.straighten(edit bent.outlines, outlines, stages, precision)
-  }
-
-  bent
+  finish(refined, outlines, warps, stages, options) catch _ { fail :overflow }
 }
 
 fn prepared(warps: [Warp], options: Options) -> (List<Stage>, Precision) fails Problem {

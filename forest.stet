@@ -575,7 +575,7 @@ pub fn Forest.gather(
   spec setting = Setting { stages, precision }
 
   proved require @is_grown(setting) and @has_roots(outline, first_root)
-  claim model.are_curves(result.0, result.1, outline, setting)
+  claim model.are_curves(result.0, result.1, outline, setting) and @has_gathered(outline, setting)
   claim identical(findings.folds, old findings.folds + model.folds_on(outline, index, setting))
   claim every place: Place {
     findings.rough.has(place)
@@ -607,14 +607,16 @@ pub fn Forest.gather(
   (packs[@kept[0].n / lanes].curves.starts.get(@kept[0].n % lanes), segments)
 }
 
-// Returns the part of a segment that each curve stands for, given a forest of just this outline.
-pub fn Forest.parts(edit self, outline: Outline, setting: ProofOnly<Setting>) -> List<Part> {
-  proved require @is_grown(setting) and @has_roots(outline, 0)
-  claim result.size == model.pieces(outline, setting).size
+// Returns the part of a segment that each curve stands for, in the outline that was last gathered.
+pub fn Forest.parts(self, outline: Outline, setting: ProofOnly<Setting>) -> List<Part> {
+  proved require @is_grown(setting) and @has_gathered(outline, setting)
+  claim identical(result, model.parts_of(outline, setting))
 
-  var rough = List<Place>()
-  @list_outline(outline, 0, 0, edit rough, setting)
   List.filled_by(@kept.size, i => @part(i, outline, setting))
+}
+
+pub spec fn Forest.has_gathered(self, outline: Outline, setting: Setting) -> Bool {
+  @is_listed(outline) and identical(@kept_pieces, model.pieces(outline, setting))
 }
 
 // Aims the retracted handles of the curve that was fitted to the outline's kept piece i.

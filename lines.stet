@@ -5,11 +5,8 @@
 // tolerance, which can only happen under a fill.
 
 import ./creases
-import ./fitting { Precision }
 import ./formulas { Stage }
 import ./handles { Part, reversed, way_out }
-import ./model { Setting }
-import ./refining { are_bent }
 import ./shapes { Cubic, Outline, Point, greater, lesser }
 
 // A curve is straight if both of its handles are within this share of the tolerance of its line.
@@ -18,43 +15,41 @@ const reach = 0.1
 // A join is smooth if it turns by less than rounding is allowed to turn it.
 const smooth_slope = (0.001).to_radians().tan()
 
-// Each outline is what the original at the same position was bent into.
-pub fn straighten(
-  edit outlines: [Outline],
-  originals: [Outline],
+// If a line's samples are within this share of the tolerance, all of it is within the tolerance,
+// even where a badge's faint details bring the samples nearer and take the rest further away.
+const sure = 0.85
+
+// Under a fill, `parts` has the part of a segment that each curve stands for. Otherwise it's empty.
+pub fn straightened(
+  take outline: Outline,
+  parts: [Part],
   stages: [Stage],
-  precision: Precision,
-) {
-  proved require are_bent(outlines, originals, Setting { stages, precision })
-
-  // Whether each of an outline's curves is to become a line.
-  var chosen = List<Bool>()
-  for index, edit outline in outlines {
-    if not choose_straight(outline, precision.tolerance, edit chosen) { continue }
-
-    keep_smooth(outline, edit chosen)
-    if creases.has_fill(stages) {
-      keep_tolerance(outline, originals[index], stages, precision, edit chosen)
-    }
-
-    for i, edit segment in outline.segments {
-      if chosen[i] { segment = :line(segment.end()) }
-    }
+  tolerance: F64,
+) -> Outline {
+  var chosen = straight_curves(outline, tolerance) else return outline
+  keep_smooth(outline, edit chosen)
+  keep_tolerance(outline, parts, stages, tolerance, edit chosen)
+  for i, edit segment in outline.segments {
+    if chosen[i] { segment = :line(segment.end()) }
   }
+
+  outline
 }
 
-// Chooses each curve that's straight, and returns whether there are any.
-fn choose_straight(outline: Outline, tolerance: F64, edit chosen: List<Bool>) -> Bool {
-  chosen.clear()
-  chosen.grow_to(outline.segments.size, false)
-  var start = outline.start, has_any = false
+// Whether each curve is straight. Returns none if none is.
+fn straight_curves(outline: Outline, tolerance: F64) -> List<Bool>? {
+  var found = List<Bool>(), start = outline.start
   for i, segment in outline.segments {
     curve = Cubic.of(start, segment)
-    if is_straight(curve, tolerance) { (chosen[i], has_any) = (true, true) }
+    if is_straight(curve, tolerance) {
+      if found.is_empty() { found = List.filled(outline.segments.size, false) }
+      found[i] = true
+    }
+
     start = curve.end
   }
 
-  has_any
+  if found.is_empty() { none } else { found }
 }
 
 fn keep_smooth(outline: Outline, edit chosen: [Bool]) {
@@ -68,21 +63,14 @@ fn keep_smooth(outline: Outline, edit chosen: [Bool]) {
 // handles use over half of their reach is compared with the exact warp.
 fn keep_tolerance(
   outline: Outline,
-  original: Outline,
+  parts: [Part],
   stages: [Stage],
-  precision: Precision,
+  tolerance: F64,
   edit chosen: [Bool],
 ) {
-  var parts = List<Part>()
-  for i in 0..chosen.size {
-    if not chosen[i] or is_straight(outline.curve(i), precision.tolerance / 2.0) { continue }
-    if parts.is_empty() {
-      parts = refining.parts_of(original, chosen.size, stages, precision)
-    }
-
-    if may_stray(outline.curve(i), parts[i], stages, precision.tolerance) {
-      keep_cubic(outline, edit chosen, i)
-    }
+  for i, part in parts {
+    if not chosen[i] or is_straight(outline.curve(i), tolerance / 2.0) { continue }
+    if may_stray(outline.curve(i), part, stages, tolerance) { keep_cubic(outline, edit chosen, i) }
   }
 }
 
@@ -94,7 +82,7 @@ fn may_stray(curve: Cubic, part: Part, stages: [Stage], tolerance: F64) -> Bool 
   for sixteenths in 1..16 {
     point = creases.landing(part, F64(sixteenths) / 16.0, stages)
     if not line.is_near(point, 1.0 + reach, tolerance) { return false }
-    is_close = is_close and line.is_near(point, 0.85, tolerance)
+    is_close = is_close and line.is_near(point, sure, tolerance)
   }
 
   not is_close

@@ -284,6 +284,10 @@ pub spec fn Piece.part(self) -> Part {
   Part { source: @source, interval: Interval { start: @start, length: @length } }
 }
 
+pub spec fn parts_of(outline: Outline, setting: Setting) -> [Part] {
+  pieces(outline, setting).map(piece => piece.part())
+}
+
 // A closed outline's last piece comes before its first, and its first after its last.
 pub spec fn part_at(pieces: [Piece], i: Int, is_closed: Bool) -> Part? {
   around = if i < 0 { pieces.size - 1 } else if i == pieces.size { 0 } else { i }

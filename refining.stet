@@ -3,12 +3,13 @@
 part proofs/refining
 
 import parallel
+import ./creases
 import ./folds { Fold }
-import ./fitting { Interval, Precision, samples_per_piece }
+import ./fitting { Precision, samples_per_piece }
 import ./forest { Findings, Forest, Place, root_count }
 import ./formulas { Overflow, Stage }
-import ./handles { Part }
 import ./limit
+import ./lines
 import ./model { Setting, are_within, none_overflows }
 import ./shapes { Frame, Outline, Point, Segment }
 
@@ -35,23 +36,33 @@ const parts_at_once = 32
 // A list of more folds than this is worth allocating just once.
 const many_folds = 4096
 
-pub fn refine(outlines: [Outline], stages: [Stage], precision: Precision) -> Refined
-    fails Overflow {
+pub fn refine(
+  outlines: [Outline],
+  stages: [Stage],
+  precision: Precision,
+  wants_lines: Bool = false,
+) -> Refined fails Overflow {
   claim if succeeds { result.is_from(outlines, 0, Setting { stages, precision }) }
   claim succeeds == none_overflows(outlines, Setting { stages, precision })
 
-  refine_watched(outlines, stages, precision, () => {})
+  refine_watched(outlines, stages, precision, wants_lines, () => {})
 }
 
 // The same, but it fails with the first segment that reaches the subdivision limit. Such segments
 // can take gigabytes, so at the first sign of one it drops its curves and just looks for that.
-pub fn refine_strictly(outlines: [Outline], stages: [Stage], precision: Precision) -> Refined
-    fails Overflow | Place {
+pub fn refine_strictly(
+  outlines: [Outline],
+  stages: [Stage],
+  precision: Precision,
+  wants_lines: Bool,
+) -> Refined fails Overflow | Place {
   claim if succeeds { result.is_from(outlines, 0, Setting { stages, precision }) }
 
-  refine_watched(outlines, stages, precision, () => { fail Suspect {} }) catch Suspect(_) {
+  refine_watched(outlines, stages, precision, wants_lines, () => {
+    fail Suspect {}
+  }) catch Suspect(_) {
     if limit.first_rough(outlines, stages, precision) is some(place) { fail place }
-    refine(outlines, stages, precision)
+    refine(outlines, stages, precision, wants_lines)
   }
 }
 
@@ -62,6 +73,7 @@ fn refine_watched<E>(
   outlines: [Outline],
   stages: [Stage],
   precision: Precision,
+  wants_lines: Bool,
   when_suspect: pure fn() fails E,
 ) -> Refined fails Overflow | E {
   spec setting = Setting { stages, precision }
@@ -70,7 +82,7 @@ fn refine_watched<E>(
   claim if none_overflows(outlines, setting) { never fails Overflow }
 
   if part_end(outlines, 0) == outlines.size {
-    return refine_part(outlines, 0, stages, precision, when_suspect)
+    return refine_part(outlines, 0, stages, precision, wants_lines, when_suspect)
   }
 
   var whole = Refined { outlines: [], hulls: [], folds: [], rough: [] }
@@ -82,7 +94,7 @@ fn refine_watched<E>(
     invariant done <= outlines.size and whole.is_from(outlines[..done], 0, setting)
 
     starts = next_parts(outlines, done)
-    parts = refine_parts(outlines, starts, stages, precision, when_suspect)
+    parts = refine_parts(outlines, starts, stages, precision, wants_lines, when_suspect)
 
     for index, part in take parts {
       invariant whole.outlines.size == starts[index]
@@ -165,6 +177,7 @@ fn refine_parts<E>(
   starts: [Size],
   stages: [Stage],
   precision: Precision,
+  wants_lines: Bool,
   when_suspect: pure fn() fails E,
 ) -> List<Refined> fails Overflow | E {
   require starts.size >= 1, every i in 1..starts.size { starts[i - 1] < starts[i] <= outlines.size }
@@ -178,7 +191,14 @@ fn refine_parts<E>(
   }
 
   parallel.filled_by(starts.size - 1, i => {
-    refine_part(outlines[starts[i]..starts[i + 1]], starts[i], stages, precision, when_suspect)
+    refine_part(
+      outlines[starts[i]..starts[i + 1]],
+      starts[i],
+      stages,
+      precision,
+      wants_lines,
+      when_suspect,
+    )
   })
 }
 
@@ -188,6 +208,7 @@ fn refine_part<E>(
   first: Size,
   stages: [Stage],
   precision: Precision,
+  wants_lines: Bool,
   when_suspect: pure fn() fails E,
 ) -> Refined fails Overflow | E {
   spec setting = Setting { stages, precision }
@@ -223,7 +244,10 @@ fn refine_part<E>(
     proof forest.has_no_overflow(trees, outline, root, setting)
     (start, segments) = trees.gather(outline, first + index, root, edit findings, stages, precision)
     if not findings.rough.is_empty() { when_suspect() }
-    bent.push(join(outline, start, segments, proof_only(setting)))
+    curves = join(outline, start, segments, proof_only(setting))
+    bent.push(
+      if wants_lines { with_lines(curves, outline, trees, stages, precision) } else { curves }
+    )
     root += root_count(outline)
   }
 
@@ -268,32 +292,6 @@ inline fn plant_group(
 // Each outline's segments are a block of their own, so the processor can't guess where they start.
 inline fn prefetch(outline: Outline) {
   for i in 0..min(outline.segments.size, 32) { outline.segments.prefetch(i) }
-}
-
-// Returns the part of the outline that each of its `count` bent curves stands for. Unless they're
-// whole segments, it has to be halved again to find those.
-pub fn parts_of(
-  outline: Outline,
-  count: Size,
-  stages: [Stage],
-  precision: Precision,
-) -> List<Part> {
-  spec setting = Setting { stages, precision }
-
-  proved require not model.overflows(outline, setting)
-    and count == model.pieces(outline, setting).size
-  claim result.size == count
-
-  if count == root_count(outline) {
-    whole = Interval { start: 0.0, length: 1.0 }
-    return List.filled_by(count, i => Part { source: outline.curve(i), interval: whole })
-  }
-
-  var trees = Forest.new(root_count(outline))
-  trees.clear()
-  _ = trees.plant(outline)
-  trees.grow(stages, precision, () => {}) catch _ { never }
-  trees.parts(outline, proof_only(setting))
 }
 
 // Samples just the chosen outlines, as `refine` would, but stops at the first group that folds.
@@ -450,4 +448,19 @@ inline fn join(
   }
 
   Outline { start, segments, is_closed: original.is_closed }
+}
+
+// Straightens the outline that was last gathered. In a pass of its own, this would take three times
+// as long on several cores, since the curves would be in another core's cache.
+fn with_lines(
+  take curves: Outline,
+  original: Outline,
+  trees: Forest,
+  stages: [Stage],
+  precision: Precision,
+) -> Outline {
+  spec setting = Setting { stages, precision }
+
+  parts = if creases.has_fill(stages) { trees.parts(original, proof_only(setting)) } else { [] }
+  lines.straightened(curves, parts, stages, precision.tolerance)
 }

@@ -1,6 +1,6 @@
 // Times the package on one headline, on a poster of 840,000 segments, and on loose points.
 
-import bend { Frame, Outline, Point, Segment, Warp }
+import bend { Frame, Options, Outline, Point, Segment, Warp }
 import extra/timing
 import ../demo/letters
 import ./session
@@ -17,11 +17,13 @@ fn main() {
     session.scalloped_fill(Frame.around(long_headline) else panic("it has outlines")),
   ]
 
+  lines = Options { wants_lines: true }
   (small, large) = (by_segments(headline), by_segments(poster))
   loose = timing.inputs_with_size([points], "points", list => list.size)
   report = timing.run(timing.Options { rounds: 10 }, (edit bench) => {
     bench.time("points", loose, list => bend.move_points(list, small_stack))
     bench.time("headline", small, outlines => bend.apply(outlines, small_stack))
+    bench.time("headline with lines", small, outlines => bend.apply(outlines, small_stack, lines))
     bench.time("headline that folds", small, outlines => bend.apply(outlines, small_fold))
     bench.time(
       "headline in a badge",
@@ -29,6 +31,7 @@ fn main() {
       outlines => bend.apply(outlines, fill),
     )
     bench.time("poster", large, outlines => bend.apply(outlines, large_stack))
+    bench.time("poster with lines", large, outlines => bend.apply(outlines, large_stack, lines))
     bench.time("poster that folds", large, outlines => bend.apply(outlines, large_fold))
   })
 

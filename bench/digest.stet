@@ -33,6 +33,7 @@ fn Digest.add_results(edit self, artwork: [Outline], seed: Int, options: Options
   }
 
   @add_bent(bend.apply_lossy(artwork, warps, options))
+  @add_bent(bend.apply_lossy(artwork, warps, Options { ..options, wants_lines: true }))
   for moved in bend.move_points(session.loose_points(frame, 3001), warps) {
     @add_points([moved.point, moved.stretch.across, moved.stretch.down])
   }
@@ -47,8 +48,11 @@ fn Digest.add_bent(edit self, bent: Bent) {
   for outline in bent.outlines {
     @add([outline.start.x, outline.start.y, F64(Int(outline.is_closed))])
     for segment in outline.segments {
-      :cubic(first, second, end) = segment else panic("every bent curve is a cubic")
-      @add_points([first, second, end])
+      match segment {
+        :line(end) => @add_points([end])
+        :quadratic(_, _) => panic("no bent curve is a quadratic")
+        :cubic(first, second, end) => @add_points([first, second, end])
+      }
     }
   }
 

@@ -2,6 +2,7 @@
 
 import bend { Bent, Frame, Options, Outline, Point, Rough, Segment, Warp }
 import random { Rng }
+import ../bench/session { Drag }
 import ./drawn { any_mixed_stack, shield }
 import ./plain { distance, handle_gap }
 import ./reference
@@ -149,6 +150,23 @@ test "straight curves become lines, smooth joins stay smooth, and nothing else c
   } else {
     expect bend.apply(artwork, warps, wanted) == after
   }
+}
+
+test "the same goes for a poster, which is shared among the cores" {
+  poster = session.poster(lines: 3)
+  frame = Frame.around(poster) else panic("it has outlines")
+  warps = each(Drag.new(frame, seed: 3).stack(0.9), [session.scalloped_fill(frame)].list())
+  (before, after) = (bend.apply(poster, warps), bend.apply(poster, warps, lines_on))
+  expect Bent { ..after, outlines: before.outlines } == before
+  expect after.outlines.size == poster.size and after.outlines != before.outlines
+  for i, outline in before.outlines { expect_lines(outline, after.outlines[i], 0.01) }
+}
+
+test "a bend that's started again, after a look for the limit, still gets its lines" {
+  ripples: List<Warp> = [:wave(pole_x: 0.0, wavelength: 1.0, amplitude: 10.0)]
+  bent = bend.apply(List.filled(8, bar), ripples, lines_on)
+  expect bent.outlines.sum(outline => outline.segments.size) > 40_000
+  expect bent.outlines.all(outline => kinds(outline).count("L") == 2)
 }
 
 // Its outlines are of many sizes. Some use a few points again and again, which makes retracted
