@@ -110,7 +110,10 @@ pub fn apply(outlines: [Outline], warps: [Warp], options: Options = Options {}) 
 
   claim terminates
   claim if succeeds { keeps_outlines(outlines, result.outlines) }
-  claim if succeeds { are_bent(result.outlines, outlines, setting) }
+  claim if succeeds {
+    are_bent(result.outlines, outlines, setting, options.wants_lines)
+  }
+
   claim if succeeds {
     identical(result.folds, flipped_samples(outlines, options.grid_cells, setting))
   }
@@ -149,6 +152,7 @@ pub fn apply(outlines: [Outline], warps: [Warp], options: Options = Options {}) 
       refining.refine(outlines, stages, precision, options.wants_lines),
       outlines,
       setting,
+      options.wants_lines,
     )
   }
 
@@ -170,7 +174,9 @@ pub fn apply_lossy(outlines: [Outline], warps: [Warp], options: Options = Option
 
   // Each outline is the bend of the one at that position, and is exactly closed if that was.
   claim if succeeds { keeps_outlines(outlines, result.outlines) }
-  claim if succeeds { are_bent(result.outlines, outlines, setting) }
+  claim if succeeds {
+    are_bent(result.outlines, outlines, setting, options.wants_lines)
+  }
 
   // The folds are just the samples that are flipped.
   claim if succeeds {
@@ -217,8 +223,12 @@ fn finish(
 ) -> Bent fails Overflow {
   spec setting = setting_of(warps, options, options.strength)
 
-  proved require identical(stages, setting.stages) and refined.is_from(outlines, 0, setting)
-  claim if succeeds { are_bent(result.outlines, outlines, setting) }
+  proved require identical(stages, setting.stages)
+    and refined.is_from(outlines, 0, setting, options.wants_lines)
+  claim if succeeds {
+    are_bent(result.outlines, outlines, setting, options.wants_lines)
+  }
+
   claim if succeeds {
     identical(result.folds, flipped_samples(outlines, options.grid_cells, setting))
   }
@@ -271,7 +281,7 @@ fn finish(
   bent
 }
 
-spec fn setting_of(warps: [Warp], options: Options, strength: F64) -> Setting {
+internal spec fn setting_of(warps: [Warp], options: Options, strength: F64) -> Setting {
   precision = Precision { tolerance: options.tolerance, max_halvings: options.max_halvings }
   Setting { stages: formulas.stages(warps, strength), precision }
 }
@@ -333,6 +343,12 @@ fn rough_at(strength: F64, places: [Place]) -> List<Rough> {
   claim every i, place in places {
     i < result.size
       and identical(result[i], Rough { outline: place.outline, segment: place.segment, strength })
+  }
+
+  claim every rough: Rough {
+    result.has(rough)
+      == (rough.strength == strength
+        and places.has(Place { outline: rough.outline, segment: rough.segment }))
   }
 
   places.map(place => Rough { outline: place.outline, segment: place.segment, strength })

@@ -26,6 +26,12 @@ pub fn straightened(
   stages: [Stage],
   tolerance: F64,
 ) -> Outline {
+  proved require outline.segments.is_empty() or parts.size <= outline.segments.size
+  claim never panics
+  claim terminates
+  claim is_straightened(result, outline, tolerance)
+  claim if parts.is_empty() { has_free_lines(result, outline, tolerance) }
+
   var chosen = straight_curves(outline, tolerance) else return outline
   keep_smooth(outline, edit chosen)
   keep_tolerance(outline, parts, stages, tolerance, edit chosen)
@@ -36,10 +42,57 @@ pub fn straightened(
   outline
 }
 
+// Whether the only change is that some straight curves have become lines between the same ends.
+pub spec fn is_straightened(after: Outline, before: Outline, tolerance: F64) -> Bool {
+  identical(after.start, before.start)
+    and after.is_closed == before.is_closed
+    and after.segments.size == before.segments.size
+    and every i, segment in before.segments {
+      identical(after.segments[i], segment)
+        or (identical(after.segments[i], :line(segment.end()))
+          and is_straight(before.curve(i), tolerance))
+    }
+}
+
+// Whether each straight curve has become a line, if it has a corner or a loose end on both sides.
+pub spec fn has_free_lines(after: Outline, before: Outline, tolerance: F64) -> Bool {
+  every i in 0..before.segments.size {
+    if is_straight(before.curve(i), tolerance) and not has_smooth_join(before, i) {
+      after.segments.get(i) is some(:line(_))
+    }
+  }
+}
+
+spec fn has_smooth_join(outline: Outline, i: Size) -> Bool {
+  opaque
+
+  require i < outline.segments.size
+
+  smooth_join(outline, i, :before) is not none or smooth_join(outline, i, :after) is not none
+}
+
+// Whether no choice has been added, and none taken back except at a smooth join, or at `other`.
+spec fn is_pruned(after: [Bool], before: [Bool], outline: Outline, other: Int?) -> Bool {
+  after.size == before.size == outline.segments.size and every i in 0..after.size {
+    after[i] == before[i] or (before[i] and (i == other or has_smooth_join(outline, i)))
+  }
+}
+
 // Whether each curve is straight. Returns none if none is.
 fn straight_curves(outline: Outline, tolerance: F64) -> List<Bool>? {
+  claim if result is some(found) { found.size == outline.segments.size > 0 }
+  claim every i in 0..outline.segments.size {
+    is_straight(outline.curve(i), tolerance) == (result is some(found) and found[i])
+  }
+
   var found = List<Bool>(), start = outline.start
   for i, segment in outline.segments {
+    invariant identical(start, if i == 0 { outline.start } else { outline.segments[i - 1].end() })
+    invariant found.is_empty() or found.size == outline.segments.size
+    invariant every k in 0..outline.segments.size {
+      (k < i and is_straight(outline.curve(k), tolerance)) == (not found.is_empty() and found[k])
+    }
+
     curve = Cubic.of(start, segment)
     if is_straight(curve, tolerance) {
       if found.is_empty() { found = List.filled(outline.segments.size, false) }
@@ -53,7 +106,12 @@ fn straight_curves(outline: Outline, tolerance: F64) -> List<Bool>? {
 }
 
 fn keep_smooth(outline: Outline, edit chosen: [Bool]) {
+  proved require chosen.size == outline.segments.size
+  claim is_pruned(chosen, old chosen, outline, other: none)
+
   for i in 0..chosen.size {
+    invariant is_pruned(chosen, old chosen, outline, other: none)
+
     if chosen[i] and spoils_a_join(outline, chosen, i) { keep_cubic(outline, edit chosen, i) }
   }
 }
@@ -68,6 +126,11 @@ fn keep_tolerance(
   tolerance: F64,
   edit chosen: [Bool],
 ) {
+  proved require parts.size <= chosen.size == outline.segments.size
+  claim every i, is_chosen in chosen {
+    is_chosen == (old chosen)[i] or not (is_chosen or parts.is_empty())
+  }
+
   for i, part in parts {
     if not chosen[i] or is_straight(outline.curve(i), tolerance / 2.0) { continue }
     if may_stray(outline.curve(i), part, stages, tolerance) { keep_cubic(outline, edit chosen, i) }
@@ -91,12 +154,18 @@ fn may_stray(curve: Cubic, part: Part, stages: [Stage], tolerance: F64) -> Bool 
 // Takes back the choice of line i. The lines on either side may have been relying on it for a
 // smooth join, and so may the ones beyond them.
 fn keep_cubic(outline: Outline, edit chosen: [Bool], i: Size) {
+  proved require i < chosen.size == outline.segments.size
+  claim is_pruned(chosen, old chosen, outline, other: i)
+
   chosen[i] = false
   for side in Side.all {
     var at = i
     while neighbor(outline, at, side) is some(next)
         and chosen[next]
         and spoils_a_join(outline, chosen, next) {
+      invariant at < chosen.size and is_pruned(chosen, old chosen, outline, other: i)
+      decreases chosen.count(is_chosen => is_chosen)
+
       chosen[next] = false
       at = next
     }
@@ -106,6 +175,9 @@ fn keep_cubic(outline: Outline, edit chosen: [Bool], i: Size) {
 type Side = before | after
 
 inline fn spoils_a_join(outline: Outline, chosen: [Bool], i: Size) -> Bool {
+  proved require i < chosen.size == outline.segments.size
+  claim not result or has_smooth_join(outline, i)
+
   not is_aligned(outline.curve(i))
     and (spoils(outline, chosen, i, :before) or spoils(outline, chosen, i, :after))
 }
@@ -120,15 +192,9 @@ inline fn is_aligned(curve: Cubic) -> Bool {
 // Whether the join on this side of curve i is smooth, the chosen lines would make it a corner, and
 // this curve's line is to blame.
 inline fn spoils(outline: Outline, chosen: [Bool], i: Size, side: Side) -> Bool {
-  other = neighbor(outline, i, side) else return false
+  proved require i < chosen.size == outline.segments.size
 
-  // Both curves start at the join.
-  (near, far) = match side {
-    :before => (outline.curve(i), reversed(outline.curve(other)))
-    :after => (reversed(outline.curve(i)), outline.curve(other))
-  }
-
-  if not is_smooth(way_out(near), way_out(far)) { return false }
+  Join { near, far, other } = smooth_join(outline, i, side) else return false
   (near_line, far_line) = (near.end.minus(near.start), far.end.minus(far.start))
   if chosen[other] and is_smooth(near_line, far_line) { return false }
   if not is_smooth(near_line, way_out(far)) { return true }
@@ -137,8 +203,26 @@ inline fn spoils(outline: Outline, chosen: [Bool], i: Size, side: Side) -> Bool 
   chosen[other] and other < i and is_smooth(way_out(near), far_line)
 }
 
+// Both curves start at the join, and the far one is the outline's curve `other`.
+type Join { near: Cubic, far: Cubic, other: Size }
+
+inline fn smooth_join(outline: Outline, i: Size, side: Side) -> Join? {
+  proved require i < outline.segments.size
+
+  other = try neighbor(outline, i, side)
+  (near, far) = match side {
+    :before => (outline.curve(i), reversed(outline.curve(other)))
+    :after => (reversed(outline.curve(i)), outline.curve(other))
+  }
+
+  if is_smooth(way_out(near), way_out(far)) { Join { near, far, other } } else { none }
+}
+
 // The curve that curve i joins, past any that are only a point. There's none at a loose end.
 inline fn neighbor(outline: Outline, i: Size, side: Side) -> Size? {
+  proved require i < outline.segments.size
+  claim if result is some(other) { other < outline.segments.size }
+
   if is_point(outline.curve(i)) { return none }
 
   last = outline.segments.size - 1

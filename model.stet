@@ -3,7 +3,8 @@
 // answers.
 //
 // It shares the package's arithmetic for the warps, for a point on a curve, for a curve's error,
-// for a graze, for a cut under a fill and for a retracted handle, all of which is only tested.
+// for a graze, for a cut under a fill and for a retracted handle, all of which is only tested. It
+// shares lines.stet too, which has its own claims.
 
 part proofs/model
 
@@ -13,6 +14,7 @@ import ./folds { Fold }
 import ./formulas { Formula, Stage }
 import ./grazes
 import ./handles { Part }
+import ./lines
 import ./shapes { Cubic, Frame, Outline, Point, Segment }
 
 // A sampled point, and what has happened to it so far.
@@ -346,6 +348,32 @@ pub spec fn is_bent(after: Outline, before: Outline, setting: Setting) -> Bool {
       end = if before.is_closed and i == parts.size - 1 { after.start } else { curve.end }
       identical(segment, :cubic(curve.first, curve.second, end))
     }
+}
+
+// The same, but with lines for its straight curves if they're wanted. It allows just one answer
+// too.
+pub spec fn is_result(
+  after: Outline,
+  before: Outline,
+  setting: Setting,
+  wants_lines: Bool,
+) -> Bool {
+  opaque
+  if not wants_lines { return is_bent(after, before, setting) }
+  any curves: Outline {
+    is_bent(curves, before, setting) and identical(after, with_lines(curves, before, setting))
+  }
+}
+
+pub spec fn with_lines(curves: Outline, before: Outline, setting: Setting) -> Outline {
+  opaque
+
+  require is_bent(curves, before, setting)
+
+  // No real list is so long.
+  if max(pieces(before, setting).size, setting.stages.size) > Size.max_items() { return curves }
+  parts = if creases.has_fill(setting.stages) { parts_of(before, setting) } else { [] }
+  lines.straightened(curves, parts, setting.stages, setting.precision.tolerance)
 }
 
 // Whether the subdivision limit stopped a piece of this one from being halved, though it was loose.

@@ -42,7 +42,10 @@ pub fn refine(
   precision: Precision,
   wants_lines: Bool = false,
 ) -> Refined fails Overflow {
-  claim if succeeds { result.is_from(outlines, 0, Setting { stages, precision }) }
+  claim if succeeds {
+    result.is_from(outlines, 0, Setting { stages, precision }, wants_lines)
+  }
+
   claim succeeds == none_overflows(outlines, Setting { stages, precision })
 
   refine_watched(outlines, stages, precision, wants_lines, () => {})
@@ -56,7 +59,9 @@ pub fn refine_strictly(
   precision: Precision,
   wants_lines: Bool,
 ) -> Refined fails Overflow | Place {
-  claim if succeeds { result.is_from(outlines, 0, Setting { stages, precision }) }
+  claim if succeeds {
+    result.is_from(outlines, 0, Setting { stages, precision }, wants_lines)
+  }
 
   refine_watched(outlines, stages, precision, wants_lines, () => {
     fail Suspect {}
@@ -78,7 +83,7 @@ fn refine_watched<E>(
 ) -> Refined fails Overflow | E {
   spec setting = Setting { stages, precision }
 
-  claim if succeeds { result.is_from(outlines, 0, setting) }
+  claim if succeeds { result.is_from(outlines, 0, setting, wants_lines) }
   claim if none_overflows(outlines, setting) { never fails Overflow }
 
   if part_end(outlines, 0) == outlines.size {
@@ -91,7 +96,7 @@ fn refine_watched<E>(
   var done: Size = 0
   while done < outlines.size {
     // What's joined so far is all that the model makes of the outlines so far.
-    invariant done <= outlines.size and whole.is_from(outlines[..done], 0, setting)
+    invariant done <= outlines.size and whole.is_from(outlines[..done], 0, setting, wants_lines)
 
     starts = next_parts(outlines, done)
     parts = refine_parts(outlines, starts, stages, precision, wants_lines, when_suspect)
@@ -106,7 +111,12 @@ fn refine_watched<E>(
         whole.folds.reserve_exact(root_samples(outlines))
       }
 
-      whole.append(part, proof_only(outlines[..starts[index + 1]]), proof_only(setting))
+      whole.append(
+        part,
+        proof_only(outlines[..starts[index + 1]]),
+        proof_only(setting),
+        proof_only(wants_lines),
+      )
     }
 
     done = starts[starts.size - 1]
@@ -130,12 +140,14 @@ fn Refined.append(
   take part: Refined,
   both: ProofOnly<List<Outline>>,
   setting: ProofOnly<Setting>,
+  wants_lines: ProofOnly<Bool>,
 ) {
   spec first = old @outlines.size
 
-  proved require first <= both.size <= Size.max_items() and @is_from(both[..first], 0, setting)
-  proved require part.is_from(both[first..], first, setting)
-  claim @is_from(both, 0, setting)
+  proved require first <= both.size <= Size.max_items()
+    and @is_from(both[..first], 0, setting, wants_lines)
+  proved require part.is_from(both[first..], first, setting, wants_lines)
+  claim @is_from(both, 0, setting, wants_lines)
 
   proof folds_of_both(both, first, setting)
   @outlines.append(take part.outlines)
@@ -186,7 +198,12 @@ fn refine_parts<E>(
   claim if succeeds { result.size == starts.size - 1 }
   claim if succeeds {
     every k, part in result {
-      part.is_from(outlines[starts[k]..starts[k + 1]], starts[k], Setting { stages, precision })
+      part.is_from(
+        outlines[starts[k]..starts[k + 1]],
+        starts[k],
+        Setting { stages, precision },
+        wants_lines,
+      )
     }
   }
 
@@ -213,7 +230,7 @@ fn refine_part<E>(
 ) -> Refined fails Overflow | E {
   spec setting = Setting { stages, precision }
 
-  claim if succeeds { result.is_from(outlines, first, setting) }
+  claim if succeeds { result.is_from(outlines, first, setting, wants_lines) }
   claim if none_overflows(outlines, setting) { never fails Overflow }
 
   var trees = Forest.new(2 * group_size), findings = Findings {}, bent = List<Outline>()
@@ -227,7 +244,7 @@ fn refine_part<E>(
       or (trees.is_grown(setting) and has_all_roots(trees, outlines[index..planted], root))
 
     // Each outline so far has its curves, its folds and its rough segments.
-    invariant are_bent(bent, outlines[..index], setting)
+    invariant are_bent(bent, outlines[..index], setting, wants_lines)
       and identical(findings.folds, model.all_folds(outlines[..index], first, setting))
       and are_rough(findings.rough, outlines[..index], first, setting)
 
@@ -387,19 +404,30 @@ pub spec fn has_rough_of(places: [Place], outline: Outline, index: Int, setting:
 
 // Whether it's all that the model makes of these outlines, the first of which is at position
 // `first` in the caller's artwork.
-pub spec fn Refined.is_from(self, outlines: [Outline], first: Size, setting: Setting) -> Bool {
-  are_bent(@outlines, outlines, setting)
+pub spec fn Refined.is_from(
+  self,
+  outlines: [Outline],
+  first: Size,
+  setting: Setting,
+  wants_lines: Bool,
+) -> Bool {
+  are_bent(@outlines, outlines, setting, wants_lines)
     and are_hulls(@hulls, outlines)
     and identical(@folds, model.all_folds(outlines, first, setting))
     and are_rough(@rough, outlines, first, setting)
 }
 
 // Whether each outline is what the one at the same position becomes.
-pub spec fn are_bent(after: [Outline], before: [Outline], setting: Setting) -> Bool {
+pub spec fn are_bent(
+  after: [Outline],
+  before: [Outline],
+  setting: Setting,
+  wants_lines: Bool,
+) -> Bool {
   after.size == before.size and every i, outline in before {
     outline.is_finite()
       and not model.overflows(outline, setting)
-      and model.is_bent(after[i], outline, setting)
+      and model.is_result(after[i], outline, setting, wants_lines)
       and keeps_closure(outline, after[i])
   }
 }
@@ -460,6 +488,10 @@ fn with_lines(
   precision: Precision,
 ) -> Outline {
   spec setting = Setting { stages, precision }
+
+  proved require trees.is_grown(setting) and trees.has_gathered(original, setting)
+  proved require model.is_bent(curves, original, setting) and keeps_closure(original, curves)
+  claim model.is_result(result, original, setting, true) and keeps_closure(original, result)
 
   parts = if creases.has_fill(stages) { trees.parts(original, proof_only(setting)) } else { [] }
   lines.straightened(curves, parts, stages, precision.tolerance)

@@ -81,3 +81,14 @@ pub proof fn none_among_without_stages(points: [Point], stages: [Stage]) {
   require stages.size == 0
   claim folds_among(points, stages).size == 0
 }
+
+// The two results for one outline differ only in their lines.
+pub proof fn only_lines_differ(on: Outline, off: Outline, before: Outline, setting: Setting) {
+  require is_result(on, before, setting, true), is_result(off, before, setting, false)
+  require setting.stages.size <= Size.max_items()
+  claim lines.is_straightened(on, off, setting.precision.tolerance)
+  claim creases.has_fill(setting.stages)
+    or lines.has_free_lines(on, off, setting.precision.tolerance)
+
+  prove identical(on, with_lines(off, before, setting))
+}

@@ -85,8 +85,15 @@ proof fn none_has_findings(trees: Forest, outlines: [Outline], chosen: [Size], s
 }
 
 // The model allows just one answer, apart from the order of its rough segments.
-pub proof fn is_the_only_one(one: Refined, other: Refined, outlines: [Outline], setting: Setting) {
-  require one.is_from(outlines, 0, setting), other.is_from(outlines, 0, setting)
+pub proof fn is_the_only_one(
+  one: Refined,
+  other: Refined,
+  outlines: [Outline],
+  setting: Setting,
+  wants_lines: Bool,
+) {
+  require one.is_from(outlines, 0, setting, wants_lines),
+    other.is_from(outlines, 0, setting, wants_lines)
   claim if one.rough.is_empty() { identical(one, other) }
 
   prove if other.rough.first() is some(place) { one.rough.has(place) }
