@@ -226,6 +226,8 @@ pub simd fn Forest.grow<E>(
     }
 
     invariant if (old self).is_sound(setting) { @is_sound(setting) }
+
+    // Nothing is halved at the limit, so no level waits after that one.
     invariant depth <= precision.max_halvings or first == @packs.size
 
     level = Level { pieces: @size, packs: @packs.size, depth }

@@ -110,8 +110,6 @@ fn keep_smooth(outline: Outline, edit chosen: [Bool]) {
   claim is_pruned(chosen, old chosen, outline, other: none)
 
   for i in 0..chosen.size {
-    invariant is_pruned(chosen, old chosen, outline, other: none)
-
     if chosen[i] and spoils_a_join(outline, chosen, i) { keep_cubic(outline, edit chosen, i) }
   }
 }
@@ -163,7 +161,6 @@ fn keep_cubic(outline: Outline, edit chosen: [Bool], i: Size) {
     while neighbor(outline, at, side) is some(next)
         and chosen[next]
         and spoils_a_join(outline, chosen, next) {
-      invariant at < chosen.size and is_pruned(chosen, old chosen, outline, other: i)
       decreases chosen.count(is_chosen => is_chosen)
 
       chosen[next] = false

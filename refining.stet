@@ -240,6 +240,8 @@ fn refine_part<E>(
   var planted: Size = 0, root: Size = 0
   for index, outline in outlines {
     invariant index <= planted <= outlines.size and are_hulls(hulls, outlines[..planted])
+
+    // The rest of the group is grown, and this outline comes first in it.
     invariant index == planted
       or (trees.is_grown(setting) and has_all_roots(trees, outlines[index..planted], root))
 
