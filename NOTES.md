@@ -6,6 +6,9 @@
   point another way than the line. Such a curve stays cubic.
 - **Which joins are smooth enough for that?** Taken as those that turn by less than 0.001 degrees
   with lines off. At a join that was drawn only nearly smooth, a straight curve does become a line.
+- **Does a straight curve become a line if that might leave the tolerance?** Taken as no, since rule
+  5 outranks the ticket. It can only happen under a fill, where a badge's faint details may already
+  have used some of the room. README.md has the limits.
 
 ## Rules that must always hold
 1. An outline that I closed comes back exactly closed, with no gap however small.

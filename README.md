@@ -1,7 +1,7 @@
 # bend
 Arches, twists and bulges vector artwork, or fills a badge with it. Give it outlines and a stack of
 warps. It returns smooth cubic curves, with points added where they're needed, and tells you if the
-artwork folded over.
+artwork folded over. It can also return lines where the curves are straight.
 
 Add it to a project with `stet add PATH_TO_THIS_FOLDER art/bend`, and then:
 
@@ -83,6 +83,29 @@ a halving, so a segment that crosses thousands of sharp creases needs a higher `
 By itself, at strength 1 or less, a fill never folds artwork that's inside its frame. The exception
 is one that shrinks areas by over 300 powers of ten, so that they round to 0.
 
+## Lines where it's straight
+```stet
+bent = bend.apply(artwork, warps, Options { wants_lines: true })
+```
+
+With `wants_lines`, a curve that's straight comes back as a `:line` between the same two ends, from
+`apply` and from `apply_lossy`. It's straight if each of its handles is at most a tenth of the
+tolerance from the line that joins its ends. That line stops at those ends. Rounding may decide a
+curve that's right on the limit.
+
+It makes no difference what kind of segment a curve came from, and it works at strength 0 and with
+no warps. No point where two segments meet is added, dropped or moved, so lines that run on from
+each other aren't merged, and one of no length is kept. The folds, the safe strength and what you're
+told of the subdivision limit don't change.
+
+A straight curve stays cubic in two cases:
+- **Its line would put a corner in a smooth join.** A smooth join is one that turns by less than
+  0.001 degrees without lines, and it still does with them. So a stem that's exactly straight is
+  always a line, but a nearly straight piece of a gentle arc isn't.
+- **Under a fill, its line might leave the tolerance.** That takes a handle which is over a
+  twentieth of the tolerance from the line, and a line which is over 0.85 of the tolerance from the
+  exact warp, so it's rare.
+
 ## Calls
 | Call | What it does |
 |-|-|
@@ -102,6 +125,7 @@ its own frame. The frame of `:corners` or `:fill` may not.
 | `max_halvings` | 12 | The subdivision limit, from 0 to 50. A segment becomes at most 2 to this power curves. |
 | `grid_cells` | 32 | The size of a grid over the artwork that's also checked for folds. 0 turns it off, and the search under pushes too. |
 | `strength_steps` | 20 | How many equal steps the search takes from `strength` down to 0. It's at least 1. |
+| `wants_lines` | false | Whether straight curves come back as lines. Otherwise every segment is a cubic. |
 
 Making an `Options` with `max_halvings` or `strength_steps` out of range, or a negative `grid_cells`,
 panics in your own code. So check those first if a user types them.
@@ -144,7 +168,7 @@ It's proved that no call panics, whatever arguments it gets, and that `apply`, `
 
 These are proved for every call of `apply` or `apply_lossy` that returns a result:
 - You get as many outlines as you gave, in the same order. Each is made from yours at that position
-  and nothing else, with one curve for each of its pieces.
+  and nothing else, with one segment for each of its pieces. Without `wants_lines`, each is a cubic.
 - Each is closed just if yours was, and a closed one ends on exactly the point where it starts.
 - `folds` has each sample that's flipped over, in order, and nothing else.
 - Every segment that reaches the subdivision limit, at the strength that you asked for, is listed
@@ -152,6 +176,13 @@ These are proved for every call of `apply` or `apply_lossy` that returns a resul
 - Whenever `apply` returns, so does `apply_lossy`, with the same answer.
 - Bending again at `safe_strength`, with the same other options, reports no fold.
 - Your artwork had only finite numbers.
+
+Those hold with `wants_lines` on or off. It's also proved that `apply_lossy` returns with it on just
+if it does with it off, and that between those two answers:
+- Each outline has the same start and as many segments. Each segment is unchanged, or is a line to
+  the same end in place of a straight curve.
+- `folds` and `safe_strength` are the same, and `rough` has the same entries.
+- With no fill in the stack, every straight curve that has no smooth join becomes a line.
 
 Those proofs compare the vector code with model.stet, which takes one sample and one piece at a time.
 This is where they stop, and the rest is only tested:
@@ -163,6 +194,11 @@ This is where they stop, and the rest is only tested:
 - **A fill's promises.** The proofs above hold with fills in the stack. It's only tested which
   badges fit, that a crease gets its corner, that artwork ends up inside the badge, and that a fill
   by itself doesn't fold it.
+- **Which curves become lines.** The proofs use the package's own tests of whether a curve is
+  straight and a join is smooth, and those are only tested. So is what becomes of a straight curve
+  at a smooth join or under a fill, that smooth joins stay smooth, and that lines are within the
+  tolerance. It's also only tested that the option changes neither the order of `rough` nor the
+  segment that `apply` names when it fails.
 - **What `move_points` returns.** None of that is proved.
 - **Where two pieces meet.** That point is reported once, as the first sample of the piece that
   starts there. It's only tested that the other piece's last sample agrees with it.
@@ -183,6 +219,7 @@ This is where they stop, and the rest is only tested:
 The tests mostly use generated artwork. They compare it with the plain version in tests/plain.tests,
 and with tests/reference.tests, which skips no samples and has to give equal numbers. That one is
 told which point under a push to sample, where a badge's edges are, and where a fill cuts a curve.
+It makes no lines, so those are checked against the same bend without them, by the plain version.
 Each bound is tested directly too. The scripts in test/ run the same tests on optimized code, and
 check that builds with and without vector instructions give the same numbers, on one core and on
 four.
@@ -201,11 +238,14 @@ The poster's peak includes the poster itself, and 14 MB for its longest list of 
 more than about 750 segments, and lists of more than 1,280 points, are shared among the idle cores.
 The answers are equal on any number of them, and `STET_CORES` limits it.
 
-Four things cost more:
+Five things cost more:
 - A fill isn't vectorized. That headline takes about 0.2 ms in a badge of 20 curves, or 0.5 ms if
   each has a retracted handle, and the poster takes 30 ms on four cores. The time grows with the
   number of the badge's segments that the artwork crosses, and so does that of a failure at the
   limit. Curved edges that run a billionth apart take a second to check.
+- `wants_lines` adds about 3 µs to the headline and 0.25 ms to the poster on four cores, which is 10
+  to 20%. That's a larger share of a simpler bend, and half again with no warps. Under a fill it
+  adds under 10%. It adds nothing when it's off.
 - Each retracted handle adds up to about 80 ns.
 - Each push that folds is traced back through the warps before it. A headline under a dozen takes
   about 0.2 ms, but under 150 it takes 15 to 130 ms.
