@@ -168,7 +168,8 @@ It's proved that no call panics, whatever arguments it gets, and that `apply`, `
 
 These are proved for every call of `apply` or `apply_lossy` that returns a result:
 - You get as many outlines as you gave, in the same order. Each is made from yours at that position
-  and nothing else, with one segment for each of its pieces. Without `wants_lines`, each is a cubic.
+  and nothing else, with one segment for each of its pieces. Without `wants_lines`, each is a
+  cubic.
 - Each is closed just if yours was, and a closed one ends on exactly the point where it starts.
 - `folds` has each sample that's flipped over, in order, and nothing else.
 - Every segment that reaches the subdivision limit, at the strength that you asked for, is listed
