@@ -166,56 +166,53 @@ strength 0 or with no warps, a handle stays retracted.
 It's proved that no call panics, whatever arguments it gets, and that `apply`, `apply_lossy` and
 `move_points` always end. A call can still run out of memory, and the proofs suppose that it doesn't.
 
-These are proved for every call of `apply` or `apply_lossy` that returns a result:
+Below, a *piece* is the part of one of your segments that becomes one new curve. A *sample* is a
+point that's checked for a fold: five on each piece, and those of the grid and under pushes.
+
+These are proved whenever `apply` or `apply_lossy` returns a result, with `wants_lines` on or off:
 - You get as many outlines as you gave, in the same order. Each is made from yours at that position
-  and nothing else, with one segment for each of its pieces. Without `wants_lines`, each is a
+  and nothing else, with one segment for each piece. Without `wants_lines`, every segment is a
   cubic.
-- Each is closed just if yours was, and a closed one ends on exactly the point where it starts.
+- An outline is closed just if yours was, and a closed one ends exactly where it starts.
 - `folds` has each sample that's flipped over, in order, and nothing else.
+- If you bend again at `safe_strength`, with the same other options, and get a result, it has no
+  folds.
 - Every segment that reaches the subdivision limit, at the strength that you asked for, is listed
-  as rough, and `apply` only returns if there's none.
-- Whenever `apply` returns, so does `apply_lossy`, with the same answer.
-- Bending again at `safe_strength`, with the same other options, reports no fold.
+  in `rough`, and `apply` only returns if there's none.
+- If `apply` returns, so does `apply_lossy`, with the same answer.
 - Your artwork had only finite numbers.
 
-Those hold with `wants_lines` on or off. It's also proved that `apply_lossy` returns with it on just
-if it does with it off, and that between those two answers:
-- Each outline has the same start and as many segments. Each segment is unchanged, or is a line to
-  the same end in place of a straight curve.
+These are proved of turning `wants_lines` on:
+- It doesn't change whether `apply_lossy` returns a result.
+- Each outline keeps its start and its number of segments. Each segment is unchanged, or is a line
+  to the same end in place of a straight curve.
 - `folds` and `safe_strength` are the same, and `rough` has the same entries.
-- With no fill in the stack, every straight curve that has no smooth join becomes a line.
+- With no fill in the stack, a straight curve becomes a line if neither of its ends is a smooth join.
 
-Those proofs compare the vector code with model.stet, which takes one sample and one piece at a time.
-This is where they stop, and the rest is only tested:
-- **The arithmetic.** The model uses the package's own formulas for the warps, for a point on a
-  curve, for whether a curve fits, for where a fill cuts it and for a retracted handle. So it's only
-  tested that points and their stretching match the plain version, that curves are within the
-  tolerance, and that smooth joins stay smooth, including where a closed outline meets its start.
-  The error between samples is estimated.
-- **A fill's promises.** The proofs above hold with fills in the stack. It's only tested which
-  badges fit, that a crease gets its corner, that artwork ends up inside the badge, and that a fill
-  by itself doesn't fold it.
-- **Which curves become lines.** The proofs use the package's own tests of whether a curve is
-  straight and a join is smooth, and those are only tested. So is what becomes of a straight curve
-  at a smooth join or under a fill, that smooth joins stay smooth, and that lines are within the
-  tolerance. It's also only tested that the option changes neither the order of `rough` nor the
-  segment that `apply` names when it fails.
-- **What `move_points` returns.** None of that is proved.
-- **Where two pieces meet.** That point is reported once, as the first sample of the piece that
-  starts there. It's only tested that the other piece's last sample agrees with it.
-- **Which points of the grid are sampled.** Every piece of every outline is, but parts of the grid
-  are skipped where bounds.stet says that they can't fold. Those bounds, and the grid's frame, are
-  only tested.
-- **Which point under a push is sampled.** That it's reported if it's flipped is proved. That the
-  search finds one in every patch that's large enough is only tested.
-- **The limit at the safe strength.** The search samples the outlines that could fold or reach the
-  limit, and it's proved to list their rough segments. That the others can't fold is proved
-  (images.stet), but that they can't reach the limit is only tested.
-- **How `apply` fails.** It's only tested that it names the first rough segment, that it's prompt,
-  and that it has no other reason to fail where `apply_lossy` returns.
-- **That `safe_strength` is the strongest.** It's only tested that each tested setting above it
-  folds, and that strength 0 moves nothing.
-- **That good input gets a result,** and that an overflow is a failure.
+The proofs compare the fast code with a simple version, model.stet. The two share their arithmetic,
+so a mistake there would pass. These are only tested:
+- **The arithmetic.** That covers where points land and how they're stretched, and so whether a
+  sample is really flipped. It also covers whether a curve is within the tolerance, and so whether
+  it needs halving, and that smooth joins stay smooth. The error between samples is estimated.
+- **That the right points are sampled.** Every piece is proved to be. But parts of the grid are
+  skipped where bounds.stet says that they can't fold, and those bounds and the grid's frame are
+  only tested. So is that the search under a push finds every patch that's large enough. Where two
+  pieces meet, only the second one's sample is reported, and it's only tested that the two agree.
+- **That `safe_strength` is the strongest.** An answer of 0 would always meet the proof. It's only
+  tested that each tested setting above it folds, and that strength 0 moves nothing.
+- **The rest of `rough`:** its order, and that it lists nothing that isn't rough. At the safe
+  strength, the search skips outlines that are proved not to fold. It's proved to list the rough
+  segments of the others, and only tested that the skipped ones have none.
+- **A fill's promises:** which badges fit, that a crease gets its corner, that artwork ends up
+  inside the badge, and that a fill by itself doesn't fold it. The proofs above do hold with fills
+  in the stack.
+- **Which curves become lines:** whether a curve is straight and a join is smooth, and what becomes
+  of a straight curve at a smooth join or under a fill. It's also only tested that lines keep joins
+  smooth, and are within the tolerance.
+- **When a call fails.** It's only tested that good input gets a result, and that an overflow is a
+  failure. So is that `apply` fails promptly at the limit, names the first rough segment with lines
+  on or off, and has no other reason to fail where `apply_lossy` returns.
+- **Everything that `move_points` and `Frame.around` return.**
 
 The tests mostly use generated artwork. They compare it with the plain version in tests/plain.tests,
 and with tests/reference.tests, which skips no samples and has to give equal numbers. That one is
