@@ -70,3 +70,76 @@ committed. Apart from the bugs above, these found nothing:
   flagged, a badge's edge was upright at `left`, for a length that's lost in rounding.
 - Stacks of up to 1,000 pushes that fold, which took 0.2 s at most.
 - README.md's first example, in a new project that adds the package.
+
+## 2027-01-09, a second review, at 387fb9f
+I found three more bugs. The first two give a wrong answer with no warning, but each takes unusual
+input. The options are the defaults unless they're given. The frame is from (0, 0) to (400, 100),
+and the bar is that rectangle as a closed outline.
+
+### Bugs, worst first
+**1. After about nine ordinary warps, a push's fold can be missed, and full strength called safe.**
+- Input: the bar, under these warps in that frame: arcs of -60, 45, 90, -60 and 30 degrees, bulges
+  of 1 and -0.5, and arcs of -30 and -45. Then a push at (206, 48), of radius 4 and offset (0, 4).
+- Right answer: a fold near (206, 50), and a safe strength of 0.55, by rule 8. `move_points` gives
+  an area of -0.69 there. The patch is about 3.3 by 2.2, and only has to hold a circle 0.8 across.
+  README.md's limit on layers is for artwork that's piled up, and this isn't: before the push, the
+  bar overlaps itself nowhere, and its areas grow by between 0.89 and 1.59.
+- What it did: both calls returned no folds, and a safe strength of 1. With the first arc left out,
+  or with `grid_cells` 400, the fold is reported and the safe strength is 0.55.
+- It gets likelier as the stack grows. I put such a push after random stacks, mostly of arcs and
+  bulges, 1,500 of each length. It was missed after 1% of those with 10 warps, 7% with 12, 38% with
+  16 and 82% with 24. The shortest stack that I saw hide one had 8.
+
+**2. A rounding error in a badge's handle can throw artwork hundreds of units away.**
+- Input: a fill of the frame, with left 0 and right 400. The closed badge starts at (0, 100), has a
+  cubic by (0, 100.00000000000001) and (200, 50) to (400, 100), and lines to (400, 300) and
+  (0, 300). So its first handle is retracted, but for the last digit. The artwork is the rectangle
+  from (-10, 0) to (400, 100), which reaches a little beyond `left`.
+- Right answer: (-10, 0) lands on (-10, 102.5), since the edge carries on with a slope of -0.25.
+  That's the answer with the handle at exactly 100, and the same badge and handle give it when
+  they're moved 10 to the right. Refusing the badge as too steep would be fair too.
+- What it did: it landed on (-10, -716.7), in `apply` and in `move_points`, with no warning. With
+  the handle at 99.99999999999999 it landed on (-10, 921.7), with 41 folds and a safe strength of 0.1.
+- It can stop artwork that's inside its frame too. The badge starts at (0, 5019.1), has a cubic by
+  (0, 5019.099999999999) and (200, 5004.1) to (400, 5001.1), and lines to (400, 5200) and (0, 5200).
+  `apply` fails on the bar with `:subdivision_limit`. With the handle at 5019.1, it takes 9 curves.
+- I only saw this where `left` is 0, and the handle's point is on it.
+
+**3. Beside a repeated point, a retracted handle comes out at a corner or a loose end.** It moves by
+only a 32nd of the tolerance, but an editor would show it as a handle.
+- Input: an open outline starts at (100, -80), has two lines that both end at (100, 0), and then a
+  cubic by (100, 0) and (150, 0) to (150, 50). The warp is a twist at (80, 20), of radius 100 and
+  90 degrees.
+- Right answer: the cubic's first handle stays on its point, (105.61714, 31.99009), as it does
+  without the line of no length. The corner is 90 degrees, and README.md says that a handle stays
+  retracted "at a corner, at a loose end".
+- What it did: the handle came back at (105.61729, 31.99024). So it did at a loose end, with the
+  outline starting at (100, 0) and having just the line of no length and the cubic.
+
+### For the owner to decide
+Each of these follows from README.md or NOTES.md. I tried them, and they could hurt a user.
+- **Barely touching an edge with a push can make `apply` fail.** On the rectangle from (0, 0) to
+  (1600, 100), a push at (807, 9.999) of radius 10 and offset (0, 5) moves the top edge by 4e-11,
+  and reaches the subdivision limit. At a y of 10 or 9.998 it doesn't, so a designer who drags the
+  push could meet it by chance. With 13 halvings it takes 31 curves.
+- **So can one long drag of a brush.** Pull the bar's top edge up with 19 pushes, each at
+  (200, -8 i) for i from 0 to 18, of radius 20 and offset (0, -8). Nothing folds, and 13 halvings
+  give 116 curves. Should the limit count a segment's curves, and not its halvings?
+- **An outline that misses its start by rounding can get a corner there.** Take the closed outline
+  that starts at (100, 0) with bug 3's cubic, and has lines to (0, 50), (0, 0) and
+  (100.00000000000001, 0). Under that twist it turns by 2.7 degrees at its start, across a speck of
+  a closing line. Ending at 100, it stays smooth. A badge's speck is ignored, but the artwork's isn't.
+
+### What I tried
+I called the package from a project that adds it, and checked it against a plain version of my own.
+Neither is committed. Apart from the above, and the first review's bug 1, these found nothing:
+- 129,000 bends with one or more fills anywhere in a stack of up to 20 warps, with mirrors, quarter
+  turns, strengths up to 2, and lines on and off, for the tolerance. In 14,000 of them, lines
+  under smooth badges kept their joins smooth.
+- 16,000 badges with retracted handles, at many sizes and places, and half of them with the last
+  digit off. None was refused.
+- `move_points` on 307,000 points, in lists whose lengths are at the edges of its batches, for
+  where they land and how they're stretched. `Frame.around` on 100,000 outlines.
+- One outline of 300,000 segments, one with 200,000 repeated points, a badge of 200,000 lines, a
+  grid of 3,000 cells, 100,000 strength steps, and strokes of 1,000 pushes. None took a second.
+- README.md's commands for the demo and the benchmark.
