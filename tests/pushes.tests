@@ -63,6 +63,24 @@ test "a push's fold is found on artwork that an arc has wound a thousand times" 
   expect folds.any(fold => push.flips(plain.move(fold.point, warps)))
 }
 
+// Arcs of 30 and -30 degrees in turn.
+fn rocking(count: Size) -> List<Warp> {
+  List.filled_by(count, i => Warp.arc(banner, if i % 2 == 0 { 30.0 } else { -30.0 }))
+}
+
+fn arcs(angles: [F64]) -> List<Warp> { angles.map(degrees => Warp.arc(banner, degrees)) }
+
+test "a push's fold is found after many arcs and bulges" {
+  bulges: List<Warp> = [:bulge(banner, 1.0), :bulge(banner, -0.5)]
+  nine = arcs([-60.0, 45.0, 90.0, -60.0, 30.0]) + bulges + arcs([-30.0, -45.0])
+  push = Warp.push(Point(206.0, 48.0), radius: 4.0, offset: Point(0.0, 4.0))
+  warps = each(nine, rocking(24), rocking(40)) + [push]
+  bent = bend.apply([rectangle(banner)], warps)
+  expect bent.folds.any(fold => distance(fold.point, Point(206.0, 50.0)) < 3.0)
+  expect bent.safe_strength == 0.55
+  expect bend.apply_lossy([rectangle(banner)], warps) == bent
+}
+
 test "a push's patch isn't a fold if a mirror flips it back" {
   push = Warp.push(Point(206.0, 50.0), radius: 4.0, offset: Point(0.0, 4.0))
   warps: List<Warp> = each([mirror, push], [push, mirror])
