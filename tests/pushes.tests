@@ -112,6 +112,50 @@ test "a flipped patch that holds the circle is reported, whatever comes before a
   }
 }
 
+test "a flipped patch is reported however many warps come before its push" (seed: u32) {
+  var rng = random.new(seed)
+  origin =
+    samples.near(edit rng, banner.center(), 45.0).plus(Point(between(edit rng, -150.0, 150.0), 0.0))
+  before = any_long_stack(edit rng, origin)
+  moved = bend.move_points([origin], before)[0]
+
+  // The push is small enough to lie in the frame. That takes a stack that hasn't crushed it there.
+  longest = (moved.stretch.across.length_squared() + moved.stretch.down.length_squared()).sqrt()
+  radius = 0.2 * moved.stretch.area() / longest
+  if not (radius > 1e-3 and longest < 1e3) { return }
+
+  way = toward(rng.float()).times(radius)
+  push = Push { center: moved.point.minus(way.times(0.45)), radius, offset: way }
+  dots = [Point(0.0, 0.0), Point(400.0, 100.0)].map(at => line(at, at))
+  options = Options { grid_cells: 1, max_halvings: 0, strength_steps: 1 }
+  folds = bend.apply_lossy(dots, before + [push.warp()], options).folds
+  expect folds.any(fold => push.flips(plain.move(fold.point, before)))
+  expect folds.all(fold => holds(banner, fold.point) and fold.area <= 0.0)
+}
+
+// Up to 150 ordinary warps. The first may carry the origin far from their frame, wind it past a
+// half turn, or pull it out on a thin spike.
+fn any_long_stack(edit rng: Rng, origin: Point) -> List<Warp> {
+  first: Warp = match rng.below(5) {
+    0 => zoom(between(edit rng, 1.0, 6.0), 1.0)
+    1 => :arc(banner, between(edit rng, 200.0, 450.0))
+    2 => :push(origin, radius: 3.0, offset: toward(rng.float()).times(900.0 * rng.float()))
+    else => :arc(banner, 10.0)
+  }
+
+  boldness = between(edit rng, 0.2, 1.0)
+  [first].list() + List.filled_by(rng.below(150), _ => {
+    (center, amount) = (any_point(edit rng), boldness * between(edit rng, -1.0, 1.0))
+    match rng.below(10) {
+      0 => Warp.bulge(banner, 0.3 * amount)
+      1 => Warp.wave(center.x, wavelength: between(edit rng, 50.0, 300.0), amplitude: 8.0 * amount)
+      2 => Warp.twist(center, radius: 100.0, degrees: 60.0 * amount)
+      3 => Warp.push(center, radius: 60.0, offset: toward(rng.float()).times(30.0 * amount))
+      else => Warp.arc(banner, 90.0 * amount)
+    }
+  })
+}
+
 type Push { center: Point, radius: F64, offset: Point }
 
 fn Push.warp(self) -> Warp { :push(@center, @radius, @offset) }
