@@ -21,8 +21,8 @@
 7. A join that was smooth stays smooth, retracted handle or not, wherever the warps don't crush the
    artwork. Only on a fill's crease may it become a corner.
 8. If a push flips a patch inside my artwork's frame that can hold a circle a fifth of its radius
-   across, I'm told of a fold in it, and it flips none that large at the safe strength. README.md
-   has the limits.
+   across, I'm told of a fold in it, however long the stack, and it flips none that large at the
+   safe strength. README.md has the limits.
 9. If a fill comes last, at strength 1, whatever reaches it inside its frame ends up inside my badge,
    within my tolerance, unless I'm told of the subdivision limit.
 10. By itself, at strength 1 or less, a fill never folds artwork that's inside its frame, unless its

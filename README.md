@@ -147,7 +147,8 @@ that's strong enough to fold. Artwork that overlaps without flipping, as under a
 
 If the patch that a push flips inside the artwork's frame can hold a circle a fifth of the push's
 radius across, a fold in it is reported, wherever the grid falls. That's measured in the picture that
-the push acts on, and goes for each setting that's tested for the safe strength too. The limits are:
+the push acts on. It goes for any number of warps before the push, and for each setting that's tested
+for the safe strength too. The limits are:
 - A smaller patch may be missed, and so may another warp's fold that lies wholly between samples.
 - It holds for a radius down to a millionth of the artwork's longer side. Smaller pushes are
   searched too, but rounding may hide their folds.
@@ -246,7 +247,9 @@ Five things cost more:
   adds under 10%. It adds nothing when it's off.
 - Each retracted handle adds up to about 80 ns.
 - Each push that folds is traced back through the warps before it. A headline under a dozen takes
-  about 0.2 ms, but under 150 it takes 15 to 130 ms.
+  about 0.2 ms, but under 150 it takes 15 to 130 ms. After more than about ten arcs, tracing one
+  takes about 0.03 ms for each earlier warp and each strength, or over ten times that if its patch is
+  off the artwork.
 - If hundreds of segments each need more than about 64 curves, `apply` looks for the limit before it
   makes them, which can double its time.
 

@@ -12,7 +12,9 @@ pub const most_layers = 10_000
 // Only those in the picture are wanted, and others may be left out.
 pub fn of(target: Point, stage: Stage, picture: Frame) -> List<Point> {
   match stage {
-    :arc(arc) => under_arc(target, arc, picture)
+    :arc(arc) => {
+      under_arc(target, arc, picture.center().x, picture.width() * arc.curvature.abs() / tau)
+    }
     :wave(wave) => [Stage.wave(Wave { ..wave, amplitude: -wave.amplitude }).move(target).point]
     :bulge(bulge) => [under_bulge(target, bulge)]
     :corners(corners) => under_corners(target, corners)
@@ -22,8 +24,15 @@ pub fn of(target: Point, stage: Stage, picture: Frame) -> List<Point> {
   }
 }
 
+// They include the nearest to the guide, and the next on each side of that.
+pub fn near(target: Point, stage: Stage, guide: Point) -> List<Point> {
+  :arc(arc) = stage else return of(target, stage, Frame.at(guide))
+  under_arc(target, arc, guide.x, half_span: 2.0)
+}
+
 // There's one in every half turn, first on this side of the circle's center and then beyond it.
-fn under_arc(target: Point, arc: Arc, picture: Frame) -> List<Point> {
+// This looks as many half turns as `half_span` on each side of x.
+fn under_arc(target: Point, arc: Arc, x: F64, half_span: F64) -> List<Point> {
   arm = target.minus(arc.center)
   (sine, cosine) = (arm.x * arc.curvature, 1.0 - arm.y * arc.curvature)
   (spread, angle) = (sine.hypot(cosine), sine.atan2(cosine))
@@ -31,10 +40,8 @@ fn under_arc(target: Point, arc: Arc, picture: Frame) -> List<Point> {
   // The first is the radius times 1 - spread, in a form that keeps a gentle arc's digits.
   depths = [(arm.y * (1.0 + cosine) - arm.x * sine) / (1.0 + spread), arc.radius * (1.0 + spread)]
 
-  // The half turns that the picture spans. If its bounds say nothing, those nearest the arc's
-  // frame.
-  lead = ((picture.center().x - arc.center.x) * arc.curvature - angle) / pi
-  (half_span, most) = (picture.width() * arc.curvature.abs() / tau, most_layers / 2)
+  // If a picture's bounds say nothing, it takes the half turns nearest the arc's frame.
+  (lead, most) = (((x - arc.center.x) * arc.curvature - angle) / pi, most_layers / 2)
   middle = lead.to_int(-(1 << 53), 1 << 53) else 0
   reach = half_span.ceil().to_int(0, most) else most
   List.filled_by(2 * reach + 1, i => {

@@ -3,9 +3,13 @@
 //
 // It tries spots under the push, and runs the earlier warps backward from each. So it takes no
 // longer however small the push is, or however much those have stretched the artwork.
+//
+// Bounds on each picture rule out origins, but get looser with every warp. After many, they leave
+// too many to search even if nothing is piled up, and then guides lead the way.
 
 import ./bounds
 import ./formulas { Push, Stage }
+import ./guides { Guides }
 import ./origins { most_layers }
 import ./shapes { Frame, Point }
 
@@ -35,10 +39,17 @@ pub fn flipped_point(frame: Frame, stages: [Stage], index: Size) -> Point? {
   pictures = bounds.pictures(frame, stages[..index])
   ahead = push.offset.unit().times(1.0 / push.brush.scale)
   beside = Point(-ahead.y, ahead.x)
+  var guides: Guides? = none
   for spot in spots {
     if not flips(push, spot) { break }
     target = push.brush.center.plus(ahead.times(spot.x)).plus(beside.times(spot.y))
-    if flipped_origin(target, pictures, stages, index) is some(point) { return point }
+    found = flipped_origin(target, pictures, stages, index) catch _ {
+      if guides is none { guides = Guides.over(frame, stages[..index]) }
+      (try guides).origins(target)
+        .first_where(point => { may_hold(frame, point) and shows_fold(point, stages, index) })
+    }
+
+    if found is some(point) { return point }
   }
 
   none
@@ -46,8 +57,11 @@ pub fn flipped_point(frame: Frame, stages: [Stage], index: Size) -> Point? {
 
 fn flips(push: Push, spot: Point) -> Bool { push.strength() * fall_at(spot) >= 1.0 }
 
+type TooMany {}
+
 // Searches the points that reach the stage at `index` on the target, a layer at a time.
-fn flipped_origin(target: Point, pictures: [Frame], stages: [Stage], index: Size) -> Point? {
+fn flipped_origin(target: Point, pictures: [Frame], stages: [Stage], index: Size) -> Point?
+    fails TooMany {
   require index < stages.size, pictures.size == index + 1
 
   // Each is a point, and how many of the stages come before its picture.
@@ -55,6 +69,9 @@ fn flipped_origin(target: Point, pictures: [Frame], stages: [Stage], index: Size
   for _ in 0..most_layers + index {
     // So each has a picture, and the claims that call this needn't assume that it returns.
     invariant every entry in waiting { entry.1 <= index }
+
+    // Each arc may add as many again, so a long stack could fill the memory with them.
+    if waiting.size > 3 * most_layers { break }
 
     (point, done) = try waiting.pop()
     if not may_hold(pictures[done], point) { continue }
@@ -67,7 +84,7 @@ fn flipped_origin(target: Point, pictures: [Frame], stages: [Stage], index: Size
     }
   }
 
-  none
+  fail TooMany {}
 }
 
 // A side that's NaN rules nothing out.

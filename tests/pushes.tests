@@ -117,9 +117,9 @@ test "a flipped patch is reported however many warps come before its push" (seed
   origin =
     samples.near(edit rng, banner.center(), 45.0).plus(Point(between(edit rng, -150.0, 150.0), 0.0))
   before = any_long_stack(edit rng, origin)
-  moved = bend.move_points([origin], before)[0]
 
   // The push is small enough to lie in the frame. That takes a stack that hasn't crushed it there.
+  moved = bend.move_points([origin], before)[0]
   longest = (moved.stretch.across.length_squared() + moved.stretch.down.length_squared()).sqrt()
   radius = 0.2 * moved.stretch.area() / longest
   if not (radius > 1e-3 and longest < 1e3) { return }
@@ -143,17 +143,27 @@ fn any_long_stack(edit rng: Rng, origin: Point) -> List<Warp> {
     else => :arc(banner, 10.0)
   }
 
-  boldness = between(edit rng, 0.2, 1.0)
-  [first].list() + List.filled_by(rng.below(150), _ => {
+  var warps = [first].list(), boldness = between(edit rng, 0.2, 1.0)
+  var watched = plain.curves(rectangle(banner)).map(side => side[0]) + [origin]
+  watched = bend.move_points(watched, warps).map(moved => moved.point)
+  for _ in 0..rng.below(150) {
     (center, amount) = (any_point(edit rng), boldness * between(edit rng, -1.0, 1.0))
-    match rng.below(10) {
+    warp = match rng.below(10) {
       0 => Warp.bulge(banner, 0.3 * amount)
       1 => Warp.wave(center.x, wavelength: between(edit rng, 50.0, 300.0), amplitude: 8.0 * amount)
       2 => Warp.twist(center, radius: 100.0, degrees: 60.0 * amount)
       3 => Warp.push(center, radius: 60.0, offset: toward(rng.float()).times(30.0 * amount))
       else => Warp.arc(banner, 90.0 * amount)
     }
-  })
+
+    // Far beyond their frame, bulges would soon overflow, and the bend would be refused for that.
+    next = bend.move_points(watched, [warp]).map(moved => moved.point)
+    if next.any(point => distance(point, origin) > 1e4) { continue }
+    warps.push(warp)
+    watched = next
+  }
+
+  warps
 }
 
 type Push { center: Point, radius: F64, offset: Point }
