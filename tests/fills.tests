@@ -1,11 +1,11 @@
 // A fill moves points into a badge, and refuses a badge that doesn't fit.
 
-import bend { Frame, Misfit, Options, Outline, Point, Problem, Warp }
+import bend { Frame, Misfit, Options, Outline, Point, Problem, Segment, Warp }
 import random
 import ./drawn { any_fill, bar_frame, disc, lens, polygon, redrawn, ribbon, shield }
 import ./plain { distance }
 import ./reference
-import ./samples { any_point, between, line, rectangle }
+import ./samples { any_point, banner, between, line, rectangle }
 
 const bar = rectangle(bar_frame)
 
@@ -71,6 +71,30 @@ test "a fill's points and their stretching match the plain version" (seed: u32) 
     expect distance(moved.stretch.across, stretch.across) < 1e-4
     expect distance(moved.stretch.down, stretch.down) < 1e-4
   }
+}
+
+// Fills a badge from 0 to 400, whose top is one curve and whose bottom is level.
+fn under_curve(start: Point, top: Segment, bottom: F64) -> List<Warp> {
+  segments: List<Segment> = [top, :line(Point(400.0, bottom)), :line(Point(0.0, bottom))]
+  [:fill(banner, Outline { start, segments, is_closed: true }, left: 0.0, right: 400.0)]
+}
+
+test "the last digit of a badge's retracted handle doesn't throw artwork away" {
+  handle = Point(0.0, each(100.0, 100.00000000000001, 99.99999999999999))
+  top = Segment.cubic(handle, Point(200.0, 50.0), Point(400.0, 100.0))
+  warps = under_curve(Point(0.0, 100.0), top, bottom: 300.0)
+  expect lands_at(warps[0], Point(-10.0, 0.0), Point(-10.0, 102.5))
+
+  bent = bend.apply([rectangle(Frame { ..banner, left: -10.0 })], warps)
+  expect distance(bent.outlines[0].start, Point(-10.0, 102.5)) < 1e-9
+  expect bent.folds == [] and bent.safe_strength == 1.0
+}
+
+test "nor does it make a bend reach the subdivision limit" {
+  handle = Point(0.0, each(5019.1, 5019.099999999999))
+  top = Segment.cubic(handle, Point(200.0, 5004.1), Point(400.0, 5001.1))
+  bent = bend.apply([rectangle(banner)], under_curve(Point(0.0, 5019.1), top, bottom: 5200.0))
+  expect bent.outlines[0].segments.size == 9 and bent.folds == []
 }
 
 test "a badge that doesn't fit is refused at any strength, with its warp's position" {
