@@ -1,7 +1,7 @@
 // A fill moves points into a badge, and refuses a badge that doesn't fit.
 
 import bend { Frame, Misfit, Options, Outline, Point, Problem, Segment, Warp }
-import random
+import random { Rng }
 import ./drawn { any_fill, bar_frame, disc, lens, polygon, redrawn, ribbon, shield }
 import ./plain { distance }
 import ./reference
@@ -95,6 +95,67 @@ test "nor does it make a bend reach the subdivision limit" {
   top = Segment.cubic(handle, Point(200.0, 5004.1), Point(400.0, 5001.1))
   bent = bend.apply([rectangle(banner)], under_curve(Point(0.0, 5019.1), top, bottom: 5200.0))
   expect bent.outlines[0].segments.size == 9 and bent.folds == []
+}
+
+test "a handle that's retracted but for rounding acts as a retracted one, wherever the badge lies" (
+  seed: u32,
+) {
+  var rng = random.new(seed)
+  width = 10.0.pow(between(edit rng, -2.0, 4.0))
+  left = width * [0.0, -1.0, between(edit rng, -50.0, 50.0)][rng.below(3)]
+  level = width * [0.0, between(edit rng, -50.0, 50.0)][rng.below(2)]
+  top = any_retracted_curve(edit rng).map(point => Point(left, level).plus(point.times(width)))
+  (start, end) = (top[0], top[top.size - 1])
+  handles = top[1..top.size - 1].map(handle => {
+    if handle == start or handle == end { nudged(edit rng, handle, width) } else { handle }
+  })
+
+  (corner, is_backward) = (rng.below(4), rng.chance(0.5))
+  [exact, fill] = [top, [start].list() + handles + [end]].map(curve => {
+    floor = [end, start].map(point => Segment.line(Point(point.x, level + width)))
+    badge = Outline { start, segments: [samples.segment_of(curve)].list() + floor, is_closed: true }
+    Warp.fill(banner, redrawn(badge, corner, is_backward), start.x, end.x)
+  }) else never
+
+  for x in [-40.0, 0.0, 1e-3, 170.0, 400.0, 440.0] {
+    landing = bend.move_points([Point(x, 0.0)], [fill])[0].point
+    expect distance(landing, plain.move(Point(x, 0.0), [exact])) < 1e-6 * width
+  }
+
+  artwork = [rectangle(banner), line(Point(-10.0, 0.0), Point(410.0, 0.0))]
+  options = Options { tolerance: 1e-4 * width, grid_cells: 4 }
+  expect bend.apply(artwork, [fill], options) == bend.apply(artwork, [exact], options)
+}
+
+// The control points of a curve from (0, 0) to an x of 1, with a handle or two on an end.
+fn any_retracted_curve(edit rng: Rng) -> List<Point> {
+  (start, end) = (Point(0.0, 0.0), Point(1.0, between(edit rng, -0.2, 0.2)))
+  free = samples.near(edit rng, Point(0.5, 0.0), 0.2)
+  match rng.below(7) {
+    0 => [start, start, free, end]
+    1 => [start, free, end, end]
+    2 => [start, start, end, end]
+    3 => [start, start, start, end]
+    4 => [start, end, end, end]
+    5 => [start, start, end]
+    else => [start, end, end]
+  }
+}
+
+// Changes its last digits, or those that it had where a badge of this size was drawn.
+fn nudged(edit rng: Rng, point: Point, size: F64) -> Point {
+  drawn_at = size * [0.0, 1.0, 1000.0][rng.below(3)]
+  [x, y] = [point.x, point.y].map(number => {
+    number + F64(rng.between(-3, 3)) * F64.epsilon() * (number.abs() + drawn_at)
+  }) else never
+
+  Point(x, y)
+}
+
+test "a badge's handle that's short, but more than rounding, still says which way its edge goes on" {
+  top = Segment.cubic(Point(each(1e-3, 1e-6), 100.0), Point(200.0, 50.0), Point(400.0, 100.0))
+  fill = under_curve(Point(0.0, 100.0), top, bottom: 300.0)[0]
+  expect lands_at(fill, Point(-10.0, 0.0), Point(-10.0, 100.0))
 }
 
 test "a badge that doesn't fit is refused at any strength, with its warp's position" {
