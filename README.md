@@ -73,6 +73,10 @@ The rest can be any shape, and an upright side may lie exactly at `left` or `rig
 decide a badge that's right on one of these limits. One that doesn't fit fails with
 `:bad_badge(index, misfit)` at any strength, and the message says what's wrong.
 
+A handle that's on an end of its curve, but for rounding, acts as a retracted one. That's within a
+billionth of the curve's size, or of the width from `left` to `right` if that's less, or else within
+1e-14 of the badge's coordinates.
+
 A corner in either edge creases the artwork along an upright line. An outline that crosses a crease
 gets one sharp corner there, unless that's too faint to matter within the tolerance. Exactly on a
 crease, `move_points` gives the stretching of either side.

@@ -2,7 +2,7 @@
 
 import ./edges { Edge, Slat, slope_spread }
 import ./formulas { Overflow }
-import ./shapes { Frame, Outline, Point, greater, lesser, widened }
+import ./shapes { Frame, Outline, Point, Segment, greater, lesser, widened }
 
 // What's wrong with a badge, between its fill's left and right.
 pub type Misfit = open | too_narrow | extra_crossing | too_steep | edges_meet
@@ -62,12 +62,32 @@ fn Strip.is_speck(self, slat: Slat) -> Bool {
   slat.end.minus(slat.start).abs().total() <= @slack(slat.start.y)
 }
 
+// Puts a handle that's on an end, but for rounding, exactly there. Otherwise its last digit would
+// say which way the edge carries on.
+fn Strip.retracted(self, start: Point, segment: Segment) -> Segment {
+  // A badge that was moved here keeps the rounding from where it was drawn.
+  hull = Frame.at(start).union(segment.hull())
+  speck = 1e-9 * lesser(hull.width() + hull.height(), @right - @left)
+  match segment {
+    :line(_) => segment
+    :quadratic(control, end) => :quadratic(@snapped(control, [start, end], speck), end)
+    :cubic(first, second, end) => {
+      :cubic(@snapped(first, [start, end], speck), @snapped(second, [end, start], speck), end)
+    }
+  }
+}
+
+fn Strip.snapped(self, handle: Point, ends: [Point; 2], speck: F64) -> Point {
+  ends.first_where(end => handle.minus(end).abs().total() <= greater(@slack(end.y), speck))
+    else handle
+}
+
 // Cuts the outline wherever it turns back. Returns the parts in the strip that go to the right, and
 // those that go to the left, turned round.
 fn Strip.runs(self, outline: Outline) -> (List<Slat>, List<Slat>) fails Misfit | Overflow {
   var rightward = List<Slat>(), leftward = List<Slat>(), from = outline.start
   for i in 0..=outline.segments.size {
-    whole = Slat.of(from, outline.segments.get(i) else :line(outline.start))
+    whole = Slat.of(from, @retracted(from, outline.segments.get(i) else :line(outline.start)))
     from = whole.end
 
     var start = 0.0
