@@ -1,9 +1,12 @@
-// `apply` fails promptly at the subdivision limit, and names the first rough segment.
+// A segment only reaches the subdivision limit if it needs too many curves. Then `apply` fails
+// promptly, and names the first one that does.
 
 import bend { Frame, Options, Outline, Point, Rough, Segment, Warp }
 import random
 import ./drawn { any_mixed_stack }
-import ./samples { any_artwork, between, line, mirror, rectangle }
+import ./plain
+import ./reference
+import ./samples { any_artwork, banner, between, line, mirror, rectangle }
 
 const fine_wave: List<Warp> = [:wave(pole_x: 0.0, wavelength: 0.001, amplitude: 10.0)]
 const first_side = Rough { outline: 0, segment: 0, strength: 1.0 }
@@ -13,6 +16,52 @@ fn squares(count: Size) -> List<Outline> {
     (left, top) = (60.0 * F64(i % 200), 60.0 * F64(i / 200))
     rectangle(Frame { left, top, right: left + 50.0, bottom: top + 50.0 })
   })
+}
+
+// Returns how many curves the outline becomes. Both calls have to give them, within the tolerance.
+fn curves_of(outline: Outline, warps: [Warp], options: Options = Options {}) -> Int {
+  bent = bend.apply([outline], warps, options)
+  expect bent.folds == [] and bent == bend.apply_lossy([outline], warps, options)
+
+  ends = reference.curve_ends(outline, warps, options)
+  expect plain.worst_filled_error(outline, bent.outlines[0], ends, warps, 1.0) is some(error)
+    and error <= options.tolerance
+  bent.outlines[0].segments.size
+}
+
+test "a curve that turns back in a scalloped badge only needs room for its curves" {
+  scallops = List.filled_by(25, i => {
+    Segment.quadratic(Point(16.0 * F64(i) + 8.0, -10.0), Point(16.0 * F64(i + 1), 0.0))
+  })
+
+  warps: List<Warp> = [:fill(banner, drawn.with_top(Point(0.0, 0.0), scallops), 0.0, 400.0)]
+  turn = Segment.cubic(Point(400.0, 10.0), Point(400.0, 90.0), Point(0.0, 90.0))
+  hook = Outline { start: Point(0.0, 10.0), segments: [turn], is_closed: false }
+  expect curves_of(hook, warps, Options { max_halvings: each(12, 6) }) == 47
+
+  too_few = Options { max_halvings: 5 }
+  expect bend.apply([hook], warps, too_few) fails :subdivision_limit(rough) and rough == first_side
+  lossy = bend.apply_lossy([hook], warps, too_few)
+  expect lossy.rough == [first_side] and lossy.outlines[0].segments.size <= 32
+}
+
+test "a push that barely touches an edge is within the limit" {
+  push = Warp.push(Point(807.0, 9.999), radius: 10.0, offset: Point(0.0, 5.0))
+  expect curves_of(rectangle(drawn.bar_frame), [push]) == 31
+}
+
+test "one long drag of a brush is within the limit" {
+  drag = List.filled_by(19, i => Warp.push(Point(200.0, -8.0 * F64(i)), 20.0, Point(0.0, -8.0)))
+  expect curves_of(rectangle(banner), drag) == 116
+}
+
+test "a very fine wave still reaches the limit, and gets no more curves than it allows" {
+  bar = [rectangle(banner)]
+  expect bend.apply(bar, fine_wave) fails :subdivision_limit(rough) and rough == first_side
+
+  lossy = bend.apply_lossy(bar, fine_wave)
+  expect lossy.rough == [first_side, Rough { ..first_side, segment: 2 }]
+  expect lossy.outlines[0].segments.size == 4096 + 1 + 4096 + 1
 }
 
 test "a poster under a very fine wave fails at its first segment" {
