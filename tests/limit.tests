@@ -2,7 +2,7 @@
 // promptly, and names the first one that does.
 
 import bend { Frame, Options, Outline, Point, Rough, Segment, Warp }
-import random
+import random { Rng }
 import ./drawn { any_mixed_stack }
 import ./plain
 import ./reference
@@ -62,6 +62,70 @@ test "a very fine wave still reaches the limit, and gets no more curves than it 
   lossy = bend.apply_lossy(bar, fine_wave)
   expect lossy.rough == [first_side, Rough { ..first_side, segment: 2 }]
   expect lossy.outlines[0].segments.size == 4096 + 1 + 4096 + 1
+}
+
+test "a segment is rough just if it needs more curves than the limit allows" (seed: u32) {
+  var rng = random.new(seed)
+  strokes = List.filled_by(1 + rng.below(12), _ => samples.any_stroke(edit rng))
+  warps = any_small_brushes(edit rng, strokes) + any_mixed_stack(edit rng)
+  roomy = Options { tolerance: 0.1, max_halvings: 50, grid_cells: 0, strength_steps: 1 }
+  needed = bend.apply(strokes, warps, roomy).outlines
+
+  // The limit is just above or just below what one of them needs.
+  enough = (needed[rng.below(needed.size)].segments.size - 1).bit_width()
+  options = Options { ..roomy, max_halvings: max(enough - rng.below(2), 0) }
+  lossy = bend.apply_lossy(strokes, warps, options)
+  var expected = List<Rough>()
+  for i, outline in lossy.outlines {
+    expect outline.segments.size <= 1 << options.max_halvings
+    if needed[i].segments.size <= 1 << options.max_halvings {
+      expect outline == needed[i]
+    } else {
+      expected.push(Rough { ..first_side, outline: i })
+    }
+  }
+
+  expect lossy.rough == expected
+  if expected.first() is some(first) {
+    expect bend.apply(strokes, warps, options) fails :subdivision_limit(rough) and rough == first
+  } else {
+    expect bend.apply(strokes, warps, options) == lossy
+  }
+
+  // Under a mirror everything folds, so half of the strength is tested, with the same limit.
+  flipped = warps + [samples.zoom(0.25, 1.0)]
+  halfway = Options { ..options, strength: 2.0, strength_steps: 2 }
+  tested = bend.apply_lossy(strokes, flipped, halfway)
+  if tested.safe_strength == 1.0 {
+    counts = bend.apply(strokes, flipped, roomy).outlines.map(outline => outline.segments.size)
+    for i, count in counts {
+      expect tested.rough.has(Rough { ..first_side, outline: i })
+        == (count > 1 << options.max_halvings)
+    }
+  }
+}
+
+// Each is on one of the strokes, and may be so small that it takes many halvings to reach.
+fn any_small_brushes(edit rng: Rng, strokes: [Outline]) -> List<Warp> {
+  List.filled_by(rng.below(6), _ => {
+    center = plain.point_on(plain.curves(strokes[rng.below(strokes.size)])[0], rng.float())
+    radius = 10.0.pow(between(edit rng, -7.0, 1.0))
+    if rng.chance(0.5) {
+      Warp.twist(center, radius, degrees: between(edit rng, -300.0, 300.0))
+    } else {
+      Warp.push(center, radius, offset: samples.near(edit rng, Point(0.0, 0.0), 0.2 * radius))
+    }
+  })
+}
+
+test "a segment that needs more than 50 halvings is rough, however few its curves" {
+  speck: List<Warp> = [:twist(Point(0.0, 0.0), radius: 1e-20, degrees: 90.0)]
+  (rule, options) =
+    ([line(Point(0.0, 0.0), Point(400.0, 0.0))], Options { max_halvings: each(12, 50) })
+  expect bend.apply(rule, speck, options) fails :subdivision_limit(rough) and rough == first_side
+
+  lossy = bend.apply_lossy(rule, speck, options)
+  expect lossy.rough == [first_side] and lossy.outlines[0].segments.size == options.max_halvings + 1
 }
 
 test "a poster under a very fine wave fails at its first segment" {
