@@ -1,6 +1,9 @@
 # Notes
 
 ## Open questions about the spec
+- **At a very high limit, may the strict call go by an estimate?** Taken as yes, since it has to fail
+  promptly, and can't count 2^40 curves. With `max_halvings` over 16, it could refuse a segment that
+  fits, against rule 6, with a chance of at most one in 2^64. At 16 or less it always counts.
 - **Does a straight curve become a line if that would put a corner in a smooth join?** Taken as no,
   since rule 7 outranks the ticket. Its handles can be within a tenth of the tolerance and still
   point another way than the line. Such a curve stays cubic.
@@ -17,7 +20,8 @@
 4. If I bend again at the strength that I was told is safe, no fold is reported, and every stronger
    setting that was tested does fold.
 5. Points land where the plain formulas put them, and the new curves stay within my tolerance.
-6. If the subdivision limit stops a curve from being refined, I'm always told.
+6. A segment that fits in the curves that I allow, and in 50 halvings, is never refused or listed as
+   rough. Of one that doesn't, I'm always told, and it never becomes more curves than I allow.
 7. A join that was smooth stays smooth, retracted handle or not, wherever the warps don't crush the
    artwork. Only on a fill's crease may it become a corner.
 8. If a push flips a patch inside my artwork's frame that can hold a circle a fifth of its radius
@@ -34,6 +38,7 @@
 
 ## Other rules
 - If a bend both overflows and reaches the limit, `apply` may fail with either.
+- A segment that would only overflow after more halvings than `max_halvings` is rough.
 - A push adds at most one fold of its own, after the grid's. It adds none if the grid's nearest
   point is in the same patch.
 - The blank space between letters is part of the artwork, since a fold there can slide one letter

@@ -81,8 +81,8 @@ A corner in either edge creases the artwork along an upright line. An outline th
 gets one sharp corner there, unless that's too faint to matter within the tolerance. Exactly on a
 crease, `move_points` gives the stretching of either side.
 
-The tolerance holds however small the badge's details are. Cutting a curve at one of them counts as
-a halving, so a segment that crosses thousands of sharp creases needs a higher `max_halvings`.
+The tolerance holds however small the badge's details are. Each cut at one of them adds a curve, so a
+segment that crosses thousands of sharp creases needs a higher `max_halvings`.
 
 By itself, at strength 1 or less, a fill never folds artwork that's inside its frame. The exception
 is one that shrinks areas by over 300 powers of ten, so that they round to 0.
@@ -134,10 +134,18 @@ its own frame. The frame of `:corners` or `:fill` may not.
 Making an `Options` with `max_halvings` or `strength_steps` out of range, or a negative `grid_cells`,
 panics in your own code. So check those first if a user types them.
 
+A segment reaches the limit only if it needs more curves than that, or if some part of it needs more
+than 50 halvings. A cut under a fill counts as one. That goes for both calls, and for each strength
+that's tested. `apply_lossy` then halves that segment at most `max_halvings` times.
+
 At the limit, `apply` fails promptly and in little memory, and names the first rough segment. Input
 that isn't valid is reported ahead of that. It still has to check the segments before that one, and
 may hold up to about 64 curves for each. If the limit is only reached at the safe strength, it has
 to finish testing that setting first, which costs as much as in `apply_lossy`.
+
+With `max_halvings` over 16, counting up to the limit could take years. So `apply` first estimates a
+segment's curves by sampling, and fails if they're clearly too many. The chance of that for a segment
+that fits is at most one in 2^64. One that's within a few percent of the limit is counted in full.
 
 `apply_lossy` makes every curve, so its answer can be huge. Each segment may become 2 to the power
 `max_halvings` curves of 56 bytes, and each of those may have four folds of 56 bytes. At the default
@@ -254,8 +262,9 @@ Five things cost more:
   about 0.2 ms, but under 150 it takes 15 to 130 ms. After more than about ten arcs, tracing one
   takes about 0.03 ms for each earlier warp and each strength, or over ten times that if its patch is
   off the artwork.
-- If hundreds of segments each need more than about 64 curves, `apply` looks for the limit before it
-  makes them, which can double its time.
+- If hundreds of segments each need more than about 64 curves, or any needs more halvings than
+  `max_halvings`, `apply` looks for the limit before it makes them, which can double its time. Either
+  call may count up to the limit for each segment that needs those halvings, at 30 ns a curve.
 
 To time the session yourself: `stet build bench/main.stet -o tmp/bench && tmp/bench`. bench/calls.stet
 times single calls.

@@ -37,7 +37,7 @@ pub data Options {
   strength: F64 = 1.0,
   // How far the new curves may stray from the exact warp, in the artwork's own units.
   tolerance: F64 = 0.01,
-  // The subdivision limit. Each halving can double the number of curves that a segment becomes.
+  // The subdivision limit. A segment may become 2 to this power curves, by up to 50 halvings.
   max_halvings: Halvings = 12,
   // Folds are also looked for on a grid over the artwork's frame, with this many cells across and
   // down, since a fold in a gap can slide one letter over another. With 0 there's no grid, and no

@@ -17,6 +17,7 @@ import ./formulas { Overflow, Stage }
 import ./grazes
 import ./handles { Part }
 import ./model { Piece, Setting }
+import ./needs
 import ./rows { Lane, Mask, Numbers, Points, Row, first_lanes, has_lane, lanes, lanes_where }
 import ./shapes { Cubic, Frame, Outline, Point, Segment }
 
@@ -24,7 +25,7 @@ import ./shapes { Cubic, Frame, Outline, Point, Segment }
 // after its last segment.
 pub data Place { outline: Int, segment: Int }
 
-// `rough` has each segment that needed more halvings than it was allowed.
+// `rough` has each segment that needed more curves than it was allowed.
 pub data Findings { folds: List<Fold> = [], rough: List<Place> = [] }
 
 const packs_per_batch = 4
@@ -66,6 +67,8 @@ type Pack {
   // Where each piece starts on its segment, and how long it is.
   starts: Numbers = [0.0; lanes],
   lengths: Numbers = [1.0; lanes],
+  // The root of each piece's tree. It isn't set in the roots themselves.
+  roots: [Size; lanes] = [0; lanes],
   halved: Mask = 0,
   rough: Mask = 0,
   // The pieces that were kept, and have a folded sample.
@@ -201,12 +204,13 @@ inline fn Forest.add_pieces(edit self, count: Size) -> Size {
 }
 
 // Fits and halves pieces until every one is close, or has been halved as often as it may be. It
-// keeps calling `when_crowded` once the forest is, and that can stop it by failing.
+// keeps calling `when_suspect` once the forest is crowded or a piece is still loose after
+// `max_halvings`, and that can stop it by failing.
 pub simd fn Forest.grow<E>(
   edit self,
   stages: [Stage],
   precision: Precision,
-  when_crowded: pure fn() fails E,
+  when_suspect: pure fn() fails E,
 ) fails Overflow | E {
   spec setting = Setting { stages, precision }
 
@@ -216,8 +220,8 @@ pub simd fn Forest.grow<E>(
 
   simd512.enable()
   room = many_pieces + pieces_per_root * @size
-  var first: Size = 0, fitted = Cubics {}
-  for depth in 0..precision.max_halvings + 1 {
+  var first: Size = 0, fitted = Cubics {}, verdicts = Verdicts()
+  for depth in 0..most_halvings + 1 {
     // The levels so far are settled, and the next one is waiting.
     invariant are_settled(@packs, @flips, @pieces, first, setting)
       and every n in first * lanes..@size { is_waiting(@packs, @pieces, n, depth) }
@@ -227,8 +231,8 @@ pub simd fn Forest.grow<E>(
 
     invariant if (old self).is_sound(setting) { @is_sound(setting) }
 
-    // Nothing is halved at the limit, so no level waits after that one.
-    invariant depth <= precision.max_halvings or first == @packs.size
+    // Nothing is halved any further than this, so no level waits after that one.
+    invariant depth <= most_halvings or first == @packs.size
 
     level = Level { pieces: @size, packs: @packs.size, depth }
     if first == level.packs { break }
@@ -237,7 +241,7 @@ pub simd fn Forest.grow<E>(
     for start in first..level.packs by packs_per_batch {
       invariant @is_growing(start, level, setting) and @extends(old self)
 
-      if @size > room { when_crowded() }
+      if @size > room { when_suspect() }
       @grow_batch(
         start,
         min(packs_per_batch, level.packs - start),
@@ -245,6 +249,8 @@ pub simd fn Forest.grow<E>(
         stages,
         precision,
         edit fitted,
+        edit verdicts,
+        when_suspect,
       )
     }
 
@@ -255,6 +261,9 @@ pub simd fn Forest.grow<E>(
 // The pieces that have all been halved as often. It ends after this many of the forest's pieces,
 // and of its packs.
 type Level { pieces: Size, packs: Size, depth: Int }
+
+// Whether each root's segment is within the subdivision limit, for those that have been counted.
+type Verdicts = Map<Size, Bool>
 
 // The next level starts a new pack.
 inline fn Forest.fill_last_pack(edit self, first: Size, level: Level, setting: ProofOnly<Setting>) {
@@ -269,7 +278,7 @@ inline fn Forest.fill_last_pack(edit self, first: Size, level: Level, setting: P
   @size = level.packs * lanes
 }
 
-inline fn Forest.grow_batch(
+inline fn Forest.grow_batch<E>(
   edit self,
   start: Size,
   count: Size,
@@ -277,7 +286,9 @@ inline fn Forest.grow_batch(
   stages: [Stage],
   precision: Precision,
   edit fitted: Cubics,
-) fails Overflow {
+  edit verdicts: Verdicts,
+  when_suspect: pure fn() fails E,
+) fails Overflow | E {
   spec setting = Setting { stages, precision }
 
   proved require count <= packs_per_batch and start + count <= level.packs
@@ -294,7 +305,8 @@ inline fn Forest.grow_batch(
     every i in start + count..level.packs { identical(@packs[i], (old @packs)[i]) }
   }
 
-  claim if (old self).is_sound(setting) { succeeds and @is_sound(setting) }
+  claim if (old self).is_sound(setting) { never fails Overflow }
+  claim if (old self).is_sound(setting) { @is_sound(setting) }
 
   grazing = sample_batch(@packs[start..start + count], level.depth == 0, stages, edit @samples)
   for i in 0..count {
@@ -311,8 +323,14 @@ inline fn Forest.grow_batch(
 
     pack = @packs[start + i]
     cuts = Cuts.of(pack.curves, pack.starts, pack.lengths, used, stages, precision)
-    loose = fits.loose | grazing[i] | cuts.needed
-    halved = if level.depth < precision.max_halvings { loose & used } else { 0 }
+    loose = (fits.loose | grazing[i] | cuts.needed) & used
+    halved = if level.depth < precision.max_halvings or loose == 0 {
+      loose
+    } else {
+      when_suspect()
+      @within_limit(start + i, loose, level, stages, precision, edit verdicts)
+    }
+
     kept = used & ~halved
     outcome = Outcome { halved, rough: loose & kept, folded: fits.folded & kept }
     proof is_the_outcome(
@@ -329,6 +347,49 @@ inline fn Forest.grow_batch(
     )
     @settle(start + i, i, level, outcome, fitted, cuts.first_lengths, proof_only(setting))
   }
+}
+
+// Returns those of the pack's loose pieces that may be halved again, though they're past
+// `max_halvings`, because their segments don't need too many curves.
+fn Forest.within_limit(
+  self,
+  index: Size,
+  loose: Mask,
+  level: Level,
+  stages: [Stage],
+  precision: Precision,
+  edit verdicts: Verdicts,
+) -> Mask {
+  if level.depth == most_halvings { return 0 }
+
+  pack = @packs[index]
+  lanes_where(lane => {
+    root = if level.depth == 0 { index * lanes + lane } else { pack.roots[lane] }
+    has_lane(loose, lane) and verdicts.get_or_insert_by(root, () => {
+      // Most rough segments have too many pieces already, which saves fitting those again.
+      @least_need(root, 0, index, loose) <= 1 << precision.max_halvings
+        and needs.is_within_limit(pack.curves.get(lane), stages, precision)
+    })
+  })
+}
+
+// The fewest curves that piece n can need, going by the packs before `index` and its loose lanes.
+fn Forest.least_need(self, n: Size, depth: Halvings, index: Size, loose: Mask) -> Int {
+  decreases most_halvings - depth
+
+  (pack, lane) = (n / lanes, n % lanes)
+  if pack >= index { return 1 + Int(pack == index and has_lane(loose, lane)) }
+  if not has_lane(@packs[pack].halved, lane) { return 1 }
+
+  half = @packs[pack].half(lane)
+  @least_need(half, depth + 1, index, loose) + @least_need(half + 1, depth + 1, index, loose)
+}
+
+// The first half of a piece that was halved. Its second half comes next.
+inline fn Pack.half(self, lane: Lane) -> Int {
+  claim result == half_of(@first_half, @halved, lane)
+
+  @first_half + 2 * (@halved & first_lanes(lane)).count_ones()
 }
 
 // What became of each of a pack's pieces.
@@ -358,7 +419,7 @@ inline fn Forest.settle(
   }
 
   proved require @packs[index].is_cut(outcome.halved, first_lengths, level.depth, setting)
-  proved require level.depth < setting.precision.max_halvings or outcome.halved == 0
+  proved require level.depth < most_halvings or outcome.halved == 0
   claim @is_growing(index + 1, level, setting) and @extends(old self)
   claim if (old self).is_sound(setting) { @is_sound(setting) }
   claim every later in index + 1..level.packs { identical(@packs[later], (old @packs)[later]) }
@@ -486,6 +547,7 @@ inline fn Forest.halve(
     set_halves(
       edit packs,
       piece,
+      if level.depth == 0 { index * lanes + lane } else { packs[index].roots[lane] },
       packs[index].curves.get(lane),
       Interval { start: packs[index].starts[lane], length: packs[index].lengths[lane] },
       first_lengths[lane],
@@ -504,6 +566,7 @@ inline fn Forest.halve(
 inline fn set_halves(
   edit packs: [Pack],
   piece: Size,
+  root: Size,
   source: Cubic,
   whole: Interval,
   first_length: F64,
@@ -524,6 +587,7 @@ inline fn set_halves(
   first = piece / 2 % (lanes / 2) * 2
   halves.curves.set(first, source)
   halves.curves.set(first + 1, source)
+  (halves.roots[first], halves.roots[first + 1]) = (root, root)
   (early, late) = (whole.before(first_length), whole.after(first_length))
   (halves.starts[first], halves.lengths[first]) = (early.start, early.length)
   (halves.starts[first + 1], halves.lengths[first + 1]) = (late.start, late.length)
@@ -741,8 +805,7 @@ fn Forest.list_kept(
     return has_lane(@packs[pack].rough, lane)
   }
 
-  half = @packs[pack].first_half + 2 * (@packs[pack].halved & first_lanes(lane)).count_ones()
-  prove half == half_of(@packs[pack].first_half, @packs[pack].halved, lane)
+  half = @packs[pack].half(lane)
   spec (first, second) = (piece.first_half(setting), piece.second_half(setting))
   (early, late) = (Node { ..node, n: half }, Node { ..node, n: half + 1 })
   unusual = @packs[half / lanes].halved | @packs[half / lanes].rough

@@ -9,7 +9,7 @@
 part proofs/model
 
 import ./creases
-import ./fitting { Estimate, Interval, Precision, Probes, Sample, margin }
+import ./fitting { Estimate, Interval, Precision, Probes, Sample, margin, most_halvings }
 import ./folds { Fold }
 import ./formulas { Formula, Stage }
 import ./grazes
@@ -204,8 +204,31 @@ pub spec fn Piece.is_folded(self, setting: Setting) -> Bool {
   has_flip(@samples(setting))
 }
 
+// It's more curves than any limit allows.
+pub const too_many = (1 << most_halvings) + 1
+
+// How many curves it needs. No number will do if it overflows, or if it can't be halved enough.
+pub spec fn Piece.need(self, setting: Setting) -> Int {
+  decreases max(most_halvings - @depth, 0)
+
+  claim result >= if @is_loose(setting) { 2 } else { 1 }
+
+  if @is_tainted(setting) or (@is_loose(setting) and @depth >= most_halvings) { return too_many }
+  if not @is_loose(setting) { return 1 }
+  @first_half(setting).need(setting) + @second_half(setting).need(setting)
+}
+
+pub spec fn is_within_limit(source: Cubic, setting: Setting) -> Bool {
+  opaque
+  whole(source).need(setting) <= 1 << setting.precision.max_halvings
+}
+
+// A segment that needs too many curves is only halved `max_halvings` times, which can't make that
+// many.
 pub spec fn Piece.is_halved(self, setting: Setting) -> Bool {
-  @depth < setting.precision.max_halvings and @is_loose(setting)
+  @is_loose(setting)
+    and (@depth < setting.precision.max_halvings
+      or (@depth < most_halvings and is_within_limit(@source, setting)))
 }
 
 pub spec fn Piece.first_half(self, setting: Setting) -> Piece {
@@ -219,7 +242,7 @@ pub spec fn Piece.second_half(self, setting: Setting) -> Piece {
 
 // The pieces that it ends up as, in order along its curve.
 pub spec fn Piece.kept(self, setting: Setting) -> [Piece] {
-  decreases max(setting.precision.max_halvings - @depth, 0)
+  decreases max(most_halvings - @depth, 0)
 
   claim result.size >= 1 and every piece in result { not piece.is_halved(setting) }
 
@@ -234,7 +257,7 @@ pub spec fn Piece.is_tainted(self, setting: Setting) -> Bool {
 
 // Whether it's tainted, or any piece that it's halved into on the way to those.
 pub spec fn Piece.overflows(self, setting: Setting) -> Bool {
-  decreases max(setting.precision.max_halvings - @depth, 0)
+  decreases max(most_halvings - @depth, 0)
 
   @is_tainted(setting)
     or (@is_halved(setting)

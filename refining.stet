@@ -13,7 +13,7 @@ import ./lines
 import ./model { Setting, are_within, none_overflows }
 import ./shapes { Frame, Outline, Point, Segment }
 
-// `rough` has each segment that needed more halvings than it was allowed, and `hulls` has the
+// `rough` has each segment that needed more curves than it was allowed, and `hulls` has the
 // frame around each original outline's control points.
 pub data Refined {
   outlines: List<Outline>,
@@ -73,7 +73,8 @@ pub fn refine_strictly(
 
 type Suspect {}
 
-// Calls `when_suspect` if a group has a rough segment, or so many pieces that it may have.
+// Calls `when_suspect` if a group has a rough segment, or so many pieces or halvings that it may
+// have.
 fn refine_watched<E>(
   outlines: [Outline],
   stages: [Stage],

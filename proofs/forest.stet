@@ -131,7 +131,7 @@ spec fn Forest.is_growing(self, done: Int, level: Level, setting: Setting) -> Bo
     and level.pieces <= level.packs * lanes < level.pieces + lanes
     and level.packs * lanes <= @size
     and @size % 2 == 0
-    and (level.depth < setting.precision.max_halvings or @size == level.packs * lanes)
+    and (level.depth < most_halvings or @size == level.packs * lanes)
     and are_settled(@packs, @flips, @pieces, done, setting)
     and (every n in done * lanes..level.pieces { is_waiting(@packs, @pieces, n, level.depth) })
     and (every n in level.pieces..level.packs * lanes { @pieces[n] is none })
@@ -450,7 +450,7 @@ spec fn is_clean(root: Piece, setting: Setting) -> Bool {
 }
 
 proof fn tree_is_clean(trees: Forest, n: Int, piece: Piece, setting: Setting) {
-  decreases max(setting.precision.max_halvings - piece.depth, 0)
+  decreases max(most_halvings - piece.depth, 0)
   require trees.is_grown(setting), trees.is_clean(), trees.is_at(n, piece)
   claim is_clean(piece, setting)
 
@@ -492,7 +492,7 @@ pub proof fn has_no_overflow(trees: Forest, outline: Outline, first_root: Int, s
 }
 
 proof fn tree_is_sound(trees: Forest, n: Int, piece: Piece, setting: Setting) {
-  decreases max(setting.precision.max_halvings - piece.depth, 0)
+  decreases max(most_halvings - piece.depth, 0)
   require trees.is_grown(setting), trees.is_at(n, piece)
   claim not piece.overflows(setting)
 

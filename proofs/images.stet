@@ -74,7 +74,7 @@ spec fn is_on_its_curve(piece: Piece) -> Bool {
 }
 
 proof fn kept_are_unfolded(piece: Piece, setting: Setting) {
-  decreases max(setting.precision.max_halvings - piece.depth, 0)
+  decreases max(fitting.most_halvings - piece.depth, 0)
   require is_on_its_curve(piece), is_curve_unfolded(piece.source, setting.stages)
   claim every kept in piece.kept(setting) { not kept.is_folded(setting) }
 

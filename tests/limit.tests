@@ -160,6 +160,27 @@ test "it fails in time wherever the first rough segment is, however high the lim
   }) fails :subdivision_limit(rough) and rough == Rough { outline, segment, strength: 1.0 }
 }
 
+const unit = [line(Point(0.0, 0.0), Point(1.0, 0.0))]
+
+// The wave makes 2 to this power curves of that line, and the twist adds a few.
+fn ripples_and_speck(halvings: Int) -> List<Warp> {
+  wave = Warp.wave(pole_x: 0.0, wavelength: 2.0 * (0.5).powi(halvings), amplitude: 1e-20)
+  [:twist(Point(0.3, 0.0), radius: 1e-9, degrees: 90.0), wave]
+}
+
+test "a limit that's too high to count up to is still reached promptly, by just twice the curves" {
+  max_halvings = each(17, 30, 45)
+  expect bend.apply(unit, ripples_and_speck(max_halvings + 1), Options {
+    max_halvings,
+  }) fails :subdivision_limit(rough) and rough == first_side
+}
+
+test "at a high limit, a few curves still decide it" {
+  options = Options { max_halvings: 17, grid_cells: 0 }
+  expect bend.apply(unit, ripples_and_speck(16), options).outlines[0].segments.size > 1 << 16
+  expect bend.apply(unit, ripples_and_speck(17), options) fails :subdivision_limit(_)
+}
+
 test "it returns what the lossy call does, or names the first segment that that lists" (seed: u32) {
   var rng = random.new(seed)
   artwork = any_artwork(edit rng) + any_artwork(edit rng) + any_artwork(edit rng)

@@ -226,10 +226,28 @@ fn bend_outlines(outlines: [Outline], layers: [Layer], options: Options) -> Bent
 
 type Piece { start: F64, length: F64, samples: List<Sample>, curve: Curve, is_close: Bool }
 
+// A segment gets all the curves that it needs, if the limit allows that many and 50 halvings make
+// them. Otherwise it gets those that `max_halvings` makes.
 fn pieces(source: Curve, layers: [Layer], cutter: Cutter, options: Options) -> List<Piece>
     fails Problem {
+  shallow = halved(source, options.max_halvings, layers, cutter, options)
+  if shallow.all(piece => piece.is_close) { return shallow }
+
+  deep = halved(source, 50, layers, cutter, options) catch _ { return shallow }
+  is_enough = deep.size <= 1 << options.max_halvings and deep.all(piece => piece.is_close)
+  if is_enough { deep } else { shallow }
+}
+
+// It stops early if it has made more curves than the limit allows.
+fn halved(
+  source: Curve,
+  most: Int,
+  layers: [Layer],
+  cutter: Cutter,
+  options: Options,
+) -> List<Piece> fails Problem {
   var found = List<Piece>(), waiting: List<(F64, F64, Int)> = [(0.0, 1.0, 0)]
-  while waiting.pop() is some((start, length, depth)) {
+  while found.size <= 1 << options.max_halvings and waiting.pop() is some((start, length, depth)) {
     samples = List.filled_by(5, i => {
       t = start + length * (F64(i) / 4.0)
       step = velocity(source, t).times(length / 4.0)
@@ -239,7 +257,7 @@ fn pieces(source: Curve, layers: [Layer], cutter: Cutter, options: Options) -> L
     (curve, is_within) = fit(samples, options.tolerance)
     cut = cutter.cut(source, start, length)
     is_close = is_within and not grazes_a_brush(samples) and cut is none
-    if is_close or depth == options.max_halvings {
+    if is_close or depth == most {
       found.push(Piece { start, length, samples, curve, is_close })
     } else {
       rounded = ((cut else length / 2.0) * F64(1 << 52)).round_half_even() / F64(1 << 52)

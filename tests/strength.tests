@@ -103,7 +103,7 @@ test "the limit is disclosed at the safe strength if one warp stretches artwork 
     upside_down,
     Warp.push(Point(225.0, 45.0), radius: 1.0, offset: Point(0.0, 0.1)),
   ]
-  bent = bend.apply_lossy(artwork, warps, Options { tolerance: 1.0, max_halvings: 5 })
+  bent = bend.apply_lossy(artwork, warps, Options { tolerance: 1.0, max_halvings: 4 })
   expect bent.rough == [Rough { outline: 0, segment: 0, strength: 0.45 }]
 }
 
