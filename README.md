@@ -190,8 +190,10 @@ These are proved whenever `apply` or `apply_lossy` returns a result, with `wants
 - `folds` has each sample that's flipped over, in order, and nothing else.
 - If you bend again at `safe_strength`, with the same other options, and get a result, it has no
   folds.
-- Every segment that reaches the subdivision limit, at the strength that you asked for, is listed
-  in `rough`, and `apply` only returns if there's none.
+- No segment becomes more than 2 to the power `max_halvings` curves.
+- At the strength that you asked for, every segment that needs more than that, or more than 50
+  halvings, is listed in `rough`, and `apply` only returns if there's none. A segment that needs no
+  more isn't listed, at either strength.
 - If `apply` returns, so does `apply_lossy`, with the same answer.
 - Your artwork had only finite numbers.
 
@@ -213,9 +215,9 @@ so a mistake there would pass. These are only tested:
   pieces meet, only the second one's sample is reported, and it's only tested that the two agree.
 - **That `safe_strength` is the strongest.** An answer of 0 would always meet the proof. It's only
   tested that each tested setting above it folds, and that strength 0 moves nothing.
-- **The rest of `rough`:** its order, and that it lists nothing that isn't rough. At the safe
-  strength, the search skips outlines that are proved not to fold. It's proved to list the rough
-  segments of the others, and only tested that the skipped ones have none.
+- **The rest of `rough`:** its order, and that it has no repeats. At the safe strength, the search
+  skips outlines that are proved not to fold. It's proved to list the rough segments of the others,
+  and only tested that the skipped ones have none.
 - **A fill's promises:** which badges fit, that a crease gets its corner, that artwork ends up
   inside the badge, and that a fill by itself doesn't fold it. The proofs above do hold with fills
   in the stack.
@@ -224,7 +226,8 @@ so a mistake there would pass. These are only tested:
   smooth, and are within the tolerance.
 - **When a call fails.** It's only tested that good input gets a result, and that an overflow is a
   failure. So is that `apply` fails promptly at the limit, names the first rough segment with lines
-  on or off, and has no other reason to fail where `apply_lossy` returns.
+  on or off, and has no other reason to fail where `apply_lossy` returns. That includes its estimate
+  at a high limit.
 - **Everything that `move_points` and `Frame.around` return.**
 
 The tests mostly use generated artwork. They compare it with the plain version in tests/plain.tests,

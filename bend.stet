@@ -190,6 +190,9 @@ pub fn apply_lossy(outlines: [Outline], warps: [Warp], options: Options = Option
 
   claim if succeeds { lists_rough_when_safe(result, outlines, warps, options) }
 
+  // And nothing else is, at any strength.
+  claim if succeeds { are_all_rough(result.rough, outlines, warps, options) }
+
   // No sample is flipped at the safe strength.
   claim if succeeds { is_safe(result.safe_strength, outlines, warps, options) }
 
@@ -238,6 +241,7 @@ fn finish(
   }
 
   claim if succeeds { lists_rough_when_safe(result, outlines, warps, options) }
+  claim if succeeds { are_all_rough(result.rough, outlines, warps, options) }
 
   claim if succeeds { is_safe(result.safe_strength, outlines, warps, options) }
 
@@ -320,6 +324,15 @@ spec fn lists_rough_when_safe(
   }
 }
 
+// Whether each one reaches the subdivision limit at its own strength.
+spec fn are_all_rough(list: [Rough], outlines: [Outline], warps: [Warp], options: Options) -> Bool {
+  opaque
+  every rough in list {
+    outlines.get(rough.outline) is some(outline)
+      and model.is_rough(outline, rough.segment, setting_of(warps, options, rough.strength))
+  }
+}
+
 spec fn lists_rough_of(
   list: [Rough],
   outline: Outline,
@@ -333,13 +346,14 @@ spec fn lists_rough_of(
   }
 }
 
-spec fn lists(list: [Rough], outline: Int, segment: Int, strength: F64) -> Bool {
+internal spec fn lists(list: [Rough], outline: Int, segment: Int, strength: F64) -> Bool {
   any rough in list {
     rough.outline == outline and rough.segment == segment and identical(rough.strength, strength)
   }
 }
 
 fn rough_at(strength: F64, places: [Place]) -> List<Rough> {
+  claim result.size == places.size
   claim every i, place in places {
     i < result.size
       and identical(result[i], Rough { outline: place.outline, segment: place.segment, strength })

@@ -230,6 +230,7 @@ pub simd fn Forest.grow<E>(
     }
 
     invariant if (old self).is_sound(setting) { @is_sound(setting) }
+    invariant are_right(verdicts, @pieces, setting)
 
     // Nothing is halved any further than this, so no level waits after that one.
     invariant depth <= most_halvings or first == @packs.size
@@ -240,6 +241,7 @@ pub simd fn Forest.grow<E>(
     @fill_last_pack(first, level, proof_only(setting))
     for start in first..level.packs by packs_per_batch {
       invariant @is_growing(start, level, setting) and @extends(old self)
+      invariant are_right(verdicts, @pieces, setting)
 
       if @size > room { when_suspect() }
       @grow_batch(
@@ -260,7 +262,7 @@ pub simd fn Forest.grow<E>(
 
 // The pieces that have all been halved as often. It ends after this many of the forest's pieces,
 // and of its packs.
-type Level { pieces: Size, packs: Size, depth: Int }
+type Level { pieces: Size, packs: Size, depth: Halvings }
 
 // Whether each root's segment is within the subdivision limit, for those that have been counted.
 type Verdicts = Map<Size, Bool>
@@ -292,7 +294,7 @@ inline fn Forest.grow_batch<E>(
   spec setting = Setting { stages, precision }
 
   proved require count <= packs_per_batch and start + count <= level.packs
-  proved require @is_growing(start, level, setting)
+  proved require @is_growing(start, level, setting) and are_right(verdicts, @pieces, setting)
   proved require if level.depth == 0 {
     every i in start..level.packs { @packs[i].is_whole() }
   }
@@ -301,6 +303,7 @@ inline fn Forest.grow_batch<E>(
     @is_growing(start + count, level, setting) and @extends(old self)
   }
 
+  claim if succeeds { are_right(verdicts, @pieces, setting) }
   claim if succeeds {
     every i in start + count..level.packs { identical(@packs[i], (old @packs)[i]) }
   }
@@ -311,6 +314,7 @@ inline fn Forest.grow_batch<E>(
   grazing = sample_batch(@packs[start..start + count], level.depth == 0, stages, edit @samples)
   for i in 0..count {
     invariant @is_growing(start + i, level, setting) and @extends(old self)
+    invariant are_right(verdicts, @pieces, setting)
     invariant if (old self).is_sound(setting) { @is_sound(setting) }
     invariant every later in start + i..level.packs {
       identical(@packs[later], (old @packs)[later])
@@ -324,6 +328,17 @@ inline fn Forest.grow_batch<E>(
     pack = @packs[start + i]
     cuts = Cuts.of(pack.curves, pack.starts, pack.lengths, used, stages, precision)
     loose = (fits.loose | grazing[i] | cuts.needed) & used
+    proof are_the_loose_ones(
+      self,
+      start + i,
+      five_of(@samples, i),
+      level,
+      setting,
+      fits.loose,
+      grazing[i],
+      cuts,
+      used,
+    )
     halved = if level.depth < precision.max_halvings or loose == 0 {
       loose
     } else {
@@ -360,29 +375,74 @@ fn Forest.within_limit(
   precision: Precision,
   edit verdicts: Verdicts,
 ) -> Mask {
-  if level.depth == most_halvings { return 0 }
+  spec setting = Setting { stages, precision }
 
-  pack = @packs[index]
-  lanes_where(lane => {
-    root = if level.depth == 0 { index * lanes + lane } else { pack.roots[lane] }
-    has_lane(loose, lane) and verdicts.get_or_insert_by(root, () => {
+  proved require @is_growing(index, level, setting) and index < level.packs
+  proved require @are_loose(index, loose, setting) and are_right(verdicts, @pieces, setting)
+  claim are_right(verdicts, @pieces, setting)
+  claim every lane in 0..lanes {
+    has_lane(result, lane)
+      == (has_lane(loose, lane)
+        and level.depth < most_halvings
+        and model.is_within_limit(@packs[index].source(lane), setting))
+  }
+
+  if level.depth >= most_halvings { return 0 }
+
+  var within = [false; lanes]
+  for lane in 0..lanes {
+    invariant are_right(verdicts, @pieces, setting)
+    invariant every other in 0..lanes {
+      within[other]
+        == (other < lane
+          and has_lane(loose, other)
+          and model.is_within_limit(@packs[index].source(other), setting))
+    }
+
+    if not has_lane(loose, lane) { continue }
+    prove is_waiting(@packs, @pieces, index * lanes + lane, level.depth)
+    (root, source) = (@packs[index].root(index, lane, level), @packs[index].curves.get(lane))
+    within[lane] = verdicts.get(root) else {
       // Most rough segments have too many pieces already, which saves fitting those again.
-      @least_need(root, 0, index, loose) <= 1 << precision.max_halvings
-        and needs.is_within_limit(pack.curves.get(lane), stages, precision)
-    })
-  })
+      least =
+        @least_need(root, 0, index, loose, proof_only(model.whole(source)), proof_only(setting))
+      least <= 1 << precision.max_halvings and needs.is_within_limit(source, stages, precision)
+    }
+
+    verdicts[root] = within[lane]
+  }
+
+  lanes_where(lane => within[lane])
+}
+
+// The root of the piece in this lane of the pack at `index`.
+inline fn Pack.root(self, index: Size, lane: Lane, level: Level) -> Int {
+  if level.depth == 0 { index * lanes + lane } else { @roots[lane] }
 }
 
 // The fewest curves that piece n can need, going by the packs before `index` and its loose lanes.
-fn Forest.least_need(self, n: Size, depth: Halvings, index: Size, loose: Mask) -> Int {
+fn Forest.least_need(
+  self,
+  n: Size,
+  depth: Halvings,
+  index: Size,
+  loose: Mask,
+  piece: ProofOnly<Piece>,
+  setting: ProofOnly<Setting>,
+) -> Int {
   decreases most_halvings - depth
+  proved require are_settled(@packs, @flips, @pieces, index, setting) and @is_sized()
+  proved require @are_loose(index, loose, setting) and @is_at(n, piece) and piece.depth == depth
+  claim 1 <= result <= piece.need(setting) and result <= 2 << (most_halvings - depth)
 
   (pack, lane) = (n / lanes, n % lanes)
   if pack >= index { return 1 + Int(pack == index and has_lane(loose, lane)) }
   if not has_lane(@packs[pack].halved, lane) { return 1 }
 
   half = @packs[pack].half(lane)
-  @least_need(half, depth + 1, index, loose) + @least_need(half + 1, depth + 1, index, loose)
+  spec (first, second) = (piece.first_half(setting), piece.second_half(setting))
+  @least_need(half, depth + 1, index, loose, proof_only(first), setting)
+    + @least_need(half + 1, depth + 1, index, loose, proof_only(second), setting)
 }
 
 // The first half of a piece that was halved. Its second half comes next.
@@ -508,7 +568,7 @@ inline fn Forest.halve(
     and level.packs * lanes <= @size
   proved require @packs[index].is_cut(halved, first_lengths, depth, setting)
   proved require every lane in 0..lanes {
-    if has_lane(halved, lane) { @is_at(index * lanes + lane, pack.piece(lane, depth)) }
+    if has_lane(halved, lane) { is_waiting(@packs, @pieces, index * lanes + lane, depth) }
   }
 
   proved require every n in level.packs * lanes..@size { is_waiting(@packs, @pieces, n, depth + 1) }
@@ -547,7 +607,7 @@ inline fn Forest.halve(
     set_halves(
       edit packs,
       piece,
-      if level.depth == 0 { index * lanes + lane } else { packs[index].roots[lane] },
+      packs[index].root(index, lane, level),
       packs[index].curves.get(lane),
       Interval { start: packs[index].starts[lane], length: packs[index].lengths[lane] },
       first_lengths[lane],
@@ -576,7 +636,10 @@ inline fn set_halves(
   claim every n in 0..piece {
     identical(source_at(packs, n), source_at(old packs, n))
       and identical(interval_at(packs, n), interval_at(old packs, n))
+      and root_at(packs, n) == root_at(old packs, n)
   }
+
+  claim root_at(packs, piece) == root and root_at(packs, piece + 1) == root
 
   claim identical(source_at(packs, piece), source)
     and identical(source_at(packs, piece + 1), source)

@@ -225,10 +225,13 @@ pub spec fn is_within_limit(source: Cubic, setting: Setting) -> Bool {
 
 // A segment that needs too many curves is only halved `max_halvings` times, which can't make that
 // many.
+pub spec fn Piece.may_be_halved(self, setting: Setting) -> Bool {
+  @depth < setting.precision.max_halvings
+    or (@depth < most_halvings and is_within_limit(@source, setting))
+}
+
 pub spec fn Piece.is_halved(self, setting: Setting) -> Bool {
-  @is_loose(setting)
-    and (@depth < setting.precision.max_halvings
-      or (@depth < most_halvings and is_within_limit(@source, setting)))
+  @is_loose(setting) and @may_be_halved(setting)
 }
 
 pub spec fn Piece.first_half(self, setting: Setting) -> Piece {

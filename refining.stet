@@ -326,12 +326,14 @@ pub fn inspect(
   proved require every index in chosen { index < outlines.size }
 
   claim if succeeds { covers(result, outlines, chosen, setting) }
+  claim if succeeds { has_only_rough(result.rough, outlines, setting) }
   claim if succeeds { are_within(result.folds, outlines.size) }
 
   var trees = Forest.new(2 * group_size), findings = Findings {}, first: Size = 0
   for last, index in chosen {
     invariant first <= last and (last < chosen.size or first == last) and trees.is_planted()
     invariant covers(findings, outlines, chosen[..first], setting)
+    invariant has_only_rough(findings.rough, outlines, setting)
     invariant has_all_roots(trees, picked(outlines, chosen[first..last]), 0)
     invariant trees.size == all_roots(picked(outlines, chosen[first..last]))
 
@@ -374,6 +376,10 @@ inline fn gather_all(
     are_within(findings.folds, outlines.size)
   }
 
+  claim if has_only_rough(old findings.rough, outlines, setting) {
+    has_only_rough(findings.rough, outlines, setting)
+  }
+
   var root: Size = 0
   for done, index in chosen {
     proof after_the_first(trees, picked(outlines, chosen)[done..], root)
@@ -401,6 +407,15 @@ pub spec fn has_rough_of(places: [Place], outline: Outline, index: Int, setting:
   every place: Place {
     if place.outline == index and model.is_rough(outline, place.segment, setting) {
       places.has(place)
+    }
+  }
+}
+
+pub spec fn has_only_rough(places: [Place], outlines: [Outline], setting: Setting) -> Bool {
+  every place: Place {
+    if places.has(place) {
+      outlines.get(place.outline) is some(outline)
+        and model.is_rough(outline, place.segment, setting)
     }
   }
 }

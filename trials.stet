@@ -9,7 +9,7 @@ import ./forest { Place }
 import ./formulas { Overflow, Stage }
 import ./images
 import ./model { Setting, are_within }
-import ./refining { are_hulls, has_rough_of, inspect, refine }
+import ./refining { are_hulls, has_only_rough, has_rough_of, inspect, refine }
 import ./rows { every_lane, lanes }
 import ./shapes { Frame, Outline, Point }
 import ./warps { Warp }
@@ -67,6 +67,9 @@ pub fn Job.back_off(self, strength: F64, folds: [Fold], steps: Steps) -> Safe fa
   }
 
   claim if succeeds { result.strength == 0.0 or @lists_rough(result) }
+  claim if succeeds {
+    has_only_rough(result.rough, @outlines, @setting(result.strength))
+  }
 
   var witnesses = @witnesses_among(folds)
   var suspect = most_folded_outline(folds)
@@ -111,6 +114,9 @@ fn Job.back_off_warily(self, strength: F64, folds: [Fold], steps: Steps) -> Safe
   }
 
   claim if succeeds { result.strength == 0.0 or @lists_rough(result) }
+  claim if succeeds {
+    has_only_rough(result.rough, @outlines, @setting(result.strength))
+  }
 
   var suspect = most_folded_outline(folds)
   for step in reverse 1..steps {

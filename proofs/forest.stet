@@ -60,6 +60,26 @@ spec fn is_waiting(packs: [Pack], pieces: [Piece?], n: Int, depth: Int) -> Bool 
   0 <= n < pieces.size
     and n < packs.size * lanes
     and identical(pieces[n], some(packs[n / lanes].piece(n % lanes, depth)))
+    and is_root(pieces, if depth == 0 { n } else { root_at(packs, n) }, source_at(packs, n))
+}
+
+spec fn root_at(packs: [Pack], n: Int) -> Int {
+  require 0 <= n < packs.size * lanes
+
+  packs[n / lanes].roots[n % lanes]
+}
+
+spec fn is_root(pieces: [Piece?], n: Int, source: Cubic) -> Bool {
+  0 <= n < pieces.size and identical(pieces[n], some(model.whole(source)))
+}
+
+spec fn are_right(verdicts: Verdicts, pieces: [Piece?], setting: Setting) -> Bool {
+  opaque
+  every root, is_within in verdicts {
+    root < pieces.size
+      and pieces[root] is some(piece)
+      and is_within == model.is_within_limit(piece.source, setting)
+  }
 }
 
 spec fn roots_of(outline: Outline) -> [Piece?] {
@@ -272,6 +292,39 @@ spec fn are_grazing(mask: Mask, pack: Pack, stages: [Stage]) -> Bool {
   }
 }
 
+proof fn are_the_loose_ones(
+  trees: Forest,
+  index: Int,
+  five: [Row<Tangents>],
+  level: Level,
+  setting: Setting,
+  strays: Mask,
+  grazing: Mask,
+  cuts: Cuts,
+  used: Mask,
+) {
+  spec pack = trees.packs[index]
+
+  require trees.is_growing(index, level, setting), index < level.packs
+  require five.size == samples_per_piece, is_sampled(five, pack, setting.stages)
+  require are_grazing(grazing, pack, setting.stages)
+  require cuts.are_of(pack.curves, pack.starts, pack.lengths, used, setting)
+  require every lane in 0..lanes {
+    has_lane(strays, lane)
+        == model.is_loose(fitting.probes_in(five, lane), setting.precision.tolerance)
+      and has_lane(used, lane) == (index * lanes + lane < level.pieces)
+  }
+
+  claim trees.are_loose(index, (strays | grazing | cuts.needed) & used, setting)
+
+  prove every lane in 0..lanes {
+    if has_lane((strays | grazing | cuts.needed) & used, lane) {
+      is_waiting(trees.packs, trees.pieces, index * lanes + lane, level.depth)
+        and pack.piece(lane, level.depth).is_loose(setting)
+    }
+  }
+}
+
 proof fn is_the_outcome(
   five: [Row<Tangents>],
   pack: Pack,
@@ -295,12 +348,11 @@ proof fn is_the_outcome(
   }
 
   require cuts.are_of(pack.curves, pack.starts, pack.lengths, used, setting)
-  require outcome.halved
-    == if level.depth < setting.precision.max_halvings {
-      (fits.loose | grazing | cuts.needed) & used
-    } else {
-      0
-    }
+  require every lane in 0..lanes {
+    has_lane(outcome.halved, lane)
+      == (has_lane((fits.loose | grazing | cuts.needed) & used, lane)
+        and pack.piece(lane, level.depth).may_be_halved(setting))
+  }
 
   require outcome.rough == (fits.loose | grazing | cuts.needed) & used & ~outcome.halved
   require outcome.folded == fits.folded & used & ~outcome.halved
@@ -376,6 +428,15 @@ proof fn no_lane_left(mask: Mask, from: Int) {
   require 0 <= from <= lanes, mask & ~first_lanes(from) == 0
   claim rank(mask, from) == mask.count_ones()
   claim every lane in from..lanes { not has_lane(mask, lane) }
+}
+
+// Whether each of these lanes of the pack at `index` has a loose piece.
+spec fn Forest.are_loose(self, index: Int, mask: Mask, setting: Setting) -> Bool {
+  every lane in 0..lanes {
+    if has_lane(mask, lane) {
+      @pieces.get(index * lanes + lane) is some(some(piece)) and piece.is_loose(setting)
+    }
+  }
 }
 
 spec fn Forest.is_at(self, n: Int, piece: Piece) -> Bool {

@@ -92,3 +92,53 @@ pub proof fn only_lines_differ(on: Outline, off: Outline, before: Outline, setti
 
   prove identical(on, with_lines(off, before, setting))
 }
+
+// The subdivision limit is on the number of curves.
+pub proof fn limit_counts_curves(outline: Outline, segment: Int, setting: Setting) {
+  spec root = whole(source(outline, segment))
+  spec most = 1 << setting.precision.max_halvings
+
+  require 0 <= segment < segment_count(outline)
+
+  claim root.kept(setting).size <= most
+  claim if root.need(setting) <= most {
+    not is_rough(outline, segment, setting)
+  } else {
+    is_rough(outline, segment, setting) or overflows(outline, setting)
+  }
+
+  if is_within_limit(root.source, setting) {
+    gets_its_need(root, setting)
+  } else {
+    stays_shallow(root, setting)
+  }
+}
+
+proof fn gets_its_need(piece: Piece, setting: Setting) {
+  decreases max(most_halvings - piece.depth, 0)
+  require is_within_limit(piece.source, setting), piece.need(setting) < too_many
+  claim piece.kept(setting).size == piece.need(setting) and not piece.is_rough(setting)
+
+  if piece.is_halved(setting) {
+    gets_its_need(piece.first_half(setting), setting)
+    gets_its_need(piece.second_half(setting), setting)
+  }
+}
+
+proof fn stays_shallow(piece: Piece, setting: Setting) {
+  spec left = setting.precision.max_halvings - piece.depth
+
+  decreases left
+  require not is_within_limit(piece.source, setting)
+  require 0 <= piece.depth <= setting.precision.max_halvings
+
+  claim piece.kept(setting).size <= 1 << left
+  claim piece.is_rough(setting)
+    or piece.overflows(setting)
+    or piece.kept(setting).size == piece.need(setting)
+
+  if piece.is_halved(setting) {
+    stays_shallow(piece.first_half(setting), setting)
+    stays_shallow(piece.second_half(setting), setting)
+  }
+}
