@@ -244,6 +244,16 @@ test "a straight curve stays cubic if its line would put a corner in a smooth jo
   expect kinds(with_lines(stroke([wobble(0.0, 0.0, tilt)].list() + rest))) == expected
 }
 
+test "a straight curve stays cubic if its line would sharpen a join of less than a degree" {
+  (rise, expected, degrees) = each((0.001, "LC", 0.057), (0.017, "LC", 0.974), (0.03, "LL", 3.814))
+  curve = Segment.cubic(Point(1.0, rise), Point(2.0, 0.1), Point(3.0, 0.2))
+  outline = Outline { ..stroke([:line(origin), curve]), start: Point(-10.0, 0.0) }
+  after = with_lines(outline, [], Options { tolerance: 1.0 })
+  [arriving, leaving] = plain.curves(after) else panic("there aren't two segments")
+  expect kinds(after) == expected
+  expect plain.turn(arriving, leaving) is some(turn) and turn.is_near(degrees, 0.0005)
+}
+
 test "curves whose lines run on from each other become lines, unless one of them can't" {
   run = List.filled_by(4, i => wobble(10.0 * F64(i), tilt, tilt))
   expect kinds(with_lines(stroke(run))) == "LLLL"
