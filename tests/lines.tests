@@ -191,15 +191,17 @@ fn expect_lines(before: Outline, after: Outline, tolerance: F64) {
     if handle_gap(curve) <= 0.1 * tolerance { [curve[0], curve[3]].list() } else { curve }
   })
 
-  // A straight curve may only stay cubic if its line would have made a corner.
+  // A straight curve may only stay cubic if its line would have sharpened a join.
   var is_needed = List.filled(curves.size, false)
   for (a, b) in joins(before) {
-    if not is_smooth(curves[a], curves[b]) { continue }
-    expect is_smooth(after_curves[a], after_curves[b])
+    degrees = plain.turn(curves[a], curves[b]) else panic("neither is only a point")
+    if degrees >= 1.0 { continue }
+    most = if degrees < 0.001 { 0.001 } else { degrees + 0.001 }
+    expect is_smooth(after_curves[a], after_curves[b], most)
 
-    do_lines_clash = not is_smooth(could_be[a], could_be[b])
-    if do_lines_clash or not is_smooth(could_be[a], after_curves[b]) { is_needed[a] = true }
-    if do_lines_clash or not is_smooth(after_curves[a], could_be[b]) { is_needed[b] = true }
+    do_lines_clash = not is_smooth(could_be[a], could_be[b], most)
+    if do_lines_clash or not is_smooth(could_be[a], after_curves[b], most) { is_needed[a] = true }
+    if do_lines_clash or not is_smooth(after_curves[a], could_be[b], most) { is_needed[b] = true }
   }
 
   for i, curve in after_curves {
@@ -218,8 +220,8 @@ fn joins(outline: Outline) -> List<(Int, Int)> {
   List.filled_by(count, i => (real[i], real[(i + 1) % real.size]))
 }
 
-fn is_smooth(arriving: [Point], leaving: [Point]) -> Bool {
-  plain.turn(arriving, leaving) is some(degrees) and degrees < 0.001
+fn is_smooth(arriving: [Point], leaving: [Point], most: F64 = 0.001) -> Bool {
+  plain.turn(arriving, leaving) is some(degrees) and degrees < most
 }
 
 // A straight curve, 10 long and level, whose ends point uphill or downhill by these slopes.
@@ -252,6 +254,44 @@ test "a straight curve stays cubic if its line would sharpen a join of less than
   [arriving, leaving] = plain.curves(after) else panic("there aren't two segments")
   expect kinds(after) == expected
   expect plain.turn(arriving, leaving) is some(turn) and turn.is_near(degrees, 0.0005)
+}
+
+test "lines sharpen no join of less than a degree, and a stem is still always a line" (seed: u32) {
+  var rng = random.new(seed)
+  outline = any_gentle_outline(edit rng)
+  warps = [List<Warp>(), arch, any_mixed_stack(edit rng)][rng.below(3)]
+  options = Options { tolerance: 10.0.pow(between(edit rng, -1.0, 1.0)), strength_steps: 1 }
+  after = with_lines(outline, warps, options)
+  expect_lines(bend.apply([outline], warps, options).outlines[0], after, options.tolerance)
+
+  if warps.is_empty() {
+    for i, segment in outline.segments {
+      if segment is :line(_) { expect after.segments[i] == segment }
+    }
+  }
+}
+
+// Its stems and its nearly straight curves meet at anything from no angle to a few degrees.
+fn any_gentle_outline(edit rng: Rng) -> Outline {
+  start = samples.any_point(edit rng)
+  var segments = List<Segment>(), from = start, degrees = between(edit rng, 0.0, 360.0)
+  for _ in 0..2 + rng.below(10) {
+    var controls = [from].list()
+    for i in 0..[1, 2, 3, 3][rng.below(4)] {
+      if rng.chance(0.8) {
+        degrees += between(edit rng, -3.0, 3.0) * 10.0.pow(between(edit rng, -3.5, 0.0))
+      }
+
+      way = Point(degrees.to_radians().cos(), degrees.to_radians().sin())
+      controls.push(controls[i].plus(way.times(between(edit rng, 0.5, 10.0))))
+    }
+
+    segments.push(samples.segment_of(controls))
+    from = controls[controls.size - 1]
+  }
+
+  outline = Outline { start, segments, is_closed: rng.chance(0.5) }
+  if outline.is_closed { drawn.redrawn(outline, rng.below(12), rng.chance(0.5)) } else { outline }
 }
 
 test "curves whose lines run on from each other become lines, unless one of them can't" {
