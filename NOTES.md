@@ -4,14 +4,6 @@
 - **At a very high limit, may the strict call go by an estimate?** Taken as yes, since it has to fail
   promptly, and can't count 2^40 curves. With `max_halvings` over 16, it could refuse a segment that
   fits, against rule 6, with a chance of at most one in 2^64. At 16 or less it always counts.
-- **Does a straight curve become a line if that would put a corner in a smooth join?** Taken as no,
-  since rule 7 outranks the ticket. Its handles can be within a tenth of the tolerance and still
-  point another way than the line. Such a curve stays cubic.
-- **Which joins are smooth enough for that?** Taken as those that turn by less than 0.001 degrees
-  with lines off. At a join that was drawn only nearly smooth, a straight curve does become a line.
-- **Does a straight curve become a line if that might leave the tolerance?** Taken as no, since rule
-  5 outranks the ticket. It can only happen under a fill, where a badge's faint details may already
-  have used some of the room. README.md has the limits.
 
 ## Rules that must always hold
 1. An outline that I closed comes back exactly closed, with no gap however small.
@@ -23,7 +15,8 @@
 6. A segment that fits in the curves that I allow, and in 50 halvings, is never refused or listed as
    rough. Of one that doesn't, I'm always told, and it never becomes more curves than I allow.
 7. A join that was smooth stays smooth, retracted handle or not, wherever the warps don't crush the
-   artwork. Only on a fill's crease may it become a corner.
+   artwork. Only on a fill's crease may it become a corner. Asking for lines never visibly sharpens
+   one that turns by less than a degree.
 8. If a push flips a patch inside my artwork's frame that can hold a circle a fifth of its radius
    across, I'm told of a fold in it, however long the stack, and it flips none that large at the
    safe strength. README.md has the limits.
@@ -68,4 +61,4 @@
 - A badge that goes over part of an edge twice doesn't fit, since an upright line meets it once for
   each time that it passes.
 - With lines on, a segment of no length is no corner: the curves on either side of it still join.
-- If two straight curves can't both be lines without a corner between them, one may still be.
+- If two straight curves can't both be lines without sharpening their join, one may still be.

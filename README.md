@@ -103,9 +103,10 @@ each other aren't merged, and one of no length is kept. The folds, the safe stre
 told of the subdivision limit don't change.
 
 A straight curve stays cubic in two cases:
-- **Its line would put a corner in a smooth join.** A smooth join is one that turns by less than
-  0.001 degrees without lines, and it still does with them. So a stem that's exactly straight is
-  always a line, but a nearly straight piece of a gentle arc isn't.
+- **Its line would sharpen a smooth join.** A join that turns by less than 1 degree without lines
+  turns by at most 0.001 degrees more with them. One that turns by less than 0.001 degrees still
+  does. A join of 1 degree or more isn't protected. So a stem that's exactly straight is always a
+  line, but a nearly straight piece of a gentle arc isn't.
 - **Under a fill, its line might leave the tolerance.** That takes a handle which is over a
   twentieth of the tolerance from the line, and a line which is over 0.85 of the tolerance from the
   exact warp, so it's rare.
@@ -202,7 +203,8 @@ These are proved of turning `wants_lines` on:
 - Each outline keeps its start and its number of segments. Each segment is unchanged, or is a line
   to the same end in place of a straight curve.
 - `folds` and `safe_strength` are the same, and `rough` has the same entries.
-- With no fill in the stack, a straight curve becomes a line if neither of its ends is a smooth join.
+- With no fill in the stack, a straight curve becomes a line if neither of its ends is a join of less
+  than 1 degree.
 
 The proofs compare the fast code with a simple version, model.stet. The two share their arithmetic,
 so a mistake there would pass. These are only tested:

@@ -1,7 +1,7 @@
 // Turns the straight curves of bent outlines into lines.
 //
 // A straight curve's handles may still point another way than its line does. So it stays cubic if
-// that line would put a corner in a smooth join. It also does if the line might leave the
+// that line would sharpen a smooth join. It also does if the line might leave the
 // tolerance, which can only happen under a fill.
 
 import ./creases
@@ -12,8 +12,11 @@ import ./shapes { Cubic, Outline, Point, greater, lesser }
 // A curve is straight if both of its handles are within this share of the tolerance of its line.
 const reach = 0.1
 
-// A join is smooth if it turns by less than rounding is allowed to turn it.
-const smooth_slope = (0.001).to_radians().tan()
+// Saved artwork has rounded numbers, so a join is smooth if it turns by less than a degree.
+const smooth_slope = (1.0).to_radians().tan()
+
+// Lines may turn one further by as much as rounding is allowed to.
+const slight_slope = (0.001).to_radians().tan()
 
 // If a line's samples are within this share of the tolerance, all of it is within the tolerance,
 // even where a badge's faint details bring the samples nearer and take the rest further away.
@@ -186,22 +189,23 @@ inline fn is_aligned(curve: Cubic) -> Bool {
     and is_along(way, curve.end.minus(curve.second), 1e-10)
 }
 
-// Whether the join on this side of curve i is smooth, the chosen lines would make it a corner, and
+// Whether the join on this side of curve i is smooth, the chosen lines would sharpen it, and
 // this curve's line is to blame.
 inline fn spoils(outline: Outline, chosen: [Bool], i: Size, side: Side) -> Bool {
   proved require i < chosen.size == outline.segments.size
 
-  Join { near, far, other } = smooth_join(outline, i, side) else return false
+  Join { near, far, other, most } = smooth_join(outline, i, side) else return false
   (near_line, far_line) = (near.end.minus(near.start), far.end.minus(far.start))
-  if chosen[other] and is_smooth(near_line, far_line) { return false }
-  if not is_smooth(near_line, way_out(far)) { return true }
+  if chosen[other] and runs_on(near_line, far_line, most) { return false }
+  if not runs_on(near_line, way_out(far), most) { return true }
 
   // If either line would do by itself, the earlier one stays.
-  chosen[other] and other < i and is_smooth(way_out(near), far_line)
+  chosen[other] and other < i and runs_on(way_out(near), far_line, most)
 }
 
-// Both curves start at the join, and the far one is the outline's curve `other`.
-type Join { near: Cubic, far: Cubic, other: Size }
+// Both curves start at the join, and the far one is the outline's curve `other`. With lines, it
+// has to turn by less than the slope `most`.
+type Join { near: Cubic, far: Cubic, other: Size, most: F64 }
 
 inline fn smooth_join(outline: Outline, i: Size, side: Side) -> Join? {
   proved require i < outline.segments.size
@@ -212,7 +216,17 @@ inline fn smooth_join(outline: Outline, i: Size, side: Side) -> Join? {
     :after => (reversed(outline.curve(i)), outline.curve(other))
   }
 
-  if is_smooth(way_out(near), way_out(far)) { Join { near, far, other } } else { none }
+  Join { near, far, other, most: try allowed_slope(way_out(near), way_out(far)) }
+}
+
+// How far a join may turn with lines, given two steps away from it. Returns none at a corner.
+inline fn allowed_slope(one: Point, other: Point) -> F64? {
+  if not runs_on(one, other, smooth_slope) { return none }
+
+  // One that only turns by rounding has to stay that way.
+  if runs_on(one, other, slight_slope) { return slight_slope }
+  slope = (heading(one).cross(other) / heading(one).dot(other)).abs()
+  (slope + slight_slope) / (1.0 - slope * slight_slope)  // The two angles are added.
 }
 
 // The curve that curve i joins, past any that are only a point. There's none at a loose end.
@@ -238,9 +252,9 @@ inline fn is_point(curve: Cubic) -> Bool {
   curve.end == curve.start and curve.first == curve.start and curve.second == curve.start
 }
 
-// Whether two steps away from a join go opposite ways.
-inline fn is_smooth(one: Point, other: Point) -> Bool {
-  is_along(heading(one), other.times(-1.0), smooth_slope)
+// Whether two steps away from a join go opposite ways, to within this slope.
+inline fn runs_on(one: Point, other: Point, slope: F64) -> Bool {
+  is_along(heading(one), other.times(-1.0), slope)
 }
 
 // Whether the step turns from that way by less than this slope. One of no length goes no way at
