@@ -3,7 +3,7 @@
 import bend { Options, Outline, Point, Segment, Warp }
 import random { Rng }
 import ./plain { distance, turn }
-import ./samples { any_point, any_stack, between, segment_of }
+import ./samples { any_point, any_stack, banner, between, segment_of }
 
 const joint = Point(100.0, 0.0)
 const twist: List<Warp> = [:twist(Point(80.0, 20.0), radius: 100.0, degrees: 90.0)]
@@ -54,6 +54,16 @@ test "a handle stays retracted at a corner, and where the warps leave the curve 
 test "a join that's very nearly smooth doesn't become a corner" {
   bent = bend.apply([Outline { ..line_into(hook), start: Point(0.0, 0.01) }], twist).outlines[0]
   expect turn_at(plain.move(joint, twist), bent) is some(degrees) and degrees < 0.05
+}
+
+test "a cubic with both handles on one end stays smooth there, with no warps or at strength 0" {
+  end = Point(10.1, 10.1)
+  run: List<Segment> = [:cubic(end, end, end), :line(Point(-89.9, -39.9))]
+  backward: List<Segment> = [:line(end), :cubic(end, end, Point(110.1, 60.1))]
+  (start, segments) = each((Point(110.1, 60.1), run), (Point(-89.9, -39.9), backward))
+  (warps, strength) = each((List<Warp>(), 1.0), ([Warp.arc(banner, 90.0)].list(), 0.0))
+  bent = bend.apply([Outline { start, segments, is_closed: false }], warps, Options { strength })
+  expect turn_at(end, bent.outlines[0]) is some(degrees) and degrees < 0.001
 }
 
 test "two curves that meet smoothly come back smooth, wherever their handles are" (seed: u32) {

@@ -95,6 +95,13 @@ test "both handles have to be within a tenth of the tolerance of the line" {
   expect kinds(with_lines(curve, [], Options { tolerance })) == kind
 }
 
+test "a stem with both handles on one end becomes a line" {
+  (start, end, last) = (Point(30.1, 20.1), Point(10.1, 10.1), Point(-9.9, 10.1))
+  stem = Outline { ..stroke([:cubic(end, end, end), :line(last)]), start }
+  warps = each(List<Warp>(), [Warp.push(Point(900.0, 0.0), 10.0, Point(0.0, 1.0))].list())
+  expect with_lines(stem, warps) == Outline { ..stroke([:line(end), :line(last)]), start }
+}
+
 test "a loop stays cubic, and no line is dropped, merged or made up" {
   expect kinds(with_lines(stroke([:cubic(Point(50.0, 0.0), Point(0.0, 50.0), origin)]))) == "C"
 
