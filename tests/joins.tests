@@ -92,6 +92,49 @@ test "two curves that meet smoothly come back smooth, wherever their handles are
   }
 }
 
+test "a stem keeps its direction at both ends and becomes a line, wherever its handles are" (
+  seed: u32,
+) {
+  var rng = random.new(seed)
+  for _ in 0..10 {
+    // An arc leaves an upright stem straight, and the others leave any stem so.
+    (warp, is_upright) = [
+      (Warp.arc(banner, 0.0), false),
+      (Warp.push(Point(9e3, 0.0), radius: 10.0, offset: Point(0.0, 1.0)), false),
+      (samples.zoom(between(edit rng, 0.1, 9.0), between(edit rng, 0.1, 9.0)), false),
+      (Warp.arc(banner, between(edit rng, -180.0, 180.0)), true),
+    ][rng.below(4)]
+    from = if rng.chance(0.2) { Point(0.0, 0.0) } else { any_point(edit rng) }
+    way = Point(
+      if is_upright { 0.0 } else { between(edit rng, -50.0, 50.0) },
+      between(edit rng, 1.0, 50.0),
+    )
+    (middle, to) = (from.plus(way.times(0.5)), from.plus(way))
+    var stem = [from].list()
+    for share in List.filled_by(1 + rng.below(2), _ => rng.below(3)).sorted() {
+      stem.push([from, middle, to][share])
+    }
+
+    // It runs on smoothly at each end, or else turns a corner there.
+    [before, after] = [from.minus(way), to.plus(way)].map(on => {
+      if rng.chance(0.5) { on } else { any_point(edit rng) }
+    }) else never
+
+    segments = [Segment.line(from), segment_of(stem + [to]), Segment.line(after)].list()
+    outline = Outline { start: before, segments, is_closed: false }
+    (head, tail) = (plain.move(from, [warp]), plain.move(to, [warp]))
+    [curve, straight] = [false, true].map(wants_lines => {
+      plain.curves(bend.apply([outline], [warp], Options { wants_lines }).outlines[0])
+          .first_where(found => distance(found[0], head) < 1e-9)
+        else panic("the stem is missing")
+    }) else never
+
+    expect distance(curve[3], tail) < 1e-9 and straight.size == 2
+    expect turn([head, tail], curve) is some(leaving) and leaving < 0.001
+    expect turn(curve, [head, tail]) is some(arriving) and arriving < 0.001
+  }
+}
+
 // The control points of a curve that leaves the knot this way.
 fn any_curve(edit rng: Rng, knot: Point, way: Point) -> List<Point> {
   (on, barely) =
