@@ -174,7 +174,8 @@ curve's direction at its end is toward the nearest control point, in order, that
 So a retracted handle at such a join may come out of its point, by up to a 32nd of the tolerance.
 Keep enough digits for that when you save the curves. Rounding turns it by less than 0.001 degrees,
 if the tolerance is at least a billionth of your coordinates. At a corner, at a loose end, at
-strength 0 or with no warps, a handle stays retracted.
+strength 0 or with no warps, a handle stays retracted. Rounding never parts two handles that are on
+one end, so such a cubic keeps its direction, and becomes a line as any straight stem does.
 
 ## What's proved, and what's tested
 It's proved that no call panics, whatever arguments it gets, and that `apply`, `apply_lossy` and

@@ -3,6 +3,9 @@
 // A fitted curve's handles are its piece's warped tangents. A retracted one has no length, so the
 // curve takes its direction from a further control point, which the warps have moved out of line.
 // Such a handle is pulled out a little, the way that the warped outline really goes.
+//
+// Rounding alone can do that to a curve with both handles on one end, so the further one is put
+// back.
 
 import ./fitting { Interval }
 import ./formulas { Stage }
@@ -27,8 +30,7 @@ inline fn is_retracted(handle: Point, point: Point) -> Bool {
   span(handle.minus(point)) <= 1e-9 * span(point)
 }
 
-// The curve was fitted to `part`, which joins the parts before and after it, if there are any. A
-// handle stays as it is at a loose end or a corner, or if the curve already goes the right way.
+// The curve was fitted to `part`, which joins the parts before and after it, if there are any.
 pub inline fn aimed(
   curve: Cubic,
   part: Part,
@@ -39,6 +41,35 @@ pub inline fn aimed(
 ) -> Cubic {
   claim identical(result.start, curve.start) and identical(result.end, curve.end)
 
+  var mended = with_handles_out(curve, part, before, after, stages, tolerance)
+  if has_slipped(mended, part.source) {
+    mended.first = mended.end
+  } else if has_slipped(reversed(mended), reversed(part.source)) {
+    mended.second = mended.start
+  }
+
+  mended
+}
+
+// Whether both handles were on the source's end, and only rounding has moved the first one off the
+// curve's. It's measured from the start, so it keeps that point's rounding too.
+inline fn has_slipped(curve: Cubic, source: Cubic) -> Bool {
+  rounding = 1e-9 * span(curve.end.minus(curve.start)) + 1e-14 * span(curve.end)
+  source.first == source.end
+    and source.second == source.end
+    and curve.second == curve.end
+    and span(curve.first.minus(curve.end)) <= rounding
+}
+
+// A handle stays as it is at a loose end or a corner, or if the curve already goes the right way.
+inline fn with_handles_out(
+  curve: Cubic,
+  part: Part,
+  before: Part?,
+  after: Part?,
+  stages: [Stage],
+  tolerance: F64,
+) -> Cubic {
   if stages.is_empty() { return curve }
   leaving = true_way(curve, part.head(), before.map(other => other.tail()), stages)
   arriving = true_way(reversed(curve), part.tail(), after.map(other => other.head()), stages)

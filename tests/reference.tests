@@ -179,13 +179,14 @@ fn bend_outlines(outlines: [Outline], layers: [Layer], options: Options) -> Bent
   var bent = Bent { outlines: [], folds: [], safe_strength: options.strength, rough: [] }
   cutter = Cutter(layers.map(layer => layer.warp), options.strength, options.tolerance)
   for index, outline in outlines {
-    var fitted = List<Curve>(), ends = List<(End, End)>()
+    var fitted = List<Curve>(), ends = List<(End, End)>(), sources = List<Curve>()
     for position, source in curves(outline) {
       has_loose_end = not outline.is_closed and position == outline.segments.size - 1
       for Piece { start, length, samples, curve, is_close } in pieces(
         source, layers, cutter, options,
       ) {
         fitted.push(curve)
+        sources.push(source)
         ends.push((end_at(source, start), end_at(backward(source), 1.0 - (start + length))))
         rough = Rough { outline: index, segment: position, strength: options.strength }
         if not is_close and bent.rough.last() != rough { bent.rough.push(rough) }
@@ -211,7 +212,7 @@ fn bend_outlines(outlines: [Outline], layers: [Layer], options: Options) -> Bent
         layers,
         options,
       )
-      curve = aimed(curve, leaving, arriving, options.tolerance)
+      curve = regrouped(aimed(curve, leaving, arriving, options.tolerance), sources[i])
     }
 
     start = fitted[0][0]
@@ -333,6 +334,19 @@ fn aimed(curve: Curve, leaving: Point?, arriving: Point?, tolerance: F64) -> Cur
   misses =
     [curve, pulled].map(choice => max(miss(choice, leaving), miss(backward(choice), arriving)))
   if misses[1] + 1e-9 < misses[0] { pulled } else { curve }
+}
+
+// Two handles that were on one end stay there, if only rounding has parted them.
+fn regrouped(curve: Curve, source: Curve) -> Curve {
+  for (end, near, far) in [(3, 2, 1), (0, 1, 2)] {
+    rounding = 1e-9 * span(curve[3].minus(curve[0])) + 1e-14 * span(curve[end])
+    is_parted = curve[near] == curve[end] and span(curve[far].minus(curve[end])) <= rounding
+    if source[1] == source[end] and source[2] == source[end] and is_parted {
+      return [curve[0], curve[end], curve[end], curve[3]]
+    }
+  }
+
+  curve
 }
 
 fn miss(curve: Curve, way: Point?) -> F64 {
