@@ -146,7 +146,8 @@ to finish testing that setting first, which costs as much as in `apply_lossy`.
 
 With `max_halvings` over 16, counting up to the limit could take years. So `apply` first estimates a
 segment's curves by sampling, and fails if they're clearly too many. The chance of that for a segment
-that fits is at most one in 2^64. One that's within a few percent of the limit is counted in full.
+that fits is at most one in 2^64. Otherwise it counts them, which is slow for a segment that's only a
+few percent over a very high limit.
 
 `apply_lossy` makes every curve, so its answer can be huge. Each segment may become 2 to the power
 `max_halvings` curves of 56 bytes, and each of those may have four folds of 56 bytes. At the default
@@ -166,7 +167,7 @@ for the safe strength too. The limits are:
 - It holds for a radius down to a millionth of the artwork's longer side. Smaller pushes are
   searched too, but rounding may hide their folds.
 - Where earlier warps pile up the artwork, as an arc of thousands of turns does, only 10,000 layers
-  are searched.
+  are searched. If the stack is long too, they're the layers that 1,024 points of the artwork are on.
 - `grid_cells` 0 turns it off, with the grid.
 
 A smooth join stays smooth, except on a fill's crease or where the warps crush the artwork. A

@@ -4,8 +4,7 @@
 // curve takes its direction from a further control point, which the warps have moved out of line.
 // Such a handle is pulled out a little, the way that the warped outline really goes.
 //
-// Rounding alone can do that to a curve with both handles on one end, so the further one is put
-// back.
+// If both handles were on one end, rounding alone can move one out of line. That one is put back.
 
 import ./fitting { Interval }
 import ./formulas { Stage }

@@ -50,18 +50,11 @@ fn count(parts: [Part], depth: Halvings, most: Int, stages: [Stage], precision: 
 
     invariant total == need(parts[..done], depth, setting) + parts.size - done and total <= most
 
-    proof need_by_halves(parts[first..min(first + lanes, parts.size)], depth, setting)
-    spec end = min(first + lanes, parts.size)
-    proof need_of_both(parts[..done], parts[done..end], depth, setting)
+    end = min(first + lanes, parts.size)
+    proof need_by_halves(parts[first..end], depth, setting)
+    proof need_of_both(parts[..first], parts[first..end], depth, setting)
     proof need_of_both(parts[..end], parts[end..], depth, setting)
-    halves = halves_of_loose(
-      parts[first..min(first + lanes, parts.size)],
-      stages,
-      precision,
-    ) catch _ {
-      return none
-    }
-
+    halves = halves_of_loose(parts[first..end], stages, precision) catch _ { return none }
     if halves.is_empty() { continue }
     if depth == most_halvings { return none }
     others = total - halves.size / 2
