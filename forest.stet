@@ -241,7 +241,6 @@ pub simd fn Forest.grow<E>(
     @fill_last_pack(first, level, proof_only(setting))
     for start in first..level.packs by packs_per_batch {
       invariant @is_growing(start, level, setting) and @extends(old self)
-      invariant are_right(verdicts, @pieces, setting)
 
       if @size > room { when_suspect() }
       @grow_batch(

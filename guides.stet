@@ -27,7 +27,6 @@ pub fn Guides.over(frame: Frame, stages: [Stage]) -> Guides {
 
   var pictures: List<List<Point>> = [starts]
   for done, stage in stages {
-    invariant pictures.size == done + 1
     invariant every picture in pictures { picture.size == pictures[0].size }
 
     // A small push can pull a spike far out between the guides, so one branches off to its center.

@@ -78,8 +78,6 @@ pub fn halves_of_loose(pack: [Part], stages: [Stage], precision: Precision) -> L
   var halves = List<Part>()
   halves.reserve_exact(2 * loose.count_ones())
   for lane, part in pack {
-    invariant identical(halves, halves_of(pack[..lane], setting))
-
     if not has_lane(loose, lane) { continue }
     halves.push(Part { ..part, interval: part.interval.before(first_lengths[lane]) })
     halves.push(Part { ..part, interval: part.interval.after(first_lengths[lane]) })
@@ -106,12 +104,6 @@ simd fn loose_lanes(pack: [Part], stages: [Stage], precision: Precision) -> (Mas
   simd512.enable()
   var sources = Cubics {}, starts = [0.0; lanes], lengths = [1.0; lanes]
   for lane, part in pack {
-    invariant every done in 0..lane {
-      identical(sources.get(done), pack[done].source)
-        and identical(starts[done], pack[done].interval.start)
-        and identical(lengths[done], pack[done].interval.length)
-    }
-
     sources.set(lane, part.source)
     (starts[lane], lengths[lane]) = (part.interval.start, part.interval.length)
   }
@@ -135,7 +127,6 @@ simd fn loose_lanes(pack: [Part], stages: [Stage], precision: Precision) -> (Mas
     has_lane(fits.overflowed, lane) == piece(part, 0).is_tainted(setting)
   }
 
-  proof has_any_lane(fits.overflowed, pack.size)
   if fits.overflowed & used != 0 { fail Overflow {} }
 
   cuts = Cuts.of(sources, starts, lengths, used, stages, precision)

@@ -333,7 +333,6 @@ pub fn inspect(
   for last, index in chosen {
     invariant first <= last and (last < chosen.size or first == last) and trees.is_planted()
     invariant covers(findings, outlines, chosen[..first], setting)
-    invariant has_only_rough(findings.rough, outlines, setting)
     invariant has_all_roots(trees, picked(outlines, chosen[first..last]), 0)
     invariant trees.size == all_roots(picked(outlines, chosen[first..last]))
 

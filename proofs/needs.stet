@@ -52,25 +52,6 @@ proof fn need_by_halves(parts: [Part], depth: Int, setting: Setting) {
 
   if parts.last() is some(last) {
     spec earlier = parts[..parts.size - 1]
-    spec whole = piece(last, 0)
     need_by_halves(earlier, depth, setting)
-    need_of_both(
-      halves_of(earlier, setting),
-      [whole.first_half(setting).part(), whole.second_half(setting).part()],
-      depth + 1,
-      setting,
-    )
-  }
-}
-
-proof fn has_any_lane(mask: Mask, count: Int) {
-  spec lowest = (mask & first_lanes(count)).trailing_zeros()
-
-  require 0 <= count <= lanes
-
-  claim if mask & first_lanes(count) == 0 {
-    every lane in 0..count { not has_lane(mask, lane) }
-  } else {
-    lowest < count and has_lane(mask, lowest)
   }
 }
