@@ -5,8 +5,8 @@ import ./loose
 import ./refining
 import ./rows { Row }
 import ./shapes { Cubic, Outline }
-import ./tests/drawn { any_mixed_stack }
-import ./tests/samples { any_point, any_stack, banner, between }
+import ./tests/samples { any_point, banner, between }
+import ./tests/stacks { any_mixed_stack, any_stack }
 import ./warps { Warp }
 
 // From a speck to the size of the banner.
@@ -127,7 +127,7 @@ test "a warped curve's derivatives are within its frame's speed and rate" (seed:
   Frame { left, top, right, bottom } = any_frame(edit rng)
   frame = Frame.at(Point(left, top).times(1.0 / factor))
     .union(Frame.at(Point(right, bottom).times(1.0 / factor)))
-  stages = formulas.stages([samples.zoom(factor, factor)] + any_stack(edit rng), 1.0)
+  stages = formulas.stages([stacks.zoom(factor, factor)] + any_stack(edit rng), 1.0)
   (curve, survey) = (any_fast_curve(edit rng, frame), Survey.of([frame], stages))
   (speed, rate) = (survey.speeds[0], survey.rates[0])
 

@@ -1,7 +1,8 @@
 import random
 import ./formulas
 import ./shapes { Frame }
-import ./tests/samples { any_point, any_stack }
+import ./tests/samples { any_point }
+import ./tests/stacks { any_stack }
 import ./warps { Warp }
 
 const rule = Cubic.of(Point(0.0, 0.0), :line(Point(400.0, 0.0)))

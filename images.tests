@@ -2,7 +2,8 @@ import random
 import ./formulas
 import ./loose
 import ./spans { Span }
-import ./tests/samples { any_point, any_stack, banner }
+import ./tests/samples { any_point, banner }
+import ./tests/stacks { any_stack }
 import ./warps { Warp }
 
 fn square(center: Point, reach: F64) -> Patch {

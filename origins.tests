@@ -1,7 +1,7 @@
 import random
 import ./formulas
-import ./tests/drawn { any_fill }
-import ./tests/samples { any_point, any_warp, banner, between }
+import ./tests/samples { any_point, banner, between }
+import ./tests/stacks { any_fill, any_warp }
 
 test "a point is among the origins of where it lands, and so is nothing that lands elsewhere" (
   seed: u32,

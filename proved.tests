@@ -1,6 +1,6 @@
 import random
-import ./tests/drawn { any_mixed_stack }
 import ./tests/samples { any_artwork, between }
+import ./tests/stacks { any_mixed_stack }
 
 test "bending again at the safe strength reports no fold" (seed: u32) {
   var rng = random.new(seed)

@@ -2,12 +2,11 @@
 
 import bend { Frame, Options, Outline, Point, Segment, Warp }
 import random
-import ./drawn {
-  any_badge, any_fill, any_filled_stack, bar_frame, disc, polygon, redrawn, shield, with_top,
-}
+import ./drawn { any_badge, bar_frame, disc, polygon, redrawn, shield, with_top }
 import ./plain { distance }
 import ./reference
-import ./samples { any_artwork, any_point, any_stack, any_stroke, banner, between, line, rectangle }
+import ./samples { any_artwork, any_point, any_stroke, banner, between, line, rectangle }
+import ./stacks { any_fill, any_filled_stack, any_stack }
 
 const into_shield: List<Warp> = [:fill(bar_frame, shield, left: 0.0, right: 400.0)]
 const bar = rectangle(bar_frame)
@@ -79,7 +78,7 @@ test "a notch is followed however small it is, once a later warp makes it matter
   width = each(1e-4, 1e-6)
   fill = notched([812.3], width, depth: width)
   expect checked(bar, [fill]).segments.size == 4
-  expect corners(checked(bar, [fill, samples.zoom(1.0, 0.1 / width)])).size == 7
+  expect corners(checked(bar, [fill, stacks.zoom(1.0, 0.1 / width)])).size == 7
 }
 
 test "a small, smooth bump is followed, and makes no corner" {
@@ -219,7 +218,7 @@ test "a badge that's filled twice makes one corner for each crease" {
 
 test "what reaches the last fill inside its frame ends up inside the badge" (seed: u32) {
   var rng = random.new(seed)
-  (artwork, before) = (any_artwork(edit rng) + [rectangle(banner)], samples.maybe_warp(edit rng))
+  (artwork, before) = (any_artwork(edit rng) + [rectangle(banner)], stacks.maybe_warp(edit rng))
   options = Options { tolerance: 10.0.pow(between(edit rng, -2.0, 0.0)), strength_steps: 1 }
   arriving = bend.apply(artwork, before, Options { tolerance: 1e-6, max_halvings: 30 }).outlines
   (frame, badge) = (Frame.around(arriving) else never, any_badge(edit rng))

@@ -1,6 +1,6 @@
 // Badges for the other tests.
 
-import bend { Frame, Outline, Point, Segment, Warp }
+import bend { Frame, Outline, Point, Segment }
 import random { Rng }
 import ./plain
 import ./samples { between }
@@ -49,34 +49,6 @@ pub fn redrawn(outline: Outline, first: Size, is_backward: Bool) -> Outline {
   curves = curves[first % curves.size..] + curves[..first % curves.size]
   if is_backward { curves = curves.reversed().map(curve => curve.reversed()) }
   Outline { start: curves[0][0], segments: curves.map(samples.segment_of), is_closed: true }
-}
-
-// Up to four warps of the other kinds, and one or two fills among them.
-pub fn any_filled_stack(edit rng: Rng, is_smooth: Bool = false) -> List<Warp> {
-  var warps = samples.any_stack(edit rng)
-  for _ in 0..1 + Int(rng.chance(0.3)) {
-    warps.insert(rng.below(warps.size + 1), any_fill(edit rng, is_smooth))
-  }
-
-  warps
-}
-
-pub fn any_mixed_stack(edit rng: Rng) -> List<Warp> {
-  if rng.chance(0.3) { any_filled_stack(edit rng) } else { samples.any_stack(edit rng) }
-}
-
-// Its frame is near the banner, and often leaves some of that out.
-pub fn any_fill(edit rng: Rng, is_smooth: Bool = false) -> Warp {
-  Point { x: left, y: top } = samples.near(edit rng, Point(0.0, 0.0), 30.0)
-  Point { x: right, y: bottom } = samples.near(edit rng, Point(400.0, 100.0), 30.0)
-  frame = if rng.chance(0.3) { samples.banner } else { Frame { left, top, right, bottom } }
-  (from, to) = if rng.chance(0.5) {
-    (0.0, 400.0)
-  } else {
-    (between(edit rng, 0.0, 100.0), between(edit rng, 300.0, 400.0))
-  }
-
-  :fill(frame, any_badge(edit rng, is_smooth), from, to)
 }
 
 // It fits anywhere from 0 to 400. Its details are of many sizes, and unless it's smooth it has

@@ -2,10 +2,11 @@
 
 import bend { Frame, Misfit, Options, Outline, Point, Problem, Segment, Warp }
 import random { Rng }
-import ./drawn { any_fill, bar_frame, disc, lens, polygon, redrawn, ribbon, shield }
+import ./drawn { bar_frame, disc, lens, polygon, redrawn, ribbon, shield }
 import ./plain { distance }
 import ./reference
 import ./samples { any_point, banner, between, line, rectangle }
+import ./stacks { any_fill }
 
 const bar = rectangle(bar_frame)
 

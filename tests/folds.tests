@@ -1,8 +1,8 @@
 import bend { Frame, Options, Outline, Point, Warp }
 import random
 import ./plain { distance }
-import ./drawn { any_mixed_stack }
-import ./samples { any_artwork, any_stack, banner, line, mirror, rectangle }
+import ./samples { any_artwork, banner, line, rectangle }
+import ./stacks { any_mixed_stack, any_stack, mirror }
 
 const no_grid = Options { grid_cells: 0 }
 

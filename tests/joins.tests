@@ -3,7 +3,8 @@
 import bend { Options, Outline, Point, Segment, Warp }
 import random { Rng }
 import ./plain { distance, turn }
-import ./samples { any_point, any_stack, banner, between, segment_of }
+import ./samples { any_point, banner, between, segment_of }
+import ./stacks { any_stack }
 
 const joint = Point(100.0, 0.0)
 const twist: List<Warp> = [:twist(Point(80.0, 20.0), radius: 100.0, degrees: 90.0)]
@@ -101,7 +102,7 @@ test "a stem keeps its direction at both ends and becomes a line, wherever its h
     (warp, is_upright) = [
       (Warp.arc(banner, 0.0), false),
       (Warp.push(Point(9e3, 0.0), radius: 10.0, offset: Point(0.0, 1.0)), false),
-      (samples.zoom(between(edit rng, 0.1, 9.0), between(edit rng, 0.1, 9.0)), false),
+      (stacks.zoom(between(edit rng, 0.1, 9.0), between(edit rng, 0.1, 9.0)), false),
       (Warp.arc(banner, between(edit rng, -180.0, 180.0)), true),
     ][rng.below(4)]
     from = if rng.chance(0.2) { Point(0.0, 0.0) } else { any_point(edit rng) }

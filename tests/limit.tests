@@ -3,10 +3,11 @@
 
 import bend { Frame, Options, Outline, Point, Rough, Segment, Warp }
 import random { Rng }
-import ./drawn { any_mixed_stack }
+import ./drawn
 import ./plain
 import ./reference
-import ./samples { any_artwork, banner, between, line, mirror, rectangle }
+import ./samples { any_artwork, banner, between, line, rectangle }
+import ./stacks { any_mixed_stack, mirror }
 
 const fine_wave: List<Warp> = [:wave(pole_x: 0.0, wavelength: 0.001, amplitude: 10.0)]
 const first_side = Rough { outline: 0, segment: 0, strength: 1.0 }
@@ -93,7 +94,7 @@ test "a segment is rough just if it needs more curves than the limit allows" (se
   }
 
   // Under a mirror everything folds, so half of the strength is tested, with the same limit.
-  flipped = warps + [samples.zoom(0.25, 1.0)]
+  flipped = warps + [stacks.zoom(0.25, 1.0)]
   halfway = Options { ..options, strength: 2.0, strength_steps: 2 }
   tested = bend.apply_lossy(strokes, flipped, halfway)
   if tested.safe_strength == 1.0 {

@@ -3,10 +3,11 @@
 import bend { Bent, Frame, Options, Outline, Point, Rough, Segment, Warp }
 import random { Rng }
 import ../bench/session { Drag }
-import ./drawn { any_mixed_stack, shield }
+import ./drawn { shield }
 import ./plain { distance, handle_gap }
 import ./reference
 import ./samples { any_artwork, banner, between, line, rectangle, reshaped }
+import ./stacks { any_mixed_stack }
 
 const lines_on = Options { wants_lines: true }
 const bar = rectangle(banner)

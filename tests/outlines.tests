@@ -1,10 +1,8 @@
 import bend { Frame, Options, Outline, Point, Rough, Segment, Warp }
 import random { Rng }
 import ./plain { distance }
-import ./drawn { any_mixed_stack }
-import ./samples {
-  any_artwork, any_stack, any_stroke, banner, between, line, maybe_warp, near, rectangle,
-}
+import ./samples { any_artwork, any_stroke, banner, between, line, near, rectangle }
+import ./stacks { any_mixed_stack, any_stack, maybe_warp }
 
 const arch: List<Warp> = [:arc(banner, degrees: 120.0)]
 const ripples: List<Warp> = [:wave(pole_x: 0.0, wavelength: 10.0, amplitude: 3.0)]
@@ -149,7 +147,7 @@ test "a curve that only clips a brush is within tolerance, whatever comes before
     (stroke, before, after) = (any_stroke(edit rng), maybe_warp(edit rng), maybe_warp(edit rng))
     (brush, dent) = any_clipping_brush(edit rng, stroke, before)
     (across, down) = (10.0.pow(between(edit rng, 0.0, 2.0)), 10.0.pow(between(edit rng, 0.0, 2.0)))
-    warps = before + [brush] + after + [samples.zoom(across, down)]
+    warps = before + [brush] + after + [stacks.zoom(across, down)]
 
     // It's about the size of the dent, so that leaving out even a part of that is noticed.
     tolerance = max(dent * max(across, down) * between(edit rng, 0.05, 1.0), 1e-6)

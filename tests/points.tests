@@ -2,8 +2,8 @@ import bend { Frame, Point, Warp }
 import math { pi }
 import random
 import ./plain { distance }
-import ./drawn { any_mixed_stack }
-import ./samples { any_point, any_stack, banner, between }
+import ./samples { any_point, banner, between }
+import ./stacks { any_mixed_stack, any_stack }
 
 fn lands_at(warp: Warp, from: Point, to: Point) -> Bool {
   distance(bend.move_points([from], [warp])[0].point, to) < 1e-9

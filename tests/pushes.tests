@@ -4,8 +4,8 @@ import bend { Frame, Options, Outline, Point, Warp }
 import math { tau }
 import random { Rng }
 import ./plain { distance }
-import ./drawn { any_mixed_stack }
-import ./samples { any_point, banner, between, line, mirror, rectangle, zoom }
+import ./samples { any_point, banner, between, line, rectangle }
+import ./stacks { any_mixed_stack, mirror, zoom }
 
 const bar_frame = Frame { left: 0.0, top: 0.0, right: 1600.0, bottom: 100.0 }
 const spot = Point(825.0, 50.0)

@@ -1,5 +1,7 @@
-// The package as it was before it was tuned, but one point and one piece at a time. It samples
-// everything, and rounds as the package does, so the two have to give exactly the same answers.
+// The reference version: the package's algorithm for every kind of warp, one point and one piece at
+// a time, with no shortcuts and no lines. It samples everything, and rounds as the package does, so
+// the two have to give exactly the same answers.
+//
 // It expects valid input. It shares no code with the package beyond the sums on a Point, but it's
 // told a badge's edges, and where a fill needs a piece cut. The plain version checks those.
 

@@ -1,11 +1,11 @@
 // The package gives exactly the answers of the reference version, and fails just where that does.
 
-import bend { Frame, Options, Outline, Point, Segment, Warp }
+import bend { Frame, Options, Outline, Point, Warp }
 import random { Rng }
 import ../bench/session { Drag }
 import ./reference
-import ./drawn { any_mixed_stack }
 import ./samples { any_artwork, any_point, between, reshaped }
+import ./stacks { any_mixed_stack }
 
 fn expect_same(artwork: [Outline], warps: [Warp], options: Options) {
   expected = reference.apply_lossy(artwork, warps, options, strength => {

@@ -1,7 +1,7 @@
 import bend { Frame, Options, Point, Rough, Warp }
 import random
-import ./drawn { any_mixed_stack }
-import ./samples { any_artwork, banner, between, line, mirror, rectangle }
+import ./samples { any_artwork, banner, between, line, rectangle }
+import ./stacks { any_mixed_stack, mirror }
 
 test "with no fold, the safe strength is the one that was asked for" {
   strength = each(0.0, 0.3, 1.0, 2.5)
