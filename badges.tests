@@ -1,7 +1,9 @@
 import math { tau }
 import random
 import ./shapes { Segment }
-import ./tests/drawn { any_badge, disc, lens, polygon, redrawn, ribbon, shield, with_top }
+import ./tests/drawn {
+  any_badge, bow_tie, disc, lens, polygon, redrawn, ribbon, shield, stair, with_top,
+}
 import ./tests/plain
 import ./tests/samples { between }
 
@@ -22,9 +24,6 @@ test "a badge's edges are the plain version's, between left and right and beyond
 }
 
 test "a badge that doesn't fit says why, however it's drawn" {
-  step =
-    polygon([(0.0, 0.0), (200.0, 0.0), (200.0, 40.0), (400.0, 40.0), (400.0, 100.0), (0.0, 100.0)])
-  bow_tie = polygon([(0.0, 0.0), (400.0, 100.0), (400.0, 0.0), (0.0, 100.0)])
   hook =
     with_top(Point(0.0, 0.0), [:cubic(Point(600.0, 0.0), Point(-200.0, 50.0), Point(400.0, 50.0))])
   (outline, left, right, misfit) = each(
@@ -36,7 +35,7 @@ test "a badge that doesn't fit says why, however it's drawn" {
     (bow_tie, 0.0, 400.0, Misfit.edges_meet),
     (disc, 0.0, 360.0, Misfit.too_steep),
     (ribbon, 20.0, 360.0, Misfit.extra_crossing),
-    (step, 0.0, 400.0, Misfit.extra_crossing),
+    (stair, 0.0, 400.0, Misfit.extra_crossing),
     (hook, 0.0, 400.0, Misfit.extra_crossing),
   )
 

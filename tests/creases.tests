@@ -2,14 +2,15 @@
 
 import bend { Frame, Options, Outline, Point, Segment, Warp }
 import random
-import ./drawn { any_badge, bar_frame, disc, polygon, redrawn, shield, with_top }
+import ./drawn { any_badge, disc, polygon, redrawn, shield, with_top }
 import ./plain { distance }
 import ./reference
-import ./samples { any_artwork, any_point, any_stroke, banner, between, line, rectangle }
+import ./samples {
+  any_artwork, any_point, any_stroke, banner, bar, between, line, long_banner, long_bar,
+}
 import ./stacks { any_fill, any_filled_stack, any_stack }
 
-const into_shield: List<Warp> = [:fill(bar_frame, shield, left: 0.0, right: 400.0)]
-const bar = rectangle(bar_frame)
+const into_shield: List<Warp> = [:fill(long_banner, shield, left: 0.0, right: 400.0)]
 
 // Bends the outline, and checks it against the plain version.
 fn checked(outline: Outline, warps: [Warp], options: Options = Options {}) -> Outline {
@@ -36,49 +37,50 @@ fn has_corner(outline: Outline, point: Point) -> Bool {
   corners(outline).any(corner => distance(corner, point) < 1e-6)
 }
 
-// A badge as large as the bar, with a notch in its top at each of these places.
+// A badge as large as the long bar, with a notch in its top at each of these places.
 fn notched(xs: [F64], width: F64, depth: F64) -> Warp {
   notches =
     xs.map(x => [(x - width / 2.0, 0.0), (x, depth), (x + width / 2.0, 0.0)].list()).flatten()
   badge = polygon([(0.0, 0.0)].list() + notches + [(1600.0, 0.0), (1600.0, 100.0), (0.0, 100.0)])
-  :fill(bar_frame, badge, left: 0.0, right: 1600.0)
+  :fill(long_banner, badge, left: 0.0, right: 1600.0)
 }
 
-test "the bar comes back as the shield, whichever way that's drawn" {
-  fill = Warp.fill(bar_frame, each(shield, redrawn(shield, 3, true)), left: 0.0, right: 400.0)
-  outline = checked(bar, [fill])
+test "the long bar comes back as the shield, whichever way that's drawn" {
+  fill = Warp.fill(long_banner, each(shield, redrawn(shield, 3, true)), left: 0.0, right: 400.0)
+  outline = checked(long_bar, [fill])
   expect outline.is_closed and outline.end() == outline.start and outline.segments.size == 5
   expect plain.curves(shield).all(side => has_corner(outline, side[0]))
 
-  bent = bend.apply([bar], [fill])
+  bent = bend.apply([long_bar], [fill])
   expect bent.folds == [] and bent.safe_strength == 1.0
 }
 
 test "a line across the disc stays smooth" {
   rule = line(Point(0.0, 25.0), Point(1600.0, 25.0))
-  bent = checked(rule, [:fill(bar_frame, disc, left: 40.0, right: 360.0)])
+  bent = checked(rule, [:fill(long_banner, disc, left: 40.0, right: 360.0)])
   expect bent.segments.any(segment => distance(segment.end(), Point(200.0, 100.0)) < 0.01)
   expect corners(bent) == []
 }
 
-test "the bar fills a disc that's almost too steep, within the limit" {
-  expect corners(checked(bar, [:fill(bar_frame, disc, left: 0.011, right: 399.989)])).size == 4
+test "the long bar fills a disc that's almost too steep, within the limit" {
+  expect corners(checked(long_bar, [:fill(long_banner, disc, left: 0.011, right: 399.989)])).size
+    == 4
 }
 
 test "a narrow notch is followed, by itself or after a twist" {
   fill = notched([812.0], width: 2.0, depth: 30.0)
-  bent = checked(bar, [fill])
+  bent = checked(long_bar, [fill])
   expect has_corner(bent, Point(812.0, 30.0)) and bent.segments.size == 7
 
-  twisted = checked(bar, [:twist(Point(800.0, 50.0), radius: 200.0, degrees: 30.0), fill])
+  twisted = checked(long_bar, [:twist(Point(800.0, 50.0), radius: 200.0, degrees: 30.0), fill])
   expect corners(twisted).size == 10
 }
 
 test "a notch is followed however small it is, once a later warp makes it matter" {
   width = each(1e-4, 1e-6)
   fill = notched([812.3], width, depth: width)
-  expect checked(bar, [fill]).segments.size == 4
-  expect corners(checked(bar, [fill, stacks.zoom(1.0, 0.1 / width)])).size == 7
+  expect checked(long_bar, [fill]).segments.size == 4
+  expect corners(checked(long_bar, [fill, stacks.zoom(1.0, 0.1 / width)])).size == 7
 }
 
 test "a small, smooth bump is followed, and makes no corner" {
@@ -92,7 +94,7 @@ test "a small, smooth bump is followed, and makes no corner" {
     :cubic(at[4], at[5], at[6]),
     :line(Point(400.0, 0.0)),
   ]
-  bent = checked(bar, [:fill(bar_frame, with_top(Point(0.0, 0.0), top), 0.0, 400.0)])
+  bent = checked(long_bar, [:fill(long_banner, with_top(Point(0.0, 0.0), top), 0.0, 400.0)])
   expect corners(bent).size == 4
 }
 
@@ -106,7 +108,7 @@ test "a curve that only pokes across a crease, between two samples, gets both co
 
 test "a thousand notches are within the limit, and each corner takes one curve" {
   fill = notched(List.filled_by(1000, i => 1.0 + 1.5 * F64(i)), width: 1.0, depth: 5.0)
-  expect bend.apply([bar], [fill]).outlines[0].segments.size == 3004
+  expect bend.apply([long_bar], [fill]).outlines[0].segments.size == 3004
 }
 
 test "thousands of faint creases don't each need a point" {
@@ -114,17 +116,17 @@ test "thousands of faint creases don't each need a point" {
     Segment.line(Point(0.04 * F64(i + 1), 20.0 * (F64(i + 1) / 5000.0).sin()))
   })
 
-  fill = Warp.fill(bar_frame, with_top(Point(0.0, 0.0), top), left: 0.0, right: 400.0)
-  expect bend.apply([bar], [fill]).outlines[0].segments.size < 200
+  fill = Warp.fill(long_banner, with_top(Point(0.0, 0.0), top), left: 0.0, right: 400.0)
+  expect bend.apply([long_bar], [fill]).outlines[0].segments.size < 200
 }
 
 test "a cut at a crease counts toward the subdivision limit" {
-  expect bend.apply([bar], into_shield, Options { max_halvings: 1 }) succeeds
+  expect bend.apply([long_bar], into_shield, Options { max_halvings: 1 }) succeeds
 
   options = Options { max_halvings: 0 }
-  expect bend.apply([bar], into_shield, options) fails :subdivision_limit(rough)
+  expect bend.apply([long_bar], into_shield, options) fails :subdivision_limit(rough)
     and rough.segment == 2
-  lossy = bend.apply_lossy([bar], into_shield, options)
+  lossy = bend.apply_lossy([long_bar], into_shield, options)
   expect lossy.rough.map(place => place.segment) == [2] and lossy.outlines[0].segments.size == 4
 }
 
@@ -205,8 +207,8 @@ test "a retracted handle stays smooth under smooth badges, wherever they are in 
 test "a badge's smooth join makes no corner, even where its handle is retracted" {
   knot = Point(each(100.0, 123.4), 0.0)
   top: List<Segment> = [:line(knot), :cubic(knot, Point(200.0, 0.0), Point(400.0, 60.0))]
-  fill = Warp.fill(bar_frame, with_top(Point(0.0, 0.0), top), left: 0.0, right: 400.0)
-  expect corners(checked(bar, [fill], Options { tolerance: each(0.01, 1e-4) })).size == 4
+  fill = Warp.fill(long_banner, with_top(Point(0.0, 0.0), top), left: 0.0, right: 400.0)
+  expect corners(checked(long_bar, [fill], Options { tolerance: each(0.01, 1e-4) })).size == 4
 }
 
 test "a badge that's filled twice makes one corner for each crease" {
@@ -218,7 +220,7 @@ test "a badge that's filled twice makes one corner for each crease" {
 
 test "what reaches the last fill inside its frame ends up inside the badge" (seed: u32) {
   var rng = random.new(seed)
-  (artwork, before) = (any_artwork(edit rng) + [rectangle(banner)], stacks.maybe_warp(edit rng))
+  (artwork, before) = (any_artwork(edit rng) + [bar], stacks.maybe_warp(edit rng))
   options = Options { tolerance: 10.0.pow(between(edit rng, -2.0, 0.0)), strength_steps: 1 }
   arriving = bend.apply(artwork, before, Options { tolerance: 1e-6, max_halvings: 30 }).outlines
   (frame, badge) = (Frame.around(arriving) else never, any_badge(edit rng))

@@ -1,16 +1,19 @@
 // Badges for the other tests.
 
-import bend { Frame, Outline, Point, Segment }
+import bend { Outline, Point, Segment }
 import random { Rng }
 import ./plain
 import ./samples { between }
-
-pub const bar_frame = Frame { left: 0.0, top: 0.0, right: 1600.0, bottom: 100.0 }
 
 pub const shield = polygon([(0.0, 0.0), (400.0, 0.0), (400.0, 200.0), (150.0, 300.0), (0.0, 200.0)])
 
 pub const ribbon =
   polygon([(0.0, 0.0), (400.0, 0.0), (360.0, 50.0), (400.0, 100.0), (0.0, 100.0), (40.0, 50.0)])
+
+pub const stair =
+  polygon([(0.0, 0.0), (200.0, 0.0), (200.0, 40.0), (400.0, 40.0), (400.0, 100.0), (0.0, 100.0)])
+
+pub const bow_tie = polygon([(0.0, 0.0), (400.0, 100.0), (400.0, 0.0), (0.0, 100.0)])
 
 pub const lens = Outline {
   start: Point(0.0, 100.0),

@@ -2,20 +2,18 @@
 
 import bend { Frame, Misfit, Options, Outline, Point, Problem, Segment, Warp }
 import random { Rng }
-import ./drawn { bar_frame, disc, lens, polygon, redrawn, ribbon, shield }
+import ./drawn { bow_tie, disc, lens, redrawn, ribbon, shield, stair }
 import ./plain { distance }
 import ./reference
-import ./samples { any_point, banner, between, line, rectangle }
+import ./samples { any_point, banner, bar, between, line, long_banner, long_bar, rectangle }
 import ./stacks { any_fill }
-
-const bar = rectangle(bar_frame)
 
 fn lands_at(warp: Warp, from: Point, to: Point, strength: F64 = 1.0) -> Bool {
   distance(bend.move_points([from], [warp], strength)[0].point, to) < 1e-9
 }
 
 test "points land in the shield, whichever way it's drawn" {
-  fill = Warp.fill(bar_frame, each(shield, redrawn(shield, 3, true)), left: 0.0, right: 400.0)
+  fill = Warp.fill(long_banner, each(shield, redrawn(shield, 3, true)), left: 0.0, right: 400.0)
   expect lands_at(fill, Point(600.0, 100.0), Point(150.0, 300.0))
   expect lands_at(fill, Point(600.0, 50.0), Point(150.0, 150.0))
   expect lands_at(fill, Point(1100.0, 100.0), Point(275.0, 250.0))
@@ -23,7 +21,7 @@ test "points land in the shield, whichever way it's drawn" {
 }
 
 test "points land in the lens, below it, and along its edges' straight ends" {
-  fill = Warp.fill(bar_frame, lens, left: 100.0, right: 300.0)
+  fill = Warp.fill(long_banner, lens, left: 100.0, right: 300.0)
   expect lands_at(fill, Point(0.0, 0.0), Point(100.0, 25.0))
   expect lands_at(fill, Point(800.0, 100.0), Point(200.0, 200.0))
   expect lands_at(fill, Point(800.0, 150.0), Point(200.0, 300.0))
@@ -35,25 +33,25 @@ test "points land in the lens, below it, and along its edges' straight ends" {
 }
 
 test "artwork folds past where the lens's straight edges cross" {
-  fill = Warp.fill(bar_frame, lens, left: 100.0, right: 300.0)
+  fill = Warp.fill(long_banner, lens, left: 100.0, right: 300.0)
   bent = bend.apply([line(Point(-2200.0, 50.0), Point(0.0, 50.0))], [fill])
   expect bent.folds != [] and bent.safe_strength == 0.4
 }
 
 test "points land in the disc" {
-  fill = Warp.fill(bar_frame, disc, left: 40.0, right: 360.0)
+  fill = Warp.fill(long_banner, disc, left: 40.0, right: 360.0)
   expect lands_at(fill, Point(1506.25, 0.0), Point(341.25, 58.75))
   expect lands_at(fill, Point(1506.25, 25.0), Point(341.25, 129.375))
 }
 
 test "the ribbon fits between its tails" {
-  fill = Warp.fill(bar_frame, ribbon, left: 40.0, right: 360.0)
+  fill = Warp.fill(long_banner, ribbon, left: 40.0, right: 360.0)
   expect lands_at(fill, Point(0.0, 0.0), Point(40.0, 0.0))
   expect lands_at(fill, Point(1600.0, 100.0), Point(360.0, 100.0))
 }
 
 test "on a crease, the stretching is that of one side" {
-  fill = Warp.fill(bar_frame, shield, left: 0.0, right: 400.0)
+  fill = Warp.fill(long_banner, shield, left: 0.0, right: 400.0)
   slope = bend.move_points([Point(600.0, 100.0)], [fill])[0].stretch.across.y * 4.0
   expect slope.is_near(100.0 / 150.0, 1e-9) or slope.is_near(-100.0 / 250.0, 1e-9)
 }
@@ -94,7 +92,7 @@ test "the last digit of a badge's retracted handle doesn't throw artwork away" {
 test "nor does it make a bend reach the subdivision limit" {
   handle = Point(0.0, each(5019.1, 5019.099999999999))
   top = Segment.cubic(handle, Point(200.0, 5004.1), Point(400.0, 5001.1))
-  bent = bend.apply([rectangle(banner)], under_curve(Point(0.0, 5019.1), top, bottom: 5200.0))
+  bent = bend.apply([bar], under_curve(Point(0.0, 5019.1), top, bottom: 5200.0))
   expect bent.outlines[0].segments.size == 9 and bent.folds == []
 }
 
@@ -123,7 +121,7 @@ test "a handle that's retracted but for rounding acts as a retracted one, wherev
     expect distance(landing, plain.move(Point(x, 0.0), [exact])) < 1e-6 * width
   }
 
-  artwork = [rectangle(banner), line(Point(-10.0, 0.0), Point(410.0, 0.0))]
+  artwork = [bar, line(Point(-10.0, 0.0), Point(410.0, 0.0))]
   options = Options { tolerance: 1e-4 * width, grid_cells: 4 }
   expect bend.apply(artwork, [fill], options) == bend.apply(artwork, [exact], options)
 }
@@ -160,22 +158,19 @@ test "a badge's handle that's short, but more than rounding, still says which wa
 }
 
 test "a badge that doesn't fit is refused at any strength, with its warp's position" {
-  step =
-    polygon([(0.0, 0.0), (200.0, 0.0), (200.0, 40.0), (400.0, 40.0), (400.0, 100.0), (0.0, 100.0)])
-  bow_tie = polygon([(0.0, 0.0), (400.0, 100.0), (400.0, 0.0), (0.0, 100.0)])
   (badge, left, right, misfit) = each(
     (Outline { ..shield, is_closed: false }, 0.0, 400.0, Misfit.open),
     (shield, 0.0, 401.0, Misfit.too_narrow),
     (lens, 0.0, 300.0, Misfit.edges_meet),
     (disc, 0.0, 360.0, Misfit.too_steep),
-    (step, 0.0, 400.0, Misfit.extra_crossing),
+    (stair, 0.0, 400.0, Misfit.extra_crossing),
     (bow_tie, 0.0, 400.0, Misfit.edges_meet),
     (ribbon, 20.0, 360.0, Misfit.extra_crossing),
   )
 
-  warps: List<Warp> = [:bulge(bar_frame, 0.5), :fill(bar_frame, badge, left, right)]
+  warps: List<Warp> = [:bulge(long_banner, 0.5), :fill(long_banner, badge, left, right)]
   (strength, wanted) = (each(1.0, 0.0), Problem.bad_badge(1, misfit))
-  expect bend.apply([bar], warps, Options { strength }) fails problem and problem == wanted
+  expect bend.apply([long_bar], warps, Options { strength }) fails problem and problem == wanted
   expect bend.apply_lossy([], warps, Options { strength }) fails problem and problem == wanted
   expect bend.move_points([], warps, strength) fails problem and problem == wanted
 }
@@ -188,30 +183,30 @@ test "a fill with a bad number or no size is a bad warp, even if its badge doesn
   bad = each(F64.nan(), F64.infinity())
   lost = Outline { ..shield, segments: shield.segments + [:line(Point(bad, 0.0))] }
   fill = each(
-    Warp.fill(bar_frame, shield, left: 200.0, right: 200.0),
-    Warp.fill(bar_frame, shield, left: 400.0, right: 0.0),
-    Warp.fill(bar_frame, shield, left: -bad, right: 400.0),
-    Warp.fill(bar_frame, lost, left: 0.0, right: 400.0),
-    Warp.fill(Frame { ..bar_frame, bottom: 0.0 }, shield, left: 0.0, right: 400.0),
-    Warp.fill(Frame { ..bar_frame, right: bad }, ribbon, left: 0.0, right: 400.0),
+    Warp.fill(long_banner, shield, left: 200.0, right: 200.0),
+    Warp.fill(long_banner, shield, left: 400.0, right: 0.0),
+    Warp.fill(long_banner, shield, left: -bad, right: 400.0),
+    Warp.fill(long_banner, lost, left: 0.0, right: 400.0),
+    Warp.fill(Frame { ..long_banner, bottom: 0.0 }, shield, left: 0.0, right: 400.0),
+    Warp.fill(Frame { ..long_banner, right: bad }, ribbon, left: 0.0, right: 400.0),
   )
 
-  expect bend.apply([bar], [fill]) fails :bad_warp(0)
+  expect bend.apply([long_bar], [fill]) fails :bad_warp(0)
 }
 
 test "the first warp at fault is the one that's named" {
-  (misfit, bad) = (Warp.fill(bar_frame, shield, 0.0, 401.0), Warp.bulge(bar_frame, F64.nan()))
-  expect bend.apply([bar], [misfit, bad]) fails :bad_badge(0, _)
-  expect bend.apply([bar], [bad, misfit]) fails :bad_warp(0)
+  (misfit, bad) = (Warp.fill(long_banner, shield, 0.0, 401.0), Warp.bulge(long_banner, F64.nan()))
+  expect bend.apply([long_bar], [misfit, bad]) fails :bad_badge(0, _)
+  expect bend.apply([long_bar], [bad, misfit]) fails :bad_warp(0)
 }
 
 test "a push's fold is found after a fill, between the grid's columns" {
   warps: List<Warp> = [
-    :fill(bar_frame, shield, left: 0.0, right: 400.0),
+    :fill(long_banner, shield, left: 0.0, right: 400.0),
     :push(Point(206.0, 120.0), radius: 4.0, offset: Point(0.0, 3.5)),
   ]
 
-  bent = bend.apply([bar], warps)
+  bent = bend.apply([long_bar], warps)
   expect bent.folds != [] and bent.folds.all(fold => 808.0 <= fold.point.x <= 840.0)
   expect bent.safe_strength == 0.65 or bent.safe_strength == 0.7
 }
@@ -240,15 +235,15 @@ test "a badge fits however tiny or huge it is, until its numbers overflow" (seed
   var rng = random.new(seed)
   size = each(1e-305, 1e-295, 1e300)
   badge = samples.reshaped(drawn.any_badge(edit rng), point => point.times(size))
-  expect bend.move_points([], [:fill(bar_frame, badge, 10.0 * size, 390.0 * size)]) succeeds
+  expect bend.move_points([], [:fill(long_banner, badge, 10.0 * size, 390.0 * size)]) succeeds
 
   vast = samples.reshaped(drawn.any_badge(edit rng), point => point.times(1e305))
-  _ = bend.move_points([], [:fill(bar_frame, vast, 1e306, 3.9e307)]) catch e {
+  _ = bend.move_points([], [:fill(long_banner, vast, 1e306, 3.9e307)]) catch e {
     expect e == :overflow
   }
 }
 
 test "a badge whose numbers overflow is an overflow, and not a misfit" {
   vast = samples.reshaped(lens, point => point.times(4e305))
-  expect bend.move_points([], [:fill(bar_frame, vast, 4e307, 1e308)]) fails :overflow
+  expect bend.move_points([], [:fill(long_banner, vast, 4e307, 1e308)]) fails :overflow
 }

@@ -1,7 +1,7 @@
 import bend { Frame, Options, Outline, Point, Warp }
 import random
 import ./plain { distance }
-import ./samples { any_artwork, banner, line, rectangle }
+import ./samples { any_artwork, banner, bar, line, rectangle }
 import ./stacks { any_mixed_stack, any_stack, mirror }
 
 const no_grid = Options { grid_cells: 0 }
@@ -14,14 +14,14 @@ test "gentle warps fold nothing" {
     :arc(banner, degrees: 100.0),
   ]
 
-  expect bend.apply([rectangle(banner)], warps).folds == []
+  expect bend.apply([bar], warps).folds == []
 }
 
 test "an arc folds what lies beyond the center of its circle" {
   // The radius is 400 over the angle in radians, which is 50 at 458.4 degrees.
-  expect bend.apply([rectangle(banner)], [:arc(banner, degrees: 458.0)]).folds == []
+  expect bend.apply([bar], [:arc(banner, degrees: 458.0)]).folds == []
 
-  folds = bend.apply([rectangle(banner)], [:arc(banner, degrees: 459.0)]).folds
+  folds = bend.apply([bar], [:arc(banner, degrees: 459.0)]).folds
   expect folds.any(fold => fold.outline == 0) and folds.all(fold => fold.point.y > 99.9)
 }
 
@@ -32,7 +32,7 @@ test "a push folds once its offset is about 0.58 of its radius" {
 }
 
 test "artwork that's pinched shut is folded" {
-  folds = bend.apply([rectangle(banner)], [:bulge(banner, -1.0)]).folds
+  folds = bend.apply([bar], [:bulge(banner, -1.0)]).folds
   expect folds != [] and folds.all(fold => fold.area == 0.0 and fold.point.x.is_near(200.0, 1e-5))
 }
 
@@ -47,14 +47,12 @@ test "in a mirror, every sample is reported once and in order" {
 }
 
 test "a corner of an open outline is reported once" {
-  sides = Outline { ..rectangle(banner), is_closed: false }
+  sides = Outline { ..bar, is_closed: false }
   points = bend.apply([sides], [mirror], no_grid).folds.map(fold => fold.point)
   expect points.size == 3 * 4 + 1 and points.count(point => point == Point(400.0, 0.0)) == 1
 }
 
-test "two mirrors make no fold" {
-  expect bend.apply([rectangle(banner)], [mirror, mirror]).folds == []
-}
+test "two mirrors make no fold" { expect bend.apply([bar], [mirror, mirror]).folds == [] }
 
 test "a fold names its outline, however many come before it" {
   var artwork = List.filled(300, line(Point(0.0, 0.0), Point(1.0, 0.0)))
@@ -78,7 +76,7 @@ test "the grid finds a fold that slides one letter over another" {
 
 test "the grid has every corner of every cell" {
   cells = each(1, 7, 8, 19)
-  folds = bend.apply([rectangle(banner)], [mirror], Options { grid_cells: cells }).folds
+  folds = bend.apply([bar], [mirror], Options { grid_cells: cells }).folds
   points = folds.filter(fold => fold.outline is none).map(fold => fold.point)
   expect points.size == (cells + 1) * (cells + 1)
   for i, point in points {

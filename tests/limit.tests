@@ -6,7 +6,7 @@ import random { Rng }
 import ./drawn
 import ./plain
 import ./reference
-import ./samples { any_artwork, banner, between, line, rectangle }
+import ./samples { any_artwork, banner, bar, between, line, long_bar, rectangle }
 import ./stacks { any_mixed_stack, mirror }
 
 const fine_wave: List<Warp> = [:wave(pole_x: 0.0, wavelength: 0.001, amplitude: 10.0)]
@@ -48,19 +48,18 @@ test "a curve that turns back in a scalloped badge only needs room for its curve
 
 test "a push that barely touches an edge is within the limit" {
   push = Warp.push(Point(807.0, 9.999), radius: 10.0, offset: Point(0.0, 5.0))
-  expect curves_of(rectangle(drawn.bar_frame), [push]) == 31
+  expect curves_of(long_bar, [push]) == 31
 }
 
 test "one long drag of a brush is within the limit" {
   drag = List.filled_by(19, i => Warp.push(Point(200.0, -8.0 * F64(i)), 20.0, Point(0.0, -8.0)))
-  expect curves_of(rectangle(banner), drag) == 116
+  expect curves_of(bar, drag) == 116
 }
 
 test "a very fine wave still reaches the limit, and gets no more curves than it allows" {
-  bar = [rectangle(banner)]
-  expect bend.apply(bar, fine_wave) fails :subdivision_limit(rough) and rough == first_side
+  expect bend.apply([bar], fine_wave) fails :subdivision_limit(rough) and rough == first_side
 
-  lossy = bend.apply_lossy(bar, fine_wave)
+  lossy = bend.apply_lossy([bar], fine_wave)
   expect lossy.rough == [first_side, Rough { ..first_side, segment: 2 }]
   expect lossy.outlines[0].segments.size == 4096 + 1 + 4096 + 1
 }

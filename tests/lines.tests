@@ -6,11 +6,10 @@ import ../bench/session { Drag }
 import ./drawn { shield }
 import ./plain { distance, handle_gap }
 import ./reference
-import ./samples { any_artwork, banner, between, line, rectangle, reshaped }
+import ./samples { any_assorted_artwork, banner, bar, between, line }
 import ./stacks { any_mixed_stack }
 
 const lines_on = Options { wants_lines: true }
-const bar = rectangle(banner)
 const origin = Point(0.0, 0.0)
 const arch: List<Warp> = [:arc(banner, degrees: 90.0)]
 
@@ -137,7 +136,7 @@ test "straight curves become lines, smooth joins stay smooth, and nothing else c
   seed: u32,
 ) {
   var rng = random.new(seed)
-  (artwork, warps) = (any_lettering(edit rng), any_mixed_stack(edit rng))
+  (artwork, warps) = (any_assorted_artwork(edit rng), any_mixed_stack(edit rng))
   options = Options {
     strength: [0.0, 1e-4, 1.0][rng.below(3)],
     tolerance: 10.0.pow(between(edit rng, -2.0, 1.0)),
@@ -175,18 +174,6 @@ test "a bend that's started again, after a look for the limit, still gets its li
   bent = bend.apply(List.filled(8, bar), ripples, lines_on)
   expect bent.outlines.sum(outline => outline.segments.size) > 40_000
   expect bent.outlines.all(outline => kinds(outline).count("L") == 2)
-}
-
-// Its outlines are of many sizes. Some use a few points again and again, which makes retracted
-// handles, smooth joins, cusps and segments of no length.
-fn any_lettering(edit rng: Rng) -> List<Outline> {
-  (any_artwork(edit rng) + any_artwork(edit rng)).map(outline => {
-    (size, is_snapped) = (10.0.pow(between(edit rng, -3.0, 0.0)), rng.chance(0.5))
-    reshaped(outline, point => {
-      snapped = Point(100.0 * F64(rng.below(3)), 100.0 * F64(rng.below(2)))
-      plain.mix(outline.start, if is_snapped { snapped } else { point }, size)
-    })
-  })
 }
 
 // Compares an outline that was bent without lines to the same one with them.

@@ -1,7 +1,7 @@
 import bend { Frame, Options, Outline, Point, Rough, Segment, Warp }
 import random { Rng }
 import ./plain { distance }
-import ./samples { any_artwork, any_stroke, banner, between, line, near, rectangle }
+import ./samples { any_artwork, any_stroke, banner, bar, between, line, near, rectangle }
 import ./stacks { any_mixed_stack, any_stack, maybe_warp }
 
 const arch: List<Warp> = [:arc(banner, degrees: 120.0)]
@@ -34,11 +34,10 @@ test "each of many outlines is bent exactly as it would be alone" {
 }
 
 test "the line that completes a closed outline is bent too" {
-  square = rectangle(banner)
   twist: List<Warp> = [:twist(center: Point(0.0, 50.0), radius: 40.0, degrees: 90.0)]
-  bent = bend.apply([square], twist).outlines[0]
+  bent = bend.apply([bar], twist).outlines[0]
   expect bent.segments.size > 10 and bent.end() == bent.start
-  expect plain.worst_error(square, bent, twist) is some(error) and error <= 0.01
+  expect plain.worst_error(bar, bent, twist) is some(error) and error <= 0.01
 }
 
 test "no outlines, and an outline that's only a point" {
@@ -93,11 +92,11 @@ test "a smooth join stays smooth where a closed outline meets its own start" (se
 fn direction(from: Point, to: Point) -> Point { to.minus(from).times(1.0 / distance(from, to)) }
 
 test "points are only added where they're needed" {
-  expect bend.apply([rectangle(banner)], []).outlines[0].segments.size == 4
+  expect bend.apply([bar], []).outlines[0].segments.size == 4
 
   // An arc leaves upright lines straight, and a bulge makes a parabola, which one cubic can draw.
   expect bend.apply([line(Point(9.0, 0.0), Point(9.0, 100.0))], arch).outlines[0].segments.size == 1
-  expect bend.apply([rectangle(banner)], [:bulge(banner, 0.8)]).outlines[0].segments.size == 4
+  expect bend.apply([bar], [:bulge(banner, 0.8)]).outlines[0].segments.size == 4
 
   push = Warp.push(center: Point(50.0, 0.0), radius: 2.0, offset: Point(0.0, 1.0))
   segments = bend.apply([line(Point(0.0, 0.0), Point(400.0, 0.0))], [push]).outlines[0].segments
@@ -113,7 +112,7 @@ test "a warp that's turned right down adds no points, however small its details"
     :push(center, radius: 0.01, offset: Point(0.0, 0.0)),
   ]
 
-  expect bend.apply([rectangle(banner)], warps).outlines[0].segments.size == 4
+  expect bend.apply([bar], warps).outlines[0].segments.size == 4
 }
 
 test "a control point that's on a loose end stays there" {
@@ -217,7 +216,7 @@ fn any_squiggle(edit rng: Rng, center: Point) -> Outline {
 
 test "reaching the subdivision limit is a failure, or else is listed once for each segment" {
   // Upright lines stay straight, so only the rectangle's top and bottom need halving.
-  artwork = [line(Point(5.0, 0.0), Point(5.0, 90.0)), rectangle(banner)]
+  artwork = [line(Point(5.0, 0.0), Point(5.0, 90.0)), bar]
   options = Options { max_halvings: 3 }
   expect bend.apply(artwork, ripples, options) fails :subdivision_limit(Rough {
     outline: 1,
@@ -233,7 +232,7 @@ test "reaching the subdivision limit is a failure, or else is listed once for ea
 
 test "a rough place gives its strength, and may be the line that completes an outline" {
   twist: List<Warp> = [:twist(center: Point(0.0, 50.0), radius: 5.0, degrees: 90.0)]
-  bent = bend.apply_lossy([rectangle(banner)], twist, Options { strength: 0.5, max_halvings: 3 })
+  bent = bend.apply_lossy([bar], twist, Options { strength: 0.5, max_halvings: 3 })
   expect bent.rough == [Rough { outline: 0, segment: 3, strength: 0.5 }]
 }
 
@@ -255,20 +254,16 @@ test "an outline is within tolerance unless it's listed as rough" (seed: u32) {
 
 test "a tolerance that's finer than rounding reaches the limit" {
   options = Options { tolerance: 1e-300, max_halvings: 4 }
-  expect bend.apply([rectangle(banner)], arch, options) fails :subdivision_limit(_)
+  expect bend.apply([bar], arch, options) fails :subdivision_limit(_)
 }
 
 test "bad outlines, warps and options are refused" {
-  square = rectangle(banner)
-  expect bend.apply(
-    [square, line(Point(0.0, 0.0), Point(F64.nan(), 0.0))],
-    arch,
-  ) fails :bad_outline(1)
-  expect bend.apply([square], [:bulge(banner, F64.nan())]) fails :bad_warp(0)
-  expect bend.apply([square], arch, Options { strength: -1.0 }) fails :bad_strength
+  expect bend.apply([bar, line(Point(0.0, 0.0), Point(F64.nan(), 0.0))], arch) fails :bad_outline(1)
+  expect bend.apply([bar], [:bulge(banner, F64.nan())]) fails :bad_warp(0)
+  expect bend.apply([bar], arch, Options { strength: -1.0 }) fails :bad_strength
 
   tolerance = each(0.0, -1.0, F64.nan(), F64.infinity())
-  expect bend.apply([square], arch, Options { tolerance }) fails :bad_tolerance
+  expect bend.apply([bar], arch, Options { tolerance }) fails :bad_tolerance
 }
 
 test "a lone level line can be arched or bulged in its own frame" {
@@ -298,7 +293,7 @@ test "a flat frame can't be stretched, and no frame may be upside down or have n
 }
 
 test "an overflow is a failure, even for the lossy call" {
-  expect bend.apply_lossy([rectangle(banner)], [:bulge(banner, 1e308)]) fails :overflow
+  expect bend.apply_lossy([bar], [:bulge(banner, 1e308)]) fails :overflow
   expect bend.apply_lossy([line(Point(-1e308, 0.0), Point(1e308, 0.0))], []) fails :overflow
 }
 
@@ -321,6 +316,6 @@ test "a bad number is refused wherever it is in an outline, whatever the warps" 
 
 test "a bad outline is named even if an earlier one overflows, or it's only a point" {
   dot = Outline { start: Point(F64.nan(), 0.0), segments: [], is_closed: each(true, false) }
-  expect bend.apply([rectangle(banner), dot], [:bulge(banner, 1e308)]) fails :bad_outline(1)
+  expect bend.apply([bar, dot], [:bulge(banner, 1e308)]) fails :bad_outline(1)
   expect bend.apply([dot], []) fails :bad_outline(0)
 }

@@ -4,15 +4,14 @@ import bend { Frame, Options, Outline, Point, Warp }
 import math { tau }
 import random { Rng }
 import ./plain { distance }
-import ./samples { any_point, banner, between, line, rectangle }
+import ./samples { any_point, banner, bar, between, line, long_banner, long_bar }
 import ./stacks { any_mixed_stack, mirror, zoom }
 
-const bar_frame = Frame { left: 0.0, top: 0.0, right: 1600.0, bottom: 100.0 }
 const spot = Point(825.0, 50.0)
 const downward = Point(0.0, 20.0)
 
 test "a push's fold is found between the grid's columns" {
-  bent = bend.apply([rectangle(bar_frame)], [:push(spot, radius: 24.0, offset: downward)])
+  bent = bend.apply([long_bar], [:push(spot, radius: 24.0, offset: downward)])
   expect bent.folds != []
   expect bent.folds.all(fold => fold.outline is none and distance(fold.point, spot) < 24.0)
   expect bent.safe_strength == 0.65
@@ -21,7 +20,7 @@ test "a push's fold is found between the grid's columns" {
 test "a push's fold is found where an earlier warp has put the artwork" {
   warps: List<Warp> = [
     :corners(
-      bar_frame,
+      long_banner,
       Point(0.0, 0.0),
       Point(3200.0, 0.0),
       Point(3200.0, 200.0),
@@ -30,7 +29,7 @@ test "a push's fold is found where an earlier warp has put the artwork" {
     :push(Point(1650.0, 100.0), radius: 24.0, offset: downward),
   ]
 
-  bent = bend.apply([rectangle(bar_frame)], warps)
+  bent = bend.apply([long_bar], warps)
   expect bent.folds != [] and bent.folds.all(fold => distance(fold.point, spot) < 12.0)
   expect bent.safe_strength == 0.65
 }
@@ -38,7 +37,7 @@ test "a push's fold is found where an earlier warp has put the artwork" {
 test "there's no fold if a push is too weak, if it folds outside the frame, or with no grid" {
   (center, offset, grid_cells) =
     each((spot, Point(0.0, 13.0), 32), (Point(825.0, 200.0), downward, 32), (spot, downward, 0))
-  bent = bend.apply([rectangle(bar_frame)], [:push(center, 24.0, offset)], Options { grid_cells })
+  bent = bend.apply([long_bar], [:push(center, 24.0, offset)], Options { grid_cells })
   expect bent.folds == [] and bent.safe_strength == 1.0
 }
 
@@ -46,7 +45,7 @@ test "each of several pushes has its fold reported, however small it is" {
   radius = each(24.0, 1.6, 0.0016)
   centers = [Point(325.0, 20.0), spot, Point(1275.0, 70.0)]
   pushes = centers.map(center => Warp.push(center, radius, Point(0.0, 0.8 * radius)))
-  folds = bend.apply([rectangle(bar_frame)], pushes).folds
+  folds = bend.apply([long_bar], pushes).folds
   expect centers.all(center => folds.any(fold => distance(fold.point, center) < radius))
 }
 
@@ -75,22 +74,22 @@ test "a push's fold is found after many arcs and bulges" {
   nine = arcs([-60.0, 45.0, 90.0, -60.0, 30.0]) + bulges + arcs([-30.0, -45.0])
   push = Warp.push(Point(206.0, 48.0), radius: 4.0, offset: Point(0.0, 4.0))
   warps = each(nine, rocking(24), rocking(40)) + [push]
-  bent = bend.apply([rectangle(banner)], warps)
+  bent = bend.apply([bar], warps)
   expect bent.folds.any(fold => distance(fold.point, Point(206.0, 50.0)) < 3.0)
   expect bent.safe_strength == 0.55
-  expect bend.apply_lossy([rectangle(banner)], warps) == bent
+  expect bend.apply_lossy([bar], warps) == bent
 }
 
 test "a push's patch isn't a fold if a mirror flips it back" {
   push = Warp.push(Point(206.0, 50.0), radius: 4.0, offset: Point(0.0, 4.0))
   warps: List<Warp> = each([mirror, push], [push, mirror])
-  expect bend.apply([rectangle(banner)], warps, Options { grid_cells: 1 }).folds
+  expect bend.apply([bar], warps, Options { grid_cells: 1 }).folds
     .all(fold => distance(fold.point, banner.center()) > 40.0)
 }
 
 test "an overflow under a push is a failure, and not a missed fold" {
   push = Warp.push(spot, radius: 24.0, offset: Point(1e300, 1e300))
-  expect bend.apply_lossy([rectangle(bar_frame)], [push]) fails :overflow
+  expect bend.apply_lossy([long_bar], [push]) fails :overflow
 }
 
 test "a flipped patch that holds the circle is reported, whatever comes before and after" (
@@ -144,7 +143,7 @@ fn any_long_stack(edit rng: Rng, origin: Point) -> List<Warp> {
   }
 
   var warps = [first].list(), boldness = between(edit rng, 0.2, 1.0)
-  var watched = plain.curves(rectangle(banner)).map(side => side[0]) + [origin]
+  var watched = plain.curves(bar).map(side => side[0]) + [origin]
   watched = bend.move_points(watched, warps).map(moved => moved.point)
   for _ in 0..rng.below(150) {
     (center, amount) = (any_point(edit rng), boldness * between(edit rng, -1.0, 1.0))
@@ -184,7 +183,7 @@ type Scene { frame: Frame, before: List<Warp>, push: Push, after: List<Warp> }
 // act on a hugely stretched or squashed picture, which is then put back.
 fn any_scene(edit rng: Rng) -> Scene? {
   (early, late) = (any_hard_stack(edit rng), any_mixed_stack(edit rng))
-  (across, down) = (any_factor(edit rng), any_factor(edit rng))
+  (across, down) = (any_zoom_factor(edit rng), any_zoom_factor(edit rng))
   (before, back) = (early + [zoom(across, down)], zoom(1.0 / across, 1.0 / down))
   (origin, radius) = (any_point(edit rng), 10.0.pow(between(edit rng, -3.0, 2.0)))
   middle = plain.move(origin, before)
@@ -209,7 +208,7 @@ fn any_scene(edit rng: Rng) -> Scene? {
   Scene { frame, before, push, after: [back] + late }
 }
 
-fn any_factor(edit rng: Rng) -> F64 {
+fn any_zoom_factor(edit rng: Rng) -> F64 {
   if rng.chance(0.3) { 10.0.pow(between(edit rng, -2.0, 4.0)) } else { 1.0 }
 }
 

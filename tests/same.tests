@@ -4,7 +4,7 @@ import bend { Frame, Options, Outline, Point, Warp }
 import random { Rng }
 import ../bench/session { Drag }
 import ./reference
-import ./samples { any_artwork, any_point, between, reshaped }
+import ./samples { any_artwork, any_lettering, any_peg, any_point, between, reshaped }
 import ./stacks { any_mixed_stack }
 
 fn expect_same(artwork: [Outline], warps: [Warp], options: Options) {
@@ -56,16 +56,8 @@ fn any_options(edit rng: Rng) -> Options {
   }
 }
 
-// Shrinks each outline toward its start, so that it's small beside the warps, as a letter is.
-fn any_lettering(edit rng: Rng, count: Size) -> List<Outline> {
-  List.filled_by(count, _ => any_artwork(edit rng)).flatten().map(outline => {
-    share = between(edit rng, 0.0, 0.1)
-    reshaped(outline, point => outline.start.plus(point.minus(outline.start).times(share)))
-  })
-}
-
 // It's ordinary more often than not, and otherwise anything from tiny to huge.
-fn any_factor(edit rng: Rng) -> F64 {
+fn any_extreme_factor(edit rng: Rng) -> F64 {
   match rng.below(8) {
     0 => 10.0.pow(between(edit rng, -305.0, 305.0))
     1 => 10.0.pow(between(edit rng, -15.0, 15.0))
@@ -76,7 +68,7 @@ fn any_factor(edit rng: Rng) -> F64 {
 
 fn any_extreme_stack(edit rng: Rng) -> List<Warp> {
   any_mixed_stack(edit rng).map(warp => {
-    (size, amount) = (any_factor(edit rng), any_factor(edit rng))
+    (size, amount) = (any_extreme_factor(edit rng), any_extreme_factor(edit rng))
     match warp {
       :arc(frame, degrees) => Warp.arc(frame, degrees * amount)
       :wave(pole_x, wavelength, height) => Warp.wave(pole_x, wavelength / size, height * amount)
@@ -129,12 +121,8 @@ test "on generated lettering" (seed: u32) {
 }
 
 test "on artwork whose few points are used again and again" (seed: u32) {
-  // That makes retracted handles, smooth joins, corners, cusps and segments of no length.
   var rng = random.new(seed)
-  artwork = any_artwork(edit rng).map(outline => {
-    reshaped(outline, _ => Point(100.0 * F64(rng.below(3)), 100.0 * F64(rng.below(2))))
-  })
-
+  artwork = any_artwork(edit rng).map(outline => reshaped(outline, _ => any_peg(edit rng)))
   expect_same(artwork, any_mixed_stack(edit rng), any_options(edit rng))
 }
 
@@ -160,11 +148,11 @@ test "under so many pushes that the bounds give up" (seed: u32) {
 
 test "on numbers that are tiny or huge" (seed: u32) {
   var rng = random.new(seed)
-  factor = any_factor(edit rng)
+  factor = any_extreme_factor(edit rng)
   artwork = any_lettering(edit rng, 3).map(outline => reshaped(outline, at => at.times(factor)))
   options = Options {
     ..any_options(edit rng),
-    tolerance: any_factor(edit rng),
+    tolerance: any_extreme_factor(edit rng),
     max_halvings: rng.below(4),
   }
 
@@ -173,7 +161,7 @@ test "on numbers that are tiny or huge" (seed: u32) {
 
 test "on generated points" (seed: u32, count: u8) {
   var rng = random.new(seed)
-  factor = any_factor(edit rng)
+  factor = any_extreme_factor(edit rng)
   points = List.filled_by(count, _ => any_point(edit rng).times(factor))
   warps = if rng.chance(0.5) { any_mixed_stack(edit rng) } else { any_extreme_stack(edit rng) }
   expect_same_points(points, warps, between(edit rng, 0.0, 2.0))

@@ -2,13 +2,24 @@
 
 import bend { Frame, Outline, Point, Segment }
 import random { Rng }
+import ./plain
 
 pub const banner = Frame { left: 0.0, top: 0.0, right: 400.0, bottom: 100.0 }
+pub const long_banner = Frame { ..banner, right: 1600.0 }
+
+pub const bar = rectangle(banner)
+pub const long_bar = rectangle(long_banner)
 
 pub fn between(edit rng: Rng, low: F64, high: F64) -> F64 { low + (high - low) * rng.float() }
 
 pub fn any_point(edit rng: Rng) -> Point {
   Point(between(edit rng, 0.0, 400.0), between(edit rng, 0.0, 100.0))
+}
+
+// One of just six points. An outline that's drawn on those has retracted handles, smooth joins,
+// corners, cusps and segments of no length.
+pub fn any_peg(edit rng: Rng) -> Point {
+  Point(100.0 * F64(rng.below(3)), 100.0 * F64(rng.below(2)))
 }
 
 pub fn line(from: Point, to: Point) -> Outline {
@@ -48,6 +59,25 @@ pub fn reshaped(outline: Outline, move: fn(Point) -> Point) -> Outline {
 // Up to three outlines, each of up to four segments, inside the banner.
 pub fn any_artwork(edit rng: Rng) -> List<Outline> {
   List.filled_by(rng.below(4), _ => any_outline(edit rng))
+}
+
+// Its outlines are small beside the warps, as letters are.
+pub fn any_lettering(edit rng: Rng, count: Size) -> List<Outline> {
+  List.filled_by(count, _ => any_artwork(edit rng)).flatten().map(outline => {
+    share = between(edit rng, 0.0, 0.1)
+    reshaped(outline, point => plain.mix(outline.start, point, share))
+  })
+}
+
+// Its outlines are of many sizes, and half of them are drawn on pegs.
+pub fn any_assorted_artwork(edit rng: Rng) -> List<Outline> {
+  (any_artwork(edit rng) + any_artwork(edit rng)).map(outline => {
+    (size, is_on_pegs) = (10.0.pow(between(edit rng, -3.0, 0.0)), rng.chance(0.5))
+    reshaped(outline, point => {
+      peg = any_peg(edit rng)
+      plain.mix(outline.start, if is_on_pegs { peg } else { point }, size)
+    })
+  })
 }
 
 fn any_outline(edit rng: Rng) -> Outline {

@@ -1,21 +1,21 @@
 import bend { Frame, Options, Point, Rough, Warp }
 import random
-import ./samples { any_artwork, banner, between, line, rectangle }
+import ./samples { any_artwork, banner, bar, between, line, rectangle }
 import ./stacks { any_mixed_stack, mirror }
 
 test "with no fold, the safe strength is the one that was asked for" {
   strength = each(0.0, 0.3, 1.0, 2.5)
-  bent = bend.apply([rectangle(banner)], [:arc(banner, degrees: 90.0)], Options { strength })
+  bent = bend.apply([bar], [:arc(banner, degrees: 90.0)], Options { strength })
   expect bent.folds == [] and bent.safe_strength == strength
 }
 
 test "the safe strength is the last step before the fold" {
   // This arc folds from 458.4 degrees on, which is a strength of 0.637.
   arc: List<Warp> = [:arc(banner, degrees: 720.0)]
-  (square, grid_cells) = ([rectangle(banner)], each(0, 32))
-  expect bend.apply(square, arc, Options { grid_cells }).safe_strength == 0.6
-  expect bend.apply(square, arc, Options { grid_cells, strength_steps: 100 }).safe_strength == 0.63
-  expect bend.apply(square, arc, Options {
+  grid_cells = each(0, 32)
+  expect bend.apply([bar], arc, Options { grid_cells }).safe_strength == 0.6
+  expect bend.apply([bar], arc, Options { grid_cells, strength_steps: 100 }).safe_strength == 0.63
+  expect bend.apply([bar], arc, Options {
     grid_cells,
     strength: 0.65,
     strength_steps: 2,
@@ -23,14 +23,13 @@ test "the safe strength is the last step before the fold" {
 }
 
 test "the outlines are bent at the strength that was asked for, even if they fold" {
-  bent = bend.apply([rectangle(banner)], [mirror])
+  bent = bend.apply([bar], [mirror])
   expect bent.outlines[0].start == Point(400.0, 0.0) and bent.safe_strength == 0.45
 }
 
 test "if every setting folds, only strength 0 is safe" {
-  expect bend.apply([rectangle(banner)], [:bulge(banner, -100.0)]).safe_strength == 0.0
-  expect bend.apply([rectangle(banner)], [mirror], Options { strength_steps: 1 }).safe_strength
-    == 0.0
+  expect bend.apply([bar], [:bulge(banner, -100.0)]).safe_strength == 0.0
+  expect bend.apply([bar], [mirror], Options { strength_steps: 1 }).safe_strength == 0.0
 }
 
 test "a safe setting is found between two that fold" {
@@ -43,9 +42,9 @@ test "a safe setting is found between two that fold" {
     Point(400.0, -100.0),
     Point(0.0, -100.0),
   )
-  (square, warps) = ([rectangle(banner)], [Warp.bulge(banner, -1.2), mirror, flip])
-  expect bend.apply(square, warps).safe_strength == 0.8
-  expect bend.apply(square, warps, Options { strength: 0.4 }).folds != []
+  warps = [Warp.bulge(banner, -1.2), mirror, flip]
+  expect bend.apply([bar], warps).safe_strength == 0.8
+  expect bend.apply([bar], warps, Options { strength: 0.4 }).folds != []
 }
 
 test "an outline that folds less deeply, but for longer, still limits the strength" {
