@@ -2,6 +2,7 @@
 
 import bend { Frame, Options, Outline, Point, Segment, Warp }
 import random
+import ./checks { checked }
 import ./drawn { any_badge, disc, polygon, redrawn, shield, with_top }
 import ./plain { distance }
 import ./reference
@@ -11,15 +12,6 @@ import ./samples {
 import ./stacks { any_fill, any_filled_stack, any_stack }
 
 const into_shield: List<Warp> = [:fill(long_banner, shield, left: 0.0, right: 400.0)]
-
-// Bends the outline, and checks it against the plain version.
-fn checked(outline: Outline, warps: [Warp], options: Options = Options {}) -> Outline {
-  bent = bend.apply([outline], warps, options).outlines[0]
-  ends = reference.curve_ends(outline, warps, options)
-  expect plain.worst_filled_error(outline, bent, ends, warps, options.strength) is some(error)
-    and error <= options.tolerance
-  bent
-}
 
 // The joins that turn by 0.001 degrees or more.
 fn corners(outline: Outline) -> List<Point> {

@@ -2,15 +2,12 @@
 
 import bend { Frame, Misfit, Options, Outline, Point, Problem, Segment, Warp }
 import random { Rng }
+import ./checks { lands_at }
 import ./drawn { bow_tie, disc, lens, redrawn, ribbon, shield, stair }
 import ./plain { distance }
 import ./reference
 import ./samples { any_point, banner, bar, between, line, long_banner, long_bar, rectangle }
 import ./stacks { any_fill }
-
-fn lands_at(warp: Warp, from: Point, to: Point, strength: F64 = 1.0) -> Bool {
-  distance(bend.move_points([from], [warp], strength)[0].point, to) < 1e-9
-}
 
 test "points land in the shield, whichever way it's drawn" {
   fill = Warp.fill(long_banner, each(shield, redrawn(shield, 3, true)), left: 0.0, right: 400.0)

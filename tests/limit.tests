@@ -3,9 +3,9 @@
 
 import bend { Frame, Options, Outline, Point, Rough, Segment, Warp }
 import random { Rng }
+import ./checks { by_both_calls, checked }
 import ./drawn
 import ./plain
-import ./reference
 import ./samples { any_artwork, banner, bar, between, line, long_bar, rectangle }
 import ./stacks { any_mixed_stack, mirror }
 
@@ -19,17 +19,6 @@ fn squares(count: Size) -> List<Outline> {
   })
 }
 
-// Returns how many curves the outline becomes. Both calls have to give them, within the tolerance.
-fn curves_of(outline: Outline, warps: [Warp], options: Options = Options {}) -> Int {
-  bent = bend.apply([outline], warps, options)
-  expect bent.folds == [] and bent == bend.apply_lossy([outline], warps, options)
-
-  ends = reference.curve_ends(outline, warps, options)
-  expect plain.worst_filled_error(outline, bent.outlines[0], ends, warps, 1.0) is some(error)
-    and error <= options.tolerance
-  bent.outlines[0].segments.size
-}
-
 test "a curve that turns back in a scalloped badge only needs room for its curves" {
   scallops = List.filled_by(25, i => {
     Segment.quadratic(Point(16.0 * F64(i) + 8.0, -10.0), Point(16.0 * F64(i + 1), 0.0))
@@ -38,28 +27,28 @@ test "a curve that turns back in a scalloped badge only needs room for its curve
   warps: List<Warp> = [:fill(banner, drawn.with_top(Point(0.0, 0.0), scallops), 0.0, 400.0)]
   turn = Segment.cubic(Point(400.0, 10.0), Point(400.0, 90.0), Point(0.0, 90.0))
   hook = Outline { start: Point(0.0, 10.0), segments: [turn], is_closed: false }
-  expect curves_of(hook, warps, Options { max_halvings: each(12, 6) }) == 47
+  enough = Options { max_halvings: each(12, 6) }
+  expect checked(hook, warps, enough).segments.size == 47
+  expect bend.apply([hook], warps, enough).folds == []
 
-  too_few = Options { max_halvings: 5 }
-  expect bend.apply([hook], warps, too_few) fails :subdivision_limit(rough) and rough == first_side
-  lossy = bend.apply_lossy([hook], warps, too_few)
+  lossy = by_both_calls([hook], warps, Options { max_halvings: 5 })
   expect lossy.rough == [first_side] and lossy.outlines[0].segments.size <= 32
 }
 
 test "a push that barely touches an edge is within the limit" {
   push = Warp.push(Point(807.0, 9.999), radius: 10.0, offset: Point(0.0, 5.0))
-  expect curves_of(long_bar, [push]) == 31
+  expect checked(long_bar, [push]).segments.size == 31
+  expect bend.apply([long_bar], [push]).folds == []
 }
 
 test "one long drag of a brush is within the limit" {
   drag = List.filled_by(19, i => Warp.push(Point(200.0, -8.0 * F64(i)), 20.0, Point(0.0, -8.0)))
-  expect curves_of(bar, drag) == 116
+  expect checked(bar, drag).segments.size == 116
+  expect bend.apply([bar], drag).folds == []
 }
 
 test "a very fine wave still reaches the limit, and gets no more curves than it allows" {
-  expect bend.apply([bar], fine_wave) fails :subdivision_limit(rough) and rough == first_side
-
-  lossy = bend.apply_lossy([bar], fine_wave)
+  lossy = by_both_calls([bar], fine_wave)
   expect lossy.rough == [first_side, Rough { ..first_side, segment: 2 }]
   expect lossy.outlines[0].segments.size == 4096 + 1 + 4096 + 1
 }
@@ -74,7 +63,7 @@ test "a segment is rough just if it needs more curves than the limit allows" (se
   // The limit is just above or just below what one of them needs.
   enough = (needed[rng.below(needed.size)].segments.size - 1).bit_width()
   options = Options { ..roomy, max_halvings: max(enough - rng.below(2), 0) }
-  lossy = bend.apply_lossy(strokes, warps, options)
+  lossy = by_both_calls(strokes, warps, options)
   var expected = List<Rough>()
   for i, outline in lossy.outlines {
     expect outline.segments.size <= 1 << options.max_halvings
@@ -86,11 +75,6 @@ test "a segment is rough just if it needs more curves than the limit allows" (se
   }
 
   expect lossy.rough == expected
-  if expected.first() is some(first) {
-    expect bend.apply(strokes, warps, options) fails :subdivision_limit(rough) and rough == first
-  } else {
-    expect bend.apply(strokes, warps, options) == lossy
-  }
 
   // Under a mirror everything folds, so half of the strength is tested, with the same limit.
   flipped = warps + [stacks.zoom(0.25, 1.0)]
@@ -122,9 +106,7 @@ test "a segment that needs more than 50 halvings is rough, however few its curve
   speck: List<Warp> = [:twist(Point(0.0, 0.0), radius: 1e-20, degrees: 90.0)]
   (rule, options) =
     ([line(Point(0.0, 0.0), Point(400.0, 0.0))], Options { max_halvings: each(12, 50) })
-  expect bend.apply(rule, speck, options) fails :subdivision_limit(rough) and rough == first_side
-
-  lossy = bend.apply_lossy(rule, speck, options)
+  lossy = by_both_calls(rule, speck, options)
   expect lossy.rough == [first_side] and lossy.outlines[0].segments.size == options.max_halvings + 1
 }
 
@@ -189,12 +171,7 @@ test "it returns what the lossy call does, or names the first segment that that 
   ripples = Warp.wave(0.0, wavelength: 10.0.pow(between(edit rng, 0.0, 2.0)), amplitude: 3.0)
   warps = any_mixed_stack(edit rng) + [ripples]
   options = Options { max_halvings: 6 + rng.below(8), grid_cells: 2, strength_steps: 2 }
-  lossy = bend.apply_lossy(artwork, warps, options)
-  if lossy.rough.first() is some(first) {
-    expect bend.apply(artwork, warps, options) fails :subdivision_limit(rough) and rough == first
-  } else {
-    expect bend.apply(artwork, warps, options) == lossy
-  }
+  _ = by_both_calls(artwork, warps, options)
 }
 
 test "a bend that needs very many curves, but not the limit, still gets them" {

@@ -3,6 +3,7 @@
 import bend { Bent, Frame, Options, Outline, Point, Rough, Segment, Warp }
 import random { Rng }
 import ../bench/session { Drag }
+import ./checks { bent_alone, by_both_calls }
 import ./drawn { shield }
 import ./plain { distance, handle_gap }
 import ./reference
@@ -14,10 +15,7 @@ const origin = Point(0.0, 0.0)
 const arch: List<Warp> = [:arc(banner, degrees: 90.0)]
 
 fn with_lines(outline: Outline, warps: [Warp] = [], options: Options = Options {}) -> Outline {
-  wanted = Options { ..options, wants_lines: true }
-  bent = bend.apply([outline], warps, wanted)
-  expect bent == bend.apply_lossy([outline], warps, wanted)
-  bent.outlines[0]
+  bent_alone(outline, warps, Options { ..options, wants_lines: true })
 }
 
 fn stroke(segments: List<Segment>) -> Outline {
@@ -147,16 +145,10 @@ test "straight curves become lines, smooth joins stay smooth, and nothing else c
 
   wanted = Options { ..options, wants_lines: true }
   (before, after) =
-    (bend.apply_lossy(artwork, warps, options), bend.apply_lossy(artwork, warps, wanted))
+    (bend.apply_lossy(artwork, warps, options), by_both_calls(artwork, warps, wanted))
   expect Bent { ..after, outlines: before.outlines } == before
   expect after.outlines.size == artwork.size
   for i, outline in before.outlines { expect_lines(outline, after.outlines[i], options.tolerance) }
-
-  if before.rough.first() is some(first) {
-    expect bend.apply(artwork, warps, wanted) fails :subdivision_limit(rough) and rough == first
-  } else {
-    expect bend.apply(artwork, warps, wanted) == after
-  }
 }
 
 test "the same goes for a poster, which is shared among the cores" {

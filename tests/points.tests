@@ -1,13 +1,10 @@
 import bend { Frame, Point, Warp }
 import math { pi }
 import random
+import ./checks { lands_at }
 import ./plain { distance }
 import ./samples { any_point, banner, between }
 import ./stacks { any_mixed_stack, any_stack }
-
-fn lands_at(warp: Warp, from: Point, to: Point) -> Bool {
-  distance(bend.move_points([from], [warp])[0].point, to) < 1e-9
-}
 
 test "an arc keeps its middle in place, and bends its ends down" {
   half_circle = Warp.arc(banner, degrees: 180.0)

@@ -3,6 +3,7 @@
 import bend { Frame, Options, Outline, Point, Warp }
 import random { Rng }
 import ../bench/session { Drag }
+import ./checks { by_both_calls }
 import ./reference
 import ./samples { any_artwork, any_lettering, any_peg, any_point, between, reshaped }
 import ./stacks { any_mixed_stack }
@@ -16,16 +17,11 @@ fn expect_same(artwork: [Outline], warps: [Warp], options: Options) {
     return
   }
 
-  bent = bend.apply_lossy(artwork, warps, options)
+  bent = by_both_calls(artwork, warps, options)
   expect bent.safe_strength == expected.safe_strength
   expect bent.rough == expected.rough
   expect bent.folds == expected.folds
   expect bent.outlines == expected.outlines
-  if expected.rough.first() is some(first) {
-    expect bend.apply(artwork, warps, options) fails :subdivision_limit(rough) and rough == first
-  } else {
-    expect bend.apply(artwork, warps, options) == expected
-  }
 }
 
 // Two dots have the same frame as the artwork. pushes.tests checks that these miss no push's fold.
