@@ -168,7 +168,7 @@ test "a smooth stroke only gets a corner on a crease, and none from a smooth bad
   expect_smooth(seed)
 }
 
-test "it gets none where it starts on a knot, and comes back across that" {
+test "a smooth stroke gets no corner where it starts on a badge's knot, and comes back across it" {
   expect_smooth(1_225_937_486)
 }
 

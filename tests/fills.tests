@@ -86,7 +86,7 @@ test "the last digit of a badge's retracted handle doesn't throw artwork away" {
   expect bent.folds == [] and bent.safe_strength == 1.0
 }
 
-test "nor does it make a bend reach the subdivision limit" {
+test "the last digit of a badge's retracted handle doesn't make a bend reach the limit" {
   handle = Point(0.0, each(5019.1, 5019.099999999999))
   top = Segment.cubic(handle, Point(200.0, 5004.1), Point(400.0, 5001.1))
   bent = bend.apply([bar], under_curve(Point(0.0, 5019.1), top, bottom: 5200.0))

@@ -2,9 +2,9 @@
 
 import bend { Options, Outline, Point, Segment, Warp }
 import random { Rng }
-import ./plain { distance, turn }
-import ./samples { any_point, banner, between, segment_of }
-import ./stacks { any_stack }
+import ./plain { direction, distance, turn }
+import ./samples { any_point, banner, between, near, segment_of }
+import ./stacks { any_stack, arch }
 
 const joint = Point(100.0, 0.0)
 const twist: List<Warp> = [:twist(Point(80.0, 20.0), radius: 100.0, degrees: 90.0)]
@@ -18,6 +18,55 @@ fn turn_at(point: Point, outline: Outline) -> F64? {
   curves = plain.curves(outline)
   i = try curves.find_where(curve => distance(curve[0], point) < 1e-9)
   turn(curves[(i - 1).floor_mod(curves.size)], curves[i])
+}
+
+test "smooth joins stay smooth, and so are the new ones" (seed: u32) {
+  var rng = random.new(seed)
+  (knot, handle) = (any_point(edit rng), near(edit rng, Point(0.0, 0.0), 40.0))
+  segments: List<Segment> = [
+    :quadratic(knot.minus(handle), knot),
+    :line(knot.plus(handle)),
+    :cubic(knot.plus(handle.times(3.0)), any_point(edit rng), any_point(edit rng)),
+  ]
+
+  stroke = Outline { start: any_point(edit rng), segments, is_closed: false }
+  curves = plain.curves(
+    bend.apply([stroke], any_stack(edit rng), Options { max_halvings: 20 }).outlines[0]
+  )
+  for i in 1..curves.size {
+    arriving = direction(curves[i - 1][2], curves[i - 1][3])
+    expect distance(arriving, direction(curves[i][0], curves[i][1])) < 1e-7
+  }
+}
+
+test "a smooth join stays smooth where a closed outline meets its own start" (seed: u32) {
+  var rng = random.new(seed)
+  (start, handle) = (any_point(edit rng), near(edit rng, Point(0.0, 0.0), 40.0))
+  (far, control) = (any_point(edit rng), any_point(edit rng))
+  behind = start.minus(handle.times(0.5))
+
+  // It comes home by a curve, by a line, or by the line that the package adds to complete it.
+  way_home: List<Segment> = match each(0..3) {
+    0 => [:cubic(control, behind, start)]
+    1 => [:quadratic(behind.minus(handle), behind), :line(start)]
+    else => [:quadratic(behind.minus(handle), behind)]
+  }
+
+  way_out: List<Segment> = [:cubic(start.plus(handle), far.times(2.0).minus(control), far)]
+  ring = Outline { start, segments: way_out + way_home, is_closed: true }
+  bent = bend.apply([ring], any_stack(edit rng), Options { max_halvings: 20 }).outlines[0]
+  curves = plain.curves(bent)
+  (first, last) = (curves[0], curves[curves.size - 1])
+  expect curves.size == bent.segments.size and last[3] == first[0]
+  expect distance(direction(last[2], last[3]), direction(first[0], first[1])) < 1e-7
+}
+
+test "a control point that's on a loose end stays there" {
+  (start, end) = (Point(10.0, 20.0), Point(300.0, 90.0))
+  stroke = Outline { start, segments: [:cubic(start, end, end)], is_closed: false }
+  curves = plain.curves(bend.apply([stroke], arch).outlines[0])
+  (first, last) = (curves[0], curves[curves.size - 1])
+  expect first[1] == first[0] and last[2] == last[3]
 }
 
 test "a line that runs into a retracted handle stays smooth under a twist" {

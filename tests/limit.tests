@@ -7,7 +7,7 @@ import ./checks { by_both_calls, checked }
 import ./drawn
 import ./plain
 import ./samples { any_artwork, banner, bar, between, line, long_bar, rectangle }
-import ./stacks { any_mixed_stack, mirror }
+import ./stacks { any_mixed_stack, any_stack, arch, mirror }
 
 const fine_wave: List<Warp> = [:wave(pole_x: 0.0, wavelength: 0.001, amplitude: 10.0)]
 const first_side = Rough { outline: 0, segment: 0, strength: 1.0 }
@@ -17,6 +17,50 @@ fn squares(count: Size) -> List<Outline> {
     (left, top) = (60.0 * F64(i % 200), 60.0 * F64(i / 200))
     rectangle(Frame { left, top, right: left + 50.0, bottom: top + 50.0 })
   })
+}
+
+test "reaching the subdivision limit is a failure, or else is listed once for each segment" {
+  // Upright lines stay straight, so only the rectangle's top and bottom need halving.
+  artwork = [line(Point(5.0, 0.0), Point(5.0, 90.0)), bar]
+  ripples: List<Warp> = [:wave(pole_x: 0.0, wavelength: 10.0, amplitude: 3.0)]
+  options = Options { max_halvings: 3 }
+  expect bend.apply(artwork, ripples, options) fails :subdivision_limit(Rough {
+    outline: 1,
+    segment: 0,
+    ..,
+  })
+
+  bent = bend.apply_lossy(artwork, ripples, options)
+  expect bent.rough.map(rough => (rough.outline, rough.segment)) == [(1, 0), (1, 2)]
+  expect bent.outlines[1].segments.size == 8 + 1 + 8 + 1
+  expect bent.outlines[1].end() == bent.outlines[1].start
+}
+
+test "a rough place gives its strength, and may be the line that completes an outline" {
+  twist: List<Warp> = [:twist(center: Point(0.0, 50.0), radius: 5.0, degrees: 90.0)]
+  bent = bend.apply_lossy([bar], twist, Options { strength: 0.5, max_halvings: 3 })
+  expect bent.rough == [Rough { outline: 0, segment: 3, strength: 0.5 }]
+}
+
+test "the limit isn't reported if the last halving that's allowed is enough" {
+  rule = line(Point(0.0, 0.0), Point(400.0, 0.0))
+  expect bend.apply([rule], arch, Options { max_halvings: 3 }).outlines[0].segments.size == 8
+  expect bend.apply([rule], arch, Options { max_halvings: 2 }) fails :subdivision_limit(_)
+}
+
+test "an outline is within tolerance unless it's listed as rough" (seed: u32) {
+  var rng = random.new(seed)
+  (artwork, warps) = (any_artwork(edit rng), any_stack(edit rng))
+  bent = bend.apply_lossy(artwork, warps, Options { max_halvings: rng.below(6) })
+  for i, outline in artwork {
+    if bent.rough.any(rough => rough.outline == i) { continue }
+    expect plain.worst_error(outline, bent.outlines[i], warps) is some(error) and error <= 0.01
+  }
+}
+
+test "a tolerance that's finer than rounding reaches the limit" {
+  options = Options { tolerance: 1e-300, max_halvings: 4 }
+  expect bend.apply([bar], arch, options) fails :subdivision_limit(_)
 }
 
 test "a curve that turns back in a scalloped badge only needs room for its curves" {
@@ -121,7 +165,7 @@ test "a bad outline is reported ahead of the limit" {
   expect bend.apply(artwork, fine_wave) fails :bad_outline(21_999)
 }
 
-test "it fails in time wherever the first rough segment is, however high the limit" (seed: u32) {
+test "apply fails in time wherever the first rough segment is, at any limit" (seed: u32) {
   var rng = random.new(seed)
   max_halvings = 30 + rng.below(21)
   wave = Warp.wave(pole_x: 0.0, wavelength: (0.5).powi(max_halvings), amplitude: 10.0)
@@ -157,13 +201,13 @@ test "a limit that's too high to count up to is still reached promptly, by just 
   }) fails :subdivision_limit(rough) and rough == first_side
 }
 
-test "at a high limit, a few curves still decide it" {
+test "at a high limit, a few curves still decide whether a segment is rough" {
   options = Options { max_halvings: 17, grid_cells: 0 }
   expect bend.apply(unit, ripples_and_speck(16), options).outlines[0].segments.size > 1 << 16
   expect bend.apply(unit, ripples_and_speck(17), options) fails :subdivision_limit(_)
 }
 
-test "it returns what the lossy call does, or names the first segment that that lists" (seed: u32) {
+test "apply returns the lossy call's answer, or names its first rough segment" (seed: u32) {
   var rng = random.new(seed)
   artwork = any_artwork(edit rng) + any_artwork(edit rng) + any_artwork(edit rng)
 

@@ -12,7 +12,7 @@ import ./stacks { any_mixed_stack }
 
 const lines_on = Options { wants_lines: true }
 const origin = Point(0.0, 0.0)
-const arch: List<Warp> = [:arc(banner, degrees: 90.0)]
+const quarter_arch: List<Warp> = [:arc(banner, degrees: 90.0)]
 
 fn with_lines(outline: Outline, warps: [Warp] = [], options: Options = Options {}) -> Outline {
   bent_alone(outline, warps, Options { ..options, wants_lines: true })
@@ -45,7 +45,7 @@ fn is_polygon(outline: Outline, corners: [(F64, F64)]) -> Bool {
 }
 
 test "with no warps, or at strength 0, the bar comes back as four lines" {
-  (warps, options) = each((List<Warp>(), Options {}), (arch, Options { strength: 0.0 }))
+  (warps, options) = each((List<Warp>(), Options {}), (quarter_arch, Options { strength: 0.0 }))
   expect with_lines(bar, warps, options)
     == Outline { ..bar, segments: bar.segments + [Segment.line(origin)] }
   expect kinds(bend.apply([bar], warps, options).outlines[0]) == "CCCC"
@@ -63,8 +63,10 @@ test "the bar fills a shield with five lines" {
 }
 
 test "under an arc, only the bar's two ends are lines" {
-  (curves, before) =
-    (plain.curves(with_lines(bar, arch)), plain.curves(bend.apply([bar], arch).outlines[0]))
+  (curves, before) = (
+    plain.curves(with_lines(bar, quarter_arch)),
+    plain.curves(bend.apply([bar], quarter_arch).outlines[0]),
+  )
   [right, left] = curves.filter(curve => curve.size == 2) else panic("there aren't two lines")
   expect is_at(right[0], 415.419, 89.229) and is_at(right[1], 344.708, 159.940)
   expect is_at(left[0], 55.292, 159.940) and is_at(left[1], -15.419, 89.229)
@@ -151,7 +153,7 @@ test "straight curves become lines, smooth joins stay smooth, and nothing else c
   for i, outline in before.outlines { expect_lines(outline, after.outlines[i], options.tolerance) }
 }
 
-test "the same goes for a poster, which is shared among the cores" {
+test "lines change nothing else in a poster, which is shared among the cores" {
   poster = session.poster(lines: 3)
   frame = Frame.around(poster) else panic("it has outlines")
   warps = each(Drag.new(frame, seed: 3).stack(0.9), [session.scalloped_fill(frame)].list())
@@ -246,7 +248,7 @@ test "a straight curve stays cubic if its line would sharpen a join of less than
 test "lines sharpen no join of less than a degree, and a stem is still always a line" (seed: u32) {
   var rng = random.new(seed)
   outline = any_gentle_outline(edit rng)
-  warps = [List<Warp>(), arch, any_mixed_stack(edit rng)][rng.below(3)]
+  warps = [List<Warp>(), quarter_arch, any_mixed_stack(edit rng)][rng.below(3)]
   options = Options { tolerance: 10.0.pow(between(edit rng, -1.0, 1.0)), strength_steps: 1 }
   after = with_lines(outline, warps, options)
   expect_lines(bend.apply([outline], warps, options).outlines[0], after, options.tolerance)

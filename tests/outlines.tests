@@ -1,11 +1,11 @@
+// Bent outlines keep their order and their closure, and stay within the tolerance. Bad input is
+// refused.
+
 import bend { Frame, Options, Outline, Point, Rough, Segment, Warp }
 import random { Rng }
-import ./plain { distance }
+import ./plain { direction, distance }
 import ./samples { any_artwork, any_stroke, banner, bar, between, line, near, rectangle }
-import ./stacks { any_mixed_stack, any_stack, maybe_warp }
-
-const arch: List<Warp> = [:arc(banner, degrees: 120.0)]
-const ripples: List<Warp> = [:wave(pole_x: 0.0, wavelength: 10.0, amplitude: 3.0)]
+import ./stacks { any_mixed_stack, any_stack, arch, maybe_warp }
 
 test "bent outlines stay in order, closed, and within tolerance of the plain version" (seed: u32) {
   var rng = random.new(seed)
@@ -40,56 +40,13 @@ test "the line that completes a closed outline is bent too" {
   expect plain.worst_error(bar, bent, twist) is some(error) and error <= 0.01
 }
 
-test "no outlines, and an outline that's only a point" {
+test "no outlines come back as none, and an outline that's only a point is moved as one" {
   expect bend.apply([], arch).outlines == []
 
   dot = Outline { start: Point(30.0, 40.0), segments: [], is_closed: each(true, false) }
   moved = bend.move_points([dot.start], arch)[0].point
   expect bend.apply([dot], arch).outlines == [Outline { ..dot, start: moved }]
 }
-
-test "smooth joins stay smooth, and so are the new ones" (seed: u32) {
-  var rng = random.new(seed)
-  (joint, handle) = (samples.any_point(edit rng), near(edit rng, Point(0.0, 0.0), 40.0))
-  segments: List<Segment> = [
-    :quadratic(joint.minus(handle), joint),
-    :line(joint.plus(handle)),
-    :cubic(joint.plus(handle.times(3.0)), samples.any_point(edit rng), samples.any_point(edit rng)),
-  ]
-
-  stroke = Outline { start: samples.any_point(edit rng), segments, is_closed: false }
-  curves = plain.curves(
-    bend.apply([stroke], any_stack(edit rng), Options { max_halvings: 20 }).outlines[0]
-  )
-  for i in 1..curves.size {
-    arriving = direction(curves[i - 1][2], curves[i - 1][3])
-    expect distance(arriving, direction(curves[i][0], curves[i][1])) < 1e-7
-  }
-}
-
-test "a smooth join stays smooth where a closed outline meets its own start" (seed: u32) {
-  var rng = random.new(seed)
-  (start, handle) = (samples.any_point(edit rng), near(edit rng, Point(0.0, 0.0), 40.0))
-  (far, control) = (samples.any_point(edit rng), samples.any_point(edit rng))
-  behind = start.minus(handle.times(0.5))
-
-  // It comes home by a curve, by a line, or by the line that the package adds to complete it.
-  way_home: List<Segment> = match each(0..3) {
-    0 => [:cubic(control, behind, start)]
-    1 => [:quadratic(behind.minus(handle), behind), :line(start)]
-    else => [:quadratic(behind.minus(handle), behind)]
-  }
-
-  way_out: List<Segment> = [:cubic(start.plus(handle), far.times(2.0).minus(control), far)]
-  ring = Outline { start, segments: way_out + way_home, is_closed: true }
-  bent = bend.apply([ring], any_stack(edit rng), Options { max_halvings: 20 }).outlines[0]
-  curves = plain.curves(bent)
-  (first, last) = (curves[0], curves[curves.size - 1])
-  expect curves.size == bent.segments.size and last[3] == first[0]
-  expect distance(direction(last[2], last[3]), direction(first[0], first[1])) < 1e-7
-}
-
-fn direction(from: Point, to: Point) -> Point { to.minus(from).times(1.0 / distance(from, to)) }
 
 test "points are only added where they're needed" {
   expect bend.apply([bar], []).outlines[0].segments.size == 4
@@ -113,14 +70,6 @@ test "a warp that's turned right down adds no points, however small its details"
   ]
 
   expect bend.apply([bar], warps).outlines[0].segments.size == 4
-}
-
-test "a control point that's on a loose end stays there" {
-  (start, end) = (Point(10.0, 20.0), Point(300.0, 90.0))
-  stroke = Outline { start, segments: [:cubic(start, end, end)], is_closed: false }
-  curves = plain.curves(bend.apply([stroke], arch).outlines[0])
-  (first, last) = (curves[0], curves[curves.size - 1])
-  expect first[1] == first[0] and last[2] == last[3]
 }
 
 test "a small push is noticed where an earlier warp has stretched the artwork onto it" {
@@ -212,49 +161,6 @@ fn any_squiggle(edit rng: Rng, center: Point) -> Outline {
   }) else never
 
   Outline { start, segments: [:cubic(first, second, end)], is_closed: false }
-}
-
-test "reaching the subdivision limit is a failure, or else is listed once for each segment" {
-  // Upright lines stay straight, so only the rectangle's top and bottom need halving.
-  artwork = [line(Point(5.0, 0.0), Point(5.0, 90.0)), bar]
-  options = Options { max_halvings: 3 }
-  expect bend.apply(artwork, ripples, options) fails :subdivision_limit(Rough {
-    outline: 1,
-    segment: 0,
-    ..,
-  })
-
-  bent = bend.apply_lossy(artwork, ripples, options)
-  expect bent.rough.map(rough => (rough.outline, rough.segment)) == [(1, 0), (1, 2)]
-  expect bent.outlines[1].segments.size == 8 + 1 + 8 + 1
-  expect bent.outlines[1].end() == bent.outlines[1].start
-}
-
-test "a rough place gives its strength, and may be the line that completes an outline" {
-  twist: List<Warp> = [:twist(center: Point(0.0, 50.0), radius: 5.0, degrees: 90.0)]
-  bent = bend.apply_lossy([bar], twist, Options { strength: 0.5, max_halvings: 3 })
-  expect bent.rough == [Rough { outline: 0, segment: 3, strength: 0.5 }]
-}
-
-test "the limit isn't reported if the last halving that's allowed is enough" {
-  rule = line(Point(0.0, 0.0), Point(400.0, 0.0))
-  expect bend.apply([rule], arch, Options { max_halvings: 3 }).outlines[0].segments.size == 8
-  expect bend.apply([rule], arch, Options { max_halvings: 2 }) fails :subdivision_limit(_)
-}
-
-test "an outline is within tolerance unless it's listed as rough" (seed: u32) {
-  var rng = random.new(seed)
-  (artwork, warps) = (any_artwork(edit rng), any_stack(edit rng))
-  bent = bend.apply_lossy(artwork, warps, Options { max_halvings: rng.below(6) })
-  for i, outline in artwork {
-    if bent.rough.any(rough => rough.outline == i) { continue }
-    expect plain.worst_error(outline, bent.outlines[i], warps) is some(error) and error <= 0.01
-  }
-}
-
-test "a tolerance that's finer than rounding reaches the limit" {
-  options = Options { tolerance: 1e-300, max_halvings: 4 }
-  expect bend.apply([bar], arch, options) fails :subdivision_limit(_)
 }
 
 test "bad outlines, warps and options are refused" {

@@ -140,6 +140,12 @@ fn slope(path: fn(F64) -> Point) -> Point {
 
 pub fn distance(a: Point, b: Point) -> F64 { (a.x - b.x).hypot(a.y - b.y) }
 
+// The step of length 1 that goes from one point toward another.
+pub fn direction(from: Point, to: Point) -> Point {
+  scale = 1.0 / distance(from, to)
+  Point { x: (to.x - from.x) * scale, y: (to.y - from.y) * scale }
+}
+
 // The control points of each of an outline's curves, including the line that completes it.
 pub fn curves(outline: Outline) -> List<List<Point>> {
   var found = List<List<Point>>(), from = outline.start

@@ -72,7 +72,9 @@ test "points and their stretching match the plain version" (seed: u32, count: u8
   expect_plain(seed, count)
 }
 
-test "they match it under an arc whose radius is 1e8" { expect_plain(2_038_632_334, 1) }
+test "points match the plain version under an arc whose radius is 1e8" {
+  expect_plain(2_038_632_334, 1)
+}
 
 fn expect_plain(seed: u32, count: u8) {
   var rng = random.new(seed)

@@ -92,7 +92,7 @@ test "an overflow under a push is a failure, and not a missed fold" {
   expect bend.apply_lossy([long_bar], [push]) fails :overflow
 }
 
-test "a flipped patch that holds the circle is reported, whatever comes before and after" (
+test "a patch a fifth of a radius across is reported, whatever comes before and after its push" (
   seed: u32,
 ) {
   var rng = random.new(seed)

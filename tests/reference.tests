@@ -290,14 +290,17 @@ fn end_at(curve: Curve, t: F64) -> End {
     for i in 0..count { gaps[i] = gaps[i].times(1.0 - t).plus(gaps[i + 1].times(t)) }
   }
 
-  End { point: point_on(curve, t), way: gaps.first_where(gap => span(gap) != 0.0) else gaps[2] }
+  End {
+    point: point_on(curve, t),
+    way: gaps.first_where(gap => taxicab_length(gap) != 0.0) else gaps[2],
+  }
 }
 
 fn backward(curve: Curve) -> Curve { [curve[3], curve[2], curve[1], curve[0]] }
 
-fn span(step: Point) -> F64 { step.x.abs() + step.y.abs() }
+fn taxicab_length(step: Point) -> F64 { step.x.abs() + step.y.abs() }
 
-fn scaled(step: Point) -> Point { step.times(1.0 / span(step)) }
+fn scaled(step: Point) -> Point { step.times(1.0 / taxicab_length(step)) }
 
 // The way that a bent curve has to leave its start, if that's a smooth join with a retracted
 // handle.
@@ -311,7 +314,9 @@ fn way_on(
 ) -> Point? {
   is_warped = options.strength != 0.0
     and layers.any(layer => move(own.point, own.way, layer, options.strength) is not none)
-  if not (is_join and is_warped and span(curve[1].minus(curve[0])) <= 1e-9 * span(curve[0])) {
+  if not (is_join
+      and is_warped
+      and taxicab_length(curve[1].minus(curve[0])) <= 1e-9 * taxicab_length(curve[0])) {
     return none
   }
 
@@ -324,11 +329,11 @@ fn way_on(
 
 // Pulls out the handles, if that brings the curve nearer to going those ways.
 fn aimed(curve: Curve, leaving: Point?, arriving: Point?, tolerance: F64) -> Curve {
-  size = max(span(curve[3].minus(curve[0])), span(curve[2].minus(curve[1])))
+  size = max(taxicab_length(curve[3].minus(curve[0])), taxicab_length(curve[2].minus(curve[1])))
   length = min(tolerance / 32.0, size / 4.0)
   var pulled = curve
   for (way, end, handle) in [(leaving, 0, 1), (arriving, 3, 2)] {
-    if way is some(step) and span(curve[handle].minus(curve[end])) < length {
+    if way is some(step) and taxicab_length(curve[handle].minus(curve[end])) < length {
       pulled[handle] = curve[end].plus(step.times(length))
     }
   }
@@ -341,8 +346,9 @@ fn aimed(curve: Curve, leaving: Point?, arriving: Point?, tolerance: F64) -> Cur
 // Two handles that were on one end stay there, if only rounding has parted them.
 fn regrouped(curve: Curve, source: Curve) -> Curve {
   for (end, near, far) in [(3, 2, 1), (0, 1, 2)] {
-    rounding = 1e-9 * span(curve[3].minus(curve[0])) + 1e-14 * span(curve[end])
-    is_parted = curve[near] == curve[end] and span(curve[far].minus(curve[end])) <= rounding
+    rounding = 1e-9 * taxicab_length(curve[3].minus(curve[0])) + 1e-14 * taxicab_length(curve[end])
+    is_parted =
+      curve[near] == curve[end] and taxicab_length(curve[far].minus(curve[end])) <= rounding
     if source[1] == source[end] and source[2] == source[end] and is_parted {
       return [curve[0], curve[end], curve[end], curve[3]]
     }
@@ -352,7 +358,7 @@ fn regrouped(curve: Curve, source: Curve) -> Curve {
 }
 
 fn miss(curve: Curve, way: Point?) -> F64 {
-  if way is some(step) { span(scaled(end_at(curve, 0.0).way).minus(step)) } else { 0.0 }
+  if way is some(step) { taxicab_length(scaled(end_at(curve, 0.0).way).minus(step)) } else { 0.0 }
 }
 
 // Returns the curve through the ends of five samples, and whether it's close to them all.

@@ -80,49 +80,51 @@ fn any_extreme_stack(edit rng: Rng) -> List<Warp> {
   })
 }
 
-test "on the headline of a designer's session" {
+test "the headline of a designer's session bends as in the reference version" {
   headline = session.headline()
   drag = Drag.new(reference.frame_around(headline), seed: each(0..15))
   expect_same(headline, drag.stack(0.9), Options {})
 }
 
-test "on the poster of a designer's session" {
+test "the poster of a designer's session bends as in the reference version" {
   set_time_limit(120s)
   poster = session.poster(lines: 6)
   drag = Drag.new(reference.frame_around(poster), seed: each(3, 4, 9))
   expect_same(poster, drag.stack(0.9), Options {})
 }
 
-test "on many outlines that fold, with no grid to turn a setting down first" {
+test "many outlines that fold bend as in the reference version, with no grid to help the search" {
   rules = List.filled_by(40, i => samples.line(Point(0.0, F64(i)), Point(400.0, F64(i))))
   push = Warp.push(Point(200.0, 20.0), radius: 50.0, offset: Point(60.0, 0.0))
   expect_same(rules, [push], Options { grid_cells: 0 })
 }
 
-test "on the loose points of a designer's session" {
+test "the loose points of a designer's session move as in the reference version" {
   frame = Frame { left: 0.0, top: 0.0, right: 1200.0, bottom: 800.0 }
   points = session.loose_points(frame, 10_000)
   expect_same_points(points, Drag.new(frame, seed: each(0..5)).stack(0.7), 1.0)
 }
 
-test "on generated artwork" (seed: u32) {
+test "generated artwork bends as in the reference version" (seed: u32) {
   var rng = random.new(seed)
   expect_same(any_artwork(edit rng), any_mixed_stack(edit rng), any_options(edit rng))
 }
 
-test "on generated lettering" (seed: u32) {
+test "generated lettering bends as in the reference version" (seed: u32) {
   var rng = random.new(seed)
   count = if rng.chance(0.1) { 100 } else { 12 }
   expect_same(any_lettering(edit rng, count), any_mixed_stack(edit rng), any_options(edit rng))
 }
 
-test "on artwork whose few points are used again and again" (seed: u32) {
+test "artwork that uses a few points again and again bends as in the reference version" (
+  seed: u32,
+) {
   var rng = random.new(seed)
   artwork = any_artwork(edit rng).map(outline => reshaped(outline, _ => any_peg(edit rng)))
   expect_same(artwork, any_mixed_stack(edit rng), any_options(edit rng))
 }
 
-test "under so many pushes that the bounds give up" (seed: u32) {
+test "a bend is the reference version's under so many pushes that the bounds give up" (seed: u32) {
   var rng = random.new(seed)
   pushes = List.filled_by(20 + rng.below(130), _ => {
     Warp.push(
@@ -142,7 +144,7 @@ test "under so many pushes that the bounds give up" (seed: u32) {
   expect_same(any_artwork(edit rng), pushes, options)
 }
 
-test "on numbers that are tiny or huge" (seed: u32) {
+test "a bend is the reference version's with numbers that are tiny or huge" (seed: u32) {
   var rng = random.new(seed)
   factor = any_extreme_factor(edit rng)
   artwork = any_lettering(edit rng, 3).map(outline => reshaped(outline, at => at.times(factor)))
@@ -155,7 +157,7 @@ test "on numbers that are tiny or huge" (seed: u32) {
   expect_same(artwork, any_extreme_stack(edit rng), options)
 }
 
-test "on generated points" (seed: u32, count: u8) {
+test "generated points move as in the reference version" (seed: u32, count: u8) {
   var rng = random.new(seed)
   factor = any_extreme_factor(edit rng)
   points = List.filled_by(count, _ => any_point(edit rng).times(factor))
@@ -171,7 +173,7 @@ test "a frame is the reference version's" (seed: u32) {
   }
 }
 
-test "on artwork that's shared among the cores in several rounds" {
+test "artwork that's shared among the cores in several rounds bends as in the reference version" {
   set_time_limit(120s)
   artwork = List.filled_by(7000, i => {
     corner = Point(F64(i % 100 * 4), F64(i / 100))

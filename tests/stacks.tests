@@ -5,6 +5,8 @@ import random { Rng }
 import ./drawn { any_badge }
 import ./samples { any_point, banner, between, near }
 
+pub const arch: List<Warp> = [:arc(banner, degrees: 120.0)]
+
 pub const mirror =
   Warp.corners(banner, Point(400.0, 0.0), Point(0.0, 0.0), Point(0.0, 100.0), Point(400.0, 100.0))
 

@@ -61,7 +61,7 @@ test "an outline that folds less deeply, but for longer, still limits the streng
   expect bent.safe_strength == 0.55
 }
 
-test "the search agrees with trying every setting" (seed: u32) {
+test "the search for the safe strength agrees with trying every setting" (seed: u32) {
   var rng = random.new(seed)
   (artwork, warps) = (any_artwork(edit rng), any_mixed_stack(edit rng))
   (strength, steps) = (between(edit rng, 0.5, 3.0), 1 + rng.below(8))
