@@ -32,6 +32,13 @@ fn main() {
 }
 ```
 
+It prints:
+
+```text
+That folds, so here it is at strength 0.75.
+The outline now has 39 curves.
+```
+
 The demo draws a headline under each kind of warp, and in a shield and a disc:
 
     stet build demo/main.stet -o tmp/demo && tmp/demo > tmp/demo.svg

@@ -36,3 +36,9 @@ pub fn checked(outline: Outline, warps: [Warp], options: Options = Options {}) -
     and error <= options.tolerance
   bent
 }
+
+// Both calls have to fail, and say this.
+pub fn expect_refusal(artwork: [Outline], warps: [Warp], options: Options, message: Str) {
+  expect bend.apply(artwork, warps, options) fails problem and "{problem}" == message
+  expect bend.apply_lossy(artwork, warps, options) fails problem and "{problem}" == message
+}

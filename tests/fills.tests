@@ -2,8 +2,8 @@
 
 import bend { Frame, Misfit, Options, Outline, Point, Problem, Segment, Warp }
 import random { Rng }
-import ./checks { lands_at }
-import ./drawn { bow_tie, disc, lens, redrawn, ribbon, shield, stair }
+import ./checks { expect_refusal, lands_at }
+import ./drawn { bow_tie, disc, lens, polygon, redrawn, ribbon, shield, stair, with_top }
 import ./plain { distance }
 import ./reference
 import ./samples { any_point, banner, bar, between, line, long_banner, long_bar, rectangle }
@@ -174,6 +174,37 @@ test "a badge that doesn't fit is refused at any strength, with its warp's posit
 
 test "a badge's problem says what's wrong" {
   expect "{Problem.bad_badge(1, :open)}" == "the badge of warp 1 doesn't fit: it isn't closed"
+}
+
+fn expect_misfit(badge: Outline, right: F64, reason: Str) {
+  fill = Warp.fill(banner, badge, left: 0.0, right)
+  expect_refusal([bar], [fill], Options {}, "the badge of warp 0 doesn't fit: {reason}")
+}
+
+test "a badge that goes back over its edge doesn't fit, along it or up a spike" {
+  detour = each([Point(100.0, 0.0)].list(), [Point(200.0, -40.0), Point(200.0, 0.0)].list())
+  top = ([Point(200.0, 0.0)].list() + detour + [Point(400.0, 0.0)]).map(end => Segment.line(end))
+  expect_misfit(
+    with_top(Point(0.0, 0.0), top),
+    right: 400.0,
+    "an upright line between left and right meets it in more than two points",
+  )
+}
+
+test "a badge that's too narrow, pinched or too steep says so" {
+  triangle = polygon([(0.0, 0.0), (400.0, 0.0), (400.0, 100.0)])
+  cliff = polygon([
+    (0.0, 0.0),
+    (200.0, 0.0),
+    (201.0, -101.0),
+    (400.0, -101.0),
+    (400.0, 100.0),
+    (0.0, 100.0),
+  ])
+
+  expect_misfit(shield, right: 401.0, "it doesn't reach from left to right")
+  expect_misfit(triangle, right: 400.0, "its top and bottom edges meet")
+  expect_misfit(cliff, right: 400.0, "an edge is steeper than 100 to 1")
 }
 
 test "a fill with a bad number or no size is a bad warp, even if its badge doesn't fit either" {

@@ -1,4 +1,4 @@
-import bend { Frame, Options, Outline, Point, Warp }
+import bend { Fold, Frame, Options, Outline, Point, Warp }
 import random
 import ./plain { distance }
 import ./samples { any_artwork, banner, bar, line, rectangle }
@@ -50,6 +50,16 @@ test "a corner of an open outline is reported once" {
   sides = Outline { ..bar, is_closed: false }
   points = bend.apply([sides], [mirror], no_grid).folds.map(fold => fold.point)
   expect points.size == 3 * 4 + 1 and points.count(point => point == Point(400.0, 0.0)) == 1
+}
+
+test "a mirrored outline that's only a point is four folds" {
+  (start, landing) = (Point(30.0, 40.0), Point(370.0, 40.0))
+  dot = Outline { start, segments: [], is_closed: each(false, true) }
+  bent = bend.apply([dot], [mirror], no_grid)
+  expect bent.outlines == [Outline { ..dot, start: landing }]
+  expect bent.folds
+    == List.filled(4, Fold { outline: 0, point: start, lands_at: landing, area: -1.0 })
+  expect bent.safe_strength == 0.45
 }
 
 test "two mirrors make no fold" { expect bend.apply([bar], [mirror, mirror]).folds == [] }

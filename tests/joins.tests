@@ -101,6 +101,14 @@ test "a handle stays retracted at a corner, and where the warps leave the curve 
   })
 }
 
+test "a retracted handle comes out at a join of 9.6 degrees, and not at one of 10.2" {
+  (height, comes_out) = each((17.0, true), (18.0, false))
+  bent = bend.apply([Outline { ..line_into(hook), start: Point(0.0, height) }], twist).outlines[0]
+  curve = plain.curves(bent).first_where(found => distance(found[0], Point(105.617, 31.990)) < 5e-4)
+    else panic("the join is missing")
+  expect (curve[1] != curve[0]) == comes_out and distance(curve[1], curve[0]) <= 0.01 / 32.0
+}
+
 test "a join that's very nearly smooth doesn't become a corner" {
   bent = bend.apply([Outline { ..line_into(hook), start: Point(0.0, 0.01) }], twist).outlines[0]
   expect turn_at(plain.move(joint, twist), bent) is some(degrees) and degrees < 0.05

@@ -62,6 +62,13 @@ test "the bar fills a shield with five lines" {
   ])
 }
 
+test "at strength 2, the bar overshoots the shield with five lines, and doesn't fold" {
+  fill = Warp.fill(banner, shield, left: 0.0, right: 400.0)
+  bent = by_both_calls([bar], [fill], Options { ..lines_on, strength: 2.0 })
+  corners = [(0.0, 0.0), (400.0, 0.0), (400.0, 300.0), (150.0, 500.0), (0.0, 300.0)]
+  expect is_polygon(bent.outlines[0], corners) and bent.folds == [] and bent.safe_strength == 2.0
+}
+
 test "under an arc, only the bar's two ends are lines" {
   (curves, before) = (
     plain.curves(with_lines(bar, quarter_arch)),

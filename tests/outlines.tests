@@ -3,6 +3,7 @@
 
 import bend { Frame, Options, Outline, Point, Rough, Segment, Warp }
 import random { Rng }
+import ./checks { expect_refusal }
 import ./plain { direction, distance }
 import ./samples { any_artwork, any_stroke, banner, bar, between, line, near, rectangle }
 import ./stacks { any_mixed_stack, any_stack, arch, maybe_warp }
@@ -170,6 +171,19 @@ test "bad outlines, warps and options are refused" {
 
   tolerance = each(0.0, -1.0, F64.nan(), F64.infinity())
   expect bend.apply([bar], arch, Options { tolerance }) fails :bad_tolerance
+}
+
+test "the strength is judged first, then the warps, then the tolerance, and then the outlines" {
+  lost = [Outline { start: Point(F64.nan(), F64.nan()), segments: [], is_closed: false }]
+  flat: List<Warp> = [:wave(pole_x: 0.0, wavelength: 0.0, amplitude: 1.0)]
+  (warps, strength, tolerance, message) = each(
+    (flat, -1.0, 0.0, "the strength has to be finite, and 0 or more"),
+    (flat, 1.0, 0.0, "warp 0 has a number that isn't finite, or a size that isn't positive"),
+    (List<Warp>(), 1.0, 0.0, "the tolerance has to be finite, and more than 0"),
+    (List<Warp>(), 1.0, 0.01, "outline 0 has a point that isn't finite"),
+  )
+
+  expect_refusal(lost, warps, Options { strength, tolerance }, message)
 }
 
 test "a lone level line can be arched or bulged in its own frame" {

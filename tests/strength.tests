@@ -1,5 +1,6 @@
-import bend { Frame, Options, Point, Rough, Warp }
+import bend { Bent, Frame, Options, Point, Rough, Warp }
 import random
+import ./checks { by_both_calls }
 import ./samples { any_artwork, banner, bar, between, line, rectangle }
 import ./stacks { any_mixed_stack, mirror }
 
@@ -7,6 +8,11 @@ test "with no fold, the safe strength is the one that was asked for" {
   strength = each(0.0, 0.3, 1.0, 2.5)
   bent = bend.apply([bar], [:arc(banner, degrees: 90.0)], Options { strength })
   expect bent.folds == [] and bent.safe_strength == strength
+}
+
+test "with no outlines, nothing folds, and the strength that was asked for is safe" {
+  expect by_both_calls([], [mirror], Options { strength: 0.7 })
+    == Bent { outlines: [], folds: [], safe_strength: 0.7, rough: [] }
 }
 
 test "the safe strength is the last step before the fold" {
