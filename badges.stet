@@ -1,8 +1,9 @@
 // Finds the top and the bottom edge of a badge, or else why it doesn't fit.
 
+import ./arithmetic { greater, lesser }
 import ./edges { Edge, Slat, slope_spread }
 import ./formulas { Overflow }
-import ./shapes { Frame, Outline, Point, Segment, greater, lesser, widened }
+import ./shapes { Frame, Outline, Point, Segment, widened }
 
 // What's wrong with a badge, between its fill's left and right.
 pub type Misfit = open | too_narrow | extra_crossing | too_steep | edges_meet

@@ -7,12 +7,13 @@
 
 import math { tau }
 import cpu/simd512
+import ./arithmetic { greater, lesser }
 import ./badges { steepest_slope }
 import ./fitting { Precision }
-import ./formulas { Arc, Brush, Bulge, Corners, Fill, Formula, Push, Stage, Twist, Wave }
+import ./formulas { Arc, Brush, Bulge, Corners, Fill, Push, Stage, Twist, Wave }
 import ./images
-import ./rows { Lane, Mask, Numbers, Points, has_lane, lanes, lanes_where }
-import ./shapes { Frame, Point, greater, lesser }
+import ./rows { Mask, Numbers, Points, has_lane, lanes, lanes_where }
+import ./shapes { Frame, Point }
 
 const rounding = 1e-12
 

@@ -5,14 +5,14 @@
 // of the edge is compared with one smooth curve, and if they differ, the piece is cut at a knot,
 // where a slat starts. That's done in place of halving it.
 
+import ./arithmetic { greater, lesser, solve }
 import ./edges { Edge, Slat }
 import ./fitting { Cubics, Interval, Precision, samples_per_piece }
 import ./formulas { Fill, Stage }
 import ./handles { Part }
 import ./model { Setting }
-import ./origins
 import ./rows { Mask, Numbers, has_lane, lanes, lanes_where }
-import ./shapes { Point, greater, lesser }
+import ./shapes { Point }
 
 // A detail that moves a curve by this share of the tolerance can be left out. Twice that fits in
 // what `fitting.margin` leaves spare, beside a retracted handle's share.
@@ -243,7 +243,7 @@ fn Approach.crossing(self, need: Need) -> F64 {
     }
   })
 
-  origins.solve(under, over, x, t => {
+  solve(under, over, x, t => {
     Sample { point, step } = sample_at(@part, t, @earlier)
     (@fill.place(point).x, step.x * @fill.scale.x * 4.0 / interval.length)
   })

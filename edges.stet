@@ -4,7 +4,8 @@
 // nearly evenly. So two steps of Halley's method find an x on it, and it has no detail that's
 // much narrower than itself.
 
-import ./shapes { Frame, Point, Segment, greater, lesser, turning_points }
+import ./arithmetic { greater, lesser, quadratic_roots }
+import ./shapes { Frame, Point, Segment }
 
 // A part of a segment. Its velocity is the quadratic curve with those three control points, which
 // keep their digits however short it is.
@@ -75,7 +76,7 @@ pub fn Slat.part(self, from: F64, to: F64) -> Slat {
 pub fn Slat.turns(self) -> [F64; 3] {
   [a, b, c] = @velocity
   size = a.x.abs() + b.x.abs() + c.x.abs()
-  [one, other] = turning_points((a.x - b.x + (c.x - b.x)) / size, (b.x - a.x) / size, a.x / size)
+  [one, other] = quadratic_roots((a.x - b.x + (c.x - b.x)) / size, (b.x - a.x) / size, a.x / size)
   if one < other { [one, other, 1.0] } else { [other, one, 1.0] }
 }
 

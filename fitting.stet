@@ -5,11 +5,12 @@
 // pieces met smoothly also meet smoothly, unless a tangent has no length. handles.stet mends those.
 
 import cpu/simd512
+import ./arithmetic { greater, lesser }
 import ./folds { is_folded }
 import ./formulas { Formula, Stretch }
 import ./model { Probe, probe_on }
 import ./rows { Cargo, Lane, Mask, Numbers, Points, Row, every_lane, lanes, lanes_where }
-import ./shapes { Cubic, Point, greater, lesser }
+import ./shapes { Cubic, Point }
 
 // After 50 halvings, an F64 can only just tell a piece's samples apart.
 pub const most_halvings = 50

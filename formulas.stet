@@ -2,8 +2,9 @@
 // choose between values, but mustn't skip work.
 
 import math { tau }
+import ./arithmetic { greater }
 import ./badges { Badge }
-import ./shapes { Frame, Point, greater }
+import ./shapes { Frame, Point }
 import ./turns { HalfAngle, Rotation, half_angle }
 import ./warps { Warp }
 

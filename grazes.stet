@@ -5,11 +5,11 @@
 // enlarge it. So the piece is halved until its samples are close enough to measure the dent.
 
 import cpu/simd512
+import ./arithmetic { greater, lesser }
 import ./fitting { Probes, Tangents, five_of, probes_in, samples_per_piece }
 import ./formulas { Brush, Stage }
 import ./model
 import ./rows { Mask, Row, has_lane, lanes, lanes_where }
-import ./shapes { greater, lesser }
 
 // A brush's weight is the cube of the depth, so a graze that's no deeper than this moves a point by
 // a trillionth of what the brush's center gets. Without it, touching the rim would reach the limit.

@@ -6,9 +6,10 @@
 //
 // If both handles were on one end, rounding alone can move one out of line. That one is put back.
 
+import ./arithmetic { greater, lesser }
 import ./fitting { Interval }
 import ./formulas { Stage }
-import ./shapes { Cubic, Point, greater, lesser }
+import ./shapes { Cubic, Point }
 
 // A handle comes out by at most this share of the tolerance. That moves its curve by less than a
 // quarter of what `fitting.margin` leaves spare.

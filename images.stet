@@ -5,11 +5,12 @@ part proofs/images
 
 import math { tau }
 import cpu/simd512
+import ./arithmetic { lesser }
 import ./fitting
 import ./formulas { Arc, Brush, Bulge, Corners, Fill, Formula, Push, Stage, Twist, Wave }
 import ./model { Piece, Probe, Setting }
 import ./rows { Lane, Mask, Numbers, Points, has_lane, lanes, lanes_where }
-import ./shapes { Frame, Outline, Point, lesser, stray }
+import ./shapes { Frame, Outline, Point, stray }
 import ./spans { Patch, Span }
 import ./turns { Rotations }
 

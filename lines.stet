@@ -4,10 +4,11 @@
 // that line would sharpen a smooth join. It also does if the line might leave the
 // tolerance, which can only happen under a fill.
 
+import ./arithmetic { greater, lesser }
 import ./creases
 import ./formulas { Stage }
 import ./handles { Part, reversed, way_out }
-import ./shapes { Cubic, Outline, Point, greater, lesser }
+import ./shapes { Cubic, Outline, Point }
 
 // A curve is straight if both of its handles are within this share of the tolerance of its line.
 const reach = 0.1

@@ -2,6 +2,7 @@
 // lays the picture over itself. One that doesn't exist may be given as a point that isn't finite.
 
 import math { pi, tau }
+import ./arithmetic { quadratic_roots, solve }
 import ./formulas { Arc, Bulge, Corners, Fill, Push, Stage, Twist, Wave }
 import ./shapes { Frame, Point }
 
@@ -62,8 +63,7 @@ fn under_corners(target: Point, corners: Corners) -> List<Point> {
   (arm, across, down) = (target.minus(corner.point), corner.stretch.across, corner.stretch.down)
   skew = corners.skew.times(corners.scale.x).times(corners.scale.y)
   (p, q, r) = (skew.cross(down), 0.5 * (arm.cross(skew) + across.cross(down)), arm.cross(across))
-  pivot = -(q + (q * q - p * r).sqrt().copysign(q))
-  [pivot / p, r / pivot].map(y => {
+  quadratic_roots(p, q, r).map(y => {
     row = across.plus(skew.times(y))
     corners.origin.plus(Point(arm.minus(down.times(y)).dot(row) / row.length_squared(), y))
   })
@@ -119,19 +119,3 @@ pub fn fall(at: F64, depth: F64) -> F64 { 6.0 * at * (depth - at * at).powi(2) }
 
 // How fast that fall grows.
 fn steepening(at: F64, depth: F64) -> F64 { 6.0 * (depth - at * at) * (depth - 5.0 * at * at) }
-
-// Returns where a function reaches the goal, between a place where it's under that and one where
-// it's over. The function gives its slope too, for Newton's method, and a step that would leave the
-// range halves it instead.
-pub fn solve(from: F64, to: F64, goal: F64, function: fn(F64) -> (F64, F64)) -> F64 {
-  var under = from, over = to, at = 0.5 * (from + to)
-  for _ in 0..100 {
-    (value, slope) = function(at)
-    if value > goal { over = at } else { under = at }
-    next = at - (value - goal) / slope
-    if (next - at).abs() < 1e-14 or (over - under).abs() < 1e-15 { break }
-    at = if (next - under) * (next - over) < 0.0 { next } else { 0.5 * (under + over) }
-  }
-
-  at
-}

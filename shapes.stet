@@ -2,6 +2,8 @@
 
 part proofs/shapes
 
+import ./arithmetic { greater, lesser, quadratic_roots }
+
 pub data Point { x: F64, y: F64 }
 
 pub fn Point.new(x: F64, y: F64) -> Point { Point { x, y } }
@@ -49,15 +51,6 @@ internal inline fn Point.abs(self) -> Point { Point(@x.abs(), @y.abs()) }
 internal inline fn Point.total(self) -> F64 { @x + @y }
 
 pub inline fn Point.length_squared(self) -> F64 { @x * @x + @y * @y }
-
-// These are one instruction each, where `max` and `min` need several to pass on a NaN.
-pub inline fn greater(a: F64, b: F64) -> F64 {
-  if a > b { a } else { b }
-}
-
-pub inline fn lesser(a: F64, b: F64) -> F64 {
-  if a < b { a } else { b }
-}
 
 // Each segment starts where the one before it ended. Its control points come before its end.
 pub type Segment = line(Point) | quadratic(Point, Point) | cubic(Point, Point, Point)
@@ -282,14 +275,8 @@ fn Span.add(edit self, value: F64) {
 inline fn Span.add_curve(edit self, a: F64, b: F64, c: F64, d: F64) {
   if @has(b) and @has(c) { return }
 
-  for t in turning_points((d - a) + 3.0 * (b - c), (a - b) + (c - b), b - a) {
+  // The curve turns back where its slope is 0.
+  for t in quadratic_roots((d - a) + 3.0 * (b - c), (a - b) + (c - b), b - a) {
     if 0.0 < t < 1.0 { @add(bezier(a, b, c, d, t)) }
   }
-}
-
-// A curve turns back where its slope, p t² + 2 q t + r, is 0. This form of the roots keeps its
-// precision when p is near 0. A root that doesn't exist is infinite or NaN.
-internal inline fn turning_points(p: F64, q: F64, r: F64) -> [F64; 2] {
-  pivot = -(q + (q * q - p * r).sqrt().copysign(q))
-  [pivot / p, r / pivot]
 }

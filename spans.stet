@@ -3,7 +3,8 @@
 
 part proofs/spans
 
-import ./shapes { Point, greater, lesser }
+import ./arithmetic { greater, lesser }
+import ./shapes { Point }
 
 // A span with an end that isn't finite says nothing, and nor does any that's worked out from it.
 pub data Span { low: F64, high: F64 }
