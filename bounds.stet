@@ -9,8 +9,9 @@ import math { tau }
 import cpu/simd512
 import ./arithmetic { greater, lesser }
 import ./badges { steepest_slope }
+import ./brushes { Brush, fade_at }
 import ./fitting { Precision }
-import ./formulas { Arc, Brush, Bulge, Corners, Fill, Push, Stage, Twist, Wave }
+import ./formulas { Arc, Bulge, Corners, Fill, Push, Stage, Twist, Wave }
 import ./images
 import ./rows { Mask, Numbers, Points, has_lane, lanes, lanes_where }
 import ./shapes { Frame, Point }
@@ -146,14 +147,11 @@ inline fn gap_squared(brush: Brush, region: Region) -> F64 {
   Point(greater(gap.x, 0.0), greater(gap.y, 0.0)).times(brush.scale).length_squared()
 }
 
-// In radii, the first three derivatives of a brush's weight are at most 1.72, 6 and 48. A twist's
-// and a push's slope and detail follow from those.
+// A twist's and a push's slope and detail follow from the limits on a brush's derivatives.
 Twist is Bounded {
   inline fn effect(self, region: Region) -> Effect {
-    (fade, angle) = (greater(1.0 - gap_squared(@brush, region), 0.0), @turns.abs() * tau)
-
-    // At d radii from the center, d times the weight is at most 0.24.
-    radii = lesser(angle * lesser(fade * fade * fade, 0.24), 2.0)
+    (fade, angle) = (fade_at(gap_squared(@brush, region)), @turns.abs() * tau)
+    radii = lesser(angle * lesser(brushes.weight(fade), brushes.widest_swing), 2.0)
     Effect {
       region: region.padded(radii * (1.0 / @brush.scale)),
       least_area: 1.0,
@@ -165,32 +163,25 @@ Twist is Bounded {
   inline fn size(self) -> F64 { @brush.center.abs().total() + @brush.scale + @turns.abs() }
 }
 
-// The weight falls fastest at this many radii from the center.
-pub const steepest_distance = (0.2).sqrt()
-
 Push is Bounded {
   inline fn effect(self, region: Region) -> Effect {
     gap = gap_squared(@brush, region).sqrt()
-    fade = greater(1.0 - gap * gap, 0.0)
-    half_shift = @offset.times(0.5 * fade * fade * fade)
+    fade = fade_at(gap * gap)
+    half_shift = @offset.times(0.5 * brushes.weight(fade))
 
-    // At d radii from the center, and u radii ahead of it in the direction of the push, the area is
-    // 1 - 6 strength u (1 - d²)². The worst place is as near the steepest distance as the region
-    // allows, and as far ahead.
+    // Areas shrink by as much as the weight falls along the offset.
     offset = @offset.times(@brush.scale)
-    strength = offset.length_squared().sqrt()
+    length = offset.length_squared().sqrt()
     lead = region.center.minus(@brush.center).dot(offset) + region.reach.dot(offset.abs())
-    ahead = lead * (@brush.scale / strength)
-    distance = greater(gap, lesser(ahead, steepest_distance))
-    worst_fade = greater(1.0 - distance * distance, 0.0)
+    ahead = lead * (@brush.scale / length)
     Effect {
       region: Region {
         center: region.center.plus(half_shift),
         reach: region.reach.plus(half_shift.abs()),
       },
-      least_area: 1.0 - 6.0 * strength * lesser(ahead, distance) * worst_fade * worst_fade,
-      slope: if fade > 0.0 { 1.0 + 1.72 * strength } else { 1.0 },
-      detail: 6.0 * @brush.scale,
+      least_area: 1.0 - brushes.greatest_fall(length, gap, ahead),
+      slope: if fade > 0.0 { 1.0 + brushes.steepest_fall * length } else { 1.0 },
+      detail: brushes.sharpest_bend * @brush.scale,
     }
   }
 

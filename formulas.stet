@@ -4,6 +4,7 @@
 import math { tau }
 import ./arithmetic { greater }
 import ./badges { Badge }
+import ./brushes { Brush, steepest_fall }
 import ./shapes { Frame, Point }
 import ./turns { HalfAngle, Rotation, half_angle }
 import ./warps { Warp }
@@ -255,51 +256,6 @@ pub Corners is Formula {
   inline fn coarseness(self, _point: Point, _step: Point) -> F64 { 0.0 }
 }
 
-// A round, soft brush. Its weight is (1 - d²)³ at d radii from its center, which meets 0 at the
-// rim with no jump in slope or curvature, so it leaves no crease.
-pub data Brush {
-  center: Point,
-  scale: F64,
-  // Up to this many radii away, squared, a weight of 0 isn't multiplied by anything infinite.
-  horizon: F64,
-}
-
-fn Brush.new(center: Point, radius: F64, amount: F64) -> Brush {
-  is_moderate = 1e-100 < radius < 1e100 and amount < 1e100
-  Brush { center, scale: 1.0 / radius, horizon: if is_moderate { 1e100 } else { 0.0 } }
-}
-
-pub inline fn Brush.leaves_alone(self, point: Point) -> Bool {
-  distance = point.minus(@center).times(@scale).length_squared()
-  (distance >= 1.0) & (distance < @horizon)
-}
-
-// Returns the weight at a point, and the weight's gradient there.
-pub inline fn Brush.weigh(self, point: Point) -> (F64, Point) {
-  in_radii = point.minus(@center).times(@scale)
-  inside = 1.0 - in_radii.length_squared()
-  fade = if inside > 0.0 { inside } else { 0.0 }
-  (fade * fade * fade, in_radii.times(-6.0 * @scale * fade * fade))
-}
-
-// Returns 1 - d², which is negative outside the rim, and how fast that changes along the step.
-pub inline fn Brush.depth(self, point: Point, step: Point) -> (F64, F64) {
-  (arm, factor) = (point.minus(@center).times(@scale), -2.0 * @scale)
-  (-arm.dot_plus(arm, -1.0), arm.dot(step) * factor)
-}
-
-// Returns the length of the step in radii, or 0 if the brush is more than a step away.
-inline fn Brush.stride(self, point: Point, step: Point) -> F64 {
-  length = step.times(@scale).length_squared().sqrt()
-  is_near = point.minus(@center).times(@scale).length_squared() <= (1.0 + length) * (1.0 + length)
-  if is_near { length } else { 0.0 }
-}
-
-// Whether a step may be longer than a radius divided by `count`, with a margin for rounding.
-inline fn Brush.is_long(self, step: Point, count: F64) -> Bool {
-  (step.x.abs() + step.y.abs()) * (@scale * count) > 0.99
-}
-
 pub data Twist { brush: Brush, turns: F64 }
 
 pub Twist is Formula {
@@ -330,14 +286,13 @@ pub Twist is Formula {
   inline fn is_long(self, step: Point) -> Bool { @brush.is_long(step, @samples_per_radius()) }
 }
 
-// Four, and one more for each radian that the angle can change by. The weight falls by at most 1.72
-// in a radius.
-inline fn Twist.samples_per_radius(self) -> F64 { 4.0 + 1.72 * tau * @turns.abs() }
+// Four, and one more for each radian that the angle can change by.
+inline fn Twist.samples_per_radius(self) -> F64 { 4.0 + steepest_fall * tau * @turns.abs() }
 
 pub data Push { brush: Brush, offset: Point }
 
-// The length of its offset, in radii.
-pub fn Push.strength(self) -> F64 { @offset.length() * @brush.scale }
+// How far it drags its center.
+pub fn Push.length_in_radii(self) -> F64 { @offset.length() * @brush.scale }
 
 pub Push is Formula {
   inline fn move(self, point: Point, _angle: HalfAngle) -> Moved {

@@ -6,8 +6,9 @@
 
 import cpu/simd512
 import ./arithmetic { greater, lesser }
+import ./brushes { Brush }
 import ./fitting { Probes, Tangents, five_of, probes_in, samples_per_piece }
-import ./formulas { Brush, Stage }
+import ./formulas { Stage }
 import ./model
 import ./rows { Mask, Row, has_lane, lanes, lanes_where }
 

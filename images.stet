@@ -6,8 +6,9 @@ part proofs/images
 import math { tau }
 import cpu/simd512
 import ./arithmetic { lesser }
+import ./brushes { Brush }
 import ./fitting
-import ./formulas { Arc, Brush, Bulge, Corners, Fill, Formula, Push, Stage, Twist, Wave }
+import ./formulas { Arc, Bulge, Corners, Fill, Formula, Push, Stage, Twist, Wave }
 import ./model { Piece, Probe, Setting }
 import ./rows { Lane, Mask, Numbers, Points, has_lane, lanes, lanes_where }
 import ./shapes { Frame, Outline, Point, stray }

@@ -3,6 +3,7 @@
 
 import math { pi, tau }
 import ./arithmetic { quadratic_roots, solve }
+import ./brushes { fall_along, steepening_along, steepest_along, weight_along }
 import ./formulas { Arc, Bulge, Corners, Fill, Push, Stage, Twist, Wave }
 import ./shapes { Frame, Point }
 
@@ -80,30 +81,26 @@ fn under_fill(target: Point, fill: Fill) -> Point {
 // A push slides points along lines, so this searches the target's line, in radii from its middle.
 // Along it the landings go forward, then back if the push folds there, and then forward again.
 fn under_push(target: Point, push: Push) -> List<Point> {
-  (arm, way, strength) =
-    (target.minus(push.brush.center).times(push.brush.scale), push.offset.unit(), push.strength())
+  arm = target.minus(push.brush.center).times(push.brush.scale)
+  (way, length) = (push.offset.unit(), push.length_in_radii())
   (goal, depth) = (arm.dot(way), 1.0 - arm.cross(way) * arm.cross(way))
   rim = depth.sqrt()
-  if not -rim < goal < rim + strength { return [target] }
+  if not -rim < goal < rim + length { return [target] }
 
-  steepest = (0.2 * depth).sqrt()
+  steepest = steepest_along(depth)
   var back = steepest, forward = steepest
-  if strength * fall(steepest, depth) > 1.0 {
-    back = solve(0.0, steepest, 1.0 / strength, at => (fall(at, depth), steepening(at, depth)))
-    forward = solve(rim, steepest, 1.0 / strength, at => (fall(at, depth), steepening(at, depth)))
+  if length * fall_along(steepest, depth) > 1.0 {
+    (back, forward) = (turn(0.0, steepest, length, depth), turn(rim, steepest, length, depth))
   }
 
   var found = List<Point>()
   for (least, most) in [(-rim, back), (forward, back), (forward, rim)] {
-    if least + strength * weight(least, depth) <= goal < most + strength * weight(most, depth) {
-      origin = solve(
-        least,
-        most,
-        goal,
-        at => (at + strength * weight(at, depth), 1.0 - strength * fall(at, depth)),
-      )
+    if pushed(least, length, depth) <= goal < pushed(most, length, depth) {
+      origin = solve(least, most, goal, at => {
+        (pushed(at, length, depth), 1.0 - length * fall_along(at, depth))
+      })
 
-      found.push(target.minus(push.offset.times(weight(origin, depth))))
+      found.push(target.minus(push.offset.times(weight_along(origin, depth))))
     }
   }
 
@@ -111,11 +108,10 @@ fn under_push(target: Point, push: Push) -> List<Point> {
   found
 }
 
-// A brush's weight, on a line whose middle is this deep in it.
-fn weight(at: F64, depth: F64) -> F64 { (depth - at * at).powi(3) }
+// Where a push of this length takes a place on a line through its brush.
+fn pushed(at: F64, length: F64, depth: F64) -> F64 { at + length * weight_along(at, depth) }
 
-// How fast that weight falls along the line.
-pub fn fall(at: F64, depth: F64) -> F64 { 6.0 * at * (depth - at * at).powi(2) }
-
-// How fast that fall grows.
-fn steepening(at: F64, depth: F64) -> F64 { 6.0 * (depth - at * at) * (depth - 5.0 * at * at) }
+// Where those landings turn round, between a place on the line and its steepest.
+fn turn(from: F64, steepest: F64, length: F64, depth: F64) -> F64 {
+  solve(from, steepest, 1.0 / length, at => (fall_along(at, depth), steepening_along(at, depth)))
+}

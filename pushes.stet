@@ -8,6 +8,7 @@
 // too many to search even if nothing is piled up, and then guides lead the way.
 
 import ./bounds
+import ./brushes { fall_along, steepest_distance }
 import ./formulas { Push, Stage }
 import ./guides { Guides }
 import ./origins { most_layers }
@@ -20,13 +21,10 @@ const spots = lattice()
   .sorted_by(spot => -fall_at(spot))
 
 fn lattice() -> List<Point> {
-  List.filled_by(
-    8 * 15,
-    i => Point(bounds.steepest_distance + F64(i % 8 - 3) / 8.0, F64(i / 8 - 7) / 8.0),
-  )
+  List.filled_by(8 * 15, i => Point(steepest_distance + F64(i % 8 - 3) / 8.0, F64(i / 8 - 7) / 8.0))
 }
 
-fn fall_at(spot: Point) -> F64 { origins.fall(spot.x, 1.0 - spot.y * spot.y) }
+fn fall_at(spot: Point) -> F64 { fall_along(spot.x, 1.0 - spot.y * spot.y) }
 
 // Returns a point of the frame that shows the fold of the stage at `index`. Returns none if that
 // isn't a push, or if none of its spots shows one.
@@ -55,7 +53,7 @@ pub fn flipped_point(frame: Frame, stages: [Stage], index: Size) -> Point? {
   none
 }
 
-fn flips(push: Push, spot: Point) -> Bool { push.strength() * fall_at(spot) >= 1.0 }
+fn flips(push: Push, spot: Point) -> Bool { push.length_in_radii() * fall_at(spot) >= 1.0 }
 
 type TooMany {}
 
