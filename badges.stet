@@ -22,10 +22,11 @@ pub const steepest_slope = 100.0 + 1e-9
 // A number may be out by this share of a badge's coordinates, just from how it was worked out.
 const rounding = 1e-14
 
-// A slat that has been halved this often is far smaller than that.
-const most_halvings = 60
+// A slat that has been halved this often is far smaller than that. This has nothing to do with the
+// subdivision limit, which is on the artwork's segments.
+const deepest_slat = 60
 
-type Depth = Int where 0 <= it <= most_halvings
+type Depth = Int where 0 <= it <= deepest_slat
 
 pub data Badge {
   top: Edge,
@@ -139,9 +140,9 @@ fn Strip.check_join(self, reached: Point, next: F64) fails Misfit {
 // Halves the run until each part is even. Toward a retracted handle they never are, and there it
 // stops when rounding has left one no width. That one's middle has the curve's own direction.
 fn Strip.add_slats(self, run: Slat, depth: Depth, edit slats: List<Slat>) fails Misfit {
-  decreases most_halvings - depth
+  decreases deepest_slat - depth
 
-  is_last = depth == most_halvings or not run.start.x < run.end.x
+  is_last = depth == deepest_slat or not run.start.x < run.end.x
   slat = if is_last { Slat { ..run, velocity: [run.velocity[1]; 3] } } else { run.straightened() }
   if not (is_last or slat.is_even()) {
     @add_slats(slat.part(0.0, 0.5), depth + 1, edit slats)
@@ -172,12 +173,12 @@ fn Strip.least_gap(self, top: Edge, bottom: Edge) -> F64 fails Misfit {
 // Returns a lower bound on the gap between two x positions, halving them until it's a close one.
 fn Strip.gap_between(self, upper: Slat, lower: Slat, from: F64, to: F64, depth: Depth) -> F64
     fails Misfit {
-  decreases most_halvings - depth
+  decreases deepest_slat - depth
 
   gap = lesser(@gap_at(upper, lower, from), @gap_at(upper, lower, to))
   sag = 0.25 * (to - from) * slope_spread(upper, lower, from, to)
   if sag <= 0.5 * gap { return gap - sag }
-  if depth == most_halvings { fail :edges_meet }
+  if depth == deepest_slat { fail :edges_meet }
 
   middle = from + 0.5 * (to - from)
   lesser(

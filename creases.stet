@@ -165,20 +165,20 @@ fn Approach.cut(self, later: [Stage], tolerance: F64) -> F64? {
 
   // A knot that the piece only ends on doesn't count.
   (from, to) = (from + @fill.blur, to - @fill.blur)
-  (top, bottom) = (Span.of(@fill.badge.top, from, to), Span.of(@fill.badge.bottom, from, to))
+  (top, bottom) = (Passage.of(@fill.badge.top, from, to), Passage.of(@fill.badge.bottom, from, to))
   if not (top.has_knot() or bottom.has_knot()) { return none }
 
   (above, below) = @shares()
   allowed = faint * tolerance / (@fill.strength * @gain(later))
-  upper = top.need(allowed / greater(1.0 - above, below - 1.0), @fill.blur)
-  lower = bottom.need(allowed / greater(-above, below), @fill.blur)
-  need = if upper is some(one) and lower is some(other) {
+  upper = top.knot_to_cut(allowed / greater(1.0 - above, below - 1.0), @fill.blur)
+  lower = bottom.knot_to_cut(allowed / greater(-above, below), @fill.blur)
+  knot = if upper is some(one) and lower is some(other) {
     if (one.is_crease, one.count) < (other.is_crease, other.count) { other } else { one }
   } else {
     try (upper else lower)
   }
 
-  @crossing(need) - @part.interval.start
+  @crossing(knot) - @part.interval.start
 }
 
 // How far along its segment a piece is, and its x in the badge there.
@@ -229,14 +229,14 @@ fn Approach.gain(self, later: [Stage]) -> F64 {
 
 // Returns where the piece crosses the knot. Of several places, it's the most central. An end that's
 // on the knot already isn't one of them.
-fn Approach.crossing(self, need: Need) -> F64 {
-  (x, interval) = (need.x, @part.interval)
+fn Approach.crossing(self, knot: Knot) -> F64 {
+  (x, interval) = (knot.x, @part.interval)
   middle = interval.at(2)
   var nearest = F64.infinity(), under = middle, over = middle
   @each_leg((one, other) => {
     distance = (0.5 * (one.t + other.t) - middle).abs()
-    is_at_end = (one.t == interval.start and (one.x - x).abs() < need.clearance)
-      or (other.t == interval.at(4) and (other.x - x).abs() < need.clearance)
+    is_at_end = (one.t == interval.start and (one.x - x).abs() < knot.clearance)
+      or (other.t == interval.at(4) and (other.x - x).abs() < knot.clearance)
     if (one.x < x) != (other.x < x) and not is_at_end and distance < nearest {
       nearest = distance
       (under, over) = if one.x < x { (one.t, other.t) } else { (other.t, one.t) }
@@ -250,37 +250,37 @@ fn Approach.crossing(self, need: Need) -> F64 {
 }
 
 // The stretch of an edge that a piece passes over, and the slats that have its two ends.
-type Span { edge: read Edge, from: F64, to: F64, first: Size, last: Size }
+type Passage { edge: read Edge, from: F64, to: F64, first: Size, last: Size }
   where first < edge.slats.size and last < edge.slats.size
 
-inline fn Span.of(edge: Edge, from: F64, to: F64) -> Span {
-  Span { edge, from, to, first: edge.slat_at(from), last: edge.slat_at(to) }
+inline fn Passage.of(edge: Edge, from: F64, to: F64) -> Passage {
+  Passage { edge, from, to, first: edge.slat_at(from), last: edge.slat_at(to) }
 }
 
-fn Span.has_knot(self) -> Bool { @first < @last }
+fn Passage.has_knot(self) -> Bool { @first < @last }
 
 // A knot to cut a piece at, which was chosen from `count`. An end of the piece that's within the
 // clearance counts as being on it.
-type Need { x: F64, is_crease: Bool, count: Size, clearance: F64 }
+type Knot { x: F64, is_crease: Bool, count: Size, clearance: F64 }
 
 // Returns none if the edge is within `allowed` of being one smooth curve.
-fn Span.need(self, allowed: F64, blur: F64) -> Need? {
+fn Passage.knot_to_cut(self, allowed: F64, blur: F64) -> Knot? {
   if not (@has_knot() and @strays(allowed)) { return none }
 
   width = @to - @from
   if @central(knot => 0.25 * width * @edge.kinks[knot] > allowed) is some((x, count)) {
-    return Need { x, is_crease: true, count, clearance: blur }
+    return Knot { x, is_crease: true, count, clearance: blur }
   }
 
   // Too near an end, a cut would leave a curve so short that rounding could kink its joins.
   clearance = 100.0 * blur
   (from, to) = (@from + clearance, @to - clearance)
   (x, count) = @central(knot => from < @edge.slats[knot].start.x < to) else (@from + 0.5 * width, 0)
-  Need { x, is_crease: false, count, clearance }
+  Knot { x, is_crease: false, count, clearance }
 }
 
-// Compares each slat with the cubic curve that has the span's own ends, and its slopes there.
-fn Span.strays(self, allowed: F64) -> Bool {
+// Compares each slat with the cubic curve that has the passage's own ends, and its slopes there.
+fn Passage.strays(self, allowed: F64) -> Bool {
   (head, tail, width) =
     (@edge.slats[@first].height(@from), @edge.slats[@last].height(@to), @to - @from)
   smooth = Slat.between(
@@ -306,8 +306,8 @@ fn Span.strays(self, allowed: F64) -> Bool {
 }
 
 // Chooses among the knots that are wanted, and counts them. Each cut uses up a halving, so it has
-// to share out both those knots and the span's width.
-inline fn Span.central(self, is_wanted: fn(Size) -> Bool) -> (F64, Size)? {
+// to share out both those knots and the passage's width.
+inline fn Passage.central(self, is_wanted: fn(Size) -> Bool) -> (F64, Size)? {
   var count: Size = 0
   for knot in @first + 1..@last + 1 { count += Int(is_wanted(knot)) }
 

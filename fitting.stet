@@ -22,7 +22,8 @@ pub data Precision { tolerance: F64, max_halvings: Halvings }
 // A piece is sampled at its ends and its quarters. So its two halves repeat all of its samples.
 pub const samples_per_piece = 5
 
-pub type Sample = Int where 0 <= it < samples_per_piece
+// Which of a piece's samples one is.
+pub type SampleIndex = Int where 0 <= it < samples_per_piece
 
 // The error between samples is estimated, so a fit has to be this far inside the tolerance.
 pub const margin = 0.9
@@ -30,7 +31,9 @@ pub const margin = 0.9
 // A part of a curve's parameter, which runs from 0 to 1.
 pub data Interval { start: F64, length: F64 }
 
-pub inline fn Interval.at(self, sample: Sample) -> F64 { @start + @length * (F64(sample) / 4.0) }
+pub inline fn Interval.at(self, sample: SampleIndex) -> F64 {
+  @start + @length * (F64(sample) / 4.0)
+}
 
 // Returns how long its first part is, if it's cut about this far along, or else in the middle.
 // That's a multiple of 2^-52, so that the second part ends exactly where the whole did.
@@ -169,7 +172,7 @@ inline fn take_sample(
   sources: Cubics,
   starts: Numbers,
   lengths: Numbers,
-  sample: Sample,
+  sample: SampleIndex,
   edit row: Row<Tangents>,
 ) {
   claim every lane in 0..lanes {
@@ -299,7 +302,7 @@ data Humps { early: Point = Point(0.0, 0.0), late: Point = Point(0.0, 0.0) }
 const miss_weights = [1225.0 / 6144.0, 1225.0 / 4096.0, 1519.0 / 6144.0]
 const drift_weights = [-3675.0 / 2048.0, -11025.0 / 8192.0, -735.0 / 2048.0]
 
-inline fn Humps.with_sample(self, sample: Sample, miss: Point, drift: Point) -> Humps {
+inline fn Humps.with_sample(self, sample: SampleIndex, miss: Point, drift: Point) -> Humps {
   require 1 <= sample <= 3
 
   (i, mirrored) = (sample - 1, 3 - sample)

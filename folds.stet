@@ -91,10 +91,15 @@ const batch_size = 16 * lanes
 const rows_per_batch = 24
 
 // The position of one of a grid's columns or rows. There's one more of each than there are cells.
-type Line = Int where 0 <= it <= (1 << 56) + 1
+type GridIndex = Int where 0 <= it <= (1 << 56) + 1
 
 // The columns and the rows of a grid that are sampled.
-data Block { first_column: Line, end_column: Line, first_row: Line, end_row: Line }
+data Block {
+  first_column: GridIndex,
+  end_column: GridIndex,
+  first_row: GridIndex,
+  end_row: GridIndex,
+}
 
 // Leaves out the columns and the rows on each side that the bounds have cleared.
 fn Grid.doubtful_block(self, stages: [Stage]) -> Block {
@@ -127,12 +132,12 @@ pub spec fn on_grid(grid: Grid?, stages: [Stage]) -> [Fold] {
   if grid is some(some_grid) { model.folds_among(some_grid.samples(stages), stages) } else { [] }
 }
 
-spec fn Grid.first_samples(self, block: Block, end_row: Line) -> [Point] {
+spec fn Grid.first_samples(self, block: Block, end_row: GridIndex) -> [Point] {
   if end_row <= block.first_row { return [] }
   @first_samples(block, end_row - 1) + @row_samples(block, end_row - 1, block.end_column)
 }
 
-spec fn Grid.row_samples(self, block: Block, row: Line, end_column: Line) -> [Point] {
+spec fn Grid.row_samples(self, block: Block, row: GridIndex, end_column: GridIndex) -> [Point] {
   if end_column <= block.first_column { return [] }
   @row_samples(block, row, end_column - 1) + [Point(@x(end_column - 1), @y(row))]
 }
@@ -192,7 +197,11 @@ fn Grid.folded_corners(self, stages: [Stage]) -> List<Fold> fails Overflow {
 
 // Returns the range of the columns, or of the rows, that may have a fold or an overflow. `strip`
 // gives the frame from one of them to another.
-inline fn Grid.doubtful_lines(self, stages: [Stage], strip: fn(Int, Int) -> Frame) -> (Line, Line) {
+inline fn Grid.doubtful_lines(
+  self,
+  stages: [Stage],
+  strip: fn(Int, Int) -> Frame,
+) -> (GridIndex, GridIndex) {
   claim result.0 <= result.1
 
   var strips = [@frame; lanes]
@@ -205,7 +214,7 @@ inline fn Grid.doubtful_lines(self, stages: [Stage], strip: fn(Int, Int) -> Fram
   (@strip_start(doubtful.trailing_zeros()), @strip_start(doubtful.bit_width()))
 }
 
-fn Grid.strip_start(self, strip: Int) -> Line {
+fn Grid.strip_start(self, strip: Int) -> GridIndex {
   require 0 <= strip <= lanes
 
   (@cells + 1) * strip / lanes

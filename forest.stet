@@ -9,7 +9,7 @@ part proofs/forest
 import cpu/simd512
 import ./creases { Cuts }
 import ./fitting {
-  Cubics, Fits, Halvings, Interval, Precision, Sample, Tangents, five_of, most_halvings,
+  Cubics, Fits, Halvings, Interval, Precision, SampleIndex, Tangents, five_of, most_halvings,
   samples_per_piece, take_samples,
 }
 import ./folds { Fold, is_folded }
@@ -667,7 +667,7 @@ simd fn add_flips(pack: Pack, samples: [Row<Tangents>], edit flips: List<Flip>) 
   for sample in 0..samples_per_piece { flips.push(Flip.of(pack, sample, samples[sample])) }
 }
 
-inline fn Flip.of(pack: Pack, sample: Sample, row: Row<Tangents>) -> Flip {
+inline fn Flip.of(pack: Pack, sample: SampleIndex, row: Row<Tangents>) -> Flip {
   claim result.is_copy(pack, sample, row)
 
   var points = Points {}

@@ -10,9 +10,10 @@ import ./brushes { Brush }
 import ./fitting
 import ./formulas { Arc, Bulge, Corners, Fill, Formula, Push, Stage, Twist, Wave }
 import ./model { Piece, Probe, Setting }
+import ./patches { Patch }
 import ./rows { Lane, Mask, Numbers, Points, has_lane, lanes, lanes_where }
 import ./shapes { Frame, Outline, Point, stray }
-import ./spans { Patch, Span }
+import ./spans { Span }
 import ./turns { Rotations }
 
 // Where a patch's points land, and the factor that areas grow by there.

@@ -9,7 +9,7 @@ import ./shapes { Point }
 const rows_per_batch = 16
 
 // How many points a core takes at a time.
-const part_size = 1280
+const chunk_size = 1280
 
 // Two tiny steps from each point.
 type Axes { across: Points = Points {}, down: Points = Points {} }
@@ -37,14 +37,14 @@ pub fn move(points: [Point], stages: [Stage]) -> List<Moved> fails Overflow {
   blank = Moved { point: origin, stretch: Stretch { across: origin, down: origin } }
 
   var all_moved = List.filled(points.size, blank)
-  all_moved.parallel_chunks(part_size, (start, edit part) => {
-    move_part(points[start..start + part.size], stages, edit part)
+  all_moved.parallel_chunks(chunk_size, (start, edit chunk) => {
+    move_chunk(points[start..start + chunk.size], stages, edit chunk)
   })
 
   all_moved
 }
 
-simd fn move_part(points: [Point], stages: [Stage], edit all_moved: [Moved]) fails Overflow {
+simd fn move_chunk(points: [Point], stages: [Stage], edit all_moved: [Moved]) fails Overflow {
   require all_moved.size == points.size
 
   simd512.enable()

@@ -9,7 +9,7 @@
 part proofs/model
 
 import ./creases
-import ./fitting { Estimate, Interval, Precision, Probes, Sample, margin, most_halvings }
+import ./fitting { Estimate, Interval, Precision, Probes, SampleIndex, margin, most_halvings }
 import ./folds { Fold }
 import ./formulas { Formula, Stage }
 import ./grazes
@@ -76,7 +76,7 @@ pub spec fn Probe.through(self, stages: [Stage]) -> Probe {
 }
 
 // A part of a curve's parameter, which runs from 0 to 1, is sampled at its ends and its quarters.
-pub spec fn probe_on(source: Cubic, start: F64, length: F64, sample: Sample) -> Probe {
+pub spec fn probe_on(source: Cubic, start: F64, length: F64, sample: SampleIndex) -> Probe {
   opaque
 
   claim if result.point.is_finite() { source.is_finite() }
@@ -152,7 +152,7 @@ pub spec data Setting { stages: List<Stage>, precision: Precision }
 // A part of one of the artwork's segments, which has been halved `depth` times.
 pub spec data Piece { source: Cubic, start: F64, length: F64, depth: Int }
 
-pub spec fn Piece.sample(self, sample: Sample, setting: Setting) -> Probe {
+pub spec fn Piece.sample(self, sample: SampleIndex, setting: Setting) -> Probe {
   probe_on(@source, @start, @length, sample).through(setting.stages)
 }
 

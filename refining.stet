@@ -26,12 +26,12 @@ pub data Refined {
 // full, and few enough to stay in the cache.
 const group_size = 256
 
-// A core takes about this many segments at a time. Smaller artwork, such as a headline, is no
-// faster for being shared.
-const part_size = 3 * group_size
+// A core takes a chunk of about this many segments at a time. Smaller artwork, such as a headline,
+// is no faster for being shared.
+const chunk_size = 3 * group_size
 
-// Only this many parts wait to be joined, since each has its own list of folds.
-const parts_at_once = 32
+// Only this many chunks wait to be joined, since each has its own list of folds.
+const chunks_at_once = 32
 
 // A list of more folds than this is worth allocating just once.
 const many_folds = 4096
@@ -87,8 +87,8 @@ fn refine_watched<E>(
   claim if succeeds { result.is_from(outlines, 0, setting, wants_lines) }
   claim if none_overflows(outlines, setting) { never fails Overflow }
 
-  if part_end(outlines, 0) == outlines.size {
-    return refine_part(outlines, 0, stages, precision, wants_lines, when_suspect)
+  if chunk_end(outlines, 0) == outlines.size {
+    return refine_chunk(outlines, 0, stages, precision, wants_lines, when_suspect)
   }
 
   var whole = Refined { outlines: [], hulls: [], folds: [], rough: [] }
@@ -99,21 +99,21 @@ fn refine_watched<E>(
     // What's joined so far is all that the model makes of the outlines so far.
     invariant done <= outlines.size and whole.is_from(outlines[..done], 0, setting, wants_lines)
 
-    starts = next_parts(outlines, done)
-    parts = refine_parts(outlines, starts, stages, precision, wants_lines, when_suspect)
+    starts = next_chunks(outlines, done)
+    chunks = refine_chunks(outlines, starts, stages, precision, wants_lines, when_suspect)
 
-    for index, part in take parts {
+    for index, chunk in take chunks {
       invariant whole.outlines.size == starts[index]
 
       // The folds can outweigh the artwork, and a list that grows is briefly held twice. So once
       // there are many, this makes room for every root's samples, which costs nothing until it's
       // written to.
-      if whole.folds.size <= many_folds < whole.folds.size + part.folds.size {
+      if whole.folds.size <= many_folds < whole.folds.size + chunk.folds.size {
         whole.folds.reserve_exact(root_samples(outlines))
       }
 
       whole.append(
-        part,
+        chunk,
         proof_only(outlines[..starts[index + 1]]),
         proof_only(setting),
         proof_only(wants_lines),
@@ -138,7 +138,7 @@ fn root_samples(outlines: [Outline]) -> Size {
 
 fn Refined.append(
   edit self,
-  take part: Refined,
+  take chunk: Refined,
   both: ProofOnly<List<Outline>>,
   setting: ProofOnly<Setting>,
   wants_lines: ProofOnly<Bool>,
@@ -147,37 +147,37 @@ fn Refined.append(
 
   proved require first <= both.size <= Size.max_items()
     and @is_from(both[..first], 0, setting, wants_lines)
-  proved require part.is_from(both[first..], first, setting, wants_lines)
+  proved require chunk.is_from(both[first..], first, setting, wants_lines)
   claim @is_from(both, 0, setting, wants_lines)
 
   proof folds_of_both(both, first, setting)
-  @outlines.append(take part.outlines)
-  @hulls.extend(part.hulls)
-  @folds.extend(part.folds)
-  @rough.extend(part.rough)
+  @outlines.append(take chunk.outlines)
+  @hulls.extend(chunk.hulls)
+  @folds.extend(chunk.folds)
+  @rough.extend(chunk.rough)
 }
 
-// Returns where each of the next few parts starts, and then where the last of them ends.
-fn next_parts(outlines: [Outline], first: Size) -> List<Size> {
+// Returns where each of the next few chunks starts, and then where the last of them ends.
+fn next_chunks(outlines: [Outline], first: Size) -> List<Size> {
   require first < outlines.size
 
   claim result.size >= 2 and result[0] == first and result[result.size - 1] > first
   claim every i in 1..result.size { result[i - 1] < result[i] <= outlines.size }
 
   var starts: List<Size> = [first], end = first
-  while end < outlines.size and starts.size <= parts_at_once {
-    end = part_end(outlines, end)
+  while end < outlines.size and starts.size <= chunks_at_once {
+    end = chunk_end(outlines, end)
     starts.push(end)
   }
 
   starts
 }
 
-fn part_end(outlines: [Outline], first: Size) -> Size {
+fn chunk_end(outlines: [Outline], first: Size) -> Size {
   claim if first < outlines.size { first < result <= outlines.size }
 
   var end = first, segments = 0
-  while end < outlines.size and segments < part_size {
+  while end < outlines.size and segments < chunk_size {
     segments += outlines[end].segments.size + 1
     end += 1
   }
@@ -185,7 +185,7 @@ fn part_end(outlines: [Outline], first: Size) -> Size {
   end
 }
 
-fn refine_parts<E>(
+fn refine_chunks<E>(
   outlines: [Outline],
   starts: [Size],
   stages: [Stage],
@@ -198,8 +198,8 @@ fn refine_parts<E>(
   claim if none_overflows(outlines, Setting { stages, precision }) { never fails Overflow }
   claim if succeeds { result.size == starts.size - 1 }
   claim if succeeds {
-    every k, part in result {
-      part.is_from(
+    every k, chunk in result {
+      chunk.is_from(
         outlines[starts[k]..starts[k + 1]],
         starts[k],
         Setting { stages, precision },
@@ -209,7 +209,7 @@ fn refine_parts<E>(
   }
 
   parallel.filled_by(starts.size - 1, i => {
-    refine_part(
+    refine_chunk(
       outlines[starts[i]..starts[i + 1]],
       starts[i],
       stages,
@@ -220,8 +220,8 @@ fn refine_parts<E>(
   })
 }
 
-// The part's first outline is at position `first` in the caller's artwork.
-fn refine_part<E>(
+// The chunk's first outline is at position `first` in the caller's artwork.
+fn refine_chunk<E>(
   outlines: [Outline],
   first: Size,
   stages: [Stage],

@@ -3,6 +3,7 @@
 part proofs/shapes
 
 import ./arithmetic { greater, lesser, quadratic_roots }
+import ./spans { Span }
 
 pub data Point { x: F64, y: F64 }
 
@@ -252,8 +253,8 @@ pub fn widened(frame: Frame, outline: Outline) -> Frame {
 
     if not is_inside {
       Cubic { start, first, second, end } = Cubic.of(from, segment)
-      across.add_curve(start.x, first.x, second.x, end.x)
-      down.add_curve(start.y, first.y, second.y, end.y)
+      add_curve(edit across, start.x, first.x, second.x, end.x)
+      add_curve(edit down, start.y, first.y, second.y, end.y)
     }
 
     from = to
@@ -262,21 +263,12 @@ pub fn widened(frame: Frame, outline: Outline) -> Frame {
   Frame { left: across.low, top: down.low, right: across.high, bottom: down.high }
 }
 
-type Span { low: F64, high: F64 }
-
-fn Span.has(self, value: F64) -> Bool { @low <= value <= @high }
-
-fn Span.add(edit self, value: F64) {
-  @low = lesser(value, @low)
-  @high = greater(value, @high)
-}
-
 // Widens the span to hold one coordinate of a cubic curve whose ends it holds already.
-inline fn Span.add_curve(edit self, a: F64, b: F64, c: F64, d: F64) {
-  if @has(b) and @has(c) { return }
+inline fn add_curve(edit span: Span, a: F64, b: F64, c: F64, d: F64) {
+  if span.has(b) and span.has(c) { return }
 
   // The curve turns back where its slope is 0.
   for t in quadratic_roots((d - a) + 3.0 * (b - c), (a - b) + (c - b), b - a) {
-    if 0.0 < t < 1.0 { @add(bezier(a, b, c, d, t)) }
+    if 0.0 < t < 1.0 { span.add(bezier(a, b, c, d, t)) }
   }
 }

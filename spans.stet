@@ -4,7 +4,6 @@
 part proofs/spans
 
 import ./arithmetic { greater, lesser }
-import ./shapes { Point }
 
 // A span with an end that isn't finite says nothing, and nor does any that's worked out from it.
 pub data Span { low: F64, high: F64 }
@@ -14,6 +13,14 @@ pub inline fn Span.is_finite(self) -> Bool { @low.is_finite() & @high.is_finite(
 pub spec fn Span.holds(self, x: F64) -> Bool {
   opaque
   not @is_finite() or @low <= x <= @high
+}
+
+// Unlike `holds`, this takes an end that's infinite at its word.
+pub fn Span.has(self, value: F64) -> Bool { @low <= value <= @high }
+
+pub fn Span.add(edit self, value: F64) {
+  @low = lesser(value, @low)
+  @high = greater(value, @high)
 }
 
 // Each operation's claim says that it bounds the one on numbers.
@@ -171,37 +178,3 @@ pub inline fn Span.rounded(self) -> Span {
     high: @high.round_half_even(),
   }
 }
-
-// An upright rectangle, as a span for each coordinate. Its methods bound those of a Point.
-pub data Patch { x: Span, y: Span }
-
-pub spec fn Patch.holds(self, point: Point) -> Bool { @x.holds(point.x) and @y.holds(point.y) }
-
-pub inline fn Patch.at(point: Point) -> Patch { Patch { x: Span.at(point.x), y: Span.at(point.y) } }
-
-pub inline fn Patch.plus(self, other: Patch) -> Patch {
-  Patch { x: @x.plus(other.x), y: @y.plus(other.y) }
-}
-
-pub inline fn Patch.minus(self, other: Patch) -> Patch {
-  Patch { x: @x.minus(other.x), y: @y.minus(other.y) }
-}
-
-pub inline fn Patch.times(self, factor: Span) -> Patch {
-  Patch { x: @x.times(factor), y: @y.times(factor) }
-}
-
-pub inline fn Patch.scaled(self, factor: F64) -> Patch {
-  Patch { x: @x.scaled(factor), y: @y.scaled(factor) }
-}
-
-// Bounds one point times any number in the span.
-pub inline fn Patch.along(point: Point, factor: Span) -> Patch {
-  Patch { x: factor.scaled(point.x), y: factor.scaled(point.y) }
-}
-
-pub inline fn Patch.union(self, other: Patch) -> Patch {
-  Patch { x: @x.union(other.x), y: @y.union(other.y) }
-}
-
-pub inline fn Patch.length_squared(self) -> Span { @x.squared().plus(@y.squared()) }

@@ -1,19 +1,19 @@
-// Times a designer's working session, in three parts. Name a part to run it alone.
+// Times a designer's working session, in three tasks. Name a task to run it alone.
 
 import bend { Frame, Outline }
 import ./session { Drag }
 
 fn main() {
-  parts = Env.args()
-  if parts.is_empty() or parts.has("headline") {
+  chosen = Env.args()
+  if chosen.is_empty() or chosen.has("headline") {
     bend_repeatedly("headline", session.headline(), drags: 200, moves: 500)
   }
 
-  if parts.is_empty() or parts.has("poster") {
+  if chosen.is_empty() or chosen.has("poster") {
     bend_repeatedly("poster", session.poster(), drags: 60, moves: 5)
   }
 
-  if parts.is_empty() or parts.has("points") { move_repeatedly(drags: 100, moves: 300) }
+  if chosen.is_empty() or chosen.has("points") { move_repeatedly(drags: 100, moves: 300) }
 }
 
 fn bend_repeatedly(name: Str, artwork: [Outline], drags: Size, moves: Size) {

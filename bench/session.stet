@@ -1,4 +1,4 @@
-// The artwork and the warps of a designer's working session, as TICKET.md describes it.
+// The artwork and the warps of a designer's working session.
 
 import bend { Frame, Outline, Point, Segment, Warp }
 import random { Rng }

@@ -237,7 +237,7 @@ spec fn has_flips(flips: [Flip], first: Int, lane: Lane, piece: Piece, setting: 
   }
 }
 
-spec fn Flip.shows(self, lane: Lane, piece: Piece, sample: Sample, setting: Setting) -> Bool {
+spec fn Flip.shows(self, lane: Lane, piece: Piece, sample: SampleIndex, setting: Setting) -> Bool {
   identical(
     @points.get(lane),
     model.probe_on(piece.source, piece.start, piece.length, sample).point,
@@ -246,7 +246,7 @@ spec fn Flip.shows(self, lane: Lane, piece: Piece, sample: Sample, setting: Sett
     and identical(@areas[lane], piece.sample(sample, setting).area)
 }
 
-spec fn Flip.is_copy(self, pack: Pack, sample: Sample, row: Row<Tangents>) -> Bool {
+spec fn Flip.is_copy(self, pack: Pack, sample: SampleIndex, row: Row<Tangents>) -> Bool {
   identical(@landings, row.points)
     and identical(@areas, row.cargo.areas)
     and every lane in 0..lanes {
