@@ -1,7 +1,8 @@
 import random { Rng }
-import ./fitting { Cubics, Tangents, samples_per_piece }
+import ./fitting { Cubics, Tangents }
 import ./formulas
 import ./loose
+import ./parts { samples_per_piece }
 import ./refining
 import ./rows { Row }
 import ./shapes { Cubic, Outline }

@@ -7,10 +7,10 @@
 
 import ./arithmetic { greater, lesser, solve }
 import ./edges { Edge, Slat }
-import ./fitting { Cubics, Interval, Precision, samples_per_piece }
+import ./fitting { Cubics, Precision }
 import ./formulas { Fill, Stage }
-import ./handles { Part }
 import ./model { Setting }
+import ./parts { Interval, Part, Sample, samples_per_piece }
 import ./rows { Mask, Numbers, has_lane, lanes, lanes_where }
 import ./shapes { Point }
 
@@ -111,8 +111,8 @@ pub fn cut(part: Part, stages: [Stage], tolerance: F64) -> F64? {
   claim has_fill(stages) or result is none
 
   last = try stages.find_last_where(stage => stage is :fill(_))
-  var samples = [sample_at(part, part.interval.at(0), []); samples_per_piece]
-  for i in 1..samples_per_piece { samples[i] = sample_at(part, part.interval.at(i), []) }
+  var samples = [part.sample_at(part.interval.at(0), []); samples_per_piece]
+  for i in 1..samples_per_piece { samples[i] = part.sample_at(part.interval.at(i), []) }
 
   for index, stage in stages[..last + 1] {
     if stage is :fill(fill) {
@@ -127,26 +127,6 @@ pub fn cut(part: Part, stages: [Stage], tolerance: F64) -> F64? {
   }
 
   none
-}
-
-// A point of a piece, and its tangent there, as long as the step to the next sample.
-type Sample { point: Point, step: Point }
-
-inline fn Sample.after(self, stage: Stage, is_end: Bool = false) -> Sample {
-  (point, step) = stage.follow(@point, @step, is_end)
-  Sample { point, step }
-}
-
-inline fn sample_at(part: Part, t: F64, stages: [Stage]) -> Sample {
-  step = part.source.velocity(t).times(part.interval.length / 4.0)
-  var sample = Sample { point: part.source.at(t), step }
-  for stage in stages { sample = sample.after(stage) }
-  sample
-}
-
-// Where the warps put the point that's a share of the way along the part.
-pub fn landing(part: Part, share: F64, stages: [Stage]) -> Point {
-  sample_at(part, part.interval.start + share * part.interval.length, stages).point
 }
 
 // A piece, and its samples as the earlier warps bring them to a fill.
@@ -194,7 +174,7 @@ inline fn Approach.each_leg(self, visit: fn(Stop, Stop)) {
     for share in Slat.between(before.point, before.step, after.point, after.step).turns() {
       if not 0.0 < share <= 1.0 { continue }
       t = interval.at(i) - (1.0 - share) * interval.length / 4.0
-      point = if share == 1.0 { after.point } else { sample_at(@part, t, @earlier).point }
+      point = if share == 1.0 { after.point } else { @part.sample_at(t, @earlier).point }
       next = Stop { t, x: @fill.place(point).x }
       visit(last, next)
       last = next
@@ -244,7 +224,7 @@ fn Approach.crossing(self, knot: Knot) -> F64 {
   })
 
   solve(under, over, x, t => {
-    Sample { point, step } = sample_at(@part, t, @earlier)
+    Sample { point, step } = @part.sample_at(t, @earlier)
     (@fill.place(point).x, step.x * @fill.scale.x * 4.0 / interval.length)
   })
 }

@@ -9,6 +9,7 @@ import ./arithmetic { greater, lesser }
 import ./folds { is_folded }
 import ./formulas { Formula, Stretch }
 import ./model { Probe, probe_on }
+import ./parts { Interval, SampleIndex, samples_per_piece }
 import ./rows { Cargo, Lane, Mask, Numbers, Points, Row, every_lane, lanes, lanes_where }
 import ./shapes { Cubic, Point }
 
@@ -19,36 +20,8 @@ pub type Halvings = Int where 0 <= it <= most_halvings
 
 pub data Precision { tolerance: F64, max_halvings: Halvings }
 
-// A piece is sampled at its ends and its quarters. So its two halves repeat all of its samples.
-pub const samples_per_piece = 5
-
-// Which of a piece's samples one is.
-pub type SampleIndex = Int where 0 <= it < samples_per_piece
-
 // The error between samples is estimated, so a fit has to be this far inside the tolerance.
 pub const margin = 0.9
-
-// A part of a curve's parameter, which runs from 0 to 1.
-pub data Interval { start: F64, length: F64 }
-
-pub inline fn Interval.at(self, sample: SampleIndex) -> F64 {
-  @start + @length * (F64(sample) / 4.0)
-}
-
-// Returns how long its first part is, if it's cut about this far along, or else in the middle.
-// That's a multiple of 2^-52, so that the second part ends exactly where the whole did.
-pub inline fn Interval.first_length(self, about: F64?) -> F64 {
-  claim if 0.0 <= @length <= 1.0 { 0.0 <= result <= @length }
-
-  rounded = ((about else @length / 2.0) + 1.0) - 1.0
-  if (0.0 < rounded) & (rounded < @length) { rounded } else { @length / 2.0 }
-}
-
-pub inline fn Interval.before(self, cut: F64) -> Interval { Interval { ..self, length: cut } }
-
-pub inline fn Interval.after(self, cut: F64) -> Interval {
-  Interval { start: @start + cut, length: @length - cut }
-}
 
 pub data Cubics {
   starts: Points = Points {},

@@ -9,15 +9,15 @@ part proofs/forest
 import cpu/simd512
 import ./creases { Cuts }
 import ./fitting {
-  Cubics, Fits, Halvings, Interval, Precision, SampleIndex, Tangents, five_of, most_halvings,
-  samples_per_piece, take_samples,
+  Cubics, Fits, Halvings, Precision, Tangents, five_of, most_halvings, take_samples,
 }
 import ./folds { Fold, is_folded }
 import ./formulas { Overflow, Stage }
 import ./grazes
-import ./handles { Part }
+import ./handles
 import ./model { Piece, Setting }
 import ./needs
+import ./parts { Interval, Part, SampleIndex, samples_per_piece }
 import ./rows { Lane, Mask, Numbers, Points, Row, first_lanes, has_lane, lanes, lanes_where }
 import ./shapes { Cubic, Frame, Outline, Point, Segment }
 

@@ -7,9 +7,10 @@
 import cpu/simd512
 import ./arithmetic { greater, lesser }
 import ./brushes { Brush }
-import ./fitting { Probes, Tangents, five_of, probes_in, samples_per_piece }
+import ./fitting { Probes, Tangents, five_of, probes_in }
 import ./formulas { Stage }
 import ./model
+import ./parts { samples_per_piece }
 import ./rows { Mask, Row, has_lane, lanes, lanes_where }
 
 // A brush's weight is the cube of the depth, so a graze that's no deeper than this moves a point by

@@ -7,8 +7,8 @@
 // If both handles were on one end, rounding alone can move one out of line. That one is put back.
 
 import ./arithmetic { greater, lesser }
-import ./fitting { Interval }
 import ./formulas { Stage }
+import ./parts { Part }
 import ./shapes { Cubic, Point }
 
 // A handle comes out by at most this share of the tolerance. That moves its curve by less than a
@@ -17,9 +17,6 @@ const reach = 1.0 / 32.0
 
 // Drawn artwork has rounded numbers, so a join is only a corner if it turns by over 10 degrees.
 const corner_slope = (10.0).to_radians().tan()
-
-// The part of a segment that a curve was fitted to.
-pub data Part { source: Cubic, interval: Interval }
 
 pub inline fn has_retracted(curve: Cubic) -> Bool {
   is_retracted(curve.first, curve.start) | is_retracted(curve.second, curve.end)
@@ -71,8 +68,8 @@ inline fn with_handles_out(
   tolerance: F64,
 ) -> Cubic {
   if stages.is_empty() { return curve }
-  leaving = true_way(curve, part.head(), before.map(other => other.tail()), stages)
-  arriving = true_way(reversed(curve), part.tail(), after.map(other => other.head()), stages)
+  leaving = true_way(curve, head_of(part), before.map(other => tail_of(other)), stages)
+  arriving = true_way(reversed(curve), tail_of(part), after.map(other => head_of(other)), stages)
   if leaving is none and arriving is none { return curve }
 
   // On a tiny curve, a longer handle would make a loop.
@@ -94,10 +91,10 @@ inline fn with_handles_out(
 // One end of a part, and the way into the part from there.
 type End { point: Point, way: Point }
 
-inline fn Part.head(self) -> End { end_at(@source, @interval.start) }
+inline fn head_of(part: Part) -> End { end_at(part.source, part.interval.start) }
 
-inline fn Part.tail(self) -> End {
-  end_at(reversed(@source), 1.0 - (@interval.start + @interval.length))
+inline fn tail_of(part: Part) -> End {
+  end_at(reversed(part.source), 1.0 - (part.interval.start + part.interval.length))
 }
 
 // Takes the rest of the curve from t on, by De Casteljau's construction on its control points'

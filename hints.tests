@@ -3,9 +3,8 @@
 import ./badges
 import ./bend { Problem }
 import ./creases
-import ./fitting { Interval }
 import ./formulas { Overflow }
-import ./handles { Part }
+import ./parts { Interval, Part }
 import ./shapes { Cubic, Outline, Point }
 import ./warps { Warp }
 

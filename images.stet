@@ -10,6 +10,7 @@ import ./brushes { Brush }
 import ./fitting
 import ./formulas { Arc, Bulge, Corners, Fill, Formula, Push, Stage, Twist, Wave }
 import ./model { Piece, Probe, Setting }
+import ./parts
 import ./patches { Patch }
 import ./rows { Lane, Mask, Numbers, Points, has_lane, lanes, lanes_where }
 import ./shapes { Frame, Outline, Point, stray }

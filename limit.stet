@@ -6,8 +6,8 @@ import ./bounds { Survey }
 import ./fitting { Halvings, Precision, most_halvings }
 import ./forest { Place, root_count }
 import ./formulas { Overflow, Stage }
-import ./handles { Part }
 import ./needs { halves_of_loose }
+import ./parts { Part }
 import ./rows { has_lane, lanes }
 import ./shapes { Outline }
 
@@ -25,7 +25,7 @@ fn first_rough_segment(outline: Outline, stages: [Stage], precision: Precision) 
     fails Overflow {
   count = root_count(outline)
   for first in 0..count by lanes {
-    roots = List.filled_by(min(lanes, count - first), i => needs.whole(outline.curve(first + i)))
+    roots = List.filled_by(min(lanes, count - first), i => Part.whole(outline.curve(first + i)))
     fitted = Survey.of(roots.map(root => root.source.hull()), stages)
       .fitted(1.0 / F64(1 << precision.max_halvings), precision.tolerance)
     var doubtful = List<Part>()

@@ -5,9 +5,9 @@
 // tolerance, which can only happen under a fill.
 
 import ./arithmetic { greater, lesser }
-import ./creases
 import ./formulas { Stage }
-import ./handles { Part, reversed, way_out }
+import ./handles { reversed, way_out }
+import ./parts { Part }
 import ./shapes { Cubic, Outline, Point }
 
 // A curve is straight if both of its handles are within this share of the tolerance of its line.
@@ -145,7 +145,7 @@ fn may_stray(curve: Cubic, part: Part, stages: [Stage], tolerance: F64) -> Bool 
   line = Line.between(curve.start, curve.end)
   var is_close = true
   for sixteenths in 1..16 {
-    point = creases.landing(part, F64(sixteenths) / 16.0, stages)
+    point = part.landing(F64(sixteenths) / 16.0, stages)
     if not line.is_near(point, 1.0 + reach, tolerance) { return false }
     is_close = is_close and line.is_near(point, sure, tolerance)
   }

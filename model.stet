@@ -9,12 +9,13 @@
 part proofs/model
 
 import ./creases
-import ./fitting { Estimate, Interval, Precision, Probes, SampleIndex, margin, most_halvings }
+import ./fitting { Estimate, Precision, Probes, margin, most_halvings }
 import ./folds { Fold }
 import ./formulas { Formula, Stage }
 import ./grazes
-import ./handles { Part }
+import ./handles
 import ./lines
+import ./parts { Interval, Part, SampleIndex }
 import ./shapes { Cubic, Frame, Outline, Point, Segment }
 
 // A sampled point, and what has happened to it so far.

@@ -7,26 +7,20 @@ part proofs/needs
 
 import cpu/simd512
 import ./creases { Cuts }
-import ./fitting {
-  Cubics, Halvings, Interval, Precision, Tangents, most_halvings, samples_per_piece,
-}
+import ./fitting { Cubics, Halvings, Precision, Tangents, most_halvings }
 import ./formulas { Overflow, Stage }
 import ./grazes
-import ./handles { Part }
 import ./model { Piece, Setting }
+import ./parts { Part, samples_per_piece }
 import ./rows { Mask, Numbers, Row, first_lanes, has_lane, lanes }
 import ./shapes { Cubic }
-
-pub fn whole(source: Cubic) -> Part {
-  Part { source, interval: Interval { start: 0.0, length: 1.0 } }
-}
 
 // Whether the segment needs no more curves than the subdivision limit allows.
 pub fn is_within_limit(source: Cubic, stages: [Stage], precision: Precision) -> Bool {
   claim result == model.is_within_limit(source, Setting { stages, precision })
 
-  proof need_of_one(whole(source), model.whole(source), Setting { stages, precision })
-  count([whole(source)], 0, 1 << precision.max_halvings, stages, precision) is not none
+  proof need_of_one(Part.whole(source), model.whole(source), Setting { stages, precision })
+  count([Part.whole(source)], 0, 1 << precision.max_halvings, stages, precision) is not none
 }
 
 // How many curves these parts need, which have each been halved `depth` times. Returns none if

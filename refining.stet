@@ -5,12 +5,13 @@ part proofs/refining
 import parallel
 import ./creases
 import ./folds { Fold }
-import ./fitting { Precision, samples_per_piece }
+import ./fitting { Precision }
 import ./forest { Findings, Forest, Place, root_count }
 import ./formulas { Overflow, Stage }
 import ./limit
 import ./lines
 import ./model { Setting, are_within, none_overflows }
+import ./parts { samples_per_piece }
 import ./shapes { Frame, Outline, Point, Segment }
 
 // `rough` has each segment that needed more curves than it was allowed, and `hulls` has the

@@ -94,7 +94,7 @@ proof fn halves_are_on_it(piece: Piece, setting: Setting) {
   claim is_on_its_curve(piece.first_half(setting)) and is_on_its_curve(piece.second_half(setting))
 }
 
-proof fn sample_is_unfolded(piece: Piece, sample: fitting.SampleIndex, setting: Setting) {
+proof fn sample_is_unfolded(piece: Piece, sample: parts.SampleIndex, setting: Setting) {
   require is_on_its_curve(piece), is_curve_unfolded(piece.source, setting.stages)
   claim not piece.sample(sample, setting).is_flipped()
 
