@@ -61,7 +61,7 @@ pub fn Badge.of(outline: Outline, left: F64, right: F64) -> Badge fails Misfit |
 fn Strip.slack(self, y: F64) -> F64 { rounding * greater(y.abs(), greater(-@left, @right)) }
 
 fn Strip.is_speck(self, slat: Slat) -> Bool {
-  slat.end.minus(slat.start).abs().total() <= @slack(slat.start.y)
+  slat.end.minus(slat.start).taxicab_length() <= @slack(slat.start.y)
 }
 
 // Puts a handle that's on an end, but for rounding, exactly there. Otherwise its last digit would
@@ -80,7 +80,7 @@ fn Strip.retracted(self, start: Point, segment: Segment) -> Segment {
 }
 
 fn Strip.snapped(self, handle: Point, ends: [Point; 2], speck: F64) -> Point {
-  ends.first_where(end => handle.minus(end).abs().total() <= greater(@slack(end.y), speck))
+  ends.first_where(end => handle.minus(end).taxicab_length() <= greater(@slack(end.y), speck))
     else handle
 }
 
@@ -112,7 +112,7 @@ fn Strip.runs(self, outline: Outline) -> (List<Slat>, List<Slat>) fails Misfit |
 fn Strip.add_run(self, run: Slat, edit runs: List<Slat>) fails Misfit | Overflow {
   slack = @slack(0.0)
   if run.end.x <= @left + slack or run.start.x >= @right - slack or @is_speck(run) { return }
-  if not (2.0 * run.velocity.sum(way => way.abs().total())).is_finite() { fail Overflow {} }
+  if not (2.0 * run.velocity.sum(way => way.taxicab_length())).is_finite() { fail Overflow {} }
   if run.start.x == run.end.x { fail :extra_crossing }
   runs.push(run.clipped(@left, @right))
 }

@@ -201,7 +201,7 @@ fn Approach.gain(self, later: [Stage]) -> F64 {
   for sample in @samples {
     var down = Sample { point: @fill.move(sample.point, 0.0).point, step: Point(0.0, 1.0) }
     for stage in later { down = down.after(stage) }
-    most = greater(down.step.abs().total(), most)
+    most = greater(down.step.taxicab_length(), most)
   }
 
   most

@@ -155,7 +155,7 @@ pub fn Slat.straightened(self) -> Slat {
   [a, b, c] = @velocity
   chord = a.plus(b).plus(c).times(1.0 / 3.0)
   is_straight =
-    @velocity.all(way => (way.y - way.x * slope_of(chord)).abs() <= 1e-13 * chord.abs().total())
+    @velocity.all(way => (way.y - way.x * slope_of(chord)).abs() <= 1e-13 * chord.taxicab_length())
   if is_straight { Slat { ..self, velocity: [chord; 3] } } else { self }
 }
 

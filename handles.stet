@@ -24,7 +24,7 @@ pub inline fn has_retracted(curve: Cubic) -> Bool {
 
 // One that's very nearly on its point counts too, since rounding turns it any way.
 inline fn is_retracted(handle: Point, point: Point) -> Bool {
-  span(handle.minus(point)) <= 1e-9 * span(point)
+  handle.minus(point).taxicab_length() <= 1e-9 * point.taxicab_length()
 }
 
 // The curve was fitted to `part`, which joins the parts before and after it, if there are any.
@@ -41,7 +41,7 @@ pub inline fn aimed(
   var mended = with_handles_out(curve, part, before, after, stages, tolerance)
   if has_slipped(mended, part.source) {
     mended.first = mended.end
-  } else if has_slipped(reversed(mended), reversed(part.source)) {
+  } else if has_slipped(mended.reversed(), part.source.reversed()) {
     mended.second = mended.start
   }
 
@@ -51,11 +51,12 @@ pub inline fn aimed(
 // Whether both handles were on the source's end, and only rounding has moved the first one off the
 // curve's. It's measured from the start, so it keeps that point's rounding too.
 inline fn has_slipped(curve: Cubic, source: Cubic) -> Bool {
-  rounding = 1e-9 * span(curve.end.minus(curve.start)) + 1e-14 * span(curve.end)
+  rounding =
+    1e-9 * curve.end.minus(curve.start).taxicab_length() + 1e-14 * curve.end.taxicab_length()
   source.first == source.end
     and source.second == source.end
     and curve.second == curve.end
-    and span(curve.first.minus(curve.end)) <= rounding
+    and curve.first.minus(curve.end).taxicab_length() <= rounding
 }
 
 // A handle stays as it is at a loose end or a corner, or if the curve already goes the right way.
@@ -69,11 +70,14 @@ inline fn with_handles_out(
 ) -> Cubic {
   if stages.is_empty() { return curve }
   leaving = true_way(curve, head_of(part), before.map(other => tail_of(other)), stages)
-  arriving = true_way(reversed(curve), tail_of(part), after.map(other => head_of(other)), stages)
+  arriving = true_way(curve.reversed(), tail_of(part), after.map(other => head_of(other)), stages)
   if leaving is none and arriving is none { return curve }
 
   // On a tiny curve, a longer handle would make a loop.
-  size = greater(span(curve.end.minus(curve.start)), span(curve.second.minus(curve.first)))
+  size = greater(
+    curve.end.minus(curve.start).taxicab_length(),
+    curve.second.minus(curve.first).taxicab_length(),
+  )
   length = lesser(reach * tolerance, size / 4.0)
   pulled = Cubic {
     ..curve,
@@ -94,32 +98,11 @@ type End { point: Point, way: Point }
 inline fn head_of(part: Part) -> End { end_at(part.source, part.interval.start) }
 
 inline fn tail_of(part: Part) -> End {
-  end_at(reversed(part.source), 1.0 - (part.interval.start + part.interval.length))
+  end_at(part.source.reversed(), 1.0 - (part.interval.start + part.interval.length))
 }
 
-// Takes the rest of the curve from t on, by De Casteljau's construction on its control points'
-// gaps.
 inline fn end_at(curve: Cubic, t: F64) -> End {
-  (early, middle, late) =
-    (curve.first.minus(curve.start), curve.second.minus(curve.first), curve.end.minus(curve.second))
-  if t == 0.0 {
-    return End { point: curve.start, way: first_step(early, middle, late) }
-  }
-
-  next = middle.mix(late, t)
-  End { point: curve.at(t), way: first_step(early.mix(middle, t).mix(next, t), next, late) }
-}
-
-// A curve's direction is toward the nearest control point, in order, that isn't on its end.
-inline fn first_step(first: Point, second: Point, third: Point) -> Point {
-  still = Point(0.0, 0.0)
-  if first != still { first } else if second != still { second } else { third }
-}
-
-pub inline fn way_out(curve: Cubic) -> Point { end_at(curve, 0.0).way }
-
-pub inline fn reversed(curve: Cubic) -> Cubic {
-  Cubic { start: curve.end, first: curve.second, second: curve.first, end: curve.start }
+  End { point: if t == 0.0 { curve.start } else { curve.at(t) }, way: curve.way_from(t) }
 }
 
 // The way that the curve should leave its start, if its handle there is retracted at a smooth join.
@@ -132,12 +115,12 @@ inline fn true_way(curve: Cubic, own: End, other: End?, stages: [Stage]) -> Poin
   var point = own.point, step = own.way
   for stage in stages { (point, step) = stage.follow(point, step, is_end: false) }
 
-  way = scaled(step)
+  way = step.taxicab_unit()
   if way.is_finite() { way } else { none }
 }
 
 inline fn pulled_out(handle: Point, point: Point, way: Point?, length: F64) -> Point {
-  if way is some(unit) and span(handle.minus(point)) < length {
+  if way is some(unit) and handle.minus(point).taxicab_length() < length {
     point.plus(unit.times(length))
   } else {
     handle
@@ -146,15 +129,10 @@ inline fn pulled_out(handle: Point, point: Point, way: Point?, length: F64) -> P
 
 // About how many radians the curve is from going those ways.
 inline fn worst_miss(curve: Cubic, leaving: Point?, arriving: Point?) -> F64 {
-  greater(miss(curve, leaving), miss(reversed(curve), arriving))
+  greater(miss(curve, leaving), miss(curve.reversed(), arriving))
 }
 
 inline fn miss(curve: Cubic, way: Point?) -> F64 {
   wanted = way else return 0.0
-  span(scaled(way_out(curve)).minus(wanted))
+  curve.way_out().taxicab_unit().minus(wanted).taxicab_length()
 }
-
-// A step's length across plus its length down, which needs no square root.
-inline fn span(step: Point) -> F64 { step.abs().total() }
-
-inline fn scaled(step: Point) -> Point { step.times(1.0 / span(step)) }

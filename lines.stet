@@ -6,7 +6,6 @@
 
 import ./arithmetic { greater, lesser }
 import ./formulas { Stage }
-import ./handles { reversed, way_out }
 import ./parts { Part }
 import ./shapes { Cubic, Outline, Point }
 
@@ -185,7 +184,7 @@ inline fn spoils_a_join(outline: Outline, chosen: [Bool], i: Size) -> Bool {
 
 // Whether both of its handles go its line's way, but for rounding, as most straight curves' do.
 inline fn is_aligned(curve: Cubic) -> Bool {
-  way = heading(curve.end.minus(curve.start))
+  way = curve.end.minus(curve.start).square_unit()
   is_along(way, curve.first.minus(curve.start), 1e-10)
     and is_along(way, curve.end.minus(curve.second), 1e-10)
 }
@@ -198,10 +197,10 @@ inline fn spoils(outline: Outline, chosen: [Bool], i: Size, side: Side) -> Bool 
   Join { near, far, other, most } = smooth_join(outline, i, side) else return false
   (near_line, far_line) = (near.end.minus(near.start), far.end.minus(far.start))
   if chosen[other] and runs_on(near_line, far_line, most) { return false }
-  if not runs_on(near_line, way_out(far), most) { return true }
+  if not runs_on(near_line, far.way_out(), most) { return true }
 
   // If either line would do by itself, the earlier one stays.
-  chosen[other] and other < i and runs_on(way_out(near), far_line, most)
+  chosen[other] and other < i and runs_on(near.way_out(), far_line, most)
 }
 
 // Both curves start at the join, and the far one is the outline's curve `other`. With lines, it
@@ -213,11 +212,11 @@ inline fn smooth_join(outline: Outline, i: Size, side: Side) -> Join? {
 
   other = try neighbor(outline, i, side)
   (near, far) = match side {
-    :before => (outline.curve(i), reversed(outline.curve(other)))
-    :after => (reversed(outline.curve(i)), outline.curve(other))
+    :before => (outline.curve(i), outline.curve(other).reversed())
+    :after => (outline.curve(i).reversed(), outline.curve(other))
   }
 
-  Join { near, far, other, most: try allowed_slope(way_out(near), way_out(far)) }
+  Join { near, far, other, most: try allowed_slope(near.way_out(), far.way_out()) }
 }
 
 // How far a join may turn with lines, given two steps away from it. Returns none at a corner.
@@ -226,7 +225,7 @@ inline fn allowed_slope(one: Point, other: Point) -> F64? {
 
   // One that only turns by rounding has to stay that way.
   if runs_on(one, other, slight_slope) { return slight_slope }
-  slope = (heading(one).cross(other) / heading(one).dot(other)).abs()
+  slope = (one.square_unit().cross(other) / one.square_unit().dot(other)).abs()
   (slope + slight_slope) / (1.0 - slope * slight_slope)  // The two angles are added.
 }
 
@@ -255,7 +254,7 @@ inline fn is_point(curve: Cubic) -> Bool {
 
 // Whether two steps away from a join go opposite ways, to within this slope.
 inline fn runs_on(one: Point, other: Point, slope: F64) -> Bool {
-  is_along(heading(one), other.times(-1.0), slope)
+  is_along(one.square_unit(), other.times(-1.0), slope)
 }
 
 // Whether the step turns from that way by less than this slope. One of no length goes no way at
@@ -268,7 +267,7 @@ inline fn is_straight(curve: Cubic, tolerance: F64) -> Bool {
   // Most curves are far from straight, which takes no division to see. Tiny areas may be rounding.
   chord = curve.end.minus(curve.start)
   area = chord.cross(curve.first.minus(curve.start)).abs()
-  if area > reach * tolerance * chord.abs().total() + 1e-300 { return false }
+  if area > reach * tolerance * chord.taxicab_length() + 1e-300 { return false }
 
   line = Line.between(curve.start, curve.end)
   line.is_near(curve.first, reach, tolerance) & line.is_near(curve.second, reach, tolerance)
@@ -278,7 +277,11 @@ inline fn is_straight(curve: Cubic, tolerance: F64) -> Bool {
 type Line { start: Point, end: Point, way: Point }
 
 inline fn Line.between(start: Point, end: Point) -> Line {
-  Line { start, end, way: if start == end { Point(1.0, 0.0) } else { heading(end.minus(start)) } }
+  Line {
+    start,
+    end,
+    way: if start == end { Point(1.0, 0.0) } else { end.minus(start).square_unit() },
+  }
 }
 
 // Whether the point is within this share of the tolerance of the line, which stops at its ends.
@@ -287,10 +290,4 @@ inline fn Line.is_near(self, point: Point, share: F64, tolerance: F64) -> Bool {
   beyond = greater(@way.dot(from_end), 0.0) - lesser(@way.dot(from_start), 0.0)
   gap = Point(beyond / tolerance, @way.cross(from_start) / tolerance)
   gap.length_squared() <= share * share * @way.length_squared()
-}
-
-// The step that goes the same way, and whose longer side is 1. It's NaN for a step of no length.
-inline fn heading(step: Point) -> Point {
-  side = greater(step.x.abs(), step.y.abs())
-  Point(step.x / side, step.y / side)
 }

@@ -32,10 +32,25 @@ internal fn Point.cross(self, other: Point) -> F64 { @x * other.y - @y * other.x
 
 internal fn Point.length(self) -> F64 { @x.hypot(@y) }
 
-// The step of length 1 that goes the same way. It isn't finite for a step of no length.
+// A step's length across plus its length down, which needs no square root.
+internal inline fn Point.taxicab_length(self) -> F64 { @abs().total() }
+
+// Each of the next three is the step that goes the same way and is 1 long, by some measure. None is
+// finite for a step of no length. They round differently, so swapping them changes answers.
+//
+// This one has a true length of 1, for measuring distances along it.
 internal fn Point.unit(self) -> Point {
   length = @length()
   Point(@x / length, @y / length)
+}
+
+// This one is the cheapest, and goes with a length that's measured by `taxicab_length`.
+internal inline fn Point.taxicab_unit(self) -> Point { @times(1.0 / @taxicab_length()) }
+
+// This one's longer side is 1. Unlike those, it never overflows, however long or short the step.
+internal inline fn Point.square_unit(self) -> Point {
+  side = greater(@x.abs(), @y.abs())
+  Point(@x / side, @y / side)
 }
 
 // These two round once where `plus`, `times` and `dot` would round twice.
@@ -140,6 +155,28 @@ pub inline fn Cubic.velocity(self, t: F64) -> Point {
   middle = @second.minus(@first).times(6.0 * s * t)
   late = @end.minus(@second).times(3.0 * t * t)
   early.plus(middle).plus(late)
+}
+
+internal inline fn Cubic.reversed(self) -> Cubic {
+  Cubic { start: @end, first: @second, second: @first, end: @start }
+}
+
+// A curve's direction is toward the nearest control point, in order, that isn't on its start.
+internal inline fn Cubic.way_out(self) -> Point { @way_from(0.0) }
+
+// The same for the rest of the curve from t on, by De Casteljau's construction on the gaps between
+// its control points.
+internal inline fn Cubic.way_from(self, t: F64) -> Point {
+  (early, middle, late) = (@first.minus(@start), @second.minus(@first), @end.minus(@second))
+  if t == 0.0 { return first_step(early, middle, late) }
+
+  next = middle.mix(late, t)
+  first_step(early.mix(middle, t).mix(next, t), next, late)
+}
+
+inline fn first_step(first: Point, second: Point, last: Point) -> Point {
+  still = Point(0.0, 0.0)
+  if first != still { first } else if second != still { second } else { last }
 }
 
 // An upright rectangle.
