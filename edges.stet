@@ -5,6 +5,7 @@
 // much narrower than itself.
 
 import ./arithmetic { greater, lesser, quadratic_roots }
+import ./joins
 import ./shapes { Frame, Point, Segment }
 
 // A part of a segment. Its velocity is the quadratic curve with those three control points, which
@@ -168,9 +169,6 @@ pub fn Slat.is_steeper(self, slope: F64) -> Bool {
   })
 }
 
-// In radians. Beside a retracted handle, rounding can turn a smooth join by a tenth of this.
-const least_turn = 1e-5
-
 // The slats go from left to right. The first and the last are the lines that carry it on beyond
 // those, and so never end.
 pub type Edge {
@@ -191,8 +189,7 @@ pub fn Edge.of(take slats: List<Slat>) -> Edge? {
 
 fn kink(behind: Point, ahead: Point) -> F64 {
   (before, after) = (slope_of(behind), slope_of(ahead))
-  jump = (after - before).abs()
-  if jump > least_turn * (1.0 + before * after) { jump } else { 0.0 }
+  if joins.is_crease(before, after) { (after - before).abs() } else { 0.0 }
 }
 
 // The frame around the control points of all but its first and last slats.

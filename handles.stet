@@ -8,15 +8,13 @@
 
 import ./arithmetic { greater, lesser }
 import ./formulas { Stage }
+import ./joins
 import ./parts { Part }
 import ./shapes { Cubic, Point }
 
 // A handle comes out by at most this share of the tolerance. That moves its curve by less than a
 // quarter of what `fitting.margin` leaves spare.
 const reach = 1.0 / 32.0
-
-// Drawn artwork has rounded numbers, so a join is only a corner if it turns by over 10 degrees.
-const corner_slope = (10.0).to_radians().tan()
 
 pub inline fn has_retracted(curve: Cubic) -> Bool {
   is_retracted(curve.first, curve.start) | is_retracted(curve.second, curve.end)
@@ -109,8 +107,7 @@ inline fn end_at(curve: Cubic, t: F64) -> End {
 // Returns none where the warps crush the artwork.
 inline fn true_way(curve: Cubic, own: End, other: End?, stages: [Stage]) -> Point? {
   if not is_retracted(curve.first, curve.start) { return none }
-  behind = (try other).way
-  if own.way.cross(behind).abs() > -corner_slope * own.way.dot(behind) { return none }
+  if joins.is_corner(own.way, (try other).way) { return none }
 
   var point = own.point, step = own.way
   for stage in stages { (point, step) = stage.follow(point, step, is_end: false) }

@@ -6,17 +6,12 @@
 
 import ./arithmetic { greater, lesser }
 import ./formulas { Stage }
+import ./joins { allowed_slope, is_along, runs_on }
 import ./parts { Part }
 import ./shapes { Cubic, Outline, Point }
 
 // A curve is straight if both of its handles are within this share of the tolerance of its line.
 const reach = 0.1
-
-// Saved artwork has rounded numbers, so a join is smooth if it turns by less than a degree.
-const smooth_slope = (1.0).to_radians().tan()
-
-// Lines may turn one further by as much as rounding is allowed to.
-const slight_slope = (0.001).to_radians().tan()
 
 // If a line's samples are within this share of the tolerance, all of it is within the tolerance,
 // even where a badge's faint details bring the samples nearer and take the rest further away.
@@ -219,16 +214,6 @@ inline fn smooth_join(outline: Outline, i: Size, side: Side) -> Join? {
   Join { near, far, other, most: try allowed_slope(near.way_out(), far.way_out()) }
 }
 
-// How far a join may turn with lines, given two steps away from it. Returns none at a corner.
-inline fn allowed_slope(one: Point, other: Point) -> F64? {
-  if not runs_on(one, other, smooth_slope) { return none }
-
-  // One that only turns by rounding has to stay that way.
-  if runs_on(one, other, slight_slope) { return slight_slope }
-  slope = (one.square_unit().cross(other) / one.square_unit().dot(other)).abs()
-  (slope + slight_slope) / (1.0 - slope * slight_slope)  // The two angles are added.
-}
-
 // The curve that curve i joins, past any that are only a point. There's none at a loose end.
 inline fn neighbor(outline: Outline, i: Size, side: Side) -> Size? {
   proved require i < outline.segments.size
@@ -250,17 +235,6 @@ inline fn neighbor(outline: Outline, i: Size, side: Side) -> Size? {
 
 inline fn is_point(curve: Cubic) -> Bool {
   curve.end == curve.start and curve.first == curve.start and curve.second == curve.start
-}
-
-// Whether two steps away from a join go opposite ways, to within this slope.
-inline fn runs_on(one: Point, other: Point, slope: F64) -> Bool {
-  is_along(one.square_unit(), other.times(-1.0), slope)
-}
-
-// Whether the step turns from that way by less than this slope. One of no length goes no way at
-// all.
-inline fn is_along(way: Point, step: Point, slope: F64) -> Bool {
-  way.cross(step).abs() < slope * way.dot(step)
 }
 
 inline fn is_straight(curve: Cubic, tolerance: F64) -> Bool {
