@@ -1,5 +1,8 @@
 // Arithmetic on plain numbers, which knows nothing of artwork or warps.
 
+// A number may be out by this share of the ones that it came from, just from how it was worked out.
+pub const last_digits = 1e-14
+
 // These are one instruction each, where `max` and `min` need several to pass on a NaN.
 pub inline fn greater(a: F64, b: F64) -> F64 {
   if a > b { a } else { b }

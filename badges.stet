@@ -1,8 +1,9 @@
 // Finds the top and the bottom edge of a badge, or else why it doesn't fit.
 
-import ./arithmetic { greater, lesser }
+import ./arithmetic { greater, last_digits, lesser }
 import ./edges { Edge, Slat, slope_spread }
 import ./formulas { Overflow }
+import ./retraction { is_drawn_on }
 import ./shapes { Frame, Outline, Point, Segment, widened }
 
 // What's wrong with a badge, between its fill's left and right.
@@ -19,11 +20,8 @@ pub table Misfit.reason(self) -> Str {
 // The margin lets in a slope of exactly 100, however it's rounded.
 pub const steepest_slope = 100.0 + 1e-9
 
-// A number may be out by this share of a badge's coordinates, just from how it was worked out.
-const rounding = 1e-14
-
-// A slat that has been halved this often is far smaller than that. This has nothing to do with the
-// subdivision limit, which is on the artwork's segments.
+// A slat that has been halved this often is far smaller than rounding. This has nothing to do with
+// the subdivision limit, which is on the artwork's segments.
 const deepest_slat = 60
 
 type Depth = Int where 0 <= it <= deepest_slat
@@ -57,8 +55,11 @@ pub fn Badge.of(outline: Outline, left: F64, right: F64) -> Badge fails Misfit |
   Badge { top, bottom, creases: (top.corners() + bottom.corners()).sorted(), extent, least_gap }
 }
 
-// How far rounding may have moved a point of the strip that's at this y.
-fn Strip.slack(self, y: F64) -> F64 { rounding * greater(y.abs(), greater(-@left, @right)) }
+// How large the coordinates are, for a point of the strip that's at this y.
+fn Strip.coordinates(self, y: F64) -> F64 { greater(y.abs(), greater(-@left, @right)) }
+
+// How far rounding may have moved that point.
+fn Strip.slack(self, y: F64) -> F64 { last_digits * @coordinates(y) }
 
 fn Strip.is_speck(self, slat: Slat) -> Bool {
   slat.end.minus(slat.start).taxicab_length() <= @slack(slat.start.y)
@@ -66,22 +67,20 @@ fn Strip.is_speck(self, slat: Slat) -> Bool {
 
 // Puts a handle that's on an end, but for rounding, exactly there. Otherwise its last digit would
 // say which way the edge carries on.
-fn Strip.retracted(self, start: Point, segment: Segment) -> Segment {
-  // A badge that was moved here keeps the rounding from where it was drawn.
+fn Strip.with_snapped_handles(self, start: Point, segment: Segment) -> Segment {
   hull = Frame.at(start).union(segment.hull())
-  speck = 1e-9 * lesser(hull.width() + hull.height(), @right - @left)
+  size = lesser(hull.width() + hull.height(), @right - @left)
   match segment {
     :line(_) => segment
-    :quadratic(control, end) => :quadratic(@snapped(control, [start, end], speck), end)
+    :quadratic(control, end) => :quadratic(@snapped(control, [start, end], size), end)
     :cubic(first, second, end) => {
-      :cubic(@snapped(first, [start, end], speck), @snapped(second, [end, start], speck), end)
+      :cubic(@snapped(first, [start, end], size), @snapped(second, [end, start], size), end)
     }
   }
 }
 
-fn Strip.snapped(self, handle: Point, ends: [Point; 2], speck: F64) -> Point {
-  ends.first_where(end => handle.minus(end).taxicab_length() <= greater(@slack(end.y), speck))
-    else handle
+fn Strip.snapped(self, handle: Point, ends: [Point; 2], size: F64) -> Point {
+  ends.first_where(end => is_drawn_on(handle, end, size, @coordinates(end.y))) else handle
 }
 
 // Cuts the outline wherever it turns back. Returns the parts in the strip that go to the right, and
@@ -89,7 +88,8 @@ fn Strip.snapped(self, handle: Point, ends: [Point; 2], speck: F64) -> Point {
 fn Strip.runs(self, outline: Outline) -> (List<Slat>, List<Slat>) fails Misfit | Overflow {
   var rightward = List<Slat>(), leftward = List<Slat>(), from = outline.start
   for i in 0..=outline.segments.size {
-    whole = Slat.of(from, @retracted(from, outline.segments.get(i) else :line(outline.start)))
+    segment = outline.segments.get(i) else :line(outline.start)
+    whole = Slat.of(from, @with_snapped_handles(from, segment))
     from = whole.end
 
     var start = 0.0

@@ -18,6 +18,7 @@ import ./handles
 import ./model { Piece, Setting }
 import ./needs
 import ./parts { Interval, Part, SampleIndex, samples_per_piece }
+import ./retraction { has_retracted }
 import ./rows { Lane, Mask, Numbers, Points, Row, first_lanes, has_lane, lanes, lanes_where }
 import ./shapes { Cubic, Frame, Outline, Point, Segment }
 
@@ -498,7 +499,7 @@ inline fn Forest.settle(
 
 inline fn Pack.record(edit self, outcome: Outcome, fitted: Cubics, first_half: Size, flips: Size) {
   @curves = fitted
-  @retracted = lanes_where(lane => handles.has_retracted(fitted.get(lane)))
+  @retracted = lanes_where(lane => has_retracted(fitted.get(lane)))
   (@halved, @rough, @folded) = (outcome.halved, outcome.rough, outcome.folded)
   (@first_half, @flips) = (first_half, flips)
 }
@@ -725,7 +726,7 @@ pub fn Forest.gather(
   segments = List.filled_by(@kept.size, i => {
     (pack, lane) = (packs[@kept[i].n / lanes], @kept[i].n % lanes)
     if has_lane(pack.retracted, lane) {
-      return @aimed(pack.curves.get(lane), i, outline, stages, precision)
+      return @mended(pack.curves.get(lane), i, outline, stages, precision)
     }
 
     curves = pack.curves
@@ -747,8 +748,8 @@ pub spec fn Forest.has_gathered(self, outline: Outline, setting: Setting) -> Boo
   @is_listed(outline) and identical(@kept_pieces, model.pieces(outline, setting))
 }
 
-// Aims the retracted handles of the curve that was fitted to the outline's kept piece i.
-fn Forest.aimed(
+// Mends the retracted handles of the curve that was fitted to the outline's kept piece i.
+fn Forest.mended(
   self,
   fitted: Cubic,
   i: Size,
@@ -759,7 +760,7 @@ fn Forest.aimed(
   spec setting = Setting { stages, precision }
 
   proved require @is_grown(setting) and @is_listed(outline) and i < @kept.size
-  proved require identical(fitted, @kept_pieces[i].curve(setting)) and handles.has_retracted(fitted)
+  proved require identical(fitted, @kept_pieces[i].curve(setting)) and has_retracted(fitted)
   claim identical(result, model.curve_at(@kept_pieces, i, outline.is_closed, setting).segment())
 
   last = @kept.size - 1
@@ -776,7 +777,7 @@ fn Forest.aimed(
   }
 
   part = @part(i, outline, proof_only(setting))
-  handles.aimed(fitted, part, before, after, stages, precision.tolerance).segment()
+  handles.mended(fitted, part, before, after, stages, precision.tolerance).segment()
 }
 
 // The part of its segment that the outline's kept piece i stands for.

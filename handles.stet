@@ -2,31 +2,24 @@
 //
 // A fitted curve's handles are its piece's warped tangents. A retracted one has no length, so the
 // curve takes its direction from a further control point, which the warps have moved out of line.
-// Such a handle is pulled out a little, the way that the warped outline really goes.
-//
-// If both handles were on one end, rounding alone can move one out of line. That one is put back.
+// There are two ways to mend that. If the warps have turned the curve, the handle is aimed: it's
+// pulled out a little, the way that the warped outline really goes. If both handles were on one
+// end, and only rounding has moved the further one, that's put back.
 
 import ./arithmetic { greater, lesser }
 import ./formulas { Stage }
 import ./joins
 import ./parts { Part }
+import ./retraction { has_slipped, is_retracted }
 import ./shapes { Cubic, Point }
 
 // A handle comes out by at most this share of the tolerance. That moves its curve by less than a
 // quarter of what `fitting.margin` leaves spare.
 const reach = 1.0 / 32.0
 
-pub inline fn has_retracted(curve: Cubic) -> Bool {
-  is_retracted(curve.first, curve.start) | is_retracted(curve.second, curve.end)
-}
-
-// One that's very nearly on its point counts too, since rounding turns it any way.
-inline fn is_retracted(handle: Point, point: Point) -> Bool {
-  handle.minus(point).taxicab_length() <= 1e-9 * point.taxicab_length()
-}
-
 // The curve was fitted to `part`, which joins the parts before and after it, if there are any.
-pub inline fn aimed(
+// Aiming comes first, since an end whose handle has come out needs nothing put back.
+pub inline fn mended(
   curve: Cubic,
   part: Part,
   before: Part?,
@@ -36,29 +29,11 @@ pub inline fn aimed(
 ) -> Cubic {
   claim identical(result.start, curve.start) and identical(result.end, curve.end)
 
-  var mended = with_handles_out(curve, part, before, after, stages, tolerance)
-  if has_slipped(mended, part.source) {
-    mended.first = mended.end
-  } else if has_slipped(mended.reversed(), part.source.reversed()) {
-    mended.second = mended.start
-  }
-
-  mended
-}
-
-// Whether both handles were on the source's end, and only rounding has moved the first one off the
-// curve's. It's measured from the start, so it keeps that point's rounding too.
-inline fn has_slipped(curve: Cubic, source: Cubic) -> Bool {
-  rounding =
-    1e-9 * curve.end.minus(curve.start).taxicab_length() + 1e-14 * curve.end.taxicab_length()
-  source.first == source.end
-    and source.second == source.end
-    and curve.second == curve.end
-    and curve.first.minus(curve.end).taxicab_length() <= rounding
+  put_back(aimed(curve, part, before, after, stages, tolerance), part.source)
 }
 
 // A handle stays as it is at a loose end or a corner, or if the curve already goes the right way.
-inline fn with_handles_out(
+inline fn aimed(
   curve: Cubic,
   part: Part,
   before: Part?,
@@ -88,6 +63,23 @@ inline fn with_handles_out(
   } else {
     curve
   }
+}
+
+inline fn put_back(curve: Cubic, source: Cubic) -> Cubic {
+  if belongs_on_end(curve, source) { return Cubic { ..curve, first: curve.end } }
+  if belongs_on_end(curve.reversed(), source.reversed()) {
+    return Cubic { ..curve, second: curve.start }
+  }
+
+  curve
+}
+
+// Whether both handles were on the source's end, and only rounding keeps the first off the curve's.
+inline fn belongs_on_end(curve: Cubic, source: Cubic) -> Bool {
+  source.first == source.end
+    and source.second == source.end
+    and curve.second == curve.end
+    and has_slipped(curve)
 }
 
 // One end of a part, and the way into the part from there.

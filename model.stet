@@ -16,6 +16,7 @@ import ./grazes
 import ./handles
 import ./lines
 import ./parts { Interval, Part, SampleIndex }
+import ./retraction { has_retracted }
 import ./shapes { Cubic, Frame, Outline, Point, Segment }
 
 // A sampled point, and what has happened to it so far.
@@ -323,7 +324,7 @@ pub spec fn part_at(pieces: [Piece], i: Int, is_closed: Bool) -> Part? {
   (try pieces.get(if is_closed { around } else { i })).part()
 }
 
-// The curve that was fitted to one of an outline's pieces, with any retracted handle aimed.
+// The curve that was fitted to one of an outline's pieces, with any retracted handle mended.
 pub spec fn curve_at(pieces: [Piece], i: Int, is_closed: Bool, setting: Setting) -> Cubic {
   opaque
 
@@ -332,11 +333,11 @@ pub spec fn curve_at(pieces: [Piece], i: Int, is_closed: Bool, setting: Setting)
   claim identical(result.end, pieces[i].curve(setting).end)
 
   fitted = pieces[i].curve(setting)
-  if not handles.has_retracted(fitted) { return fitted }
+  if not has_retracted(fitted) { return fitted }
   if setting.stages.size > Size.max_items() { return fitted }  // No real list is so long.
 
   (before, after) = (part_at(pieces, i - 1, is_closed), part_at(pieces, i + 1, is_closed))
-  handles.aimed(
+  handles.mended(
     fitted,
     pieces[i].part(),
     before,

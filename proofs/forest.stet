@@ -195,7 +195,7 @@ spec fn is_settled(
 spec fn Pack.describes(self, lane: Lane, piece: Piece) -> Bool {
   identical(@starts[lane], piece.start)
     and identical(@lengths[lane], piece.length)
-    and has_lane(@retracted, lane) == handles.has_retracted(@curves.get(lane))
+    and has_lane(@retracted, lane) == has_retracted(@curves.get(lane))
 }
 
 spec fn Outcome.fits(self, curves: Cubics, lane: Lane, piece: Piece, setting: Setting) -> Bool {
