@@ -7,16 +7,16 @@
 part proofs/forest
 
 import cpu/simd512
-import ./creases { Cuts }
-import ./fitting {
-  Cubics, Fits, Halvings, Precision, Tangents, five_of, most_halvings, take_samples,
-}
+import ./fitting { Cubics, Halvings, Precision, Tangents, five_of, most_halvings }
 import ./folds { Fold, is_folded }
 import ./formulas { Overflow, Stage }
-import ./grazes
 import ./handles
 import ./model { Piece, Setting }
 import ./needs
+import ./packs {
+  Judgement, Outcome, Pack, half_of, is_sampled, next_lane, no_lane_left, packs_per_batch,
+  sample_batch,
+}
 import ./parts { Interval, Part, SampleIndex, samples_per_piece }
 import ./retraction { has_retracted }
 import ./rows { Lane, Mask, Numbers, Points, Row, first_lanes, has_lane, lanes, lanes_where }
@@ -28,8 +28,6 @@ pub data Place { outline: Int, segment: Int }
 
 // `rough` has each segment that needed more curves than it was allowed.
 pub data Findings { folds: List<Fold> = [], rough: List<Place> = [] }
-
-const packs_per_batch = 4
 
 // A forest is crowded once it has this many pieces, which take 3 MB, and a few more for each root.
 const many_pieces = 1 << 15
@@ -59,27 +57,6 @@ pub fn Forest.new(pieces: Size) -> Forest {
   forest.packs.reserve(pieces / lanes + 1)
   forest.kept.reserve(64)
   forest
-}
-
-type Pack {
-  // At first the whole segment that each piece is a part of, and then the curve that's fitted to
-  // it.
-  curves: Cubics = Cubics {},
-  // Where each piece starts on its segment, and how long it is.
-  starts: Numbers = [0.0; lanes],
-  lengths: Numbers = [1.0; lanes],
-  // The root of each piece's tree. It isn't set in the roots themselves.
-  roots: [Size; lanes] = [0; lanes],
-  halved: Mask = 0,
-  rough: Mask = 0,
-  // The pieces that were kept, and have a folded sample.
-  folded: Mask = 0,
-  // The pieces whose curves have a retracted handle.
-  retracted: Mask = 0,
-  // The halves of the pack's pieces are in order, from this piece on.
-  first_half: Size = 0,
-  // Where its samples start in the forest's `flips`, if any piece is folded.
-  flips: Size = 0,
 }
 
 // Piece n of the forest, and which of its outline's segments it's a part of.
@@ -320,47 +297,24 @@ inline fn Forest.grow_batch<E>(
       identical(@packs[later], (old @packs)[later])
     }
 
-    fits = fitting.fit(five_of(@samples, i), precision.tolerance, edit fitted)
-    used = first_lanes(level.pieces - (start + i) * lanes)
-    proof lanes_are_untainted(self, start + i, five_of(@samples, i), level, setting)
-    if fits.overflowed & used != 0 { fail Overflow {} }
+    index = start + i
+    used = first_lanes(level.pieces - index * lanes)
+    proof lanes_are_untainted(self, index, used, level, setting)
+    judgement =
+      @packs[index].judge(used, five_of(@samples, i), grazing[i], stages, precision, edit fitted)
 
-    pack = @packs[start + i]
-    cuts = Cuts.of(pack.curves, pack.starts, pack.lengths, used, stages, precision)
-    loose = (fits.loose | grazing[i] | cuts.needed) & used
-    proof are_the_loose_ones(
-      self,
-      start + i,
-      five_of(@samples, i),
-      level,
-      setting,
-      fits.loose,
-      grazing[i],
-      cuts,
-      used,
-    )
+    Judgement { loose, folded, first_lengths } = judgement
+    proof are_the_loose_ones(self, index, used, judgement, fitted, level, setting)
     halved = if level.depth < precision.max_halvings or loose == 0 {
       loose
     } else {
       when_suspect()
-      @within_limit(start + i, loose, level, stages, precision, edit verdicts)
+      @within_limit(index, loose, level, stages, precision, edit verdicts)
     }
 
-    kept = used & ~halved
-    outcome = Outcome { halved, rough: loose & kept, folded: fits.folded & kept }
-    proof is_the_outcome(
-      five_of(@samples, i),
-      @packs[start + i],
-      level,
-      setting,
-      fits,
-      grazing[i],
-      cuts,
-      fitted,
-      used,
-      outcome,
-    )
-    @settle(start + i, i, level, outcome, fitted, cuts.first_lengths, proof_only(setting))
+    outcome = Outcome { halved, rough: loose & ~halved, folded: folded & ~halved }
+    proof is_the_outcome(outcome, @packs[index], used, judgement, fitted, level.depth, setting)
+    @settle(index, i, level, outcome, fitted, first_lengths, proof_only(setting))
   }
 }
 
@@ -401,7 +355,7 @@ fn Forest.within_limit(
 
     if not has_lane(loose, lane) { continue }
     prove is_waiting(@packs, @pieces, index * lanes + lane, level.depth)
-    (root, source) = (@packs[index].root(index, lane, level), @packs[index].curves.get(lane))
+    (root, source) = (@packs[index].root(index, lane, level.depth), @packs[index].curves.get(lane))
     within[lane] = verdicts.get(root) else {
       // Most rough segments have too many pieces already, which saves fitting those again.
       least =
@@ -413,11 +367,6 @@ fn Forest.within_limit(
   }
 
   lanes_where(lane => within[lane])
-}
-
-// The root of the piece in this lane of the pack at `index`.
-inline fn Pack.root(self, index: Size, lane: Lane, level: Level) -> Int {
-  if level.depth == 0 { index * lanes + lane } else { @roots[lane] }
 }
 
 // The fewest curves that piece n can need, going by the packs before `index` and its loose lanes.
@@ -444,16 +393,6 @@ fn Forest.least_need(
   @least_need(half, depth + 1, index, loose, proof_only(first), setting)
     + @least_need(half + 1, depth + 1, index, loose, proof_only(second), setting)
 }
-
-// The first half of a piece that was halved. Its second half comes next.
-inline fn Pack.half(self, lane: Lane) -> Int {
-  claim result == half_of(@first_half, @halved, lane)
-
-  @first_half + 2 * (@halved & first_lanes(lane)).count_ones()
-}
-
-// What became of each of a pack's pieces.
-type Outcome { halved: Mask, rough: Mask, folded: Mask }
 
 // Records the fits of the pack at `index`, whose samples are at `slot` in the batch.
 inline fn Forest.settle(
@@ -495,59 +434,6 @@ inline fn Forest.settle(
 
   proof stay_settled(old @packs, old @flips, old @pieces, @packs, @flips, @pieces, index, setting)
   proof one_more_settled(@packs, @flips, @pieces, index, setting)
-}
-
-inline fn Pack.record(edit self, outcome: Outcome, fitted: Cubics, first_half: Size, flips: Size) {
-  @curves = fitted
-  @retracted = lanes_where(lane => has_retracted(fitted.get(lane)))
-  (@halved, @rough, @folded) = (outcome.halved, outcome.rough, outcome.folded)
-  (@first_half, @flips) = (first_half, flips)
-}
-
-// Takes and warps five rows of samples for each pack. Returns each one's pieces that graze a brush.
-inline fn sample_batch(
-  packs: [Pack],
-  are_roots: Bool,
-  stages: [Stage],
-  edit samples: [Row<Tangents>],
-) -> [Mask; packs_per_batch] {
-  require packs.size <= packs_per_batch, samples.size >= packs.size * samples_per_piece
-
-  proved require if are_roots {
-    every pack in packs { pack.is_whole() }
-  }
-
-  claim every i, pack in packs { is_sampled(five_of(samples, i), pack, stages) }
-  claim every i, pack in packs { are_grazing(result[i], pack, stages) }
-
-  sample_packs(packs, are_roots, edit samples)
-  var grazing: [Mask; packs_per_batch] = [0; packs_per_batch]
-  grazes.warp(edit samples[..packs.size * samples_per_piece], stages, edit grazing[..packs.size])
-  grazing
-}
-
-inline simd fn sample_packs(packs: [Pack], are_roots: Bool, edit samples: [Row<Tangents>]) {
-  require samples.size >= packs.size * samples_per_piece
-
-  proved require if are_roots {
-    every pack in packs { pack.is_whole() }
-  }
-
-  claim every i, pack in packs { is_taken(five_of(samples, i), pack) }
-
-  simd512.enable()
-  for i, pack in packs {
-    edit five = samples[i * samples_per_piece..(i + 1) * samples_per_piece]
-
-    // With constants for the roots, most of the arithmetic is done as this is compiled.
-    if are_roots {
-      take_samples(pack.curves, [0.0; lanes], [1.0; lanes], edit five)
-    } else {
-      take_samples(pack.curves, pack.starts, pack.lengths, edit five)
-    }
-
-    prove is_taken(five_of(samples, i), pack)
-  }
 }
 
 // Adds the two halves of each of these pieces of the pack at `index`.
@@ -607,7 +493,7 @@ inline fn Forest.halve(
     set_halves(
       edit packs,
       piece,
-      packs[index].root(index, lane, level),
+      packs[index].root(index, lane, level.depth),
       packs[index].curves.get(lane),
       Interval { start: packs[index].starts[lane], length: packs[index].lengths[lane] },
       first_lengths[lane],

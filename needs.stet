@@ -1,18 +1,17 @@
 // Counts the curves that a segment needs, without keeping any.
 //
-// It judges each piece as the forest does, but goes depth first. So it holds only a few pieces for
+// Unlike the forest, it goes depth first. So it holds only a few pieces for
 // each halving, and stops as soon as there are too many.
 
 part proofs/needs
 
 import cpu/simd512
-import ./creases { Cuts }
-import ./fitting { Cubics, Halvings, Precision, Tangents, most_halvings }
+import ./fitting { Cubics, Halvings, Precision, Tangents, five_of, most_halvings }
 import ./formulas { Overflow, Stage }
-import ./grazes
 import ./model { Piece, Setting }
+import ./packs { Judgement, Pack }
 import ./parts { Part, samples_per_piece }
-import ./rows { Mask, Numbers, Row, first_lanes, has_lane, lanes }
+import ./rows { Row, first_lanes, has_lane, lanes }
 import ./shapes { Cubic }
 
 // Whether the segment needs no more curves than the subdivision limit allows.
@@ -59,19 +58,19 @@ fn count(parts: [Part], depth: Halvings, most: Int, stages: [Stage], precision: 
 }
 
 // Returns the two halves of each part that has no close fit, in order.
-pub fn halves_of_loose(pack: [Part], stages: [Stage], precision: Precision) -> List<Part>
+pub fn halves_of_loose(parts: [Part], stages: [Stage], precision: Precision) -> List<Part>
     fails Overflow {
   spec setting = Setting { stages, precision }
 
-  require pack.size <= lanes
+  require parts.size <= lanes
 
-  claim succeeds == not any_is_tainted(pack, setting)
-  claim if succeeds { identical(result, halves_of(pack, setting)) }
+  claim succeeds == not any_is_tainted(parts, setting)
+  claim if succeeds { identical(result, halves_of(parts, setting)) }
 
-  (loose, first_lengths) = loose_lanes(pack, stages, precision)
+  Judgement { loose, first_lengths, .. } = judged(parts, stages, precision)
   var halves = List<Part>()
   halves.reserve_exact(2 * loose.count_ones())
-  for lane, part in pack {
+  for lane, part in parts {
     if not has_lane(loose, lane) { continue }
     halves.push(Part { ..part, interval: part.interval.before(first_lengths[lane]) })
     halves.push(Part { ..part, interval: part.interval.after(first_lengths[lane]) })
@@ -80,49 +79,31 @@ pub fn halves_of_loose(pack: [Part], stages: [Stage], precision: Precision) -> L
   halves
 }
 
-// Also returns how long each part's first half is.
-simd fn loose_lanes(pack: [Part], stages: [Stage], precision: Precision) -> (Mask, Numbers)
-    fails Overflow {
+// Judges the parts as one pack, just as the forest would.
+simd fn judged(parts: [Part], stages: [Stage], precision: Precision) -> Judgement fails Overflow {
   spec setting = Setting { stages, precision }
 
-  require pack.size <= lanes
+  require parts.size <= lanes
 
-  claim succeeds == not any_is_tainted(pack, setting)
+  claim succeeds == not any_is_tainted(parts, setting)
   claim if succeeds {
-    every lane, part in pack {
-      has_lane(result.0, lane) == piece(part, 0).is_loose(setting)
-        and identical(result.1[lane], piece(part, 0).first_length(setting))
+    every lane, part in parts {
+      has_lane(result.loose, lane) == piece(part, 0).is_loose(setting)
+        and identical(result.first_lengths[lane], piece(part, 0).first_length(setting))
     }
   }
 
   simd512.enable()
-  var sources = Cubics {}, starts = [0.0; lanes], lengths = [1.0; lanes]
-  for lane, part in pack {
-    sources.set(lane, part.source)
-    (starts[lane], lengths[lane]) = (part.interval.start, part.interval.length)
+  var batch = [Pack {}]
+  for lane, part in parts {
+    batch[0].curves.set(lane, part.source)
+    (batch[0].starts[lane], batch[0].lengths[lane]) = (part.interval.start, part.interval.length)
   }
 
-  var samples = [Row { cargo: Tangents {} }; samples_per_piece], grazing: [Mask; 1] = [0]
-  var fitted = Cubics {}
-  fitting.take_samples(sources, starts, lengths, edit samples)
-  spec taken = samples
-  prove every lane, part in pack {
-    identical(fitting.probes_in(taken, lane), piece(part, 0).probes())
-  }
+  prove every lane, part in parts { identical(batch[0].piece(lane, 0), piece(part, 0)) }
 
-  grazes.warp(edit samples, stages, edit grazing)
-  prove every lane, part in pack {
-    identical(fitting.probes_in(samples, lane), piece(part, 0).samples(setting))
-      and has_lane(grazing[0], lane) == model.has_graze(piece(part, 0).probes(), stages)
-  }
-
-  (fits, used) = (fitting.fit(samples, precision.tolerance, edit fitted), first_lanes(pack.size))
-  prove every lane, part in pack {
-    has_lane(fits.overflowed, lane) == piece(part, 0).is_tainted(setting)
-  }
-
-  if fits.overflowed & used != 0 { fail Overflow {} }
-
-  cuts = Cuts.of(sources, starts, lengths, used, stages, precision)
-  ((fits.loose | grazing[0] | cuts.needed) & used, cuts.first_lengths)
+  var samples = [Row { cargo: Tangents {} }; samples_per_piece], fitted = Cubics {}
+  grazing = packs.sample_batch(batch, are_roots: false, stages, edit samples)
+  used = first_lanes(parts.size)
+  batch[0].judge(used, five_of(samples, 0), grazing[0], stages, precision, edit fitted)
 }

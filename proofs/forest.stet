@@ -16,11 +16,6 @@ spec fn source_at(packs: [Pack], n: Int) -> Cubic {
   packs[n / lanes].source(n % lanes)
 }
 
-spec fn Pack.source(self, lane: Lane) -> Cubic {
-  opaque
-  @curves.get(lane)
-}
-
 spec fn interval_at(packs: [Pack], n: Int) -> Interval {
   require 0 <= n < packs.size * lanes
 
@@ -28,32 +23,6 @@ spec fn interval_at(packs: [Pack], n: Int) -> Interval {
     start: packs[n / lanes].starts[n % lanes],
     length: packs[n / lanes].lengths[n % lanes],
   }
-}
-
-// Whether each lane has all of its segment, as in a new pack.
-spec fn Pack.is_whole(self) -> Bool {
-  identical(@starts, [0.0; lanes]) and identical(@lengths, [1.0; lanes])
-}
-
-// Whether each of these lanes is halved, and has the length of its piece's first half.
-spec fn Pack.is_cut(
-  self,
-  mask: Mask,
-  first_lengths: Numbers,
-  depth: Int,
-  setting: Setting,
-) -> Bool {
-  every lane in 0..lanes {
-    if has_lane(mask, lane) {
-      @piece(lane, depth).is_halved(setting)
-        and identical(first_lengths[lane], @piece(lane, depth).first_length(setting))
-    }
-  }
-}
-
-// The piece in a lane that hasn't been fitted yet.
-spec fn Pack.piece(self, lane: Lane, depth: Int) -> Piece {
-  Piece { source: @source(lane), start: @starts[lane], length: @lengths[lane], depth }
 }
 
 spec fn is_waiting(packs: [Pack], pieces: [Piece?], n: Int, depth: Int) -> Bool {
@@ -113,20 +82,20 @@ proof fn stay_sound(pieces: [Piece?], more: [Piece?], setting: Setting) {
   }
 }
 
+// A sound forest's pieces have no overflow to find.
 proof fn lanes_are_untainted(
   trees: Forest,
   index: Int,
-  five: [Row<Tangents>],
+  used: Mask,
   level: Level,
   setting: Setting,
 ) {
   require trees.is_growing(index, level, setting), index < level.packs
-  require five.size == samples_per_piece, is_sampled(five, trees.packs[index], setting.stages)
-  claim every lane in 0..lanes {
-    if trees.is_sound(setting) and index * lanes + lane < level.pieces {
-      not model.is_tainted(fitting.probes_in(five, lane), setting.precision.tolerance)
-    }
+  require every lane in 0..lanes {
+    has_lane(used, lane) == (index * lanes + lane < level.pieces)
   }
+
+  claim if trees.is_sound(setting) { trees.packs[index].is_untainted(used, setting) }
 
   prove every lane in 0..lanes {
     if trees.is_sound(setting) and index * lanes + lane < level.pieces {
@@ -136,6 +105,62 @@ proof fn lanes_are_untainted(
     prove is_waiting(trees.packs, trees.pieces, index * lanes + lane, level.depth)
       or index * lanes + lane >= level.pieces
   }
+}
+
+proof fn are_the_loose_ones(
+  trees: Forest,
+  index: Int,
+  used: Mask,
+  judgement: Judgement,
+  fitted: Cubics,
+  level: Level,
+  setting: Setting,
+) {
+  spec pack = trees.packs[index]
+
+  require trees.is_growing(index, level, setting), index < level.packs
+  require every lane in 0..lanes {
+    has_lane(used, lane) == (index * lanes + lane < level.pieces)
+  }
+
+  require judgement.is_of(pack, used, fitted, setting)
+
+  claim trees.are_loose(index, judgement.loose, setting)
+
+  prove every lane in 0..lanes {
+    if has_lane(judgement.loose, lane) {
+      is_waiting(trees.packs, trees.pieces, index * lanes + lane, level.depth)
+        and pack.piece(lane, level.depth).is_loose(setting)
+    }
+  }
+}
+
+proof fn is_the_outcome(
+  outcome: Outcome,
+  pack: Pack,
+  used: Mask,
+  judgement: Judgement,
+  fitted: Cubics,
+  depth: Int,
+  setting: Setting,
+) {
+  require pack.is_untainted(used, setting), judgement.is_of(pack, used, fitted, setting)
+  require every lane in 0..lanes {
+    has_lane(outcome.halved, lane)
+      == (has_lane(judgement.loose, lane) and pack.piece(lane, depth).may_be_halved(setting))
+  }
+
+  require outcome.rough == judgement.loose & ~outcome.halved
+  require outcome.folded == judgement.folded & ~outcome.halved
+  claim every lane in 0..lanes {
+    if has_lane(used, lane) {
+      outcome.fits(fitted, lane, pack.piece(lane, depth), setting)
+    } else {
+      not has_lane(outcome.halved, lane)
+    }
+  }
+
+  claim pack.is_cut(outcome.halved, judgement.first_lengths, depth, setting)
 }
 
 spec fn empty_lanes(count: Int) -> [Piece?] {
@@ -191,39 +216,6 @@ spec fn is_settled(
     and (not has_lane(pack.folded, lane) or has_flips(flips, pack.flips, lane, piece, setting))
 }
 
-// Whether it has where the lane's piece is on its segment, and whether a handle is retracted.
-spec fn Pack.describes(self, lane: Lane, piece: Piece) -> Bool {
-  identical(@starts[lane], piece.start)
-    and identical(@lengths[lane], piece.length)
-    and has_lane(@retracted, lane) == has_retracted(@curves.get(lane))
-}
-
-spec fn Outcome.fits(self, curves: Cubics, lane: Lane, piece: Piece, setting: Setting) -> Bool {
-  is_halved = piece.is_halved(setting)
-  has_lane(@halved, lane) == is_halved
-    and has_lane(@rough, lane) == (not is_halved and piece.is_loose(setting))
-    and has_lane(@folded, lane) == (not is_halved and piece.is_folded(setting))
-    and identical(curves.get(lane), piece.curve(setting))
-    and piece.source.is_finite()
-    and not piece.is_tainted(setting)
-}
-
-// How many of the mask's lanes come before this one.
-spec fn rank(mask: Mask, lane: Int) -> Int {
-  opaque
-
-  require 0 <= lane <= lanes
-  claim 0 <= result <= mask.count_ones()
-
-  (mask & first_lanes(lane)).count_ones()
-}
-
-spec fn half_of(first_half: Int, halved: Mask, lane: Int) -> Int {
-  require 0 <= lane <= lanes
-
-  first_half + 2 * rank(halved, lane)
-}
-
 spec fn has_halves(pieces: [Piece?], half: Int, piece: Piece, setting: Setting) -> Bool {
   0 <= half < pieces.size - 1
     and half % 2 == 0
@@ -255,125 +247,6 @@ spec fn Flip.is_copy(self, pack: Pack, sample: SampleIndex, row: Row<Tangents>) 
         model.probe_on(pack.source(lane), pack.starts[lane], pack.lengths[lane], sample).point,
       )
     }
-}
-
-// Whether the rows have the pack's samples, before any warp.
-spec fn is_taken(five: [Row<Tangents>], pack: Pack) -> Bool {
-  opaque
-  five.size == samples_per_piece and every sample, row in five {
-    every lane in 0..lanes {
-      row.holds(
-        lane,
-        model.probe_on(pack.source(lane), pack.starts[lane], pack.lengths[lane], sample),
-      )
-    }
-  }
-}
-
-// The same, after the warps.
-spec fn is_sampled(five: [Row<Tangents>], pack: Pack, stages: [Stage]) -> Bool {
-  opaque
-  five.size == samples_per_piece and every sample, row in five {
-    every lane in 0..lanes {
-      row.holds(
-        lane,
-        model.probe_on(pack.source(lane), pack.starts[lane], pack.lengths[lane], sample)
-          .through(stages),
-      )
-    }
-  }
-}
-
-// Whether the mask has just those of the pack's pieces that graze a brush.
-spec fn are_grazing(mask: Mask, pack: Pack, stages: [Stage]) -> Bool {
-  opaque
-  every lane in 0..lanes {
-    has_lane(mask, lane) == model.has_graze(pack.piece(lane, 0).probes(), stages)
-  }
-}
-
-proof fn are_the_loose_ones(
-  trees: Forest,
-  index: Int,
-  five: [Row<Tangents>],
-  level: Level,
-  setting: Setting,
-  strays: Mask,
-  grazing: Mask,
-  cuts: Cuts,
-  used: Mask,
-) {
-  spec pack = trees.packs[index]
-
-  require trees.is_growing(index, level, setting), index < level.packs
-  require five.size == samples_per_piece, is_sampled(five, pack, setting.stages)
-  require are_grazing(grazing, pack, setting.stages)
-  require cuts.are_of(pack.curves, pack.starts, pack.lengths, used, setting)
-  require every lane in 0..lanes {
-    has_lane(strays, lane)
-        == model.is_loose(fitting.probes_in(five, lane), setting.precision.tolerance)
-      and has_lane(used, lane) == (index * lanes + lane < level.pieces)
-  }
-
-  claim trees.are_loose(index, (strays | grazing | cuts.needed) & used, setting)
-
-  prove every lane in 0..lanes {
-    if has_lane((strays | grazing | cuts.needed) & used, lane) {
-      is_waiting(trees.packs, trees.pieces, index * lanes + lane, level.depth)
-        and pack.piece(lane, level.depth).is_loose(setting)
-    }
-  }
-}
-
-proof fn is_the_outcome(
-  five: [Row<Tangents>],
-  pack: Pack,
-  level: Level,
-  setting: Setting,
-  fits: Fits,
-  grazing: Mask,
-  cuts: Cuts,
-  fitted: Cubics,
-  used: Mask,
-  outcome: Outcome,
-) {
-  require five.size == samples_per_piece, is_sampled(five, pack, setting.stages)
-  require are_grazing(grazing, pack, setting.stages)
-  require every lane in 0..lanes {
-    probes = fitting.probes_in(five, lane)
-    identical(fitted.get(lane), model.curve_through(probes))
-      and has_lane(fits.loose, lane) == model.is_loose(probes, setting.precision.tolerance)
-      and has_lane(fits.folded, lane) == model.has_flip(probes)
-      and not (has_lane(used, lane) and model.is_tainted(probes, setting.precision.tolerance))
-  }
-
-  require cuts.are_of(pack.curves, pack.starts, pack.lengths, used, setting)
-  require every lane in 0..lanes {
-    has_lane(outcome.halved, lane)
-      == (has_lane((fits.loose | grazing | cuts.needed) & used, lane)
-        and pack.piece(lane, level.depth).may_be_halved(setting))
-  }
-
-  require outcome.rough == (fits.loose | grazing | cuts.needed) & used & ~outcome.halved
-  require outcome.folded == fits.folded & used & ~outcome.halved
-  claim every lane in 0..lanes {
-    if has_lane(used, lane) {
-      outcome.fits(fitted, lane, pack.piece(lane, level.depth), setting)
-    } else {
-      not has_lane(outcome.halved, lane)
-    }
-  }
-
-  claim pack.is_cut(outcome.halved, cuts.first_lengths, level.depth, setting)
-
-  // Without this, the proof takes a long search.
-  prove every lane in 0..lanes {
-    piece = pack.piece(lane, level.depth)
-    if has_lane(used, lane) {
-      has_lane(cuts.needed, lane) == (model.cut(piece.part(), setting) is not none)
-        and identical(cuts.first_lengths[lane], piece.first_length(setting))
-    }
-  }
 }
 
 proof fn stay_settled(
@@ -410,24 +283,6 @@ proof fn one_more_settled(
   }
 
   claim are_settled(packs, flips, pieces, index + 1, setting)
-}
-
-// What the lowest lane that's left of a mask is, and what's left after that one.
-proof fn next_lane(mask: Mask, from: Int, rest: Mask) {
-  spec lane = rest.trailing_zeros()
-
-  require 0 <= from <= lanes, rest == mask & ~first_lanes(from), rest != 0
-
-  claim from <= lane < lanes and has_lane(mask, lane)
-  claim every skipped in from..lane { not has_lane(mask, skipped) }
-  claim rank(mask, lane) == rank(mask, from) and rank(mask, lane + 1) == rank(mask, from) + 1
-  claim rest & (rest - 1) == mask & ~first_lanes(lane + 1)
-}
-
-proof fn no_lane_left(mask: Mask, from: Int) {
-  require 0 <= from <= lanes, mask & ~first_lanes(from) == 0
-  claim rank(mask, from) == mask.count_ones()
-  claim every lane in from..lanes { not has_lane(mask, lane) }
 }
 
 // Whether each of these lanes of the pack at `index` has a loose piece.
