@@ -8,26 +8,20 @@ part proofs/forest
 
 import cpu/simd512
 import ./fitting { Cubics, Halvings, Precision, Tangents, five_of, most_halvings }
-import ./folds { Fold, is_folded }
 import ./formulas { Overflow, Stage }
-import ./handles
 import ./model { Piece, Setting }
 import ./needs
 import ./packs {
   Judgement, Outcome, Pack, half_of, is_sampled, next_lane, no_lane_left, packs_per_batch,
   sample_batch,
 }
-import ./parts { Interval, Part, SampleIndex, samples_per_piece }
-import ./retraction { has_retracted }
+import ./parts { Interval, SampleIndex, samples_per_piece }
 import ./rows { Lane, Mask, Numbers, Points, Row, first_lanes, has_lane, lanes, lanes_where }
-import ./shapes { Cubic, Frame, Outline, Point, Segment }
+import ./shapes { Cubic, Frame, Outline }
 
 // A segment's position in the caller's artwork. The line that completes a closed outline comes
 // after its last segment.
 pub data Place { outline: Int, segment: Int }
-
-// `rough` has each segment that needed more curves than it was allowed.
-pub data Findings { folds: List<Fold> = [], rough: List<Place> = [] }
 
 // A forest is crowded once it has this many pieces, which take 3 MB, and a few more for each root.
 const many_pieces = 1 << 15
@@ -35,18 +29,15 @@ const pieces_per_root = 8
 
 // Piece n is in pack n / 8. Each level starts a new pack.
 pub type Forest {
-  packs: List<Pack> = [],
+  pub readonly packs: List<Pack> = [],
   // The pieces so far, including the empty lanes after each level.
   pub readonly size: Size = 0,
-  flips: List<Flip> = [],
-  // Scratch space, for the kept pieces of the outline that's being gathered.
-  kept: List<Node> = [],
+  pub readonly flips: List<Flip> = [],
+  // Scratch space, for the batch that's being fitted.
   samples: [Row<Tangents>; packs_per_batch * samples_per_piece] =
     [Row { cargo: Tangents {} }; packs_per_batch * samples_per_piece],
   // The model's piece that each one stands for, or none for an empty lane.
-  pieces: ProofOnly<List<Piece?>> = proof_only([]),
-  // The model's pieces that `kept` stands for.
-  kept_pieces: ProofOnly<List<Piece>> = proof_only([]),
+  pub readonly pieces: ProofOnly<List<Piece?>> = proof_only([]),
 }
 
 // It has room for about this many pieces at first.
@@ -55,15 +46,11 @@ pub fn Forest.new(pieces: Size) -> Forest {
 
   var forest = Forest {}
   forest.packs.reserve(pieces / lanes + 1)
-  forest.kept.reserve(64)
   forest
 }
 
-// Piece n of the forest, and which of its outline's segments it's a part of.
-type Node { n: Size, segment: Size }
-
 // One sample from each of a pack's pieces, whether or not it's folded.
-type Flip { points: Points, landings: Points, areas: Numbers }
+pub data Flip { points: Points, landings: Points, areas: Numbers }
 
 pub fn Forest.clear(edit self) {
   claim @size == 0 and @is_planted() and every setting: Setting { @is_sound(setting) }
@@ -575,241 +562,4 @@ pub fn Forest.has_findings(self) -> Bool {
 
 pub spec fn Forest.is_clean(self) -> Bool {
   every pack in @packs { pack.folded == 0 and pack.rough == 0 }
-}
-
-// Returns the bent start and segments of the outline at `index`, whose roots begin at `first_root`.
-pub fn Forest.gather(
-  edit self,
-  outline: Outline,
-  index: Int,
-  first_root: Size,
-  edit findings: Findings,
-  stages: [Stage],
-  precision: Precision,
-) -> (Point, List<Segment>) {
-  spec setting = Setting { stages, precision }
-
-  proved require @is_grown(setting) and @has_roots(outline, first_root)
-  claim model.are_curves(result.0, result.1, outline, setting) and @has_gathered(outline, setting)
-  claim identical(findings.folds, old findings.folds + model.folds_on(outline, index, setting))
-  claim every place: Place {
-    findings.rough.has(place)
-      == ((old findings.rough).has(place)
-        or (place.outline == index and model.is_rough(outline, place.segment, setting)))
-  }
-
-  @list_outline(outline, index, first_root, edit findings.rough, proof_only(setting))
-  @gather_folds(outline, index, edit findings.folds, proof_only(setting))
-
-  packs = @packs[..]
-  prove every i, piece in @kept_pieces {
-    identical(source_at(packs, @kept[i].n), piece.curve(setting))
-      and packs[@kept[i].n / lanes].describes(@kept[i].n % lanes, piece)
-  } by {
-    settled_at(packs, @flips, @pieces, @kept[i].n, setting)
-  }
-
-  segments = List.filled_by(@kept.size, i => {
-    (pack, lane) = (packs[@kept[i].n / lanes], @kept[i].n % lanes)
-    if has_lane(pack.retracted, lane) {
-      return @mended(pack.curves.get(lane), i, outline, stages, precision)
-    }
-
-    curves = pack.curves
-    Segment.cubic(curves.firsts.get(lane), curves.seconds.get(lane), curves.ends.get(lane))
-  })
-
-  (packs[@kept[0].n / lanes].curves.starts.get(@kept[0].n % lanes), segments)
-}
-
-// Returns the part of a segment that each curve stands for, in the outline that was last gathered.
-pub fn Forest.parts(self, outline: Outline, setting: ProofOnly<Setting>) -> List<Part> {
-  proved require @is_grown(setting) and @has_gathered(outline, setting)
-  claim identical(result, model.parts_of(outline, setting))
-
-  List.filled_by(@kept.size, i => @part(i, outline, setting))
-}
-
-pub spec fn Forest.has_gathered(self, outline: Outline, setting: Setting) -> Bool {
-  @is_listed(outline) and identical(@kept_pieces, model.pieces(outline, setting))
-}
-
-// Mends the retracted handles of the curve that was fitted to the outline's kept piece i.
-fn Forest.mended(
-  self,
-  fitted: Cubic,
-  i: Size,
-  outline: Outline,
-  stages: [Stage],
-  precision: Precision,
-) -> Segment {
-  spec setting = Setting { stages, precision }
-
-  proved require @is_grown(setting) and @is_listed(outline) and i < @kept.size
-  proved require identical(fitted, @kept_pieces[i].curve(setting)) and has_retracted(fitted)
-  claim identical(result, model.curve_at(@kept_pieces, i, outline.is_closed, setting).segment())
-
-  last = @kept.size - 1
-  before = if i > 0 or outline.is_closed {
-    some(@part(if i > 0 { i - 1 } else { last }, outline, proof_only(setting)))
-  } else {
-    none
-  }
-
-  after = if i < last or outline.is_closed {
-    some(@part(if i < last { i + 1 } else { 0 }, outline, proof_only(setting)))
-  } else {
-    none
-  }
-
-  part = @part(i, outline, proof_only(setting))
-  handles.mended(fitted, part, before, after, stages, precision.tolerance).segment()
-}
-
-// The part of its segment that the outline's kept piece i stands for.
-inline fn Forest.part(self, i: Size, outline: Outline, setting: ProofOnly<Setting>) -> Part {
-  proved require @is_grown(setting) and @is_listed(outline) and i < @kept.size
-  claim identical(result, @kept_pieces[i].part())
-
-  Node { n, segment } = @kept[i]
-  pack = @packs[n / lanes]
-  Part {
-    source: outline.curve(segment),
-    interval: Interval { start: pack.starts[n % lanes], length: pack.lengths[n % lanes] },
-  }
-}
-
-// Lists the outline's kept pieces in `kept`, and adds its rough segments to `rough`.
-inline fn Forest.list_outline(
-  edit self,
-  outline: Outline,
-  index: Int,
-  first_root: Size,
-  edit rough: List<Place>,
-  setting: ProofOnly<Setting>,
-) {
-  proved require @is_grown(setting) and @has_roots(outline, first_root)
-  claim @is_listed(outline) and identical(@kept_pieces, model.pieces(outline, setting))
-  claim every place: Place {
-    rough.has(place)
-      == ((old rough).has(place)
-        or (place.outline == index and model.is_rough(outline, place.segment, setting)))
-  }
-
-  @kept.clear()
-  @kept_pieces = proof_only([])
-  for segment in 0..root_count(outline) {
-    invariant @is_listed(outline)
-      and identical(@kept_pieces, model.first_pieces(outline, segment, setting))
-    invariant every place: Place {
-      rough.has(place)
-        == ((old rough).has(place)
-          or (place.outline == index
-            and place.segment < segment
-            and model.is_rough(outline, place.segment, setting)))
-    }
-
-    root = Node { n: first_root + segment, segment }
-    spec piece = model.whole(model.source(outline, segment))
-    prove @is_at(root.n, piece)
-    proof settled_at(@packs, @flips, @pieces, root.n, setting)
-    proof rough_by_halves(piece, setting)
-    (pack, lane) = (@packs[root.n / lanes], root.n % lanes)
-    if not has_lane(pack.halved | pack.rough, lane) {
-      @keep(root, outline, proof_only(piece))
-    } else if @list_kept(root, 0, outline, proof_only(piece), setting) {
-      rough.push(Place { outline: index, segment })
-    }
-  }
-}
-
-inline fn Forest.keep(edit self, node: Node, outline: Outline, piece: ProofOnly<Piece>) {
-  proved require @is_listed(outline) and @is_node(node, outline, piece)
-  claim @is_listed(outline) and identical(@kept_pieces, old @kept_pieces + [piece])
-
-  @kept.push(node)
-  @kept_pieces = proof_only(@kept_pieces + [piece])
-}
-
-// Lists the kept pieces of one tree, in order along its curve. Returns whether any is rough.
-fn Forest.list_kept(
-  edit self,
-  node: Node,
-  depth: Halvings,
-  outline: Outline,
-  piece: ProofOnly<Piece>,
-  setting: ProofOnly<Setting>,
-) -> Bool {
-  decreases most_halvings - depth
-  proved require @is_grown(setting) and @is_listed(outline)
-  proved require @is_node(node, outline, piece) and piece.depth == depth
-  claim @is_listed(outline) and identical(@kept_pieces, old @kept_pieces + piece.kept(setting))
-  claim result == piece.is_rough(setting)
-
-  proof settled_at(@packs, @flips, @pieces, node.n, setting)
-  proof rough_by_halves(piece, setting)
-  (pack, lane) = (node.n / lanes, node.n % lanes)
-  if not has_lane(@packs[pack].halved, lane) {
-    @keep(node, outline, piece)
-    return has_lane(@packs[pack].rough, lane)
-  }
-
-  half = @packs[pack].half(lane)
-  spec (first, second) = (piece.first_half(setting), piece.second_half(setting))
-  (early, late) = (Node { ..node, n: half }, Node { ..node, n: half + 1 })
-  unusual = @packs[half / lanes].halved | @packs[half / lanes].rough
-  if (unusual >> (half % lanes)) & 3 == 0 {
-    prove not has_lane(unusual, half % lanes) and not has_lane(unusual, half % lanes + 1)
-    proof settled_at(@packs, @flips, @pieces, half, setting)
-    proof settled_at(@packs, @flips, @pieces, half + 1, setting)
-    proof rough_by_halves(first, setting)
-    proof rough_by_halves(second, setting)
-    @keep(early, outline, proof_only(first))
-    @keep(late, outline, proof_only(second))
-    return false
-  }
-
-  is_rough = @list_kept(early, depth + 1, outline, proof_only(first), setting)
-  @list_kept(late, depth + 1, outline, proof_only(second), setting) or is_rough
-}
-
-// This reports each sample once. A piece leaves its end to the piece that starts there, unless it's
-// the loose end of an open outline.
-inline fn Forest.gather_folds(
-  self,
-  outline: Outline,
-  index: Int,
-  edit folds: List<Fold>,
-  setting: ProofOnly<Setting>,
-) {
-  proved require @is_grown(setting)
-    and @is_listed(outline)
-    and identical(@kept_pieces, model.pieces(outline, setting))
-  claim identical(folds, old folds + model.folds_on(outline, index, setting))
-
-  if @flips.is_empty() {
-    proof model.no_folds_on(outline, index, @kept.size, setting)
-    return
-  }
-
-  has_loose_end = not outline.is_closed and not outline.segments.is_empty()
-  for i, node in @kept {
-    // Each piece so far has added its own flipped samples.
-    invariant identical(folds, old folds + model.first_folds(outline, index, i, setting))
-
-    spec piece = @kept_pieces[i]
-    proof settled_at(@packs, @flips, @pieces, node.n, setting)
-    proof model.no_folds_in(piece, model.own_samples(outline, i, @kept.size), index, setting)
-    (pack, lane) = (@packs[node.n / lanes], node.n % lanes)
-    if not has_lane(pack.folded, lane) { continue }
-
-    own = samples_per_piece - Int(not (has_loose_end and i == @kept.size - 1))
-    spec before = folds
-    for sample, flip in @flips[pack.flips..pack.flips + own] {
-      invariant identical(folds, before + piece.folds(sample, index, setting))
-
-      (point, lands_at, area) = (flip.points.get(lane), flip.landings.get(lane), flip.areas[lane])
-      if is_folded(area) { folds.push(Fold { outline: index, point, lands_at, area }) }
-    }
-  }
 }

@@ -6,8 +6,9 @@ import parallel
 import ./creases
 import ./folds { Fold }
 import ./fitting { Precision }
-import ./forest { Findings, Forest, Place, root_count }
+import ./forest { Forest, Place, root_count }
 import ./formulas { Overflow, Stage }
+import ./gathering { Findings, Gatherer }
 import ./limit
 import ./lines
 import ./model { Setting, are_within, none_overflows }
@@ -235,8 +236,8 @@ fn refine_chunk<E>(
   claim if succeeds { result.is_from(outlines, first, setting, wants_lines) }
   claim if none_overflows(outlines, setting) { never fails Overflow }
 
-  var trees = Forest.new(2 * group_size), findings = Findings {}, bent = List<Outline>()
-  var hulls = List<Frame>()
+  var trees = Forest.new(2 * group_size), gatherer = Gatherer()
+  var findings = Findings {}, bent = List<Outline>(), hulls = List<Frame>()
   bent.reserve_exact(outlines.size)
   hulls.reserve_exact(outlines.size)
   var planted: Size = 0, root: Size = 0
@@ -263,11 +264,16 @@ fn refine_chunk<E>(
     proof after_the_first(trees, outlines[index..planted], root)
     proof forest.is_finite(trees, outline, root, setting)
     proof forest.has_no_overflow(trees, outline, root, setting)
-    (start, segments) = trees.gather(outline, first + index, root, edit findings, stages, precision)
+    (start, segments) =
+      gatherer.gather(trees, outline, first + index, root, edit findings, stages, precision)
     if not findings.rough.is_empty() { when_suspect() }
     curves = join(outline, start, segments, proof_only(setting))
     bent.push(
-      if wants_lines { with_lines(curves, outline, trees, stages, precision) } else { curves }
+      if wants_lines {
+        with_lines(curves, outline, trees, gatherer, stages, precision)
+      } else {
+        curves
+      }
     )
     root += root_count(outline)
   }
@@ -346,7 +352,7 @@ pub fn inspect(
     trees.grow(stages, precision, () => {})
     proof keep_roots(seedlings, trees, picked(outlines, chosen[first..last + 1]), 0)
     if trees.has_findings() {
-      gather_all(edit trees, outlines, chosen[first..last + 1], edit findings, stages, precision)
+      gather_all(trees, outlines, chosen[first..last + 1], edit findings, stages, precision)
       if not findings.folds.is_empty() { break }
     } else {
       proof none_has_findings(trees, outlines, chosen[first..last + 1], setting)
@@ -360,7 +366,7 @@ pub fn inspect(
 }
 
 inline fn gather_all(
-  edit trees: Forest,
+  trees: Forest,
   outlines: [Outline],
   chosen: [Size],
   edit findings: Findings,
@@ -380,10 +386,10 @@ inline fn gather_all(
     has_only_rough(findings.rough, outlines, setting)
   }
 
-  var root: Size = 0
+  var gatherer = Gatherer(), root: Size = 0
   for done, index in chosen {
     proof after_the_first(trees, picked(outlines, chosen)[done..], root)
-    _ = trees.gather(outlines[index], index, root, edit findings, stages, precision)
+    _ = gatherer.gather(trees, outlines[index], index, root, edit findings, stages, precision)
     root += root_count(outlines[index])
   }
 }
@@ -502,15 +508,21 @@ fn with_lines(
   take curves: Outline,
   original: Outline,
   trees: Forest,
+  gatherer: Gatherer,
   stages: [Stage],
   precision: Precision,
 ) -> Outline {
   spec setting = Setting { stages, precision }
 
-  proved require trees.is_grown(setting) and trees.has_gathered(original, setting)
+  proved require trees.is_grown(setting) and gatherer.has_gathered(trees, original, setting)
   proved require model.is_bent(curves, original, setting) and keeps_closure(original, curves)
   claim model.is_result(result, original, setting, true) and keeps_closure(original, result)
 
-  parts = if creases.has_fill(stages) { trees.parts(original, proof_only(setting)) } else { [] }
+  parts = if creases.has_fill(stages) {
+    gatherer.parts(trees, original, proof_only(setting))
+  } else {
+    []
+  }
+
   lines.straightened(curves, parts, stages, precision.tolerance)
 }

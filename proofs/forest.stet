@@ -294,25 +294,16 @@ spec fn Forest.are_loose(self, index: Int, mask: Mask, setting: Setting) -> Bool
   }
 }
 
-spec fn Forest.is_at(self, n: Int, piece: Piece) -> Bool {
+pub spec fn Forest.is_at(self, n: Int, piece: Piece) -> Bool {
   0 <= n < @pieces.size and identical(@pieces[n], some(piece))
 }
 
-spec fn Forest.is_node(self, node: Node, outline: Outline, piece: Piece) -> Bool {
-  @is_at(node.n, piece) and identical(piece.source, model.source(outline, node.segment))
-}
-
-spec fn Forest.is_listed(self, outline: Outline) -> Bool {
-  @kept.size == @kept_pieces.size
-    and every i, piece in @kept_pieces { @is_node(@kept[i], outline, piece) }
-}
-
-proof fn settled_at(packs: [Pack], flips: [Flip], pieces: [Piece?], n: Int, setting: Setting) {
-  spec pack = packs[n / lanes]
+pub proof fn settled_at(trees: Forest, n: Int, setting: Setting) {
+  spec (flips, pieces) = (trees.flips, trees.pieces)
+  spec pack = trees.packs[n / lanes]
   spec lane = n % lanes
 
-  require are_settled(packs, flips, pieces, packs.size, setting)
-  require 0 <= n < pieces.size <= packs.size * lanes
+  require trees.is_grown(setting), 0 <= n < pieces.size
 
   claim if pieces[n] is some(piece) {
     Outcome { halved: pack.halved, rough: pack.rough, folded: pack.folded }.fits(
@@ -325,7 +316,7 @@ proof fn settled_at(packs: [Pack], flips: [Flip], pieces: [Piece?], n: Int, sett
   }
 }
 
-proof fn rough_by_halves(piece: Piece, setting: Setting) {
+pub proof fn rough_by_halves(piece: Piece, setting: Setting) {
   claim piece.is_rough(setting)
     == if piece.is_halved(setting) {
       piece.first_half(setting).is_rough(setting) or piece.second_half(setting).is_rough(setting)
@@ -370,7 +361,7 @@ proof fn tree_is_clean(trees: Forest, n: Int, piece: Piece, setting: Setting) {
   require trees.is_grown(setting), trees.is_clean(), trees.is_at(n, piece)
   claim is_clean(piece, setting)
 
-  settled_at(trees.packs, trees.flips, trees.pieces, n, setting)
+  settled_at(trees, n, setting)
   rough_by_halves(piece, setting)
   if piece.is_halved(setting) {
     spec pack = trees.packs[n / lanes]
@@ -412,7 +403,7 @@ proof fn tree_is_sound(trees: Forest, n: Int, piece: Piece, setting: Setting) {
   require trees.is_grown(setting), trees.is_at(n, piece)
   claim not piece.overflows(setting)
 
-  settled_at(trees.packs, trees.flips, trees.pieces, n, setting)
+  settled_at(trees, n, setting)
   if piece.is_halved(setting) {
     spec pack = trees.packs[n / lanes]
     spec half = half_of(pack.first_half, pack.halved, n % lanes)
