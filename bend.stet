@@ -11,9 +11,9 @@ import ./badges { Badge }
 import ./bounds
 import ./folds as folding { Grid }
 import ./formulas { Overflow, Stage }
+import ./limit { Place }
 import ./loose
 import ./fitting { Precision }
-import ./forest { Place }
 import ./model { Setting }
 import ./refining { Refined, are_bent, has_rough_of, keeps_outlines }
 import ./shapes

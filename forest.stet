@@ -9,23 +9,15 @@ part proofs/forest
 import cpu/simd512
 import ./fitting { Cubics, Halvings, Precision, Tangents, five_of, most_halvings }
 import ./formulas { Overflow, Stage }
+import ./limit { Limit, Suspect }
 import ./model { Piece, Setting }
-import ./needs
 import ./packs {
   Judgement, Outcome, Pack, half_of, is_sampled, next_lane, no_lane_left, packs_per_batch,
   sample_batch,
 }
 import ./parts { Interval, SampleIndex, samples_per_piece }
-import ./rows { Lane, Mask, Numbers, Points, Row, first_lanes, has_lane, lanes, lanes_where }
+import ./rows { Lane, Mask, Numbers, Points, Row, first_lanes, has_lane, lanes }
 import ./shapes { Cubic, Frame, Outline }
-
-// A segment's position in the caller's artwork. The line that completes a closed outline comes
-// after its last segment.
-pub data Place { outline: Int, segment: Int }
-
-// A forest is crowded once it has this many pieces, which take 3 MB, and a few more for each root.
-const many_pieces = 1 << 15
-const pieces_per_root = 8
 
 // Piece n is in pack n / 8. Each level starts a new pack.
 pub type Forest {
@@ -168,24 +160,18 @@ inline fn Forest.add_pieces(edit self, count: Size) -> Size {
   @size - count
 }
 
-// Fits and halves pieces until every one is close, or has been halved as often as it may be. It
-// keeps calling `when_suspect` once the forest is crowded or a piece is still loose after
-// `max_halvings`, and that can stop it by failing.
-pub simd fn Forest.grow<E>(
-  edit self,
-  stages: [Stage],
-  precision: Precision,
-  when_suspect: pure fn() fails E,
-) fails Overflow | E {
+// Fits and halves pieces until every one is close, or has been halved as often as it may be.
+pub simd fn Forest.grow(edit self, stages: [Stage], precision: Precision, is_strict: Bool)
+    fails Overflow | Suspect {
   spec setting = Setting { stages, precision }
 
   proved require @is_planted()
   claim if succeeds { @is_grown(setting) and @extends(old self) }
   claim if (old self).is_sound(setting) { never fails Overflow }
+  claim if not is_strict { never fails Suspect }
 
   simd512.enable()
-  room = many_pieces + pieces_per_root * @size
-  var first: Size = 0, fitted = Cubics {}, verdicts = Verdicts()
+  var first: Size = 0, fitted = Cubics {}, limit = Limit(roots: @size, is_strict)
   for depth in 0..most_halvings + 1 {
     // The levels so far are settled, and the next one is waiting.
     invariant are_settled(@packs, @flips, @pieces, first, setting)
@@ -195,7 +181,7 @@ pub simd fn Forest.grow<E>(
     }
 
     invariant if (old self).is_sound(setting) { @is_sound(setting) }
-    invariant are_right(verdicts, @pieces, setting)
+    invariant limit.is_right(@pieces, setting)
 
     // Nothing is halved any further than this, so no level waits after that one.
     invariant depth <= most_halvings or first == @packs.size
@@ -207,7 +193,7 @@ pub simd fn Forest.grow<E>(
     for start in first..level.packs by packs_per_batch {
       invariant @is_growing(start, level, setting) and @extends(old self)
 
-      if @size > room { when_suspect() }
+      limit.check_room(self)
       @grow_batch(
         start,
         min(packs_per_batch, level.packs - start),
@@ -215,8 +201,7 @@ pub simd fn Forest.grow<E>(
         stages,
         precision,
         edit fitted,
-        edit verdicts,
-        when_suspect,
+        edit limit,
       )
     }
 
@@ -226,10 +211,7 @@ pub simd fn Forest.grow<E>(
 
 // The pieces that have all been halved as often. It ends after this many of the forest's pieces,
 // and of its packs.
-type Level { pieces: Size, packs: Size, depth: Halvings }
-
-// Whether each root's segment is within the subdivision limit, for those that have been counted.
-type Verdicts = Map<Size, Bool>
+pub data Level { pieces: Size, packs: Size, depth: Halvings }
 
 // The next level starts a new pack.
 inline fn Forest.fill_last_pack(edit self, first: Size, level: Level, setting: ProofOnly<Setting>) {
@@ -244,7 +226,7 @@ inline fn Forest.fill_last_pack(edit self, first: Size, level: Level, setting: P
   @size = level.packs * lanes
 }
 
-inline fn Forest.grow_batch<E>(
+inline fn Forest.grow_batch(
   edit self,
   start: Size,
   count: Size,
@@ -252,13 +234,12 @@ inline fn Forest.grow_batch<E>(
   stages: [Stage],
   precision: Precision,
   edit fitted: Cubics,
-  edit verdicts: Verdicts,
-  when_suspect: pure fn() fails E,
-) fails Overflow | E {
+  edit limit: Limit,
+) fails Overflow | Suspect {
   spec setting = Setting { stages, precision }
 
   proved require count <= packs_per_batch and start + count <= level.packs
-  proved require @is_growing(start, level, setting) and are_right(verdicts, @pieces, setting)
+  proved require @is_growing(start, level, setting) and limit.is_right(@pieces, setting)
   proved require if level.depth == 0 {
     every i in start..level.packs { @packs[i].is_whole() }
   }
@@ -267,18 +248,19 @@ inline fn Forest.grow_batch<E>(
     @is_growing(start + count, level, setting) and @extends(old self)
   }
 
-  claim if succeeds { are_right(verdicts, @pieces, setting) }
+  claim if succeeds { limit.is_right(@pieces, setting) }
   claim if succeeds {
     every i in start + count..level.packs { identical(@packs[i], (old @packs)[i]) }
   }
 
   claim if (old self).is_sound(setting) { never fails Overflow }
+  claim if not limit.is_strict { never fails Suspect }
   claim if (old self).is_sound(setting) { @is_sound(setting) }
 
   grazing = sample_batch(@packs[start..start + count], level.depth == 0, stages, edit @samples)
   for i in 0..count {
     invariant @is_growing(start + i, level, setting) and @extends(old self)
-    invariant are_right(verdicts, @pieces, setting)
+    invariant limit.is_right(@pieces, setting)
     invariant if (old self).is_sound(setting) { @is_sound(setting) }
     invariant every later in start + i..level.packs {
       identical(@packs[later], (old @packs)[later])
@@ -292,93 +274,11 @@ inline fn Forest.grow_batch<E>(
 
     Judgement { loose, folded, first_lengths } = judgement
     proof are_the_loose_ones(self, index, used, judgement, fitted, level, setting)
-    halved = if level.depth < precision.max_halvings or loose == 0 {
-      loose
-    } else {
-      when_suspect()
-      @within_limit(index, loose, level, stages, precision, edit verdicts)
-    }
-
+    halved = limit.may_halve(self, index, loose, level, stages, precision)
     outcome = Outcome { halved, rough: loose & ~halved, folded: folded & ~halved }
     proof is_the_outcome(outcome, @packs[index], used, judgement, fitted, level.depth, setting)
     @settle(index, i, level, outcome, fitted, first_lengths, proof_only(setting))
   }
-}
-
-// Returns those of the pack's loose pieces that may be halved again, though they're past
-// `max_halvings`, because their segments don't need too many curves.
-fn Forest.within_limit(
-  self,
-  index: Size,
-  loose: Mask,
-  level: Level,
-  stages: [Stage],
-  precision: Precision,
-  edit verdicts: Verdicts,
-) -> Mask {
-  spec setting = Setting { stages, precision }
-
-  proved require @is_growing(index, level, setting) and index < level.packs
-  proved require @are_loose(index, loose, setting) and are_right(verdicts, @pieces, setting)
-  claim are_right(verdicts, @pieces, setting)
-  claim every lane in 0..lanes {
-    has_lane(result, lane)
-      == (has_lane(loose, lane)
-        and level.depth < most_halvings
-        and model.is_within_limit(@packs[index].source(lane), setting))
-  }
-
-  if level.depth >= most_halvings { return 0 }
-
-  var within = [false; lanes]
-  for lane in 0..lanes {
-    invariant are_right(verdicts, @pieces, setting)
-    invariant every other in 0..lanes {
-      within[other]
-        == (other < lane
-          and has_lane(loose, other)
-          and model.is_within_limit(@packs[index].source(other), setting))
-    }
-
-    if not has_lane(loose, lane) { continue }
-    prove is_waiting(@packs, @pieces, index * lanes + lane, level.depth)
-    (root, source) = (@packs[index].root(index, lane, level.depth), @packs[index].curves.get(lane))
-    within[lane] = verdicts.get(root) else {
-      // Most rough segments have too many pieces already, which saves fitting those again.
-      least =
-        @least_need(root, 0, index, loose, proof_only(model.whole(source)), proof_only(setting))
-      least <= 1 << precision.max_halvings and needs.is_within_limit(source, stages, precision)
-    }
-
-    verdicts[root] = within[lane]
-  }
-
-  lanes_where(lane => within[lane])
-}
-
-// The fewest curves that piece n can need, going by the packs before `index` and its loose lanes.
-fn Forest.least_need(
-  self,
-  n: Size,
-  depth: Halvings,
-  index: Size,
-  loose: Mask,
-  piece: ProofOnly<Piece>,
-  setting: ProofOnly<Setting>,
-) -> Int {
-  decreases most_halvings - depth
-  proved require are_settled(@packs, @flips, @pieces, index, setting) and @is_sized()
-  proved require @are_loose(index, loose, setting) and @is_at(n, piece) and piece.depth == depth
-  claim 1 <= result <= piece.need(setting) and result <= 2 << (most_halvings - depth)
-
-  (pack, lane) = (n / lanes, n % lanes)
-  if pack >= index { return 1 + Int(pack == index and has_lane(loose, lane)) }
-  if not has_lane(@packs[pack].halved, lane) { return 1 }
-
-  half = @packs[pack].half(lane)
-  spec (first, second) = (piece.first_half(setting), piece.second_half(setting))
-  @least_need(half, depth + 1, index, loose, proof_only(first), setting)
-    + @least_need(half + 1, depth + 1, index, loose, proof_only(second), setting)
 }
 
 // Records the fits of the pack at `index`, whose samples are at `slot` in the batch.

@@ -5,9 +5,10 @@ part proofs/gathering
 
 import ./fitting { Halvings, Precision, most_halvings }
 import ./folds { Fold, is_folded }
-import ./forest { Forest, Place, root_count, rough_by_halves, settled_at }
+import ./forest { Forest, root_count, rough_by_halves, settled_at }
 import ./formulas { Stage }
 import ./handles
+import ./limit { Place }
 import ./model { Piece, Setting }
 import ./parts { Interval, Part, samples_per_piece }
 import ./retraction { has_retracted }

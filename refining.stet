@@ -6,10 +6,10 @@ import parallel
 import ./creases
 import ./folds { Fold }
 import ./fitting { Precision }
-import ./forest { Forest, Place, root_count }
+import ./forest { Forest, root_count }
 import ./formulas { Overflow, Stage }
 import ./gathering { Findings, Gatherer }
-import ./limit
+import ./limit { Place, Suspect }
 import ./lines
 import ./model { Setting, are_within, none_overflows }
 import ./parts { samples_per_piece }
@@ -38,6 +38,11 @@ const chunks_at_once = 32
 // A list of more folds than this is worth allocating just once.
 const many_folds = 4096
 
+// What one bend is to make of every outline. A strict one fails if a segment may be rough.
+type Plan { stages: [Stage], precision: Precision, wants_lines: Bool, is_strict: Bool }
+
+spec fn Plan.setting(self) -> Setting { Setting { stages: @stages, precision: @precision } }
+
 pub fn refine(
   outlines: [Outline],
   stages: [Stage],
@@ -50,11 +55,12 @@ pub fn refine(
 
   claim succeeds == none_overflows(outlines, Setting { stages, precision })
 
-  refine_watched(outlines, stages, precision, wants_lines, () => {})
+  plan = Plan { stages, precision, wants_lines, is_strict: false }
+  plan.refine(outlines) catch Suspect(_) { never }
 }
 
-// The same, but it fails with the first segment that reaches the subdivision limit. Such segments
-// can take gigabytes, so at the first sign of one it drops its curves and just looks for that.
+// The same, but it fails with the first segment that reaches the subdivision limit. At the first
+// sign of one, it drops its curves and just looks for that.
 pub fn refine_strictly(
   outlines: [Outline],
   stages: [Stage],
@@ -65,33 +71,21 @@ pub fn refine_strictly(
     result.is_from(outlines, 0, Setting { stages, precision }, wants_lines)
   }
 
-  refine_watched(outlines, stages, precision, wants_lines, () => {
-    fail Suspect {}
-  }) catch Suspect(_) {
+  plan = Plan { stages, precision, wants_lines, is_strict: true }
+  plan.refine(outlines) catch Suspect(_) {
     if limit.first_rough(outlines, stages, precision) is some(place) { fail place }
     refine(outlines, stages, precision, wants_lines)
   }
 }
 
-type Suspect {}
+fn Plan.refine(self, outlines: [Outline]) -> Refined fails Overflow | Suspect {
+  spec setting = @setting()
 
-// Calls `when_suspect` if a group has a rough segment, or so many pieces or halvings that it may
-// have.
-fn refine_watched<E>(
-  outlines: [Outline],
-  stages: [Stage],
-  precision: Precision,
-  wants_lines: Bool,
-  when_suspect: pure fn() fails E,
-) -> Refined fails Overflow | E {
-  spec setting = Setting { stages, precision }
-
-  claim if succeeds { result.is_from(outlines, 0, setting, wants_lines) }
+  claim if succeeds { result.is_from(outlines, 0, setting, @wants_lines) }
   claim if none_overflows(outlines, setting) { never fails Overflow }
+  claim if not @is_strict { never fails Suspect }
 
-  if chunk_end(outlines, 0) == outlines.size {
-    return refine_chunk(outlines, 0, stages, precision, wants_lines, when_suspect)
-  }
+  if chunk_end(outlines, 0) == outlines.size { return @refine_chunk(outlines, 0) }
 
   var whole = Refined { outlines: [], hulls: [], folds: [], rough: [] }
   whole.outlines.reserve_exact(outlines.size)
@@ -99,10 +93,10 @@ fn refine_watched<E>(
   var done: Size = 0
   while done < outlines.size {
     // What's joined so far is all that the model makes of the outlines so far.
-    invariant done <= outlines.size and whole.is_from(outlines[..done], 0, setting, wants_lines)
+    invariant done <= outlines.size and whole.is_from(outlines[..done], 0, setting, @wants_lines)
 
     starts = next_chunks(outlines, done)
-    chunks = refine_chunks(outlines, starts, stages, precision, wants_lines, when_suspect)
+    chunks = @refine_chunks(outlines, starts)
 
     for index, chunk in take chunks {
       invariant whole.outlines.size == starts[index]
@@ -118,7 +112,7 @@ fn refine_watched<E>(
         chunk,
         proof_only(outlines[..starts[index + 1]]),
         proof_only(setting),
-        proof_only(wants_lines),
+        proof_only(@wants_lines),
       )
     }
 
@@ -187,54 +181,31 @@ fn chunk_end(outlines: [Outline], first: Size) -> Size {
   end
 }
 
-fn refine_chunks<E>(
-  outlines: [Outline],
-  starts: [Size],
-  stages: [Stage],
-  precision: Precision,
-  wants_lines: Bool,
-  when_suspect: pure fn() fails E,
-) -> List<Refined> fails Overflow | E {
+fn Plan.refine_chunks(self, outlines: [Outline], starts: [Size]) -> List<Refined>
+    fails Overflow | Suspect {
   require starts.size >= 1, every i in 1..starts.size { starts[i - 1] < starts[i] <= outlines.size }
 
-  claim if none_overflows(outlines, Setting { stages, precision }) { never fails Overflow }
+  claim if none_overflows(outlines, @setting()) { never fails Overflow }
+  claim if not @is_strict { never fails Suspect }
   claim if succeeds { result.size == starts.size - 1 }
   claim if succeeds {
     every k, chunk in result {
-      chunk.is_from(
-        outlines[starts[k]..starts[k + 1]],
-        starts[k],
-        Setting { stages, precision },
-        wants_lines,
-      )
+      chunk.is_from(outlines[starts[k]..starts[k + 1]], starts[k], @setting(), @wants_lines)
     }
   }
 
   parallel.filled_by(starts.size - 1, i => {
-    refine_chunk(
-      outlines[starts[i]..starts[i + 1]],
-      starts[i],
-      stages,
-      precision,
-      wants_lines,
-      when_suspect,
-    )
+    @refine_chunk(outlines[starts[i]..starts[i + 1]], starts[i])
   })
 }
 
 // The chunk's first outline is at position `first` in the caller's artwork.
-fn refine_chunk<E>(
-  outlines: [Outline],
-  first: Size,
-  stages: [Stage],
-  precision: Precision,
-  wants_lines: Bool,
-  when_suspect: pure fn() fails E,
-) -> Refined fails Overflow | E {
-  spec setting = Setting { stages, precision }
+fn Plan.refine_chunk(self, outlines: [Outline], first: Size) -> Refined fails Overflow | Suspect {
+  spec setting = @setting()
 
-  claim if succeeds { result.is_from(outlines, first, setting, wants_lines) }
+  claim if succeeds { result.is_from(outlines, first, setting, @wants_lines) }
   claim if none_overflows(outlines, setting) { never fails Overflow }
+  claim if not @is_strict { never fails Suspect }
 
   var trees = Forest.new(2 * group_size), gatherer = Gatherer()
   var findings = Findings {}, bent = List<Outline>(), hulls = List<Frame>()
@@ -249,14 +220,14 @@ fn refine_chunk<E>(
       or (trees.is_grown(setting) and has_all_roots(trees, outlines[index..planted], root))
 
     // Each outline so far has its curves, its folds and its rough segments.
-    invariant are_bent(bent, outlines[..index], setting, wants_lines)
+    invariant are_bent(bent, outlines[..index], setting, @wants_lines)
       and identical(findings.folds, model.all_folds(outlines[..index], first, setting))
       and are_rough(findings.rough, outlines[..index], first, setting)
 
     if index == planted {
       planted += plant_group(edit trees, outlines[index..], edit hulls, proof_only(setting))
       spec seedlings = trees
-      trees.grow(stages, precision, when_suspect)
+      trees.grow(@stages, @precision, @is_strict)
       proof keep_roots(seedlings, trees, outlines[index..planted], 0)
       root = 0
     }
@@ -265,12 +236,11 @@ fn refine_chunk<E>(
     proof forest.is_finite(trees, outline, root, setting)
     proof forest.has_no_overflow(trees, outline, root, setting)
     (start, segments) =
-      gatherer.gather(trees, outline, first + index, root, edit findings, stages, precision)
-    if not findings.rough.is_empty() { when_suspect() }
+      gatherer.gather(trees, outline, first + index, root, edit findings, @stages, @precision)
     curves = join(outline, start, segments, proof_only(setting))
     bent.push(
-      if wants_lines {
-        with_lines(curves, outline, trees, gatherer, stages, precision)
+      if @wants_lines {
+        with_lines(curves, outline, trees, gatherer, @stages, @precision)
       } else {
         curves
       }
@@ -349,7 +319,7 @@ pub fn inspect(
     if trees.size < group_size and last < chosen.size - 1 { continue }
 
     spec seedlings = trees
-    trees.grow(stages, precision, () => {})
+    trees.grow(stages, precision, is_strict: false) catch Suspect(_) { never }
     proof keep_roots(seedlings, trees, picked(outlines, chosen[first..last + 1]), 0)
     if trees.has_findings() {
       gather_all(trees, outlines, chosen[first..last + 1], edit findings, stages, precision)

@@ -5,9 +5,9 @@ part proofs/trials
 import ./bounds { Survey, doubtful_outlines }
 import ./fitting { Precision }
 import ./folds as folding { Fold, Grid, add_folds }
-import ./forest { Place }
 import ./formulas { Overflow, Stage }
 import ./images
+import ./limit { Place }
 import ./model { Setting, are_within }
 import ./refining { are_hulls, has_only_rough, has_rough_of, inspect, refine }
 import ./rows { every_lane, lanes }

@@ -42,13 +42,16 @@ spec fn is_root(pieces: [Piece?], n: Int, source: Cubic) -> Bool {
   0 <= n < pieces.size and identical(pieces[n], some(model.whole(source)))
 }
 
-spec fn are_right(verdicts: Verdicts, pieces: [Piece?], setting: Setting) -> Bool {
-  opaque
-  every root, is_within in verdicts {
-    root < pieces.size
-      and pieces[root] is some(piece)
-      and is_within == model.is_within_limit(piece.source, setting)
-  }
+pub proof fn has_its_root(trees: Forest, index: Int, lane: Lane, level: Level, setting: Setting) {
+  spec pack = trees.packs[index]
+  spec root = if level.depth == 0 { index * lanes + lane } else { pack.roots[lane] }
+
+  require trees.is_growing(index, level, setting), index < level.packs
+  require trees.pieces[index * lanes + lane] is not none
+
+  claim trees.is_at(root, model.whole(pack.source(lane)))
+
+  prove is_waiting(trees.packs, trees.pieces, index * lanes + lane, level.depth)
 }
 
 spec fn roots_of(outline: Outline) -> [Piece?] {
@@ -170,7 +173,7 @@ spec fn empty_lanes(count: Int) -> [Piece?] {
 }
 
 // Whether the first `done` packs are settled, and the rest of this level and the next are waiting.
-spec fn Forest.is_growing(self, done: Int, level: Level, setting: Setting) -> Bool {
+pub spec fn Forest.is_growing(self, done: Int, level: Level, setting: Setting) -> Bool {
   @is_sized()
     and 0 <= done <= level.packs
     and level.pieces <= level.packs * lanes < level.pieces + lanes
@@ -181,6 +184,10 @@ spec fn Forest.is_growing(self, done: Int, level: Level, setting: Setting) -> Bo
     and (every n in done * lanes..level.pieces { is_waiting(@packs, @pieces, n, level.depth) })
     and (every n in level.pieces..level.packs * lanes { @pieces[n] is none })
     and every n in level.packs * lanes..@size { is_waiting(@packs, @pieces, n, level.depth + 1) }
+}
+
+pub spec fn Forest.is_settled_before(self, index: Int, setting: Setting) -> Bool {
+  @is_sized() and are_settled(@packs, @flips, @pieces, index, setting)
 }
 
 spec fn are_settled(
@@ -286,7 +293,7 @@ proof fn one_more_settled(
 }
 
 // Whether each of these lanes of the pack at `index` has a loose piece.
-spec fn Forest.are_loose(self, index: Int, mask: Mask, setting: Setting) -> Bool {
+pub spec fn Forest.are_loose(self, index: Int, mask: Mask, setting: Setting) -> Bool {
   every lane in 0..lanes {
     if has_lane(mask, lane) {
       @pieces.get(index * lanes + lane) is some(some(piece)) and piece.is_loose(setting)

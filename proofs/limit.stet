@@ -1,6 +1,16 @@
-// The terms and lemmas that needs.stet's proofs need.
+// The terms and lemmas that limit.stet's proofs need.
 
-part of needs
+part of limit
+
+// Whether each verdict is the model's, for the segment of the root that it's kept under.
+pub spec fn Limit.is_right(self, pieces: [Piece?], setting: Setting) -> Bool {
+  opaque
+  every root, is_within in @verdicts {
+    root < pieces.size
+      and pieces[root] is some(piece)
+      and is_within == model.is_within_limit(piece.source, setting)
+  }
+}
 
 spec fn piece(part: Part, depth: Int) -> Piece {
   Piece { source: part.source, start: part.interval.start, length: part.interval.length, depth }
@@ -13,12 +23,12 @@ spec fn need(parts: [Part], depth: Int, setting: Setting) -> Int {
   need(parts[..parts.size - 1], depth, setting) + piece(last, depth).need(setting)
 }
 
-pub spec fn any_is_tainted(parts: [Part], setting: Setting) -> Bool {
+spec fn any_is_tainted(parts: [Part], setting: Setting) -> Bool {
   any part in parts { piece(part, 0).is_tainted(setting) }
 }
 
 // The two halves of each part that's loose.
-pub spec fn halves_of(parts: [Part], setting: Setting) -> [Part] {
+spec fn halves_of(parts: [Part], setting: Setting) -> [Part] {
   claim result.size % 2 == 0 and result.size <= 2 * parts.size
 
   last = parts.last() else return []
