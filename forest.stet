@@ -1,20 +1,16 @@
-// Halves the segments of a group of outlines until every piece has a close fit.
+// Holds the pieces of a group of outlines. growing.stet says what becomes of each piece, and
+// gathering.stet reads the results.
 //
-// Each segment is the root of a tree of pieces. The pieces are stored and fitted eight to a pack,
-// and a level at a time: all the roots, then all their halves, and so on. Under a fill, a
-// piece may be cut into halves that aren't equal.
+// Each segment is the root of a tree of pieces. The pieces are stored eight to a pack, and a level
+// at a time: all the roots, then all their halves, and so on. Under a fill, a piece may be cut into
+// halves that aren't equal.
 
 part proofs/forest
 
 import cpu/simd512
-import ./fitting { Cubics, Halvings, Precision, Tangents, five_of, most_halvings }
-import ./formulas { Overflow, Stage }
-import ./limit { Limit, Suspect }
+import ./fitting { Cubics, Halvings, Tangents, most_halvings }
 import ./model { Piece, Setting }
-import ./packs {
-  Judgement, Outcome, Pack, half_of, is_sampled, next_lane, no_lane_left, packs_per_batch,
-  sample_batch,
-}
+import ./packs { Outcome, Pack, half_of, is_sampled, next_lane, no_lane_left }
 import ./parts { Interval, SampleIndex, samples_per_piece }
 import ./rows { Lane, Mask, Numbers, Points, Row, first_lanes, has_lane, lanes }
 import ./shapes { Cubic, Frame, Outline }
@@ -25,9 +21,6 @@ pub type Forest {
   // The pieces so far, including the empty lanes after each level.
   pub readonly size: Size = 0,
   pub readonly flips: List<Flip> = [],
-  // Scratch space, for the batch that's being fitted.
-  samples: [Row<Tangents>; packs_per_batch * samples_per_piece] =
-    [Row { cargo: Tangents {} }; packs_per_batch * samples_per_piece],
   // The model's piece that each one stands for, or none for an empty lane.
   pub readonly pieces: ProofOnly<List<Piece?>> = proof_only([]),
 }
@@ -160,64 +153,19 @@ inline fn Forest.add_pieces(edit self, count: Size) -> Size {
   @size - count
 }
 
-// Fits and halves pieces until every one is close, or has been halved as often as it may be.
-pub simd fn Forest.grow(edit self, stages: [Stage], precision: Precision, is_strict: Bool)
-    fails Overflow | Suspect {
-  spec setting = Setting { stages, precision }
-
-  proved require @is_planted()
-  claim if succeeds { @is_grown(setting) and @extends(old self) }
-  claim if (old self).is_sound(setting) { never fails Overflow }
-  claim if not is_strict { never fails Suspect }
-
-  simd512.enable()
-  var first: Size = 0, fitted = Cubics {}, limit = Limit(roots: @size, is_strict)
-  for depth in 0..most_halvings + 1 {
-    // The levels so far are settled, and the next one is waiting.
-    invariant are_settled(@packs, @flips, @pieces, first, setting)
-      and every n in first * lanes..@size { is_waiting(@packs, @pieces, n, depth) }
-    invariant if depth == 0 {
-      every pack in @packs { pack.is_whole() }
-    }
-
-    invariant if (old self).is_sound(setting) { @is_sound(setting) }
-    invariant limit.is_right(@pieces, setting)
-
-    // Nothing is halved any further than this, so no level waits after that one.
-    invariant depth <= most_halvings or first == @packs.size
-
-    level = Level { pieces: @size, packs: @packs.size, depth }
-    if first == level.packs { break }
-
-    @fill_last_pack(first, level, proof_only(setting))
-    for start in first..level.packs by packs_per_batch {
-      invariant @is_growing(start, level, setting) and @extends(old self)
-
-      limit.check_room(self)
-      @grow_batch(
-        start,
-        min(packs_per_batch, level.packs - start),
-        level,
-        stages,
-        precision,
-        edit fitted,
-        edit limit,
-      )
-    }
-
-    first = level.packs
-  }
-}
-
 // The pieces that have all been halved as often. It ends after this many of the forest's pieces,
 // and of its packs.
 pub data Level { pieces: Size, packs: Size, depth: Halvings }
 
 // The next level starts a new pack.
-inline fn Forest.fill_last_pack(edit self, first: Size, level: Level, setting: ProofOnly<Setting>) {
-  proved require @is_sized() and level.pieces == @size and first < level.packs == @packs.size
-  proved require are_settled(@packs, @flips, @pieces, first, setting)
-  proved require every n in first * lanes..@size { is_waiting(@packs, @pieces, n, level.depth) }
+pub inline fn Forest.fill_last_pack(
+  edit self,
+  first: Size,
+  level: Level,
+  setting: ProofOnly<Setting>,
+) {
+  proved require level.pieces == @size and first < level.packs == @packs.size
+  proved require @has_level(first, level.depth, setting)
 
   claim @is_growing(first, level, setting) and @extends(old self)
   claim if (old self).is_sound(setting) { @is_sound(setting) }
@@ -226,66 +174,11 @@ inline fn Forest.fill_last_pack(edit self, first: Size, level: Level, setting: P
   @size = level.packs * lanes
 }
 
-inline fn Forest.grow_batch(
-  edit self,
-  start: Size,
-  count: Size,
-  level: Level,
-  stages: [Stage],
-  precision: Precision,
-  edit fitted: Cubics,
-  edit limit: Limit,
-) fails Overflow | Suspect {
-  spec setting = Setting { stages, precision }
-
-  proved require count <= packs_per_batch and start + count <= level.packs
-  proved require @is_growing(start, level, setting) and limit.is_right(@pieces, setting)
-  proved require if level.depth == 0 {
-    every i in start..level.packs { @packs[i].is_whole() }
-  }
-
-  claim if succeeds {
-    @is_growing(start + count, level, setting) and @extends(old self)
-  }
-
-  claim if succeeds { limit.is_right(@pieces, setting) }
-  claim if succeeds {
-    every i in start + count..level.packs { identical(@packs[i], (old @packs)[i]) }
-  }
-
-  claim if (old self).is_sound(setting) { never fails Overflow }
-  claim if not limit.is_strict { never fails Suspect }
-  claim if (old self).is_sound(setting) { @is_sound(setting) }
-
-  grazing = sample_batch(@packs[start..start + count], level.depth == 0, stages, edit @samples)
-  for i in 0..count {
-    invariant @is_growing(start + i, level, setting) and @extends(old self)
-    invariant limit.is_right(@pieces, setting)
-    invariant if (old self).is_sound(setting) { @is_sound(setting) }
-    invariant every later in start + i..level.packs {
-      identical(@packs[later], (old @packs)[later])
-    }
-
-    index = start + i
-    used = first_lanes(level.pieces - index * lanes)
-    proof lanes_are_untainted(self, index, used, level, setting)
-    judgement =
-      @packs[index].judge(used, five_of(@samples, i), grazing[i], stages, precision, edit fitted)
-
-    Judgement { loose, folded, first_lengths } = judgement
-    proof are_the_loose_ones(self, index, used, judgement, fitted, level, setting)
-    halved = limit.may_halve(self, index, loose, level, stages, precision)
-    outcome = Outcome { halved, rough: loose & ~halved, folded: folded & ~halved }
-    proof is_the_outcome(outcome, @packs[index], used, judgement, fitted, level.depth, setting)
-    @settle(index, i, level, outcome, fitted, first_lengths, proof_only(setting))
-  }
-}
-
-// Records the fits of the pack at `index`, whose samples are at `slot` in the batch.
-inline fn Forest.settle(
+// Records the fits of the pack at `index`, given its samples, and adds any halves.
+pub inline fn Forest.settle(
   edit self,
   index: Size,
-  slot: Size,
+  five: [Row<Tangents>],
   level: Level,
   outcome: Outcome,
   fitted: Cubics,
@@ -294,8 +187,8 @@ inline fn Forest.settle(
 ) {
   proved require @is_growing(index, level, setting)
     and index < level.packs
-    and slot < packs_per_batch
-  proved require is_sampled(five_of(@samples, slot), @packs[index], setting.stages)
+    and five.size == samples_per_piece
+  proved require is_sampled(five, @packs[index], setting.stages)
   proved require every lane in 0..lanes {
     if index * lanes + lane < level.pieces {
       outcome.fits(fitted, lane, @packs[index].piece(lane, level.depth), setting)
@@ -311,9 +204,7 @@ inline fn Forest.settle(
   claim every later in index + 1..level.packs { identical(@packs[later], (old @packs)[later]) }
 
   (first_half, flips) = (@size, @flips.size)
-  if outcome.folded != 0 {
-    add_flips(@packs[index], five_of(@samples, slot), edit @flips)
-  }
+  if outcome.folded != 0 { add_flips(@packs[index], five, edit @flips) }
 
   if outcome.halved != 0 { @halve(index, outcome.halved, first_lengths, level, setting) }
 

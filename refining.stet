@@ -9,6 +9,7 @@ import ./fitting { Precision }
 import ./forest { Forest, root_count }
 import ./formulas { Overflow, Stage }
 import ./gathering { Findings, Gatherer }
+import ./growing { Grower }
 import ./limit { Place, Suspect }
 import ./lines
 import ./model { Setting, are_within, none_overflows }
@@ -207,7 +208,7 @@ fn Plan.refine_chunk(self, outlines: [Outline], first: Size) -> Refined fails Ov
   claim if none_overflows(outlines, setting) { never fails Overflow }
   claim if not @is_strict { never fails Suspect }
 
-  var trees = Forest.new(2 * group_size), gatherer = Gatherer()
+  var trees = Forest.new(2 * group_size), grower = Grower(), gatherer = Gatherer()
   var findings = Findings {}, bent = List<Outline>(), hulls = List<Frame>()
   bent.reserve_exact(outlines.size)
   hulls.reserve_exact(outlines.size)
@@ -227,7 +228,7 @@ fn Plan.refine_chunk(self, outlines: [Outline], first: Size) -> Refined fails Ov
     if index == planted {
       planted += plant_group(edit trees, outlines[index..], edit hulls, proof_only(setting))
       spec seedlings = trees
-      trees.grow(@stages, @precision, @is_strict)
+      grower.grow(edit trees, @stages, @precision, @is_strict)
       proof keep_roots(seedlings, trees, outlines[index..planted], 0)
       root = 0
     }
@@ -306,7 +307,8 @@ pub fn inspect(
   claim if succeeds { has_only_rough(result.rough, outlines, setting) }
   claim if succeeds { are_within(result.folds, outlines.size) }
 
-  var trees = Forest.new(2 * group_size), findings = Findings {}, first: Size = 0
+  var trees = Forest.new(2 * group_size), grower = Grower()
+  var findings = Findings {}, first: Size = 0
   for last, index in chosen {
     invariant first <= last and (last < chosen.size or first == last) and trees.is_planted()
     invariant covers(findings, outlines, chosen[..first], setting)
@@ -319,7 +321,7 @@ pub fn inspect(
     if trees.size < group_size and last < chosen.size - 1 { continue }
 
     spec seedlings = trees
-    trees.grow(stages, precision, is_strict: false) catch Suspect(_) { never }
+    grower.grow(edit trees, stages, precision, is_strict: false) catch Suspect(_) { never }
     proof keep_roots(seedlings, trees, picked(outlines, chosen[first..last + 1]), 0)
     if trees.has_findings() {
       gather_all(trees, outlines, chosen[first..last + 1], edit findings, stages, precision)
