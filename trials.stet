@@ -6,10 +6,11 @@ import ./bounds { Survey, doubtful_outlines }
 import ./fitting { Precision }
 import ./folds as folding { Fold, Grid, add_folds }
 import ./formulas { Overflow, Stage }
+import ./gathering { Findings }
 import ./images
 import ./limit { Place }
 import ./model { Setting, are_within }
-import ./refining { are_hulls, has_only_rough, has_rough_of, inspect, refine }
+import ./refining { Refined, are_hulls, has_only_rough, has_rough_of, inspect, refine }
 import ./rows { every_lane, lanes }
 import ./shapes { Frame, Outline, Point }
 import ./warps { Warp }
@@ -37,103 +38,113 @@ pub spec fn Job.setting(self, strength: F64) -> Setting {
   Setting { stages: formulas.stages(@warps, strength), precision: @precision }
 }
 
-// Whether no sample is flipped at this strength, on the outlines or on the grid.
-pub spec fn Job.is_unfolded(self, strength: F64) -> Bool {
-  setting = @setting(strength)
-  model.all_folds(@outlines, 0, setting).size == 0
-    and folding.on_grid(@grid, setting.stages).size == 0
-}
-
-// Whether it has each segment that reaches the limit, of the outlines that the bounds leave in
-// doubt.
-pub spec fn Job.lists_rough(self, safe: Safe) -> Bool {
+// What's proved of an answer: no sample is flipped at its strength, on the outlines or on the grid,
+// and its rough segments are listed. Strength 0 needs no trial.
+pub spec fn Job.stands_by(self, safe: Safe) -> Bool {
   setting = @setting(safe.strength)
-  every i, outline in @outlines {
-    if doubtful_outlines(@hulls, setting.stages, @precision).has(i) {
-      has_rough_of(safe.rough, outline, i, setting)
-    }
-  }
+  has_only_rough(safe.rough, @outlines, setting)
+    and (safe.strength == 0.0
+      or (@has_unfolded_outlines(safe) and folding.on_grid(@grid, setting.stages).size == 0))
 }
 
-// Given the folds at one strength, works down from it in equal steps. It can't bisect, because a
-// stack that folds at one strength may not fold at a stronger one.
-//
-// One fold is enough to turn a setting down, so it looks first where the last ones were. It only
-// takes samples that a whole bend would, and only skips those that the bounds have cleared.
+// The same, for just the outlines. Only those that the bounds leave in doubt are sure to have their
+// rough segments listed.
+spec fn Job.has_unfolded_outlines(self, safe: Safe) -> Bool {
+  setting = @setting(safe.strength)
+  is_finite = every outline in @outlines { outline.is_finite() }
+  (not is_finite or model.all_folds(@outlines, 0, setting).size == 0)
+    and has_only_rough(safe.rough, @outlines, setting)
+    and every i, outline in @outlines {
+      if doubtful_outlines(@hulls, setting.stages, @precision).has(i) {
+        has_rough_of(safe.rough, outline, i, setting)
+      }
+    }
+}
+
+// A quick search only takes samples that a whole bend would, and only skips those that the bounds
+// have cleared. A wary one is for numbers so large that a sample might overflow. It takes more of
+// the samples, so as not to pass over one that does.
+type Manner = quick | wary
+
+// Given the folds at one strength, finds the strongest of the weaker steps that has none.
 pub fn Job.back_off(self, strength: F64, folds: [Fold], steps: Steps) -> Safe fails Overflow {
   proved require are_hulls(@hulls, @outlines) and are_within(folds, @outlines.size)
-  claim if succeeds and @outlines.all(outline => outline.is_finite()) {
-    result.strength == 0.0 or @is_unfolded(result.strength)
-  }
+  claim if succeeds { @stands_by(result) }
 
-  claim if succeeds { result.strength == 0.0 or @lists_rough(result) }
+  // Which overflows a wary search meets depends on all of its earlier trials. So it can't carry on
+  // from where the quick one gave up.
+  @search(strength, folds, steps, :quick) else @search(strength, folds, steps, :wary) else never
+}
+
+// Works down in equal steps. It can't bisect, because a stack that folds at one strength may not
+// fold at a stronger one. A quick search returns none if it comes to one that might overflow.
+//
+// One fold is enough to turn a strength down, so it looks first where the last ones were.
+fn Job.search(self, strength: F64, folds: [Fold], steps: Steps, manner: Manner) -> Safe?
+    fails Overflow {
+  proved require are_hulls(@hulls, @outlines) and are_within(folds, @outlines.size)
   claim if succeeds {
-    has_only_rough(result.rough, @outlines, @setting(result.strength))
+    if result is some(safe) { @stands_by(safe) } else { manner is :quick }
   }
 
-  var witnesses = @witnesses_among(folds)
-  var suspect = most_folded_outline(folds)
-  var found = List<Fold>()
+  var witnesses = @witnesses_among(folds), found = List<Fold>()
+  var likeliest = most_folded_outline(folds)
   for step in reverse 1..steps {
-    setting = strength * (F64(step) / F64(steps))
-    stages = formulas.stages(@warps, setting)
-    if Survey.of_strips(@hull, stages).tame() != every_lane {
-      return @back_off_warily(strength, folds, steps)
-    }
+    weaker = strength * (F64(step) / F64(steps))
+    stages = formulas.stages(@warps, weaker)
+    if manner is :quick {
+      if Survey.of_strips(@hull, stages).tame() != every_lane { return none }
 
-    found.clear()
-    add_folds(witnesses, stages, edit found)
-    if not found.is_empty() { continue }
+      found.clear()
+      add_folds(witnesses, stages, edit found)
+      if not found.is_empty() { continue }
+    }
 
     witnesses = @witnesses_among(@grid_folds(stages))
     if not witnesses.is_empty() { continue }
 
-    doubtful = doubtful_outlines(@hulls, stages, @precision)
-    if suspect is some(index) and doubtful.size > few_outlines and doubtful.has(Size(index)) {
-      if not inspect(@outlines, [index], stages, @precision).folds.is_empty() { continue }
-    }
-
-    trial = inspect(@outlines, doubtful, stages, @precision)
-    if trial.folds.is_empty() {
-      proof none_folds(@outlines, doubtful, @outlines.size, @setting(setting))
-      return Safe { strength: setting, rough: trial.rough }
-    }
-
-    suspect = most_folded_outline(trial.folds)
+    Findings { folds: on_outlines, rough } =
+      @try_outlines(stages, likeliest, manner, proof_only(weaker))
+    if on_outlines.is_empty() { return Safe { strength: weaker, rough } }
+    likeliest = most_folded_outline(on_outlines)
   }
 
   Safe { strength: 0.0, rough: [] }
 }
 
-// The same search, for numbers so large that a sample might overflow. It takes more of the samples,
-// so as not to pass over one that does.
-fn Job.back_off_warily(self, strength: F64, folds: [Fold], steps: Steps) -> Safe fails Overflow {
-  proved require are_within(folds, @outlines.size)
-  claim if succeeds and @outlines.all(outline => outline.is_finite()) {
-    result.strength == 0.0 or @is_unfolded(result.strength)
+// Finds some of the outlines' folds, or else that they have none, and then their rough segments.
+fn Job.try_outlines(
+  self,
+  stages: [Stage],
+  likeliest: Int?,
+  manner: Manner,
+  strength: ProofOnly<F64>,
+) -> Findings fails Overflow {
+  proved require identical(stages, @setting(strength).stages) and are_hulls(@hulls, @outlines)
+  proved require if likeliest is some(index) { 0 <= index < @outlines.size }
+  claim if succeeds { are_within(result.folds, @outlines.size) }
+  claim if succeeds and result.folds.is_empty() {
+    @has_unfolded_outlines(Safe { strength, rough: result.rough })
   }
 
-  claim if succeeds { result.strength == 0.0 or @lists_rough(result) }
-  claim if succeeds {
-    has_only_rough(result.rough, @outlines, @setting(result.strength))
+  doubtful = if manner is :quick { doubtful_outlines(@hulls, stages, @precision) } else { [] }
+  if likeliest is some(index)
+      and (manner is :wary or (doubtful.size > few_outlines and doubtful.has(Size(index)))) {
+    alone = inspect(@outlines, [index], stages, @precision)
+    if not alone.folds.is_empty() { return alone }
   }
 
-  var suspect = most_folded_outline(folds)
-  for step in reverse 1..steps {
-    setting = strength * (F64(step) / F64(steps))
-    stages = formulas.stages(@warps, setting)
-    if not @grid_folds(stages).is_empty() { continue }
-    if suspect is some(index)
-        and not inspect(@outlines, [index], stages, @precision).folds.is_empty() {
-      continue
-    }
-
-    trial = refine(@outlines, stages, @precision)
-    if trial.folds.is_empty() { return Safe { strength: setting, rough: trial.rough } }
-    suspect = most_folded_outline(trial.folds)
+  if manner is :wary {
+    Refined { folds, rough, .. } = refine(@outlines, stages, @precision)
+    return Findings { folds, rough }
   }
 
-  Safe { strength: 0.0, rough: [] }
+  trial = inspect(@outlines, doubtful, stages, @precision)
+  proof if trial.folds.is_empty() {
+    none_folds(@outlines, doubtful, @outlines.size, @setting(strength))
+  }
+
+  trial
 }
 
 fn Job.grid_folds(self, stages: [Stage]) -> List<Fold> fails Overflow {
