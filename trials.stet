@@ -87,8 +87,8 @@ fn Job.search(self, strength: F64, folds: [Fold], steps: Steps, manner: Manner) 
     if result is some(safe) { @stands_by(safe) } else { manner is :quick }
   }
 
-  var witnesses = @witnesses_among(folds), found = List<Fold>()
-  var likeliest = most_folded_outline(folds)
+  var witnesses = if manner is :quick { @witnesses_among(folds) } else { List<Point>() }
+  var likeliest = most_folded_outline(folds), found = List<Fold>()
   for step in reverse 1..steps {
     weaker = strength * (F64(step) / F64(steps))
     stages = formulas.stages(@warps, weaker)
@@ -100,8 +100,9 @@ fn Job.search(self, strength: F64, folds: [Fold], steps: Steps, manner: Manner) 
       if not found.is_empty() { continue }
     }
 
-    witnesses = @witnesses_among(@grid_folds(stages))
-    if not witnesses.is_empty() { continue }
+    on_grid = @grid_folds(stages)
+    if manner is :quick { witnesses = @witnesses_among(on_grid) }
+    if not on_grid.is_empty() { continue }
 
     Findings { folds: on_outlines, rough } =
       @try_outlines(stages, likeliest, manner, proof_only(weaker))
