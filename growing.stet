@@ -115,7 +115,7 @@ inline fn Grower.grow_batch(
     judgement = trees.packs[index].judge(used, five, grazing[i], stages, precision, edit @fitted)
 
     Judgement { loose, folded, first_lengths } = judgement
-    proof are_the_loose_ones(trees, index, used, judgement, @fitted, level, setting)
+    proof are_the_loose_ones(trees, index, used, judgement, level, setting)
     halved = limit.may_halve(trees, index, loose, level, stages, precision)
 
     outcome = Outcome { halved, rough: loose & ~halved, folded: folded & ~halved }

@@ -16,13 +16,13 @@ import parallel
 import random { Rng }
 import cpu/simd512
 import ./bounds { Survey }
-import ./fitting { Cubics, Halvings, Precision, Tangents, five_of, most_halvings }
+import ./fitting { Halvings, Precision, most_halvings }
 import ./forest { Forest, Level, root_count }
 import ./formulas { Overflow, Stage }
 import ./model { Piece, Setting }
 import ./packs { Judgement, Pack }
-import ./parts { Part, samples_per_piece }
-import ./rows { Mask, Row, first_lanes, has_lane, lanes, lanes_where }
+import ./parts { Part }
+import ./rows { Mask, first_lanes, has_lane, lanes, lanes_where }
 import ./shapes { Cubic, Outline }
 
 // A segment's position in the caller's artwork. The line that completes a closed outline comes
@@ -238,18 +238,14 @@ simd fn judged(parts: [Part], stages: [Stage], precision: Precision) -> Judgemen
   }
 
   simd512.enable()
-  var batch = [Pack {}]
+  var pack = Pack {}
   for lane, part in parts {
-    batch[0].curves.set(lane, part.source)
-    (batch[0].starts[lane], batch[0].lengths[lane]) = (part.interval.start, part.interval.length)
+    pack.curves.set(lane, part.source)
+    (pack.starts[lane], pack.lengths[lane]) = (part.interval.start, part.interval.length)
   }
 
-  prove every lane, part in parts { identical(batch[0].piece(lane, 0), piece(part, 0)) }
-
-  var samples = [Row { cargo: Tangents {} }; samples_per_piece], fitted = Cubics {}
-  grazing = packs.sample_batch(batch, are_roots: false, stages, edit samples)
-  used = first_lanes(parts.size)
-  batch[0].judge(used, five_of(samples, 0), grazing[0], stages, precision, edit fitted)
+  prove every lane, part in parts { identical(pack.piece(lane, 0), piece(part, 0)) }
+  pack.judge_alone(first_lanes(parts.size), stages, precision)
 }
 
 // Finds the first segment that's rough, without keeping any curves.

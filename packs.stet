@@ -104,7 +104,9 @@ pub inline fn Pack.judge(
   proved require five.size == samples_per_piece
   proved require is_sampled(five, self, stages) and are_grazing(grazing, self, stages)
   claim succeeds == @is_untainted(used, setting)
-  claim if succeeds { result.is_of(self, used, fitted, setting) }
+  claim if succeeds {
+    result.is_of(self, used, setting) and @is_fitted(used, fitted, setting)
+  }
 
   proof are_the_samples(five, self, setting)
   fits = fitting.fit(five, precision.tolerance, edit fitted)
@@ -117,6 +119,22 @@ pub inline fn Pack.judge(
     folded: fits.folded & used,
     first_lengths: cuts.first_lengths,
   }
+}
+
+// Samples and judges one pack that's in no batch, and whose curves aren't wanted.
+pub inline fn Pack.judge_alone(self, used: Mask, stages: [Stage], precision: Precision) -> Judgement
+    fails Overflow {
+  spec setting = Setting { stages, precision }
+
+  claim succeeds == @is_untainted(used, setting)
+  claim if succeeds { result.is_of(self, used, setting) }
+
+  var five = [Row { cargo: Tangents {} }; samples_per_piece], grazing: [Mask; 1] = [0]
+  var fitted = Cubics {}
+  take_samples(@curves, @starts, @lengths, edit five)
+  prove is_taken(five_of(five, 0), self)
+  grazes.warp(edit five, stages, edit grazing)
+  @judge(used, five, grazing[0], stages, precision, edit fitted)
 }
 
 // What became of each of a pack's pieces.

@@ -32,7 +32,6 @@ proof fn are_the_loose_ones(
   index: Int,
   used: Mask,
   judgement: Judgement,
-  fitted: Cubics,
   level: Level,
   setting: Setting,
 ) {
@@ -43,7 +42,7 @@ proof fn are_the_loose_ones(
     has_lane(used, lane) == (index * lanes + lane < level.pieces)
   }
 
-  require judgement.is_of(pack, used, fitted, setting)
+  require judgement.is_of(pack, used, setting)
 
   claim trees.are_loose(index, judgement.loose, setting)
 
@@ -64,7 +63,8 @@ proof fn is_the_outcome(
   depth: Int,
   setting: Setting,
 ) {
-  require pack.is_untainted(used, setting), judgement.is_of(pack, used, fitted, setting)
+  require pack.is_untainted(used, setting), judgement.is_of(pack, used, setting)
+  require pack.is_fitted(used, fitted, setting)
   require every lane in 0..lanes {
     has_lane(outcome.halved, lane)
       == (has_lane(judgement.loose, lane) and pack.piece(lane, depth).may_be_halved(setting))

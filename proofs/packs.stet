@@ -108,21 +108,22 @@ pub spec fn Pack.is_untainted(self, used: Mask, setting: Setting) -> Bool {
 }
 
 // Whether it has what the model says of each piece that's used, none of which goes by its depth.
-pub spec fn Judgement.is_of(
-  self,
-  pack: Pack,
-  used: Mask,
-  fitted: Cubics,
-  setting: Setting,
-) -> Bool {
+pub spec fn Judgement.is_of(self, pack: Pack, used: Mask, setting: Setting) -> Bool {
   every lane in 0..lanes {
-    piece = pack.piece(lane, 0)
-    has_lane(@loose, lane) == (has_lane(used, lane) and piece.is_loose(setting))
-      and has_lane(@folded, lane) == (has_lane(used, lane) and piece.is_folded(setting))
-      and (not has_lane(used, lane)
-        or (identical(fitted.get(lane), piece.curve(setting))
-          and identical(@first_lengths[lane], piece.first_length(setting))
-          and piece.source.is_finite()))
+    (piece, is_used) = (pack.piece(lane, 0), has_lane(used, lane))
+    has_lane(@loose, lane) == (is_used and piece.is_loose(setting))
+      and has_lane(@folded, lane) == (is_used and piece.is_folded(setting))
+      and (not is_used or identical(@first_lengths[lane], piece.first_length(setting)))
+  }
+}
+
+// Whether the curves are the model's, for each piece that's used.
+pub spec fn Pack.is_fitted(self, used: Mask, curves: Cubics, setting: Setting) -> Bool {
+  every lane in 0..lanes {
+    piece = @piece(lane, 0)
+    if has_lane(used, lane) {
+      identical(curves.get(lane), piece.curve(setting)) and piece.source.is_finite()
+    }
   }
 }
 
