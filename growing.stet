@@ -58,6 +58,7 @@ pub simd fn Grower.grow(
 
     trees.fill_last_pack(first, level, proof_only(setting))
     for start in first..level.packs by packs_per_batch {
+      // The packs before this batch are settled, and their halves are waiting in the next level.
       invariant trees.is_growing(start, level, setting) and trees.extends(old trees)
 
       limit.check_room(trees)
@@ -102,6 +103,7 @@ inline fn Grower.grow_batch(
 
   grazing = sample_batch(trees.packs[start..start + count], level.depth == 0, stages, edit @samples)
   for i in 0..count {
+    // The batch's packs are settled one at a time, and the later ones stay as they were sampled.
     invariant trees.is_growing(start + i, level, setting) and trees.extends(old trees)
     invariant limit.is_right(trees.pieces, setting)
     invariant if (old trees).is_sound(setting) { trees.is_sound(setting) }

@@ -99,6 +99,4 @@ pub proof fn returns_either_way(
 ) {
   require bend.apply_lossy(outlines, warps, options) succeeds
   claim bend.apply_lossy(outlines, warps, Options { ..options, wants_lines }) succeeds
-
-  prove model.none_overflows(outlines, bend.setting_of(warps, options, options.strength))
 }

@@ -315,9 +315,7 @@ pub fn inspect(
     invariant has_all_roots(trees, picked(outlines, chosen[first..last]), 0)
     invariant trees.size == all_roots(picked(outlines, chosen[first..last]))
 
-    spec before = trees
     _ = trees.plant(outlines[index])
-    proof keep_roots(before, trees, picked(outlines, chosen[first..last]), 0)
     if trees.size < group_size and last < chosen.size - 1 { continue }
 
     spec seedlings = trees

@@ -60,8 +60,6 @@ pub proof fn has_its_root(trees: Forest, index: Int, lane: Lane, level: Level, s
   require trees.pieces[index * lanes + lane] is not none
 
   claim trees.is_at(root, model.whole(pack.source(lane)))
-
-  prove is_waiting(trees.packs, trees.pieces, index * lanes + lane, level.depth)
 }
 
 spec fn roots_of(outline: Outline) -> [Piece?] {

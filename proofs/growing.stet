@@ -45,13 +45,6 @@ proof fn are_the_loose_ones(
   require judgement.is_of(pack, used, setting)
 
   claim trees.are_loose(index, judgement.loose, setting)
-
-  prove every lane in 0..lanes {
-    if has_lane(judgement.loose, lane) {
-      trees.is_waiting_at(index * lanes + lane, level.depth)
-        and pack.piece(lane, level.depth).is_loose(setting)
-    }
-  }
 }
 
 proof fn is_the_outcome(
