@@ -18,8 +18,8 @@
    across, I'm told of a fold in it, however long the stack, and it flips none that large at the
    safe strength. README.md has the limits, such as the search by 1,024 points where a long stack
    also piles the artwork up.
-9. If a fill comes last, at strength 1, whatever reaches it inside its frame ends up inside my badge,
-   within my tolerance, unless I'm told of the subdivision limit.
+9. If a fill comes last, at strength 1, whatever reaches it inside its frame ends up inside my
+   badge, within my tolerance, unless I'm told of the subdivision limit.
 10. By itself, at strength 1 or less, a fill never folds artwork that's inside its frame, unless its
     areas are too small for a number to hold.
 11. Every segment comes back as a cubic curve unless I ask for lines, and asking only turns straight
@@ -27,7 +27,6 @@
     folds, the safe strength or what I'm told of the subdivision limit.
 
 ## Other rules
-- A closed outline that doesn't end at its start gets a straight line there, which is bent too.
 - An outline with no segments is moved as a point, and still has no segments. If it's flipped
   over, that's reported as four folds.
 - A warp with small details adds points near them, however little it moves the artwork, unless
@@ -35,13 +34,8 @@
 - A result that's 0 may be 0.0 or -0.0.
 - Folds are judged on the whole stack. A point whose area is crushed to exactly nothing counts as a
   fold, and so does a mirror image, but two mirror images make none.
-- The blank space between letters is part of the artwork, since a fold there can slide one letter
-  over another. Such a fold says that it's on no outline.
 - A push adds at most one fold of its own, after the grid's. It adds none if the grid's nearest
   point is in the same patch.
-- A setting is one strength that scales the whole stack. The outlines come back at the strength that
-  was asked for, even if they fold, and the strongest safe one is reported beside them.
-- A setting that's weaker than the safe one isn't tested, and may fold.
 - The subdivision limit is disclosed for the strength that was asked for and for the safe one. It
   isn't for a setting between them, since that was turned down for a fold anyway, or for a safe
   strength of 0, which needs no trial.
