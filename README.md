@@ -103,9 +103,10 @@ A fold is a place where the warps flip the artwork over. Each one in `folds` say
 your artwork, where it lands, and which outline it's on. The blank space between letters is checked
 too, since a fold there can slide one letter over another. Such a fold is on no outline.
 
-The outlines come back at the strength that you asked for, even if they fold. If they do, the package
-tries weaker settings, each of which is one strength that scales the whole stack. `safe_strength` is
-the strongest tested setting that has no fold, so bend again at that to get artwork without any.
+The outlines come back at the strength that you asked for, even if they fold. If they do, the
+package tries weaker settings, each of which is one strength that scales the whole stack.
+`safe_strength` is the strongest tested setting that has no fold, so bend again at that to get
+artwork without any.
 
 Folds are found by sampling five points on each new curve, and a grid over the artwork. There's also
 a search under each push that's strong enough to fold. If the patch that a push flips inside the
